@@ -94,6 +94,15 @@ pub fn Instruction.destination(self) -> Position? {
   if self is :jump(destination) | :branch(_, destination) { destination } else { none }
 }
 
+// A jump or a branch that goes somewhere else. Any other instruction is returned as it is.
+pub fn Instruction.with_destination(self, destination: Position) -> Instruction {
+  match self {
+    :jump(_) => :jump(destination)
+    :branch(condition, _) => :branch(condition, destination)
+    else => self
+  }
+}
+
 pub fn Instruction.falls_through(self) -> Bool { self is not :jump(_) | :leave(_) }
 
 pub fn Function.add_register(edit self, holds: Type) -> Register {
