@@ -1,0 +1,93 @@
+import ./assembly
+
+const declarations = `
+  class Node { value: int, next: Node }
+  global kept: Node
+  extern unknown(Node) -> Node
+
+  fn link(holder: Node, held: Node) -> Node {
+    holder.next = held
+    return held
+  }
+
+  `
+
+// Runs a function whose lines are separated by semicolons. The unknown code adds 1 to the value.
+fn outcome(body: Str) -> Text {
+  header = "fn main() -> int \{\nframe 4\nvar a: Node, b: Node, n: int, m: int\n"
+  var machine = Machine(assembly.parse("{declarations}{header}{body.replace(";", "\n")}\n}"))
+  value = machine.call(1, [], 10, (_, arguments, edit memory) => {
+    memory.set(arguments[0], 0, memory.get(arguments[0], 0) + 1)
+    arguments[0]
+  }) catch fault {
+    return fault.name
+  }
+
+  "{value}"
+}
+
+test outcome {
+  "n = 7; m = -2; n = n / m; return n"                          => "-3"
+  "n = -9223372036854775808; m = -1; n = n / m; n = n + m; return n" => "9223372036854775807"
+  "n = n / m; return n"                                         => "division_by_zero"
+  "n = 3; m = 4; m = n * m; n = n < m; m = m - n; return m"     => "11"
+  "a = new Node; n = a.value; return n"                         => "0"
+  "a = new Node; b = new Node; n = a == b; return n"            => "0"
+  "a = new Node; a = a.next; n = a.value; return n"             => "null_reference"
+  "a = new Node; @kept = a; a = unknown(a); b = @kept; n = b.value; return n" => "1"
+  "a = new Node; b = link(a, a); a = a.next; n = a == b; return n" => "1"
+  "m = 1; n = 11; top:; n = n - m; if n goto top; return n"     => "0"
+  "m = 1; n = 12; top:; n = n - m; if n goto top; return n"     => "out_of_fuel"
+  "n = main(); return n"                                        => "out_of_fuel"
+
+  // Objects in the frame.
+  "n = 5; a = new Node at 0; a.value = n; a = new Node at 0; n = a.value; return n" => "0"
+  "a = new Node at 0; b = new Node at 2; b = link(a, b); n = a == b; return n" => "0"
+  "a = new Node at 0; b = new Node at 1; n = a.value; return n" => "stale_reference"
+  "a = new Node at 0; @kept = a; return n"                      => "frame_object_escaped"
+  "a = new Node at 0; unknown(a); return n"                     => "frame_object_escaped"
+  "a = new Node at 0; b = new Node; link(b, a); return n"       => "frame_object_escaped"
+}
+
+test "an object can't leave the frame that it's in" {
+  var machine = Machine(
+    assembly.parse(
+      declarations + `
+        fn returns() -> Node {
+          frame 2
+          var a: Node
+          a = new Node at 0
+          return a
+        }
+        fn stores(holder: Node) {
+          frame 2
+          var a: Node
+          a = new Node at 0
+          holder.next = a
+          return
+        }
+        fn lends() {
+          frame 2
+          var a: Node
+          a = new Node at 0
+          stores(a)
+          return
+        }
+        `
+    )
+  )
+
+  expect machine.call(each(1, 3), [], 10, (_, _, _) => 0) fails :frame_object_escaped
+}
+
+test "the host's values are checked" {
+  var machine = Machine(assembly.parse(declarations))
+  node = machine.memory.allocate(0)
+  expect machine.call(0, [node, node], 0, (_, _, _) => 0) == node
+  expect machine.call(0, [node], 0, (_, _, _) => 0) fails :bad_value
+  expect machine.call(0, [node, each(-1, node + 1)], 0, (_, _, _) => 0) fails :bad_value
+  expect machine.call(1, [], 0, (_, _, _) => 0) fails :bad_value
+  expect machine.memory.set(node, 1, 99) fails :bad_value
+  expect machine.memory.get(node, 2) fails :bad_value
+  expect machine.memory.allocate(1) fails :bad_value
+}
