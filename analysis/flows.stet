@@ -1,0 +1,178 @@
+// Traces where the objects of one function can flow, and which of them escape.
+//
+// It's an inclusion-based points-to analysis. A node is a value, or a field of an object that the
+// function makes. A fact says that a node may refer to an object, and each new fact is put through
+// the rules on its node. Facts are handled oldest first, which keeps routes short.
+
+part flows_rules
+
+import ../bytecode { ClassId, FieldId, Function, FunctionId, Module, Place, Position }
+import ./chains { Chains }
+import ./routes { Event, Route, Routes, Step }
+import ./values { Value, Values }
+
+// The values come first, so a Value is also a Node.
+pub type Node = u32
+
+// The sites come first, so a site's number is also an Object.
+pub type Object = u32
+
+// One `new`, which stands for every object that it makes. `route` starts after the `new`.
+pub data Site { position: Position, class: ClassId, first_field: Node, route: Route? = none }
+
+// Something that happens to an object, at an instruction of this function.
+type Action { position: Position, event: Event }
+
+// How an object got to a node, as a position in `trails`. Each has its last action and those
+// before.
+type Trail = u32
+type TrailLink { action: Action, earlier: Trail? }
+
+pub data Fact { node: Node, object: Object, trail: Trail? }
+
+// What's done with each object that reaches a node.
+type Rule =
+  | flow(to: Node, action: Action?)
+  | load(field: FieldId, to: Node, action: Action?)
+  | store(field: FieldId, source: Node, action: Action)
+  | escape(action: Action, rest: Route?)
+
+pub type Flows {
+  function: FunctionId,
+  pub readonly sites: List<Site> = [],
+  pub readonly facts: List<Fact> = [],
+  trails: List<TrailLink> = [],
+  rules: Chains<Rule>,
+  facts_at: Chains<u32>,
+  crowded_facts: Set<u64> = Set(),  // the facts that are too far down their node's list to search
+  handled_facts: Int = 0,
+  newly_escaped: List<Object> = [],
+}
+
+// A node's newest facts are searched in its list, which is quicker than hashing for most nodes.
+const searched_facts = 8
+
+pub fn Flows.trace(module: Module, id: FunctionId, values: Values, edit routes: Routes) -> Flows {
+  function = module.functions[id]
+  var flows = Flows { function: id, rules: Chains(values.count), facts_at: Chains(values.count) }
+  flows.add_sites(module, function, values)
+  flows.add_rules(module, function, values)
+  flows.solve(module, edit routes)
+  flows
+}
+
+// Any object that's already on the heap, and that code elsewhere may reach.
+fn Flows.outside(self) -> Object { u32(@sites.size) }
+
+fn Flows.add_nodes(edit self, count: Size) -> Node {
+  _ = @rules.add_keys(count)
+  @facts_at.add_keys(count)
+}
+
+fn Flows.add_fact(edit self, node: Node, object: Object, trail: Trail?, action: Action?) {
+  if not @note_if_new(node, object) { return }
+  var longer = trail
+  if action is some(last) and object != @outside() {
+    longer = u32(@trails.size)
+    @trails.push(TrailLink { action: last, earlier: trail })
+  }
+
+  @facts_at.add(node, u32(@facts.size))
+  @facts.push(Fact { node, object, trail: longer })
+}
+
+// If the fact is new, the caller has to add it, since this makes room for it among the newest.
+fn Flows.note_if_new(edit self, node: Node, object: Object) -> Bool {
+  var cursor = @facts_at.cursor(node), oldest_searched = object
+  for _ in 0..searched_facts {
+    oldest_searched = @facts[@facts_at.next(edit cursor) else return true].object
+    if oldest_searched == object { return false }
+  }
+
+  if @crowded_facts.has(fact_key(node, object)) { return false }
+  @crowded_facts.add(fact_key(node, oldest_searched))
+  true
+}
+
+fn fact_key(node: Node, object: Object) -> u64 { (u64(node) << 32) | u64(object) }
+
+fn Flows.solve(edit self, module: Module, edit routes: Routes) {
+  loop {
+    if @newly_escaped.pop() is some(object) {
+      @release_fields(module, edit routes, object)
+      continue
+    }
+
+    fact = @facts.get(@handled_facts) else return
+    @handled_facts += 1
+    var cursor = @rules.cursor(fact.node)
+    while @rules.next(edit cursor) is some(rule) { @apply(edit routes, rule, fact) }
+  }
+}
+
+// Adds a rule while solving, so it also has to catch up with the facts that were already handled.
+fn Flows.add_late_rule(edit self, edit routes: Routes, node: Node, rule: Rule) {
+  @rules.add(node, rule)
+  var cursor = @facts_at.cursor(node)
+  while @facts_at.next(edit cursor) is some(index) {
+    if index < @handled_facts { @apply(edit routes, rule, @facts[index]) }
+  }
+}
+
+fn Flows.apply(edit self, edit routes: Routes, rule: Rule, fact: Fact) {
+  is_site = fact.object < @sites.size
+  match rule {
+    :flow(to, action) => @add_fact(to, fact.object, fact.trail, action)
+    :load(field, to, action) if is_site => {
+      @add_late_rule(edit routes, @sites[fact.object].first_field + field, :flow(to, action))
+    }
+    :load(_, to, _) => @add_fact(to, @outside(), none, none)
+    :store(field, source, action) if is_site => {
+      @add_late_rule(edit routes, source, :flow(@sites[fact.object].first_field + field, action))
+    }
+    :store(_, source, action) => {
+      @add_late_rule(
+        edit routes,
+        source,
+        :escape(Action { ..action, event: :stored_on_heap }, none),
+      )
+    }
+    :escape(action, rest) => if is_site and @sites[fact.object].route is none {
+      @sites[fact.object].route = @route_along(edit routes, fact.trail, action, rest)
+      @newly_escaped.push(fact.object)
+    }
+  }
+}
+
+// Whatever an escaped object holds escapes too, and other code may put its own objects there.
+fn Flows.release_fields(edit self, module: Module, edit routes: Routes, holder: Object) {
+  site = @sites[holder]
+  held = Rule.escape(Action { position: site.position, event: :held }, site.route)
+  for index, field in module.classes[site.class].fields {
+    if field.holds == :int { continue }
+    node = u32(site.first_field + index)
+    @add_late_rule(edit routes, node, held)
+    @add_fact(node, @outside(), none, none)
+  }
+}
+
+// The route that follows a trail, then takes the last action, and then goes on with the rest.
+fn Flows.route_along(
+  self,
+  edit routes: Routes,
+  trail: Trail?,
+  last: Action,
+  rest: Route?,
+) -> Route {
+  var route = routes.prepend(@step(last), rest), earlier = trail
+  while earlier is some(link) {
+    route = routes.prepend(@step(@trails[link].action), route)
+    earlier = @trails[link].earlier
+  }
+
+  route
+}
+
+fn Flows.step(self, action: Action) -> Step {
+  Step { place: Place { function: @function, position: action.position }, event: action.event }
+}

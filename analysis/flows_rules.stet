@@ -1,0 +1,70 @@
+// Turns a function's instructions into the first facts and rules.
+
+part of flows
+
+fn Flows.add_sites(edit self, module: Module, function: Function, numbered: Values) {
+  for position, instruction in function.code {
+    :new(target) | :new_in_frame(target, _) = instruction else continue
+    class = function.class_of(target)
+    first_field = @add_nodes(module.classes[class].fields.size)
+    @sites.push(Site { position: u32(position), class, first_field })
+  }
+
+  for object, site in copy @sites {
+    made = numbered.results[site.position]
+    if made != values.null { @add_fact(made, u32(object), none, none) }
+  }
+}
+
+fn Flows.add_rules(edit self, module: Module, function: Function, numbered: Values) {
+  for index, holds in function.signature.parameters {
+    if holds != :int { @add_outside(values.parameter(index)) }
+  }
+
+  for merge in numbered.merges { @add_rule(merge.source, :flow(merge.merged, none)) }
+
+  // The newest rule is tried first, and a route should name the first escape in the code.
+  for position in reverse 0..function.code.size {
+    @add_instruction(module, function, numbered, u32(position))
+  }
+}
+
+fn Flows.add_instruction(
+  edit self,
+  module: Module,
+  function: Function,
+  numbered: Values,
+  position: Position,
+) {
+  operands = numbered.operands(position)
+  target = numbered.results[position]
+  match function.code[position] {
+    :load(_, _, field) => if target != values.null {
+      @add_rule(operands[0], :load(field, target, Action { position, event: :loaded }))
+    }
+    :store(_, field, _) => if operands[1] != values.null {
+      @add_rule(operands[0], :store(field, operands[1], Action { position, event: :stored }))
+    }
+    :load_global(_, _) => @add_outside(target)
+    :store_global(_, _) => @add_ending(operands[0], position, :stored_in_global)
+    :leave(some(_)) => @add_ending(operands[0], position, :returned)
+    :call(_, _, _) => {
+      for argument in operands { @add_ending(argument, position, :passed_to_unknown) }
+      @add_outside(target)
+    }
+    :constant(_, _) | :move(_, _) | :binary(_, _, _, _) | :new(_) | :new_in_frame(_, _) => {}
+    :jump(_) | :branch(_, _) | :leave(none) => {}
+  }
+}
+
+fn Flows.add_rule(edit self, node: Node, rule: Rule) {
+  if node != values.null { @rules.add(node, rule) }
+}
+
+fn Flows.add_ending(edit self, node: Node, position: Position, event: Event) {
+  @add_rule(node, :escape(Action { position, event }, none))
+}
+
+fn Flows.add_outside(edit self, node: Node) {
+  if node != values.null { @add_fact(node, @outside(), none, none) }
+}

@@ -1,0 +1,43 @@
+// The routes by which objects escape. Routes share their endings, so that a long chain of holders
+// or of calls takes no more room than its code.
+
+import ../bytecode { Place }
+
+// What an instruction does with the object that's being followed. After `held`, the route follows
+// the holder instead.
+pub table Event     | is_ending: Bool | message: Str {
+  made              | false           | "it's made"
+  stored            | false           | "it's stored in a field"
+  loaded            | false           | "it's loaded from a field"
+  held              | false           | "its holder, which the route now follows, is made"
+  returned          | true            | "it's returned"
+  stored_in_global  | true            | "it's stored in a global"
+  passed_to_unknown | true            | "it's passed to unknown code"
+  stored_on_heap    | true            | "it's stored in an object that may be on the heap"
+}
+
+pub data Step { place: Place, event: Event }
+
+// The rest of a route, from some step on.
+pub type Route = u32
+
+type Hop { step: Step, rest: Route? }
+
+pub type Routes { hops: List<Hop> = [] }
+
+pub fn Routes.new() -> Routes { Routes {} }
+
+pub fn Routes.prepend(edit self, step: Step, rest: Route?) -> Route {
+  @hops.push(Hop { step, rest })
+  u32(@hops.size - 1)
+}
+
+pub fn Routes.steps(self, route: Route) -> List<Step> {
+  var steps = List<Step>(), rest: Route? = route
+  while rest is some(hop) {
+    steps.push(@hops[hop].step)
+    rest = @hops[hop].rest
+  }
+
+  steps
+}

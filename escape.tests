@@ -1,0 +1,50 @@
+import ./helpers { module_with }
+
+// For each `new` in main, its storage, or else the events and positions on its route.
+fn fates(body: Str) -> Text {
+  optimized = optimize(module_with(body))
+  optimized.allocations
+    .map(allocation => {
+      steps = optimized.route(allocation).map(step => "{step.event.name} {step.place.position}")
+      if allocation.storage == :heap { steps[1..].join(", ") } else { "{allocation.storage.name}" }
+    })
+    .join(" | ")
+}
+
+test fates {
+  "p = new Point; p.x = n; n = p.y"                       => "local"
+  "q = new Point"                                         => "returned 1"
+  "p = new Point; @cursor = p; plot(p)"                   => "stored_in_global 1"
+  "p = new Point; plot(p)"                                => "passed_to_unknown 1"
+
+  // A register that's reused doesn't mix its objects up, and code that can't run does nothing.
+  "p = new Point; p.x = n; p = new Point; plot(p)"        => "local | passed_to_unknown 3"
+  "p = new Point; if n goto end; p = new Point; plot(p); end:; n = p.x" => "local | passed_to_unknown 3"
+  "p = new Point; goto end; plot(p); end:"                => "local"
+
+  // Through fields.
+  "r = new Rect; p = new Point; r.origin = p; q = r.origin" => "local | stored 2, loaded 3, returned 4"
+  "r = new Rect; p = new Point; r.origin = p; q = r.size" => "local | local"
+  "r = new Rect; p = new Point; draw(r); r.size = p"      => "passed_to_unknown 2 | stored 3, held 0, passed_to_unknown 2"
+  "r = @selection; p = new Point; r.size = p"             => "stored_on_heap 2"
+  "r = fetch(); p = new Point; r.size = p"                => "stored_on_heap 2"
+  "p = new Point; given.size = p"                         => "stored_on_heap 1"
+  "r = new Rect; p = @cursor; r.size = p"                 => "local"
+  "a = new Node; b = new Node; a.next = b; b.next = a"    => "local | local"
+}
+
+test "unknown code may have put its own object in a field" {
+  more = "extern grow(Node)"
+  body = "a = new Node; grow(a); a = a.next; b = new Node; a.next = b"
+  optimized = optimize(module_with(body, more))
+  expect optimized.route(optimized.allocations[1]).last()?.event == :stored_on_heap
+}
+
+test "a field can hold more objects than are searched in place" {
+  body = "r = new Rect;" + "p = new Point; r.size = p; r.size = p;".repeat(40) + "q = r.size"
+  expect optimize(module_with(body)).allocations.count(each => each.storage == :heap) == 40
+}
+
+test "a malformed module is refused" {
+  expect optimize(module_with("p = r")) fails verifier.Invalid { problem: :wrong_type, .. }
+}
