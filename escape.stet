@@ -2,9 +2,8 @@
 
 pub module
 
-import ./analysis/flows { Flows }
+import ./analysis/confinement
 import ./analysis/routes { Route, Routes }
-import ./analysis/values { Values }
 import ./bytecode { ClassId, Module, Place }
 import ./verifier
 
@@ -29,18 +28,13 @@ pub type Optimized {
 pub fn optimize(module: Module) -> Optimized fails verifier.Invalid {
   verifier.verify(module)
   var optimized = Optimized { allocations: [], routes: Routes() }
-  for id, function in module.functions {
-    for site in Flows.trace(
-      module,
-      u32(id),
-      Values(module, function),
-      edit optimized.routes,
-    ).sites {
+  for id in 0..module.functions.size {
+    for finding in confinement.examine(module, u32(id), edit optimized.routes) {
       optimized.allocations.push(Allocation {
-        place: Place { function: u32(id), position: site.position },
-        class: site.class,
-        storage: if site.route is none { :local } else { :heap },
-        route: site.route,
+        place: Place { function: u32(id), position: finding.position },
+        class: finding.class,
+        storage: if finding.fate is :confined(_) { :local } else { :heap },
+        route: if finding.fate is :escapes(route) { route } else { none },
       })
     }
   }

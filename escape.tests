@@ -33,6 +33,28 @@ test fates {
   "a = new Node; b = new Node; a.next = b; b.next = a"    => "local | local"
 }
 
+fn fates_in_loop(body: Str) -> Text { fates("top:; {body}; if n goto top") }
+
+test fates_in_loop {
+  "p = new Point; p.x = n"                                     => "local"
+  "if n goto skip; p = new Point; skip:; m = p.x"              => "local"
+  "m = p.x; p = new Point; p.x = m"                            => "local"
+  "q = p; p = new Point; m = q.x; q = null"                    => "outlives_turn 1"
+
+  // This turn's holder can't have the last turn's object, whichever is made first.
+  "r = new Rect; p = new Point; r.size = p; p = r.size"        => "local | local"
+  "p = new Point; r = new Rect; r.size = p; p = r.size"        => "local | local"
+
+  // A list that grows, and what the last turn's holder has.
+  "b = new Node; b.next = a; a = b"                            => "outlives_turn 0"
+  "s = r; r = new Rect; p = new Point; r.size = p; p = s.size" => "outlives_turn 1 | stored 3, held 1, outlives_turn 1"
+}
+
+test "a holder from before the loop keeps an object for the next turn" {
+  body = "r = new Rect; top:; p = new Point; q = r.size; m = p == q; r.size = p; if n goto top"
+  expect fates(body + "; q = null") == "local | outlives_turn 1"
+}
+
 test "unknown code may have put its own object in a field" {
   more = "extern grow(Node)"
   body = "a = new Node; grow(a); a = a.next; b = new Node; a.next = b"

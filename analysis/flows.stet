@@ -18,7 +18,13 @@ pub type Node = u32
 pub type Object = u32
 
 // One `new`, which stands for every object that it makes. `route` starts after the `new`.
-pub data Site { position: Position, class: ClassId, first_field: Node, route: Route? = none }
+pub data Site {
+  position: Position,
+  class: ClassId,
+  first_field: Node,
+  field_count: u32,
+  route: Route? = none,
+}
 
 // Something that happens to an object, at an instruction of this function.
 type Action { position: Position, event: Event }
@@ -59,6 +65,18 @@ pub fn Flows.trace(module: Module, id: FunctionId, values: Values, edit routes: 
   flows.add_rules(module, function, values)
   flows.solve(module, edit routes)
   flows
+}
+
+pub fn Flows.is_confined(self, object: Object) -> Bool {
+  object < @sites.size and @sites[object].route is none
+}
+
+// For a site whose objects can't all have the same storage. What they hold has to stay with them.
+pub fn Flows.keep_on_heap(edit self, module: Module, edit routes: Routes, site: Object) {
+  again = Action { position: @sites[site].position, event: :outlives_turn }
+  @sites[site].route = @route_along(edit routes, none, again, none)
+  @newly_escaped.push(site)
+  @solve(module, edit routes)
 }
 
 // Any object that's already on the heap, and that code elsewhere may reach.
@@ -137,7 +155,7 @@ fn Flows.apply(edit self, edit routes: Routes, rule: Rule, fact: Fact) {
         :escape(Action { ..action, event: :stored_on_heap }, none),
       )
     }
-    :escape(action, rest) => if is_site and @sites[fact.object].route is none {
+    :escape(action, rest) => if @is_confined(fact.object) {
       @sites[fact.object].route = @route_along(edit routes, fact.trail, action, rest)
       @newly_escaped.push(fact.object)
     }

@@ -6,8 +6,9 @@ fn Flows.add_sites(edit self, module: Module, function: Function, numbered: Valu
   for position, instruction in function.code {
     :new(target) | :new_in_frame(target, _) = instruction else continue
     class = function.class_of(target)
-    first_field = @add_nodes(module.classes[class].fields.size)
-    @sites.push(Site { position: u32(position), class, first_field })
+    field_count = u32(module.classes[class].fields.size)
+    first_field = @add_nodes(field_count)
+    @sites.push(Site { position: u32(position), class, first_field, field_count })
   }
 
   for object, site in copy @sites {

@@ -14,6 +14,7 @@ pub table Event     | is_ending: Bool | message: Str {
   stored_in_global  | true            | "it's stored in a global"
   passed_to_unknown | true            | "it's passed to unknown code"
   stored_on_heap    | true            | "it's stored in an object that may be on the heap"
+  outlives_turn     | true            | "it may still be in use when a loop makes the next one"
 }
 
 pub data Step { place: Place, event: Event }
