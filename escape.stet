@@ -5,12 +5,12 @@ pub module
 import ./analysis/confinement
 import ./analysis/routes { Route, Routes }
 import ./bytecode { ClassId, Module, Place }
+import ./rewriting/rewrite
 import ./verifier
 
 pub type Event = routes.Event
 pub type Step = routes.Step
-
-pub type Storage = local | heap
+pub type Storage = rewrite.Storage
 
 // What became of one `new`. Its place is in the original module.
 pub type Allocation {
@@ -21,19 +21,22 @@ pub type Allocation {
 }
 
 pub type Optimized {
+  pub module: Module,
   pub readonly allocations: List<Allocation>,  // in the order of the original code
   routes: Routes,
 }
 
 pub fn optimize(module: Module) -> Optimized fails verifier.Invalid {
   verifier.verify(module)
-  var optimized = Optimized { allocations: [], routes: Routes() }
+  var optimized = Optimized { module, allocations: [], routes: Routes() }
   for id in 0..module.functions.size {
-    for finding in confinement.examine(module, u32(id), edit optimized.routes) {
+    findings = confinement.examine(module, u32(id), edit optimized.routes)
+    storage = rewrite.rewrite(module, edit optimized.module.functions[id], findings)
+    for index, finding in findings {
       optimized.allocations.push(Allocation {
         place: Place { function: u32(id), position: finding.position },
         class: finding.class,
-        storage: if finding.fate is :confined(_) { :local } else { :heap },
+        storage: storage[index],
         route: if finding.fate is :escapes(route) { route } else { none },
       })
     }

@@ -3,8 +3,6 @@
 
 pub module
 
-must not panic
-
 import ./bytecode { Callee, FieldId, Function, Instruction, Module, Register, Signature, Type }
 
 pub table Problem   | message: Str {
@@ -33,6 +31,8 @@ Invalid is Shown {
 
 // It doesn't check that objects in frames are used safely. The machine does, as it runs.
 pub fn verify(module: Module) fails Invalid {
+  claim never panics
+
   for class in module.classes {
     for field in class.fields { check_type(module, class.name, field.holds) }
   }

@@ -33,6 +33,7 @@ pub fn Blocks.new(code: [Instruction]) -> Blocks {
     if last.falls_through() { edges_so_far.add(block + 1) }
   })
 
+  // allow(slow-guard): the list has one item.
   var order = edges.postorder([0])
   order.reverse()
   Blocks { starts, block_at, edges, order }

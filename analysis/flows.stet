@@ -62,7 +62,7 @@ pub fn Flows.trace(module: Module, id: FunctionId, values: Values, edit routes: 
   function = module.functions[id]
   var flows = Flows { function: id, rules: Chains(values.count), facts_at: Chains(values.count) }
   flows.add_sites(module, function, values)
-  flows.add_rules(module, function, values)
+  flows.add_rules(function, values)
   flows.solve(module, edit routes)
   flows
 }
@@ -129,6 +129,7 @@ fn Flows.solve(edit self, module: Module, edit routes: Routes) {
 }
 
 // Adds a rule while solving, so it also has to catch up with the facts that were already handled.
+// allow(may-not-terminate): a late rule is a flow or an escape, and neither adds another rule.
 fn Flows.add_late_rule(edit self, edit routes: Routes, node: Node, rule: Rule) {
   @rules.add(node, rule)
   var cursor = @facts_at.cursor(node)

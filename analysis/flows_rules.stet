@@ -17,7 +17,7 @@ fn Flows.add_sites(edit self, module: Module, function: Function, numbered: Valu
   }
 }
 
-fn Flows.add_rules(edit self, module: Module, function: Function, numbered: Values) {
+fn Flows.add_rules(edit self, function: Function, numbered: Values) {
   for index, holds in function.signature.parameters {
     if holds != :int { @add_outside(values.parameter(index)) }
   }
@@ -26,17 +26,11 @@ fn Flows.add_rules(edit self, module: Module, function: Function, numbered: Valu
 
   // The newest rule is tried first, and a route should name the first escape in the code.
   for position in reverse 0..function.code.size {
-    @add_instruction(module, function, numbered, u32(position))
+    @add_instruction(function, numbered, u32(position))
   }
 }
 
-fn Flows.add_instruction(
-  edit self,
-  module: Module,
-  function: Function,
-  numbered: Values,
-  position: Position,
-) {
+fn Flows.add_instruction(edit self, function: Function, numbered: Values, position: Position) {
   operands = numbered.operands(position)
   target = numbered.results[position]
   match function.code[position] {
