@@ -1,0 +1,110 @@
+// Runs random modules before and after they're optimized. The machine stops at any use of storage
+// that another object has taken, and at any frame object that gets out, so those show up here too.
+
+import random { Rng }
+import ../assembly
+import ../bytecode { Module }
+import ../escape
+import ../machine { Machine, Memory }
+import ./generator { Calls, random_module }
+
+// The worst unknown code: it keeps every object that it can reach, looks at them all on each call,
+// rewires them, and hands them back. It numbers objects as it finds them, so that runs compare.
+type Snoop { rng: Rng = random.new(1), known: List<Int> = [], seen: List<Int> = [] }
+
+fn Snoop.see(edit self, holds: bytecode.Type, value: Int) {
+  if holds == :int or value == 0 {
+    @seen.push(value)
+    return
+  }
+
+  @known.push_unique(value)
+  @seen.push(1 + (@known.find(value) else panic("it was just added")))
+}
+
+fn Snoop.look_around(edit self, module: Module, memory: Memory) {
+  for index, global in module.globals { @see(global.holds, memory.globals[index]) }
+  var next = 0
+  while @known.get(next) is some(object) {
+    for index, field in module.classes[memory.class_of(object)].fields {
+      @see(field.holds, memory.get(object, u32(index)))
+    }
+
+    next += 1
+  }
+}
+
+fn Snoop.invent(edit self, holds: bytecode.Type, edit memory: Memory) -> Int {
+  :object(class) = holds else return @rng.below(2)
+  kept = @rng.choice(@known.filter(object => memory.class_of(object) == class))
+  if kept is some(object) and @rng.chance(0.7) { object } else { memory.allocate(class) }
+}
+
+fn Snoop.answer(edit self, module: Module, id: u32, arguments: [Int], edit memory: Memory) -> Int {
+  signature = module.externs[id].signature
+  @seen.push(id)
+  for index, holds in signature.parameters { @see(holds, arguments[index]) }
+  @look_around(module, memory)
+  if @rng.choice(@known) is some(object) {
+    fields = module.classes[memory.class_of(object)].fields.map(field => field.holds)
+    for index, holds in fields {
+      if @rng.chance(0.3) { memory.set(object, u32(index), @invent(holds, edit memory)) }
+    }
+  }
+
+  @invent(signature.returns else panic("each has a result"), edit memory)
+}
+
+data Run { seen: List<Int>, fault: machine.Fault?, heap_allocations: Int }
+
+fn run(module: Module) -> Run {
+  var running = Machine(module), snoop = Snoop {}, fault: machine.Fault? = none
+  returns = module.functions[0].signature.returns else panic("each has a result")
+  _ = {
+    value = running.call(0, [], 40, (id, arguments, edit memory) => {
+      snoop.answer(module, id, arguments, edit memory)
+    })
+
+    snoop.see(returns, value)
+  } catch e {
+    fault = e
+  }
+
+  snoop.look_around(module, running.memory)
+  Run { seen: snoop.seen, fault, heap_allocations: running.heap_allocations }
+}
+
+// Returns the runs before and after.
+fn compare(module: Module) -> (Run, Run) {
+  optimized = escape.optimize(module)
+  (before, after) = (run(module), run(optimized.module))
+  expect after.fault == before.fault
+  expect after.seen == before.seen
+  expect after.heap_allocations <= before.heap_allocations
+
+  left = optimized.module.functions.sum(function => function.code.count(each => each is :new(_)))
+  expect left == optimized.allocations.count(allocation => allocation.storage == :heap)
+  (before, after)
+}
+
+test "an optimized module does what the original did" (seed: u32, calls: Calls) {
+  for offset in 0..10 { _ = compare(random_module(Int(seed) * 10 + offset, calls)) }
+}
+
+test "so does one that's optimized twice" (seed: u32, calls: Calls) {
+  _ = compare(escape.optimize(random_module(seed, calls)).module)
+}
+
+test "an optimized module can be printed and read back" (seed: u32, calls: Calls) {
+  module = escape.optimize(random_module(seed, calls)).module
+  text = assembly.print(module)
+  expect assembly.print(assembly.parse(text)) == text
+  expect run(assembly.parse(text)) == run(module)
+}
+
+test "the random modules mostly run to their end, and much of what they allocate is saved" {
+  runs = List.filled_by(500, seed => compare(random_module(seed, :forward)))
+  expect runs.count(((before, _)) => before.fault is none) > 250
+  allocated = runs.sum(((before, _)) => before.heap_allocations)
+  expect runs.sum(((_, after)) => after.heap_allocations) < allocated / 2
+}

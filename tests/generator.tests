@@ -1,0 +1,171 @@
+// Makes random modules that verify. They have few registers, so that objects often meet, and any
+// jumps at all, so that loops can have several entrances.
+
+import random { Rng }
+import ../assembly
+import ../bytecode { Callee, Function, Module, Operator, Register, Signature, Type }
+
+const declarations = `
+  class Point { x: int, y: int }
+  class Rect { origin: Point, size: Point }
+  class Node { value: int, next: Node, bounds: Rect }
+  class Token { }
+  global cursor: Point
+  global head: Node
+  extern log(int) -> int
+  extern draw(Rect) -> Point
+  extern swap(Node) -> Node
+  `
+
+const types: List<Type> = [:int, :object(0), :object(1), :object(2), :object(3)]
+
+// A function only calls later ones under `forward`.
+pub type Calls = no_calls | forward | recursive
+
+pub fn random_module(seed: Int, calls: Calls) -> Module {
+  var rng = random.new(seed)
+  var module = assembly.parse(declarations) catch e { panic("{e}") }
+  for id in 0..1 + rng.below(4) {
+    parameters = List.filled_by(if id == 0 { 0 } else { 1 + rng.below(3) }, _ => any_type(edit rng))
+    signature = Signature { parameters, returns: any_type(edit rng) }
+    module.functions.push(Function { name: "f{id}", signature, registers: parameters })
+  }
+
+  for id in 0..module.functions.size {
+    first_callee = match calls {
+      :no_calls => module.functions.size
+      :forward => id + 1
+      :recursive => 0
+    }
+
+    var writer = Writer { rng, function: module.functions[id], first_callee }
+    writer.write_body(module)
+    rng = writer.rng
+    module.functions[id] = writer.function
+  }
+
+  module
+}
+
+// Nodes and Rects come up the most, since they can hold other objects.
+fn any_type(edit rng: Rng) -> Type { types[[0, 1, 1, 2, 2, 2, 3, 3, 3, 3, 4][rng.below(11)]] }
+
+type Writer { rng: Rng, function: Function, first_callee: Int }
+
+fn Writer.write_body(edit self, module: Module) {
+  for holds in types {
+    for _ in 0..2 {
+      register = @function.add_register(holds)
+      if holds == :int {
+        @function.code.push(:constant(register, 1 + @rng.below(9)))
+      } else if @rng.chance(0.8) {
+        @function.code.push(:new(register))
+      }
+    }
+  }
+
+  body_start = @function.code.size
+  leak_chance = [0.0, 0.03, 0.1][@rng.below(3)]
+  jump_chance = [0.0, 0.05, 0.15][@rng.below(3)]
+  var jumps = List<Int>()
+  for _ in 0..2 + @rng.below(30) {
+    if @rng.chance(leak_chance) {
+      @write_leak(module)
+    } else if @rng.chance(jump_chance) {
+      jumps.push(@write_jump())
+    } else {
+      @write_statement(module)
+    }
+  }
+
+  @function.code.push(:leave(@pick(@function.signature.returns else panic("each has a result"))))
+  for jump in jumps {
+    destination = u32(body_start + @rng.below(@function.code.size - body_start))
+    @function.code[jump] = @function.code[jump].with_destination(destination)
+  }
+}
+
+fn Writer.pick(edit self, holds: Type) -> Register {
+  loop {
+    register = @rng.below(@function.registers.size)
+    if @function.registers[register] == holds { return u32(register) }
+  }
+}
+
+fn Writer.pick_any(edit self) -> Register { @pick(any_type(edit @rng)) }
+fn Writer.pick_like(edit self, other: Register) -> Register { @pick(@function.registers[other]) }
+
+fn Writer.write_call(edit self, module: Module, callee: Callee) {
+  signature = module.signature_of(callee)
+  arguments = signature.parameters.map(holds => @pick(holds))
+  target = if signature.returns is some(holds) and @rng.chance(0.8) { @pick(holds) } else { none }
+  @function.add_call(target, callee, arguments)
+}
+
+fn Writer.write_leak(edit self, module: Module) {
+  global = u32(@rng.below(module.globals.size))
+  register = @pick(module.globals[global].holds)
+  match @rng.below(3) {
+    0 => @function.code.push(:store_global(global, register))
+    1 => @function.code.push(:load_global(register, global))
+    else => @write_call(module, :extern(u32(1 + @rng.below(2))))
+  }
+}
+
+// Returns the position of the jump, whose destination is still to be chosen.
+fn Writer.write_jump(edit self) -> Int {
+  match @rng.below(6) {
+    0 => @function.code.push(:jump(0))
+    1 => @function.code.push(:branch(@pick_any(), 0))
+    else => {
+      coin = @pick(:int)
+      @function.add_call(coin, :extern(0), [@pick(:int)])
+      @function.code.push(:branch(coin, 0))
+    }
+  }
+
+  @function.code.size - 1
+}
+
+fn Writer.write_statement(edit self, module: Module) {
+  register = @pick_any()
+  match @rng.below(16) {
+    0 | 1 | 2 if @function.registers[register] != :int => @function.code.push(:new(register))
+    3 => @function.code.push(:move(register, @pick_like(register)))
+    4 => @function.code.push(:binary(@pick(:int), :equal, register, @pick_like(register)))
+    5 => {
+      operator = @rng.choice(Operator.all) else panic("there are operators")
+      @function.code.push(:binary(@pick(:int), operator, @pick(:int), @pick(:int)))
+    }
+    6 if @rng.chance(0.2) => @function.code.push(:constant(register, 0))
+    7 | 8 | 9 if @first_callee < module.functions.size => {
+      callee = @first_callee + @rng.below(module.functions.size - @first_callee)
+      @write_call(module, :function(u32(callee)))
+    }
+    else => @write_field_access(module)
+  }
+}
+
+fn Writer.write_field_access(edit self, module: Module) {
+  class = u32([0, 1, 1, 2, 2, 2][@rng.below(6)])
+  base = @pick(:object(class))
+  field = u32(@rng.below(module.classes[class].fields.size))
+  holds = module.classes[class].fields[field].holds
+  other = @pick(holds)
+
+  // Most accesses skip a null base, or few runs would get far.
+  skip = @function.code.size + 1
+  is_guarded = @rng.chance(0.95)
+  if is_guarded {
+    @function.code.extend([:branch(base, u32(skip + 1)), :jump(0)])
+  }
+
+  if @rng.chance(0.5) {
+    @function.code.push(:store(base, field, other))
+  } else {
+    @function.code.push(:load(other, base, field))
+    if holds == :int { @function.add_call(none, :extern(0), [other]) }
+  }
+
+  if is_guarded { @function.code[skip] = :jump(u32(@function.code.size)) }
+}
