@@ -183,8 +183,8 @@ fn Reader.read_register(self, edit line: Line, edit function: Function) {
   register = function.add_register(holds)
   if name is "new" | "null" { fail line.error("a register can't be called {name}") }
 
-  // A register that's added later is printed by its number, which mustn't be taken.
-  if name.starts_with("%") and name != "%{register}" {
+  // The name of a register that's added later ends with its number, so that mustn't be taken.
+  if name.has('%') and not name.ends_with("%{register}") {
     fail line.error("{name} is declared as register {register}")
   }
 

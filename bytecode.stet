@@ -79,6 +79,8 @@ pub fn Class.words(self) -> Int {
   max(@fields.size, 1)
 }
 
+pub fn Class.can_hold_objects(self) -> Bool { @fields.any(field => field.holds != :int) }
+
 // The register that the instruction writes, after it has read its operands.
 pub fn Instruction.target(self) -> Register? {
   match self {

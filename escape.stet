@@ -26,12 +26,14 @@ pub type Optimized {
   routes: Routes,
 }
 
-pub fn optimize(module: Module) -> Optimized fails verifier.Invalid {
+// `split_depth` is how many levels of nested objects may be broken into registers, and deeper ones
+// go in the frame. Each level takes a pass over the function. With 0, only frames are used.
+pub fn optimize(module: Module, split_depth: Size = 8) -> Optimized fails verifier.Invalid {
   verifier.verify(module)
   var optimized = Optimized { module, allocations: [], routes: Routes() }
   for id in 0..module.functions.size {
     findings = confinement.examine(module, u32(id), edit optimized.routes)
-    storage = rewrite.rewrite(module, edit optimized.module.functions[id], findings)
+    storage = rewrite.rewrite(module, edit optimized.module.functions[id], findings, split_depth)
     for index, finding in findings {
       optimized.allocations.push(Allocation {
         place: Place { function: u32(id), position: finding.position },

@@ -6,44 +6,44 @@ fn fates(body: Str) -> Text {
   optimized.allocations
     .map(allocation => {
       steps = optimized.route(allocation).map(step => "{step.event.name} {step.place.position}")
-      if allocation.storage == :heap { steps[1..].join(", ") } else { "frame" }
+      if allocation.storage == :heap { steps[1..].join(", ") } else { "local" }
     })
     .join(" | ")
 }
 
 test fates {
-  "p = new Point; p.x = n; n = p.y"                       => "frame"
+  "p = new Point; p.x = n; n = p.y"                       => "local"
   "q = new Point"                                         => "returned 1"
   "p = new Point; @cursor = p; plot(p)"                   => "stored_in_global 1"
   "p = new Point; plot(p)"                                => "passed_to_unknown 1"
 
   // A register that's reused doesn't mix its objects up, and code that can't run does nothing.
-  "p = new Point; p.x = n; p = new Point; plot(p)"        => "frame | passed_to_unknown 3"
-  "p = new Point; if n goto end; p = new Point; plot(p); end:; n = p.x" => "frame | passed_to_unknown 3"
-  "p = new Point; goto end; plot(p); end:"                => "frame"
+  "p = new Point; p.x = n; p = new Point; plot(p)"        => "local | passed_to_unknown 3"
+  "p = new Point; if n goto end; p = new Point; plot(p); end:; n = p.x" => "local | passed_to_unknown 3"
+  "p = new Point; goto end; plot(p); end:"                => "local"
 
   // Through fields.
-  "r = new Rect; p = new Point; r.origin = p; q = r.origin" => "frame | stored 2, loaded 3, returned 4"
-  "r = new Rect; p = new Point; r.origin = p; q = r.size" => "frame | frame"
+  "r = new Rect; p = new Point; r.origin = p; q = r.origin" => "local | stored 2, loaded 3, returned 4"
+  "r = new Rect; p = new Point; r.origin = p; q = r.size" => "local | local"
   "r = new Rect; p = new Point; draw(r); r.size = p"      => "passed_to_unknown 2 | stored 3, held 0, passed_to_unknown 2"
   "r = @selection; p = new Point; r.size = p"             => "stored_on_heap 2"
   "r = fetch(); p = new Point; r.size = p"                => "stored_on_heap 2"
   "p = new Point; given.size = p"                         => "stored_on_heap 1"
-  "r = new Rect; p = @cursor; r.size = p"                 => "frame"
-  "a = new Node; b = new Node; a.next = b; b.next = a"    => "frame | frame"
+  "r = new Rect; p = @cursor; r.size = p"                 => "local"
+  "a = new Node; b = new Node; a.next = b; b.next = a"    => "local | local"
 }
 
 fn fates_in_loop(body: Str) -> Text { fates("top:; {body}; if n goto top") }
 
 test fates_in_loop {
-  "p = new Point; p.x = n"                                     => "frame"
-  "if n goto skip; p = new Point; skip:; m = p.x"              => "frame"
-  "m = p.x; p = new Point; p.x = m"                            => "frame"
+  "p = new Point; p.x = n"                                     => "local"
+  "if n goto skip; p = new Point; skip:; m = p.x"              => "local"
+  "m = p.x; p = new Point; p.x = m"                            => "local"
   "q = p; p = new Point; m = q.x; q = null"                    => "outlives_turn 1"
 
   // This turn's holder can't have the last turn's object, whichever is made first.
-  "r = new Rect; p = new Point; r.size = p; p = r.size"        => "frame | frame"
-  "p = new Point; r = new Rect; r.size = p; p = r.size"        => "frame | frame"
+  "r = new Rect; p = new Point; r.size = p; p = r.size"        => "local | local"
+  "p = new Point; r = new Rect; r.size = p; p = r.size"        => "local | local"
 
   // A list that grows, and what the last turn's holder has.
   "b = new Node; b.next = a; a = b"                            => "outlives_turn 0"
@@ -52,11 +52,11 @@ test fates_in_loop {
 
 test "a holder from before the loop keeps an object for the next turn" {
   body = "r = new Rect; top:; p = new Point; q = r.size; m = p == q; r.size = p; if n goto top"
-  expect fates(body + "; q = null") == "frame | outlives_turn 1"
+  expect fates(body + "; q = null") == "local | outlives_turn 1"
 }
 
 fn frame_offsets(body: Str) -> List<u32> {
-  optimize(module_with(body)).allocations.filter_map(allocation => {
+  optimize(module_with(body), split_depth: 0).allocations.filter_map(allocation => {
     if allocation.storage is :frame(offset) { offset } else { none }
   })
 }
@@ -73,13 +73,13 @@ test frame_offsets {
 test "a holder keeps its object in use, but only while it's in use itself" {
   held = "r = new Rect; p = new Point; r.size = p; p = new Point; p = r.size"
   expect frame_offsets(held) == [0, 2, 4]
-  expect optimize(module_with("{held}; p = new Point")).module.functions[0].frame_words == 6
+  expect optimize(module_with("{held}; p = new Point"), 0).module.functions[0].frame_words == 6
 }
 
 test "objects with no fields have addresses of their own" {
   more = "class Token \{}; fn f() -> int \{; var t: Token, u: Token, n: int"
   body = "t = new Token; u = new Token; n = t == u; return n; }"
-  expect optimize(module_with("", "{more}; {body}")).module.functions[1].frame_words == 2
+  expect optimize(module_with("", "{more}; {body}"), 0).module.functions[1].frame_words == 2
 }
 
 test "an object that the input has in a frame is judged like any other" {

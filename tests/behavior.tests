@@ -75,8 +75,8 @@ fn run(module: Module) -> Run {
 }
 
 // Returns the runs before and after.
-fn compare(module: Module) -> (Run, Run) {
-  optimized = escape.optimize(module)
+fn compare(module: Module, split_depth: Size = 8) -> (Run, Run) {
+  optimized = escape.optimize(module, split_depth)
   (before, after) = (run(module), run(optimized.module))
   expect after.fault == before.fault
   expect after.seen == before.seen
@@ -89,6 +89,12 @@ fn compare(module: Module) -> (Run, Run) {
 
 test "an optimized module does what the original did" (seed: u32, calls: Calls) {
   for offset in 0..10 { _ = compare(random_module(Int(seed) * 10 + offset, calls)) }
+}
+
+test "so does one that only uses frames" (seed: u32, calls: Calls) {
+  for offset in 0..10 {
+    _ = compare(random_module(Int(seed) * 10 + offset, calls), split_depth: 0)
+  }
 }
 
 test "so does one that's optimized twice" (seed: u32, calls: Calls) {
