@@ -30,21 +30,21 @@ pub type Optimized {
 // go in the frame. Each level takes a pass over the function. With 0, only frames are used.
 pub fn optimize(module: Module, split_depth: Size = 8) -> Optimized fails verifier.Invalid {
   verifier.verify(module)
-  var optimized = Optimized { module, allocations: [], routes: Routes() }
-  for id in 0..module.functions.size {
-    findings = confinement.examine(module, u32(id), edit optimized.routes)
-    storage = rewrite.rewrite(module, edit optimized.module.functions[id], findings, split_depth)
+  var rewritten = module, allocations = List<Allocation>()
+  found_routes = confinement.examine_module(module, (id, numbered, findings) => {
+    storage = rewrite.rewrite(module, edit rewritten.functions[id], numbered, findings, split_depth)
     for index, finding in findings {
-      optimized.allocations.push(Allocation {
-        place: Place { function: u32(id), position: finding.position },
+      allocations.push(Allocation {
+        place: Place { function: id, position: finding.position },
         class: finding.class,
         storage: storage[index],
         route: if finding.fate is :escapes(route) { route } else { none },
       })
     }
-  }
+  })
 
-  optimized
+  allocations.sort_by_int(allocation => allocation.place.function)
+  Optimized { module: rewritten, allocations, routes: found_routes }
 }
 
 // How one of these allocations escapes, from its `new` on. It's empty if the object left the heap.

@@ -28,7 +28,7 @@ test fates {
   "r = new Rect; p = new Point; draw(r); r.size = p"      => "passed_to_unknown 2 | stored 3, held 0, passed_to_unknown 2"
   "r = @selection; p = new Point; r.size = p"             => "stored_on_heap 2"
   "r = fetch(); p = new Point; r.size = p"                => "stored_on_heap 2"
-  "p = new Point; given.size = p"                         => "stored_on_heap 1"
+  "p = new Point; given.size = p"                         => "stored_in_callers_object 1"
   "r = new Rect; p = @cursor; r.size = p"                 => "local"
   "a = new Node; b = new Node; a.next = b; b.next = a"    => "local | local"
 }

@@ -6,15 +6,16 @@
 
 part flows_rules
 
-import ../bytecode { ClassId, FieldId, Function, FunctionId, Module, Place, Position }
+import ../bytecode { ClassId, Function, FunctionId, Module, Place, Position }
 import ./chains { Chains }
 import ./routes { Event, Route, Routes, Step }
+import ./summary { Effect, Field, Role, Summary }
 import ./values { Value, Values }
 
 // The values come first, so a Value is also a Node.
 pub type Node = u32
 
-// The sites come first, so a site's number is also an Object.
+// The sites come first, so a site's number is also an Object. The roles of the summary follow.
 pub type Object = u32
 
 // One `new`, which stands for every object that it makes. `route` starts after the `new`.
@@ -25,6 +26,10 @@ pub data Site {
   field_count: u32,
   route: Route? = none,
 }
+
+// The objects that callers lend: a parameter, or all that's reached from one with the same last
+// field. Going by the last field keeps a walk along a list finite.
+type Borrowed { parameter: u32, has_leaked: Bool = false }
 
 // Something that happens to an object, at an instruction of this function.
 type Action { position: Position, event: Event }
@@ -39,14 +44,19 @@ pub data Fact { node: Node, object: Object, trail: Trail? }
 // What's done with each object that reaches a node.
 type Rule =
   | flow(to: Node, action: Action?)
-  | load(field: FieldId, to: Node, action: Action?)
-  | store(field: FieldId, source: Node, action: Action)
+  | load(field: Field, to: Node, action: Action?)
+  | store(field: Field, source: Node, action: Action)
   | escape(action: Action, rest: Route?)
+  | store_in_borrowed(holder: Role, field: Field, position: Position)
+  | leave(position: Position)
 
 pub type Flows {
   function: FunctionId,
   pub readonly sites: List<Site> = [],
   pub readonly facts: List<Fact> = [],
+  borrowed: List<Borrowed> = [],
+  loaded: Map<(u32, Field), Object> = Map(),  // by parameter and last field
+  effects: Set<Effect> = Set(),
   trails: List<TrailLink> = [],
   rules: Chains<Rule>,
   facts_at: Chains<u32>,
@@ -58,11 +68,17 @@ pub type Flows {
 // A node's newest facts are searched in its list, which is quicker than hashing for most nodes.
 const searched_facts = 8
 
-pub fn Flows.trace(module: Module, id: FunctionId, values: Values, edit routes: Routes) -> Flows {
+pub fn Flows.trace(
+  module: Module,
+  id: FunctionId,
+  values: Values,
+  summaries: [Summary],
+  edit routes: Routes,
+) -> Flows {
   function = module.functions[id]
   var flows = Flows { function: id, rules: Chains(values.count), facts_at: Chains(values.count) }
   flows.add_sites(module, function, values)
-  flows.add_rules(function, values)
+  flows.add_rules(function, values, summaries)
   flows.solve(module, edit routes)
   flows
 }
@@ -79,8 +95,22 @@ pub fn Flows.keep_on_heap(edit self, module: Module, edit routes: Routes, site: 
   @solve(module, edit routes)
 }
 
+pub fn Flows.summary(self, parameter_count: Size) -> Summary {
+  Summary(@effects.keys(), parameter_count, 1 + @borrowed.size)
+}
+
 // Any object that's already on the heap, and that code elsewhere may reach.
 fn Flows.outside(self) -> Object { u32(@sites.size) }
+
+// A site's objects only reach a caller once they've escaped to the heap.
+fn Flows.role(self, object: Object) -> Role {
+  if object < @sites.size { summary.outside } else { object - @outside() }
+}
+
+fn Flows.add_borrowed(edit self, parameter: u32) -> Object {
+  @borrowed.push(Borrowed { parameter })
+  u32(@outside() + @borrowed.size)
+}
 
 fn Flows.add_nodes(edit self, count: Size) -> Node {
   _ = @rules.add_keys(count)
@@ -129,7 +159,7 @@ fn Flows.solve(edit self, module: Module, edit routes: Routes) {
 }
 
 // Adds a rule while solving, so it also has to catch up with the facts that were already handled.
-// allow(may-not-terminate): a late rule is a flow or an escape, and neither adds another rule.
+// allow(may-not-terminate): only loads and stores add rules, and a late rule is neither.
 fn Flows.add_late_rule(edit self, edit routes: Routes, node: Node, rule: Rule) {
   @rules.add(node, rule)
   var cursor = @facts_at.cursor(node)
@@ -139,27 +169,64 @@ fn Flows.add_late_rule(edit self, edit routes: Routes, node: Node, rule: Rule) {
 }
 
 fn Flows.apply(edit self, edit routes: Routes, rule: Rule, fact: Fact) {
-  is_site = fact.object < @sites.size
   match rule {
     :flow(to, action) => @add_fact(to, fact.object, fact.trail, action)
-    :load(field, to, action) if is_site => {
-      @add_late_rule(edit routes, @sites[fact.object].first_field + field, :flow(to, action))
+    :load(field, to, action) => if fact.object < @sites.size {
+      @add_late_rule(edit routes, @field_node(fact.object, field), :flow(to, action))
+    } else {
+      @add_fact(to, @load_from_elsewhere(fact.object, field), none, action)
     }
-    :load(_, to, _) => @add_fact(to, @outside(), none, none)
-    :store(field, source, action) if is_site => {
-      @add_late_rule(edit routes, source, :flow(@sites[fact.object].first_field + field, action))
+    :store(field, source, action) => {
+      @add_late_rule(edit routes, source, @rule_for_store(fact.object, field, action))
     }
-    :store(_, source, action) => {
-      @add_late_rule(
-        edit routes,
-        source,
-        :escape(Action { ..action, event: :stored_on_heap }, none),
-      )
+    :escape(action, rest) => @escape(edit routes, fact, action, rest)
+    :store_in_borrowed(holder, field, position) => {
+      @effects.add(:stores(holder, field, @role(fact.object)))
+      @give_to_caller(edit routes, fact, Action { position, event: :stored_in_callers_object })
     }
-    :escape(action, rest) => if @is_confined(fact.object) {
-      @sites[fact.object].route = @route_along(edit routes, fact.trail, action, rest)
-      @newly_escaped.push(fact.object)
+    :leave(position) => {
+      @effects.add(:returns(@role(fact.object)))
+      @give_to_caller(edit routes, fact, Action { position, event: :returned })
     }
+  }
+}
+
+fn Flows.field_node(self, site: Object, field: Field) -> Node {
+  @sites[site].first_field + field.index
+}
+
+// What's stored in a borrowed object isn't tracked here. Each caller works that out for itself.
+fn Flows.load_from_elsewhere(edit self, holder: Object, field: Field) -> Object {
+  if holder == @outside() { return holder }
+  parameter = @borrowed[@role(holder) - 1].parameter
+  held = @loaded.get((parameter, field)) else @add_borrowed(parameter)
+  @loaded[(parameter, field)] = held
+  @effects.add(:reaches(@role(holder), field, @role(held)))
+  held
+}
+
+// What happens to each object that's stored in the holder's field.
+fn Flows.rule_for_store(self, holder: Object, field: Field, action: Action) -> Rule {
+  if holder < @sites.size { return :flow(@field_node(holder, field), action) }
+  if holder == @outside() {
+    return :escape(Action { ..action, event: :stored_on_heap }, none)
+  }
+
+  :store_in_borrowed(@role(holder), field, action.position)
+}
+
+// The function's own objects escape this way, but one that it borrowed only goes back to its owner.
+fn Flows.give_to_caller(edit self, edit routes: Routes, fact: Fact, action: Action) {
+  if fact.object < @sites.size { @escape(edit routes, fact, action, none) }
+}
+
+fn Flows.escape(edit self, edit routes: Routes, fact: Fact, action: Action, rest: Route?) {
+  role = @role(fact.object)
+  if @is_confined(fact.object) {
+    @sites[fact.object].route = @route_along(edit routes, fact.trail, action, rest)
+    @newly_escaped.push(fact.object)
+  } else if role != summary.outside and not replace(edit @borrowed[role - 1].has_leaked, true) {
+    @effects.add(:leaks(role, @route_along(edit routes, fact.trail, action, rest)))
   }
 }
 

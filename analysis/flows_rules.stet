@@ -17,38 +17,89 @@ fn Flows.add_sites(edit self, module: Module, function: Function, numbered: Valu
   }
 }
 
-fn Flows.add_rules(edit self, function: Function, numbered: Values) {
+fn Flows.add_rules(edit self, function: Function, numbered: Values, summaries: [Summary]) {
   for index, holds in function.signature.parameters {
-    if holds != :int { @add_outside(values.parameter(index)) }
+    object = @add_borrowed(u32(index))
+    if holds != :int { @add_fact(values.parameter(index), object, none, none) }
   }
 
   for merge in numbered.merges { @add_rule(merge.source, :flow(merge.merged, none)) }
 
   // The newest rule is tried first, and a route should name the first escape in the code.
-  for position in reverse 0..function.code.size {
-    @add_instruction(function, numbered, u32(position))
+  for position in reverse 0..u32(function.code.size) {
+    @add_instruction(function, numbered, summaries, position)
   }
 }
 
-fn Flows.add_instruction(edit self, function: Function, numbered: Values, position: Position) {
+fn Flows.add_instruction(
+  edit self,
+  function: Function,
+  numbered: Values,
+  summaries: [Summary],
+  position: Position,
+) {
   operands = numbered.operands(position)
   target = numbered.results[position]
   match function.code[position] {
-    :load(_, _, field) => if target != values.null {
+    :load(_, base, index) => if target != values.null {
+      field = Field { class: function.class_of(base), index }
       @add_rule(operands[0], :load(field, target, Action { position, event: :loaded }))
     }
-    :store(_, field, _) => if operands[1] != values.null {
+    :store(base, index, _) => if operands[1] != values.null {
+      field = Field { class: function.class_of(base), index }
       @add_rule(operands[0], :store(field, operands[1], Action { position, event: :stored }))
     }
     :load_global(_, _) => @add_outside(target)
     :store_global(_, _) => @add_ending(operands[0], position, :stored_in_global)
-    :leave(some(_)) => @add_ending(operands[0], position, :returned)
-    :call(_, _, _) => {
+    :leave(some(_)) => @add_rule(operands[0], :leave(position))
+    :call(_, :function(callee), _) => @add_call(summaries[callee], operands, target, position)
+    :call(_, :extern(_), _) => {
       for argument in operands { @add_ending(argument, position, :passed_to_unknown) }
       @add_outside(target)
     }
     :constant(_, _) | :move(_, _) | :binary(_, _, _, _) | :new(_) | :new_in_frame(_, _) => {}
     :jump(_) | :branch(_, _) | :leave(none) => {}
+  }
+}
+
+fn Flows.add_call(
+  edit self,
+  callee: Summary,
+  arguments: [Value],
+  target: Value,
+  position: Position,
+) {
+  if callee.effects.is_empty() { return }
+  call = Call { arguments, outside: @add_nodes(1 + callee.loaded_roles) }
+  @add_outside(call.outside)
+  for effect in callee.effects {
+    match effect {
+      :reaches(holder, field, held) => {
+        @add_rule(call.node(holder), :load(field, call.node(held), none))
+      }
+      :stores(holder, field, source) => {
+        action = Action { position, event: :stored_by_call }
+        @add_rule(call.node(holder), :store(field, call.node(source), action))
+      }
+      :returns(role) => if target != values.null {
+        @add_rule(call.node(role), :flow(target, Action { position, event: :handed_back }))
+      }
+      :leaks(role, route) => {
+        @add_rule(call.node(role), :escape(Action { position, event: :passed }, route))
+      }
+    }
+  }
+}
+
+// The nodes that play a summary's roles in one call. Those for what it loads follow `outside`.
+type Call { arguments: [Value], outside: Node }
+
+fn Call.node(self, role: Role) -> Node {
+  if role == summary.outside { return @outside }
+  if role <= @arguments.size {
+    @arguments[role - 1]
+  } else {
+    u32(@outside + role - @arguments.size)
   }
 }
 

@@ -90,7 +90,8 @@ fn Lifetimes.mark_reaches(edit self, numbered: Values, site: Object, made_at: Po
     var nodes = @nodes_with.cursor(holder)
     while @nodes_with.next(edit nodes) is some(node) {
       if node >= numbered.count {
-        owner = @owners[node - numbered.count]
+        // The nodes after the fields are inside calls, and last no longer than the arguments.
+        owner = @owners.get(node - numbered.count) else continue
         if replace(edit @seen_holders[owner], site) != site { @pending.push(owner) }
       } else if replace(edit @seen_nodes[node], site) != site {
         var spans = @spans_of.cursor(node)

@@ -5,16 +5,20 @@ import ../bytecode { Place }
 
 // What an instruction does with the object that's being followed. After `held`, the route follows
 // the holder instead.
-pub table Event     | is_ending: Bool | message: Str {
-  made              | false           | "it's made"
-  stored            | false           | "it's stored in a field"
-  loaded            | false           | "it's loaded from a field"
-  held              | false           | "its holder, which the route now follows, is made"
-  returned          | true            | "it's returned"
-  stored_in_global  | true            | "it's stored in a global"
-  passed_to_unknown | true            | "it's passed to unknown code"
-  stored_on_heap    | true            | "it's stored in an object that may be on the heap"
-  outlives_turn     | true            | "it may still be in use when a loop makes the next one"
+pub table Event            | is_ending: Bool | message: Str {
+  made                     | false           | "it's made"
+  stored                   | false           | "it's stored in a field"
+  loaded                   | false           | "it's loaded from a field"
+  passed                   | false           | "it reaches the function that's called, where the route goes on"
+  stored_by_call           | false           | "the call stores it in a field"
+  handed_back              | false           | "the call hands it back"
+  held                     | false           | "its holder, which the route now follows, is made"
+  returned                 | true            | "it's returned"
+  stored_in_global         | true            | "it's stored in a global"
+  passed_to_unknown        | true            | "it's passed to unknown code"
+  stored_on_heap           | true            | "it's stored in an object that may be on the heap"
+  stored_in_callers_object | true            | "it's stored in an object that the caller has"
+  outlives_turn            | true            | "it may still be in use when a loop makes the next one"
 }
 
 pub data Step { place: Place, event: Event }

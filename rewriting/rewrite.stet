@@ -13,6 +13,7 @@ pub type Storage = registers(first: Register) | frame(offset: u32) | heap
 pub fn rewrite(
   module: Module,
   edit function: Function,
+  numbered: Values,
   findings: [Finding],
   split_depth: Size,
 ) -> List<Storage> {
@@ -26,9 +27,14 @@ pub fn rewrite(
     storage.push(if is_confined { :frame(0) } else { :heap })
   }
 
-  for _ in 0..split_depth {
+  for round in 0..split_depth {
     if not storage.any(each => each is :frame(_)) { break }
-    splits = splitting.split_objects(module, edit function, Values(module, function))
+    splits = if round == 0 {
+      splitting.split_objects(module, edit function, numbered)
+    } else {
+      splitting.split_objects(module, edit function, Values(module, function))
+    }
+
     for split in splits { storage[split.offset] = :registers(split.first) }
     if not splits.any(split => module.classes[findings[split.offset].class].can_hold_objects()) {
       break

@@ -1,0 +1,87 @@
+import ../escape
+import ../helpers { module_with }
+
+const library = `
+  fn width(r: Rect) -> int {; var p: Point, x: int; p = r.size; x = p.x; return x; }
+  fn same(p: Point) -> Point {; return p; }
+  fn size_of(r: Rect) -> Point {; var p: Point; p = r.size; return p; }
+  fn resize(r: Rect, p: Point) {; r.size = p; return; }
+  fn select(r: Rect) {; @selection = r; return; }
+  fn plot_size(r: Rect) {; var p: Point; p = size_of(r); plot(p); return; }
+  fn wrap(p: Point) -> Rect {; var r: Rect; r = new Rect; r.size = p; return r; }
+  fn measure(p: Point) {; var r: Rect; r = new Rect; r.size = p; width(r); return; }
+  fn reset(a: Node) {; var b: Node; b = new Node; a.next = b; return; }
+  fn relay(to: Rect, other: Rect, p: Point) {; to.size = p; p = other.size; plot(p); return; }
+  fn last(a: Node) -> Node {; var b: Node; b = a.next; if b goto on; return a; on:; b = last(b); return b; }
+  fn ping(p: Point, q: Point, n: int) {; if n goto on; plot(p); return; on:; pong(p, q, n); return; }
+  fn pong(p: Point, q: Point, n: int) {; ping(q, p, n); return; }
+  `
+
+// For each `new` in main, its storage, or else the events on its route and their functions.
+fn fates(body: Str) -> Text {
+  module = module_with(body, library)
+  optimized = escape.optimize(module)
+  own = optimized.allocations.filter(allocation => allocation.place.function == 0)
+  own
+    .map(allocation => {
+      if allocation.storage != :heap { return allocation.storage.name }
+      steps = optimized.route(allocation)[1..].map(step => {
+        "{step.event.name} in {module.functions[step.place.function].name}"
+      })
+
+      steps.join(", ")
+    })
+    .join(" | ")
+}
+
+fn fates_of_rect(call: Str) -> Text {
+  fates("r = new Rect; p = new Point; r.origin = p; p = new Point; r.size = p; {call}")
+}
+
+test "objects that a function only looks at go in the caller's frame" {
+  expect fates_of_rect("n = width(r)") == "frame | frame | frame"
+  expect fates("p = new Point; measure(p)") == "frame"
+}
+
+test "a function can let one field out without the others" {
+  expect fates_of_rect("plot_size(r)")
+    == "frame | frame | stored in main, passed in main, handed_back in plot_size, passed_to_unknown in plot_size"
+}
+
+test "an object that's handed back is followed, separately for each call" {
+  expect fates("p = new Point; p = same(p); q = new Point; q = same(q)")
+    == "frame | handed_back in main, returned in main"
+  expect fates_of_rect("q = size_of(r)")
+    == "frame | frame | stored in main, handed_back in main, returned in main"
+}
+
+test "so is one that a function stores" {
+  body = "r = new Rect; p = new Point; resize(r, p)"
+  expect fates(body) == "frame | frame"
+  expect fates("{body}; select(r)")
+    == "passed in main, stored_in_global in select | stored_by_call in main, held in main, passed in main, stored_in_global in select"
+  expect fates("p = new Point; resize(given, p)") == "stored_in_callers_object in main"
+}
+
+test "what a function's own heap object holds stays on the heap" {
+  expect fates("p = new Point; wrap(p)")
+    == "passed in main, stored in wrap, held in wrap, returned in wrap"
+  expect fates("a = new Node; reset(a); a = a.next; b = new Node; a.next = b")
+    == "frame | stored_on_heap in main"
+}
+
+test "two parameters may be the same object" {
+  start = "r = new Rect; s = new Rect; p = new Point"
+  expect fates("{start}; relay(r, s, p)") == "frame | frame | frame"
+  expect fates("{start}; relay(r, r, p)").ends_with("loaded in relay, passed_to_unknown in relay")
+}
+
+test "recursion is followed to its end" {
+  expect fates("a = new Node; b = new Node; a.next = b; a = last(a)") == "frame | frame"
+  expect not fates("p = new Point; q = new Point; ping(p, q, n); q = null").contains("frame")
+}
+
+test "a call can keep an object for a loop's next turn" {
+  expect fates("r = new Rect; top:; p = new Point; width(r); resize(r, p); if n goto top")
+    == "frame | outlives_turn in main"
+}
