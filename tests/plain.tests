@@ -1,0 +1,178 @@
+// Compares the analysis with a slow, plain one that's written from the spec. That has a set of
+// objects for every register at every instruction, and follows each call as if it were inlined, so
+// it can't take recursion. It knows nothing about the turns of a loop.
+
+import ../bytecode { Module }
+import ../escape
+import ./generator { random_module }
+
+// `calls` has the positions of the calls that lead to a function.
+type Object = unknown | made(calls: List<Int>, position: Int)
+
+type Holder =
+  | register(calls: List<Int>, position: Int, register: Int)  // before that instruction runs
+  | result(calls: List<Int>)
+  | field(Object, Int)
+
+type Plain {
+  contents: Map<Holder, Set<Object>> = Map(),
+  escaped: Set<Object> = Set.of([Object.unknown]),
+  reached: Set<(List<Int>, Int)> = Set(),
+}
+
+fn Plain.size(self) -> Int {
+  @contents.values().sum(objects => objects.size) + @escaped.size + @reached.size
+}
+
+fn Plain.get(self, holder: Holder) -> List<Object> { @contents.get(holder)?.keys() else [] }
+
+fn Plain.add(edit self, holder: Holder, objects: [Object]) {
+  if not objects.is_empty() { @contents.get_or_insert(holder, Set()).extend(objects) }
+}
+
+fn Plain.walk(edit self, module: Module, id: Int, calls: List<Int>) {
+  function = module.functions[id]
+  @reached.add((calls, 0))
+  for position, instruction in function.code {
+    if not @reached.has((calls, position)) { continue }
+    var registers =
+      List.filled_by(function.registers.size, each => @get(:register(calls, position, each)))
+    value = @evaluate(module, id, calls, position, registers)
+    if instruction.target() is some(target) {
+      registers[target] = if function.registers[target] == :int { [] } else { value }
+    }
+
+    var successors = List<Int>()
+    if instruction.falls_through() { successors.push(position + 1) }
+    if instruction.destination() is some(destination) { successors.push(destination) }
+    for next in successors {
+      @reached.add((calls, next))
+      for register, objects in registers { @add(:register(calls, next, register), objects) }
+    }
+  }
+}
+
+fn Plain.evaluate(
+  edit self,
+  module: Module,
+  id: Int,
+  calls: List<Int>,
+  position: Int,
+  registers: [List<Object>],
+) -> List<Object> {
+  function = module.functions[id]
+  match function.code[position] {
+    :new(_) => return [:made(calls, position)]
+    :move(_, source) => return registers[source]
+    :load(_, base, field) => return registers[base].flat_map(holder => {
+      @get(:field(holder, field)) + if @escaped.has(holder) { [Object.unknown] } else { [] }
+    })
+    :store(base, field, source) => for holder in registers[base] {
+      if holder != :unknown { @add(:field(holder, field), registers[source]) }
+      @escaped.extend(
+        registers[source].filter(held => @escaped.has(holder) or outlives(holder, held))
+      )
+    }
+    :load_global(_, _) => return [:unknown]
+    :store_global(_, source) => @escaped.extend(registers[source])
+    :call(_, :extern(callee), first) => {
+      for argument in module.arguments_of(function, :extern(callee), first) {
+        @escaped.extend(registers[argument])
+      }
+
+      return [:unknown]
+    }
+    :call(_, :function(callee), first) => {
+      inner = calls + [position]
+      for index, argument in module.arguments_of(function, :function(callee), first) {
+        @add(:register(inner, 0, index), registers[argument])
+      }
+
+      @walk(module, callee, inner)
+      return @get(:result(inner))
+    }
+    :leave(some(source)) => {
+      @add(:result(calls), registers[source])
+      @escaped.extend(
+        registers[source].filter(object => object is :made(maker, _) and maker == calls)
+      )
+    }
+    else => {}
+  }
+
+  []
+}
+
+// Whether the holder was made by one of the calls that lead to the other's maker.
+fn outlives(holder: Object, held: Object) -> Bool {
+  holder is :made(outer, _) and held is :made(inner, _) and outer.size < inner.size
+}
+
+// The positions of a function's `new`s whose objects might escape.
+fn plain_escapes(module: Module, id: Int) -> Set<Int> {
+  var plain = Plain {}, size = 0
+  for index, holds in module.functions[id].signature.parameters {
+    if holds != :int { plain.add(:register([], 0, index), [:unknown]) }
+  }
+
+  while size < plain.size() {
+    size = plain.size()
+    plain.walk(module, id, [])
+  }
+
+  Set.of(plain.escaped.keys().filter_map(object => {
+    if object is :made(calls, position) and calls.is_empty() { position } else { none }
+  }))
+}
+
+fn on_heap(optimized: escape.Optimized, id: Int) -> Set<Int> {
+  kept = optimized.allocations.filter(each => each.place.function == id and each.storage == :heap)
+  Set.of(kept.map(each => Int(each.place.position)))
+}
+
+fn keeps_any_for_a_loop(optimized: escape.Optimized) -> Bool {
+  optimized.allocations.any(each => optimized.route(each).last()?.event == :outlives_turn)
+}
+
+fn has_loop(module: Module) -> Bool {
+  module.functions.any(function => {
+    for position, instruction in function.code {
+      if instruction.destination() is some(destination) and destination <= position { return true }
+    }
+
+    false
+  })
+}
+
+test "whatever might escape stays on the heap" (seed: u32) {
+  module = random_module(seed, :forward)
+  optimized = escape.optimize(module)
+  for id in 0..module.functions.size {
+    expect on_heap(optimized, id).has_all(plain_escapes(module, id))
+  }
+}
+
+test "without calls, nothing else does, unless it's for a loop" (seed: u32) {
+  module = random_module(seed, :no_calls)
+  optimized = escape.optimize(module)
+  if keeps_any_for_a_loop(optimized) {
+    expect has_loop(module)
+  } else {
+    for id in 0..module.functions.size {
+      expect on_heap(optimized, id) == plain_escapes(module, id)
+    }
+  }
+}
+
+test "with calls, the summaries lose little" {
+  var needed = 0, kept = 0
+  for seed in 0..60 {
+    module = random_module(seed, :forward)
+    optimized = escape.optimize(module)
+    if keeps_any_for_a_loop(optimized) { continue }
+    needed += plain_escapes(module, 0).size
+    kept += on_heap(optimized, 0).size
+  }
+
+  expect needed > 50 and kept <= needed + needed / 20
+}
