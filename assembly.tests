@@ -79,6 +79,11 @@ test complaint_in_body {
   "throw p"                 => "line 3: expected an instruction"
 }
 
+test "a line inside a function never declares a class" {
+  expect complaint("fn t(a: Node) \{\na.n\nclass Node\n}") == "line 1: there's no class called Node"
+  expect complaint("fn t(class: int) \{\nclass = 1\n}") == "accepted"
+}
+
 test "a malformed module isn't printed" {
   expect print(parse("fn f() \{\n}")) fails verifier.Invalid { problem: :runs_off_end, .. }
 }

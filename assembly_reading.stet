@@ -13,31 +13,29 @@ const word_bytes = ascii_set_where(c => c is 'a'..='z' | 'A'..='Z' | '0'..='9' |
 pub fn parse(text: Str) -> Module fails SyntaxError {
   lines = text.lines()
   var reader = Reader {}
-  for index in 0..lines.size {
+  var declarations = List<Int>(), bodies = List<(Int, Int)>(), index = 0
+  while index < lines.size {
+    decreases lines.size - index
+
+    declarations.push(index)
     var line = Line(lines, index)
     if line.eat_keyword("class") {
       name = line.name()
       if name == "int" { fail line.error("a class can't be called int") }
       line.declare(edit reader.classes, name)
-    }
-  }
-
-  var bodies = List<(Int, Int)>(), index = 0
-  while index < lines.size {
-    decreases lines.size - index
-
-    var line = Line(lines, index)
-    if line.eat_keyword("fn") {
-      reader.read_header(edit line)
+    } else if line.eat_keyword("fn") {
       end = end_of_function(lines, index)
       bodies.push((index + 1, end))
       index = end
-    } else {
-      reader.read_declaration(edit line)
     }
 
-    line.expect_end()
     index += 1
+  }
+
+  for declaration in declarations {
+    var line = Line(lines, declaration)
+    reader.read_declaration(edit line)
+    line.expect_end()
   }
 
   var functions = reader.module.functions.take()
@@ -130,6 +128,8 @@ fn Reader.read_declaration(edit self, edit line: Line) {
     if line.eat("->") { extern.signature.returns = @read_type(edit line) }
     @declare_callee(line, extern.name, :extern(u32(@module.externs.size)), extern.signature)
     @module.externs.push(extern)
+  } else if line.eat_keyword("fn") {
+    @read_header(edit line)
   } else if not line.is_done() {
     fail line.error("expected class, global, extern or fn")
   }
