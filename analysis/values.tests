@@ -1,9 +1,11 @@
 import ../assembly
+import ../verifier
 
 // Value 1 is the parameter p. Lines are separated by semicolons.
 fn values_of(body: Str) -> Values {
   header = "class P \{ }\nextern use(P)\nfn f(p: P, n: int) \{\nvar q: P\n"
   module = assembly.parse("{header}{body.replace(";", "\n")}\n}")
+  verifier.verify(module)
   Values(module, module.functions[0])
 }
 
