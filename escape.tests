@@ -99,6 +99,16 @@ test "a field can hold more objects than are searched in place" {
   expect optimize(module_with(body)).allocations.count(each => each.storage == :heap) == 40
 }
 
+test "an explanation quotes the original code" {
+  optimized =
+    optimize(module_with("r = new Rect; q = new Point; r.size = q; a = new Node; a.next = a"))
+  expect optimized.allocations.map(allocation => optimized.explain(allocation)) == [
+    "main+0 `r = new Rect`: in registers",
+    "main+1 `q = new Point`: stays on the heap\n    main+5 `return q`: it's returned",
+    "main+3 `a = new Node`: in the frame, at word 0",
+  ]
+}
+
 test "a malformed module is refused" {
   expect optimize(module_with("p = r")) fails verifier.Invalid { problem: :wrong_type, .. }
 }
