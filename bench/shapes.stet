@@ -1,0 +1,98 @@
+// Large modules, as text. The first is like real code, and each of the others strains one part.
+
+pub type Shape = drawing | one_function | call_chain | call_ring | linked_chain | crowded_field
+
+const declarations = `
+  class Point { x: int, y: int }
+  class Rect { origin: Point, size: Point }
+  class Node { next: Node }
+  global selection: Rect
+  global cursor: Point
+  extern plot(int, int)
+
+  fn area(r: Rect) -> int {
+    var p: Point, w: int, h: int
+    p = r.size
+    w = p.x
+    h = p.y
+    w = w * h
+    return w
+  }
+
+  fn size_of(r: Rect) -> Point {
+    var p: Point
+    p = r.size
+    return p
+  }
+
+  `
+
+const locals = "var p: Point, q: Point, r: Rect, s: Rect, a: Node, b: Node, m: int\n"
+
+// A loop with two objects for registers and three for the frame, and then two that escape.
+const drawing_loop = `
+  top#:
+  p = new Point
+  p.x = n
+  s = new Rect
+  s.origin = p
+  p = s.origin
+  m = p.x
+  plot(m, n)
+  r = new Rect
+  p = new Point
+  p.x = n
+  q = new Point
+  q.y = m
+  r.origin = p
+  r.size = q
+  m = area(r)
+  q = size_of(r)
+  m = q.x
+  if m goto top#
+  r = new Rect
+  p = new Point
+  r.size = p
+  @selection = r
+
+  `
+
+// `count` is how many times the shape's part is repeated.
+pub fn Shape.source(self, count: Size) -> Text {
+  var out = "{declarations}"
+  match self {
+    :drawing => for i in 0..count {
+      call = if i > 0 { "f{i / 2}(n)\n" } else { "" }
+      out.add("fn f{i}(n: int) \{\n{locals}{drawing_loop.replace("#", "")}{call}return\n}\n")
+    }
+    :one_function => add_main(edit out, count, "", i => drawing_loop.replace("#", "{i}"))
+    :call_chain | :call_ring => {
+      for i in 0..count {
+        out.add("fn f{i}(q: Point) \{\nvar p: Point\np = new Point\n")
+        if i == count - 1 { out.add("@cursor = q\n") }
+        if i < count - 1 or self == :call_ring {
+          out.add("f{(i + 1) % count}(p)\nf{(i + 1) % count}(q)\n")
+        }
+
+        out.add("return\n}\n")
+      }
+    }
+    :linked_chain => add_main(edit out, count, "", _ => "b = new Node\nb.next = a\na = b\n")
+    :crowded_field => {
+      add_main(
+        edit out,
+        count,
+        "r = new Rect\n",
+        _ => "p = new Point\nr.size = p\nq = r.size\nm = q.x\n",
+      )
+    }
+  }
+
+  out
+}
+
+fn add_main(edit out: Text, count: Size, start: Str, piece: fn(Int) -> Text) {
+  out.add("fn main(n: int) \{\n{locals}{start}")
+  for i in 0..count { out.add(piece(i)) }
+  out.add("return\n}\n")
+}
