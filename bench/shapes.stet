@@ -1,6 +1,15 @@
 // Large modules, as text. The first is like real code, and each of the others strains one part.
 
-pub type Shape = drawing | one_function | call_chain | call_ring | linked_chain | crowded_field
+import random
+
+pub type Shape =
+  | drawing
+  | one_function
+  | call_chain
+  | call_ring
+  | tangled_calls
+  | linked_chain
+  | crowded_field
 
 const declarations = `
   class Point { x: int, y: int }
@@ -77,6 +86,7 @@ pub fn Shape.source(self, count: Size) -> Text {
         out.add("return\n}\n")
       }
     }
+    :tangled_calls => add_tangle(edit out, count)
     :linked_chain => add_main(edit out, count, "", _ => "b = new Node\nb.next = a\na = b\n")
     :crowded_field => {
       add_main(
@@ -89,6 +99,18 @@ pub fn Shape.source(self, count: Size) -> Text {
   }
 
   out
+}
+
+// Functions that all call each other, and move objects about in a context that they share.
+fn add_tangle(edit out: Text, count: Size) {
+  var rng = random.new(1)
+  out.add("class Context \{ {List.filled_by(100, i => "r{i}: Rect").join(", ")} }\n")
+  for i in 0..count {
+    out.add("fn f{i}(c: Context) \{\n{locals}r = c.r{rng.below(100)}\np = r.size\n")
+    out.add("s = new Rect\ns.size = p\narea(s)\nr.origin = p\nc.r{rng.below(100)} = r\n")
+    for _ in 0..3 { out.add("f{rng.below(count)}(c)\n") }
+    out.add("return\n}\n")
+  }
 }
 
 fn add_main(edit out: Text, count: Size, start: Str, piece: fn(Int) -> Text) {
