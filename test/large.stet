@@ -1,0 +1,27 @@
+// Optimizes large modules of each shape, and checks how many objects are left on the heap. A stage
+// that recursed on a long chain would run out of stack here.
+
+import ../assembly
+import ../bench/shapes { Shape }
+import ../escape
+import ../verifier
+
+fn check(shape: Shape, count: Size, on_heap: Int, first_route: Int) {
+  optimized = escape.optimize(assembly.parse(shape.source(count)))
+  verifier.verify(optimized.module)
+  kept = optimized.allocations.filter(allocation => allocation.storage == :heap)
+  if kept.size != on_heap { panic("{shape.name} left {kept.size} objects on the heap") }
+
+  steps = if kept.first() is some(first) { optimized.route(first).size } else { 0 }
+  if steps != first_route { panic("{shape.name} has a first route of {steps} steps") }
+}
+
+fn main() {
+  check(:drawing, 40_000, on_heap: 80_000, first_route: 2)
+  check(:one_function, 40_000, on_heap: 80_000, first_route: 2)
+  check(:call_chain, 200_000, on_heap: 199_999, first_route: 200_001)
+  check(:call_ring, 200_000, on_heap: 200_000, first_route: 200_001)
+  check(:tangled_calls, 300, on_heap: 0, first_route: 0)
+  check(:linked_chain, 3000, on_heap: 0, first_route: 0)
+  check(:crowded_field, 500, on_heap: 0, first_route: 0)
+}
