@@ -108,6 +108,30 @@ test "an optimized module can be printed and read back" (seed: u32, calls: Calls
   expect run(assembly.parse(text)) == run(module)
 }
 
+test "a field that one turn of a loop wrote is zero again in the next turn's object" {
+  source = `
+    class Point { x: int, y: int }
+    fn main(turns: int) -> int {
+      var p: Point, one: int, x: int, total: int
+      one = 1
+    top:
+      p = new Point
+      if one goto use
+      return one
+    use:
+      x = p.x
+      total = total + x
+      p.x = turns
+      turns = turns - one
+      if turns goto top
+      return total
+    }
+    `
+
+  var running = Machine(escape.optimize(assembly.parse(source), split_depth: each(0, 1)).module)
+  expect running.call(0, [3], 10, (_, _, _) => 0) == 0 and running.heap_allocations == 0
+}
+
 test "the random modules mostly run to their end, and much of what they allocate is saved" {
   runs = List.filled_by(500, seed => compare(random_module(seed, :forward)))
   expect runs.count(((before, _)) => before.fault is none) > 250

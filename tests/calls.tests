@@ -81,6 +81,21 @@ test "recursion is followed to its end" {
   expect not fates("p = new Point; q = new Point; ping(p, q, n); q = null").contains("frame")
 }
 
+test "an effect is found however many times a recursion has to go round" {
+  // Each call moves the arguments along by one, and plots the first. The last one stays in place.
+  rotate = `
+    fn rotate(a: Point, b: Point, c: Point, d: Point, e: Point, f: Point) {
+      plot(a)
+      rotate(b, c, d, e, a, f)
+      return
+    }
+    `
+
+  body = "var t: Point; p = new Point; t = new Point; rotate(q, q, q, q, p, t)"
+  optimized = escape.optimize(module_with(body, rotate))
+  expect optimized.allocations.map(allocation => allocation.storage) == [:heap, :frame(0)]
+}
+
 test "a call can keep an object for a loop's next turn" {
   expect fates("r = new Rect; top:; p = new Point; width(r); resize(r, p); if n goto top")
     == "frame | outlives_turn in main"

@@ -1,10 +1,13 @@
 // Compares the analysis with a slow, plain one that's written from the spec. That has a set of
 // objects for every register at every instruction, and follows each call as if it were inlined, so
-// it can't take recursion. It knows nothing about the turns of a loop.
+// it only follows recursion a few calls deep. It knows nothing about the turns of a loop.
 
 import ../bytecode { Module }
 import ../escape
-import ./generator { random_module }
+import ./generator { Calls, random_module }
+
+// A random module only goes deeper by recursion.
+const max_call_depth = 3
 
 // `calls` has the positions of the calls that lead to a function.
 type Object = unknown | made(calls: List<Int>, position: Int)
@@ -83,6 +86,7 @@ fn Plain.evaluate(
       return [:unknown]
     }
     :call(_, :function(callee), first) => {
+      if calls.size == max_call_depth { return [] }
       inner = calls + [position]
       for index, argument in module.arguments_of(function, :function(callee), first) {
         @add(:register(inner, 0, index), registers[argument])
@@ -144,8 +148,8 @@ fn has_loop(module: Module) -> Bool {
   })
 }
 
-test "whatever might escape stays on the heap" (seed: u32) {
-  module = random_module(seed, :forward)
+test "whatever might escape stays on the heap" (seed: u32, calls: Calls) {
+  module = random_module(seed, calls)
   optimized = escape.optimize(module)
   for id in 0..module.functions.size {
     expect on_heap(optimized, id).has_all(plain_escapes(module, id))
