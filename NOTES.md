@@ -19,3 +19,20 @@
 6. Every object that's left on the heap has a route, from its `new` to where it escapes, and each
    step names an instruction that does what the step says.
 7. A malformed module is refused with the place and the reason. It never crashes the caller.
+
+## Other rules
+- Functions aren't inlined, so an object that a constructor function returns stays on the heap.
+- Every branch is taken to go both ways, and a field may hold anything that's ever stored in it. So
+  a route says how an object might escape, and no run need take it. Only one route is given.
+- Inside a called function, objects that are reached from one argument by the same last field, such
+  as `a.next` and `a.next.next`, aren't told apart. If one escapes, the caller keeps both on the heap.
+- Objects are split into registers up to 8 levels of nesting, and deeper ones go in the frame.
+  `optimize`'s `split_depth` changes that.
+- A frame has no size limit. Its size is in the function's `frame_words`.
+- An object that the input already has in a frame is judged like any other `new`, and the old frame
+  is dropped, so the output can be optimized again.
+- A `new` that can never run is removed, and reported as in registers. With a `split_depth` of 0,
+  it's given a place in the frame.
+- Places in allocations and routes are positions in the original module. Functions, classes, globals,
+  externs and the original registers keep their numbers.
+- Unknown code may call any of the module's functions, with objects from the heap.
