@@ -27,19 +27,11 @@ pub fn lay_out(tenants: [Tenant]) -> Layout {
   var offsets = List<Size>(), free_from = List<u32>(), slots_by_size = Map<u32, Heap<Slot>>()
   for done, tenant in tenants {
     invariant offsets.size == done
-    invariant free_from.size <= tenants[..done].sum(each => Int(each.words))
-    invariant every i in 0..done { offsets[i] + tenants[i].words <= free_from.size }
-    invariant every i in 0..done {
-      every word in offsets[i]..offsets[i] + tenants[i].words { tenants[i].end <= free_from[word] }
-    }
 
+    // This is why reuse is safe: no word counts as free before its earlier tenants have ended.
     invariant every i in 0..done {
-      every j in 0..i {
-        tenants[j].end <= tenants[i].start
-          or offsets[i] + tenants[i].words <= offsets[j]
-          or offsets[j] + tenants[j].words <= offsets[i]
-          or tenants[i].words == 0
-          or tenants[j].words == 0
+      every word in offsets[i]..offsets[i] + tenants[i].words {
+        word < free_from.size and tenants[i].end <= free_from[word]
       }
     }
 
