@@ -40,47 +40,74 @@ fn Snoop.invent(edit self, holds: bytecode.Type, edit memory: Memory) -> Int {
   if kept is some(object) and @rng.chance(0.7) { object } else { memory.allocate(class) }
 }
 
+fn Snoop.rewire(edit self, module: Module, object: Int, chance: F64, edit memory: Memory) {
+  fields = module.classes[memory.class_of(object)].fields.map(field => field.holds)
+  for index, holds in fields {
+    if @rng.chance(chance) { memory.set(object, u32(index), @invent(holds, edit memory)) }
+  }
+}
+
 fn Snoop.answer(edit self, module: Module, id: u32, arguments: [Int], edit memory: Memory) -> Int {
   signature = module.externs[id].signature
   @seen.push(id)
   for index, holds in signature.parameters { @see(holds, arguments[index]) }
   @look_around(module, memory)
-  if @rng.choice(@known) is some(object) {
-    fields = module.classes[memory.class_of(object)].fields.map(field => field.holds)
-    for index, holds in fields {
-      if @rng.chance(0.3) { memory.set(object, u32(index), @invent(holds, edit memory)) }
-    }
-  }
-
+  if @rng.choice(@known) is some(object) { @rewire(module, object, 0.3, edit memory) }
   @invent(signature.returns else panic("each has a result"), edit memory)
 }
 
-data Run { seen: List<Int>, fault: machine.Fault?, heap_allocations: Int }
+// It keeps what it passes, so two arguments may be the same object, or one may hold the other.
+fn Snoop.invent_argument(
+  edit self,
+  module: Module,
+  holds: bytecode.Type,
+  edit memory: Memory,
+) -> Int {
+  value = if @rng.chance(0.1) { 0 } else { @invent(holds, edit memory) }
+  @see(holds, value)
+  if holds != :int and value != 0 { @rewire(module, value, 0.7, edit memory) }
+  value
+}
 
-fn run(module: Module) -> Run {
-  var running = Machine(module), snoop = Snoop {}, fault: machine.Fault? = none
-  returns = module.functions[0].signature.returns else panic("each has a result")
+fn Snoop.enter(edit self, module: Module, id: u32, edit running: Machine) -> machine.Fault? {
+  signature = module.functions[id].signature
+  passed = signature.parameters.map(holds => @invent_argument(module, holds, edit running.memory))
+  var fault: machine.Fault? = none
   _ = {
-    value = running.call(0, [], 40, (id, arguments, edit memory) => {
-      snoop.answer(module, id, arguments, edit memory)
+    value = running.call(id, passed, 40, (extern, arguments, edit memory) => {
+      @answer(module, extern, arguments, edit memory)
     })
 
-    snoop.see(returns, value)
+    @see(signature.returns else panic("each has a result"), value)
   } catch e {
     fault = e
   }
 
-  snoop.look_around(module, running.memory)
-  Run { seen: snoop.seen, fault, heap_allocations: running.heap_allocations }
+  @look_around(module, running.memory)
+  fault
+}
+
+// `faults` has how each call from outside ended.
+data Run { seen: List<Int>, faults: List<machine.Fault?>, heap_allocations: Int }
+
+// Enters at every function in turn, twice over, with the heap as the earlier calls left it.
+fn run(module: Module) -> Run {
+  var running = Machine(module), snoop = Snoop {}
+  count = module.functions.size
+  faults = List.filled_by(2 * count, turn => snoop.enter(module, u32(turn % count), edit running))
+  Run { seen: snoop.seen, faults, heap_allocations: running.heap_allocations }
 }
 
 // Returns the runs before and after.
 fn compare(module: Module, split_depth: Size = 8) -> (Run, Run) {
   optimized = escape.optimize(module, split_depth)
   (before, after) = (run(module), run(optimized.module))
-  expect after.fault == before.fault
+  expect after.faults == before.faults
   expect after.seen == before.seen
   expect after.heap_allocations <= before.heap_allocations
+  expect not after.faults.any(
+    fault => fault is some(:stale_reference | :frame_object_escaped | :bad_value)
+  )
 
   left = optimized.module.functions.sum(function => function.code.count(each => each is :new(_)))
   expect left == optimized.allocations.count(allocation => allocation.storage == :heap)
@@ -134,7 +161,9 @@ test "a field that one turn of a loop wrote is zero again in the next turn's obj
 
 test "the random modules mostly run to their end, and much of what they allocate is saved" {
   runs = List.filled_by(500, seed => compare(random_module(seed, :forward)))
-  expect runs.count(((before, _)) => before.fault is none) > 250
+  expect runs.count(((before, _)) => before.faults[0] is none) > 250
+  endings = runs.flat_map(((before, _)) => before.faults)
+  expect endings.count(fault => fault is none) > endings.size / 2
   allocated = runs.sum(((before, _)) => before.heap_allocations)
   expect runs.sum(((_, after)) => after.heap_allocations) < allocated / 2
 }
