@@ -124,6 +124,10 @@ test "so does one that only uses frames" (seed: u32, calls: Calls) {
   }
 }
 
+test "so does one whose functions pass trees of objects" (seed: u32, calls: Calls) {
+  _ = compare(random_module(seed, calls, :trees), split_depth: each(0, 8))
+}
+
 test "so does one that's optimized twice" (seed: u32, calls: Calls) {
   _ = compare(escape.optimize(random_module(seed, calls)).module)
 }

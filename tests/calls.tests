@@ -12,6 +12,8 @@ const library = `
   fn measure(p: Point) {; var r: Rect; r = new Rect; r.size = p; width(r); return; }
   fn reset(a: Node) {; var b: Node; b = new Node; a.next = b; return; }
   fn relay(to: Rect, other: Rect, p: Point) {; to.size = p; p = other.size; plot(p); return; }
+  fn keep_first(r: Rect, s: Rect) {; var p: Point, x: int; p = r.size; @cursor = p; p = s.size; x = p.x; return; }
+  fn keep_second(r: Rect, s: Rect) {; keep_first(s, r); return; }
   fn last(a: Node) -> Node {; var b: Node; b = a.next; if b goto on; return a; on:; b = last(b); return b; }
   fn ping(p: Point, q: Point, n: int) {; if n goto on; plot(p); return; on:; pong(p, q, n); return; }
   fn pong(p: Point, q: Point, n: int) {; ping(q, p, n); return; }
@@ -46,6 +48,15 @@ test "objects that a function only looks at go in the caller's frame" {
 test "a function can let one field out without the others" {
   expect fates_of_rect("plot_size(r)")
     == "frame | frame | stored in main, passed in main, handed_back in plot_size, passed_to_unknown in plot_size"
+}
+
+test "a function can let out a field of one argument without the same field of another" {
+  start = "r = new Rect; p = new Point; r.size = p; s = new Rect; p = new Point; s.size = p"
+  escapes = "loaded in keep_first, stored_in_global in keep_first"
+  expect fates("{start}; keep_first(r, s)")
+    == "frame | stored in main, passed in main, {escapes} | frame | frame"
+  expect fates("{start}; keep_second(r, s)")
+    == "frame | frame | frame | stored in main, passed in main, passed in keep_second, {escapes}"
 }
 
 test "an object that's handed back is followed, separately for each call" {

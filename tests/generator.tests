@@ -22,9 +22,15 @@ const types: List<Type> = [:int, :object(0), :object(1), :object(2), :object(3)]
 // A function only calls later ones under `forward`.
 pub type Calls = no_calls | forward | recursive
 
-pub fn random_module(seed: Int, calls: Calls) -> Module {
+// Under `trees`, a Node holds a Token in place of the next Node, so no two paths from an object end
+// with the same field. Each function then starts by loading what its parameters hold, and by giving
+// most of its own objects others to hold.
+pub type Classes = lists | trees
+
+pub fn random_module(seed: Int, calls: Calls, classes: Classes = :lists) -> Module {
   var rng = random.new(seed)
   var module = assembly.parse(declarations) catch e { panic("{e}") }
+  if classes == :trees { module.classes[2].fields[1].holds = :object(3) }
   for id in 0..1 + rng.below(4) {
     parameters = List.filled_by(if id == 0 { 0 } else { 1 + rng.below(3) }, _ => any_type(edit rng))
     signature = Signature { parameters, returns: any_type(edit rng) }
@@ -39,7 +45,7 @@ pub fn random_module(seed: Int, calls: Calls) -> Module {
     }
 
     var writer = Writer { rng, function: module.functions[id], first_callee }
-    writer.write_body(module)
+    writer.write_body(module, classes)
     rng = writer.rng
     module.functions[id] = writer.function
   }
@@ -52,7 +58,8 @@ fn any_type(edit rng: Rng) -> Type { types[[0, 1, 1, 2, 2, 2, 3, 3, 3, 3, 4][rng
 
 type Writer { rng: Rng, function: Function, first_callee: Int }
 
-fn Writer.write_body(edit self, module: Module) {
+fn Writer.write_body(edit self, module: Module, classes: Classes) {
+  if classes == :trees { @load_fields(module) }
   for holds in types {
     for _ in 0..2 {
       register = @function.add_register(holds)
@@ -60,6 +67,7 @@ fn Writer.write_body(edit self, module: Module) {
         @function.code.push(:constant(register, 1 + @rng.below(9)))
       } else if @rng.chance(0.8) {
         @function.code.push(:new(register))
+        if classes == :trees { @fill_fields(module, register) }
       }
     }
   }
@@ -82,6 +90,30 @@ fn Writer.write_body(edit self, module: Module) {
   for jump in jumps {
     destination = u32(body_start + @rng.below(@function.code.size - body_start))
     @function.code[jump] = @function.code[jump].with_destination(destination)
+  }
+}
+
+// Each register that's added has its own fields loaded in turn.
+fn Writer.load_fields(edit self, module: Module) {
+  var holder = u32(0)
+  while @function.registers.get(holder) is some(holds) {
+    if holds is :object(class) {
+      for index, field in module.classes[class].fields {
+        if field.holds == :int { continue }
+        held = @function.add_register(field.holds)
+        @function.code.push(:load(held, holder, u32(index)))
+      }
+    }
+
+    holder += 1
+  }
+}
+
+fn Writer.fill_fields(edit self, module: Module, holder: Register) {
+  for index, field in module.classes[@function.class_of(holder)].fields {
+    if field.holds == :int or @rng.chance(0.3) { continue }
+    held = @function.add_register(field.holds)
+    @function.code.extend([:new(held), :store(holder, u32(index), held)])
   }
 }
 

@@ -2,7 +2,7 @@
 // objects for every register at every instruction, and follows each call as if it were inlined, so
 // it only follows recursion a few calls deep. It knows nothing about the turns of a loop.
 
-import ../bytecode { Module }
+import ../bytecode { Module, Place }
 import ../escape
 import ./generator { Calls, random_module }
 
@@ -17,7 +17,10 @@ type Holder =
   | result(calls: List<Int>)
   | field(Object, Int)
 
+// `on_heap` has the `new`s that are taken to be on the heap, whatever happens to their objects
+// here.
 type Plain {
+  on_heap: Set<Place>,
   contents: Map<Holder, Set<Object>> = Map(),
   escaped: Set<Object> = Set.of([Object.unknown]),
   reached: Set<(List<Int>, Int)> = Set(),
@@ -65,7 +68,11 @@ fn Plain.evaluate(
 ) -> List<Object> {
   function = module.functions[id]
   match function.code[position] {
-    :new(_) => return [:made(calls, position)]
+    :new(_) => {
+      is_on_heap = @on_heap.has(Place { function: u32(id), position: u32(position) })
+      if is_on_heap { @escaped.add(:made(calls, position)) }
+      return [:made(calls, position)]
+    }
     :move(_, source) => return registers[source]
     :load(_, base, field) => return registers[base].flat_map(holder => {
       @get(:field(holder, field)) + if @escaped.has(holder) { [Object.unknown] } else { [] }
@@ -112,9 +119,8 @@ fn outlives(holder: Object, held: Object) -> Bool {
   holder is :made(outer, _) and held is :made(inner, _) and outer.size < inner.size
 }
 
-// The positions of a function's `new`s whose objects might escape.
-fn plain_escapes(module: Module, id: Int) -> Set<Int> {
-  var plain = Plain {}, size = 0
+fn Plain.new(module: Module, id: Int, take on_heap: Set<Place>) -> Plain {
+  var plain = Plain { on_heap }, size = 0
   for index, holds in module.functions[id].signature.parameters {
     if holds != :int { plain.add(:register([], 0, index), [:unknown]) }
   }
@@ -124,7 +130,12 @@ fn plain_escapes(module: Module, id: Int) -> Set<Int> {
     plain.walk(module, id, [])
   }
 
-  Set.of(plain.escaped.keys().filter_map(object => {
+  plain
+}
+
+// The positions of a function's `new`s whose objects might escape.
+fn plain_escapes(module: Module, id: Int, take on_heap: Set<Place> = Set()) -> Set<Int> {
+  Set.of(Plain(module, id, on_heap).escaped.keys().filter_map(object => {
     if object is :made(calls, position) and calls.is_empty() { position } else { none }
   }))
 }
@@ -136,6 +147,13 @@ fn on_heap(optimized: escape.Optimized, id: Int) -> Set<Int> {
 
 fn keeps_any_for_a_loop(optimized: escape.Optimized) -> Bool {
   optimized.allocations.any(each => optimized.route(each).last()?.event == :outlives_turn)
+}
+
+// The `new`s that are kept for their own loops, and not for a holder's.
+fn kept_for_loops(optimized: escape.Optimized) -> Set<Place> {
+  Set.of(optimized.allocations.filter_map(each => {
+    if optimized.route(each).get(1)?.event == :outlives_turn { each.place } else { none }
+  }))
 }
 
 fn has_loop(module: Module) -> Bool {
@@ -166,6 +184,24 @@ test "without calls, nothing else does, unless it's for a loop" (seed: u32) {
       expect on_heap(optimized, id) == plain_escapes(module, id)
     }
   }
+}
+
+// Only the choice of what's kept for a loop is taken from the optimizer.
+fn expect_exact(module: Module) {
+  optimized = escape.optimize(module)
+  var known = kept_for_loops(optimized)
+  for id in reverse 0..module.functions.size {
+    needed = plain_escapes(module, id, known)
+    expect on_heap(optimized, id) == needed
+    for position in needed {
+      known.add(Place { function: u32(id), position: u32(position) })
+    }
+  }
+}
+
+// A summary only mixes up objects that are reached by the same last field, and trees have none.
+test "with calls that pass trees, exactly what might escape stays on the heap" (seed: u32) {
+  expect_exact(random_module(seed, :forward, :trees))
 }
 
 test "with calls, the summaries lose little" {
