@@ -99,6 +99,13 @@ test "a field can hold more objects than are searched in place" {
   expect optimize(module_with(body)).allocations.count(each => each.storage == :heap) == 40
 }
 
+test "many objects in two fields all escape through either" {
+  count = each(9, 200, 5000)
+  stores = "p = new Point; r.origin = p; r.size = p;".repeat(count)
+  body = "r = new Rect; {stores} p = r.{each("origin", "size")}; @cursor = p"
+  expect optimize(module_with(body)).allocations.count(made => made.storage == :heap) == count
+}
+
 test "an explanation quotes the original code" {
   optimized =
     optimize(module_with("r = new Rect; q = new Point; r.size = q; a = new Node; a.next = a"))

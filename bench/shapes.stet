@@ -10,6 +10,7 @@ pub type Shape =
   | tangled_calls
   | linked_chain
   | crowded_field
+  | crowded_escape
 
 const declarations = `
   class Point { x: int, y: int }
@@ -95,6 +96,10 @@ pub fn Shape.source(self, count: Size) -> Text {
         "r = new Rect\n",
         _ => "p = new Point\nr.size = p\nq = r.size\nm = q.x\n",
       )
+    }
+    :crowded_escape => {
+      start = "r = new Rect\nq = r.size\n@cursor = q\n"
+      add_main(edit out, count, start, _ => "p = new Point\nr.origin = p\nr.size = p\n")
     }
   }
 

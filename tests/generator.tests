@@ -53,6 +53,28 @@ pub fn random_module(seed: Int, calls: Calls, classes: Classes = :lists) -> Modu
   module
 }
 
+// One function that puts hundreds of Points in the fields of a few Rects, moves some from field to
+// field, and lets one field out. So each field has far more objects than a small module gives it.
+pub fn crowded_module(seed: Int) -> Module {
+  var rng = random.new(seed)
+  fields = ["a.origin", "a.size", "b.origin", "b.size", "c.origin", "c.size"]
+  var lines: List<Text> = ["a = new Rect", "b = new Rect", "c = new Rect"]
+  for _ in 0..100 + rng.below(200) {
+    lines.push("p = new Point")
+    for field in fields {
+      if rng.chance(0.4) { lines.push("{field} = p") }
+    }
+  }
+
+  for _ in 0..rng.below(3) {
+    lines.push("p = {fields[rng.below(6)]}\n{fields[rng.below(6)]} = p")
+  }
+
+  lines.push("p = {fields[rng.below(6)]}\n@cursor = p\nreturn n\n}")
+  header = "fn main(n: int) -> int \{\nvar a: Rect, b: Rect, c: Rect, p: Point"
+  assembly.parse("{declarations}\n{header}\n{lines.join("\n")}") catch e { panic("{e}") }
+}
+
 // Nodes and Rects come up the most, since they can hold other objects.
 fn any_type(edit rng: Rng) -> Type { types[[0, 1, 1, 2, 2, 2, 3, 3, 3, 3, 4][rng.below(11)]] }
 

@@ -4,7 +4,7 @@
 
 import ../bytecode { Module, Place }
 import ../escape
-import ./generator { Calls, random_module }
+import ./generator { Calls, crowded_module, random_module }
 
 // A random module only goes deeper by recursion.
 const max_call_depth = 3
@@ -202,6 +202,10 @@ fn expect_exact(module: Module) {
 // A summary only mixes up objects that are reached by the same last field, and trees have none.
 test "with calls that pass trees, exactly what might escape stays on the heap" (seed: u32) {
   expect_exact(random_module(seed, :forward, :trees))
+}
+
+test "so it does in a function with hundreds of objects" (seed: u8) {
+  expect_exact(crowded_module(seed))
 }
 
 test "with calls, the summaries lose little" {
