@@ -2,6 +2,7 @@
 // objects for every register at every instruction, and follows each call as if it were inlined, so
 // it only follows recursion a few calls deep. It knows nothing about the turns of a loop.
 
+import graph
 import ../bytecode { Module, Place }
 import ../escape
 import ./generator { Calls, crowded_module, random_module }
@@ -10,19 +11,22 @@ import ./generator { Calls, crowded_module, random_module }
 const max_call_depth = 3
 
 // `calls` has the positions of the calls that lead to a function.
-type Object = unknown | made(calls: List<Int>, position: Int)
+pub type Object = unknown | made(calls: List<Int>, position: Int)
 
-type Holder =
+pub type Holder =
   | register(calls: List<Int>, position: Int, register: Int)  // before that instruction runs
   | result(calls: List<Int>)
   | field(Object, Int)
 
+pub data Store { calls: List<Int>, position: Int, holder: Object, field: Int, held: Object }
+
 // `on_heap` has the `new`s that are taken to be on the heap, whatever happens to their objects
 // here.
-type Plain {
+pub type Plain {
   on_heap: Set<Place>,
   contents: Map<Holder, Set<Object>> = Map(),
-  escaped: Set<Object> = Set.of([Object.unknown]),
+  pub stores: Set<Store> = Set(),
+  pub escaped: Set<Object> = Set.of([Object.unknown]),
   reached: Set<(List<Int>, Int)> = Set(),
 }
 
@@ -30,7 +34,15 @@ fn Plain.size(self) -> Int {
   @contents.values().sum(objects => objects.size) + @escaped.size + @reached.size
 }
 
-fn Plain.get(self, holder: Holder) -> List<Object> { @contents.get(holder)?.keys() else [] }
+pub fn Plain.get(self, holder: Holder) -> List<Object> { @contents.get(holder)?.keys() else [] }
+
+// The objects, and all that they may hold, however indirectly.
+pub fn Plain.reach(self, objects: [Object]) -> Set<Object> {
+  graph.reachable(objects, holder => {
+    if holder == :unknown { return [] }
+    @stores.filter_map(store => if store.holder == holder { store.held } else { none })
+  })
+}
 
 fn Plain.add(edit self, holder: Holder, objects: [Object]) {
   if not objects.is_empty() { @contents.get_or_insert(holder, Set()).extend(objects) }
@@ -78,6 +90,7 @@ fn Plain.evaluate(
       @get(:field(holder, field)) + if @escaped.has(holder) { [Object.unknown] } else { [] }
     })
     :store(base, field, source) => for holder in registers[base] {
+      for held in registers[source] { @stores.add(Store { calls, position, holder, field, held }) }
       if holder != :unknown { @add(:field(holder, field), registers[source]) }
       @escaped.extend(
         registers[source].filter(held => @escaped.has(holder) or outlives(holder, held))
@@ -119,7 +132,7 @@ fn outlives(holder: Object, held: Object) -> Bool {
   holder is :made(outer, _) and held is :made(inner, _) and outer.size < inner.size
 }
 
-fn Plain.new(module: Module, id: Int, take on_heap: Set<Place>) -> Plain {
+pub fn Plain.new(module: Module, id: Int, take on_heap: Set<Place>) -> Plain {
   var plain = Plain { on_heap }, size = 0
   for index, holds in module.functions[id].signature.parameters {
     if holds != :int { plain.add(:register([], 0, index), [:unknown]) }
