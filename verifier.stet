@@ -4,6 +4,7 @@
 pub module
 
 import ./bytecode { Callee, FieldId, Function, Instruction, Module, Register, Signature, Type }
+import ./well_formed
 
 pub table Problem   | message: Str {
   unknown_class     | "a type names a class that doesn't exist"
@@ -32,6 +33,9 @@ Invalid is Shown {
 // It doesn't check that objects in frames are used safely. The machine does, as it runs.
 pub fn verify(module: Module) fails Invalid {
   claim never panics
+  claim terminates
+  claim succeeds == well_formed.module(module)
+  claim if fails refusal { is_to_blame(module, refusal) }
 
   for class in module.classes {
     for field in class.fields { check_type(module, class.name, field.holds) }
@@ -40,6 +44,31 @@ pub fn verify(module: Module) fails Invalid {
   for global in module.globals { check_type(module, global.name, global.holds) }
   for extern in module.externs { check_signature(module, extern.name, extern.signature) }
   for function in module.functions { check_function(module, function) }
+}
+
+// Whether the refusal names a declaration that really is malformed.
+spec fn is_to_blame(module: Module, refusal: Invalid) -> Bool {
+  module.functions.any(function => is_function_to_blame(module, function, refusal))
+    or module.classes.any(class => {
+      class.name == refusal.name
+        and class.fields.any(field => not well_formed.is_known(module, field.holds))
+    })
+    or module.globals.any(global => {
+      global.name == refusal.name and not well_formed.is_known(module, global.holds)
+    })
+    or module.externs.any(extern => {
+      extern.name == refusal.name and not well_formed.signature(module, extern.signature)
+    })
+}
+
+// Only a problem with the function as a whole may come without a position.
+spec fn is_function_to_blame(module: Module, function: Function, refusal: Invalid) -> Bool {
+  if function.name != refusal.name or well_formed.function(module, function) { return false }
+  position = refusal.position
+    else return refusal.problem is :unknown_class | :wrong_parameters | :runs_off_end
+
+  function.code.get(position) is some(instruction)
+    and not well_formed.instruction(module, function, instruction)
 }
 
 fn check_type(module: Module, name: Str, checked: Type) fails Invalid {
@@ -54,6 +83,9 @@ fn check_signature(module: Module, name: Str, signature: Signature) fails Invali
 }
 
 fn check_function(module: Module, function: Function) fails Invalid {
+  claim succeeds == well_formed.function(module, function)
+  claim if fails refusal { is_function_to_blame(module, function, refusal) }
+
   name = function.name
   check_signature(module, name, function.signature)
   for register in function.registers { check_type(module, name, register) }
@@ -74,6 +106,8 @@ fn check_function(module: Module, function: Function) fails Invalid {
 }
 
 fn check_instruction(module: Module, function: Function, instruction: Instruction) fails Problem {
+  claim succeeds == well_formed.instruction(module, function, instruction)
+
   if instruction.destination() is some(destination) and destination >= function.code.size {
     fail :jump_outside
   }
