@@ -35,4 +35,5 @@
   it's given a place in the frame.
 - Places in allocations and routes are positions in the original module. Functions, classes, globals,
   externs and the original registers keep their numbers.
+- The bytecode's numbers have 32 bits, so `parse` refuses text that needs larger ones.
 - Unknown code may call any of the module's functions, with objects from the heap.

@@ -11,45 +11,65 @@ const word_bytes = ascii_set_where(c => c is 'a'..='z' | 'A'..='Z' | '0'..='9' |
 // Classes, functions and labels may be used above their declarations. Types are left for the
 // verifier to check.
 pub fn parse(text: Str) -> Module fails SyntaxError {
+  claim never panics
+  claim terminates
+
   lines = text.lines()
-  var reader = Reader {}
-  var declarations = List<Int>(), bodies = List<(Int, Int)>(), index = 0
+  var reader = Reader {}, declarations = List<Extent>(), index = 0
   while index < lines.size {
+    invariant every extent in declarations {
+      extent.first < lines.size and extent.last < lines.size
+    }
+
     decreases lines.size - index
 
-    declarations.push(index)
-    var line = Line(lines, index)
+    var line = Line(lines, index), last = index
     if line.eat_keyword("class") {
       name = line.name()
       if name == "int" { fail line.error("a class can't be called int") }
-      line.declare(edit reader.classes, name)
+      reader.declare_class(line, name)
     } else if line.eat_keyword("fn") {
-      end = end_of_function(lines, index)
-      bodies.push((index + 1, end))
-      index = end
+      last = end_of_function(lines, index)
     }
 
-    index += 1
+    declarations.push(Extent { first: index, last })
+    index = last + 1
   }
 
+  var bodies = List<Extent>()
   for declaration in declarations {
-    var line = Line(lines, declaration)
+    invariant bodies.size == reader.module.functions.size
+    invariant every body in bodies { body.first < lines.size and body.last < lines.size }
+    invariant every function in reader.module.functions { reader.can_read(function) }
+
+    var line = Line(lines, declaration.first)
     reader.read_declaration(edit line)
     line.expect_end()
+    if reader.module.functions.size > bodies.size { bodies.push(declaration) }
   }
 
   var functions = reader.module.functions.take()
-  for id, (start, end) in bodies { reader.read_body(edit functions[id], lines, start, end) }
+  for id, body in bodies {
+    invariant every function in functions { reader.can_read(function) }
+
+    reader.read_body(edit functions[id], lines, body)
+  }
+
   Module { ..take reader.module, functions }
 }
 
-type Line { number: Int, scanner: Scanner }
+// The lines of one declaration. Only a function has more than one.
+type Extent { first: Size, last: Size }
 
-fn Line.new(lines: [Str], index: Int) -> Line {
-  Line { number: index + 1, scanner: scan.new(lines[index], scan.Comments { line: "//" }) }
+type Line { index: Size, scanner: Scanner }
+
+fn Line.new(lines: [Str], index: Size) -> Line {
+  require index < lines.size
+
+  Line { index, scanner: scan.new(lines[index], scan.Comments { line: "//" }) }
 }
 
-fn Line.error(self, message: Str) -> SyntaxError { SyntaxError { line: @number, message } }
+fn Line.error(self, message: Str) -> SyntaxError { SyntaxError { line: @index + 1, message } }
 fn Line.eat(edit self, token: Str) -> Bool { @scanner.eat_token(token) }
 fn Line.eat_keyword(edit self, word: Str) -> Bool { @scanner.eat_keyword(word, word_bytes) }
 fn Line.is_done(edit self) -> Bool { @scanner.skip_to_token() is none }
@@ -82,14 +102,24 @@ fn Line.word_count(edit self) -> u32 {
 fn Line.items(edit self, closer: Str, read_item: fn(edit Line) fails SyntaxError) {
   if @eat(closer) { return }
   read_item(edit self)
-  while @eat(",") { read_item(edit self) }
+  while @eat(",") {
+    decreases @scanner.remaining()
+
+    read_item(edit self)
+  }
+
   @expect_token(closer)
+}
+
+// The number for the next item of a list that has `count` so far. The bytecode's have 32 bits.
+fn Line.next_number(self, count: Size) -> u32 {
+  u32.of(count) else fail @error("there are too many of these to number in 32 bits")
 }
 
 // Gives a name the next number.
 fn Line.declare(self, edit names: Map<Text, u32>, name: Str) {
   if names.has(name) { fail @error("{name} is declared twice") }
-  names[name] = u32(names.size)
+  names[name] = @next_number(names.size)
 }
 
 fn Line.look_up<T: Plain>(self, names: Map<Text, T>, kind: Str, name: Str) -> T {
@@ -101,11 +131,35 @@ type Reader {
   classes: Map<Text, u32> = Map(),
   fields: List<Map<Text, u32>> = [],
   globals: Map<Text, u32> = Map(),
-  callees: Map<Text, Callee> = Map(),
-  parameter_counts: Map<Callee, Int> = Map(),
+  callees: Map<Text, Declared> = Map(),
+}
+  claim every _, class in @classes { class < @fields.size }
+  claim @fields.size == @classes.size
+
+type Declared { callee: Callee, parameter_count: Size }
+
+spec fn Reader.knows(self, holds: Type) -> Bool {
+  if holds is :object(class) { class < @fields.size } else { true }
+}
+
+// What reading a function's body relies on.
+spec fn Reader.can_read(self, function: Function) -> Bool {
+  function.register_names.size == function.registers.size
+    and every holds in function.registers { @knows(holds) }
+}
+
+fn Reader.declare_class(edit self, line: Line, name: Str) {
+  line.declare(edit @classes, name)
+  @fields.push(Map())
 }
 
 fn Reader.read_declaration(edit self, edit line: Line) {
+  claim @fields.size == old @fields.size
+  claim @module.functions == old @module.functions
+    or (@module.functions.last() is some(added)
+      and @module.functions == old @module.functions + [added]
+      and @can_read(added))
+
   if line.eat_keyword("class") {
     var class = Class { name: line.name(), fields: [] }, names = Map<Text, u32>()
     line.expect_token("\{")
@@ -115,8 +169,8 @@ fn Reader.read_declaration(edit self, edit line: Line) {
       class.fields.push(field)
     })
 
+    @fields[line.look_up(@classes, "class", class.name)] = names
     @module.classes.push(class)
-    @fields.push(names)
   } else if line.eat_keyword("global") {
     global = @read_variable(edit line)
     line.declare(edit @globals, global.name)
@@ -126,7 +180,12 @@ fn Reader.read_declaration(edit self, edit line: Line) {
     line.expect_token("(")
     line.items(")", (edit rest) => extern.signature.parameters.push(@read_type(edit rest)))
     if line.eat("->") { extern.signature.returns = @read_type(edit line) }
-    @declare_callee(line, extern.name, :extern(u32(@module.externs.size)), extern.signature)
+    @declare_callee(
+      line,
+      extern.name,
+      :extern(line.next_number(@module.externs.size)),
+      extern.signature,
+    )
     @module.externs.push(extern)
   } else if line.eat_keyword("fn") {
     @read_header(edit line)
@@ -138,23 +197,33 @@ fn Reader.read_declaration(edit self, edit line: Line) {
 fn Reader.read_header(edit self, edit line: Line) {
   var function = Function { name: line.name() }
   line.expect_token("(")
-  line.items(")", (edit rest) => @read_register(edit rest, edit function))
+  line.items(")", (edit rest) => {
+    invariant @can_read(function)
+
+    @read_register(edit rest, edit function)
+  })
+
   function.signature.parameters = function.registers
   if line.eat("->") { function.signature.returns = @read_type(edit line) }
   line.expect_token("\{")
-  @declare_callee(line, function.name, :function(u32(@module.functions.size)), function.signature)
+  @declare_callee(
+    line,
+    function.name,
+    :function(line.next_number(@module.functions.size)),
+    function.signature,
+  )
   @module.functions.push(function)
 }
 
 fn Reader.declare_callee(edit self, line: Line, name: Str, callee: Callee, signature: Signature) {
   if @callees.has(name) { fail line.error("{name} is declared twice") }
-  @callees[name] = callee
-  @parameter_counts[callee] = signature.parameters.size
+  @callees[name] = Declared { callee, parameter_count: signature.parameters.size }
 }
 
 // The index of the line with the closing brace.
-fn end_of_function(lines: [Str], header: Int) -> Int {
-  claim if succeeds { result > header }
+fn end_of_function(lines: [Str], header: Size) -> Size {
+  require header < lines.size
+  claim if succeeds { header < result < lines.size }
 
   for index in header + 1..lines.size {
     var line = Line(lines, index)
@@ -179,8 +248,16 @@ fn Reader.read_variable(self, edit line: Line) -> Variable {
 }
 
 fn Reader.read_register(self, edit line: Line, edit function: Function) {
+  claim if succeeds and @can_read(old function) {
+    @can_read(function) and function.registers.size > 0
+  }
+
+  claim function.code == old function.code
+  claim line.index == old line.index and line.scanner.remaining() <= (old line).scanner.remaining()
+
   Variable { name, holds } = @read_variable(edit line)
-  register = function.add_register(holds)
+  register = line.next_number(function.registers.size)
+  function.registers.push(holds)
   if name is "new" | "null" { fail line.error("a register can't be called {name}") }
 
   // The name of a register that's added later ends with its number, so that mustn't be taken.
@@ -198,17 +275,33 @@ type Scope {
   jumps: List<Jump> = [],
 }
 
-type Jump { line_index: Int, position: Int, label: Text }
+type Jump { line_index: Size, position: Size, label: Text }
+
+spec fn Scope.fits(self, function: Function) -> Bool {
+  @registers.size == function.registers.size
+    and (every _, register in @registers { register < function.registers.size })
+    and every jump in @jumps { jump.position < function.code.size }
+}
 
 fn Scope.register(self, edit line: Line) -> Register {
   name = line.name()
   line.look_up(@registers, "register", name)
 }
 
-fn Reader.read_body(self, edit function: Function, lines: [Str], start: Int, end: Int) {
+fn Reader.read_body(self, edit function: Function, lines: [Str], body: Extent) {
+  proved require body.first < lines.size and body.last < lines.size and @can_read(function)
+  claim never panics
+  claim if succeeds { @can_read(function) }
+
   var scope = Scope {}
-  for name in function.register_names { Line(lines, start - 1).declare(edit scope.registers, name) }
-  for index in start..end {
+  for name in function.register_names {
+    Line(lines, body.first).declare(edit scope.registers, name)
+  }
+
+  for index in body.first + 1..body.last {
+    invariant @can_read(function) and scope.fits(function)
+    invariant every jump in scope.jumps { jump.line_index < lines.size }
+
     var line = Line(lines, index)
     if not line.is_done() { @read_statement(edit line, edit function, edit scope) }
     line.expect_end()
@@ -221,6 +314,13 @@ fn Reader.read_body(self, edit function: Function, lines: [Str], start: Int, end
 }
 
 fn Reader.read_statement(self, edit line: Line, edit function: Function, edit scope: Scope) {
+  proved require @can_read(function) and scope.fits(function)
+  claim never panics
+  claim if succeeds { @can_read(function) and scope.fits(function) }
+  claim every jump in scope.jumps {
+    jump.line_index == old line.index or (old scope.jumps).has(jump)
+  }
+
   if line.eat("@") {
     global = @read_global(edit line)
     line.expect_token("=")
@@ -245,7 +345,7 @@ fn Reader.read_statement(self, edit line: Line, edit function: Function, edit sc
     @read_call(edit line, edit function, scope, none, word)
   } else if line.eat(":") {
     if scope.labels.has(word) { fail line.error("{word} is declared twice") }
-    scope.labels[word] = u32(function.code.size)
+    scope.labels[word] = line.next_number(function.code.size)
   } else {
     @read_keyword_statement(edit line, edit function, edit scope, word)
   }
@@ -258,9 +358,14 @@ fn Reader.read_keyword_statement(
   edit scope: Scope,
   keyword: Str,
 ) {
+  proved require @can_read(function) and scope.fits(function)
+
   match keyword {
     "frame" => function.frame_words = line.word_count()
     "var" => loop {
+      invariant @can_read(function) and scope.fits(function)
+      decreases line.scanner.remaining()
+
       @read_register(edit line, edit function)
       line.declare(edit scope.registers, function.register_names[function.registers.size - 1])
       if not line.eat(",") { break }
@@ -277,7 +382,7 @@ fn Reader.read_keyword_statement(
 
       if keyword == "if" and not line.eat_keyword("goto") { fail line.error("expected goto") }
       scope.jumps.push(Jump {
-        line_index: line.number - 1,
+        line_index: line.index,
         position: function.code.size,
         label: line.name(),
       })
@@ -353,15 +458,15 @@ fn Reader.read_call(
   target: Register?,
   name: Str,
 ) {
-  callee = line.look_up(@callees, "function", name)
+  Declared { callee, parameter_count: wanted } = line.look_up(@callees, "function", name)
   var arguments = List<Register>()
   line.items(")", (edit rest) => arguments.push(scope.register(edit rest)))
-  wanted = @parameter_counts.get(callee) else panic("every callee has a count")
   if arguments.size != wanted {
     fail line.error("{name} takes {wanted.with_noun("argument", "arguments")}")
   }
 
-  function.add_call(target, callee, arguments)
+  function.code.push(:call(target, callee, line.next_number(function.arguments.size)))
+  function.arguments.extend(arguments)
 }
 
 fn Reader.read_global(self, edit line: Line) -> u32 {
