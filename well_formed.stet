@@ -76,3 +76,66 @@ pub spec fn call(owner: Function, target: Register?, callee: Signature, first: I
       true
     }
 }
+
+// The part of being well formed that the analysis needs: every number is in range, whatever the
+// types are. It's also what's proved of a function between two rounds of splitting.
+pub spec fn is_in_range(within: Module, checked: Function) -> Bool {
+  checked.signature.parameters.size <= checked.registers.size
+    and (every step in checked.code { has_operands(within, checked, step) })
+    and has_destinations(checked.code)
+}
+
+pub spec fn has_destinations(code: [Instruction]) -> Bool {
+  code.size > 0
+    and code[code.size - 1] is :jump(_) | :leave(_)
+    and every step in code { jumps_below(step, code.size) }
+}
+
+pub spec fn jumps_below(checked: Instruction, limit: Int) -> Bool {
+  if checked is :jump(destination) | :branch(_, destination) { destination < limit } else { true }
+}
+
+pub spec fn has_operands(within: Module, owner: Function, checked: Instruction) -> Bool {
+  count = owner.registers.size
+  match checked {
+    :constant(only, _) | :load_global(only, _) | :store_global(_, only) => only < count
+    :branch(only, _) | :leave(some(only)) => only < count
+    :move(target, source) => target < count and source < count
+    :binary(target, _, left, right) => target < count and left < count and right < count
+    :new(target) | :new_in_frame(target, _) => holds_object(within, owner, target)
+    :load(other, base, _) | :store(base, _, other) => {
+      other < count and holds_object(within, owner, base)
+    }
+    :call(target, callee, first) => (if target is some(register) { register < count } else { true })
+      and arity(within, callee) is some(passed)
+      and first + passed <= owner.arguments.size
+      and every at in first..first + passed { owner.arguments[at] < count }
+    :jump(_) | :leave(none) => true
+  }
+}
+
+pub spec fn holds_object(within: Module, owner: Function, register: Register) -> Bool {
+  owner.registers.get(register) is some(:object(class)) and class < within.classes.size
+}
+
+// How many arguments the callee takes, if it exists.
+pub spec fn arity(within: Module, callee: Callee) -> Int? {
+  match callee {
+    :function(id) => within.functions.get(id)?.signature.parameters.size
+    :extern(id) => within.externs.get(id)?.signature.parameters.size
+  }
+}
+
+pub proof fn is_then_in_range(within: Module, checked: Function) {
+  require function(within, checked)
+  claim is_in_range(within, checked)
+
+  prove every step in checked.code { has_operands(within, checked, step) } by {
+    operands_are_in_range(within, checked, step)
+  }
+}
+
+proof fn operands_are_in_range(within: Module, owner: Function, checked: Instruction) {
+  require instruction(within, owner, checked)
+  claim has_operands(within, owner, checked)
+}

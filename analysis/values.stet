@@ -4,16 +4,19 @@
 // turns in one. A move makes no new value, and where paths join with different values in a live
 // register, those are merged into a new one.
 
+import graph { Graph }
 import ../bytecode { Function, Instruction, Module, Position, Register }
+import ../well_formed
 import ./blocks { Blocks }
 import ./chains { Chains }
+import ./limits { number, too_large }
 
 pub type Value = u32
 
 // It also stands for every integer, since neither refers to an object.
 pub const null: Value = 0
 
-pub fn parameter(index: Int) -> Value { u32(index + 1) }
+pub fn parameter(index: Size) -> Value { number(index + 1) }
 
 pub data Merge { source: Value, merged: Value }
 
@@ -32,22 +35,78 @@ pub type Values {
   first_operand: List<u32>,
   operand_values: List<Value>,
 }
+  claim @count > 0 and @results.size == @blocks.block_at.size
+  claim @first_operand.size == @results.size + 1
+  claim every first in @first_operand { first <= @operand_values.size }
+  claim every at in 0..@results.size { @first_operand[at] <= @first_operand[at + 1] }
+  claim every value in @results { value < @count }
+  claim every value in @operand_values { value < @count }
+  claim every merge in @merges { merge.source < @count and merge.merged < @count }
+  claim every span in @spans { span.value < @count and span.block < @blocks.count() }
+
+// Whether these could be the function's values, going by how many there are of everything.
+pub spec fn Values.fits(self, module: Module, function: Function) -> Bool {
+  well_formed.is_in_range(module, function)
+    and @results.size == function.code.size
+    and @count > function.signature.parameters.size
+    and every position, instruction in function.code {
+      @operand_count(position) == operand_count(module, instruction)
+    }
+}
+
+pub spec fn Values.operand_count(self, position: Int) -> Int {
+  if 0 <= position < @results.size {
+    @first_operand[position + 1] - @first_operand[position]
+  } else {
+    0
+  }
+}
+
+pub spec fn operand_count(module: Module, instruction: Instruction) -> Int {
+  match instruction {
+    :move(_, _) | :load(_, _, _) | :store_global(_, _) | :branch(_, _) | :leave(some(_)) => 1
+    :binary(_, _, _, _) | :store(_, _, _) => 2
+    :call(_, callee, _) => well_formed.arity(module, callee) else 0
+    else => 0
+  }
+}
 
 // What an instruction reads, in the order of its registers or its call's arguments.
 pub fn Values.operands(self, position: Int) -> [Value] {
+  require 0 <= position < @results.size
+  claim result.size == @operand_count(position)
+  claim every value in result { value < @count }
+
   @operand_values[@first_operand[position]..@first_operand[position + 1]]
 }
 
 pub fn Values.new(module: Module, function: Function) -> Values {
+  proved require well_formed.is_in_range(module, function)
+  claim never panics except [
+    too_large,
+    unreached,
+    Graph.end_node,
+    Graph.postorder,
+    Graph.successors,
+  ]
+  claim result.fits(module, function)
+
   var registers = List<Register>(), first_operand = List<u32>()
   registers.reserve(2 * function.code.size)
   first_operand.reserve(function.code.size + 1)
-  for instruction in function.code {
-    first_operand.push(u32(registers.size))
+  first_operand.push(0)
+  for done, instruction in function.code {
+    invariant first_operand.size == done + 1 and first_operand[done] == registers.size
+    invariant every first in first_operand { first <= registers.size }
+    invariant every register in registers { register < function.registers.size }
+    invariant every at in 0..done {
+      first_operand[at + 1] == first_operand[at] + operand_count(module, function.code[at])
+    }
+
     add_operands(edit registers, module, function, instruction)
+    first_operand.push(number(registers.size))
   }
 
-  first_operand.push(u32(registers.size))
   var values = Values {
     blocks: Blocks(function.code),
     count: parameter(function.signature.parameters.size),
@@ -56,7 +115,7 @@ pub fn Values.new(module: Module, function: Function) -> Values {
     operand_values: List.filled(registers.size, null),
   }
 
-  values.number(function, registers)
+  values.number_all(function, registers)
   values
 }
 
@@ -66,6 +125,12 @@ fn add_operands(
   function: Function,
   instruction: Instruction,
 ) {
+  proved require well_formed.has_operands(module, function, instruction)
+  proved require every register in out { register < function.registers.size }
+  claim never panics
+  claim out.size == old out.size + operand_count(module, instruction)
+  claim every register in out { register < function.registers.size }
+
   match instruction {
     :move(_, only) | :load(_, only, _) | :store_global(_, only) => out.push(only)
     :branch(only, _) | :leave(some(only)) => out.push(only)
@@ -79,17 +144,43 @@ fn add_operands(
   }
 }
 
-// A register that's live where a block starts, and what has reached it so far.
-type Inherited { register: Register, value: Value? = none, is_merged: Bool = false }
+// What has reached a register that's live where a block starts, so far.
+type Arrival { value: Value? = none, is_merged: Bool = false }
+
+fn unreached() -> never { panic("a block comes after one that leads to it") }
+
+// `registers` has the register of each operand.
+spec fn Values.can_number(self, function: Function, registers: [Register]) -> Bool {
+  @results.size == function.code.size
+    and registers.size == @operand_values.size
+    and (every register in registers { register < function.registers.size })
+    and every instruction in function.code {
+      names_registers_below(instruction, function.registers.size)
+    }
+}
+
+spec fn names_registers_below(instruction: Instruction, count: Int) -> Bool {
+  (if instruction.target() is some(target) { target < count } else { true })
+    and if instruction is :move(_, source) { source < count } else { true }
+}
 
 // Finds the live reference registers at the start of each block, by walking back from each use. It
 // takes time for the live ranges alone, and not for every register in every block.
-fn Values.find_inherited(self, function: Function, registers: [Register]) -> Chains<Inherited> {
-  var inherited = Chains<Inherited>(@blocks.count())
+fn Values.find_inherited(self, function: Function, registers: [Register]) -> Chains<Register> {
+  proved require @can_number(function, registers)
+  claim never panics except [too_large, Graph.successors]
+  claim result.newest.size == @blocks.count()
+  claim every link in result.links { link.item < function.registers.size }
+
+  var inherited = Chains<Register>(@blocks.count())
   var reads = Chains<u32>(function.registers.size), writes = Chains<u32>(function.registers.size)
   var predecessors = Chains<u32>(@blocks.count())
   var written_in = List.filled(function.registers.size, -1)
   for block in @blocks.order {
+    invariant @has_blocks(reads) and @has_blocks(writes) and @has_blocks(predecessors)
+    invariant reads.newest.size == writes.newest.size == function.registers.size
+    invariant predecessors.newest.size == @blocks.count()
+
     for successor in @blocks.edges.successors(block) { predecessors.add(successor, block) }
     for position in @blocks.start(block)..@blocks.end(block) {
       for register in registers[@first_operand[position]..@first_operand[position + 1]] {
@@ -110,85 +201,182 @@ fn Values.find_inherited(self, function: Function, registers: [Register]) -> Cha
   var written = List.filled(@blocks.count(), -1), live = List.filled(@blocks.count(), -1)
   var pending = List<u32>()
   for register in 0..function.registers.size {
+    invariant every block in pending { block < @blocks.count() }
+
     writes.each(register, block => { written[block] = register })
-    reads.each(register, block => pending.push(block))
+    reads.each(register, block => {
+      invariant every due in pending { due < @blocks.count() }
+
+      pending.push(block)
+    })
+
     while pending.pop() is some(block) {
+      invariant every block in pending { block < @blocks.count() }
+
       if live[block] == register { continue }
       live[block] = register
-      inherited.add(block, Inherited { register: u32(register) })
-      predecessors.each(block, earlier => if written[earlier] != register { pending.push(earlier) })
+      inherited.add(block, number(register))
+      predecessors.each(block, earlier => {
+        invariant every due in pending { due < @blocks.count() }
+
+        if written[earlier] != register { pending.push(earlier) }
+      })
     }
   }
 
   inherited
 }
 
-fn Values.number(edit self, function: Function, registers: [Register]) {
-  var inherited = @find_inherited(function, registers)
-  var held = List.filled(function.registers.size, null)
-  for index, holds in function.signature.parameters {
-    if holds != :int { held[index] = parameter(index) }
+spec fn Values.has_blocks(self, lists: Chains<u32>) -> Bool {
+  every link in lists.links { link.item < @blocks.count() }
+}
+
+// What `number_all` knows as it goes. `latest_span` has the position in `spans` of each value's
+// latest.
+type Progress { held: List<Value>, latest_span: List<u32> = [], arrivals: List<Arrival> }
+
+// Every value in a register has a span.
+spec fn Values.agrees_with(self, progress: Progress) -> Bool {
+  (every value in progress.held {
+    value < @count and (value == null or value < progress.latest_span.size)
+  })
+    and (every span in progress.latest_span { span < @spans.size })
+    and every arrival in progress.arrivals { (arrival.value else null) < @count }
+}
+
+fn Values.number_all(edit self, function: Function, registers: [Register]) {
+  proved require @can_number(function, registers) and @count > function.signature.parameters.size
+  claim never panics except [too_large, unreached, Graph.successors]
+  claim @count >= old @count and @first_operand == old @first_operand
+
+  inherited = @find_inherited(function, registers)
+  var progress = Progress {
+    held: List.filled(function.registers.size, null),
+    arrivals: List.filled(inherited.links.size, Arrival {}),
   }
 
-  inherited.edit_each(0, (edit entry) => { entry.value = held[entry.register] })
+  inherited.each_numbered(0, (at, register) => {
+    invariant @agrees_with(progress) and progress.arrivals.size == inherited.links.size
 
-  // The position in `spans` of each value's latest span.
-  var latest_span = List.filled(@count, u32(0))
+    is_parameter = register < function.signature.parameters.size
+    progress.arrivals[at].value = if is_parameter { parameter(register) } else { null }
+  })
+
   is_loop_header = loop_headers(@blocks)
   for rank in 0..@blocks.order.size {
-    block = @blocks.order[rank]
-    inherited.edit_each(block, (edit entry) => {
-      // What comes around the loop isn't known yet, so it's taken to be different.
-      if is_loop_header[block] { @start_merging(edit entry) }
-      held[entry.register] = entry.value else panic("an earlier block has reached this one")
-      @open_span(edit latest_span, held[entry.register], block, @blocks.start(block), true)
-    })
+    invariant @agrees_with(progress) and @count >= old @count and @can_number(function, registers)
+    invariant progress.arrivals.size == inherited.links.size
+      and progress.held.size == function.registers.size
 
+    block = @blocks.order[rank]
+    @enter(edit progress, inherited, block, is_loop_header[block])
     for position in @blocks.start(block)..@blocks.end(block) {
-      @number_instruction(function, registers, edit held, edit latest_span, position)
+      invariant @agrees_with(progress) and @count >= old @count and @can_number(function, registers)
+      invariant progress.arrivals.size == inherited.links.size
+        and progress.held.size == function.registers.size
+
+      @number_instruction(function, registers, edit progress, position)
     }
 
     for edge in 0..@blocks.edges.successors(block).size {
-      inherited.edit_each(@blocks.edges.successors(block)[edge], (edit entry) => {
-        value = held[entry.register]
-        if value != null { @spans[latest_span[value]].end = @blocks.end(block) }
-        @arrive(edit entry, value)
-      })
+      invariant @agrees_with(progress) and @count >= old @count and @can_number(function, registers)
+      invariant progress.arrivals.size == inherited.links.size
+        and progress.held.size == function.registers.size
+
+      @pass_on(edit progress, inherited, block, @blocks.edges.successors(block)[edge])
     }
   }
+}
+
+spec fn Values.can_visit(self, progress: Progress, inherited: Chains<Register>) -> Bool {
+  @agrees_with(progress)
+    and inherited.newest.size == @blocks.count()
+    and progress.arrivals.size == inherited.links.size
+    and every link in inherited.links { link.item < progress.held.size }
+}
+
+// Puts the values that have reached a block in their registers.
+fn Values.enter(
+  edit self,
+  edit progress: Progress,
+  inherited: Chains<Register>,
+  block: u32,
+  is_loop_header: Bool,
+) {
+  proved require @can_visit(progress, inherited) and block < @blocks.count()
+  claim never panics except [too_large, unreached]
+  claim @can_visit(progress, inherited) and @count >= old @count
+
+  inherited.each_numbered(block, (at, register) => {
+    invariant @can_visit(progress, inherited) and @count >= old @count
+
+    // What comes around the loop isn't known yet, so it's taken to be different.
+    if is_loop_header { @start_merging(edit progress.arrivals[at]) }
+    value = progress.arrivals[at].value else unreached()
+    progress.held[register] = value
+    @open_span(edit progress.latest_span, value, block, @blocks.start(block), true)
+  })
+}
+
+// Gives a successor the values that are live at its start.
+fn Values.pass_on(
+  edit self,
+  edit progress: Progress,
+  inherited: Chains<Register>,
+  block: u32,
+  successor: u32,
+) {
+  proved require @can_visit(progress, inherited) and max(block, successor) < @blocks.count()
+  claim never panics except [too_large, unreached]
+  claim @can_visit(progress, inherited) and @count >= old @count
+
+  inherited.each_numbered(successor, (at, register) => {
+    invariant @can_visit(progress, inherited) and @count >= old @count
+
+    value = progress.held[register]
+    if value != null { @spans[progress.latest_span[value]].end = @blocks.end(block) }
+    @arrive(edit progress.arrivals[at], value)
+  })
 }
 
 inline fn Values.number_instruction(
   edit self,
   function: Function,
   registers: [Register],
-  edit held: [Value],
-  edit latest_span: List<u32>,
+  edit progress: Progress,
   position: Position,
 ) {
+  proved require @can_number(function, registers) and @agrees_with(progress)
+  proved require position < function.code.size and progress.held.size == function.registers.size
+  claim never panics except [too_large]
+  claim @can_number(function, registers) and @agrees_with(progress) and @count >= old @count
+
   for operand in @first_operand[position]..@first_operand[position + 1] {
-    value = held[registers[operand]]
+    value = progress.held[registers[operand]]
     @operand_values[operand] = value
-    if value != null { @spans[latest_span[value]].end = position }
+    if value != null { @spans[progress.latest_span[value]].end = position }
   }
 
   instruction = function.code[position]
   target = instruction.target() else return
   if function.registers[target] == :int { return }
-  held[target] = match instruction {
+  progress.held[target] = match instruction {
     :constant(_, _) => null
-    :move(_, source) => held[source]
+    :move(_, source) => progress.held[source]
     else => {
       value = @add_value()
-      @open_span(edit latest_span, value, @blocks.block_at[position], position, false)
+      @open_span(edit progress.latest_span, value, @blocks.block_at[position], position, false)
       value
     }
   }
 
-  @results[position] = held[target]
+  @results[position] = progress.held[target]
 }
 
 fn loop_headers(blocks: Blocks) -> List<Bool> {
+  claim never panics except [Graph.successors]
+  claim result.size == blocks.count()
+
   var is_passed = List.filled(blocks.count(), false), is_header = List.filled(blocks.count(), false)
   for block in blocks.order {
     is_passed[block] = true
@@ -201,7 +389,7 @@ fn loop_headers(blocks: Blocks) -> List<Bool> {
 }
 
 fn Values.add_value(edit self) -> Value {
-  @count += 1
+  @count = number(Int(@count) + 1)
   @count - 1
 }
 
@@ -213,13 +401,17 @@ fn Values.open_span(
   start: Position,
   is_inherited: Bool,
 ) {
+  require value < @count and block < @blocks.count()
+
   if value == null { return }
   latest_span.grow_to(Int(value) + 1, 0)
-  latest_span[value] = u32(@spans.size)
+  latest_span[value] = number(@spans.size)
   @spans.push(Span { value, block, start, end: start, is_inherited })
 }
 
-fn Values.arrive(edit self, edit entry: Inherited, value: Value) {
+fn Values.arrive(edit self, edit entry: Arrival, value: Value) {
+  require value < @count and (entry.value else null) < @count
+
   if entry.value is none { entry.value = value }
   if entry.value == value { return }
   merged = @start_merging(edit entry)
@@ -227,8 +419,10 @@ fn Values.arrive(edit self, edit entry: Inherited, value: Value) {
 }
 
 // Gives the entry a value of its own, unless it has one, and returns that value.
-fn Values.start_merging(edit self, edit entry: Inherited) -> ignorable Value {
-  source = entry.value else panic("an earlier block has reached this one")
+fn Values.start_merging(edit self, edit entry: Arrival) -> ignorable Value {
+  require (entry.value else null) < @count
+
+  source = entry.value else unreached()
   if entry.is_merged { return source }
   merged = @add_value()
   @merges.push(Merge { source, merged })
