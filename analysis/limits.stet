@@ -1,6 +1,6 @@
-// The analysis numbers its values, facts and routes in 32 bits, to save memory.
+// Where the proof that `optimize` doesn't panic stops.
 
-// The number for the next item of a list that has `count` so far.
+// The number for the next item of a list that has `count` so far. It has 32 bits, to save memory.
 pub inline fn number(count: Int) -> u32 {
   claim result == count
 
@@ -9,3 +9,6 @@ pub inline fn number(count: Int) -> u32 {
 
 // A list that's this long already takes 16 GB or more.
 pub fn too_large() -> never { panic("the module needs more numbers than fit in 32 bits") }
+
+// The proofs don't follow an object's class through values, so a field's number is checked in use.
+pub fn wrong_class() -> never { panic("an object only reaches registers of its own class") }

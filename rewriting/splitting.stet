@@ -5,8 +5,10 @@
 // one that carried an earlier object past the `new` would have had another value the first time.
 
 import graph { UnionFind }
+import ../analysis/limits { number, too_large, wrong_class }
 import ../analysis/values { Value, Values }
 import ../bytecode { Function, Instruction, Module, Register }
+import ../well_formed
 
 // A `new_in_frame` that was removed, by its offset, and the register of its first field.
 pub data Split { offset: u32, first: Register }
@@ -14,9 +16,24 @@ pub data Split { offset: u32, first: Register }
 // Splits what it can of the objects in the function's frame. What they held is then in registers,
 // so another call may be able to split that too.
 pub fn split_objects(module: Module, edit function: Function, numbered: Values) -> List<Split> {
-  groups = group_values(function, numbered)
+  proved require numbered.fits(module, function)
+  claim never panics except [too_large, wrong_class]
+  claim well_formed.is_in_range(module, function)
+    and (old function.registers).is_prefix_of(function.registers)
+  claim every split in result {
+    (old function.code).any(each => each is :new_in_frame(_, offset) and offset == split.offset)
+  }
+
+  claim keeps_news(old function.code, function.code)
+
+  groups = group_values(proof_only(module), function, numbered)
   var splits = List<Split>(), first_of_group = List<Register?>.filled(numbered.count, none)
   for position in 0..function.code.size {
+    invariant has_more_registers(old function, function)
+    invariant every split in splits {
+      function.code.any(each => each is :new_in_frame(_, offset) and offset == split.offset)
+    }
+
     :new_in_frame(target, offset) = function.code[position] else continue
     made = numbered.results[position]
     if made != values.null and not groups.is_simple[groups.of[made]] { continue }
@@ -25,6 +42,7 @@ pub fn split_objects(module: Module, edit function: Function, numbered: Values) 
     splits.push(Split { offset, first })
   }
 
+  proof more_registers_are_in_range(module, old function, function)
   if splits.is_empty() { return splits }
   var writer = Writer {
     first_registers: groups.of.map(group => first_of_group[group]),
@@ -37,11 +55,39 @@ pub fn split_objects(module: Module, edit function: Function, numbered: Values) 
   splits
 }
 
+// Every `new` on the heap is still there, in order, and none in the frame is made up.
+pub spec fn keeps_news(before: [Instruction], after: [Instruction]) -> Bool {
+  heap_news(after) == heap_news(before) and every instruction in after {
+    instruction is not :new_in_frame(_, _) or before.has(instruction)
+  }
+}
+
+pub spec fn heap_news(code: [Instruction]) -> [Instruction] {
+  code.filter(instruction => instruction is :new(_))
+}
+
+spec fn has_more_registers(before: Function, after: Function) -> Bool {
+  before.registers.is_prefix_of(after.registers)
+    and after.code == before.code
+    and after.arguments == before.arguments
+    and after.signature == before.signature
+}
+
+proof fn more_registers_are_in_range(module: Module, before: Function, after: Function) {
+  require well_formed.is_in_range(module, before) and has_more_registers(before, after)
+  claim well_formed.is_in_range(module, after)
+}
+
 // Values that are merged belong to one group. It's simple if they all come from one instruction,
 // and they're only used to reach fields, or are moved, compared or tested.
 type Groups { of: List<Size>, is_simple: List<Bool> }
 
-fn group_values(function: Function, numbered: Values) -> Groups {
+fn group_values(module: ProofOnly<Module>, function: Function, numbered: Values) -> Groups {
+  proved require numbered.fits(module, function)
+  claim never panics
+  claim result.of.size == result.is_simple.size == numbered.count
+  claim every group in result.of { group < numbered.count }
+
   var sets = UnionFind(), is_merged = List.filled(numbered.count, false)
   for merge in numbered.merges {
     _ = sets.union(merge.source, merge.merged)
@@ -50,7 +96,12 @@ fn group_values(function: Function, numbered: Values) -> Groups {
 
   of = List.filled_by(numbered.count, value => sets.find(value))
   var origins = List.filled(numbered.count, 0)
-  for value, group in of { origins[group] += Int(not is_merged[value]) }
+  for value, group in of {
+    invariant every count in origins { 0 <= count <= value }
+
+    origins[group] += Int(not is_merged[value])
+  }
+
   var is_simple = origins.map(count => count == 1)
   for position, instruction in function.code {
     match instruction {
@@ -68,9 +119,16 @@ fn group_values(function: Function, numbered: Values) -> Groups {
 
 // If the object's register has a name, such as p, a field's is like p_x%7.
 fn add_field_registers(module: Module, edit function: Function, object: Register) -> Register {
-  first = u32(function.registers.size)
+  proved require well_formed.holds_object(module, function, object)
+  claim never panics except [too_large]
+  claim has_more_registers(old function, function)
+
+  first = number(function.registers.size)
   for field in module.classes[function.class_of(object)].fields {
-    register = function.add_register(field.holds)
+    invariant has_more_registers(old function, function)
+
+    register = number(function.registers.size)
+    function.registers.push(field.holds)
     if function.register_names.get(object) is some(name) and not name.is_empty() {
       field_name = "{name}_{field.name}%{register}"
       function.register_names.grow_to(Int(register) + 1, "")
@@ -90,72 +148,292 @@ type Writer {
   made_in_block: List<Register> = [],
   code: List<Instruction> = [],
 }
+  claim @first_registers.size == @groups.size
+  claim every register in @made_in_block { register < @owes_zero.size }
+
+  // No zero that's owed is forgotten.
+  claim every register, is_owed in @owes_zero {
+    not is_owed or @made_in_block.any(each => each == register)
+  }
+
+spec fn Writer.owes_nothing(self) -> Bool {
+  every is_owed in @owes_zero { not is_owed }
+}
+
+spec fn Writer.is_for(self, module: Module, function: Function, numbered: Values) -> Bool {
+  numbered.fits(module, function)
+    and @groups.size == numbered.count
+    and @owes_zero.size == function.registers.size
+}
+
+// Whether the code stands for the function's up to `end`. Its jumps still go to the old positions.
+spec fn is_written(module: Module, function: Function, code: [Instruction], end: Int) -> Bool {
+  0 <= end <= function.code.size
+    and heap_news(code) == heap_news(function.code[..end])
+    and every instruction in code { can_stand_in(module, function, instruction) }
+}
+
+spec fn can_stand_in(module: Module, function: Function, instruction: Instruction) -> Bool {
+  well_formed.has_operands(module, function, instruction)
+    and well_formed.jumps_below(instruction, function.code.size)
+    and (instruction is not :new_in_frame(_, _) or function.code.has(instruction))
+}
+
+spec fn ends_as(code: [Instruction], original: Instruction) -> Bool {
+  original is not :jump(_) | :leave(_) or (code.size > 0 and code[code.size - 1] == original)
+}
 
 fn Writer.write_function(edit self, module: Module, function: Function, numbered: Values) {
+  proved require @is_for(module, function, numbered)
+    and @code.is_empty()
+    and @made_in_block.is_empty()
+  claim never panics except [too_large, wrong_class]
+  claim keeps_news(function.code, @code) and well_formed.has_destinations(@code)
+  claim every instruction in @code { well_formed.has_operands(module, function, instruction) }
+
   blocks = numbered.blocks
   @code.reserve(function.code.size)
-  starts = List.filled_by(blocks.count(), block => {
-    start = u32(@code.size)
-    for position in blocks.start(block)..blocks.end(block) {
-      instruction = function.code[position]
-      if instruction.destination() is not none { @pay_zeros() }
-      @write(module, function, instruction, numbered.operands(position), numbered.results[position])
-    }
+  var starts = List<u32>()
+  for block in 0..blocks.count() {
+    invariant @is_for(module, function, numbered)
+      and @made_in_block.is_empty()
+      and starts.size == block
+    invariant is_written(module, function, @code, blocks.start(block))
+    invariant every start in starts { start <= @code.size }
+    invariant block < blocks.count()
+      or (@code.size > 0
+        and @code[@code.size - 1] is :jump(_) | :leave(_)
+        and every start in starts { start < @code.size })
 
-    @pay_zeros()
-    start
-  })
+    starts.push(number(@code.size))
+    @write_block(module, function, numbered, block)
+  }
 
-  for edit instruction in @code {
-    if instruction.destination() is some(earlier) {
-      instruction = instruction.with_destination(starts[blocks.block_at[earlier]])
+  redirect_jumps(edit @code, blocks.block_at, starts)
+}
+
+fn redirect_jumps(edit code: [Instruction], block_at: [u32], starts: [u32]) {
+  proved require every instruction in code { well_formed.jumps_below(instruction, block_at.size) }
+  proved require every block in block_at { block < starts.size }
+  proved require every start in starts { start < code.size }
+  claim never panics
+  claim heap_news(code) == heap_news(old code)
+  claim every at, instruction in code { is_redirected((old code)[at], instruction, code.size) }
+
+  for position in 0..code.size {
+    invariant heap_news(code) == heap_news(old code)
+    invariant every at in 0..position { is_redirected((old code)[at], code[at], code.size) }
+    invariant every at in position..code.size { code[at] == (old code)[at] }
+
+    if code[position].destination() is some(earlier) {
+      code[position] = code[position].with_destination(starts[block_at[earlier]])
     }
   }
 }
 
+spec fn is_redirected(before: Instruction, after: Instruction, limit: Int) -> Bool {
+  well_formed.jumps_below(after, limit)
+    and after == before.with_destination(after.destination() else 0)
+}
+
+fn Writer.write_block(
+  edit self,
+  module: Module,
+  function: Function,
+  numbered: Values,
+  block: Size,
+) {
+  spec last = function.code[numbered.blocks.end(block) - 1]
+
+  proved require @is_for(module, function, numbered) and block < numbered.blocks.count()
+  proved require is_written(module, function, @code, numbered.blocks.start(block))
+  claim never panics except [too_large, wrong_class]
+  claim @is_for(module, function, numbered) and @code.size >= old @code.size
+  claim is_written(module, function, @code, numbered.blocks.end(block))
+  claim ends_as(@code, last) and (last.falls_through() or @code.size > old @code.size)
+
+  // Every zero has been written before another block can run.
+  claim @owes_nothing() and @made_in_block.is_empty()
+
+  start = numbered.blocks.start(block)
+  for position in start..numbered.blocks.end(block) {
+    invariant @is_for(module, function, numbered) and @code.size >= old @code.size
+    invariant is_written(module, function, @code, position)
+    invariant position == start
+      or function.code[position - 1].falls_through()
+      or (ends_as(@code, function.code[position - 1])
+        and @made_in_block.is_empty()
+        and @code.size > old @code.size)
+
+    instruction = function.code[position]
+    if instruction.destination() is not none { @pay_zeros() }
+    prove is_written(module, function, @code, position)
+    if @translate(
+      module,
+      function,
+      instruction,
+      numbered.operands(position),
+      numbered.results[position],
+    ) is some(written) {
+      @code.push(written)
+    }
+
+    prove function.code[..position + 1] == function.code[..position] + [instruction]
+  }
+
+  @pay_zeros()
+}
+
 fn Writer.pay_zeros(edit self) {
-  for register in @made_in_block {
+  claim never panics
+  claim @owes_nothing() and @made_in_block.is_empty() and @owes_zero.size == old @owes_zero.size
+  claim adds_zeros(old @code, @code, @owes_zero.size)
+  claim if old @made_in_block.is_empty() { @code == old @code }
+  claim every register, is_owed in old @owes_zero {
+    not is_owed or any at in old @code.size..@code.size {
+      @code[at] is :constant(zeroed, 0) and zeroed == register
+    }
+  }
+
+  for done, register in @made_in_block {
+    invariant @owes_zero.size == old @owes_zero.size
+      and adds_zeros(old @code, @code, @owes_zero.size)
+    invariant done > 0 or @code == old @code
+    invariant every at in 0..done { not @owes_zero[@made_in_block[at]] }
+    invariant every other, is_owed in @owes_zero { not is_owed or (old @owes_zero)[other] }
+    invariant every other, was_owed in old @owes_zero {
+      not was_owed or @owes_zero[other] or any at in old @code.size..@code.size {
+        @code[at] is :constant(zeroed, 0) and zeroed == other
+      }
+    }
+
     if replace(edit @owes_zero[register], false) { @code.push(:constant(register, 0)) }
   }
 
   @made_in_block.clear()
 }
 
-fn Writer.write(
+spec fn adds_zeros(before: [Instruction], after: [Instruction], register_count: Int) -> Bool {
+  before.is_prefix_of(after)
+    and heap_news(after) == heap_news(before)
+    and every at in before.size..after.size {
+      after[at] is :constant(register, 0) and register < register_count
+    }
+}
+
+// What takes the instruction's place, if anything does.
+fn Writer.translate(
   edit self,
   module: Module,
   function: Function,
   instruction: Instruction,
   operands: [Value],
   made: Value,
-) {
+) -> Instruction? {
+  proved require can_stand_in(module, function, instruction)
+    and @owes_zero.size == function.registers.size
+  proved require operands.size == values.operand_count(module, instruction)
+  proved require made < @groups.size and every value in operands { value < @groups.size }
+
+  // No jump is taken while a zero is owed.
+  proved require instruction.destination() is none or @made_in_block.is_empty()
+
+  claim never panics except [too_large, wrong_class]
+  claim @owes_zero.size == old @owes_zero.size
+  claim if result is some(written) { can_stand_in(module, function, written) }
+  claim if instruction is :new(_) | :jump(_) | :leave(_) {
+    result == instruction
+  } else {
+    result is not some(:new(_))
+  }
+
+  claim instruction.falls_through() or @made_in_block.is_empty()
+
+  // A split object's fields all owe a zero from its `new` on.
+  claim if instruction is :new_in_frame(target, _)
+      and made != values.null
+      and @first_registers[made] is some(first) {
+    every field in 0..module.classes[function.class_of(target)].fields.size {
+      @owes_zero.get(first + field) == true
+    }
+  }
+
+  // A field that owes one reads as zero, whatever an earlier object left in its register.
+  claim if instruction is :load(target, _, field)
+      and @first_registers[operands[0]] is some(first)
+      and (old @owes_zero).get(Int(first) + field) == true {
+    result == Instruction.constant(target, 0)
+  }
+
+  // The zero is only let off if the register is written, or the function returns.
+  claim every register, was_owed in old @owes_zero {
+    not was_owed
+      or @owes_zero[register]
+      or result is some(:leave(_))
+      or (result is some(:move(target, _)) and target == register)
+  }
+
   match instruction {
-    :new_in_frame(_, _) if made == values.null => {}  // It can't run.
+    :new_in_frame(_, _) if made == values.null => none  // It can't run.
     :new_in_frame(target, _) if @first_registers[made] is some(first) => {
-      for field in 0..module.classes[function.class_of(target)].fields.size {
-        @owes_zero[first + field] = true
-        @made_in_block.push(u32(first + field))
+      @owe_zeros(first, module.classes[function.class_of(target)].fields.size)
+      none
+    }
+    :move(_, _) if @first_registers[made] is not none => none
+    :load(target, _, field) if @first_registers[operands[0]] is some(first) => {
+      source = @field_register(first, field)
+      if @owes_zero[source] {
+        Instruction.constant(target, 0)
+      } else {
+        Instruction.move(target, source)
       }
     }
-    :move(_, _) if @first_registers[made] is not none => {}
-    :load(target, _, field) if @first_registers[operands[0]] is some(first) => {
-      source = first + field
-      @code.push(if @owes_zero[source] { :constant(target, 0) } else { :move(target, source) })
-    }
     :store(_, field, source) if @first_registers[operands[0]] is some(first) => {
-      @owes_zero[first + field] = false
-      @code.push(:move(first + field, source))
+      target = @field_register(first, field)
+      @owes_zero[target] = false
+      Instruction.move(target, source)
     }
     :binary(target, _, _, _) if operands.any(value => @first_registers[value] is not none) => {
-      @code.push(:constant(target, Int(@groups[operands[0]] == @groups[operands[1]])))
+      Instruction.constant(target, Int(@groups[operands[0]] == @groups[operands[1]]))
     }
-    :branch(_, destination) if @first_registers[operands[0]] is not none => {
-      @code.push(:jump(destination))
-    }
+    :branch(_, destination) if @first_registers[operands[0]] is not none =>
+      Instruction.jump(destination)
     :leave(_) => {
-      @made_in_block.clear()
-      @code.push(instruction)
+      @forget_zeros()
+      instruction
     }
-    else => @code.push(instruction)
+    else => instruction
   }
+}
+
+fn Writer.owe_zeros(edit self, first: Register, count: Size) {
+  claim never panics except [too_large, wrong_class]
+  claim @owes_zero.size == old @owes_zero.size
+  claim every field in 0..count { @owes_zero.get(first + field) == true }
+  claim every register, was_owed in old @owes_zero { not was_owed or @owes_zero[register] }
+
+  for field in 0..count {
+    register = @field_register(first, field)
+    @made_in_block.push(register)
+    @owes_zero[register] = true
+  }
+}
+
+fn Writer.forget_zeros(edit self) {
+  claim never panics
+  claim @owes_zero.size == old @owes_zero.size and @made_in_block.is_empty()
+
+  for done, register in @made_in_block {
+    invariant every at in 0..done { not @owes_zero[@made_in_block[at]] }
+    invariant every other, is_owed in @owes_zero { not is_owed or (old @owes_zero)[other] }
+
+    @owes_zero[register] = false
+  }
+
+  @made_in_block.clear()
+}
+
+inline fn Writer.field_register(self, first: Register, field: Size) -> Register {
+  if first + field >= @owes_zero.size { wrong_class() }
+  number(first + field)
 }
