@@ -1,7 +1,7 @@
 // Decides which of a module's objects can leave the heap.
 
 import graph { Graph }
-import ../bytecode { ClassId, FunctionId, Module, Position }
+import ../bytecode { ClassId, FunctionId, Function, Module, Position }
 import ./flows { Flows }
 import ./lifetimes { Lifetime, Lifetimes }
 import ./routes { Route, Routes }
@@ -10,6 +10,18 @@ import ./values { Values }
 
 pub type Fate = confined(Lifetime) | escapes(Route)
 pub data Finding { position: Position, class: ClassId, fate: Fate }
+
+// Whether there's a finding for each `new` in the function, in order, and for nothing else.
+pub spec fn covers(findings: [Finding], function: Function) -> Bool {
+  (every finding in findings { flows.makes(function, finding.position, finding.class) })
+    and (every j in 0..findings.size {
+      every i in 0..j { findings[i].position < findings[j].position }
+    })
+    and every position, instruction in function.code {
+      instruction is not :new(_) | :new_in_frame(_, _)
+        or findings.any(finding => finding.position == position)
+    }
+}
 
 // Calls `visit` once for each function, with a finding for each `new` in the order of its code.
 pub fn examine_module(module: Module, visit: fn(FunctionId, Values, [Finding])) -> Routes {

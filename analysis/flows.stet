@@ -6,7 +6,7 @@
 
 part flows_rules
 
-import ../bytecode { ClassId, Function, FunctionId, Module, Place, Position }
+import ../bytecode { ClassId, Function, FunctionId, Module, Place, Position, Type }
 import ./chains { Chains }
 import ./routes { Event, Route, Routes, Step }
 import ./summary { Effect, Field, Role, Summary }
@@ -25,6 +25,12 @@ pub data Site {
   first_field: Node,
   field_count: u32,
   route: Route? = none,
+}
+
+// Whether the instruction at a position is a `new` of that class.
+pub spec fn makes(function: Function, position: Int, class: ClassId) -> Bool {
+  function.code.get(position) is some(:new(target) | :new_in_frame(target, _))
+    and function.registers.get(target) == Type.object(class)
 }
 
 // The objects that callers lend: a parameter, or all that's reached from one with the same last

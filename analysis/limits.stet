@@ -12,3 +12,9 @@ pub fn too_large() -> never { panic("the module needs more numbers than fit in 3
 
 // The proofs don't follow an object's class through values, so a field's number is checked in use.
 pub fn wrong_class() -> never { panic("an object only reaches registers of its own class") }
+
+// The graph package doesn't claim this of a reverse postorder.
+pub fn unreached() -> never { panic("a block comes after one that leads to it") }
+
+// The proofs don't show that splitting removes every `new` that it says it has split.
+pub fn was_split() -> never { panic("an object that's still in the frame wasn't split") }

@@ -9,7 +9,7 @@ import ../bytecode { Function, Instruction, Module, Position, Register }
 import ../well_formed
 import ./blocks { Blocks }
 import ./chains { Chains }
-import ./limits { number, too_large }
+import ./limits { number, too_large, unreached }
 
 pub type Value = u32
 
@@ -146,8 +146,6 @@ fn add_operands(
 
 // What has reached a register that's live where a block starts, so far.
 type Arrival { value: Value? = none, is_merged: Bool = false }
-
-fn unreached() -> never { panic("a block comes after one that leads to it") }
 
 // `registers` has the register of each operand.
 spec fn Values.can_number(self, function: Function, registers: [Register]) -> Bool {

@@ -10,6 +10,7 @@ type Slot { offset: Size, free_from: u32 }
 
 // It's right for tenants in any order, but it shares the most if they're sorted by their starts.
 pub fn lay_out(tenants: [Tenant]) -> Layout {
+  claim never panics
   claim result.offsets.size == tenants.size
   claim every i, tenant in tenants { result.offsets[i] + tenant.words <= result.words }
   claim result.words <= tenants.sum(tenant => Int(tenant.words))
@@ -48,6 +49,13 @@ pub fn lay_out(tenants: [Tenant]) -> Layout {
   }
 
   Layout { offsets, words: free_from.size }
+}
+
+// Whether two objects have a word in common at some moment.
+pub spec fn overlap(one: Tenant, offset: Int, other: Tenant, other_offset: Int) -> Bool {
+  moment = max(one.start, other.start)
+  word = max(offset, other_offset)
+  occupies(one, offset, moment, word) and occupies(other, other_offset, moment, word)
 }
 
 spec fn occupies(tenant: Tenant, offset: Int, moment: Int, word: Int) -> Bool {

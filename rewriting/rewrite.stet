@@ -1,10 +1,13 @@
 // Rewrites a function so that its confined objects don't use the heap.
 
+import graph { Graph }
 import ../analysis/confinement { Finding }
+import ../analysis/limits { number, too_large, unreached, was_split, wrong_class }
 import ../analysis/values { Values }
-import ../bytecode { Function, Module, Register }
+import ../bytecode { Function, Instruction, Module, Register, Type }
+import ../well_formed
 import ./layout { Tenant }
-import ./splitting
+import ./splitting { heap_news }
 
 // `first` is the register of the object's first field, and the others follow it.
 pub type Storage = registers(first: Register) | frame(offset: u32) | heap
@@ -17,17 +20,34 @@ pub fn rewrite(
   findings: [Finding],
   split_depth: Size,
 ) -> List<Storage> {
-  // Splitting moves instructions, so until the frame is laid out, an offset is a finding's index.
-  var storage = List<Storage>()
-  for index, finding in findings {
-    edit instruction = function.code[finding.position]
-    target = instruction.target() else panic("a finding is for a new")
-    is_confined = finding.fate is :confined(_)
-    instruction = if is_confined { :new_in_frame(target, u32(index)) } else { :new(target) }
-    storage.push(if is_confined { :frame(0) } else { :heap })
-  }
+  proved require numbered.fits(module, function) and confinement.covers(findings, function)
+  claim never panics except [
+    too_large,
+    wrong_class,
+    was_split,
+    unreached,
+    Graph.end_node,
+    Graph.postorder,
+    Graph.successors,
+  ]
 
+  // Exactly the objects that escape are left on the heap, in the report and in the code.
+  claim follows_fates(findings, result)
+  claim heap_news(function.code).size == findings.count(finding => finding.fate is :escapes(_))
+
+  // Each `new` in the frame has the words that are reported, which nothing else has meanwhile.
+  claim are_kept_apart(module, findings, result, function.frame_words)
+  claim every instruction in function.code { is_placed(function, findings, result, instruction) }
+
+  // Splitting moves instructions, so until the frame is laid out, an offset is a finding's index.
+  var storage = mark_confined(edit function, findings)
   for round in 0..split_depth {
+    invariant well_formed.is_in_range(module, function)
+      and (round > 0 or numbered.fits(module, function))
+    invariant follows_fates(findings, storage) and is_marked(function, findings)
+    invariant heap_news(function.code).size
+      == findings.count(finding => finding.fate is :escapes(_))
+
     if not storage.any(each => each is :frame(_)) { break }
     splits = if round == 0 {
       splitting.split_objects(module, edit function, numbered)
@@ -35,38 +55,232 @@ pub fn rewrite(
       splitting.split_objects(module, edit function, Values(module, function))
     }
 
-    for split in splits { storage[split.offset] = :registers(split.first) }
+    prove every split in splits { findings.get(split.offset)?.fate is some(:confined(_)) }
+    for split in splits {
+      invariant follows_fates(findings, storage)
+
+      storage[split.offset] = :registers(split.first)
+    }
+
     if not splits.any(split => module.classes[findings[split.offset].class].can_hold_objects()) {
       break
     }
   }
 
-  place_in_frame(module, edit function, findings, edit storage)
+  function.frame_words = lay_out_frame(module, findings, edit storage)
+  fill_in_offsets(edit function.code, storage)
   storage
 }
 
-// The lifetimes are from before the splitting, which uses no object for any longer.
-fn place_in_frame(
+pub spec fn follows_fates(findings: [Finding], storage: [Storage]) -> Bool {
+  storage.size == findings.size and every index, finding in findings {
+    (storage[index] is :heap) == (finding.fate is :escapes(_))
+  }
+}
+
+// Whether every object in the frame fits there, and shares no word with one that's in use with it.
+pub spec fn are_kept_apart(
   module: Module,
-  edit function: Function,
   findings: [Finding],
-  edit storage: [Storage],
-) {
+  storage: [Storage],
+  frame_words: Int,
+) -> Bool {
+  storage.size == findings.size
+    and (every i, finding in findings {
+      if storage[i] is :frame(offset) {
+        offset + words_of(module, finding) <= frame_words
+      } else {
+        true
+      }
+    })
+    and every i, one in findings {
+      every j, other in findings {
+        i == j or not clash(module, one, storage[i], other, storage[j])
+      }
+    }
+}
+
+spec fn clash(
+  module: Module,
+  one: Finding,
+  place: Storage,
+  other: Finding,
+  other_place: Storage,
+) -> Bool {
+  place is :frame(offset)
+    and other_place is :frame(other_offset)
+    and one.fate is :confined(lifetime)
+    and other.fate is :confined(other_lifetime)
+    and max(lifetime.start, other_lifetime.start) < min(lifetime.end, other_lifetime.end)
+    and offset < other_offset + words_of(module, other)
+    and other_offset < offset + words_of(module, one)
+}
+
+spec fn words_of(module: Module, finding: Finding) -> Int {
+  max(1, module.classes.get(finding.class)?.fields.size else 0)
+}
+
+spec fn is_placed(
+  function: Function,
+  findings: [Finding],
+  storage: [Storage],
+  instruction: Instruction,
+) -> Bool {
+  :new_in_frame(target, offset) = instruction else return true
+  any index, finding in findings {
+    storage.get(index) == Storage.frame(offset)
+      and function.registers.get(target) == Type.object(finding.class)
+  }
+}
+
+// Whether each offset in the code is the index of a confined finding, of the right class.
+spec fn is_marked(function: Function, findings: [Finding]) -> Bool {
+  every instruction in function.code { is_mark(function.registers, findings, instruction) }
+}
+
+spec fn is_mark(registers: [Type], findings: [Finding], instruction: Instruction) -> Bool {
+  :new_in_frame(target, index) = instruction else return true
+  findings.get(index) is some(finding)
+    and finding.fate is :confined(_)
+    and registers.get(target) == Type.object(finding.class)
+}
+
+// Puts each confined object in the frame and every other on the heap, and returns that storage.
+fn mark_confined(edit function: Function, findings: [Finding]) -> List<Storage> {
+  proved require confinement.covers(findings, function)
+  claim never panics except [too_large]
+  claim follows_fates(findings, result) and is_marked(function, findings)
+  claim heap_news(function.code).size == findings.count(finding => finding.fate is :escapes(_))
+  claim function.code.size == old function.code.size
+  claim every at, instruction in function.code { is_moved((old function.code)[at], instruction) }
+
+  var storage = List<Storage>()
+  for position in 0..function.code.size {
+    invariant function.code.size == old function.code.size and storage.size <= findings.size
+    invariant every index, finding in findings {
+      (index < storage.size) == (finding.position < position)
+    }
+
+    invariant every index, place in storage {
+      (place is :heap) == (findings[index].fate is :escapes(_))
+    }
+
+    invariant every at in position..function.code.size {
+      function.code[at] == (old function.code)[at]
+    }
+
+    invariant every at in 0..position {
+      is_moved((old function.code)[at], function.code[at])
+        and is_mark(function.registers, findings, function.code[at])
+    }
+
+    invariant heap_news(function.code[..position]).size
+      == findings[..storage.size].count(finding => finding.fate is :escapes(_))
+
+    spec done = function.code[..position]
+    if function.code[position] is :new(target) | :new_in_frame(target, _) {
+      index = number(storage.size)
+      prove index < findings.size and findings[index].position == position
+      is_confined = findings[index].fate is :confined(_)
+      function.code[position] = if is_confined {
+        :new_in_frame(target, index)
+      } else {
+        :new(target)
+      }
+
+      storage.push(if is_confined { :frame(0) } else { :heap })
+    }
+
+    prove function.code[..position + 1] == done + [function.code[position]]
+  }
+
+  storage
+}
+
+// Whether only a `new`'s storage has changed.
+spec fn is_moved(before: Instruction, after: Instruction) -> Bool {
+  :new(target) | :new_in_frame(target, _) = before else return after == before
+  after is :new(same) | :new_in_frame(same, _) and same == target
+}
+
+// Gives an offset to each object that's in the frame, and returns the frame's size. The lifetimes
+// are from before the splitting, which uses no object for any longer.
+fn lay_out_frame(module: Module, findings: [Finding], edit storage: [Storage]) -> u32 {
+  proved require follows_fates(findings, storage)
+  proved require every finding in findings { finding.class < module.classes.size }
+  claim never panics except [too_large]
+  claim follows_fates(findings, storage) and are_kept_apart(module, findings, storage, result)
+
   var tenants = List<(Int, Tenant)>()
   for index, finding in findings {
+    invariant every (owner, tenant) in tenants { is_tenant(module, findings, owner, tenant) }
+    invariant every earlier in 0..index {
+      storage[earlier] is not :frame(_) or tenants.any(((owner, _)) => owner == earlier)
+    }
+
     if storage[index] is :frame(_) and finding.fate is :confined(lifetime) {
-      words = u32(module.classes[finding.class].words())
+      words = number(module.classes[finding.class].words())
       tenants.push((index, Tenant { start: lifetime.start, end: lifetime.end, words }))
     }
   }
 
   tenants.sort_by_int(((_, tenant)) => tenant.start)
-  frame = layout.lay_out(tenants.map(((_, tenant)) => tenant))
-  function.frame_words = u32(frame.words)
-  for at, (index, _) in tenants { storage[index] = :frame(u32(frame.offsets[at])) }
-  for edit instruction in function.code {
-    :new_in_frame(target, index) = instruction else continue
-    :frame(offset) = storage[index] else panic("an object that wasn't split is in the frame")
-    instruction = :new_in_frame(target, offset)
+  prove every (owner, tenant) in tenants { is_tenant(module, findings, owner, tenant) }
+  prove every index, place in storage {
+    place is not :frame(_) or tenants.any(((owner, _)) => owner == index)
   }
+
+  frame = layout.lay_out(tenants.map(((_, tenant)) => tenant))
+  for at, (index, _) in tenants {
+    invariant follows_fates(findings, storage)
+    invariant every owner, place in storage {
+      place is not :frame(_) or any k in 0..tenants.size {
+        tenants[k].0 == owner
+          and (k >= at or place is :frame(offset) and offset == frame.offsets[k])
+      }
+    }
+
+    storage[index] = :frame(number(frame.offsets[at]))
+  }
+
+  prove every i in 0..tenants.size {
+    every j in 0..tenants.size {
+      i == j or not layout.overlap(tenants[i].1, frame.offsets[i], tenants[j].1, frame.offsets[j])
+    }
+  }
+
+  number(frame.words)
+}
+
+spec fn is_tenant(module: Module, findings: [Finding], index: Int, tenant: Tenant) -> Bool {
+  findings.get(index) is some(finding)
+    and finding.fate is :confined(lifetime)
+    and tenant.start == lifetime.start
+    and tenant.end == lifetime.end
+    and tenant.words == words_of(module, finding)
+}
+
+fn fill_in_offsets(edit code: [Instruction], storage: [Storage]) {
+  proved require every instruction in code {
+    if instruction is :new_in_frame(_, index) { index < storage.size } else { true }
+  }
+
+  claim never panics except [was_split]
+  claim heap_news(code) == heap_news(old code)
+  claim every at, instruction in code { is_filled_in((old code)[at], instruction, storage) }
+
+  for position in 0..code.size {
+    invariant heap_news(code) == heap_news(old code)
+    invariant every at in 0..position { is_filled_in((old code)[at], code[at], storage) }
+    invariant every at in position..code.size { code[at] == (old code)[at] }
+
+    :new_in_frame(target, index) = code[position] else continue
+    :frame(offset) = storage[index] else was_split()
+    code[position] = :new_in_frame(target, offset)
+  }
+}
+
+spec fn is_filled_in(before: Instruction, after: Instruction, storage: [Storage]) -> Bool {
+  :new_in_frame(target, index) = before else return after == before
+  storage.get(index) is some(:frame(offset)) and after == Instruction.new_in_frame(target, offset)
 }
