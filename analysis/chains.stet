@@ -21,6 +21,10 @@ pub spec fn is_on<T: Plain>(links: [Link<T>], cursor: Int, key: Int) -> Bool {
   cursor == 0 or (0 < cursor <= links.size and links[cursor - 1].key == key)
 }
 
+pub spec fn Chains.has(self, key: Int, item: T) -> Bool {
+  any link in @links { link.key == key and identical(link.item, item) }
+}
+
 pub fn Chains.new(key_count: Size) -> Chains<T> {
   claim result.newest.size == key_count and result.links.is_empty()
 
@@ -73,6 +77,30 @@ pub inline fn Chains.each_numbered(self, key: Int, visit: fn(Size, T)) {
 
     link = @links[cursor - 1]
     visit(cursor - 1, link.item)
+    cursor = link.older
+  }
+}
+
+pub fn Chains.append_to(self, edit out: List<T>, key: Int) {
+  require 0 <= key < @newest.size
+  claim never panics
+  claim out.size >= old out.size and every at, item in old out { identical(out[at], item) }
+  claim every at in old out.size..out.size { @has(key, out[at]) }
+  claim every link in @links {
+    link.key != key or any item in out { identical(item, link.item) }
+  }
+
+  var cursor = @cursor(key)
+  while cursor != 0 {
+    invariant is_on(@links, cursor, key)
+    invariant out.size >= old out.size and every at, item in old out { identical(out[at], item) }
+    invariant every at in old out.size..out.size { @has(key, out[at]) }
+    invariant every at in cursor..@links.size {
+      @links[at].key != key or any item in out { identical(item, @links[at].item) }
+    }
+
+    link = @links[cursor - 1]
+    out.push(link.item)
     cursor = link.older
   }
 }

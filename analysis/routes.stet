@@ -2,6 +2,7 @@
 // or of calls takes no more room than its code.
 
 import ../bytecode { Place }
+import ./limits { number }
 
 // What an instruction does with the object that's being followed. After `held`, the route follows
 // the holder instead.
@@ -34,7 +35,7 @@ pub fn Routes.new() -> Routes { Routes {} }
 
 pub fn Routes.prepend(edit self, step: Step, rest: Route?) -> Route {
   @hops.push(Hop { step, rest })
-  u32(@hops.size - 1)
+  number(@hops.size - 1)
 }
 
 pub fn Routes.steps(self, route: Route) -> List<Step> {

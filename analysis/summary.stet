@@ -3,6 +3,7 @@
 
 import ../bytecode { ClassId, FieldId }
 import ./chains { Chains }
+import ./limits { number, too_large }
 import ./routes { Route }
 
 pub data Field { class: ClassId, index: FieldId }
@@ -19,37 +20,96 @@ pub type Effect =
   | returns(Role)
   | leaks(Role, route: Route)
 
+pub spec fn Effect.has_roles_below(self, count: Int) -> Bool {
+  match self {
+    :reaches(one, _, other) | :stores(one, _, other) => one < count and other < count
+    :returns(role) | :leaks(role, _) => role < count
+  }
+}
+
 // The default does nothing, which is where a recursive function starts from.
 pub type Summary { pub readonly effects: List<Effect> = [], pub readonly loaded_roles: Size = 0 }
+
+pub spec fn Summary.fits(self, parameter_count: Int) -> Bool {
+  every effect in @effects { effect.has_roles_below(1 + parameter_count + @loaded_roles) }
+}
 
 pub fn Summary.empty() -> Summary { Summary {} }
 
 // Leaves out the objects that are only looked at. Without that, a function near the top of a
 // program would have every load that's made below it.
 pub fn Summary.new(effects: [Effect], parameter_count: Size, role_count: Size) -> Summary {
+  proved require every effect in effects { effect.has_roles_below(role_count) }
+  claim never panics except [too_large]
+  claim result.fits(parameter_count)
+
+  // Only loads are left out.
+  claim result.effects.count(effect => effect is not :reaches(_, _, _))
+    == effects.count(effect => effect is not :reaches(_, _, _))
+
   if effects.all(effect => effect is :reaches(_, _, _)) { return Summary {} }
   matters = roles_that_matter(effects, role_count)
-  var next = 1 + parameter_count
-  numbers = List.filled_by(role_count, role => {
-    if role <= parameter_count or not matters[role] { return u32(role) }
-    next += 1
-    u32(next - 1)
-  })
+  var numbers = List<Role>(), loaded_roles: Size = 0
+  for role in 0..role_count {
+    invariant numbers.size == role and loaded_roles <= role
+    invariant every earlier, given in numbers {
+      not matters[earlier] or given <= parameter_count + loaded_roles
+    }
 
-  kept = effects.filter_map(effect => match effect {
-    :reaches(_, _, held) if not matters[held] => none
-    :reaches(holder, field, held) => Effect.reaches(numbers[holder], field, numbers[held])
-    :stores(holder, field, source) => :stores(numbers[holder], field, numbers[source])
-    :returns(role) => :returns(numbers[role])
-    :leaks(role, route) => :leaks(numbers[role], route)
-  })
+    is_renumbered = role > parameter_count and matters[role]
+    if is_renumbered { loaded_roles += 1 }
+    numbers.push(number(if is_renumbered { parameter_count + loaded_roles } else { role }))
+  }
 
-  Summary { effects: kept, loaded_roles: next - 1 - parameter_count }
+  var kept = List<Effect>()
+  for done, effect in effects {
+    invariant every earlier in kept { earlier.has_roles_below(1 + parameter_count + loaded_roles) }
+    invariant kept.count(each => each is not :reaches(_, _, _))
+      == effects[..done].count(each => each is not :reaches(_, _, _))
+
+    if effect is :reaches(_, _, held) and not matters[held] { continue }
+    kept.push(match effect {
+      :reaches(holder, field, held) => :reaches(numbers[holder], field, numbers[held])
+      :stores(holder, field, source) => :stores(numbers[holder], field, numbers[source])
+      :returns(role) => :returns(numbers[role])
+      :leaks(role, route) => :leaks(numbers[role], route)
+    })
+  }
+
+  Summary { effects: kept, loaded_roles }
+}
+
+// Whether the effect's roles are marked, or are in `pending`. A load only counts if what it reaches
+// is marked.
+spec fn is_noted(effect: Effect, matters: [Bool], pending: [Role]) -> Bool {
+  match effect {
+    :reaches(holder, _, held) => matters.get(held) != true or is_due(holder, matters, pending)
+    :stores(holder, _, source) =>
+      is_due(holder, matters, pending) and is_due(source, matters, pending)
+    :returns(role) | :leaks(role, _) => is_due(role, matters, pending)
+  }
+}
+
+spec fn is_due(role: Role, matters: [Bool], pending: [Role]) -> Bool {
+  matters.get(role) == true or pending.has(role)
 }
 
 fn roles_that_matter(effects: [Effect], role_count: Size) -> List<Bool> {
+  proved require every effect in effects { effect.has_roles_below(role_count) }
+  claim never panics except [too_large]
+  claim result.size == role_count and every effect in effects { is_noted(effect, result, []) }
+
   var holders = Chains<Role>(role_count), pending = List<Role>()
-  for effect in effects {
+  var matters = List.filled(role_count, false)
+  for done, effect in effects {
+    invariant holders.newest.size == role_count
+      and every link in holders.links { link.item < role_count }
+    invariant every role in pending { role < role_count }
+    invariant every earlier in effects[..done] { is_noted(earlier, matters, pending) }
+    invariant every earlier in effects[..done] {
+      if earlier is :reaches(holder, _, held) { holders.has(held, holder) } else { true }
+    }
+
     match effect {
       :reaches(holder, _, held) => holders.add(held, holder)
       :stores(holder, _, source) => pending.extend([holder, source])
@@ -57,9 +117,11 @@ fn roles_that_matter(effects: [Effect], role_count: Size) -> List<Bool> {
     }
   }
 
-  var matters = List.filled(role_count, false)
   while pending.pop() is some(role) {
-    if not replace(edit matters[role], true) { holders.each(role, holder => pending.push(holder)) }
+    invariant matters.size == role_count and every due in pending { due < role_count }
+    invariant every effect in effects { is_noted(effect, matters, pending) }
+
+    if not replace(edit matters[role], true) { holders.append_to(edit pending, role) }
   }
 
   matters

@@ -202,12 +202,7 @@ fn Values.find_inherited(self, function: Function, registers: [Register]) -> Cha
     invariant every block in pending { block < @blocks.count() }
 
     writes.each(register, block => { written[block] = register })
-    reads.each(register, block => {
-      invariant every due in pending { due < @blocks.count() }
-
-      pending.push(block)
-    })
-
+    reads.append_to(edit pending, register)
     while pending.pop() is some(block) {
       invariant every block in pending { block < @blocks.count() }
 
