@@ -4,10 +4,12 @@
 // function makes. A fact says that a node may refer to an object, and each new fact is put through
 // the rules on its node. Facts are handled oldest first, which keeps routes short.
 
-part flows_rules
+part flows_rules, flows_spec
 
 import ../bytecode { ClassId, Function, FunctionId, Module, Place, Position, Type }
+import ../well_formed
 import ./chains { Chains }
+import ./limits { number, too_large, wrong_class }
 import ./routes { Event, Route, Routes, Step }
 import ./summary { Effect, Field, Role, Summary }
 import ./values { Value, Values }
@@ -25,12 +27,6 @@ pub data Site {
   first_field: Node,
   field_count: u32,
   route: Route? = none,
-}
-
-// Whether the instruction at a position is a `new` of that class.
-pub spec fn makes(function: Function, position: Int, class: ClassId) -> Bool {
-  function.code.get(position) is some(:new(target) | :new_in_frame(target, _))
-    and function.registers.get(target) == Type.object(class)
 }
 
 // The objects that callers lend: a parameter, or all that's reached from one with the same last
@@ -67,9 +63,24 @@ pub type Flows {
   rules: Chains<Rule>,
   facts_at: Chains<u32>,
   crowded_facts: Set<u64> = Set(),  // the facts that are too far down their node's list to search
-  handled_facts: Int = 0,
+  handled_facts: Size = 0,
   newly_escaped: List<Object> = [],
 }
+  // Every number is in range.
+  claim @rules.newest.size == @facts_at.newest.size and @handled_facts <= @facts.size
+  claim every site in @sites { site.first_field + site.field_count <= @rules.newest.size }
+  claim every fact in @facts {
+    fact.is_below(@sites.size + @borrowed.size + 1, @trails.size)
+  }
+  claim every _, object in @loaded { @sites.size < object <= @sites.size + @borrowed.size }
+  claim every effect in @effects { effect.has_roles_below(1 + @borrowed.size) }
+  claim every at, link in @trails { is_below(link.earlier, at) }
+  claim every link in @rules.links { link.item.is_below(@rules.newest.size, 1 + @borrowed.size) }
+  claim every object in @newly_escaped { object < @sites.size }
+
+  // Each fact is on its node's list.
+  claim @facts_at.links.size == @facts.size
+  claim every at, link in @facts_at.links { link.item == at and link.key == @facts[at].node }
 
 // A node's newest facts are searched in its list, which is quicker than hashing for most nodes.
 const searched_facts = 8
@@ -81,10 +92,15 @@ pub fn Flows.trace(
   summaries: [Summary],
   edit routes: Routes,
 ) -> Flows {
+  proved require id < module.functions.size and values.fits(module, module.functions[id])
+  proved require are_summaries_of(module, summaries)
+  claim never panics except [too_large, wrong_class]
+  claim result.is_for(module, module.functions[id], values)
+
   function = module.functions[id]
   var flows = Flows { function: id, rules: Chains(values.count), facts_at: Chains(values.count) }
   flows.add_sites(module, function, values)
-  flows.add_rules(function, values, summaries)
+  flows.add_rules(proof_only(module), function, values, summaries)
   flows.solve(module, edit routes)
   flows
 }
@@ -95,6 +111,10 @@ pub fn Flows.is_confined(self, object: Object) -> Bool {
 
 // For a site whose objects can't all have the same storage. What they hold has to stay with them.
 pub fn Flows.keep_on_heap(edit self, module: Module, edit routes: Routes, site: Object) {
+  proved require site < @sites.size and @has_classes(module)
+  claim never panics except [too_large, wrong_class]
+  claim @extends(old self) and not @is_confined(site)
+
   again = Action { position: @sites[site].position, event: :outlives_turn }
   @sites[site].route = @route_along(edit routes, none, again, none)
   @newly_escaped.push(site)
@@ -102,11 +122,14 @@ pub fn Flows.keep_on_heap(edit self, module: Module, edit routes: Routes, site: 
 }
 
 pub fn Flows.summary(self, parameter_count: Size) -> Summary {
+  claim never panics except [too_large]
+  claim result.fits(parameter_count)
+
   Summary(@effects.keys(), parameter_count, 1 + @borrowed.size)
 }
 
 // Any object that's already on the heap, and that code elsewhere may reach.
-fn Flows.outside(self) -> Object { u32(@sites.size) }
+fn Flows.outside(self) -> Object { number(@sites.size) }
 
 // A site's objects only reach a caller once they've escaped to the heap.
 fn Flows.role(self, object: Object) -> Role {
@@ -115,7 +138,7 @@ fn Flows.role(self, object: Object) -> Role {
 
 fn Flows.add_borrowed(edit self, parameter: u32) -> Object {
   @borrowed.push(Borrowed { parameter })
-  u32(@outside() + @borrowed.size)
+  number(@outside() + @borrowed.size)
 }
 
 fn Flows.add_nodes(edit self, count: Size) -> Node {
@@ -124,21 +147,30 @@ fn Flows.add_nodes(edit self, count: Size) -> Node {
 }
 
 fn Flows.add_fact(edit self, node: Node, object: Object, trail: Trail?, action: Action?) {
+  proved require node < @node_count() and @has_object(object) and is_below(trail, @trails.size)
+  claim never panics except [too_large]
+  claim @extends(old self)
+
   if not @note_if_new(node, object) { return }
   var longer = trail
   if action is some(last) and object != @outside() {
-    longer = u32(@trails.size)
+    longer = number(@trails.size)
     @trails.push(TrailLink { action: last, earlier: trail })
   }
 
-  @facts_at.add(node, u32(@facts.size))
+  @facts_at.add(node, number(@facts.size))
   @facts.push(Fact { node, object, trail: longer })
 }
 
 // If the fact is new, the caller has to add it, since this makes room for it among the newest.
 fn Flows.note_if_new(edit self, node: Node, object: Object) -> Bool {
+  proved require node < @node_count()
+  claim never panics
+
   var cursor = @facts_at.cursor(node), oldest_searched = object
   for _ in 0..searched_facts {
+    invariant chains.is_on(@facts_at.links, cursor, node)
+
     oldest_searched = @facts[@facts_at.next(edit cursor) else return true].object
     if oldest_searched == object { return false }
   }
@@ -151,7 +183,13 @@ fn Flows.note_if_new(edit self, node: Node, object: Object) -> Bool {
 fn fact_key(node: Node, object: Object) -> u64 { (u64(node) << 32) | u64(object) }
 
 fn Flows.solve(edit self, module: Module, edit routes: Routes) {
+  proved require @has_classes(module)
+  claim never panics except [too_large, wrong_class]
+  claim @extends(old self)
+
   loop {
+    invariant @extends(old self)
+
     if @newly_escaped.pop() is some(object) {
       @release_fields(module, edit routes, object)
       continue
@@ -160,23 +198,38 @@ fn Flows.solve(edit self, module: Module, edit routes: Routes) {
     fact = @facts.get(@handled_facts) else return
     @handled_facts += 1
     var cursor = @rules.cursor(fact.node)
-    while @rules.next(edit cursor) is some(rule) { @apply(edit routes, rule, fact) }
+    while @rules.next(edit cursor) is some(rule) {
+      invariant @extends(old self)
+        and @accepts(fact)
+        and chains.is_on(@rules.links, cursor, fact.node)
+
+      @apply(edit routes, rule, fact)
+    }
   }
 }
 
 // Adds a rule while solving, so it also has to catch up with the facts that were already handled.
-// allow(may-not-terminate): only loads and stores add rules, and a late rule is neither.
 fn Flows.add_late_rule(edit self, edit routes: Routes, node: Node, rule: Rule) {
+  proved require rule.is_direct()
+  proved require node < @node_count() and @can_follow(rule)
+  claim never panics except [too_large]
+  claim @extends(old self)
+
   @rules.add(node, rule)
   var cursor = @facts_at.cursor(node)
   while @facts_at.next(edit cursor) is some(index) {
-    if index < @handled_facts { @apply(edit routes, rule, @facts[index]) }
+    invariant @extends(old self) and chains.is_on(@facts_at.links, cursor, node)
+
+    if index < @handled_facts { @apply_directly(edit routes, rule, @facts[index]) }
   }
 }
 
 fn Flows.apply(edit self, edit routes: Routes, rule: Rule, fact: Fact) {
+  proved require @can_follow(rule) and @accepts(fact)
+  claim never panics except [too_large, wrong_class]
+  claim @extends(old self)
+
   match rule {
-    :flow(to, action) => @add_fact(to, fact.object, fact.trail, action)
     :load(field, to, action) => if fact.object < @sites.size {
       @add_late_rule(edit routes, @field_node(fact.object, field), :flow(to, action))
     } else {
@@ -185,6 +238,19 @@ fn Flows.apply(edit self, edit routes: Routes, rule: Rule, fact: Fact) {
     :store(field, source, action) => {
       @add_late_rule(edit routes, source, @rule_for_store(fact.object, field, action))
     }
+    else => @apply_directly(edit routes, rule, fact)
+  }
+}
+
+// For the rules that add no others.
+fn Flows.apply_directly(edit self, edit routes: Routes, rule: Rule, fact: Fact) {
+  proved require rule.is_direct() and @can_follow(rule) and @accepts(fact)
+  claim never panics except [too_large]
+  claim @extends(old self)
+
+  match rule {
+    :load(_, _, _) | :store(_, _, _) => panic("apply handles these")
+    :flow(to, action) => @add_fact(to, fact.object, fact.trail, action)
     :escape(action, rest) => @escape(edit routes, fact, action, rest)
     :store_in_borrowed(holder, field, position) => {
       @effects.add(:stores(holder, field, @role(fact.object)))
@@ -198,11 +264,19 @@ fn Flows.apply(edit self, edit routes: Routes, rule: Rule, fact: Fact) {
 }
 
 fn Flows.field_node(self, site: Object, field: Field) -> Node {
-  @sites[site].first_field + field.index
+  require site < @sites.size
+  claim result == @sites[site].first_field + field.index and result < @node_count()
+
+  if field.index >= @sites[site].field_count { wrong_class() }
+  number(Int(@sites[site].first_field) + field.index)
 }
 
 // What's stored in a borrowed object isn't tracked here. Each caller works that out for itself.
 fn Flows.load_from_elsewhere(edit self, holder: Object, field: Field) -> Object {
+  proved require @sites.size <= holder and @has_object(holder)
+  claim never panics except [too_large]
+  claim @extends(old self) and @sites.size <= result and @has_object(result)
+
   if holder == @outside() { return holder }
   parameter = @borrowed[@role(holder) - 1].parameter
   held = @loaded.get((parameter, field)) else @add_borrowed(parameter)
@@ -223,10 +297,18 @@ fn Flows.rule_for_store(self, holder: Object, field: Field, action: Action) -> R
 
 // The function's own objects escape this way, but one that it borrowed only goes back to its owner.
 fn Flows.give_to_caller(edit self, edit routes: Routes, fact: Fact, action: Action) {
+  proved require @accepts(fact)
+  claim never panics except [too_large]
+  claim @extends(old self)
+
   if fact.object < @sites.size { @escape(edit routes, fact, action, none) }
 }
 
 fn Flows.escape(edit self, edit routes: Routes, fact: Fact, action: Action, rest: Route?) {
+  proved require @accepts(fact)
+  claim never panics except [too_large]
+  claim @extends(old self)
+
   role = @role(fact.object)
   if @is_confined(fact.object) {
     @sites[fact.object].route = @route_along(edit routes, fact.trail, action, rest)
@@ -238,11 +320,17 @@ fn Flows.escape(edit self, edit routes: Routes, fact: Fact, action: Action, rest
 
 // Whatever an escaped object holds escapes too, and other code may put its own objects there.
 fn Flows.release_fields(edit self, module: Module, edit routes: Routes, holder: Object) {
+  proved require holder < @sites.size and @has_classes(module)
+  claim never panics except [too_large]
+  claim @extends(old self)
+
   site = @sites[holder]
   held = Rule.escape(Action { position: site.position, event: :held }, site.route)
   for index, field in module.classes[site.class].fields {
+    invariant @extends(old self)
+
     if field.holds == :int { continue }
-    node = u32(site.first_field + index)
+    node = number(site.first_field + index)
     @add_late_rule(edit routes, node, held)
     @add_fact(node, @outside(), none, none)
   }
@@ -256,8 +344,13 @@ fn Flows.route_along(
   last: Action,
   rest: Route?,
 ) -> Route {
+  proved require is_below(trail, @trails.size)
+  claim never panics except [too_large]
+
   var route = routes.prepend(@step(last), rest), earlier = trail
   while earlier is some(link) {
+    invariant is_below(earlier, @trails.size)
+
     route = routes.prepend(@step(@trails[link].action), route)
     earlier = @trails[link].earlier
   }

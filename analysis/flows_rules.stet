@@ -3,41 +3,78 @@
 part of flows
 
 fn Flows.add_sites(edit self, module: Module, function: Function, numbered: Values) {
+  proved require numbered.fits(module, function) and @node_count() == numbered.count
+  proved require @sites.is_empty() and @loaded.is_empty()
+  claim never panics except [too_large]
+  claim @is_for(module, function, numbered)
+
   for position, instruction in function.code {
+    invariant numbered.count <= @node_count() and @has_classes(module) and @loaded.is_empty()
+    invariant @has_sites_up_to(function, position)
+
     :new(target) | :new_in_frame(target, _) = instruction else continue
     class = function.class_of(target)
-    field_count = u32(module.classes[class].fields.size)
+    field_count = number(module.classes[class].fields.size)
     first_field = @add_nodes(field_count)
-    @sites.push(Site { position: u32(position), class, first_field, field_count })
+    @sites.push(Site { position: number(position), class, first_field, field_count })
   }
 
+  spec with_sites = self
   for object, site in copy @sites {
+    invariant @extends(with_sites)
+
     made = numbered.results[site.position]
-    if made != values.null { @add_fact(made, u32(object), none, none) }
+    if made != values.null { @add_fact(made, number(object), none, none) }
   }
 }
 
-fn Flows.add_rules(edit self, function: Function, numbered: Values, summaries: [Summary]) {
+fn Flows.add_rules(
+  edit self,
+  module: ProofOnly<Module>,
+  function: Function,
+  numbered: Values,
+  summaries: [Summary],
+) {
+  proved require numbered.fits(module, function) and numbered.count <= @node_count()
+  proved require are_summaries_of(module, summaries)
+  claim never panics except [too_large]
+  claim @extends(old self)
+
   for index, holds in function.signature.parameters {
-    object = @add_borrowed(u32(index))
+    invariant @extends(old self)
+
+    object = @add_borrowed(number(index))
     if holds != :int { @add_fact(values.parameter(index), object, none, none) }
   }
 
-  for merge in numbered.merges { @add_rule(merge.source, :flow(merge.merged, none)) }
+  for merge in numbered.merges {
+    invariant @extends(old self)
+
+    @add_rule(merge.source, :flow(merge.merged, none))
+  }
 
   // The newest rule is tried first, and a route should name the first escape in the code.
-  for position in reverse 0..u32(function.code.size) {
-    @add_instruction(function, numbered, summaries, position)
+  for position in reverse 0..number(function.code.size) {
+    invariant @extends(old self)
+
+    @add_instruction(module, function, numbered, summaries, position)
   }
 }
 
 fn Flows.add_instruction(
   edit self,
+  module: ProofOnly<Module>,
   function: Function,
   numbered: Values,
   summaries: [Summary],
   position: Position,
 ) {
+  proved require numbered.fits(module, function) and numbered.count <= @node_count()
+  proved require are_summaries_of(module, summaries) and position < function.code.size
+  claim never panics except [too_large]
+  claim @extends(old self)
+
+  prove well_formed.has_operands(module, function, function.code[position])
   operands = numbered.operands(position)
   target = numbered.results[position]
   match function.code[position] {
@@ -54,7 +91,12 @@ fn Flows.add_instruction(
     :leave(some(_)) => @add_rule(operands[0], :leave(position))
     :call(_, :function(callee), _) => @add_call(summaries[callee], operands, target, position)
     :call(_, :extern(_), _) => {
-      for argument in operands { @add_ending(argument, position, :passed_to_unknown) }
+      for argument in operands {
+        invariant @extends(old self)
+
+        @add_ending(argument, position, :passed_to_unknown)
+      }
+
       @add_outside(target)
     }
     :constant(_, _) | :move(_, _) | :binary(_, _, _, _) | :new(_) | :new_in_frame(_, _) => {}
@@ -69,10 +111,17 @@ fn Flows.add_call(
   target: Value,
   position: Position,
 ) {
+  proved require callee.fits(arguments.size) and target < @node_count()
+  proved require every argument in arguments { argument < @node_count() }
+  claim never panics except [too_large]
+  claim @extends(old self)
+
   if callee.effects.is_empty() { return }
-  call = Call { arguments, outside: @add_nodes(1 + callee.loaded_roles) }
+  call = Call { arguments, outside: @add_nodes(1 + Int(callee.loaded_roles)) }
   @add_outside(call.outside)
   for effect in callee.effects {
+    invariant @extends(old self) and call.outside + callee.loaded_roles < @node_count()
+
     match effect {
       :reaches(holder, field, held) => {
         @add_rule(call.node(holder), :load(field, call.node(held), none))
@@ -99,18 +148,30 @@ fn Call.node(self, role: Role) -> Node {
   if role <= @arguments.size {
     @arguments[role - 1]
   } else {
-    u32(@outside + role - @arguments.size)
+    number(Int(@outside) + role - @arguments.size)
   }
 }
 
 fn Flows.add_rule(edit self, node: Node, rule: Rule) {
+  proved require node < @node_count() and @can_follow(rule)
+  claim never panics except [too_large]
+  claim @extends(old self)
+
   if node != values.null { @rules.add(node, rule) }
 }
 
 fn Flows.add_ending(edit self, node: Node, position: Position, event: Event) {
+  proved require node < @node_count()
+  claim never panics except [too_large]
+  claim @extends(old self)
+
   @add_rule(node, :escape(Action { position, event }, none))
 }
 
 fn Flows.add_outside(edit self, node: Node) {
+  proved require node < @node_count()
+  claim never panics except [too_large]
+  claim @extends(old self)
+
   if node != values.null { @add_fact(node, @outside(), none, none) }
 }

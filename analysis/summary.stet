@@ -28,7 +28,7 @@ pub spec fn Effect.has_roles_below(self, count: Int) -> Bool {
 }
 
 // The default does nothing, which is where a recursive function starts from.
-pub type Summary { pub readonly effects: List<Effect> = [], pub readonly loaded_roles: Size = 0 }
+pub type Summary { pub readonly effects: List<Effect> = [], pub readonly loaded_roles: u32 = 0 }
 
 pub spec fn Summary.fits(self, parameter_count: Int) -> Bool {
   every effect in @effects { effect.has_roles_below(1 + parameter_count + @loaded_roles) }
@@ -76,7 +76,7 @@ pub fn Summary.new(effects: [Effect], parameter_count: Size, role_count: Size) -
     })
   }
 
-  Summary { effects: kept, loaded_roles }
+  Summary { effects: kept, loaded_roles: number(loaded_roles) }
 }
 
 // Whether the effect's roles are marked, or are in `pending`. A load only counts if what it reaches

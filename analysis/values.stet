@@ -54,6 +54,15 @@ pub spec fn Values.fits(self, module: Module, function: Function) -> Bool {
     }
 }
 
+// One of an instruction's operands, or null if it has no such operand.
+pub spec fn Values.operand(self, position: Int, index: Int) -> Value {
+  if 0 <= index < @operand_count(position) {
+    @operand_values[@first_operand[position] + index]
+  } else {
+    null
+  }
+}
+
 pub spec fn Values.operand_count(self, position: Int) -> Int {
   if 0 <= position < @results.size {
     @first_operand[position + 1] - @first_operand[position]
@@ -75,7 +84,7 @@ pub spec fn operand_count(module: Module, instruction: Instruction) -> Int {
 pub fn Values.operands(self, position: Int) -> [Value] {
   require 0 <= position < @results.size
   claim result.size == @operand_count(position)
-  claim every value in result { value < @count }
+  claim every index, value in result { value == @operand(position, index) and value < @count }
 
   @operand_values[@first_operand[position]..@first_operand[position + 1]]
 }
