@@ -4,9 +4,9 @@
 // function makes. A fact says that a node may refer to an object, and each new fact is put through
 // the rules on its node. Facts are handled oldest first, which keeps routes short.
 
-part flows_rules, flows_spec
+part flows_rules, flows_soundness, flows_spec
 
-import ../bytecode { ClassId, Function, FunctionId, Module, Place, Position, Type }
+import ../bytecode { ClassId, FieldId, Function, FunctionId, Module, Place, Position, Type }
 import ../well_formed
 import ./chains { Chains }
 import ./limits { number, too_large, wrong_class }
@@ -82,6 +82,9 @@ pub type Flows {
   claim @facts_at.links.size == @facts.size
   claim every at, link in @facts_at.links { link.item == at and link.key == @facts[at].node }
 
+  // No fact is ever taken for one that's known already.
+  claim every key in @crowded_facts { @facts.any(fact => fact_key(fact.node, fact.object) == key) }
+
 // A node's newest facts are searched in its list, which is quicker than hashing for most nodes.
 const searched_facts = 8
 
@@ -96,12 +99,17 @@ pub fn Flows.trace(
   proved require are_summaries_of(module, summaries)
   claim never panics except [too_large, wrong_class]
   claim result.is_for(module, module.functions[id], values)
+  claim result.is_solved(module) and result.has_rules(module.functions[id], values, summaries)
 
   function = module.functions[id]
   var flows = Flows { function: id, rules: Chains(values.count), facts_at: Chains(values.count) }
   flows.add_sites(module, function, values)
+  spec with_sites = flows
   flows.add_rules(proof_only(module), function, values, summaries)
+  proof nothing_is_undone(with_sites, flows)
+  spec unsolved = flows
   flows.solve(module, edit routes)
+  proof rules_are_kept(unsolved, flows, function, values, summaries)
   flows
 }
 
@@ -111,13 +119,14 @@ pub fn Flows.is_confined(self, object: Object) -> Bool {
 
 // For a site whose objects can't all have the same storage. What they hold has to stay with them.
 pub fn Flows.keep_on_heap(edit self, module: Module, edit routes: Routes, site: Object) {
-  proved require site < @sites.size and @has_classes(module)
+  proved require site < @sites.size and @has_classes(module) and @is_solved(module)
   claim never panics except [too_large, wrong_class]
-  claim @extends(old self) and not @is_confined(site)
+  claim @extends(old self) and not @is_confined(site) and @is_solved(module)
 
   again = Action { position: @sites[site].position, event: :outlives_turn }
   @sites[site].route = @route_along(edit routes, none, again, none)
   @newly_escaped.push(site)
+  proof nothing_is_undone(old self, self)
   @solve(module, edit routes)
 }
 
@@ -149,7 +158,8 @@ fn Flows.add_nodes(edit self, count: Size) -> Node {
 fn Flows.add_fact(edit self, node: Node, object: Object, trail: Trail?, action: Action?) {
   proved require node < @node_count() and @has_object(object) and is_below(trail, @trails.size)
   claim never panics except [too_large]
-  claim @extends(old self)
+  claim @follows(old self) and @has_fact(node, object)
+  claim identical(@rules, old @rules) and @sites == old @sites
 
   if not @note_if_new(node, object) { return }
   var longer = trail
@@ -166,10 +176,12 @@ fn Flows.add_fact(edit self, node: Node, object: Object, trail: Trail?, action: 
 fn Flows.note_if_new(edit self, node: Node, object: Object) -> Bool {
   proved require node < @node_count()
   claim never panics
+  claim result or @has_fact(node, object)
 
   var cursor = @facts_at.cursor(node), oldest_searched = object
-  for _ in 0..searched_facts {
+  for searched in 0..searched_facts {
     invariant chains.is_on(@facts_at.links, cursor, node)
+    invariant searched == 0 or @has_fact(node, oldest_searched)
 
     oldest_searched = @facts[@facts_at.next(edit cursor) else return true].object
     if oldest_searched == object { return false }
@@ -180,32 +192,56 @@ fn Flows.note_if_new(edit self, node: Node, object: Object) -> Bool {
   true
 }
 
-fn fact_key(node: Node, object: Object) -> u64 { (u64(node) << 32) | u64(object) }
+fn fact_key(node: Node, object: Object) -> u64 {
+  claim (result >> 32) == node and u32.wrap(result) == object
+
+  (u64(node) << 32) | u64(object)
+}
 
 fn Flows.solve(edit self, module: Module, edit routes: Routes) {
-  proved require @has_classes(module)
+  proved require @has_classes(module) and @is_consistent(module)
   claim never panics except [too_large, wrong_class]
-  claim @extends(old self)
+  claim @extends(old self) and @is_solved(module)
 
   loop {
-    invariant @extends(old self)
+    invariant @extends(old self) and @is_consistent(module)
 
+    spec before = self
     if @newly_escaped.pop() is some(object) {
+      proof nothing_is_undone(before, self)
       @release_fields(module, edit routes, object)
-      continue
+    } else if @handled_facts < @facts.size {
+      @handle_next_fact(edit routes)
+    } else {
+      return
     }
 
-    fact = @facts.get(@handled_facts) else return
-    @handled_facts += 1
-    var cursor = @rules.cursor(fact.node)
-    while @rules.next(edit cursor) is some(rule) {
-      invariant @extends(old self)
-        and @accepts(fact)
-        and chains.is_on(@rules.links, cursor, fact.node)
-
-      @apply(edit routes, rule, fact)
-    }
+    proof nothing_is_undone(before, self)
   }
+}
+
+fn Flows.handle_next_fact(edit self, edit routes: Routes) {
+  proved require @handled_facts < @facts.size and @has_handled(@handled_facts, 0)
+  claim never panics except [too_large, wrong_class]
+  claim @extends(old self) and @has_handled(@handled_facts, 0) and @has_queued_since(old self)
+
+  fact = @facts[@handled_facts]
+  @handled_facts += 1
+  spec start = self
+  var cursor = @rules.cursor(fact.node)
+  while @rules.next(edit cursor) is some(rule) {
+    invariant @follows(start) and chains.is_on(start.rules.links, cursor, fact.node)
+    invariant every at, link in start.rules.links {
+      at < cursor or link.key != fact.node or @has_applied(link.item, fact.object)
+    }
+
+    spec before = self
+    @apply(edit routes, rule, fact)
+    proof follows_on(start, before, self)
+    proof nothing_is_undone(before, self)
+  }
+
+  proof nothing_is_undone(old self, self)
 }
 
 // Adds a rule while solving, so it also has to catch up with the facts that were already handled.
@@ -213,21 +249,30 @@ fn Flows.add_late_rule(edit self, edit routes: Routes, node: Node, rule: Rule) {
   proved require rule.is_direct()
   proved require node < @node_count() and @can_follow(rule)
   claim never panics except [too_large]
-  claim @extends(old self)
+  claim @follows(old self) and @rules.has(node, rule)
 
   @rules.add(node, rule)
+  spec start = self
   var cursor = @facts_at.cursor(node)
   while @facts_at.next(edit cursor) is some(index) {
-    invariant @extends(old self) and chains.is_on(@facts_at.links, cursor, node)
+    invariant @follows(start) and chains.is_on(start.facts_at.links, cursor, node)
+    invariant every at in cursor..@handled_facts {
+      start.facts[at].node != node or @has_applied(rule, start.facts[at].object)
+    }
 
-    if index < @handled_facts { @apply_directly(edit routes, rule, @facts[index]) }
+    spec before = self
+    if index < @handled_facts {
+      @apply_directly(edit routes, rule, @facts[index])
+      proof follows_on(start, before, self)
+      proof nothing_is_undone(before, self)
+    }
   }
 }
 
 fn Flows.apply(edit self, edit routes: Routes, rule: Rule, fact: Fact) {
   proved require @can_follow(rule) and @accepts(fact)
   claim never panics except [too_large, wrong_class]
-  claim @extends(old self)
+  claim @follows(old self) and @has_applied(rule, fact.object)
 
   match rule {
     :load(field, to, action) => if fact.object < @sites.size {
@@ -246,7 +291,7 @@ fn Flows.apply(edit self, edit routes: Routes, rule: Rule, fact: Fact) {
 fn Flows.apply_directly(edit self, edit routes: Routes, rule: Rule, fact: Fact) {
   proved require rule.is_direct() and @can_follow(rule) and @accepts(fact)
   claim never panics except [too_large]
-  claim @extends(old self)
+  claim @follows(old self) and @has_applied(rule, fact.object)
 
   match rule {
     :load(_, _, _) | :store(_, _, _) => panic("apply handles these")
@@ -275,7 +320,7 @@ fn Flows.field_node(self, site: Object, field: Field) -> Node {
 fn Flows.load_from_elsewhere(edit self, holder: Object, field: Field) -> Object {
   proved require @sites.size <= holder and @has_object(holder)
   claim never panics except [too_large]
-  claim @extends(old self) and @sites.size <= result and @has_object(result)
+  claim @follows(old self) and @sites.size <= result and @has_object(result)
 
   if holder == @outside() { return holder }
   parameter = @borrowed[@role(holder) - 1].parameter
@@ -299,7 +344,7 @@ fn Flows.rule_for_store(self, holder: Object, field: Field, action: Action) -> R
 fn Flows.give_to_caller(edit self, edit routes: Routes, fact: Fact, action: Action) {
   proved require @accepts(fact)
   claim never panics except [too_large]
-  claim @extends(old self)
+  claim @follows(old self) and not @is_confined(fact.object)
 
   if fact.object < @sites.size { @escape(edit routes, fact, action, none) }
 }
@@ -307,7 +352,7 @@ fn Flows.give_to_caller(edit self, edit routes: Routes, fact: Fact, action: Acti
 fn Flows.escape(edit self, edit routes: Routes, fact: Fact, action: Action, rest: Route?) {
   proved require @accepts(fact)
   claim never panics except [too_large]
-  claim @extends(old self)
+  claim @follows(old self) and not @is_confined(fact.object)
 
   role = @role(fact.object)
   if @is_confined(fact.object) {
@@ -322,17 +367,27 @@ fn Flows.escape(edit self, edit routes: Routes, fact: Fact, action: Action, rest
 fn Flows.release_fields(edit self, module: Module, edit routes: Routes, holder: Object) {
   proved require holder < @sites.size and @has_classes(module)
   claim never panics except [too_large]
-  claim @extends(old self)
+  claim @follows(old self) and @has_released(module, @sites[holder])
 
   site = @sites[holder]
   held = Rule.escape(Action { position: site.position, event: :held }, site.route)
   for index, field in module.classes[site.class].fields {
-    invariant @extends(old self)
+    invariant @follows(old self)
+    invariant every node: Node {
+      node >= site.first_field + index
+        or not holds_objects(module, site, node)
+        or (@has_exit(node) and @has_foreign(node))
+    }
 
     if field.holds == :int { continue }
     node = number(site.first_field + index)
+    spec before = self
     @add_late_rule(edit routes, node, held)
+    spec with_rule = self
     @add_fact(node, @outside(), none, none)
+    proof follows_on(before, with_rule, self)
+    proof follows_on(old self, before, self)
+    proof nothing_is_undone(before, self)
   }
 }
 

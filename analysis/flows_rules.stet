@@ -6,11 +6,12 @@ fn Flows.add_sites(edit self, module: Module, function: Function, numbered: Valu
   proved require numbered.fits(module, function) and @node_count() == numbered.count
   proved require @sites.is_empty() and @loaded.is_empty()
   claim never panics except [too_large]
-  claim @is_for(module, function, numbered)
+  claim @is_for(module, function, numbered) and @has_origins(numbered)
+  claim every site in @sites { site.route is none }
 
   for position, instruction in function.code {
     invariant numbered.count <= @node_count() and @has_classes(module) and @loaded.is_empty()
-    invariant @has_sites_up_to(function, position)
+    invariant @has_sites_up_to(function, position) and every site in @sites { site.route is none }
 
     :new(target) | :new_in_frame(target, _) = instruction else continue
     class = function.class_of(target)
@@ -21,7 +22,11 @@ fn Flows.add_sites(edit self, module: Module, function: Function, numbered: Valu
 
   spec with_sites = self
   for object, site in copy @sites {
-    invariant @extends(with_sites)
+    invariant @extends(with_sites) and @sites == with_sites.sites
+    invariant every earlier in 0..object {
+      made = numbered.results[@sites[earlier].position]
+      made == values.null or @has_fact(made, earlier)
+    }
 
     made = numbered.results[site.position]
     if made != values.null { @add_fact(made, number(object), none, none) }
@@ -39,26 +44,50 @@ fn Flows.add_rules(
   proved require are_summaries_of(module, summaries)
   claim never panics except [too_large]
   claim @extends(old self)
+  claim every duty: Duty {
+    not start_asks(function, numbered, duty) or @has_rule_for(duty)
+  }
+
+  claim every position in 0..function.code.size {
+    @has_rules_at(function, numbered, summaries, position)
+  }
 
   for index, holds in function.signature.parameters {
     invariant @extends(old self)
+    invariant every earlier in 0..index {
+      function.signature.parameters[earlier] == :int or @has_foreign(earlier + 1)
+    }
 
     object = @add_borrowed(number(index))
     if holds != :int { @add_fact(values.parameter(index), object, none, none) }
   }
 
-  for merge in numbered.merges {
-    invariant @extends(old self)
+  spec with_parameters = self
+  for done, merge in numbered.merges {
+    invariant @extends(with_parameters)
+    invariant every earlier in numbered.merges[..done] {
+      earlier.source == values.null or @has_flow(earlier.source, earlier.merged)
+    }
 
     @add_rule(merge.source, :flow(merge.merged, none))
   }
 
+  proof nothing_is_undone(with_parameters, self)
+  spec with_merges = self
+
   // The newest rule is tried first, and a route should name the first escape in the code.
   for position in reverse 0..number(function.code.size) {
-    invariant @extends(old self)
+    invariant @extends(with_merges)
+    invariant every later in position..function.code.size {
+      @has_rules_at(function, numbered, summaries, later)
+    }
 
+    spec before = self
     @add_instruction(module, function, numbered, summaries, position)
+    proof nothing_is_undone(before, self)
   }
+
+  proof nothing_is_undone(with_merges, self)
 }
 
 fn Flows.add_instruction(
@@ -72,7 +101,7 @@ fn Flows.add_instruction(
   proved require numbered.fits(module, function) and numbered.count <= @node_count()
   proved require are_summaries_of(module, summaries) and position < function.code.size
   claim never panics except [too_large]
-  claim @extends(old self)
+  claim @extends(old self) and @has_rules_at(function, numbered, summaries, position)
 
   prove well_formed.has_operands(module, function, function.code[position])
   operands = numbered.operands(position)
@@ -91,8 +120,11 @@ fn Flows.add_instruction(
     :leave(some(_)) => @add_rule(operands[0], :leave(position))
     :call(_, :function(callee), _) => @add_call(summaries[callee], operands, target, position)
     :call(_, :extern(_), _) => {
-      for argument in operands {
+      for done, argument in operands {
         invariant @extends(old self)
+        invariant every earlier in 0..done {
+          operands[earlier] == values.null or @has_exit(operands[earlier])
+        }
 
         @add_ending(argument, position, :passed_to_unknown)
       }
@@ -115,13 +147,23 @@ fn Flows.add_call(
   proved require every argument in arguments { argument < @node_count() }
   claim never panics except [too_large]
   claim @extends(old self)
+  claim callee.effects.is_empty()
+    or (Node.of(old @node_count()) is some(outside)
+      and @has_rules_for_call(callee, arguments, outside, target))
 
   if callee.effects.is_empty() { return }
   call = Call { arguments, outside: @add_nodes(1 + Int(callee.loaded_roles)) }
   @add_outside(call.outside)
-  for effect in callee.effects {
-    invariant @extends(old self) and call.outside + callee.loaded_roles < @node_count()
+  spec start = self
+  for done, effect in callee.effects {
+    invariant @extends(start)
+    invariant every earlier in callee.effects[..done] {
+      every duty: Duty {
+        not effect_asks(earlier, arguments, call.outside, target, duty) or @has_rule_for(duty)
+      }
+    }
 
+    spec before = self
     match effect {
       :reaches(holder, field, held) => {
         @add_rule(call.node(holder), :load(field, call.node(held), none))
@@ -137,6 +179,8 @@ fn Flows.add_call(
         @add_rule(call.node(role), :escape(Action { position, event: :passed }, route))
       }
     }
+
+    proof nothing_is_undone(before, self)
   }
 }
 
@@ -155,7 +199,7 @@ fn Call.node(self, role: Role) -> Node {
 fn Flows.add_rule(edit self, node: Node, rule: Rule) {
   proved require node < @node_count() and @can_follow(rule)
   claim never panics except [too_large]
-  claim @extends(old self)
+  claim @extends(old self) and (node == values.null or @rules.has(node, rule))
 
   if node != values.null { @rules.add(node, rule) }
 }
@@ -163,7 +207,7 @@ fn Flows.add_rule(edit self, node: Node, rule: Rule) {
 fn Flows.add_ending(edit self, node: Node, position: Position, event: Event) {
   proved require node < @node_count()
   claim never panics except [too_large]
-  claim @extends(old self)
+  claim @extends(old self) and (node == values.null or @has_exit(node))
 
   @add_rule(node, :escape(Action { position, event }, none))
 }
@@ -171,7 +215,7 @@ fn Flows.add_ending(edit self, node: Node, position: Position, event: Event) {
 fn Flows.add_outside(edit self, node: Node) {
   proved require node < @node_count()
   claim never panics except [too_large]
-  claim @extends(old self)
+  claim @extends(old self) and (node == values.null or @has_foreign(node))
 
   if node != values.null { @add_fact(node, @outside(), none, none) }
 }

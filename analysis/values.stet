@@ -54,13 +54,10 @@ pub spec fn Values.fits(self, module: Module, function: Function) -> Bool {
     }
 }
 
-// One of an instruction's operands, or null if it has no such operand.
-pub spec fn Values.operand(self, position: Int, index: Int) -> Value {
-  if 0 <= index < @operand_count(position) {
-    @operand_values[@first_operand[position] + index]
-  } else {
-    null
-  }
+// The same as `operands`, for any position.
+pub spec fn Values.operands_at(self, position: Int) -> [Value] {
+  if not 0 <= position < @results.size { return [] }
+  @operand_values[@first_operand[position]..@first_operand[position + 1]]
 }
 
 pub spec fn Values.operand_count(self, position: Int) -> Int {
@@ -84,7 +81,7 @@ pub spec fn operand_count(module: Module, instruction: Instruction) -> Int {
 pub fn Values.operands(self, position: Int) -> [Value] {
   require 0 <= position < @results.size
   claim result.size == @operand_count(position)
-  claim every index, value in result { value == @operand(position, index) and value < @count }
+  claim result == @operands_at(position) and every value in result { value < @count }
 
   @operand_values[@first_operand[position]..@first_operand[position + 1]]
 }
