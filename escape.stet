@@ -2,24 +2,18 @@
 
 pub module
 
-import ./analysis/confinement
-import ./analysis/routes { Route, Routes }
+import ./analysis/routes { Routes }
 import ./assembly
-import ./bytecode { ClassId, Module, Place }
+import ./bytecode { Module, Place }
+import ./optimizer
 import ./rewriting/rewrite
 import ./verifier
+import ./well_formed
 
+pub type Allocation = optimizer.Allocation
 pub type Event = routes.Event
 pub type Step = routes.Step
 pub type Storage = rewrite.Storage
-
-// What became of one `new`. Its place is in the original module.
-pub type Allocation {
-  pub readonly place: Place,
-  pub readonly class: ClassId,
-  pub readonly storage: Storage,
-  route: Route?,
-}
 
 pub type Optimized {
   pub readonly original: Module,
@@ -31,26 +25,18 @@ pub type Optimized {
 // `split_depth` is how many levels of nested objects may be broken into registers, and deeper ones
 // go in the frame. Each level takes a pass over the function. With 0, only frames are used.
 pub fn optimize(take module: Module, split_depth: Size = 8) -> Optimized fails verifier.Invalid {
-  verifier.verify(module)
-  var rewritten = module, allocations = List<Allocation>()
-  found_routes = confinement.examine_module(module, (id, numbered, findings) => {
-    storage = rewrite.rewrite(module, edit rewritten.functions[id], numbered, findings, split_depth)
-    for index, finding in findings {
-      allocations.push(Allocation {
-        place: Place { function: id, position: finding.position },
-        class: finding.class,
-        storage: storage[index],
-        route: if finding.fate is :escapes(route) { route } else { none },
-      })
-    }
-  })
+  claim succeeds == well_formed.module(old module)
 
-  allocations.sort_by_int(allocation => allocation.place.function)
+  verifier.verify(module)
+  (rewritten, allocations, found_routes) = optimizer.run(module, split_depth)
   Optimized { original: module, module: rewritten, allocations, routes: found_routes }
 }
 
 // How one of these allocations escapes, from its `new` on. It's empty if the object left the heap.
 pub fn Optimized.route(self, allocation: Allocation) -> List<Step> {
+  claim result.is_empty() == (allocation.storage is not :heap)
+  claim if result.first() is some(first) { first == Step { place: allocation.place, event: :made } }
+
   route = allocation.route else return []
   [Step { place: allocation.place, event: :made }] + @routes.steps(route)
 }

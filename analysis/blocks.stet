@@ -1,9 +1,11 @@
 // Splits a function's code into basic blocks.
 
+must only panic explicitly
+
 import graph { Graph }
 import ../bytecode { Instruction, Position }
 import ../well_formed
-import ./limits { number, too_large }
+import ./limits { number }
 
 pub type Blocks {
   pub readonly starts: List<Position>,  // It ends with the size of the code.
@@ -19,13 +21,38 @@ pub type Blocks {
   claim every block in @order { block < @edges.node_count }
   claim every block in @edges.targets { block < @edges.node_count }
   claim every block in 0..@edges.node_count { @starts[block] < @starts[block + 1] }
+  claim has_edges_in_range(@edges)
   claim @starts[0] == 0 and @starts[@edges.node_count] == @block_at.size
   claim every position, block in @block_at { @starts[block] <= position < @starts[block + 1] }
 
+spec fn has_edges_in_range(edges: Graph) -> Bool {
+  every node in 0..edges.node_count {
+    edges.first_edge(node) <= edges.first_edge(node + 1) <= edges.targets.size
+  }
+}
+
+pub spec fn leads_to(edges: Graph, from: Int, to: Int) -> Bool {
+  0 <= from < edges.node_count and any edge in edges.first_edge(from)..edges.first_edge(from + 1) {
+    edges.targets.get(edge) is some(target) and target == to
+  }
+}
+
+// Whether a block that ends with this instruction leads to wherever that can go next.
+spec fn has_exits(edges: Graph, block_at: [u32], block: Int, last: Instruction) -> Bool {
+  (not last.falls_through() or leads_to(edges, block, block + 1))
+    and if last.destination() is some(destination) {
+      block_at.get(destination) is some(next) and leads_to(edges, block, next)
+    } else {
+      true
+    }
+}
+
 pub fn Blocks.new(code: [Instruction]) -> Blocks {
   proved require well_formed.has_destinations(code)
-  claim never panics except [too_large, Graph.end_node, Graph.postorder]
   claim result.block_at.size == code.size
+  claim every block in 0..result.count() {
+    has_exits(result.edges, result.block_at, block, code[result.end(block) - 1])
+  }
 
   var is_start = List.filled(code.size + 1, false)
   is_start[0] = true
@@ -56,7 +83,12 @@ pub fn Blocks.new(code: [Instruction]) -> Blocks {
   starts.push(number(code.size))
   var edges = Graph()
   for block in 0..starts.size - 1 {
-    invariant edges.node_count == block
+    invariant edges.node_count == block and has_edges_in_range(edges)
+    invariant edges.first_edge(block) == edges.targets.size
+    invariant every earlier in 0..block {
+      has_exits(edges, block_at, earlier, code[starts[earlier + 1] - 1])
+    }
+
     invariant every target in edges.targets { target < starts.size - 1 }
 
     last = code[starts[block + 1] - 1]
@@ -72,5 +104,15 @@ pub fn Blocks.new(code: [Instruction]) -> Blocks {
 }
 
 pub fn Blocks.count(self) -> Size { @edges.node_count }
-pub inline fn Blocks.start(self, block: Int) -> Position { @starts[block] }
-pub inline fn Blocks.end(self, block: Int) -> Position { @starts[block + 1] }
+
+pub fn Blocks.start(self, block: Int) -> Position {
+  require 0 <= block < @starts.size
+
+  @starts[block]
+}
+
+pub fn Blocks.end(self, block: Int) -> Position {
+  require 0 <= block < @starts.size - 1
+
+  @starts[block + 1]
+}

@@ -1,9 +1,13 @@
 // Decides which of a module's objects can leave the heap.
 
-import graph { Graph }
+must only panic explicitly
+
+import graph { Components, Graph }
 import ../bytecode { ClassId, FunctionId, Function, Module, Position }
+import ../well_formed
 import ./flows { Flows }
 import ./lifetimes { Lifetime, Lifetimes }
+import ./limits { number, too_large, wrong_class }
 import ./routes { Route, Routes }
 import ./summary { Summary }
 import ./values { Values }
@@ -23,46 +27,92 @@ pub spec fn covers(findings: [Finding], function: Function) -> Bool {
     }
 }
 
-// Calls `visit` once for each function, with a finding for each `new` in the order of its code.
-pub fn examine_module(module: Module, visit: fn(FunctionId, Values, [Finding])) -> Routes {
+// A function's values, and a finding for each of its `new`s.
+pub data Examined { id: FunctionId, numbered: Values, findings: List<Finding> }
+
+// Examines each function of a module once. Callees come before their callers, apart from recursion.
+pub type Examiner {
+  calls: Graph,
+  callers: Graph,
+  components: Components,
+  done: Size = 0,  // how many of `components.order` have been examined
+  summaries: List<Summary>,
+  pub routes: Routes,
+}
+
+pub spec fn Examiner.is_for(self, module: Module) -> Bool {
+  well_formed.module(module)
+    and flows.are_summaries_of(module, @summaries)
+    and @calls.node_count == module.functions.size
+    and @callers.node_count == module.functions.size
+    and @components.labels.size == module.functions.size
+}
+
+pub fn Examiner.new(module: Module) -> Examiner {
+  proved require well_formed.module(module)
+  claim result.is_for(module)
+
   calls = Graph.of(module.functions, (edit graph_so_far, function) => {
     for instruction in function.code {
       if instruction is :call(_, :function(callee), _) { graph_so_far.add(callee) }
     }
   })
 
-  callers = calls.reversed()
-  components = calls.strongly_connected_components()
-  var examiner = Examiner {
+  Examiner {
+    callers: calls.reversed(),
+    components: calls.strongly_connected_components(),
+    calls,
     summaries: List.filled(module.functions.size, Summary.empty()),
     routes: Routes(),
   }
-
-  // Callees come before their callers, apart from recursion.
-  for component in 0..components.count {
-    members = components.members(component)
-    if calls.is_on_cycle(components, members[0]) { examiner.settle(module, callers, members) }
-    for id in members {
-      numbered = Values(module, module.functions[id])
-      visit(id, numbered, examiner.examine(module, id, numbered))
-    }
-  }
-
-  examiner.routes
 }
 
-type Examiner { summaries: List<Summary>, routes: Routes }
+pub fn Examiner.next(edit self, module: Module) -> Examined? {
+  proved require @is_for(module)
+  claim @is_for(module)
+  claim if result is some(examined) {
+    examined.id < module.functions.size
+      and examined.numbered.fits(module, module.functions[examined.id])
+      and covers(examined.findings, module.functions[examined.id])
+  }
+
+  id = try @components.order.get(@done)
+  @done += 1
+  component = @components.labels[id]
+  if @components.members(component).first() == id and @calls.is_on_cycle(@components, id) {
+    @settle(module, component)
+  }
+
+  proof well_formed.is_then_in_range(module, module.functions[id])
+  numbered = Values(module, module.functions[id])
+  findings = @examine(module, id, numbered)
+  Examined { id, numbered, findings }
+}
 
 // Examines functions that call each other until their summaries stop growing.
-fn Examiner.settle(edit self, module: Module, callers: Graph, members: [FunctionId]) {
-  var is_due = Map.of(members, id => (id, true)), queue = Deque<FunctionId>()
-  for id in members { queue.push_back(id) }
+fn Examiner.settle(edit self, module: Module, component: Size) {
+  proved require @is_for(module) and component < @components.count
+  claim @is_for(module)
+
+  var is_due = Map<FunctionId, Bool>(), queue = Deque<FunctionId>()
+  for id in @components.members(component) {
+    invariant are_below(is_due, queue, module.functions.size)
+
+    is_due[id] = true
+    queue.push_back(id)
+  }
+
   while queue.pop_front() is some(id) {
+    invariant @is_for(module) and are_below(is_due, queue, module.functions.size)
+
     is_due[id] = false
     known = @summaries[id].effects.size
+    proof well_formed.is_then_in_range(module, module.functions[id])
     _ = @examine(module, id, Values(module, module.functions[id]))
     if @summaries[id].effects.size == known { continue }
-    for caller in callers.successors(id) {
+    for caller in @callers.successors(id) {
+      invariant are_below(is_due, queue, module.functions.size)
+
       if is_due.get(caller) == false {
         is_due[caller] = true
         queue.push_back(caller)
@@ -71,9 +121,31 @@ fn Examiner.settle(edit self, module: Module, callers: Graph, members: [Function
   }
 }
 
+spec fn are_below(is_due: Map<FunctionId, Bool>, queue: Deque<FunctionId>, count: Int) -> Bool {
+  (every id, _ in is_due { id < count }) and every id in queue { id < count }
+}
+
 fn Examiner.examine(edit self, module: Module, id: FunctionId, numbered: Values) -> List<Finding> {
+  proved require @is_for(module) and id < module.functions.size
+  proved require numbered.fits(module, module.functions[id])
+  claim never panics except [too_large, wrong_class]
+  claim @is_for(module) and covers(result, module.functions[id])
+
+  // Rules 2 and 3: the findings come from flows that miss no escape, and lifetimes that miss no
+  // use.
+  claim any traced: Flows {
+    traced.is_for(module, module.functions[id], numbered)
+      and traced.misses_no_escape(module, module.functions[id], numbered, old @summaries)
+      and follow_from(result, numbered, traced)
+  }
+
+  spec function = module.functions[id]
   var traced = Flows.trace(module, id, numbered, @summaries, edit @routes)
+  spec first = traced
   findings = judge_sites(module, numbered, edit traced, edit @routes)
+  proof flows.rules_are_kept(first, traced, function, numbered, @summaries)
+  proof flows.solving_misses_nothing(module, function, numbered, @summaries, traced)
+  prove traced.is_for(module, function, numbered)
 
   // More effects in a callee only ever add effects here, so a summary of the same size is the same.
   // The old one is kept, since its routes go round the recursion fewer times.
@@ -82,21 +154,58 @@ fn Examiner.examine(edit self, module: Module, id: FunctionId, numbered: Values)
   findings
 }
 
+// Whether exactly the sites with a route escape, and each of the others has a long enough lifetime.
+spec fn follow_from(findings: [Finding], numbered: Values, traced: Flows) -> Bool {
+  findings.size == traced.sites.size and every index, site in traced.sites {
+    finding = findings[index]
+    finding.position == site.position and finding.class == site.class and match finding.fate {
+      :escapes(route) => site.route == route
+      :confined(lifetime) => site.route is none
+        and lifetimes.is_long_enough(lifetime, numbered, traced, index, site.position)
+    }
+  }
+}
+
 fn judge_sites(
   module: Module,
   numbered: Values,
   edit traced: Flows,
   edit routes: Routes,
 ) -> List<Finding> {
+  proved require traced.is_solved(module) and traced.has_classes(module)
+  proved require traced.has_fields_from(numbered.count)
+  proved require every site in traced.sites { site.position < numbered.results.size }
+  claim never panics except [too_large, wrong_class]
+  claim traced.extends(old traced)
+    and traced.is_solved(module)
+    and follow_from(result, numbered, traced)
+
   if traced.sites.is_empty() { return [] }
-  var finder = Lifetimes(numbered, traced)
-  found = List.filled_by(traced.sites.size, index => {
-    site = u32(index)
-    if not traced.is_confined(site) { return none }
-    lifetime = finder.find(numbered, site, traced.sites[site].position)
-    if lifetime is none { traced.keep_on_heap(module, edit routes, site) }
-    lifetime
-  })
+  spec first = traced
+  var finder = Lifetimes(numbered, traced), found = List<Lifetime?>()
+  for site in 0..number(traced.sites.size) {
+    invariant traced.extends(first)
+      and traced.is_solved(module)
+      and traced.has_only_outside_from(first.facts.size)
+    invariant finder.is_for(numbered, first) and finder.is_ready_for(site) and found.size == site
+    invariant every index, lifetime in found {
+      if lifetime is some(known) {
+        lifetimes.is_long_enough(known, numbered, first, index, first.sites[index].position)
+      } else {
+        traced.sites[index].route is not none
+      }
+    }
+
+    var lifetime: Lifetime? = none
+    if traced.is_confined(site) {
+      lifetime = finder.find(numbered, proof_only(first), site, traced.sites[site].position)
+      if lifetime is none { traced.keep_on_heap(module, edit routes, site) }
+    }
+
+    found.push(lifetime)
+  }
+
+  proof lifetimes.lifetimes_still_hold(numbered, first, traced)
 
   // A site with a lifetime may since have turned out to be held by one that's kept on the heap.
   List.filled_by(traced.sites.size, index => {

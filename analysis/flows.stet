@@ -123,6 +123,9 @@ pub fn Flows.keep_on_heap(edit self, module: Module, edit routes: Routes, site: 
   claim never panics except [too_large, wrong_class]
   claim @extends(old self) and not @is_confined(site) and @is_solved(module)
 
+  // No object gets anywhere new, so the lifetimes that were found before still hold.
+  claim @has_only_outside_from(old @facts.size)
+
   again = Action { position: @sites[site].position, event: :outlives_turn }
   @sites[site].route = @route_along(edit routes, none, again, none)
   @newly_escaped.push(site)
@@ -160,6 +163,7 @@ fn Flows.add_fact(edit self, node: Node, object: Object, trail: Trail?, action: 
   claim never panics except [too_large]
   claim @follows(old self) and @has_fact(node, object)
   claim identical(@rules, old @rules) and @sites == old @sites
+  claim object != @sites.size or @has_only_outside_from(old @facts.size)
 
   if not @note_if_new(node, object) { return }
   var longer = trail
@@ -202,9 +206,15 @@ fn Flows.solve(edit self, module: Module, edit routes: Routes) {
   proved require @has_classes(module) and @is_consistent(module)
   claim never panics except [too_large, wrong_class]
   claim @extends(old self) and @is_solved(module)
+  claim if (old self).has_only_outside_from(old @handled_facts) {
+    @has_only_outside_from(old @facts.size)
+  }
 
   loop {
-    invariant @extends(old self) and @is_consistent(module)
+    invariant @extends(old self) and @is_consistent(module) and @handled_facts >= old @handled_facts
+    invariant if (old self).has_only_outside_from(old @handled_facts) {
+      @has_only_outside_from(old @handled_facts)
+    }
 
     spec before = self
     if @newly_escaped.pop() is some(object) {
@@ -224,6 +234,8 @@ fn Flows.handle_next_fact(edit self, edit routes: Routes) {
   proved require @handled_facts < @facts.size and @has_handled(@handled_facts, 0)
   claim never panics except [too_large, wrong_class]
   claim @extends(old self) and @has_handled(@handled_facts, 0) and @has_queued_since(old self)
+  claim @handled_facts > old @handled_facts
+  claim @facts[old @handled_facts].object != @sites.size or @has_only_outside_from(old @facts.size)
 
   fact = @facts[@handled_facts]
   @handled_facts += 1
@@ -231,6 +243,7 @@ fn Flows.handle_next_fact(edit self, edit routes: Routes) {
   var cursor = @rules.cursor(fact.node)
   while @rules.next(edit cursor) is some(rule) {
     invariant @follows(start) and chains.is_on(start.rules.links, cursor, fact.node)
+    invariant fact.object != @sites.size or @has_only_outside_from(old @facts.size)
     invariant every at, link in start.rules.links {
       at < cursor or link.key != fact.node or @has_applied(link.item, fact.object)
     }
@@ -250,12 +263,14 @@ fn Flows.add_late_rule(edit self, edit routes: Routes, node: Node, rule: Rule) {
   proved require node < @node_count() and @can_follow(rule)
   claim never panics except [too_large]
   claim @follows(old self) and @rules.has(node, rule)
+  claim rule is :flow(_, _) or @facts == old @facts
 
   @rules.add(node, rule)
   spec start = self
   var cursor = @facts_at.cursor(node)
   while @facts_at.next(edit cursor) is some(index) {
     invariant @follows(start) and chains.is_on(start.facts_at.links, cursor, node)
+    invariant rule is :flow(_, _) or @facts == old @facts
     invariant every at in cursor..@handled_facts {
       start.facts[at].node != node or @has_applied(rule, start.facts[at].object)
     }
@@ -273,6 +288,7 @@ fn Flows.apply(edit self, edit routes: Routes, rule: Rule, fact: Fact) {
   proved require @can_follow(rule) and @accepts(fact)
   claim never panics except [too_large, wrong_class]
   claim @follows(old self) and @has_applied(rule, fact.object)
+  claim fact.object != @sites.size or @has_only_outside_from(old @facts.size)
 
   match rule {
     :load(field, to, action) => if fact.object < @sites.size {
@@ -292,6 +308,11 @@ fn Flows.apply_directly(edit self, edit routes: Routes, rule: Rule, fact: Fact) 
   proved require rule.is_direct() and @can_follow(rule) and @accepts(fact)
   claim never panics except [too_large]
   claim @follows(old self) and @has_applied(rule, fact.object)
+  claim if rule is :flow(_, _) {
+    fact.object != @sites.size or @has_only_outside_from(old @facts.size)
+  } else {
+    @facts == old @facts
+  }
 
   match rule {
     :load(_, _, _) | :store(_, _, _) => panic("apply handles these")
@@ -321,6 +342,7 @@ fn Flows.load_from_elsewhere(edit self, holder: Object, field: Field) -> Object 
   proved require @sites.size <= holder and @has_object(holder)
   claim never panics except [too_large]
   claim @follows(old self) and @sites.size <= result and @has_object(result)
+  claim holder != @sites.size or result == holder
 
   if holder == @outside() { return holder }
   parameter = @borrowed[@role(holder) - 1].parameter
@@ -368,11 +390,12 @@ fn Flows.release_fields(edit self, module: Module, edit routes: Routes, holder: 
   proved require holder < @sites.size and @has_classes(module)
   claim never panics except [too_large]
   claim @follows(old self) and @has_released(module, @sites[holder])
+  claim @has_only_outside_from(old @facts.size)
 
   site = @sites[holder]
   held = Rule.escape(Action { position: site.position, event: :held }, site.route)
   for index, field in module.classes[site.class].fields {
-    invariant @follows(old self)
+    invariant @follows(old self) and @has_only_outside_from(old @facts.size)
     invariant every node: Node {
       node >= site.first_field + index
         or not holds_objects(module, site, node)

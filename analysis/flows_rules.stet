@@ -11,6 +11,8 @@ fn Flows.add_sites(edit self, module: Module, function: Function, numbered: Valu
 
   for position, instruction in function.code {
     invariant numbered.count <= @node_count() and @has_classes(module) and @loaded.is_empty()
+    invariant @has_fields_from(numbered.count)
+      and @node_count() == @end_of_fields(numbered.count, @sites.size)
     invariant @has_sites_up_to(function, position) and every site in @sites { site.route is none }
 
     :new(target) | :new_in_frame(target, _) = instruction else continue

@@ -17,6 +17,7 @@ pub spec fn are_summaries_of(module: Module, summaries: [Summary]) -> Bool {
 // Whether there's a site for each of the function's `new`s, in order, and a node for each value.
 pub spec fn Flows.is_for(self, module: Module, function: Function, numbered: Values) -> Bool {
   numbered.count <= @node_count()
+    and @has_fields_from(numbered.count)
     and @has_classes(module)
     and @has_sites_up_to(function, function.code.size)
 }
@@ -33,6 +34,21 @@ pub spec fn Flows.has_sites_up_to(self, function: Function, end: Int) -> Bool {
         or instruction is not :new(_) | :new_in_frame(_, _)
         or @sites.any(site => site.position == position)
     }
+}
+
+// Whether the sites' fields are the nodes from `first` on, in order.
+pub spec fn Flows.has_fields_from(self, first: Int) -> Bool {
+  every object, site in @sites { site.first_field == @end_of_fields(first, object) }
+}
+
+// The node after the fields of the first `count` sites.
+pub spec fn Flows.end_of_fields(self, first: Int, count: Int) -> Int {
+  if @sites.get(count - 1) is some(site) { site.first_field + site.field_count } else { first }
+}
+
+// Whether the facts from `first` on are all about the heap at large.
+pub spec fn Flows.has_only_outside_from(self, first: Int) -> Bool {
+  every at, fact in @facts { at < first or fact.object == @sites.size }
 }
 
 pub spec fn Flows.has_classes(self, module: Module) -> Bool {

@@ -5,10 +5,14 @@
 // from the `new`. If that walk comes around a loop to the same `new`, two of its objects exist
 // together.
 
+part lifetimes_soundness
+
 import ../bytecode { Position }
+import ./blocks { leads_to }
 import ./chains { Chains }
 import ./flows { Flows, Node, Object }
-import ./values { Span, Values }
+import ./limits { number, too_large }
+import ./values { Span, Value, Values }
 
 // A range of positions that has all the code where the object is in use.
 pub data Lifetime { start: Position, end: Position }
@@ -33,14 +37,36 @@ pub type Lifetimes {
 }
 
 pub fn Lifetimes.new(numbered: Values, traced: Flows) -> Lifetimes {
+  proved require traced.has_fields_from(numbered.count)
+  claim never panics except [too_large]
+  claim result.is_for(numbered, traced) and result.is_ready_for(0)
+
   var nodes_with = Chains<Node>(traced.sites.size), spans_of = Chains<u32>(numbered.count)
-  for fact in traced.facts {
+  for done, fact in traced.facts {
+    invariant nodes_with.newest.size == traced.sites.size
+    invariant every earlier in traced.facts[..done] {
+      not traced.is_confined(earlier.object) or nodes_with.has(earlier.object, earlier.node)
+    }
+
     if traced.is_confined(fact.object) { nodes_with.add(fact.object, fact.node) }
   }
 
-  for index, span in numbered.spans { spans_of.add(span.value, u32(index)) }
+  for index, span in numbered.spans {
+    invariant spans_of.newest.size == numbered.count
+      and lists_spans(spans_of, numbered.spans[..index])
+
+    spans_of.add(span.value, number(index))
+  }
+
   var owners = List<Object>()
-  for object, site in traced.sites { owners.grow_by(site.field_count, u32(object)) }
+  for object, site in traced.sites {
+    invariant numbered.count + owners.size == traced.end_of_fields(numbered.count, object)
+    invariant every owner in owners { owner < object }
+    invariant lists_owners(owners, numbered.count, traced.sites[..object])
+
+    owners.grow_by(site.field_count, number(object))
+  }
+
   Lifetimes {
     nodes_with,
     spans_of,
@@ -51,21 +77,70 @@ pub fn Lifetimes.new(numbered: Values, traced: Flows) -> Lifetimes {
   }
 }
 
-// Returns none if the site's `new` may run while its previous object is still in use.
-pub fn Lifetimes.find(edit self, numbered: Values, site: Object, made_at: Position) -> Lifetime? {
+// Returns none if the site's `new` may run while its previous object is still in use. The sites
+// have to be asked about in order.
+pub fn Lifetimes.find(
+  edit self,
+  numbered: Values,
+  traced: ProofOnly<Flows>,
+  site: Object,
+  made_at: Position,
+) -> Lifetime? {
+  proved require @is_for(numbered, traced) and @is_ready_for(site)
+  proved require site < traced.sites.size and made_at < numbered.results.size
+  claim never panics except [too_large]
+  claim @is_for(numbered, traced) and @is_ready_for(site + 1)
+  claim if result is some(lifetime) { is_long_enough(lifetime, numbered, traced, site, made_at) }
+
   blocks = numbered.blocks
   home = blocks.block_at[made_at]
-  @reaches[home] = Reach { site, end: made_at + 1 }
+  @reaches[home] = Reach { site, end: number(Int(made_at) + 1) }
   is_reachable_at_new = @mark_reaches(numbered, site, made_at)
+  spec marked = self
+  lifetime = try @walk(numbered, site, made_at, is_reachable_at_new)
+  proof marks_cover_every_use(
+    marked, self, lifetime, numbered, traced, site, made_at, is_reachable_at_new,
+  )
+  lifetime
+}
 
+// Walks forward from the `new`, through the blocks where the object can be reached.
+fn Lifetimes.walk(
+  edit self,
+  numbered: Values,
+  site: Object,
+  made_at: Position,
+  is_reachable_at_new: Bool,
+) -> Lifetime? {
+  proved require @fits(numbered) and made_at < numbered.results.size and @pending.is_empty()
+  proved require every reach in @reaches { reach.site != site or not reach.is_entered }
+  claim never panics
+  claim @pending.is_empty() and has_same_reaches(old @reaches, @reaches)
+  claim if result is some(lifetime) {
+    @has_walked(lifetime, numbered, site, made_at, is_reachable_at_new, -1)
+  }
+
+  blocks = numbered.blocks
+  home = blocks.block_at[made_at]
   var lifetime = Lifetime { start: made_at, end: made_at }
   @pending.push(home)
   while @pending.pop() is some(block) {
+    invariant has_same_reaches(old @reaches, @reaches)
+      and every due in @pending { due < blocks.count() }
+    invariant @has_walked(lifetime, numbered, site, made_at, is_reachable_at_new, -1)
+
     lifetime.end = max(lifetime.end, @reaches[block].end)
     if @reaches[block].end < blocks.end(block) { continue }
-    for successor in blocks.edges.successors(block) {
+    successors = blocks.edges.successors(block)
+    for done, successor in successors {
+      invariant has_same_reaches(old @reaches, @reaches)
+        and every due in @pending { due < blocks.count() }
+      invariant @has_walked(lifetime, numbered, site, made_at, is_reachable_at_new, block)
+      invariant lifetime.end >= @reaches[block].end
+      invariant every earlier in successors[..done] { not @reaches[earlier].is_waiting(site) }
+
       edit reach = @reaches[successor]
-      if reach.site != site or not reach.is_inherited or reach.is_entered { continue }
+      if not reach.is_waiting(site) { continue }
       if successor == home and is_reachable_at_new {
         @pending.clear()
         return none
@@ -83,24 +158,45 @@ pub fn Lifetimes.find(edit self, numbered: Values, site: Object, made_at: Positi
 // Marks where the values that may reach the site's objects are live. Returns whether one of them is
 // live across the `new` itself.
 fn Lifetimes.mark_reaches(edit self, numbered: Values, site: Object, made_at: Position) -> Bool {
+  proved require @fits(numbered) and site < @seen_holders.size and made_at < numbered.results.size
+  proved require @pending.is_empty() and @has_seen_only_below(site)
+  claim never panics
+  claim @fits(numbered) and @pending.is_empty() and @has_seen_only_below(site + 1)
+  claim are_widened(old @reaches, @reaches, site)
+  claim @has_marked_holders(numbered, site, -1)
+    and @has_marked_spans(numbered, site, made_at, result)
+
   var is_reachable_at_new = false
   @seen_holders[site] = site
   @pending.push(site)
   while @pending.pop() is some(holder) {
+    invariant @fits(numbered)
+      and @has_seen_only_below(site + 1)
+      and are_widened(old @reaches, @reaches, site)
+    invariant every due in @pending { due < @seen_holders.size }
+    invariant @has_marked_holders(numbered, site, -1)
+      and @has_marked_spans(numbered, site, made_at, is_reachable_at_new)
+
     var nodes = @nodes_with.cursor(holder)
     while @nodes_with.next(edit nodes) is some(node) {
+      invariant @fits(numbered)
+        and @has_seen_only_below(site + 1)
+        and are_widened(old @reaches, @reaches, site)
+      invariant every due in @pending { due < @seen_holders.size }
+      invariant @has_marked_holders(numbered, site, holder)
+        and @has_marked_spans(numbered, site, made_at, is_reachable_at_new)
+      invariant chains.is_on(@nodes_with.links, nodes, holder)
+      invariant every at, link in @nodes_with.links {
+        at < nodes or link.key != holder or @has_marked(numbered, site, link.item)
+      }
+
       if node >= numbered.count {
         // The nodes after the fields are inside calls, and last no longer than the arguments.
         owner = @owners.get(node - numbered.count) else continue
         if replace(edit @seen_holders[owner], site) != site { @pending.push(owner) }
       } else if replace(edit @seen_nodes[node], site) != site {
-        var spans = @spans_of.cursor(node)
-        while @spans_of.next(edit spans) is some(index) {
-          span = numbered.spans[index]
-          @reaches[span.block].widen(site, span)
-          if node != numbered.results[made_at] and span.start <= made_at < span.end {
-            is_reachable_at_new = true
-          }
+        if mark_spans(edit @reaches, @spans_of, numbered, node, site, made_at) {
+          is_reachable_at_new = true
         }
       }
     }
@@ -108,6 +204,45 @@ fn Lifetimes.mark_reaches(edit self, numbered: Values, site: Object, made_at: Po
 
   is_reachable_at_new
 }
+
+// Marks where one value is live, and returns whether that's across the `new`.
+inline fn mark_spans(
+  edit reaches: [Reach],
+  spans_of: Chains<u32>,
+  numbered: Values,
+  value: Value,
+  site: Object,
+  made_at: Position,
+) -> Bool {
+  proved require reaches.size == numbered.blocks.count() and made_at < numbered.results.size
+  proved require value < spans_of.newest.size and lists_spans(spans_of, numbered.spans)
+  claim never panics
+  claim are_widened(old reaches, reaches, site)
+  claim every span in numbered.spans {
+    span.value != value or is_marked(reaches, numbered, span, site, made_at, result)
+  }
+
+  var is_live_across = false, spans = spans_of.cursor(value)
+  while spans_of.next(edit spans) is some(index) {
+    invariant are_widened(old reaches, reaches, site) and chains.is_on(spans_of.links, spans, value)
+    invariant every at, span in numbered.spans {
+      at < spans
+        or span.value != value
+        or is_marked(reaches, numbered, span, site, made_at, is_live_across)
+    }
+
+    span = numbered.spans[index]
+    reaches[span.block].widen(site, span)
+    if value != numbered.results[made_at] and span.start <= made_at < span.end {
+      is_live_across = true
+    }
+  }
+
+  is_live_across
+}
+
+// Whether the object can be reached at the start of the block, and the walk hasn't got there yet.
+fn Reach.is_waiting(self, site: Int) -> Bool { @site == site and @is_inherited and not @is_entered }
 
 fn Reach.widen(edit self, site: Object, span: Span) {
   if @site != site { self = Reach { site } }

@@ -4,7 +4,6 @@
 // turns in one. A move makes no new value, and where paths join with different values in a live
 // register, those are merged into a new one.
 
-import graph { Graph }
 import ../bytecode { Function, Instruction, Module, Position, Register }
 import ../well_formed
 import ./blocks { Blocks }
@@ -88,13 +87,15 @@ pub fn Values.operands(self, position: Int) -> [Value] {
 
 pub fn Values.new(module: Module, function: Function) -> Values {
   proved require well_formed.is_in_range(module, function)
-  claim never panics except [
-    too_large,
-    unreached,
-    Graph.end_node,
-    Graph.postorder,
-    Graph.successors,
-  ]
+  claim result.fits(module, function)
+
+  Values.in_blocks(module, function, Blocks(function.code))
+}
+
+fn Values.in_blocks(module: Module, function: Function, take blocks: Blocks) -> Values {
+  proved require well_formed.is_in_range(module, function)
+    and blocks.block_at.size == function.code.size
+  claim never panics except [too_large, unreached]
   claim result.fits(module, function)
 
   var registers = List<Register>(), first_operand = List<u32>()
@@ -114,7 +115,7 @@ pub fn Values.new(module: Module, function: Function) -> Values {
   }
 
   var values = Values {
-    blocks: Blocks(function.code),
+    blocks,
     count: parameter(function.signature.parameters.size),
     results: List.filled(function.code.size, null),
     first_operand,
@@ -172,7 +173,7 @@ spec fn names_registers_below(instruction: Instruction, count: Int) -> Bool {
 // takes time for the live ranges alone, and not for every register in every block.
 fn Values.find_inherited(self, function: Function, registers: [Register]) -> Chains<Register> {
   proved require @can_number(function, registers)
-  claim never panics except [too_large, Graph.successors]
+  claim never panics except [too_large]
   claim result.newest.size == @blocks.count()
   claim every link in result.links { link.item < function.registers.size }
 
@@ -245,7 +246,7 @@ spec fn Values.agrees_with(self, progress: Progress) -> Bool {
 
 fn Values.number_all(edit self, function: Function, registers: [Register]) {
   proved require @can_number(function, registers) and @count > function.signature.parameters.size
-  claim never panics except [too_large, unreached, Graph.successors]
+  claim never panics except [too_large, unreached]
   claim @count >= old @count and @first_operand == old @first_operand
 
   inherited = @find_inherited(function, registers)
@@ -373,7 +374,7 @@ inline fn Values.number_instruction(
 }
 
 fn loop_headers(blocks: Blocks) -> List<Bool> {
-  claim never panics except [Graph.successors]
+  claim never panics
   claim result.size == blocks.count()
 
   var is_passed = List.filled(blocks.count(), false), is_header = List.filled(blocks.count(), false)

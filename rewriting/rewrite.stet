@@ -1,8 +1,9 @@
 // Rewrites a function so that its confined objects don't use the heap.
 
-import graph { Graph }
+must only panic explicitly
+
 import ../analysis/confinement { Finding }
-import ../analysis/limits { number, too_large, unreached, was_split, wrong_class }
+import ../analysis/limits { number, too_large, was_split }
 import ../analysis/values { Values }
 import ../bytecode { Function, Instruction, Module, Register, Type }
 import ../well_formed
@@ -21,15 +22,6 @@ pub fn rewrite(
   split_depth: Size,
 ) -> List<Storage> {
   proved require numbered.fits(module, function) and confinement.covers(findings, function)
-  claim never panics except [
-    too_large,
-    wrong_class,
-    was_split,
-    unreached,
-    Graph.end_node,
-    Graph.postorder,
-    Graph.successors,
-  ]
 
   // Exactly the objects that escape are left on the heap, in the report and in the code.
   claim follows_fates(findings, result)
@@ -62,14 +54,25 @@ pub fn rewrite(
       storage[split.offset] = :registers(split.first)
     }
 
-    if not splits.any(split => module.classes[findings[split.offset].class].can_hold_objects()) {
-      break
-    }
+    if not can_hold_objects(module, findings, splits) { break }
   }
 
   function.frame_words = lay_out_frame(module, findings, edit storage)
   fill_in_offsets(edit function.code, storage)
   storage
+}
+
+// Whether any of the objects that were split may have held another.
+fn can_hold_objects(module: Module, findings: [Finding], splits: [splitting.Split]) -> Bool {
+  proved require every split in splits { split.offset < findings.size }
+  proved require every finding in findings { finding.class < module.classes.size }
+  claim never panics
+
+  for split in splits {
+    if module.classes[findings[split.offset].class].can_hold_objects() { return true }
+  }
+
+  false
 }
 
 pub spec fn follows_fates(findings: [Finding], storage: [Storage]) -> Bool {
