@@ -6,7 +6,8 @@ import ../assembly
 import ../bytecode { Module }
 import ../escape
 import ../machine { Machine, Memory }
-import ./generator { Calls, random_module }
+import ../verifier
+import ./generator { Calls, damaged_module, random_module }
 
 // The worst unknown code: it keeps every object that it can reach, looks at them all on each call,
 // rewires them, and hands them back. It numbers objects as it finds them, so that runs compare.
@@ -130,6 +131,26 @@ test "so does one whose functions pass trees of objects" (seed: u32, calls: Call
 
 test "so does one that's optimized twice" (seed: u32, calls: Calls) {
   _ = compare(escape.optimize(random_module(seed, calls)).module)
+}
+
+fn is_accepted(module: Module) -> Bool {
+  verifier.verify(module) catch _ { return false }
+  true
+}
+
+test "a damaged module is either refused, or optimized like any other" (seed: u32, calls: Calls) {
+  module = damaged_module(seed, calls)
+  if is_accepted(module) {
+    _ = compare(module, split_depth: each(0, 1, 8))
+  } else {
+    expect escape.optimize(module) fails verifier.Invalid { .. }
+    expect assembly.print(module) fails verifier.Invalid { .. }
+  }
+}
+
+test "many damaged modules are accepted, and many aren't" {
+  accepted = List.filled_by(300, seed => is_accepted(damaged_module(seed, :recursive)))
+  expect 75 < accepted.count(it_is => it_is) < 225
 }
 
 test "an optimized module can be printed and read back" (seed: u32, calls: Calls) {

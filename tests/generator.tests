@@ -3,7 +3,7 @@
 
 import random { Rng }
 import ../assembly
-import ../bytecode { Callee, Function, Module, Operator, Register, Signature, Type }
+import ../bytecode { Callee, Function, Instruction, Module, Operator, Register, Signature, Type }
 
 const declarations = `
   class Point { x: int, y: int }
@@ -48,6 +48,31 @@ pub fn random_module(seed: Int, calls: Calls, classes: Classes = :lists) -> Modu
     writer.write_body(module, classes)
     rng = writer.rng
     module.functions[id] = writer.function
+  }
+
+  module
+}
+
+// A random module with a few instructions overwritten, so it may not verify. If it does, it may
+// have what the others never do, such as an early return, a jump to its start or a field of a sure
+// null.
+pub fn damaged_module(seed: Int, calls: Calls) -> Module {
+  var rng = random.new(seed), module = random_module(seed, calls)
+  for _ in 0..1 + rng.below(6) {
+    edit function = module.functions[rng.below(module.functions.size)]
+    size = function.code.size
+    register = u32(rng.below(function.registers.size + 1))
+    replacement: Instruction = match rng.below(12) {
+      0 => :move(register, u32(rng.below(function.registers.size)))
+      1 => :new(register)
+      2 | 3 => :branch(register, u32(rng.below(size + 1)))
+      4 => :branch(register, 0)
+      5 => :jump(u32(rng.below(size + 1)))
+      6 | 7 => function.code[size - 1]
+      else => function.code[rng.below(size)]
+    }
+
+    function.code[rng.below(size)] = replacement
   }
 
   module
