@@ -136,6 +136,7 @@ pub fn Flows.keep_on_heap(edit self, module: Module, edit routes: Routes, site: 
 pub fn Flows.summary(self, parameter_count: Size) -> Summary {
   claim never panics except [too_large]
   claim result.fits(parameter_count)
+  claim summary.count_changes(result.effects) == summary.count_changes(@effects.keys())
 
   Summary(@effects.keys(), parameter_count, 1 + @borrowed.size)
 }

@@ -38,6 +38,11 @@ pub spec fn Flows.has_fact(self, node: Int, object: Int) -> Bool {
   @facts.any(fact => fact.node == node and fact.object == object)
 }
 
+// Whether the object is one of the function's own, with no route to the heap.
+pub spec fn Flows.is_local(self, object: Int) -> Bool {
+  @sites.get(object) is some(site) and site.route is none
+}
+
 spec fn Flows.has_foreign(self, node: Int) -> Bool {
   @facts.any(fact => fact.node == node and fact.object >= @sites.size)
 }
@@ -47,7 +52,7 @@ spec fn Flows.includes(self, from: Int, to: Int) -> Bool {
 }
 
 spec fn Flows.has_none_confined(self, node: Int) -> Bool {
-  every fact in @facts { fact.node != node or not @is_confined(fact.object) }
+  every fact in @facts { fact.node != node or not @is_local(fact.object) }
 }
 
 // Whether the instruction at a position asks that. Calls of the module's functions are below.
@@ -277,7 +282,7 @@ spec fn Flows.has_applied(self, rule: Rule, object: Object) -> Bool {
     } else {
       @has_exit(source)
     }
-    :escape(_, _) | :store_in_borrowed(_, _, _) | :leave(_) => not @is_confined(object)
+    :escape(_, _) | :store_in_borrowed(_, _, _) | :leave(_) => not @is_local(object)
   }
 }
 

@@ -30,7 +30,7 @@ pub spec fn is_long_enough(
 // Whether the value may refer to the site's object, or to one that holds it at any depth.
 spec fn may_reach(traced: Flows, value: Value, site: Int) -> Bool {
   any holder: Object, depth: Size {
-    traced.is_confined(holder)
+    traced.is_local(holder)
       and traced.has_fact(value, holder)
       and holds(traced, holder, site, depth)
   }
@@ -43,7 +43,7 @@ spec fn holds(traced: Flows, holder: Object, site: Int, depth: Int) -> Bool {
   outer = traced.sites.get(holder) else return false
   any fact in traced.facts {
     outer.first_field <= fact.node < outer.first_field + outer.field_count
-      and traced.is_confined(fact.object)
+      and traced.is_local(fact.object)
       and holds(traced, fact.object, site, depth - 1)
   }
 }
@@ -84,7 +84,7 @@ pub spec fn Lifetimes.is_for(self, numbered: Values, traced: Flows) -> Bool {
     and @seen_holders.size == traced.sites.size
     and lists_owners(@owners, numbered.count, traced.sites)
     and every fact in traced.facts {
-      not traced.is_confined(fact.object) or @nodes_with.has(fact.object, fact.node)
+      not traced.is_local(fact.object) or @nodes_with.has(fact.object, fact.node)
     }
 }
 

@@ -34,6 +34,11 @@ pub spec fn Summary.fits(self, parameter_count: Int) -> Bool {
   every effect in @effects { effect.has_roles_below(1 + parameter_count + @loaded_roles) }
 }
 
+// How many of the effects store, return or leak something.
+pub spec fn count_changes(effects: [Effect]) -> Int {
+  effects.count(effect => effect is not :reaches(_, _, _))
+}
+
 pub fn Summary.empty() -> Summary { Summary {} }
 
 // Leaves out the objects that are only looked at. Without that, a function near the top of a
@@ -44,8 +49,7 @@ pub fn Summary.new(effects: [Effect], parameter_count: Size, role_count: Size) -
   claim result.fits(parameter_count)
 
   // Only loads are left out.
-  claim result.effects.count(effect => effect is not :reaches(_, _, _))
-    == effects.count(effect => effect is not :reaches(_, _, _))
+  claim count_changes(result.effects) == count_changes(effects)
 
   if effects.all(effect => effect is :reaches(_, _, _)) { return Summary {} }
   matters = roles_that_matter(effects, role_count)
@@ -64,8 +68,7 @@ pub fn Summary.new(effects: [Effect], parameter_count: Size, role_count: Size) -
   var kept = List<Effect>()
   for done, effect in effects {
     invariant every earlier in kept { earlier.has_roles_below(1 + parameter_count + loaded_roles) }
-    invariant kept.count(each => each is not :reaches(_, _, _))
-      == effects[..done].count(each => each is not :reaches(_, _, _))
+    invariant count_changes(kept) == count_changes(effects[..done])
 
     if effect is :reaches(_, _, held) and not matters[held] { continue }
     kept.push(match effect {

@@ -148,6 +148,11 @@ spec fn is_mark(registers: [Type], findings: [Finding], instruction: Instruction
     and registers.get(target) == Type.object(finding.class)
 }
 
+spec fn is_own_mark(instruction: Instruction, index: Int, finding: Finding) -> Bool {
+  if finding.fate is :escapes(_) { return instruction is :new(_) }
+  instruction is :new_in_frame(_, mark) and mark == index
+}
+
 // Puts each confined object in the frame and every other on the heap, and returns that storage.
 fn mark_confined(edit function: Function, findings: [Finding]) -> List<Storage> {
   proved require confinement.covers(findings, function)
@@ -155,6 +160,10 @@ fn mark_confined(edit function: Function, findings: [Finding]) -> List<Storage> 
   claim follows_fates(findings, result) and is_marked(function, findings)
   claim heap_news(function.code).size == findings.count(finding => finding.fate is :escapes(_))
   claim function.code.size == old function.code.size
+  claim every index, finding in findings {
+    is_own_mark(function.code[finding.position], index, finding)
+  }
+
   claim every at, instruction in function.code { is_moved((old function.code)[at], instruction) }
 
   var storage = List<Storage>()
@@ -166,6 +175,10 @@ fn mark_confined(edit function: Function, findings: [Finding]) -> List<Storage> 
 
     invariant every index, place in storage {
       (place is :heap) == (findings[index].fate is :escapes(_))
+    }
+
+    invariant every index, finding in findings[..storage.size] {
+      is_own_mark(function.code[finding.position], index, finding)
     }
 
     invariant every at in position..function.code.size {

@@ -347,6 +347,7 @@ fn Writer.translate(
     result is not some(:new(_))
   }
 
+  claim result is not some(:new_in_frame(_, _)) or result == instruction
   claim instruction.falls_through() or @made_in_block.is_empty()
 
   // A split object's fields all owe a zero from its `new` on.
