@@ -38,7 +38,6 @@ pub fn parse(text: Str) -> Module fails SyntaxError {
 
   var bodies = List<Extent>()
   for declaration in declarations {
-    invariant bodies.size == reader.module.functions.size
     invariant every body in bodies { body.first < lines.size and body.last < lines.size }
     invariant every function in reader.module.functions { reader.can_read(function) }
 
@@ -49,11 +48,7 @@ pub fn parse(text: Str) -> Module fails SyntaxError {
   }
 
   var functions = reader.module.functions.take()
-  for id, body in bodies {
-    invariant every function in functions { reader.can_read(function) }
-
-    reader.read_body(edit functions[id], lines, body)
-  }
+  for id, body in bodies { reader.read_body(edit functions[id], lines, body) }
 
   Module { ..take reader.module, functions }
 }

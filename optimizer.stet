@@ -27,8 +27,6 @@ pub fn run(module: Module, split_depth: Size) -> (Module, List<Allocation>, Rout
   var examiner = Examiner(module), allocations = List<Allocation>()
   var functions = List.filled(module.functions.size, Function { name: "" })
   while examiner.next(module) is some(Examined { id, numbered, findings }) {
-    invariant examiner.is_for(module) and functions.size == module.functions.size
-
     functions[id] = module.functions[id]
     storage = rewrite.rewrite(module, edit functions[id], numbered, findings, split_depth)
     for index, finding in findings {

@@ -125,17 +125,3 @@ pub spec fn arity(within: Module, callee: Callee) -> Int? {
     :extern(id) => within.externs.get(id)?.signature.parameters.size
   }
 }
-
-pub proof fn is_then_in_range(within: Module, checked: Function) {
-  require function(within, checked)
-  claim is_in_range(within, checked)
-
-  prove every step in checked.code { has_operands(within, checked, step) } by {
-    operands_are_in_range(within, checked, step)
-  }
-}
-
-proof fn operands_are_in_range(within: Module, owner: Function, checked: Instruction) {
-  require instruction(within, owner, checked)
-  claim has_operands(within, owner, checked)
-}

@@ -57,8 +57,6 @@ pub fn Blocks.new(code: [Instruction]) -> Blocks {
   var is_start = List.filled(code.size + 1, false)
   is_start[0] = true
   for position, instruction in code {
-    invariant is_start.size == code.size + 1 and is_start[0]
-
     if instruction.destination() is some(destination) { is_start[destination] = true }
     if instruction is :jump(_) | :branch(_, _) | :leave(_) { is_start[position + 1] = true }
   }
@@ -84,10 +82,6 @@ pub fn Blocks.new(code: [Instruction]) -> Blocks {
   var edges = Graph()
   for block in 0..starts.size - 1 {
     invariant edges.node_count == block and has_edges_in_range(edges)
-    invariant edges.first_edge(block) == edges.targets.size
-    invariant every earlier in 0..block {
-      has_exits(edges, block_at, earlier, code[starts[earlier + 1] - 1])
-    }
 
     invariant every target in edges.targets { target < starts.size - 1 }
 

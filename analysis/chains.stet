@@ -73,8 +73,6 @@ pub inline fn Chains.each(self, key: Int, visit: fn(T)) {
 pub inline fn Chains.each_numbered(self, key: Int, visit: fn(Size, T)) {
   var cursor = @cursor(key)
   while cursor != 0 {
-    invariant cursor <= @links.size
-
     link = @links[cursor - 1]
     visit(cursor - 1, link.item)
     cursor = link.older
@@ -93,8 +91,6 @@ pub fn Chains.append_to(self, edit out: List<T>, key: Int) {
   var cursor = @cursor(key)
   while cursor != 0 {
     invariant is_on(@links, cursor, key)
-    invariant out.size >= old out.size and every at, item in old out { identical(out[at], item) }
-    invariant every at in old out.size..out.size { @has(key, out[at]) }
     invariant every at in cursor..@links.size {
       @links[at].key != key or any item in out { identical(item, @links[at].item) }
     }

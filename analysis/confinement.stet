@@ -3,7 +3,7 @@
 must only panic explicitly
 
 import graph { Components, Graph }
-import ../bytecode { ClassId, FunctionId, Function, Module, Position }
+import ../bytecode { ClassId, Function, FunctionId, Module, Position }
 import ../well_formed
 import ./flows { Flows }
 import ./lifetimes { Lifetime, Lifetimes }
@@ -83,7 +83,6 @@ pub fn Examiner.next(edit self, module: Module) -> Examined? {
     @settle(module, component)
   }
 
-  proof well_formed.is_then_in_range(module, module.functions[id])
   numbered = Values(module, module.functions[id])
   findings = @examine(module, id, numbered)
   Examined { id, numbered, findings }
@@ -96,8 +95,6 @@ fn Examiner.settle(edit self, module: Module, component: Size) {
 
   var is_due = Map<FunctionId, Bool>(), queue = Deque<FunctionId>()
   for id in @components.members(component) {
-    invariant are_below(is_due, queue, module.functions.size)
-
     is_due[id] = true
     queue.push_back(id)
   }
@@ -107,12 +104,9 @@ fn Examiner.settle(edit self, module: Module, component: Size) {
 
     is_due[id] = false
     known = @summaries[id].effects.size
-    proof well_formed.is_then_in_range(module, module.functions[id])
     _ = @examine(module, id, Values(module, module.functions[id]))
     if @summaries[id].effects.size == known { continue }
     for caller in @callers.successors(id) {
-      invariant are_below(is_due, queue, module.functions.size)
-
       if is_due.get(caller) == false {
         is_due[caller] = true
         queue.push_back(caller)
@@ -131,8 +125,7 @@ fn Examiner.examine(edit self, module: Module, id: FunctionId, numbered: Values)
   claim never panics except [too_large, wrong_class]
   claim @is_for(module) and covers(result, module.functions[id])
 
-  // Rules 2 and 3: the findings come from flows that miss no escape, and lifetimes that miss no
-  // use.
+  // The findings come from flows that miss no escape, and from lifetimes that miss no use.
   claim any traced: Flows {
     traced.is_for(module, module.functions[id], numbered)
       and traced.misses_no_escape(module, module.functions[id], numbered, old @summaries)
@@ -184,10 +177,6 @@ fn judge_sites(
   spec first = traced
   var finder = Lifetimes(numbered, traced), found = List<Lifetime?>()
   for site in 0..number(traced.sites.size) {
-    invariant traced.extends(first)
-      and traced.is_solved(module)
-      and traced.has_only_outside_from(first.facts.size)
-    invariant finder.is_for(numbered, first) and finder.is_ready_for(site) and found.size == site
     invariant every index, lifetime in found {
       if lifetime is some(known) {
         lifetimes.is_long_enough(known, numbered, first, index, first.sites[index].position)

@@ -7,7 +7,6 @@
 part flows_rules, flows_soundness, flows_spec
 
 import ../bytecode { ClassId, FieldId, Function, FunctionId, Module, Place, Position, Type }
-import ../well_formed
 import ./chains { Chains }
 import ./limits { number, too_large, wrong_class }
 import ./routes { Event, Route, Routes, Step }
@@ -104,12 +103,8 @@ pub fn Flows.trace(
   function = module.functions[id]
   var flows = Flows { function: id, rules: Chains(values.count), facts_at: Chains(values.count) }
   flows.add_sites(module, function, values)
-  spec with_sites = flows
   flows.add_rules(proof_only(module), function, values, summaries)
-  proof nothing_is_undone(with_sites, flows)
-  spec unsolved = flows
   flows.solve(module, edit routes)
-  proof rules_are_kept(unsolved, flows, function, values, summaries)
   flows
 }
 
@@ -129,7 +124,6 @@ pub fn Flows.keep_on_heap(edit self, module: Module, edit routes: Routes, site: 
   again = Action { position: @sites[site].position, event: :outlives_turn }
   @sites[site].route = @route_along(edit routes, none, again, none)
   @newly_escaped.push(site)
-  proof nothing_is_undone(old self, self)
   @solve(module, edit routes)
 }
 
@@ -213,13 +207,9 @@ fn Flows.solve(edit self, module: Module, edit routes: Routes) {
 
   loop {
     invariant @extends(old self) and @is_consistent(module) and @handled_facts >= old @handled_facts
-    invariant if (old self).has_only_outside_from(old @handled_facts) {
-      @has_only_outside_from(old @handled_facts)
-    }
 
     spec before = self
     if @newly_escaped.pop() is some(object) {
-      proof nothing_is_undone(before, self)
       @release_fields(module, edit routes, object)
     } else if @handled_facts < @facts.size {
       @handle_next_fact(edit routes)
@@ -244,7 +234,6 @@ fn Flows.handle_next_fact(edit self, edit routes: Routes) {
   var cursor = @rules.cursor(fact.node)
   while @rules.next(edit cursor) is some(rule) {
     invariant @follows(start) and chains.is_on(start.rules.links, cursor, fact.node)
-    invariant fact.object != @sites.size or @has_only_outside_from(old @facts.size)
     invariant every at, link in start.rules.links {
       at < cursor or link.key != fact.node or @has_applied(link.item, fact.object)
     }
@@ -252,7 +241,6 @@ fn Flows.handle_next_fact(edit self, edit routes: Routes) {
     spec before = self
     @apply(edit routes, rule, fact)
     proof follows_on(start, before, self)
-    proof nothing_is_undone(before, self)
   }
 
   proof nothing_is_undone(old self, self)
@@ -271,7 +259,6 @@ fn Flows.add_late_rule(edit self, edit routes: Routes, node: Node, rule: Rule) {
   var cursor = @facts_at.cursor(node)
   while @facts_at.next(edit cursor) is some(index) {
     invariant @follows(start) and chains.is_on(start.facts_at.links, cursor, node)
-    invariant rule is :flow(_, _) or @facts == old @facts
     invariant every at in cursor..@handled_facts {
       start.facts[at].node != node or @has_applied(rule, start.facts[at].object)
     }
@@ -396,7 +383,6 @@ fn Flows.release_fields(edit self, module: Module, edit routes: Routes, holder: 
   site = @sites[holder]
   held = Rule.escape(Action { position: site.position, event: :held }, site.route)
   for index, field in module.classes[site.class].fields {
-    invariant @follows(old self) and @has_only_outside_from(old @facts.size)
     invariant every node: Node {
       node >= site.first_field + index
         or not holds_objects(module, site, node)
@@ -410,8 +396,6 @@ fn Flows.release_fields(edit self, module: Module, edit routes: Routes, holder: 
     spec with_rule = self
     @add_fact(node, @outside(), none, none)
     proof follows_on(before, with_rule, self)
-    proof follows_on(old self, before, self)
-    proof nothing_is_undone(before, self)
   }
 }
 
@@ -428,8 +412,6 @@ fn Flows.route_along(
 
   var route = routes.prepend(@step(last), rest), earlier = trail
   while earlier is some(link) {
-    invariant is_below(earlier, @trails.size)
-
     route = routes.prepend(@step(@trails[link].action), route)
     earlier = @trails[link].earlier
   }

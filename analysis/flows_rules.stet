@@ -10,7 +10,6 @@ fn Flows.add_sites(edit self, module: Module, function: Function, numbered: Valu
   claim every site in @sites { site.route is none }
 
   for position, instruction in function.code {
-    invariant numbered.count <= @node_count() and @has_classes(module) and @loaded.is_empty()
     invariant @has_fields_from(numbered.count)
       and @node_count() == @end_of_fields(numbered.count, @sites.size)
     invariant @has_sites_up_to(function, position) and every site in @sites { site.route is none }
@@ -22,9 +21,7 @@ fn Flows.add_sites(edit self, module: Module, function: Function, numbered: Valu
     @sites.push(Site { position: number(position), class, first_field, field_count })
   }
 
-  spec with_sites = self
   for object, site in copy @sites {
-    invariant @extends(with_sites) and @sites == with_sites.sites
     invariant every earlier in 0..object {
       made = numbered.results[@sites[earlier].position]
       made == values.null or @has_fact(made, earlier)
@@ -55,7 +52,6 @@ fn Flows.add_rules(
   }
 
   for index, holds in function.signature.parameters {
-    invariant @extends(old self)
     invariant every earlier in 0..index {
       function.signature.parameters[earlier] == :int or @has_foreign(earlier + 1)
     }
@@ -64,9 +60,7 @@ fn Flows.add_rules(
     if holds != :int { @add_fact(values.parameter(index), object, none, none) }
   }
 
-  spec with_parameters = self
   for done, merge in numbered.merges {
-    invariant @extends(with_parameters)
     invariant every earlier in numbered.merges[..done] {
       earlier.source == values.null or @has_flow(earlier.source, earlier.merged)
     }
@@ -74,22 +68,10 @@ fn Flows.add_rules(
     @add_rule(merge.source, :flow(merge.merged, none))
   }
 
-  proof nothing_is_undone(with_parameters, self)
-  spec with_merges = self
-
   // The newest rule is tried first, and a route should name the first escape in the code.
   for position in reverse 0..number(function.code.size) {
-    invariant @extends(with_merges)
-    invariant every later in position..function.code.size {
-      @has_rules_at(function, numbered, summaries, later)
-    }
-
-    spec before = self
     @add_instruction(module, function, numbered, summaries, position)
-    proof nothing_is_undone(before, self)
   }
-
-  proof nothing_is_undone(with_merges, self)
 }
 
 fn Flows.add_instruction(
@@ -105,7 +87,6 @@ fn Flows.add_instruction(
   claim never panics except [too_large]
   claim @extends(old self) and @has_rules_at(function, numbered, summaries, position)
 
-  prove well_formed.has_operands(module, function, function.code[position])
   operands = numbered.operands(position)
   target = numbered.results[position]
   match function.code[position] {
@@ -123,7 +104,6 @@ fn Flows.add_instruction(
     :call(_, :function(callee), _) => @add_call(summaries[callee], operands, target, position)
     :call(_, :extern(_), _) => {
       for done, argument in operands {
-        invariant @extends(old self)
         invariant every earlier in 0..done {
           operands[earlier] == values.null or @has_exit(operands[earlier])
         }
@@ -156,9 +136,7 @@ fn Flows.add_call(
   if callee.effects.is_empty() { return }
   call = Call { arguments, outside: @add_nodes(1 + Int(callee.loaded_roles)) }
   @add_outside(call.outside)
-  spec start = self
   for done, effect in callee.effects {
-    invariant @extends(start)
     invariant every earlier in callee.effects[..done] {
       every duty: Duty {
         not effect_asks(earlier, arguments, call.outside, target, duty) or @has_rule_for(duty)

@@ -55,7 +55,7 @@ spec fn Flows.has_none_confined(self, node: Int) -> Bool {
   every fact in @facts { fact.node != node or not @is_local(fact.object) }
 }
 
-// Whether the instruction at a position asks that. Calls of the module's functions are below.
+// Whether the instruction at a position asks that. `call_asks` has the module's own calls.
 spec fn asks(function: Function, numbered: Values, position: Int, duty: Duty) -> Bool {
   instruction = function.code.get(position) else return false
   target = numbered.results.get(position) else return false
@@ -365,11 +365,6 @@ proof fn follows_on(first: Flows, second: Flows, third: Flows) {
   nothing_is_undone(second, third)
 }
 
-proof fn rule_meets_duty(module: Module, solved: Flows, duty: Duty) {
-  require solved.is_solved(module) and solved.has_rule_for(duty)
-  claim solved.meets(duty)
-}
-
 pub proof fn solving_misses_nothing(
   module: Module,
   function: Function,
@@ -382,7 +377,5 @@ pub proof fn solving_misses_nothing(
 
   prove every duty: Duty {
     if solved.has_rule_for(duty) { solved.meets(duty) }
-  } by {
-    rule_meets_duty(module, solved, duty)
   }
 }

@@ -43,7 +43,6 @@ pub fn Lifetimes.new(numbered: Values, traced: Flows) -> Lifetimes {
 
   var nodes_with = Chains<Node>(traced.sites.size), spans_of = Chains<u32>(numbered.count)
   for done, fact in traced.facts {
-    invariant nodes_with.newest.size == traced.sites.size
     invariant every earlier in traced.facts[..done] {
       not traced.is_confined(earlier.object) or nodes_with.has(earlier.object, earlier.node)
     }
@@ -182,7 +181,6 @@ fn Lifetimes.mark_reaches(edit self, numbered: Values, site: Object, made_at: Po
       invariant @fits(numbered)
         and @has_seen_only_below(site + 1)
         and are_widened(old @reaches, @reaches, site)
-      invariant every due in @pending { due < @seen_holders.size }
       invariant @has_marked_holders(numbered, site, holder)
         and @has_marked_spans(numbered, site, made_at, is_reachable_at_new)
       invariant chains.is_on(@nodes_with.links, nodes, holder)

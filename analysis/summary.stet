@@ -67,7 +67,6 @@ pub fn Summary.new(effects: [Effect], parameter_count: Size, role_count: Size) -
 
   var kept = List<Effect>()
   for done, effect in effects {
-    invariant every earlier in kept { earlier.has_roles_below(1 + parameter_count + loaded_roles) }
     invariant count_changes(kept) == count_changes(effects[..done])
 
     if effect is :reaches(_, _, held) and not matters[held] { continue }

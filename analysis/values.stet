@@ -104,11 +104,6 @@ fn Values.in_blocks(module: Module, function: Function, take blocks: Blocks) -> 
   first_operand.push(0)
   for done, instruction in function.code {
     invariant first_operand.size == done + 1 and first_operand[done] == registers.size
-    invariant every first in first_operand { first <= registers.size }
-    invariant every register in registers { register < function.registers.size }
-    invariant every at in 0..done {
-      first_operand[at + 1] == first_operand[at] + operand_count(module, function.code[at])
-    }
 
     add_operands(edit registers, module, function, instruction)
     first_operand.push(number(registers.size))
@@ -183,8 +178,6 @@ fn Values.find_inherited(self, function: Function, registers: [Register]) -> Cha
   var written_in = List.filled(function.registers.size, -1)
   for block in @blocks.order {
     invariant @has_blocks(reads) and @has_blocks(writes) and @has_blocks(predecessors)
-    invariant reads.newest.size == writes.newest.size == function.registers.size
-    invariant predecessors.newest.size == @blocks.count()
 
     for successor in @blocks.edges.successors(block) { predecessors.add(successor, block) }
     for position in @blocks.start(block)..@blocks.end(block) {
@@ -217,8 +210,6 @@ fn Values.find_inherited(self, function: Function, registers: [Register]) -> Cha
       live[block] = register
       inherited.add(block, number(register))
       predecessors.each(block, earlier => {
-        invariant every due in pending { due < @blocks.count() }
-
         if written[earlier] != register { pending.push(earlier) }
       })
     }
@@ -256,33 +247,19 @@ fn Values.number_all(edit self, function: Function, registers: [Register]) {
   }
 
   inherited.each_numbered(0, (at, register) => {
-    invariant @agrees_with(progress) and progress.arrivals.size == inherited.links.size
-
     is_parameter = register < function.signature.parameters.size
     progress.arrivals[at].value = if is_parameter { parameter(register) } else { null }
   })
 
   is_loop_header = loop_headers(@blocks)
   for rank in 0..@blocks.order.size {
-    invariant @agrees_with(progress) and @count >= old @count and @can_number(function, registers)
-    invariant progress.arrivals.size == inherited.links.size
-      and progress.held.size == function.registers.size
-
     block = @blocks.order[rank]
     @enter(edit progress, inherited, block, is_loop_header[block])
     for position in @blocks.start(block)..@blocks.end(block) {
-      invariant @agrees_with(progress) and @count >= old @count and @can_number(function, registers)
-      invariant progress.arrivals.size == inherited.links.size
-        and progress.held.size == function.registers.size
-
       @number_instruction(function, registers, edit progress, position)
     }
 
     for edge in 0..@blocks.edges.successors(block).size {
-      invariant @agrees_with(progress) and @count >= old @count and @can_number(function, registers)
-      invariant progress.arrivals.size == inherited.links.size
-        and progress.held.size == function.registers.size
-
       @pass_on(edit progress, inherited, block, @blocks.edges.successors(block)[edge])
     }
   }

@@ -47,13 +47,7 @@ pub fn rewrite(
       splitting.split_objects(module, edit function, Values(module, function))
     }
 
-    prove every split in splits { findings.get(split.offset)?.fate is some(:confined(_)) }
-    for split in splits {
-      invariant follows_fates(findings, storage)
-
-      storage[split.offset] = :registers(split.first)
-    }
-
+    for split in splits { storage[split.offset] = :registers(split.first) }
     if not can_hold_objects(module, findings, splits) { break }
   }
 
@@ -168,7 +162,6 @@ fn mark_confined(edit function: Function, findings: [Finding]) -> List<Storage> 
 
   var storage = List<Storage>()
   for position in 0..function.code.size {
-    invariant function.code.size == old function.code.size and storage.size <= findings.size
     invariant every index, finding in findings {
       (index < storage.size) == (finding.position < position)
     }
@@ -181,10 +174,6 @@ fn mark_confined(edit function: Function, findings: [Finding]) -> List<Storage> 
       is_own_mark(function.code[finding.position], index, finding)
     }
 
-    invariant every at in position..function.code.size {
-      function.code[at] == (old function.code)[at]
-    }
-
     invariant every at in 0..position {
       is_moved((old function.code)[at], function.code[at])
         and is_mark(function.registers, findings, function.code[at])
@@ -193,10 +182,8 @@ fn mark_confined(edit function: Function, findings: [Finding]) -> List<Storage> 
     invariant heap_news(function.code[..position]).size
       == findings[..storage.size].count(finding => finding.fate is :escapes(_))
 
-    spec done = function.code[..position]
     if function.code[position] is :new(target) | :new_in_frame(target, _) {
       index = number(storage.size)
-      prove index < findings.size and findings[index].position == position
       is_confined = findings[index].fate is :confined(_)
       function.code[position] = if is_confined {
         :new_in_frame(target, index)
@@ -206,8 +193,6 @@ fn mark_confined(edit function: Function, findings: [Finding]) -> List<Storage> 
 
       storage.push(if is_confined { :frame(0) } else { :heap })
     }
-
-    prove function.code[..position + 1] == done + [function.code[position]]
   }
 
   storage
@@ -230,9 +215,6 @@ fn lay_out_frame(module: Module, findings: [Finding], edit storage: [Storage]) -
   var tenants = List<(Int, Tenant)>()
   for index, finding in findings {
     invariant every (owner, tenant) in tenants { is_tenant(module, findings, owner, tenant) }
-    invariant every earlier in 0..index {
-      storage[earlier] is not :frame(_) or tenants.any(((owner, _)) => owner == earlier)
-    }
 
     if storage[index] is :frame(_) and finding.fate is :confined(lifetime) {
       words = number(module.classes[finding.class].words())
@@ -248,7 +230,6 @@ fn lay_out_frame(module: Module, findings: [Finding], edit storage: [Storage]) -
 
   frame = layout.lay_out(tenants.map(((_, tenant)) => tenant))
   for at, (index, _) in tenants {
-    invariant follows_fates(findings, storage)
     invariant every owner, place in storage {
       place is not :frame(_) or any k in 0..tenants.size {
         tenants[k].0 == owner
@@ -286,10 +267,6 @@ fn fill_in_offsets(edit code: [Instruction], storage: [Storage]) {
   claim every at, instruction in code { is_filled_in((old code)[at], instruction, storage) }
 
   for position in 0..code.size {
-    invariant heap_news(code) == heap_news(old code)
-    invariant every at in 0..position { is_filled_in((old code)[at], code[at], storage) }
-    invariant every at in position..code.size { code[at] == (old code)[at] }
-
     :new_in_frame(target, index) = code[position] else continue
     :frame(offset) = storage[index] else was_split()
     code[position] = :new_in_frame(target, offset)

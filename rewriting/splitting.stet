@@ -29,11 +29,6 @@ pub fn split_objects(module: Module, edit function: Function, numbered: Values) 
   groups = group_values(proof_only(module), function, numbered)
   var splits = List<Split>(), first_of_group = List<Register?>.filled(numbered.count, none)
   for position in 0..function.code.size {
-    invariant has_more_registers(old function, function)
-    invariant every split in splits {
-      function.code.any(each => each is :new_in_frame(_, offset) and offset == split.offset)
-    }
-
     :new_in_frame(target, offset) = function.code[position] else continue
     made = numbered.results[position]
     if made != values.null and not groups.is_simple[groups.of[made]] { continue }
@@ -42,7 +37,6 @@ pub fn split_objects(module: Module, edit function: Function, numbered: Values) 
     splits.push(Split { offset, first })
   }
 
-  proof more_registers_are_in_range(module, old function, function)
   if splits.is_empty() { return splits }
   var writer = Writer {
     first_registers: groups.of.map(group => first_of_group[group]),
@@ -73,11 +67,6 @@ spec fn has_more_registers(before: Function, after: Function) -> Bool {
     and after.signature == before.signature
 }
 
-proof fn more_registers_are_in_range(module: Module, before: Function, after: Function) {
-  require well_formed.is_in_range(module, before) and has_more_registers(before, after)
-  claim well_formed.is_in_range(module, after)
-}
-
 // Values that are merged belong to one group. It's simple if they all come from one instruction,
 // and they're only used to reach fields, or are moved, compared or tested.
 type Groups { of: List<Size>, is_simple: List<Bool> }
@@ -96,11 +85,7 @@ fn group_values(module: ProofOnly<Module>, function: Function, numbered: Values)
 
   of = List.filled_by(numbered.count, value => sets.find(value))
   var origins = List.filled(numbered.count, 0)
-  for value, group in of {
-    invariant every count in origins { 0 <= count <= value }
-
-    origins[group] += Int(not is_merged[value])
-  }
+  for value, group in of { origins[group] += Int(not is_merged[value]) }
 
   var is_simple = origins.map(count => count == 1)
   for position, instruction in function.code {
@@ -125,8 +110,6 @@ fn add_field_registers(module: Module, edit function: Function, object: Register
 
   first = number(function.registers.size)
   for field in module.classes[function.class_of(object)].fields {
-    invariant has_more_registers(old function, function)
-
     register = number(function.registers.size)
     function.registers.push(field.holds)
     if function.register_names.get(object) is some(name) and not name.is_empty() {
@@ -221,10 +204,6 @@ fn redirect_jumps(edit code: [Instruction], block_at: [u32], starts: [u32]) {
   claim every at, instruction in code { is_redirected((old code)[at], instruction, code.size) }
 
   for position in 0..code.size {
-    invariant heap_news(code) == heap_news(old code)
-    invariant every at in 0..position { is_redirected((old code)[at], code[at], code.size) }
-    invariant every at in position..code.size { code[at] == (old code)[at] }
-
     if code[position].destination() is some(earlier) {
       code[position] = code[position].with_destination(starts[block_at[earlier]])
     }
@@ -257,7 +236,6 @@ fn Writer.write_block(
 
   start = numbered.blocks.start(block)
   for position in start..numbered.blocks.end(block) {
-    invariant @is_for(module, function, numbered) and @code.size >= old @code.size
     invariant is_written(module, function, @code, position)
     invariant position == start
       or function.code[position - 1].falls_through()
@@ -267,7 +245,6 @@ fn Writer.write_block(
 
     instruction = function.code[position]
     if instruction.destination() is not none { @pay_zeros() }
-    prove is_written(module, function, @code, position)
     if @translate(
       module,
       function,
@@ -277,8 +254,6 @@ fn Writer.write_block(
     ) is some(written) {
       @code.push(written)
     }
-
-    prove function.code[..position + 1] == function.code[..position] + [instruction]
   }
 
   @pay_zeros()
@@ -295,12 +270,7 @@ fn Writer.pay_zeros(edit self) {
     }
   }
 
-  for done, register in @made_in_block {
-    invariant @owes_zero.size == old @owes_zero.size
-      and adds_zeros(old @code, @code, @owes_zero.size)
-    invariant done > 0 or @code == old @code
-    invariant every at in 0..done { not @owes_zero[@made_in_block[at]] }
-    invariant every other, is_owed in @owes_zero { not is_owed or (old @owes_zero)[other] }
+  for register in @made_in_block {
     invariant every other, was_owed in old @owes_zero {
       not was_owed or @owes_zero[other] or any at in old @code.size..@code.size {
         @code[at] is :constant(zeroed, 0) and zeroed == other
@@ -424,13 +394,7 @@ fn Writer.forget_zeros(edit self) {
   claim never panics
   claim @owes_zero.size == old @owes_zero.size and @made_in_block.is_empty()
 
-  for done, register in @made_in_block {
-    invariant every at in 0..done { not @owes_zero[@made_in_block[at]] }
-    invariant every other, is_owed in @owes_zero { not is_owed or (old @owes_zero)[other] }
-
-    @owes_zero[register] = false
-  }
-
+  for register in @made_in_block { @owes_zero[register] = false }
   @made_in_block.clear()
 }
 
