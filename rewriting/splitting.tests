@@ -26,6 +26,10 @@ test rewritten {
   "r = new Rect; p = new Point; r.size = p; p = r.size; p.y = n" => "p_y%12 = n"
   "r = new Rect; q = new Point; r.size = q"                      => "q = new Point; r_size%10 = q"
 
+  // One object can reach a place by several paths.
+  "p = new Point; top:; p.x = n; if n goto top; m = p.x"         => "p_x%9 = 0; p_y%10 = 0; p_x%9 = n; if n goto L2; m = p_x%9"
+  "r = new Rect; s = r; if n goto end; s = r; end:; q = s.size"  => "r_origin%9 = null; r_size%10 = null; if n goto L3; q = r_size%10"
+
   // These need an address, since it isn't known which object a register has, if any.
   "if n goto end; p = new Point; end:; m = p.x"                  => "if n goto L2; p = new Point at 0; m = p.x"
   "a = new Node; a.next = a"                                     => "a = new Node at 0; a.next = a"

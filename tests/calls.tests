@@ -107,6 +107,22 @@ test "an effect is found however many times a recursion has to go round" {
   expect optimized.allocations.map(allocation => allocation.storage) == [:heap, :frame(0)]
 }
 
+test "so is one that goes round several functions, whichever order they're declared in" {
+  // Only `one` plots and moves the arguments along, so the ring is gone round once for each of
+  // them.
+  points = "(a: Point, b: Point, c: Point, d: Point, e: Point, f: Point)"
+  one = "fn one{points} \{; plot(a); two(b, c, d, e, a, f); return; }"
+  two = "fn two{points} \{; three(a, b, c, d, e, f); return; }"
+  three = "fn three{points} \{; one(a, b, c, d, e, f); return; }"
+  for ring in [[one, two, three], [three, two, one], [two, one, three]] {
+    for entry in ["one", "two", "three"] {
+      body = "var t: Point; p = new Point; t = new Point; {entry}(q, q, q, q, p, t)"
+      optimized = escape.optimize(module_with(body, ring.join("; ")))
+      expect optimized.allocations.map(allocation => allocation.storage) == [:heap, :frame(0)]
+    }
+  }
+}
+
 test "a call can keep an object for a loop's next turn" {
   expect fates("r = new Rect; top:; p = new Point; width(r); resize(r, p); if n goto top")
     == "frame | outlives_turn in main"

@@ -112,6 +112,20 @@ fn check_route(module: Module, optimized: Optimized, steps: [Step]) {
   }
 }
 
+test "there's an allocation for each new, in the order of the code" (seed: u32, calls: Calls) {
+  module = random_module(seed, calls)
+  var made = List<(Int, Int, bytecode.Type)>()
+  for id, function in module.functions {
+    for position, instruction in function.code {
+      if instruction is :new(target) { made.push((id, position, function.registers[target])) }
+    }
+  }
+
+  expect made == escape.optimize(module).allocations.map(each => {
+    (Int(each.place.function), Int(each.place.position), bytecode.Type.object(each.class))
+  })
+}
+
 test "each object on the heap has a route that matches the code" (
   seed: u32,
   calls: Calls,
