@@ -324,9 +324,10 @@ fn Writer.translate(
   claim if instruction is :new_in_frame(target, _)
       and made != values.null
       and @first_registers[made] is some(first) {
-    every field in 0..module.classes[function.class_of(target)].fields.size {
-      @owes_zero.get(first + field) == true
-    }
+    function.registers[target] is :object(class)
+      and every field in 0..module.classes[class].fields.size {
+        @owes_zero.get(first + field) == true
+      }
   }
 
   // A field that owes one reads as zero, whatever an earlier object left in its register.
