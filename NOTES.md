@@ -28,12 +28,13 @@
   as `a.next` and `a.next.next`, aren't told apart. If one escapes, the caller keeps both on the heap.
 - Objects are split into registers up to 8 levels of nesting, and deeper ones go in the frame.
   `optimize`'s `split_depth` changes that.
-- A frame has no size limit. Its size is in the function's `frame_words`.
+- A frame's size is in the function's `frame_words`. Its only limit is that number's 32 bits.
 - An object that the input already has in a frame is judged like any other `new`, and the old frame
   is dropped, so the output can be optimized again.
 - A `new` that can never run is removed, and reported as in registers. With a `split_depth` of 0,
   it's given a place in the frame.
 - Places in allocations and routes are positions in the original module. Functions, classes, globals,
   externs and the original registers keep their numbers.
-- The bytecode's numbers have 32 bits, so `parse` refuses text that needs larger ones.
+- The bytecode's numbers have 32 bits, so `parse` refuses text that needs larger ones. The analysis
+  counts in 32 bits too, and `optimize` panics on a well-formed module that's too large for that.
 - Unknown code may call any of the module's functions, with objects from the heap.
