@@ -12,6 +12,8 @@ fn Flows.add_sites(edit self, module: Module, function: Function, numbered: Valu
   for position, instruction in function.code {
     invariant @has_fields_from(numbered.count)
       and @node_count() == @end_of_fields(numbered.count, @sites.size)
+
+    // Each `new` so far has its site, and none has escaped yet.
     invariant @has_sites_up_to(function, position) and every site in @sites { site.route is none }
 
     :new(target) | :new_in_frame(target, _) = instruction else continue

@@ -173,6 +173,8 @@ fn Lifetimes.mark_reaches(edit self, numbered: Values, site: Object, made_at: Po
       and @has_seen_only_below(site + 1)
       and are_widened(old @reaches, @reaches, site)
     invariant every due in @pending { due < @seen_holders.size }
+
+    // Each holder that has been seen is either still pending, or has been followed in full.
     invariant @has_marked_holders(numbered, site, -1)
       and @has_marked_spans(numbered, site, made_at, is_reachable_at_new)
 

@@ -67,6 +67,7 @@ pub fn Summary.new(effects: [Effect], parameter_count: Size, role_count: Size) -
 
   var kept = List<Effect>()
   for done, effect in effects {
+    // Every effect so far that isn't a load has been kept.
     invariant count_changes(kept) == count_changes(effects[..done])
 
     if effect is :reaches(_, _, held) and not matters[held] { continue }
