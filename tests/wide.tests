@@ -1,0 +1,27 @@
+// The work on an object should depend on what the code does with it, and not on how many fields its
+// class declares. Otherwise a small module can take memory for every field of every `new`.
+
+import tasks
+import ../assembly
+import ../bytecode { Module }
+import ../escape { Optimized }
+
+fn optimize_in_16_mb(module: Module) -> Optimized {
+  tasks.isolated(limits: tasks.Limits { memory: 16 << 20 }, () => escape.optimize(module))
+}
+
+// How many objects are left on the heap, if a function has the lines 3,000 times.
+fn left_of_3000(lines: Str) -> Int {
+  fields = List.filled_by(3000, index => "next{index}: Wide").join(", ")
+  declarations = "class Wide \{ {fields} }; global kept: Wide; fn lend(a: Wide) \{; return; }"
+  text = "{declarations}; fn main() \{; var a: Wide, b: Wide; {"{lines};".repeat(3000)} return; }"
+  optimized = optimize_in_16_mb(assembly.parse(text.replace(";", "\n")))
+  optimized.allocations.count(allocation => allocation.storage == :heap)
+}
+
+test left_of_3000 {
+  "a = new Wide; b = a.next7"                             => 0
+  "a = new Wide; lend(a)"                                 => 0
+  "a = new Wide; @kept = a"                               => 3000
+  "a = new Wide; b = new Wide; a.next2999 = b; @kept = a" => 6000
+}
