@@ -3,8 +3,9 @@
 
 import tasks
 import ../assembly
-import ../bytecode { Module }
-import ../escape { Optimized }
+import ../bytecode { Module, Type, Variable }
+import ../escape { Optimized, Step }
+import ./generator { Calls, crowded_module, random_module }
 
 fn optimize_in_16_mb(module: Module) -> Optimized {
   tasks.isolated(limits: tasks.Limits { memory: 16 << 20 }, () => escape.optimize(module))
@@ -24,4 +25,24 @@ test left_of_3000 {
   "a = new Wide; lend(a)"                                 => 0
   "a = new Wide; @kept = a"                               => 3000
   "a = new Wide; b = new Wide; a.next2999 = b; @kept = a" => 6000
+}
+
+// Gives each class 20,000 more fields, which no instruction uses.
+fn widened(take module: Module, holds: Type) -> Module {
+  for edit class in module.classes { class.fields.grow_by(20_000, Variable { name: "", holds }) }
+  module
+}
+
+fn routes(optimized: Optimized) -> List<List<Step>> {
+  optimized.allocations.map(allocation => optimized.route(allocation))
+}
+
+test "fields that aren't used cost nothing for each `new`, and change no route" (
+  seed: u32,
+  calls: Calls,
+  holds_objects: Bool,
+) {
+  module = each(random_module(seed, calls), crowded_module(seed))
+  wide = widened(module, if holds_objects { :object(0) } else { :int })
+  expect routes(optimize_in_16_mb(wide)) == routes(escape.optimize(module))
 }
