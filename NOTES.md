@@ -26,13 +26,14 @@
   a route says how an object might escape, and no run need take it. Only one route is given.
 - Inside a called function, objects that are reached from one argument by the same last field, such
   as `a.next` and `a.next.next`, aren't told apart. If one escapes, the caller keeps both on the heap.
-- Objects are split into registers up to 8 levels of nesting, and deeper ones go in the frame.
-  `optimize`'s `split_depth` changes that.
+- Objects are split into registers up to 8 levels of nesting and 64 fields each. Deeper or wider
+  ones go in the frame, as does what they hold. `optimize`'s `split_depth` and `split_width` change
+  that.
 - A frame's size is in the function's `frame_words`. Its only limit is that number's 32 bits.
 - An object that the input already has in a frame is judged like any other `new`, and the old frame
   is dropped, so the output can be optimized again.
-- A `new` that can never run is removed, and reported as in registers. With a `split_depth` of 0,
-  it's given a place in the frame.
+- A `new` that can never run is removed, and reported as in registers. If it's too wide for that,
+  or `split_depth` is 0, it's given a place in the frame.
 - Places in allocations and routes are positions in the original module. Functions, classes, globals,
   externs and the original registers keep their numbers.
 - The bytecode's numbers have 32 bits, so `parse` refuses text that needs larger ones. The analysis

@@ -6,7 +6,7 @@ import ./analysis/routes { Routes }
 import ./assembly
 import ./bytecode { Module, Place }
 import ./optimizer
-import ./rewriting/rewrite
+import ./rewriting/rewrite { SplitLimits }
 import ./verifier
 import ./well_formed
 
@@ -24,11 +24,15 @@ pub type Optimized {
 
 // `split_depth` is how many levels of nested objects may be broken into registers, and deeper ones
 // go in the frame. Each level takes a pass over the function. With 0, only frames are used.
-pub fn optimize(take module: Module, split_depth: Size = 8) -> Optimized fails verifier.Invalid {
+// An object with more than `split_width` fields goes in the frame too, since splitting takes a
+// register for each field, whether it's used or not.
+pub fn optimize(take module: Module, split_depth: Size = 8, split_width: Size = 64) -> Optimized
+    fails verifier.Invalid {
   claim succeeds == well_formed.module(old module)
 
   verifier.verify(module)
-  (rewritten, allocations, found_routes) = optimizer.run(module, split_depth)
+  (rewritten, allocations, found_routes) =
+    optimizer.run(module, SplitLimits { depth: split_depth, width: split_width })
   Optimized { original: module, module: rewritten, allocations, routes: found_routes }
 }
 

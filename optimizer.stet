@@ -8,7 +8,7 @@ must only panic explicitly
 import ./analysis/confinement { Examined, Examiner }
 import ./analysis/routes { Route, Routes }
 import ./bytecode { ClassId, Function, Module, Place }
-import ./rewriting/rewrite { Storage }
+import ./rewriting/rewrite { SplitLimits, Storage }
 import ./well_formed
 
 // What became of one `new`. Its place is in the original module.
@@ -21,14 +21,14 @@ pub type Allocation {
   claim (@storage is :heap) == (@route is not none)
 
 // Returns the new module, and its allocations in the order of the original code.
-pub fn run(module: Module, split_depth: Size) -> (Module, List<Allocation>, Routes) {
+pub fn run(module: Module, split_limits: SplitLimits) -> (Module, List<Allocation>, Routes) {
   proved require well_formed.module(module)
 
   var examiner = Examiner(module), allocations = List<Allocation>()
   var functions = List.filled(module.functions.size, Function { name: "" })
   while examiner.next(module) is some(Examined { id, numbered, findings }) {
     functions[id] = module.functions[id]
-    storage = rewrite.rewrite(module, edit functions[id], numbered, findings, split_depth)
+    storage = rewrite.rewrite(module, edit functions[id], numbered, findings, split_limits)
     for index, finding in findings {
       allocations.push(Allocation {
         place: Place { function: id, position: finding.position },

@@ -13,13 +13,16 @@ import ./splitting { heap_news }
 // `first` is the register of the object's first field, and the others follow it.
 pub type Storage = registers(first: Register) | frame(offset: u32) | heap
 
+// How many levels of nested objects may be split, and how many fields each may have.
+pub data SplitLimits { depth: Size, width: Size }
+
 // Returns the storage for each finding. Any frame that the function already had is replaced.
 pub fn rewrite(
   module: Module,
   edit function: Function,
   numbered: Values,
   findings: [Finding],
-  split_depth: Size,
+  split_limits: SplitLimits,
 ) -> List<Storage> {
   proved require numbered.fits(module, function) and confinement.covers(findings, function)
 
@@ -33,7 +36,7 @@ pub fn rewrite(
 
   // Splitting moves instructions, so until the frame is laid out, an offset is a finding's index.
   var storage = mark_confined(edit function, findings)
-  for round in 0..split_depth {
+  for round in 0..split_limits.depth {
     invariant well_formed.is_in_range(module, function)
       and (round > 0 or numbered.fits(module, function))
     invariant follows_fates(findings, storage) and is_marked(function, findings)
@@ -42,9 +45,9 @@ pub fn rewrite(
 
     if not storage.any(each => each is :frame(_)) { break }
     splits = if round == 0 {
-      splitting.split_objects(module, edit function, numbered)
+      splitting.split_objects(module, edit function, numbered, split_limits.width)
     } else {
-      splitting.split_objects(module, edit function, Values(module, function))
+      splitting.split_objects(module, edit function, Values(module, function), split_limits.width)
     }
 
     for split in splits { storage[split.offset] = :registers(split.first) }

@@ -15,7 +15,12 @@ pub data Split { offset: u32, first: Register }
 
 // Splits what it can of the objects in the function's frame. What they held is then in registers,
 // so another call may be able to split that too.
-pub fn split_objects(module: Module, edit function: Function, numbered: Values) -> List<Split> {
+pub fn split_objects(
+  module: Module,
+  edit function: Function,
+  numbered: Values,
+  max_fields: Size,
+) -> List<Split> {
   proved require numbered.fits(module, function)
   claim never panics except [too_large, wrong_class]
   claim well_formed.is_in_range(module, function)
@@ -30,6 +35,7 @@ pub fn split_objects(module: Module, edit function: Function, numbered: Values) 
   var splits = List<Split>(), first_of_group = List<Register?>.filled(numbered.count, none)
   for position in 0..function.code.size {
     :new_in_frame(target, offset) = function.code[position] else continue
+    if field_count(module, function, target) > max_fields { continue }
     made = numbered.results[position]
     if made != values.null and not groups.is_simple[groups.of[made]] { continue }
     first = add_field_registers(module, edit function, target)
@@ -41,6 +47,7 @@ pub fn split_objects(module: Module, edit function: Function, numbered: Values) 
   var writer = Writer {
     first_registers: groups.of.map(group => first_of_group[group]),
     groups: groups.of,
+    max_fields,
     owes_zero: List.filled(function.registers.size, false),
   }
 
@@ -102,6 +109,12 @@ fn group_values(module: ProofOnly<Module>, function: Function, numbered: Values)
   Groups { of, is_simple }
 }
 
+fn field_count(module: Module, function: Function, object: Register) -> Size {
+  proved require well_formed.holds_object(module, function, object)
+
+  module.classes[function.class_of(object)].fields.size
+}
+
 // If the object's register has a name, such as p, a field's is like p_x%7.
 fn add_field_registers(module: Module, edit function: Function, object: Register) -> Register {
   proved require well_formed.holds_object(module, function, object)
@@ -128,6 +141,7 @@ type Writer {
   first_registers: List<Register?>,  // by value, if its object is split
   groups: List<Size>,                // by value
   owes_zero: List<Bool>,             // by register
+  max_fields: Size,
   made_in_block: List<Register> = [],
   code: List<Instruction> = [],
 }
@@ -346,9 +360,12 @@ fn Writer.translate(
   }
 
   match instruction {
-    :new_in_frame(_, _) if made == values.null => none  // It can't run.
+    :new_in_frame(target, _) if made == values.null => {
+      // It can't run, so it's split unless it's too wide.
+      if field_count(module, function, target) > @max_fields { instruction } else { none }
+    }
     :new_in_frame(target, _) if @first_registers[made] is some(first) => {
-      @owe_zeros(first, module.classes[function.class_of(target)].fields.size)
+      @owe_zeros(first, field_count(module, function, target))
       none
     }
     :move(_, _) if @first_registers[made] is not none => none

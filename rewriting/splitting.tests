@@ -47,3 +47,17 @@ test "objects that are nested too deeply to split go in the frame" {
   expect optimized.allocations.count(each => each.storage is :registers(_)) == 8
   expect optimized.allocations.count(each => each.storage is :frame(_)) == 2
 }
+
+test "so do objects with too many fields, even where they're never made" {
+  width = each(64, 65)
+  more = "class Wide \{ {List.filled_by(width, index => "f{index}: int").join(", ")} }"
+  body = "var w: Wide; p = new Point; w = new Wide; m = w.f1; goto end; w = new Wide; end:"
+  module = module_with(body, more)
+  optimized = escape.optimize(module)
+  expect optimized.allocations.map(made => made.storage is :frame(_))
+    == [false, width > 64, width > 64]
+  in_frame = optimized.module.functions[0].code.count(made => made is :new_in_frame(_, _))
+  expect in_frame == if width > 64 { 2 } else { 0 }
+
+  expect escape.optimize(module, split_width: width).module.functions[0].frame_words == 0
+}

@@ -100,8 +100,8 @@ fn run(module: Module) -> Run {
 }
 
 // Returns the runs before and after.
-fn compare(module: Module, split_depth: Size = 8) -> (Run, Run) {
-  optimized = escape.optimize(module, split_depth)
+fn compare(module: Module, split_depth: Size = 8, split_width: Size = 64) -> (Run, Run) {
+  optimized = escape.optimize(module, split_depth, split_width)
   (before, after) = (run(module), run(optimized.module))
   expect after.faults == before.faults
   expect after.seen == before.seen
@@ -123,6 +123,10 @@ test "so does one that only uses frames" (seed: u32, calls: Calls) {
   for offset in 0..10 {
     _ = compare(random_module(Int(seed) * 10 + offset, calls), split_depth: 0)
   }
+}
+
+test "so does one that only splits the narrower objects" (seed: u32, calls: Calls) {
+  _ = compare(random_module(seed, calls), split_width: each(0, 2))
 }
 
 test "so does one whose functions pass trees of objects" (seed: u32, calls: Calls) {
