@@ -2,15 +2,21 @@
 
 must only panic explicitly
 
+import ../analysis/limits { number, too_large }
+
 // An object that's in use from `start` up to, but not including, `end`.
 pub data Tenant { start: u32, end: u32, words: u32 }
-pub data Layout { offsets: List<Size>, words: Size }
+pub data Layout { offsets: List<u32>, words: u32 }
 
-type Slot { offset: Size, free_from: u32 }
+// Some words of the frame, which objects of that size take turns in.
+type Slot { offset: u32, words: u32, free_from: u32 = 0 }
+
+// When a slot is next free. It only suggests the slot, which is checked before it's taken.
+type Vacancy { slot: Size, from: u32 }
 
 // It's right for tenants in any order, but it shares the most if they're sorted by their starts.
 pub fn lay_out(tenants: [Tenant]) -> Layout {
-  claim never panics
+  claim never panics except [too_large]
   claim result.offsets.size == tenants.size
   claim every i, tenant in tenants { result.offsets[i] + tenant.words <= result.words }
   claim result.words <= tenants.sum(tenant => Int(tenant.words))
@@ -25,30 +31,41 @@ pub fn lay_out(tenants: [Tenant]) -> Layout {
     }
   }
 
-  var offsets = List<Size>(), free_from = List<u32>(), slots_by_size = Map<u32, Heap<Slot>>()
+  var offsets = List<u32>(), words = u32(0)
+  var slots = List<Slot>(), vacancies_by_size = Map<u32, Heap<Vacancy>>()
+  spec var slot_of = List<Size>()
   for done, tenant in tenants {
-    invariant offsets.size == done
+    invariant offsets.size == done and slot_of.size == done
+    invariant every j, slot in slots {
+      slot.offset + slot.words <= words
+        and every i in 0..j { slots[i].offset + slots[i].words <= slot.offset }
+    }
 
-    // This is why reuse is safe: no word counts as free before its earlier tenants have ended.
+    // This is why reuse is safe: no slot counts as free before its earlier tenants have ended.
     invariant every i in 0..done {
-      every word in offsets[i]..offsets[i] + tenants[i].words {
-        word < free_from.size and tenants[i].end <= free_from[word]
-      }
+      slots.get(slot_of[i]) is some(slot)
+        and slot.offset == offsets[i]
+        and slot.words == tenants[i].words
+        and tenants[i].end <= slot.free_from
     }
 
-    edit slots = slots_by_size.get_or_insert(tenant.words, Heap())
-    var offset = free_from.size
-    if slots.peek() is some(slot) and is_free(free_from, slot.offset, tenant) {
-      offset = slot.offset
-      slots.pop(is_free_sooner)
+    edit vacancies = vacancies_by_size.get_or_insert(tenant.words, Heap())
+    var chosen = slots.size
+    if vacancies.peek() is some(vacancy) and can_take(tenant, slots.get(vacancy.slot)) {
+      chosen = vacancy.slot
+      vacancies.pop(is_sooner)
+    } else {
+      slots.push(Slot { offset: words, words: tenant.words })
+      words = number(Int(words) + tenant.words)
     }
 
-    reserve(edit free_from, offset, tenant)
-    slots.push(Slot { offset, free_from: tenant.end }, is_free_sooner)
-    offsets.push(offset)
+    slots[chosen].free_from = max(slots[chosen].free_from, tenant.end)
+    vacancies.push(Vacancy { slot: chosen, from: tenant.end }, is_sooner)
+    offsets.push(slots[chosen].offset)
+    spec slot_of += [chosen]
   }
 
-  Layout { offsets, words: free_from.size }
+  Layout { offsets, words }
 }
 
 // Whether two objects have a word in common at some moment.
@@ -62,24 +79,8 @@ spec fn occupies(tenant: Tenant, offset: Int, moment: Int, word: Int) -> Bool {
   tenant.start <= moment < tenant.end and offset <= word < offset + tenant.words
 }
 
-fn is_free_sooner(a: Slot, b: Slot) -> Bool { a.free_from < b.free_from }
+fn is_sooner(a: Vacancy, b: Vacancy) -> Bool { a.from < b.from }
 
-// `free_from` has the time from which each word of the frame is free.
-fn is_free(free_from: [u32], offset: Size, tenant: Tenant) -> Bool {
-  claim if result {
-    offset + tenant.words <= free_from.size
-      and every word in offset..offset + tenant.words { free_from[word] <= tenant.start }
-  }
-
-  end = offset + tenant.words
-  end <= free_from.size and free_from[offset..end].all(time => time <= tenant.start)
-}
-
-fn reserve(edit free_from: List<u32>, offset: Size, tenant: Tenant) {
-  claim free_from.size == max(old free_from.size, offset + tenant.words)
-  claim every word in 0..old free_from.size { free_from[word] >= (old free_from)[word] }
-  claim every word in offset..offset + tenant.words { free_from[word] >= tenant.end }
-
-  free_from.grow_to(offset + tenant.words, 0)
-  for word in offset..offset + tenant.words { free_from[word] = max(free_from[word], tenant.end) }
+fn can_take(tenant: Tenant, wanted: Slot?) -> Bool {
+  wanted is some(slot) and slot.words == tenant.words and slot.free_from <= tenant.start
 }

@@ -13,4 +13,9 @@ test "objects that start together, or are out of order, are still kept apart" {
   expect lay_out([tenant(4, 5, 1), tenant(4, 5, 1), tenant(0, 9, 1)]).offsets == [0, 1, 2]
 }
 
+test "an object takes no longer to lay out for being large" {
+  large = List.filled_by(1000, turn => tenant(u32(turn), u32(turn + 2), 2_000_000_000))
+  expect lay_out(large).words == 4_000_000_000
+}
+
 expect lay_out([]).words == 0

@@ -240,7 +240,7 @@ fn lay_out_frame(module: Module, findings: [Finding], edit storage: [Storage]) -
       }
     }
 
-    storage[index] = :frame(number(frame.offsets[at]))
+    storage[index] = :frame(frame.offsets[at])
   }
 
   prove every i in 0..tenants.size {
@@ -249,7 +249,7 @@ fn lay_out_frame(module: Module, findings: [Finding], edit storage: [Storage]) -
     }
   }
 
-  number(frame.words)
+  frame.words
 }
 
 spec fn is_tenant(module: Module, findings: [Finding], index: Int, tenant: Tenant) -> Bool {
