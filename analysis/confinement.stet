@@ -7,7 +7,7 @@ import ../bytecode { ClassId, Function, FunctionId, Module, Position }
 import ../well_formed
 import ./flows { Flows }
 import ./lifetimes { Lifetime, Lifetimes }
-import ./limits { number, too_large, wrong_class }
+import ./limits { number, too_large }
 import ./routes { Route, Routes }
 import ./summary { Summary }
 import ./values { Values }
@@ -122,23 +122,23 @@ spec fn are_below(is_due: Map<FunctionId, Bool>, queue: Deque<FunctionId>, count
 fn Examiner.examine(edit self, module: Module, id: FunctionId, numbered: Values) -> List<Finding> {
   proved require @is_for(module) and id < module.functions.size
   proved require numbered.fits(module, module.functions[id])
-  claim never panics except [too_large, wrong_class]
+  claim never panics except [too_large]
   claim @is_for(module) and covers(result, module.functions[id])
 
   // The findings come from flows that miss no escape, and from lifetimes that miss no use.
   claim any traced: Flows {
-    traced.is_for(module, module.functions[id], numbered)
-      and traced.misses_no_escape(module, module.functions[id], numbered, old @summaries)
+    traced.is_for(module.functions[id], numbered)
+      and traced.misses_no_escape(module.functions[id], numbered, old @summaries)
       and follow_from(result, numbered, traced)
   }
 
   spec function = module.functions[id]
   var traced = Flows.trace(module, id, numbered, @summaries, edit @routes)
   spec first = traced
-  findings = judge_sites(module, numbered, edit traced, edit @routes)
+  findings = judge_sites(numbered, edit traced, edit @routes)
   proof flows.rules_are_kept(first, traced, function, numbered, @summaries)
-  proof flows.solving_misses_nothing(module, function, numbered, @summaries, traced)
-  prove traced.is_for(module, function, numbered)
+  proof flows.solving_misses_nothing(function, numbered, @summaries, traced)
+  prove traced.is_for(function, numbered)
 
   // More effects in a callee only ever add effects here, so a summary of the same size is the same.
   // The old one is kept, since its routes go round the recursion fewer times.
@@ -159,19 +159,11 @@ spec fn follow_from(findings: [Finding], numbered: Values, traced: Flows) -> Boo
   }
 }
 
-fn judge_sites(
-  module: Module,
-  numbered: Values,
-  edit traced: Flows,
-  edit routes: Routes,
-) -> List<Finding> {
-  proved require traced.is_solved(module) and traced.has_classes(module)
-  proved require traced.has_fields_from(numbered.count)
+fn judge_sites(numbered: Values, edit traced: Flows, edit routes: Routes) -> List<Finding> {
+  proved require traced.is_solved()
   proved require every site in traced.sites { site.position < numbered.results.size }
-  claim never panics except [too_large, wrong_class]
-  claim traced.extends(old traced)
-    and traced.is_solved(module)
-    and follow_from(result, numbered, traced)
+  claim never panics except [too_large]
+  claim traced.extends(old traced) and traced.is_solved() and follow_from(result, numbered, traced)
 
   if traced.sites.is_empty() { return [] }
   spec first = traced
@@ -188,7 +180,7 @@ fn judge_sites(
     var lifetime: Lifetime? = none
     if traced.is_confined(site) {
       lifetime = finder.find(numbered, proof_only(first), site, traced.sites[site].position)
-      if lifetime is none { traced.keep_on_heap(module, edit routes, site) }
+      if lifetime is none { traced.keep_on_heap(edit routes, site) }
     }
 
     found.push(lifetime)

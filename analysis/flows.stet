@@ -1,14 +1,15 @@
 // Traces where the objects of one function can flow, and which of them escape.
 //
 // It's an inclusion-based points-to analysis. A node is a value, or a field of an object that the
-// function makes. A fact says that a node may refer to an object, and each new fact is put through
-// the rules on its node. Facts are handled oldest first, which keeps routes short.
+// function makes. A field only gets its node when it's first used, since a class may have
+// thousands. A fact says that a node may refer to an object, and each new fact is put through the
+// rules on its node. Facts are handled oldest first, which keeps routes short.
 
 part flows_rules, flows_soundness, flows_spec
 
 import ../bytecode { ClassId, FieldId, Function, FunctionId, Module, Place, Position, Type }
 import ./chains { Chains }
-import ./limits { number, too_large, wrong_class }
+import ./limits { number, too_large }
 import ./routes { Event, Route, Routes, Step }
 import ./summary { Effect, Field, Role, Summary }
 import ./values { Value, Values }
@@ -20,13 +21,7 @@ pub type Node = u32
 pub type Object = u32
 
 // One `new`, which stands for every object that it makes. `route` starts after the `new`.
-pub data Site {
-  position: Position,
-  class: ClassId,
-  first_field: Node,
-  field_count: u32,
-  route: Route? = none,
-}
+pub data Site { position: Position, class: ClassId, route: Route? = none }
 
 // The objects that callers lend: a parameter, or all that's reached from one with the same last
 // field. Going by the last field keeps a walk along a list finite.
@@ -55,6 +50,9 @@ pub type Flows {
   function: FunctionId,
   pub readonly sites: List<Site> = [],
   pub readonly facts: List<Fact> = [],
+  pub readonly owners: List<Object?>,  // by node: the site that it's a field of
+  field_nodes: Map<(Object, FieldId), Node> = Map(),
+  fields_of: Chains<Node> = Chains(0),  // by site
   borrowed: List<Borrowed> = [],
   loaded: Map<(u32, Field), Object> = Map(),  // by parameter and last field
   effects: Set<Effect> = Set(),
@@ -67,7 +65,8 @@ pub type Flows {
 }
   // Every number is in range.
   claim @rules.newest.size == @facts_at.newest.size and @handled_facts <= @facts.size
-  claim every site in @sites { site.first_field + site.field_count <= @rules.newest.size }
+  claim @owners.size == @rules.newest.size and @fields_of.newest.size == @sites.size
+  claim every link in @fields_of.links { link.item < @owners.size }
   claim every fact in @facts {
     fact.is_below(@sites.size + @borrowed.size + 1, @trails.size)
   }
@@ -76,6 +75,16 @@ pub type Flows {
   claim every at, link in @trails { is_below(link.earlier, at) }
   claim every link in @rules.links { link.item.is_below(@rules.newest.size, 1 + @borrowed.size) }
   claim every object in @newly_escaped { object < @sites.size }
+
+  // A field's node belongs to its site, and is on that site's list.
+  claim every (site, _), node in @field_nodes { node < @owners.size and @owners[node] == site }
+  claim every node, owner in @owners {
+    if owner is some(site) {
+      site < @sites.size and is_listed(@fields_of, site, node)
+    } else {
+      true
+    }
+  }
 
   // Each fact is on its node's list.
   claim @facts_at.links.size == @facts.size
@@ -96,15 +105,21 @@ pub fn Flows.trace(
 ) -> Flows {
   proved require id < module.functions.size and values.fits(module, module.functions[id])
   proved require are_summaries_of(module, summaries)
-  claim never panics except [too_large, wrong_class]
-  claim result.is_for(module, module.functions[id], values)
-  claim result.is_solved(module) and result.has_rules(module.functions[id], values, summaries)
+  claim never panics except [too_large]
+  claim result.is_for(module.functions[id], values)
+  claim result.is_solved() and result.has_rules(module.functions[id], values, summaries)
 
   function = module.functions[id]
-  var flows = Flows { function: id, rules: Chains(values.count), facts_at: Chains(values.count) }
-  flows.add_sites(module, function, values)
+  var flows = Flows {
+    function: id,
+    owners: List.filled(values.count, none),
+    rules: Chains(values.count),
+    facts_at: Chains(values.count),
+  }
+
+  flows.add_sites(proof_only(module), function, values)
   flows.add_rules(proof_only(module), function, values, summaries)
-  flows.solve(module, edit routes)
+  flows.solve(edit routes)
   flows
 }
 
@@ -113,10 +128,10 @@ pub fn Flows.is_confined(self, object: Object) -> Bool {
 }
 
 // For a site whose objects can't all have the same storage. What they hold has to stay with them.
-pub fn Flows.keep_on_heap(edit self, module: Module, edit routes: Routes, site: Object) {
-  proved require site < @sites.size and @has_classes(module) and @is_solved(module)
-  claim never panics except [too_large, wrong_class]
-  claim @extends(old self) and not @is_confined(site) and @is_solved(module)
+pub fn Flows.keep_on_heap(edit self, edit routes: Routes, site: Object) {
+  proved require site < @sites.size and @is_solved()
+  claim never panics except [too_large]
+  claim @extends(old self) and not @is_confined(site) and @is_solved()
 
   // No object gets anywhere new, so the lifetimes that were found before still hold.
   claim @has_only_outside_from(old @facts.size)
@@ -124,7 +139,7 @@ pub fn Flows.keep_on_heap(edit self, module: Module, edit routes: Routes, site: 
   again = Action { position: @sites[site].position, event: :outlives_turn }
   @sites[site].route = @route_along(edit routes, none, again, none)
   @newly_escaped.push(site)
-  @solve(module, edit routes)
+  @solve(edit routes)
 }
 
 pub fn Flows.summary(self, parameter_count: Size) -> Summary {
@@ -149,6 +164,7 @@ fn Flows.add_borrowed(edit self, parameter: u32) -> Object {
 }
 
 fn Flows.add_nodes(edit self, count: Size) -> Node {
+  @owners.grow_by(count, none)
   _ = @rules.add_keys(count)
   @facts_at.add_keys(count)
 }
@@ -197,20 +213,20 @@ fn fact_key(node: Node, object: Object) -> u64 {
   (u64(node) << 32) | u64(object)
 }
 
-fn Flows.solve(edit self, module: Module, edit routes: Routes) {
-  proved require @has_classes(module) and @is_consistent(module)
-  claim never panics except [too_large, wrong_class]
-  claim @extends(old self) and @is_solved(module)
+fn Flows.solve(edit self, edit routes: Routes) {
+  proved require @is_consistent()
+  claim never panics except [too_large]
+  claim @extends(old self) and @is_solved()
   claim if (old self).has_only_outside_from(old @handled_facts) {
     @has_only_outside_from(old @facts.size)
   }
 
   loop {
-    invariant @extends(old self) and @is_consistent(module) and @handled_facts >= old @handled_facts
+    invariant @extends(old self) and @is_consistent() and @handled_facts >= old @handled_facts
 
     spec before = self
     if @newly_escaped.pop() is some(object) {
-      @release_fields(module, edit routes, object)
+      @release_fields(edit routes, object)
     } else if @handled_facts < @facts.size {
       @handle_next_fact(edit routes)
     } else {
@@ -223,8 +239,9 @@ fn Flows.solve(edit self, module: Module, edit routes: Routes) {
 
 fn Flows.handle_next_fact(edit self, edit routes: Routes) {
   proved require @handled_facts < @facts.size and @has_handled(@handled_facts, 0)
-  claim never panics except [too_large, wrong_class]
+  claim never panics except [too_large]
   claim @extends(old self) and @has_handled(@handled_facts, 0) and @has_queued_since(old self)
+  claim @has_released_since(old self)
   claim @handled_facts > old @handled_facts
   claim @facts[old @handled_facts].object != @sites.size or @has_only_outside_from(old @facts.size)
 
@@ -274,18 +291,22 @@ fn Flows.add_late_rule(edit self, edit routes: Routes, node: Node, rule: Rule) {
 
 fn Flows.apply(edit self, edit routes: Routes, rule: Rule, fact: Fact) {
   proved require @can_follow(rule) and @accepts(fact)
-  claim never panics except [too_large, wrong_class]
+  claim never panics except [too_large]
   claim @follows(old self) and @has_applied(rule, fact.object)
   claim fact.object != @sites.size or @has_only_outside_from(old @facts.size)
 
   match rule {
     :load(field, to, action) => if fact.object < @sites.size {
-      @add_late_rule(edit routes, @field_node(fact.object, field), :flow(to, action))
+      node = @field_node(edit routes, fact.object, field.index)
+      @add_late_rule(edit routes, node, :flow(to, action))
     } else {
       @add_fact(to, @load_from_elsewhere(fact.object, field), none, action)
     }
-    :store(field, source, action) => {
-      @add_late_rule(edit routes, source, @rule_for_store(fact.object, field, action))
+    :store(field, source, action) => if fact.object < @sites.size {
+      node = @field_node(edit routes, fact.object, field.index)
+      @add_late_rule(edit routes, source, :flow(node, action))
+    } else {
+      @add_late_rule(edit routes, source, @store_elsewhere(fact.object, field, action))
     }
     else => @apply_directly(edit routes, rule, fact)
   }
@@ -317,12 +338,29 @@ fn Flows.apply_directly(edit self, edit routes: Routes, rule: Rule, fact: Fact) 
   }
 }
 
-fn Flows.field_node(self, site: Object, field: Field) -> Node {
-  require site < @sites.size
-  claim result == @sites[site].first_field + field.index and result < @node_count()
+fn Flows.field_node(edit self, edit routes: Routes, site: Object, field: FieldId) -> Node {
+  proved require site < @sites.size
+  claim never panics except [too_large]
+  claim @follows(old self) and @field_nodes.get((site, field)) == result
 
-  if field.index >= @sites[site].field_count { wrong_class() }
-  number(Int(@sites[site].first_field) + field.index)
+  if @field_nodes.get((site, field)) is some(known) { return known }
+  node = @add_field_node(site, field)
+  if not @is_confined(site) { @release_field(edit routes, site, node) }
+  node
+}
+
+fn Flows.add_field_node(edit self, site: Object, field: FieldId) -> Node {
+  proved require site < @sites.size and not @field_nodes.has((site, field))
+  claim never panics except [too_large]
+  claim @extends(old self) and @field_nodes.get((site, field)) == result
+  claim result == old @node_count() and @node_count() == result + 1
+  claim identical(@rules.links, old @rules.links)
+
+  node = @add_nodes(1)
+  @owners[node] = site
+  @fields_of.add(site, node)
+  @field_nodes[(site, field)] = node
+  node
 }
 
 // What's stored in a borrowed object isn't tracked here. Each caller works that out for itself.
@@ -340,9 +378,8 @@ fn Flows.load_from_elsewhere(edit self, holder: Object, field: Field) -> Object 
   held
 }
 
-// What happens to each object that's stored in the holder's field.
-fn Flows.rule_for_store(self, holder: Object, field: Field, action: Action) -> Rule {
-  if holder < @sites.size { return :flow(@field_node(holder, field), action) }
+// What happens to each object that's stored in a holder that the function didn't make.
+fn Flows.store_elsewhere(self, holder: Object, field: Field, action: Action) -> Rule {
   if holder == @outside() {
     return :escape(Action { ..action, event: :stored_on_heap }, none)
   }
@@ -373,30 +410,40 @@ fn Flows.escape(edit self, edit routes: Routes, fact: Fact, action: Action, rest
   }
 }
 
-// Whatever an escaped object holds escapes too, and other code may put its own objects there.
-fn Flows.release_fields(edit self, module: Module, edit routes: Routes, holder: Object) {
-  proved require holder < @sites.size and @has_classes(module)
+fn Flows.release_fields(edit self, edit routes: Routes, holder: Object) {
+  proved require holder < @sites.size
   claim never panics except [too_large]
-  claim @follows(old self) and @has_released(module, @sites[holder])
-  claim @has_only_outside_from(old @facts.size)
+  claim @follows(old self) and @has_only_outside_from(old @facts.size)
+  claim every node, owner in @owners { owner != holder or @has_released(node) }
+
+  var nodes = List<Node>()
+  @fields_of.append_to(edit nodes, holder)
+  for done, node in nodes {
+    invariant @follows(old self) and @has_only_outside_from(old @facts.size)
+    invariant every earlier in nodes[..done] { @has_released(earlier) }
+
+    spec before = self
+    @release_field(edit routes, holder, node)
+    proof follows_on(old self, before, self)
+    proof nothing_is_undone(before, self)
+  }
+}
+
+// Whatever an escaped object holds escapes too, and other code may put its own objects there.
+fn Flows.release_field(edit self, edit routes: Routes, holder: Object, node: Node) {
+  proved require holder < @sites.size and node < @node_count()
+  claim never panics except [too_large]
+  claim @follows(old self) and @has_released(node) and @has_only_outside_from(old @facts.size)
 
   site = @sites[holder]
-  held = Rule.escape(Action { position: site.position, event: :held }, site.route)
-  for index, field in module.classes[site.class].fields {
-    invariant every node: Node {
-      node >= site.first_field + index
-        or not holds_objects(module, site, node)
-        or (@has_exit(node) and @has_foreign(node))
-    }
-
-    if field.holds == :int { continue }
-    node = number(site.first_field + index)
-    spec before = self
-    @add_late_rule(edit routes, node, held)
-    spec with_rule = self
-    @add_fact(node, @outside(), none, none)
-    proof follows_on(before, with_rule, self)
-  }
+  @add_late_rule(
+    edit routes,
+    node,
+    :escape(Action { position: site.position, event: :held }, site.route),
+  )
+  spec with_rule = self
+  @add_fact(node, @outside(), none, none)
+  proof follows_on(old self, with_rule, self)
 }
 
 // The route that follows a trail, then takes the last action, and then goes on with the rest.

@@ -2,25 +2,20 @@
 
 part of flows
 
-fn Flows.add_sites(edit self, module: Module, function: Function, numbered: Values) {
+fn Flows.add_sites(edit self, module: ProofOnly<Module>, function: Function, numbered: Values) {
   proved require numbered.fits(module, function) and @node_count() == numbered.count
   proved require @sites.is_empty() and @loaded.is_empty()
   claim never panics except [too_large]
-  claim @is_for(module, function, numbered) and @has_origins(numbered)
+  claim @is_for(function, numbered) and @has_origins(numbered)
   claim every site in @sites { site.route is none }
 
   for position, instruction in function.code {
-    invariant @has_fields_from(numbered.count)
-      and @node_count() == @end_of_fields(numbered.count, @sites.size)
-
     // Each `new` so far has its site, and none has escaped yet.
     invariant @has_sites_up_to(function, position) and every site in @sites { site.route is none }
 
     :new(target) | :new_in_frame(target, _) = instruction else continue
-    class = function.class_of(target)
-    field_count = number(module.classes[class].fields.size)
-    first_field = @add_nodes(field_count)
-    @sites.push(Site { position: number(position), class, first_field, field_count })
+    @sites.push(Site { position: number(position), class: function.class_of(target) })
+    _ = @fields_of.add_keys(1)
   }
 
   for object, site in copy @sites {

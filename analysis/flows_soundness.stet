@@ -15,16 +15,16 @@ pub spec fn Flows.meets(self, duty: Duty) -> Bool {
     :moves(from, to) => @includes(from, to)
     :loads(base, field, to) => every fact in @facts {
       fact.node != base
-        or if @sites.get(fact.object) is some(site) {
-          @includes(site.first_field + field, to)
+        or if fact.object < @sites.size {
+          @field_nodes.get((fact.object, field)) is some(node) and @includes(node, to)
         } else {
           @has_foreign(to)
         }
     }
     :stores(base, field, source) => every fact in @facts {
       fact.node != base
-        or if @sites.get(fact.object) is some(site) {
-          @includes(source, site.first_field + field)
+        or if fact.object < @sites.size {
+          @field_nodes.get((fact.object, field)) is some(node) and @includes(source, node)
         } else {
           @has_none_confined(source)
         }
@@ -140,7 +140,6 @@ spec fn has_null(duty: Duty) -> Bool {
 // that the code does, and leave it confined only if nothing lets it out or holds it on the heap.
 pub spec fn Flows.misses_no_escape(
   self,
-  module: Module,
   function: Function,
   numbered: Values,
   summaries: [Summary],
@@ -150,10 +149,8 @@ pub spec fn Flows.misses_no_escape(
     and (every position in 0..function.code.size {
       @meets_all_at(function, numbered, summaries, position)
     })
-    and every site in @sites {
-      site.route is none or every node: Node {
-        not holds_objects(module, site, node) or (@has_none_confined(node) and @has_foreign(node))
-      }
+    and every (site, _), node in @field_nodes {
+      @is_local(site) or (@has_none_confined(node) and @has_foreign(node))
     }
 }
 
@@ -180,12 +177,6 @@ spec fn Flows.has_origins(self, numbered: Values) -> Bool {
     made = numbered.results.get(site.position) else values.null
     made == values.null or @has_fact(made, object)
   }
-}
-
-// Whether the node is one of the site's fields, and not one for an integer.
-spec fn holds_objects(module: Module, site: Site, node: Int) -> Bool {
-  module.classes.get(site.class) is some(class)
-    and class.fields.get(node - site.first_field)?.holds is some(:object(_))
 }
 
 // The rest is the proof. Each duty is set up as a rule, and solving puts every fact through the
@@ -272,13 +263,13 @@ pub spec fn Flows.has_rules(
 spec fn Flows.has_applied(self, rule: Rule, object: Object) -> Bool {
   match rule {
     :flow(to, _) => @has_fact(to, object)
-    :load(field, to, _) => if @sites.get(object) is some(site) {
-      @has_flow(site.first_field + field.index, to)
+    :load(field, to, _) => if object < @sites.size {
+      @field_nodes.get((object, field.index)) is some(node) and @has_flow(node, to)
     } else {
       @has_foreign(to)
     }
-    :store(field, source, _) => if @sites.get(object) is some(site) {
-      @has_flow(source, site.first_field + field.index)
+    :store(field, source, _) => if object < @sites.size {
+      @field_nodes.get((object, field.index)) is some(node) and @has_flow(source, node)
     } else {
       @has_exit(source)
     }
@@ -298,21 +289,21 @@ spec fn Flows.has_handled(self, count: Int, first_rule: Int) -> Bool {
   }
 }
 
-spec fn Flows.has_released(self, module: Module, site: Site) -> Bool {
-  every node: Node {
-    not holds_objects(module, site, node) or (@has_exit(node) and @has_foreign(node))
-  }
-}
+spec fn Flows.has_released(self, node: Int) -> Bool { @has_exit(node) and @has_foreign(node) }
 
 // Whether all that's left to do is in the queues.
-spec fn Flows.is_consistent(self, module: Module) -> Bool {
-  @has_handled(@handled_facts, 0) and every object, site in @sites {
-    site.route is none or @newly_escaped.any(each => each == object) or @has_released(module, site)
+spec fn Flows.is_consistent(self) -> Bool {
+  @has_handled(@handled_facts, 0) and every node, owner in @owners {
+    if owner is some(site) {
+      @is_local(site) or @newly_escaped.any(each => each == site) or @has_released(node)
+    } else {
+      true
+    }
   }
 }
 
-pub spec fn Flows.is_solved(self, module: Module) -> Bool {
-  @is_consistent(module) and @handled_facts == @facts.size and @newly_escaped.is_empty()
+pub spec fn Flows.is_solved(self) -> Bool {
+  @is_consistent() and @handled_facts == @facts.size and @newly_escaped.is_empty()
 }
 
 // Whether these flows are a later state of the solver, with any new work either done or queued.
@@ -321,6 +312,7 @@ spec fn Flows.follows(self, earlier: Flows) -> Bool {
     and @handled_facts == earlier.handled_facts
     and @has_handled(@handled_facts, earlier.rules.links.size)
     and @has_queued_since(earlier)
+    and @has_released_since(earlier)
 }
 
 spec fn Flows.has_queued_since(self, earlier: Flows) -> Bool {
@@ -328,6 +320,14 @@ spec fn Flows.has_queued_since(self, earlier: Flows) -> Bool {
     site.route is none
       or earlier.sites.get(object)?.route is not none
       or @newly_escaped.any(each => each == object)
+  }
+}
+
+// Whether each new field of an object that had already escaped has been released.
+spec fn Flows.has_released_since(self, earlier: Flows) -> Bool {
+  every node, owner in @owners {
+    node < earlier.owners.size
+      or if owner is some(site) { earlier.is_local(site) or @has_released(node) } else { true }
   }
 }
 
@@ -366,14 +366,13 @@ proof fn follows_on(first: Flows, second: Flows, third: Flows) {
 }
 
 pub proof fn solving_misses_nothing(
-  module: Module,
   function: Function,
   numbered: Values,
   summaries: [Summary],
   solved: Flows,
 ) {
-  require solved.is_solved(module) and solved.has_rules(function, numbered, summaries)
-  claim solved.misses_no_escape(module, function, numbered, summaries)
+  require solved.is_solved() and solved.has_rules(function, numbered, summaries)
+  claim solved.misses_no_escape(function, numbered, summaries)
 
   prove every duty: Duty {
     if solved.has_rule_for(duty) { solved.meets(duty) }

@@ -15,11 +15,8 @@ pub spec fn are_summaries_of(module: Module, summaries: [Summary]) -> Bool {
 }
 
 // Whether there's a site for each of the function's `new`s, in order, and a node for each value.
-pub spec fn Flows.is_for(self, module: Module, function: Function, numbered: Values) -> Bool {
-  numbered.count <= @node_count()
-    and @has_fields_from(numbered.count)
-    and @has_classes(module)
-    and @has_sites_up_to(function, function.code.size)
+pub spec fn Flows.is_for(self, function: Function, numbered: Values) -> Bool {
+  numbered.count <= @node_count() and @has_sites_up_to(function, function.code.size)
 }
 
 pub spec fn Flows.has_sites_up_to(self, function: Function, end: Int) -> Bool {
@@ -36,25 +33,13 @@ pub spec fn Flows.has_sites_up_to(self, function: Function, end: Int) -> Bool {
     }
 }
 
-// Whether the sites' fields are the nodes from `first` on, in order.
-pub spec fn Flows.has_fields_from(self, first: Int) -> Bool {
-  every object, site in @sites { site.first_field == @end_of_fields(first, object) }
-}
-
-// The node after the fields of the first `count` sites.
-pub spec fn Flows.end_of_fields(self, first: Int, count: Int) -> Int {
-  if @sites.get(count - 1) is some(site) { site.first_field + site.field_count } else { first }
+spec fn is_listed(lists: Chains<Node>, key: Int, node: Int) -> Bool {
+  any link in lists.links { link.key == key and link.item == node }
 }
 
 // Whether the facts from `first` on are all about the heap at large.
 pub spec fn Flows.has_only_outside_from(self, first: Int) -> Bool {
   every at, fact in @facts { at < first or fact.object == @sites.size }
-}
-
-pub spec fn Flows.has_classes(self, module: Module) -> Bool {
-  every site in @sites {
-    site.class < module.classes.size and site.field_count == module.classes[site.class].fields.size
-  }
 }
 
 // Whether these flows have all that the earlier ones had. No escape is ever taken back.
@@ -64,7 +49,8 @@ pub spec fn Flows.extends(self, earlier: Flows) -> Bool {
       @sites[object] == Site { ..site, route: @sites[object].route }
         and (site.route is none or @sites[object].route is not none)
     })
-    and @node_count() >= earlier.node_count()
+    and earlier.owners.is_prefix_of(@owners)
+    and (every key, node in earlier.field_nodes { @field_nodes.get(key) == node })
     and @borrowed.size >= earlier.borrowed.size
     and @trails.size >= earlier.trails.size
     and earlier.facts.is_prefix_of(@facts)

@@ -29,7 +29,7 @@ type Reach {
 pub type Lifetimes {
   nodes_with: Chains<Node>,  // by site
   spans_of: Chains<u32>,     // by value
-  owners: List<Object>,      // by field node
+  owners: List<Object?>,     // by node
   seen_nodes: List<Int>,
   seen_holders: List<Int>,
   reaches: List<Reach>,  // by block
@@ -37,12 +37,12 @@ pub type Lifetimes {
 }
 
 pub fn Lifetimes.new(numbered: Values, traced: Flows) -> Lifetimes {
-  proved require traced.has_fields_from(numbered.count)
   claim never panics except [too_large]
   claim result.is_for(numbered, traced) and result.is_ready_for(0)
 
   var nodes_with = Chains<Node>(traced.sites.size), spans_of = Chains<u32>(numbered.count)
   for done, fact in traced.facts {
+    invariant every link in nodes_with.links { link.item < traced.owners.size }
     invariant every earlier in traced.facts[..done] {
       not traced.is_confined(earlier.object) or nodes_with.has(earlier.object, earlier.node)
     }
@@ -57,21 +57,12 @@ pub fn Lifetimes.new(numbered: Values, traced: Flows) -> Lifetimes {
     spans_of.add(span.value, number(index))
   }
 
-  var owners = List<Object>()
-  for object, site in traced.sites {
-    invariant numbered.count + owners.size == traced.end_of_fields(numbered.count, object)
-    invariant every owner in owners { owner < object }
-    invariant lists_owners(owners, numbered.count, traced.sites[..object])
-
-    owners.grow_by(site.field_count, number(object))
-  }
-
   Lifetimes {
     nodes_with,
     spans_of,
     seen_nodes: List.filled(numbered.count, -1),
     seen_holders: List.filled(traced.sites.size, -1),
-    owners,
+    owners: traced.owners,
     reaches: List.filled(numbered.blocks.count(), Reach {}),
   }
 }
@@ -190,11 +181,12 @@ fn Lifetimes.mark_reaches(edit self, numbered: Values, site: Object, made_at: Po
         at < nodes or link.key != holder or @has_marked(numbered, site, link.item)
       }
 
-      if node >= numbered.count {
-        // The nodes after the fields are inside calls, and last no longer than the arguments.
-        owner = @owners.get(node - numbered.count) else continue
-        if replace(edit @seen_holders[owner], site) != site { @pending.push(owner) }
-      } else if replace(edit @seen_nodes[node], site) != site {
+      // A node that's neither a field nor a value is inside a call, and ends with its arguments.
+      if @owners[node] is some(owner) and replace(edit @seen_holders[owner], site) != site {
+        @pending.push(owner)
+      }
+
+      if node < numbered.count and replace(edit @seen_nodes[node], site) != site {
         if mark_spans(edit @reaches, @spans_of, numbered, node, site, made_at) {
           is_reachable_at_new = true
         }

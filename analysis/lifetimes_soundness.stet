@@ -40,12 +40,15 @@ spec fn holds(traced: Flows, holder: Object, site: Int, depth: Int) -> Bool {
   decreases max(depth, 0)
 
   if depth <= 0 { return holder == site }
-  outer = traced.sites.get(holder) else return false
   any fact in traced.facts {
-    outer.first_field <= fact.node < outer.first_field + outer.field_count
+    is_field_of(traced.owners, fact.node, holder)
       and traced.is_local(fact.object)
       and holds(traced, fact.object, site, depth - 1)
   }
+}
+
+spec fn is_field_of(owners: [Object?], node: Node, holder: Object) -> Bool {
+  node < owners.size and owners[node] == holder
 }
 
 // Whether a path of so many steps leads from `home` to the block, with the object in reach where
@@ -82,7 +85,7 @@ spec fn is_across(numbered: Values, span: Span, made_at: Position) -> Bool {
 pub spec fn Lifetimes.is_for(self, numbered: Values, traced: Flows) -> Bool {
   @fits(numbered)
     and @seen_holders.size == traced.sites.size
-    and lists_owners(@owners, numbered.count, traced.sites)
+    and @owners == traced.owners
     and every fact in traced.facts {
       not traced.is_local(fact.object) or @nodes_with.has(fact.object, fact.node)
     }
@@ -94,20 +97,15 @@ spec fn Lifetimes.fits(self, numbered: Values) -> Bool {
     and @seen_nodes.size == numbered.count
     and @reaches.size == numbered.blocks.count()
     and lists_spans(@spans_of, numbered.spans)
-    and every owner in @owners { owner < @seen_holders.size }
+    and (every link in @nodes_with.links { link.item < @owners.size })
+    and every owner in @owners {
+      if owner is some(site) { site < @seen_holders.size } else { true }
+    }
 }
 
 spec fn lists_spans(spans_of: Chains<u32>, spans: [Span]) -> Bool {
   spans_of.links.size == spans.size
     and every at, link in spans_of.links { link.item == at and link.key == spans[at].value }
-}
-
-spec fn lists_owners(owners: [Object], first: Int, sites: [flows.Site]) -> Bool {
-  every object, site in sites {
-    every node in Int(site.first_field)..site.first_field + site.field_count {
-      owners.get(node - first) is some(owner) and owner == object
-    }
-  }
 }
 
 // Whether nothing is marked yet for this site, or for any later one.
@@ -122,9 +120,8 @@ spec fn Lifetimes.has_seen_only_below(self, site: Int) -> Bool {
 }
 
 spec fn Lifetimes.has_marked(self, numbered: Values, site: Int, node: Node) -> Bool {
-  if node < numbered.count { return @seen_nodes.get(node) == site }
-  owner = @owners.get(node - numbered.count) else return true
-  @seen_holders.get(owner) == site
+  (node >= numbered.count or @seen_nodes.get(node) == site)
+    and if @owners.get(node) is some(some(owner)) { @seen_holders.get(owner) == site } else { true }
 }
 
 // Whether each marked holder's nodes are marked too, unless it's pending or is `current`.

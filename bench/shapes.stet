@@ -11,6 +11,7 @@ pub type Shape =
   | linked_chain
   | crowded_field
   | crowded_escape
+  | wide_class
 
 const declarations = `
   class Point { x: int, y: int }
@@ -100,6 +101,10 @@ pub fn Shape.source(self, count: Size) -> Text {
     :crowded_escape => {
       start = "r = new Rect\nq = r.size\n@cursor = q\n"
       add_main(edit out, count, start, _ => "p = new Point\nr.origin = p\nr.size = p\n")
+    }
+    :wide_class => {
+      out.add("class Wide \{ {List.filled_by(count, i => "p{i}: Point").join(", ")} }\n")
+      add_main(edit out, count, "var w: Wide\n", i => "w = new Wide\np = new Point\nw.p{i} = p\n")
     }
   }
 

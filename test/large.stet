@@ -25,4 +25,5 @@ fn main() {
   check(:linked_chain, 3000, on_heap: 0, first_route: 0)
   check(:crowded_field, 500, on_heap: 0, first_route: 0)
   check(:crowded_escape, 200_000, on_heap: 200_000, first_route: 4)
+  check(:wide_class, 60_000, on_heap: 0, first_route: 0)
 }
