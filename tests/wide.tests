@@ -46,3 +46,25 @@ test "fields that aren't used cost nothing for each `new`, and change no route" 
   wide = widened(module, if holds_objects { :object(0) } else { :int })
   expect routes(optimize_in_16_mb(wide)) == routes(escape.optimize(module))
 }
+
+// Its frame would need 4,095 * 2^20 words for what the holder holds, after those of the holder.
+fn module_with_huge_frame(holder_fields: Size) -> Module {
+  classes = "class Holder \{ held: Wide }; class Wide \{ }"
+  body = "w = new Wide; h.held = w;".repeat(4095)
+  text = "{classes}; fn main() \{; var h: Holder, w: Wide; h = new Holder; {body} return; }"
+  var module = assembly.parse(text.replace(";", "\n"))
+  module.classes[0].fields.grow_to(holder_fields, Variable { name: "", holds: :int })
+  module.classes[1].fields.grow_to(1 << 20, Variable { name: "", holds: :int })
+  module
+}
+
+test "a frame can have as many words as 32 bits can count" {
+  optimized = escape.optimize(module_with_huge_frame((1 << 20) - 1))
+  expect optimized.module.functions[0].frame_words == u32.max_value()
+}
+
+test "an object that would take it past that stays on the heap" {
+  optimized = escape.optimize(module_with_huge_frame(1 << 20))
+  kept = optimized.allocations.filter(allocation => allocation.storage == :heap)
+  expect kept.map(allocation => Int(allocation.place.position)) == [8189]
+}
