@@ -2,8 +2,6 @@
 
 must only panic explicitly
 
-import ../analysis/limits { number, too_large }
-
 // An object that's in use from `start` up to, but not including, `end`.
 pub data Tenant { start: u32, end: u32, words: u32 }
 pub data Layout { offsets: List<u32>, words: u32 }
@@ -16,7 +14,8 @@ type Vacancy { slot: Size, from: u32 }
 
 // It's right for tenants in any order, but it shares the most if they're sorted by their starts.
 pub fn lay_out(tenants: [Tenant]) -> Layout {
-  claim never panics except [too_large]
+  proved require tenants.sum(tenant => Int(tenant.words)) <= u32.max_value()
+  claim never panics
   claim result.offsets.size == tenants.size
   claim every i, tenant in tenants { result.offsets[i] + tenant.words <= result.words }
   claim result.words <= tenants.sum(tenant => Int(tenant.words))
@@ -56,7 +55,7 @@ pub fn lay_out(tenants: [Tenant]) -> Layout {
       vacancies.pop(is_sooner)
     } else {
       slots.push(Slot { offset: words, words: tenant.words })
-      words = number(Int(words) + tenant.words)
+      words += tenant.words
     }
 
     slots[chosen].free_from = max(slots[chosen].free_from, tenant.end)

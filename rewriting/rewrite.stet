@@ -212,7 +212,7 @@ spec fn is_moved(before: Instruction, after: Instruction) -> Bool {
 fn lay_out_frame(module: Module, findings: [Finding], edit storage: [Storage]) -> u32 {
   proved require follows_fates(findings, storage)
   proved require every finding in findings { finding.class < module.classes.size }
-  claim never panics except [too_large]
+  claim never panics
   claim follows_fates(findings, storage) and are_kept_apart(module, findings, storage, result)
 
   var tenants = List<(Int, Tenant)>()
@@ -220,7 +220,7 @@ fn lay_out_frame(module: Module, findings: [Finding], edit storage: [Storage]) -
     invariant every (owner, tenant) in tenants { is_tenant(module, findings, owner, tenant) }
 
     if storage[index] is :frame(_) and finding.fate is :confined(lifetime) {
-      words = number(module.classes[finding.class].words())
+      words = u32(module.classes[finding.class].words())
       tenants.push((index, Tenant { start: lifetime.start, end: lifetime.end, words }))
     }
   }
