@@ -29,7 +29,9 @@
 - Objects are split into registers up to 8 levels of nesting and 64 fields each. Deeper or wider
   ones go in the frame, as does what they hold. `optimize`'s `split_depth` and `split_width` change
   that.
-- A frame's size is in the function's `frame_words`. Its only limit is that number's 32 bits.
+- A frame's size is in the function's `frame_words`. Its only limit is that number's 32 bits. Once
+  a function's `new`s add up to more words than that, in the order of the code and wherever each one
+  goes, the rest stay on the heap, with a route that says so.
 - An object that the input already has in a frame is judged like any other `new`, and the old frame
   is dropped, so the output can be optimized again.
 - A `new` that can never run is removed, and reported as in registers. If it's too wide for that,

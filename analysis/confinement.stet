@@ -27,6 +27,18 @@ pub spec fn covers(findings: [Finding], function: Function) -> Bool {
     }
 }
 
+// Whether the confined objects would fit in a frame, even if none of them shared its words.
+pub spec fn fit_in_frame(module: Module, findings: [Finding]) -> Bool {
+  every index, finding in findings {
+    finding.fate is :escapes(_)
+      or findings[..index + 1].sum(each => words_of(module, each.class)) <= u32.max_value()
+  }
+}
+
+pub spec fn words_of(module: Module, class: ClassId) -> Int {
+  max(1, module.classes.get(class)?.fields.size else 0)
+}
+
 // A function's values, and a finding for each of its `new`s.
 pub data Examined { id: FunctionId, numbered: Values, findings: List<Finding> }
 
@@ -74,6 +86,7 @@ pub fn Examiner.next(edit self, module: Module) -> Examined? {
     examined.id < module.functions.size
       and examined.numbered.fits(module, module.functions[examined.id])
       and covers(examined.findings, module.functions[examined.id])
+      and fit_in_frame(module, examined.findings)
   }
 
   id = try @components.order.get(@done)
@@ -123,7 +136,7 @@ fn Examiner.examine(edit self, module: Module, id: FunctionId, numbered: Values)
   proved require @is_for(module) and id < module.functions.size
   proved require numbered.fits(module, module.functions[id])
   claim never panics except [too_large]
-  claim @is_for(module) and covers(result, module.functions[id])
+  claim @is_for(module) and covers(result, module.functions[id]) and fit_in_frame(module, result)
 
   // The findings come from flows that miss no escape, and from lifetimes that miss no use.
   claim any traced: Flows {
@@ -135,7 +148,7 @@ fn Examiner.examine(edit self, module: Module, id: FunctionId, numbered: Values)
   spec function = module.functions[id]
   var traced = Flows.trace(module, id, numbered, @summaries, edit @routes)
   spec first = traced
-  findings = judge_sites(numbered, edit traced, edit @routes)
+  findings = judge_sites(module, numbered, edit traced, edit @routes)
   proof flows.rules_are_kept(first, traced, function, numbered, @summaries)
   proof flows.solving_misses_nothing(function, numbered, @summaries, traced)
   prove traced.is_for(function, numbered)
@@ -159,16 +172,36 @@ spec fn follow_from(findings: [Finding], numbered: Values, traced: Flows) -> Boo
   }
 }
 
-fn judge_sites(numbered: Values, edit traced: Flows, edit routes: Routes) -> List<Finding> {
+fn judge_sites(
+  module: Module,
+  numbered: Values,
+  edit traced: Flows,
+  edit routes: Routes,
+) -> List<Finding> {
   proved require traced.is_solved()
-  proved require every site in traced.sites { site.position < numbered.results.size }
+  proved require every site in traced.sites {
+    site.position < numbered.results.size and site.class < module.classes.size
+  }
+
   claim never panics except [too_large]
   claim traced.extends(old traced) and traced.is_solved() and follow_from(result, numbered, traced)
+  claim fit_in_frame(module, result)
 
   if traced.sites.is_empty() { return [] }
   spec first = traced
   var finder = Lifetimes(numbered, traced), found = List<Lifetime?>()
+
+  // Every site uses up room, whatever its fate. Otherwise one object's escape could let another
+  // off the heap, and a recursion's summaries might not only grow.
+  var room = Int(u32.max_value())
   for site in 0..number(traced.sites.size) {
+    invariant room
+      == max(u32.max_value() - first.sites[..site].sum(each => words_of(module, each.class)), -1)
+    invariant every index, lifetime in found {
+      lifetime is none
+        or first.sites[..index + 1].sum(each => words_of(module, each.class)) <= u32.max_value()
+    }
+
     invariant every index, lifetime in found {
       if lifetime is some(known) {
         lifetimes.is_long_enough(known, numbered, first, index, first.sites[index].position)
@@ -177,10 +210,15 @@ fn judge_sites(numbered: Values, edit traced: Flows, edit routes: Routes) -> Lis
       }
     }
 
+    room = max(room - module.classes[traced.sites[site].class].words(), -1)
+    if room < 0 and traced.is_confined(site) {
+      traced.keep_on_heap(edit routes, site, :overflows_frame)
+    }
+
     var lifetime: Lifetime? = none
     if traced.is_confined(site) {
       lifetime = finder.find(numbered, proof_only(first), site, traced.sites[site].position)
-      if lifetime is none { traced.keep_on_heap(edit routes, site) }
+      if lifetime is none { traced.keep_on_heap(edit routes, site, :outlives_turn) }
     }
 
     found.push(lifetime)

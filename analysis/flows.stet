@@ -127,8 +127,9 @@ pub fn Flows.is_confined(self, object: Object) -> Bool {
   object < @sites.size and @sites[object].route is none
 }
 
-// For a site whose objects can't all have the same storage. What they hold has to stay with them.
-pub fn Flows.keep_on_heap(edit self, edit routes: Routes, site: Object) {
+// For a site that the frame can't take, though it doesn't escape. What it holds has to stay with
+// it.
+pub fn Flows.keep_on_heap(edit self, edit routes: Routes, site: Object, reason: Event) {
   proved require site < @sites.size and @is_solved()
   claim never panics except [too_large]
   claim @extends(old self) and not @is_confined(site) and @is_solved()
@@ -136,8 +137,8 @@ pub fn Flows.keep_on_heap(edit self, edit routes: Routes, site: Object) {
   // No object gets anywhere new, so the lifetimes that were found before still hold.
   claim @has_only_outside_from(old @facts.size)
 
-  again = Action { position: @sites[site].position, event: :outlives_turn }
-  @sites[site].route = @route_along(edit routes, none, again, none)
+  ending = Action { position: @sites[site].position, event: reason }
+  @sites[site].route = @route_along(edit routes, none, ending, none)
   @newly_escaped.push(site)
   @solve(edit routes)
 }

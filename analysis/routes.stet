@@ -20,6 +20,7 @@ pub table Event            | is_ending: Bool | message: Str {
   stored_on_heap           | true            | "it's stored in an object that may be on the heap"
   stored_in_callers_object | true            | "it's stored in an object that the caller has"
   outlives_turn            | true            | "it may still be in use when a loop makes the next one"
+  overflows_frame          | true            | "the frame may have no room left for it"
 }
 
 pub data Step { place: Place, event: Event }

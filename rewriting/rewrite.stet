@@ -2,7 +2,7 @@
 
 must only panic explicitly
 
-import ../analysis/confinement { Finding }
+import ../analysis/confinement { Finding, words_of }
 import ../analysis/limits { number, too_large, was_split }
 import ../analysis/values { Values }
 import ../bytecode { Function, Instruction, Module, Register, Type }
@@ -25,6 +25,7 @@ pub fn rewrite(
   split_limits: SplitLimits,
 ) -> List<Storage> {
   proved require numbered.fits(module, function) and confinement.covers(findings, function)
+  proved require confinement.fit_in_frame(module, findings)
 
   // Exactly the objects that escape are left on the heap, in the report and in the code.
   claim follows_fates(findings, result)
@@ -88,7 +89,7 @@ pub spec fn are_kept_apart(
   storage.size == findings.size
     and (every i, finding in findings {
       if storage[i] is :frame(offset) {
-        offset + words_of(module, finding) <= frame_words
+        offset + words_of(module, finding.class) <= frame_words
       } else {
         true
       }
@@ -112,12 +113,8 @@ spec fn clash(
     and one.fate is :confined(lifetime)
     and other.fate is :confined(other_lifetime)
     and max(lifetime.start, other_lifetime.start) < min(lifetime.end, other_lifetime.end)
-    and offset < other_offset + words_of(module, other)
-    and other_offset < offset + words_of(module, one)
-}
-
-spec fn words_of(module: Module, finding: Finding) -> Int {
-  max(1, module.classes.get(finding.class)?.fields.size else 0)
+    and offset < other_offset + words_of(module, other.class)
+    and other_offset < offset + words_of(module, one.class)
 }
 
 spec fn is_placed(
@@ -210,7 +207,7 @@ spec fn is_moved(before: Instruction, after: Instruction) -> Bool {
 // Gives an offset to each object that's in the frame, and returns the frame's size. The lifetimes
 // are from before the splitting, which uses no object for any longer.
 fn lay_out_frame(module: Module, findings: [Finding], edit storage: [Storage]) -> u32 {
-  proved require follows_fates(findings, storage)
+  proved require follows_fates(findings, storage) and confinement.fit_in_frame(module, findings)
   proved require every finding in findings { finding.class < module.classes.size }
   claim never panics
   claim follows_fates(findings, storage) and are_kept_apart(module, findings, storage, result)
@@ -218,6 +215,8 @@ fn lay_out_frame(module: Module, findings: [Finding], edit storage: [Storage]) -
   var tenants = List<(Int, Tenant)>()
   for index, finding in findings {
     invariant every (owner, tenant) in tenants { is_tenant(module, findings, owner, tenant) }
+    invariant tenants.sum(((_, tenant)) => Int(tenant.words))
+      <= min(findings[..index].sum(each => words_of(module, each.class)), u32.max_value())
 
     if storage[index] is :frame(_) and finding.fate is :confined(lifetime) {
       words = u32(module.classes[finding.class].words())
@@ -257,7 +256,7 @@ spec fn is_tenant(module: Module, findings: [Finding], index: Int, tenant: Tenan
     and finding.fate is :confined(lifetime)
     and tenant.start == lifetime.start
     and tenant.end == lifetime.end
-    and tenant.words == words_of(module, finding)
+    and tenant.words == words_of(module, finding.class)
 }
 
 fn fill_in_offsets(edit code: [Instruction], storage: [Storage]) {

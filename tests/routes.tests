@@ -7,7 +7,7 @@ import ./plain { Object, Plain, Store }
 fn can_do(instruction: Instruction, event: Event) -> Bool {
   is_call = instruction is :call(_, :function(_), _)
   match event {
-    :made | :held | :outlives_turn => instruction is :new(_)
+    :made | :held | :outlives_turn | :overflows_frame => instruction is :new(_)
     :stored => instruction is :store(_, _, _)
     :loaded => instruction is :load(_, _, _)
     :passed | :stored_by_call | :handed_back => is_call
@@ -226,6 +226,7 @@ fn Follower.advance(edit self, module: Module, step: Step) {
     // Only the function that made an object lets it out by returning it.
     :returned | :outlives_turn => expect @calls.is_empty()
     :stored_in_global | :passed_to_unknown => {}
+    :overflows_frame => panic("these modules are far too small")
     :made => panic("only the first step makes the object")
   }
 }

@@ -67,4 +67,5 @@ test "an object that would take it past that stays on the heap" {
   optimized = escape.optimize(module_with_huge_frame(1 << 20))
   kept = optimized.allocations.filter(allocation => allocation.storage == :heap)
   expect kept.map(allocation => Int(allocation.place.position)) == [8189]
+  expect optimized.route(kept[0]).map(step => step.event) == [:made, :overflows_frame]
 }
