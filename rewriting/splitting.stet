@@ -245,11 +245,27 @@ fn Writer.write_block(
   claim is_written(module, function, @code, numbered.blocks.end(block))
   claim ends_as(@code, last) and (last.falls_through() or @code.size > old @code.size)
 
-  // Every zero has been written before another block can run.
   claim @owes_nothing() and @made_in_block.is_empty()
+
+  // The block's code writes each field of each split object that it makes, unless it returns.
+  claim every position in numbered.blocks.start(block)..numbered.blocks.end(block) {
+    every register: Register {
+      not is_field_made_at(module, function, numbered, @first_registers, position, register)
+        or writes_or_returns(@code, old @code.size, register)
+    }
+  }
 
   start = numbered.blocks.start(block)
   for position in start..numbered.blocks.end(block) {
+    invariant @code.size >= old @code.size
+    invariant every earlier in start..position {
+      every register: Register {
+        not is_field_made_at(module, function, numbered, @first_registers, earlier, register)
+          or @owes_zero.get(register) == true
+          or writes_or_returns(@code, old @code.size, register)
+      }
+    }
+
     invariant is_written(module, function, @code, position)
     invariant position == start
       or function.code[position - 1].falls_through()
@@ -271,6 +287,27 @@ fn Writer.write_block(
   }
 
   @pay_zeros()
+}
+
+// Whether the register is a field of a split object whose `new` is at the position.
+spec fn is_field_made_at(
+  module: Module,
+  function: Function,
+  numbered: Values,
+  first_registers: [Register?],
+  position: Int,
+  register: Register,
+) -> Bool {
+  function.code.get(position) is some(:new_in_frame(target, _))
+    and function.registers.get(target) is some(:object(class))
+    and numbered.results.get(position) is some(made)
+    and made != values.null
+    and first_registers.get(made) is some(some(first))
+    and first <= register < first + (module.classes.get(class)?.fields.size else 0)
+}
+
+spec fn writes_or_returns(code: [Instruction], from: Size, register: Register) -> Bool {
+  any at in from..code.size { code[at].target() == register or code[at] is :leave(_) }
 }
 
 fn Writer.pay_zeros(edit self) {
