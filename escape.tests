@@ -116,6 +116,11 @@ test "an explanation quotes the original code" {
   ]
 }
 
+test "an explanation says where in the frame an object is" {
+  optimized = optimize(module_with("r = new Rect; p = new Point; r.size = p"), split_depth: 0)
+  expect optimized.explain(optimized.allocations[1]).ends_with("in the frame, at word 2")
+}
+
 test "a malformed module is refused" {
   expect optimize(module_with("p = r")) fails verifier.Invalid { problem: :wrong_type, .. }
 }

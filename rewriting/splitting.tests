@@ -35,6 +35,12 @@ test rewritten {
   "a = new Node; a.next = a"                                     => "a = new Node at 0; a.next = a"
 }
 
+test "the registers that are reported are the ones that the code uses" {
+  optimized = escape.optimize(module_with("p = new Point; p.y = n; p = new Point; p.x = m"))
+  expect optimized.allocations.map(made => made.storage) == [:registers(9), :registers(11)]
+  expect optimized.module.functions[0].code[..2] == [:move(10, 0), :move(11, 8)]
+}
+
 test "objects with no fields are still told apart" {
   more = "class Token \{}; fn f() -> int \{; var t: Token, u: Token, n: int"
   body = "t = new Token; u = new Token; n = t == u; return n; }"

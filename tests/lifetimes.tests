@@ -100,3 +100,19 @@ test "an object is only kept for a loop if its own `new` may find it in use" (se
     expect graph.reachable([site + 1], position => successors(function, position)).has(site)
   }
 }
+
+test "each object that's split is reported with registers of its own" (seed: u32, calls: Calls) {
+  module = random_module(seed, calls)
+  optimized = escape.optimize(module)
+  var taken = Set<(u32, Int)>()
+  for allocation in optimized.allocations {
+    :registers(first) = allocation.storage else continue
+    id = allocation.place.function
+    for index, field in module.classes[allocation.class].fields {
+      register = first + index
+      expect register >= module.functions[id].registers.size and not taken.has((id, register))
+      expect optimized.module.functions[id].registers[register] == field.holds
+      taken.add((id, register))
+    }
+  }
+}
