@@ -7,6 +7,12 @@
 - **An object that outlives its turn of a loop** is confined to one call, but the same `new` may run
   again while it's in use, and a frame has a fixed size. The two can't share storage, so it stays on
   the heap, with a route that says so.
+- **Should the analysis ever give up?** It doesn't, so a module of 7 KB can take 5 GB (README.md,
+  Speed). With a budget, a function that passes it would keep its objects and its arguments on the
+  heap. That would bound the cost, but break rule 5, and their routes could only say "too complex".
+- **Should frames have a limit?** They have none below 2^32 words, so a wide class or a deep
+  recursion can overflow a runtime's stack where the original used the heap. With a limit from the
+  runtime, the objects past it would stay on the heap.
 
 ## What must always hold
 1. The optimized module does what the original did: the same results, the same calls to unknown

@@ -12,6 +12,7 @@ pub type Shape =
   | crowded_field
   | crowded_escape
   | wide_class
+  | tree_rewrite
 
 const declarations = `
   class Point { x: int, y: int }
@@ -89,6 +90,7 @@ pub fn Shape.source(self, count: Size) -> Text {
       }
     }
     :tangled_calls => add_tangle(edit out, count)
+    :tree_rewrite => add_tree_rewrite(edit out, count)
     :linked_chain => add_main(edit out, count, "", _ => "b = new Node\nb.next = a\na = b\n")
     :crowded_field => {
       add_main(
@@ -121,6 +123,18 @@ fn add_tangle(edit out: Text, count: Size) {
     for _ in 0..3 { out.add("f{rng.below(count)}(c)\n") }
     out.add("return\n}\n")
   }
+}
+
+// One function that replaces each child of a tree with what it makes of that child.
+fn add_tree_rewrite(edit out: Text, count: Size) {
+  out.add("class Tree \{ {List.filled_by(count, i => "c{i}: Tree").join(", ")} }\n")
+  out.add("fn rewrite(t: Tree, n: int) -> Tree \{\nvar c: Tree\n")
+  for i in 0..count {
+    out.add("c = t.c{i}\nc = rewrite(c, n)\nt.c{i} = c\nif n goto on{i}\nreturn c\non{i}:\n")
+  }
+
+  out.add("return t\n}\n")
+  add_main(edit out, 1, "var t: Tree\n", _ => "t = new Tree\nrewrite(t, n)\n")
 }
 
 fn add_main(edit out: Text, count: Size, start: Str, piece: fn(Int) -> Text) {

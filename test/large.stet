@@ -22,6 +22,7 @@ fn main() {
   check(:call_chain, 200_000, on_heap: 199_999, first_route: 200_001)
   check(:call_ring, 200_000, on_heap: 200_000, first_route: 200_001)
   check(:tangled_calls, 300, on_heap: 0, first_route: 0)
+  check(:tree_rewrite, 30, on_heap: 0, first_route: 0)
   check(:linked_chain, 3000, on_heap: 0, first_route: 0)
   check(:crowded_field, 500, on_heap: 0, first_route: 0)
   check(:crowded_escape, 200_000, on_heap: 200_000, first_route: 4)
