@@ -11,7 +11,8 @@ import ./bytecode { Position, Register, Signature, Type, Variable }
 import ./verifier
 
 // Returns text that `parse` reads back as the same code, as long as the module's names are distinct
-// words. A register that has no name is written by its number, as in %7.
+// words that it allows: it refuses a class called int, and a register called new or null, or with a
+// % and another's number. A register that has no name is written by its number, as in %7.
 pub fn print(module: Module) -> Text fails verifier.Invalid {
   verifier.verify(module)
   var out = ""
