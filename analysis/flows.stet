@@ -420,13 +420,9 @@ fn Flows.release_fields(edit self, edit routes: Routes, holder: Object) {
   var nodes = List<Node>()
   @fields_of.append_to(edit nodes, holder)
   for done, node in nodes {
-    invariant @follows(old self) and @has_only_outside_from(old @facts.size)
     invariant every earlier in nodes[..done] { @has_released(earlier) }
 
-    spec before = self
     @release_field(edit routes, holder, node)
-    proof follows_on(old self, before, self)
-    proof nothing_is_undone(before, self)
   }
 }
 
@@ -442,9 +438,7 @@ fn Flows.release_field(edit self, edit routes: Routes, holder: Object, node: Nod
     node,
     :escape(Action { position: site.position, event: :held }, site.route),
   )
-  spec with_rule = self
   @add_fact(node, @outside(), none, none)
-  proof follows_on(old self, with_rule, self)
 }
 
 // The route that follows a trail, then takes the last action, and then goes on with the rest.

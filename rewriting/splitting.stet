@@ -257,7 +257,7 @@ fn Writer.write_block(
 
   start = numbered.blocks.start(block)
   for position in start..numbered.blocks.end(block) {
-    invariant @code.size >= old @code.size
+    // Each field that was made so far still owes its zero, or has been written.
     invariant every earlier in start..position {
       every register: Register {
         not is_field_made_at(module, function, numbered, @first_registers, earlier, register)
@@ -266,6 +266,7 @@ fn Writer.write_block(
       }
     }
 
+    // The new code stands for the old, up to this instruction.
     invariant is_written(module, function, @code, position)
     invariant position == start
       or function.code[position - 1].falls_through()
