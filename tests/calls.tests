@@ -127,3 +127,24 @@ test "a call can keep an object for a loop's next turn" {
   expect fates("r = new Rect; top:; p = new Point; width(r); resize(r, p); if n goto top")
     == "frame | outlives_turn in main"
 }
+
+test "a field of the fourth argument escapes without the same field of the third" {
+  keep = `
+    class Box { p: Point }
+    fn keep(m: int, n: int, a: Box, b: Box) {
+      var p: Point
+      p = a.p
+      m = p.x
+      p = b.p
+      @cursor = p
+      return
+    }
+    `
+
+  boxes = "c = new Box; p = new Point; c.p = p; d = new Box; p = new Point; d.p = p"
+  optimized = escape.optimize(module_with("var c: Box, d: Box; {boxes}; keep(m, n, c, d)", keep))
+  expect optimized.allocations.map(made => made.storage.name) == ["frame", "frame", "frame", "heap"]
+  steps = optimized.route(optimized.allocations[3])
+  expect steps.map(step => "{step.event.name} {step.place.position}")
+    == ["made 4", "stored 5", "passed 6", "loaded 2", "stored_in_global 3"]
+}
