@@ -148,3 +148,16 @@ test "a field of the fourth argument escapes without the same field of the third
   expect steps.map(step => "{step.event.name} {step.place.position}")
     == ["made 4", "stored 5", "passed 6", "loaded 2", "stored_in_global 3"]
 }
+
+test "whichever argument has its field let out, no other argument does" {
+  count = 12
+  chosen = each(0..count)
+  names = List.filled_by(count, index => "r{index}")
+  typed = names.map(name => "{name}: Rect").join(", ")
+  reads = names.map(name => "p = {name}.size").join("; ")
+  keep = "fn keep({typed}) \{; var p: Point; {reads}; p = r{chosen}.size; plot(p); return; }"
+  made = names.map(name => "{name} = new Rect; p = new Point; {name}.size = p").join("; ")
+  optimized = escape.optimize(module_with("var {typed}; {made}; keep({names.join(", ")})", keep))
+  kept = optimized.allocations.filter(allocation => allocation.storage == :heap)
+  expect kept.map(allocation => Int(allocation.place.position)) == [3 * chosen + 1]
+}

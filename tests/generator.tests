@@ -27,12 +27,18 @@ pub type Calls = no_calls | forward | recursive
 // most of its own objects others to hold.
 pub type Classes = lists | trees
 
-pub fn random_module(seed: Int, calls: Calls, classes: Classes = :lists) -> Module {
+pub fn random_module(
+  seed: Int,
+  calls: Calls,
+  classes: Classes = :lists,
+  max_parameters: Size = 3,
+) -> Module {
   var rng = random.new(seed)
   var module = assembly.parse(declarations) catch e { panic("{e}") }
   if classes == :trees { module.classes[2].fields[1].holds = :object(3) }
   for id in 0..1 + rng.below(4) {
-    parameters = List.filled_by(if id == 0 { 0 } else { 1 + rng.below(3) }, _ => any_type(edit rng))
+    count = if id == 0 { 0 } else { 1 + rng.below(max_parameters) }
+    parameters = List.filled_by(count, _ => any_type(edit rng))
     signature = Signature { parameters, returns: any_type(edit rng) }
     module.functions.push(Function { name: "f{id}", signature, registers: parameters })
   }

@@ -217,6 +217,10 @@ test "with calls that pass trees, exactly what might escape stays on the heap" (
   expect_exact(random_module(seed, :forward, :trees))
 }
 
+test "so it does when they have many parameters" (seed: u32) {
+  expect_exact(random_module(seed, :forward, :trees, max_parameters: 8))
+}
+
 test "so it does in a function with hundreds of objects" (seed: u8) {
   expect_exact(crowded_module(seed))
 }

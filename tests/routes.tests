@@ -251,3 +251,7 @@ test "each step handles the very object that the step before it did" (seed: u32)
   follow_routes(random_module(seed, :no_calls))
   follow_routes(random_module(seed, :forward, :trees))
 }
+
+test "so it does through functions with many parameters" (seed: u32) {
+  follow_routes(random_module(seed, :forward, :trees, max_parameters: 8))
+}
