@@ -13,6 +13,7 @@ pub type Shape =
   | crowded_escape
   | wide_class
   | tree_rewrite
+  | many_rewrites
 
 const declarations = `
   class Point { x: int, y: int }
@@ -90,7 +91,8 @@ pub fn Shape.source(self, count: Size) -> Text {
       }
     }
     :tangled_calls => add_tangle(edit out, count)
-    :tree_rewrite => add_tree_rewrite(edit out, count)
+    :tree_rewrite => add_tree_rewrites(edit out, fields: count, copies: 1)
+    :many_rewrites => add_tree_rewrites(edit out, fields: 100, copies: count)
     :linked_chain => add_main(edit out, count, "", _ => "b = new Node\nb.next = a\na = b\n")
     :crowded_field => {
       add_main(
@@ -125,16 +127,20 @@ fn add_tangle(edit out: Text, count: Size) {
   }
 }
 
-// One function that replaces each child of a tree with what it makes of that child.
-fn add_tree_rewrite(edit out: Text, count: Size) {
-  out.add("class Tree \{ {List.filled_by(count, i => "c{i}: Tree").join(", ")} }\n")
-  out.add("fn rewrite(t: Tree, n: int) -> Tree \{\nvar c: Tree\n")
-  for i in 0..count {
-    out.add("c = t.c{i}\nc = rewrite(c, n)\nt.c{i} = c\nif n goto on{i}\nreturn c\non{i}:\n")
+// Copies of a function that replaces each child of a tree with what it makes of that child.
+fn add_tree_rewrites(edit out: Text, fields: Size, copies: Size) {
+  out.add("class Tree \{ {List.filled_by(fields, i => "c{i}: Tree").join(", ")} }\n")
+  names = List.filled_by(copies, i => if i == 0 { "rewrite" } else { "rewrite{i}" })
+  for name in names {
+    out.add("fn {name}(t: Tree, n: int) -> Tree \{\nvar c: Tree\n")
+    for i in 0..fields {
+      out.add("c = t.c{i}\nc = {name}(c, n)\nt.c{i} = c\nif n goto on{i}\nreturn c\non{i}:\n")
+    }
+
+    out.add("return t\n}\n")
   }
 
-  out.add("return t\n}\n")
-  add_main(edit out, 1, "var t: Tree\n", _ => "t = new Tree\nrewrite(t, n)\n")
+  add_main(edit out, copies, "var t: Tree\n", i => "t = new Tree\n{names[i]}(t, n)\n")
 }
 
 fn add_main(edit out: Text, count: Size, start: Str, piece: fn(Int) -> Text) {

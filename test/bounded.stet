@@ -1,0 +1,29 @@
+// Optimizes modules that are built to be costly, with the default limits.
+
+import tasks
+import ../assembly
+import ../bench/shapes { Shape }
+import ../escape
+import ../verifier
+
+// Panics unless the shape is optimized within 5 s and 500 MB, to a module that verifies.
+fn check(shape: Shape, count: Size) {
+  module = assembly.parse(shape.source(count))
+  limits = tasks.Limits { cpu: :total(5s), memory: 500_000_000 }
+  optimized = tasks.isolated(
+    limits,
+    () => escape.optimize(module).module,
+  ) catch tasks.StopReport(e) {
+    panic("{shape.name} {count}: {e}")
+  }
+
+  verifier.verify(optimized)
+}
+
+fn main() {
+  check(:tree_rewrite, 100)
+  check(:many_rewrites, 100)
+  check(:tangled_calls, 10_000)
+  check(:crowded_field, 10_000)
+  check(:linked_chain, 100_000)
+}
