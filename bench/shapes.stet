@@ -14,6 +14,11 @@ pub type Shape =
   | wide_class
   | tree_rewrite
   | many_rewrites
+  | long_summary
+  | live_registers
+  | live_objects
+  | live_fields
+  | long_names
 
 const declarations = `
   class Point { x: int, y: int }
@@ -106,6 +111,28 @@ pub fn Shape.source(self, count: Size) -> Text {
       start = "r = new Rect\nq = r.size\n@cursor = q\n"
       add_main(edit out, count, start, _ => "p = new Point\nr.origin = p\nr.size = p\n")
     }
+    :long_summary => {
+      out.add("class Wide \{ {List.filled_by(count, i => "p{i}: Point").join(", ")} }\n")
+      out.add("fn clear(w: Wide, p: Point) \{\n")
+      for i in 0..count { out.add("w.p{i} = p\n") }
+      out.add("return\n}\n")
+      for i in 0..count {
+        out.add("fn f{i}(w: Wide, p: Point) \{\nclear(w, p)\nreturn\n}\n")
+      }
+    }
+    :live_registers => {
+      loads = List.filled_by(count, i => "var p{i}: Point\np{i} = @cursor\n").join("")
+      add_main(edit out, count, loads, i => "if n goto on{i}\nm = p{i}.x\non{i}:\n")
+    }
+    :live_objects => {
+      stores = "r = new Rect\n" + "p = new Point\nr.size = p\n".repeat(count)
+      add_main(edit out, count, stores, i => "if n goto on{i}\nm = area(r)\non{i}:\n")
+    }
+    :live_fields => add_live_fields(edit out, count)
+    :long_names => {
+      out.add("class Named \{ {"x".repeat(10 * count)}: int }\n")
+      add_main(edit out, count, "var w: Named\n", _ => "w = new Named\n")
+    }
     :wide_class => {
       out.add("class Wide \{ {List.filled_by(count, i => "p{i}: Point").join(", ")} }\n")
       add_main(edit out, count, "var w: Wide\n", i => "w = new Wide\np = new Point\nw.p{i} = p\n")
@@ -141,6 +168,19 @@ fn add_tree_rewrites(edit out: Text, fields: Size, copies: Size) {
   }
 
   add_main(edit out, copies, "var t: Tree\n", i => "t = new Tree\n{names[i]}(t, n)\n")
+}
+
+// A few objects are live across many branches. Once they're split, so is each of their fields.
+fn add_live_fields(edit out: Text, count: Size) {
+  out.add("class Wide \{ {List.filled_by(64, i => "p{i}: Point").join(", ")} }\n")
+  out.add("fn main(n: int) \{\nvar p: Point, m: int\n")
+  for i in 0..20 { out.add("var w{i}: Wide\nw{i} = new Wide\n") }
+  for i in 0..count { out.add("if n goto on{i}\non{i}:\n") }
+  for i in 0..20 {
+    for field in 0..64 { out.add("p = w{i}.p{field}\nm = p.x\n") }
+  }
+
+  out.add("var r: Rect\nr = new Rect\narea(r)\nreturn\n}\n")
 }
 
 fn add_main(edit out: Text, count: Size, start: Str, piece: fn(Int) -> Text) {

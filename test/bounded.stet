@@ -20,7 +20,15 @@ fn check(shape: Shape, count: Size) {
   verifier.verify(optimized)
 }
 
+// A count that gives the shape from 1 to 2 MB of text, which any cost that's quadratic shows up in.
+fn count_for_a_megabyte(shape: Shape) -> Size {
+  var count: Size = 1
+  while shape.source(count).size < 1_000_000 { count *= 2 }
+  count
+}
+
 fn main() {
+  for shape in Shape.all { check(shape, count_for_a_megabyte(shape)) }
   check(:tree_rewrite, 100)
   check(:many_rewrites, 100)
   check(:tangled_calls, 10_000)
