@@ -5,9 +5,10 @@
 
 must only panic explicitly
 
-import ./analysis/confinement { Examined, Examiner }
+import ./analysis/confinement { Examiner, Finding }
 import ./analysis/routes { Route, Routes }
-import ./bytecode { ClassId, Function, Module, Place }
+import ./analysis/values { Values }
+import ./bytecode { ClassId, Function, FunctionId, Module, Place }
 import ./rewriting/rewrite { SplitLimits, Storage }
 import ./well_formed
 
@@ -20,32 +21,77 @@ pub type Allocation {
 }
   claim (@storage is :heap) == (@route is not none)
 
+// The functions that have been rewritten so far, and what became of their `new`s.
+type Optimizer { examiner: Examiner, functions: List<Function>, allocations: List<Allocation> = [] }
+
+spec fn Optimizer.is_for(self, module: Module) -> Bool {
+  @examiner.is_for(module) and @functions.size == module.functions.size
+}
+
 // Returns the new module, and its allocations in the order of the original code.
 pub fn run(module: Module, split_limits: SplitLimits) -> (Module, List<Allocation>, Routes) {
   proved require well_formed.module(module)
 
-  var examiner = Examiner(module), allocations = List<Allocation>()
-  var functions = List.filled(module.functions.size, Function { name: "" })
-  while examiner.next(module) is some(Examined { id, numbered, findings }) {
-    functions[id] = module.functions[id]
-    storage = rewrite.rewrite(module, edit functions[id], numbered, findings, split_limits)
-    for index, finding in findings {
-      allocations.push(Allocation {
-        place: Place { function: id, position: finding.position },
-        class: finding.class,
-        storage: storage[index],
-        route: if finding.fate is :escapes(route) { route } else { none },
-      })
-    }
+  (examiner, groups) = confinement.start(module)
+  var optimizer = Optimizer {
+    examiner,
+    functions: List.filled(module.functions.size, Function { name: "" }),
   }
 
-  allocations.sort_by_int(allocation => allocation.place.function)
+  for index in 0..groups.count {
+    invariant optimizer.is_for(module)
+
+    optimizer.optimize_group(module, groups.members(index), split_limits)
+  }
+
+  optimizer.allocations.sort_by_int(allocation => allocation.place.function)
   rewritten = Module {
     classes: module.classes,
     globals: module.globals,
     externs: module.externs,
-    functions,
+    functions: take optimizer.functions,
   }
 
-  (rewritten, allocations, take examiner.routes)
+  (rewritten, take optimizer.allocations, take optimizer.examiner.routes)
+}
+
+fn Optimizer.optimize_group(
+  edit self,
+  module: Module,
+  group: [FunctionId],
+  split_limits: SplitLimits,
+) {
+  proved require @is_for(module) and every id in group { id < module.functions.size }
+  claim @is_for(module)
+
+  @examiner.settle(module, group)
+  for id in group {
+    invariant @is_for(module)
+
+    var function = module.functions[id]
+    numbered = Values(module, function)
+    findings = @examiner.examine(module, id, numbered)
+    storage = rewrite.rewrite(module, edit function, numbered, findings, split_limits)
+    @record(id, function, findings, storage)
+  }
+}
+
+fn Optimizer.record(
+  edit self,
+  id: FunctionId,
+  take function: Function,
+  findings: [Finding],
+  storage: [Storage],
+) {
+  proved require id < @functions.size and rewrite.follows_fates(findings, storage)
+
+  @functions[id] = function
+  for index, finding in findings {
+    @allocations.push(Allocation {
+      place: Place { function: id, position: finding.position },
+      class: finding.class,
+      storage: storage[index],
+      route: if finding.fate is :escapes(route) { route } else { none },
+    })
+  }
 }

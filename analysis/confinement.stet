@@ -39,15 +39,9 @@ pub spec fn words_of(module: Module, class: ClassId) -> Int {
   max(1, module.classes.get(class)?.fields.size else 0)
 }
 
-// A function's values, and a finding for each of its `new`s.
-pub data Examined { id: FunctionId, numbered: Values, findings: List<Finding> }
-
-// Examines each function of a module once. Callees come before their callers, apart from recursion.
+// Examines a module's functions, a group at a time.
 pub type Examiner {
-  calls: Graph,
-  callers: Graph,
-  components: Components,
-  done: Size = 0,  // how many of `components.order` have been examined
+  callers: Graph,  // only those in the same group
   summaries: List<Summary>,
   pub routes: Routes,
 }
@@ -55,14 +49,14 @@ pub type Examiner {
 pub spec fn Examiner.is_for(self, module: Module) -> Bool {
   well_formed.module(module)
     and flows.are_summaries_of(module, @summaries)
-    and @calls.node_count == module.functions.size
     and @callers.node_count == module.functions.size
-    and @components.labels.size == module.functions.size
 }
 
-pub fn Examiner.new(module: Module) -> Examiner {
+// Also returns the groups, in the order that they have to be examined in, which is callees first.
+// Functions that call each other are one group, and any other function is a group by itself.
+pub fn start(module: Module) -> (Examiner, Components) {
   proved require well_formed.module(module)
-  claim result.is_for(module)
+  claim result.0.is_for(module) and result.1.labels.size == module.functions.size
 
   calls = Graph.of(module.functions, (edit graph_so_far, function) => {
     for instruction in function.code {
@@ -70,44 +64,20 @@ pub fn Examiner.new(module: Module) -> Examiner {
     }
   })
 
-  Examiner {
-    callers: calls.reversed(),
-    components: calls.strongly_connected_components(),
-    calls,
-    summaries: List.filled(module.functions.size, Summary.empty()),
-    routes: Routes(),
-  }
+  groups = calls.strongly_connected_components()
+  inner = calls.filter_edges((caller, call) => groups.labels[caller] == groups.labels[call.target])
+  summaries = List.filled(module.functions.size, Summary.empty())
+  (Examiner { callers: inner.reversed(), summaries, routes: Routes() }, groups)
 }
 
-pub fn Examiner.next(edit self, module: Module) -> Examined? {
-  proved require @is_for(module)
-  claim @is_for(module)
-  claim if result is some(examined) {
-    examined.id < module.functions.size
-      and examined.numbered.fits(module, module.functions[examined.id])
-      and covers(examined.findings, module.functions[examined.id])
-      and fit_in_frame(module, examined.findings)
-  }
-
-  id = try @components.order.get(@done)
-  @done += 1
-  component = @components.labels[id]
-  if @components.members(component).first() == id and @calls.is_on_cycle(@components, id) {
-    @settle(module, component)
-  }
-
-  numbered = Values(module, module.functions[id])
-  findings = @examine(module, id, numbered)
-  Examined { id, numbered, findings }
-}
-
-// Examines functions that call each other until their summaries stop growing.
-fn Examiner.settle(edit self, module: Module, component: Size) {
-  proved require @is_for(module) and component < @components.count
+// Examines a recursive group until its summaries stop growing. Only then are its findings right.
+pub fn Examiner.settle(edit self, module: Module, group: [FunctionId]) {
+  proved require @is_for(module) and every id in group { id < module.functions.size }
   claim @is_for(module)
 
+  if group.all(id => @callers.successors(id).is_empty()) { return }
   var is_due = Map<FunctionId, Bool>(), queue = Deque<FunctionId>()
-  for id in @components.members(component) {
+  for id in group {
     is_due[id] = true
     queue.push_back(id)
   }
@@ -132,7 +102,12 @@ spec fn are_below(is_due: Map<FunctionId, Bool>, queue: Deque<FunctionId>, count
   (every id, _ in is_due { id < count }) and every id in queue { id < count }
 }
 
-fn Examiner.examine(edit self, module: Module, id: FunctionId, numbered: Values) -> List<Finding> {
+pub fn Examiner.examine(
+  edit self,
+  module: Module,
+  id: FunctionId,
+  numbered: Values,
+) -> List<Finding> {
   proved require @is_for(module) and id < module.functions.size
   proved require numbered.fits(module, module.functions[id])
   claim never panics except [too_large]
