@@ -1,15 +1,6 @@
 # Notes
 
 ## Open questions about the spec
-- **Returned by whom?** "An object that might be returned" is read as returned by the function that
-  made it. One that's lent to a helper, which hands it back, is still confined to the call that made
-  it, and can leave the heap.
-- **An object that outlives its turn of a loop** is confined to one call, but the same `new` may run
-  again while it's in use, and a frame has a fixed size. The two can't share storage, so it stays on
-  the heap, with a route that says so.
-- **Should the analysis ever give up?** It doesn't, so a module of 7 KB can take 5 GB (README.md,
-  Speed). With a budget, a function that passes it would keep its objects and its arguments on the
-  heap. That would bound the cost, but break rule 5, and their routes could only say "too complex".
 - **Should frames have a limit?** They have none below 2^32 words, so a wide class or a deep
   recursion can overflow a runtime's stack where the original used the heap. With a limit from the
   runtime, the objects past it would stay on the heap.
@@ -21,12 +12,14 @@
    and so does everything it holds.
 3. Two objects that can exist together never share storage.
 4. A field that hasn't been written reads as zero, even in storage that was used before.
-5. Objects that stay local really do leave the heap.
+5. Objects that stay local really do leave the heap, unless the limit on work keeps them there.
 6. Every object that's left on the heap has a route, from its `new` to where it escapes, and each
    step names an instruction that does what the step says.
 7. A malformed module is refused with the place and the reason. It never crashes the caller.
 
 ## Other rules
+- "Returned" means by the function that made the object. One that's lent to a helper, which hands it
+  back, can still leave the heap.
 - Functions aren't inlined, so an object that a constructor function returns stays on the heap.
 - Every branch is taken to go both ways, and a field may hold anything that's ever stored in it. So
   a route says how an object might escape, and no run need take it. Only one route is given.
@@ -42,6 +35,9 @@
   is dropped, so the output can be optimized again.
 - A `new` that can never run is removed, and reported as in registers. If it's too wide for that,
   or `split_depth` is 0, it's given a place in the frame.
+- Work is counted, not timed, so the same module and settings always give the same answer. What a
+  function is allowed doesn't depend on what the functions outside its recursion have used.
+- In a function that's given up, even a `new` that can never run stays on the heap.
 - Places in allocations and routes are positions in the original module. Functions, classes, globals,
   externs and the original registers keep their numbers.
 - The bytecode's numbers have 32 bits, so `parse` refuses text that needs larger ones. The analysis

@@ -26,13 +26,22 @@ pub type Optimized {
 // go in the frame. Each level takes a pass over the function. With 0, only frames are used.
 // An object with more than `split_width` fields goes in the frame too, since splitting takes a
 // register for each field, whether it's used or not.
-pub fn optimize(take module: Module, split_depth: Size = 8, split_width: Size = 64) -> Optimized
-    fails verifier.Invalid {
+//
+// `work_limit` is how many steps a function may take for each of its first 1,000 instructions,
+// registers and call arguments, and for every 20 after those. A function that needs more is given
+// up, and treated as unknown code. With none, there's no limit.
+pub fn optimize(
+  take module: Module,
+  split_depth: Size = 8,
+  split_width: Size = 64,
+  work_limit: u32? = 2000,
+) -> Optimized fails verifier.Invalid {
   claim succeeds == well_formed.module(old module)
 
   verifier.verify(module)
+  split = SplitLimits { depth: split_depth, width: split_width }
   (rewritten, allocations, found_routes) =
-    optimizer.run(module, SplitLimits { depth: split_depth, width: split_width })
+    optimizer.run(module, optimizer.Limits { split, work: work_limit })
   Optimized { original: module, module: rewritten, allocations, routes: found_routes }
 }
 

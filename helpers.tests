@@ -1,5 +1,6 @@
 import ./assembly
 import ./bytecode { Module }
+import ./escape { Optimized }
 
 const declarations = `
   class Point { x: int, y: int }
@@ -19,4 +20,27 @@ pub fn module_with(body: Str, more: Str = "") -> Module {
   locals = "var p: Point, q: Point, r: Rect, s: Rect, a: Node, b: Node, m: int"
   text = "fn main(n: int, given: Rect) -> Point \{; {locals}; {body}; return q; }; {more}"
   assembly.parse(declarations + text.replace(";", "\n")) catch e { panic("{e}") }
+}
+
+// For each `new`, its storage, or else the events on its route and their places.
+pub fn outcomes(optimized: Optimized) -> List<Text> {
+  optimized.allocations.map(allocation => {
+    steps = optimized.route(allocation).map(step => {
+      "{step.event.name} {optimized.original.functions[step.place.function].name}+{step.place.position}"
+    })
+
+    match allocation.storage {
+      :registers(_) => "registers"
+      :frame(offset) => "frame {offset}"
+      :heap => steps[1..].join(", ")
+    }
+  })
+}
+
+// It can't tell for a function with no `new`, and says yes.
+pub fn is_given_up(optimized: Optimized, id: Int) -> Bool {
+  optimized.allocations.all(allocation => {
+    ending = escape.Step { place: allocation.place, event: :too_complex }
+    allocation.place.function != id or optimized.route(allocation).get(1) == ending
+  })
 }

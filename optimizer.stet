@@ -8,6 +8,7 @@ must only panic explicitly
 import ./analysis/confinement { Examiner, Finding }
 import ./analysis/routes { Route, Routes }
 import ./analysis/values { Values }
+import ./analysis/work { TooComplex, Work }
 import ./bytecode { ClassId, Function, FunctionId, Module, Place }
 import ./rewriting/rewrite { SplitLimits, Storage }
 import ./well_formed
@@ -21,6 +22,8 @@ pub type Allocation {
 }
   claim (@storage is :heap) == (@route is not none)
 
+pub data Limits { split: SplitLimits, work: u32? }
+
 // The functions that have been rewritten so far, and what became of their `new`s.
 type Optimizer { examiner: Examiner, functions: List<Function>, allocations: List<Allocation> = [] }
 
@@ -29,7 +32,7 @@ spec fn Optimizer.is_for(self, module: Module) -> Bool {
 }
 
 // Returns the new module, and its allocations in the order of the original code.
-pub fn run(module: Module, split_limits: SplitLimits) -> (Module, List<Allocation>, Routes) {
+pub fn run(module: Module, limits: Limits) -> (Module, List<Allocation>, Routes) {
   proved require well_formed.module(module)
 
   (examiner, groups) = confinement.start(module)
@@ -41,7 +44,7 @@ pub fn run(module: Module, split_limits: SplitLimits) -> (Module, List<Allocatio
   for index in 0..groups.count {
     invariant optimizer.is_for(module)
 
-    optimizer.optimize_group(module, groups.members(index), split_limits)
+    optimizer.optimize_group(module, groups.members(index), limits)
   }
 
   optimizer.allocations.sort_by_int(allocation => allocation.place.function)
@@ -55,23 +58,43 @@ pub fn run(module: Module, split_limits: SplitLimits) -> (Module, List<Allocatio
   (rewritten, take optimizer.allocations, take optimizer.examiner.routes)
 }
 
-fn Optimizer.optimize_group(
+fn Optimizer.optimize_group(edit self, module: Module, group: [FunctionId], limits: Limits) {
+  proved require @is_for(module) and every id in group { id < module.functions.size }
+  claim @is_for(module)
+
+  var budget = Work(module, group, limits.work)
+  first_allocation = @allocations.size
+  @rewrite_group(module, group, limits, edit budget) catch TooComplex(_) {
+    @allocations.truncate(first_allocation)
+    for id in group {
+      invariant @is_for(module)
+
+      var function = module.functions[id]
+      findings = @examiner.give_up(module, id)
+      storage = rewrite.leave_on_heap(edit function, findings)
+      @record(id, function, findings, storage)
+    }
+  }
+}
+
+fn Optimizer.rewrite_group(
   edit self,
   module: Module,
   group: [FunctionId],
-  split_limits: SplitLimits,
+  limits: Limits,
+  edit budget: Work,
 ) {
   proved require @is_for(module) and every id in group { id < module.functions.size }
   claim @is_for(module)
 
-  @examiner.settle(module, group)
+  @examiner.settle(module, group, edit budget)
   for id in group {
     invariant @is_for(module)
 
     var function = module.functions[id]
-    numbered = Values(module, function)
-    findings = @examiner.examine(module, id, numbered)
-    storage = rewrite.rewrite(module, edit function, numbered, findings, split_limits)
+    numbered = Values(module, function, edit budget)
+    findings = @examiner.examine(module, id, numbered, edit budget)
+    storage = rewrite.rewrite(module, edit function, numbered, findings, limits.split, edit budget)
     @record(id, function, findings, storage)
   }
 }

@@ -3,14 +3,15 @@
 must only panic explicitly
 
 import graph { Components, Graph }
-import ../bytecode { ClassId, Function, FunctionId, Module, Position }
+import ../bytecode { ClassId, Function, FunctionId, Module, Place, Position }
 import ../well_formed
 import ./flows { Flows }
 import ./lifetimes { Lifetime, Lifetimes }
 import ./limits { number, too_large }
-import ./routes { Route, Routes }
+import ./routes { Route, Routes, Step }
 import ./summary { Summary }
 import ./values { Values }
+import ./work { Work }
 
 pub type Fate = confined(Lifetime) | escapes(Route)
 pub data Finding { position: Position, class: ClassId, fate: Fate }
@@ -71,7 +72,7 @@ pub fn start(module: Module) -> (Examiner, Components) {
 }
 
 // Examines a recursive group until its summaries stop growing. Only then are its findings right.
-pub fn Examiner.settle(edit self, module: Module, group: [FunctionId]) {
+pub fn Examiner.settle(edit self, module: Module, group: [FunctionId], edit budget: Work) {
   proved require @is_for(module) and every id in group { id < module.functions.size }
   claim @is_for(module)
 
@@ -87,8 +88,10 @@ pub fn Examiner.settle(edit self, module: Module, group: [FunctionId]) {
 
     is_due[id] = false
     known = @summaries[id].effects.size
-    _ = @examine(module, id, Values(module, module.functions[id]))
+    numbered = Values(module, module.functions[id], edit budget)
+    _ = @examine(module, id, numbered, edit budget)
     if @summaries[id].effects.size == known { continue }
+    budget.spend(@callers.successors(id).size)
     for caller in @callers.successors(id) {
       if is_due.get(caller) == false {
         is_due[caller] = true
@@ -107,23 +110,27 @@ pub fn Examiner.examine(
   module: Module,
   id: FunctionId,
   numbered: Values,
+  edit budget: Work,
 ) -> List<Finding> {
   proved require @is_for(module) and id < module.functions.size
   proved require numbered.fits(module, module.functions[id])
   claim never panics except [too_large]
-  claim @is_for(module) and covers(result, module.functions[id]) and fit_in_frame(module, result)
+  claim @is_for(module)
+  claim if succeeds {
+    covers(result, module.functions[id]) and fit_in_frame(module, result)
+  }
 
   // The findings come from flows that miss no escape, and from lifetimes that miss no use.
-  claim any traced: Flows {
+  claim fails or any traced: Flows {
     traced.is_for(module.functions[id], numbered)
       and traced.misses_no_escape(module.functions[id], numbered, old @summaries)
       and follow_from(result, numbered, traced)
   }
 
   spec function = module.functions[id]
-  var traced = Flows.trace(module, id, numbered, @summaries, edit @routes)
+  var traced = Flows.trace(module, id, numbered, @summaries, edit @routes, edit budget)
   spec first = traced
-  findings = judge_sites(module, numbered, edit traced, edit @routes)
+  findings = judge_sites(module, numbered, edit traced, edit @routes, edit budget)
   proof flows.rules_are_kept(first, traced, function, numbered, @summaries)
   proof flows.solving_misses_nothing(function, numbered, @summaries, traced)
   prove traced.is_for(function, numbered)
@@ -131,7 +138,32 @@ pub fn Examiner.examine(
   // More effects in a callee only ever add effects here, so a summary of the same size is the same.
   // The old one is kept, since its routes go round the recursion fewer times.
   latest = traced.summary(module.functions[id].signature.parameters.size)
-  if latest.effects.size > @summaries[id].effects.size { @summaries[id] = latest }
+  growth = latest.effects.size - @summaries[id].effects.size
+  if growth > 0 {
+    budget.spend(growth * work.steps_per_kept_effect)
+    @summaries[id] = latest
+  }
+
+  findings
+}
+
+// Keeps all of the function's objects on the heap, and has its callers treat it as unknown code.
+pub fn Examiner.give_up(edit self, module: Module, id: FunctionId) -> List<Finding> {
+  proved require @is_for(module) and id < module.functions.size
+  claim never panics except [too_large]
+  claim @is_for(module) and covers(result, module.functions[id])
+  claim every finding in result { finding.fate is :escapes(_) }
+
+  function = module.functions[id]
+  @summaries[id] = Summary.unknown(function.signature.parameters.size)
+  var findings = List<Finding>()
+  for position in 0..number(function.code.size) {
+    :new(target) | :new_in_frame(target, _) = function.code[position] else continue
+    route =
+      @routes.prepend(Step { place: Place { function: id, position }, event: :too_complex }, none)
+    findings.push(Finding { position, class: function.class_of(target), fate: :escapes(route) })
+  }
+
   findings
 }
 
@@ -152,6 +184,7 @@ fn judge_sites(
   numbered: Values,
   edit traced: Flows,
   edit routes: Routes,
+  edit budget: Work,
 ) -> List<Finding> {
   proved require traced.is_solved()
   proved require every site in traced.sites {
@@ -159,8 +192,11 @@ fn judge_sites(
   }
 
   claim never panics except [too_large]
-  claim traced.extends(old traced) and traced.is_solved() and follow_from(result, numbered, traced)
-  claim fit_in_frame(module, result)
+  claim if succeeds {
+    traced.extends(old traced) and traced.is_solved() and follow_from(result, numbered, traced)
+  }
+
+  claim if succeeds { fit_in_frame(module, result) }
 
   if traced.sites.is_empty() { return [] }
   spec first = traced
@@ -187,13 +223,16 @@ fn judge_sites(
 
     room = max(room - module.classes[traced.sites[site].class].words(), -1)
     if room < 0 and traced.is_confined(site) {
-      traced.keep_on_heap(edit routes, site, :overflows_frame)
+      traced.keep_on_heap(edit routes, edit budget, site, :overflows_frame)
     }
 
     var lifetime: Lifetime? = none
     if traced.is_confined(site) {
-      lifetime = finder.find(numbered, proof_only(first), site, traced.sites[site].position)
-      if lifetime is none { traced.keep_on_heap(edit routes, site, :outlives_turn) }
+      lifetime =
+        finder.find(numbered, proof_only(first), site, traced.sites[site].position, edit budget)
+      if lifetime is none {
+        traced.keep_on_heap(edit routes, edit budget, site, :outlives_turn)
+      }
     }
 
     found.push(lifetime)

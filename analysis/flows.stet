@@ -13,6 +13,7 @@ import ./limits { number, too_large }
 import ./routes { Event, Route, Routes, Step }
 import ./summary { Effect, Field, Role, Summary }
 import ./values { Value, Values }
+import ./work { Work }
 
 // The values come first, so a Value is also a Node.
 pub type Node = u32
@@ -102,14 +103,25 @@ pub fn Flows.trace(
   values: Values,
   summaries: [Summary],
   edit routes: Routes,
+  edit budget: Work,
 ) -> Flows {
   proved require id < module.functions.size and values.fits(module, module.functions[id])
   proved require are_summaries_of(module, summaries)
   claim never panics except [too_large]
-  claim result.is_for(module.functions[id], values)
-  claim result.is_solved() and result.has_rules(module.functions[id], values, summaries)
+  claim if succeeds { result.is_for(module.functions[id], values) }
+  claim if succeeds {
+    result.is_solved() and result.has_rules(module.functions[id], values, summaries)
+  }
 
   function = module.functions[id]
+
+  // Each call gets a rule for each effect of its callee.
+  for instruction in function.code {
+    if instruction is :call(_, :function(callee), _) {
+      budget.spend(summaries[callee].effects.size)
+    }
+  }
+
   var flows = Flows {
     function: id,
     owners: List.filled(values.count, none),
@@ -119,7 +131,7 @@ pub fn Flows.trace(
 
   flows.add_sites(proof_only(module), function, values)
   flows.add_rules(proof_only(module), function, values, summaries)
-  flows.solve(edit routes)
+  flows.solve(edit routes, edit budget)
   flows
 }
 
@@ -129,18 +141,26 @@ pub fn Flows.is_confined(self, object: Object) -> Bool {
 
 // For a site that the frame can't take, though it doesn't escape. What it holds has to stay with
 // it.
-pub fn Flows.keep_on_heap(edit self, edit routes: Routes, site: Object, reason: Event) {
+pub fn Flows.keep_on_heap(
+  edit self,
+  edit routes: Routes,
+  edit budget: Work,
+  site: Object,
+  reason: Event,
+) {
   proved require site < @sites.size and @is_solved()
   claim never panics except [too_large]
-  claim @extends(old self) and not @is_confined(site) and @is_solved()
+  claim if succeeds {
+    @extends(old self) and not @is_confined(site) and @is_solved()
+  }
 
   // No object gets anywhere new, so the lifetimes that were found before still hold.
-  claim @has_only_outside_from(old @facts.size)
+  claim if succeeds { @has_only_outside_from(old @facts.size) }
 
   ending = Action { position: @sites[site].position, event: reason }
   @sites[site].route = @route_along(edit routes, none, ending, none)
   @newly_escaped.push(site)
-  @solve(edit routes)
+  @solve(edit routes, edit budget)
 }
 
 pub fn Flows.summary(self, parameter_count: Size) -> Summary {
@@ -214,11 +234,11 @@ fn fact_key(node: Node, object: Object) -> u64 {
   (u64(node) << 32) | u64(object)
 }
 
-fn Flows.solve(edit self, edit routes: Routes) {
+fn Flows.solve(edit self, edit routes: Routes, edit budget: Work) {
   proved require @is_consistent()
   claim never panics except [too_large]
-  claim @extends(old self) and @is_solved()
-  claim if (old self).has_only_outside_from(old @handled_facts) {
+  claim if succeeds { @extends(old self) and @is_solved() }
+  claim if succeeds and (old self).has_only_outside_from(old @handled_facts) {
     @has_only_outside_from(old @facts.size)
   }
 
@@ -227,9 +247,9 @@ fn Flows.solve(edit self, edit routes: Routes) {
 
     spec before = self
     if @newly_escaped.pop() is some(object) {
-      @release_fields(edit routes, object)
+      @release_fields(edit routes, edit budget, object)
     } else if @handled_facts < @facts.size {
-      @handle_next_fact(edit routes)
+      @handle_next_fact(edit routes, edit budget)
     } else {
       return
     }
@@ -238,13 +258,18 @@ fn Flows.solve(edit self, edit routes: Routes) {
   }
 }
 
-fn Flows.handle_next_fact(edit self, edit routes: Routes) {
+fn Flows.handle_next_fact(edit self, edit routes: Routes, edit budget: Work) {
   proved require @handled_facts < @facts.size and @has_handled(@handled_facts, 0)
   claim never panics except [too_large]
-  claim @extends(old self) and @has_handled(@handled_facts, 0) and @has_queued_since(old self)
-  claim @has_released_since(old self)
+  claim if succeeds {
+    @extends(old self) and @has_handled(@handled_facts, 0) and @has_queued_since(old self)
+  }
+
+  claim if succeeds { @has_released_since(old self) }
   claim @handled_facts > old @handled_facts
-  claim @facts[old @handled_facts].object != @sites.size or @has_only_outside_from(old @facts.size)
+  claim if succeeds {
+    @facts[old @handled_facts].object != @sites.size or @has_only_outside_from(old @facts.size)
+  }
 
   fact = @facts[@handled_facts]
   @handled_facts += 1
@@ -256,8 +281,9 @@ fn Flows.handle_next_fact(edit self, edit routes: Routes) {
       at < cursor or link.key != fact.node or @has_applied(link.item, fact.object)
     }
 
+    budget.spend(1)
     spec before = self
-    @apply(edit routes, rule, fact)
+    @apply(edit routes, edit budget, rule, fact)
     proof follows_on(start, before, self)
   }
 
@@ -265,12 +291,12 @@ fn Flows.handle_next_fact(edit self, edit routes: Routes) {
 }
 
 // Adds a rule while solving, so it also has to catch up with the facts that were already handled.
-fn Flows.add_late_rule(edit self, edit routes: Routes, node: Node, rule: Rule) {
+fn Flows.add_late_rule(edit self, edit routes: Routes, edit budget: Work, node: Node, rule: Rule) {
   proved require rule.is_direct()
   proved require node < @node_count() and @can_follow(rule)
   claim never panics except [too_large]
-  claim @follows(old self) and @rules.has(node, rule)
-  claim rule is :flow(_, _) or @facts == old @facts
+  claim if succeeds { @follows(old self) and @rules.has(node, rule) }
+  claim if succeeds { rule is :flow(_, _) or @facts == old @facts }
 
   @rules.add(node, rule)
   spec start = self
@@ -281,40 +307,43 @@ fn Flows.add_late_rule(edit self, edit routes: Routes, node: Node, rule: Rule) {
       start.facts[at].node != node or @has_applied(rule, start.facts[at].object)
     }
 
+    budget.spend(1)
     spec before = self
     if index < @handled_facts {
-      @apply_directly(edit routes, rule, @facts[index])
+      @apply_directly(edit routes, edit budget, rule, @facts[index])
       proof follows_on(start, before, self)
       proof nothing_is_undone(before, self)
     }
   }
 }
 
-fn Flows.apply(edit self, edit routes: Routes, rule: Rule, fact: Fact) {
+fn Flows.apply(edit self, edit routes: Routes, edit budget: Work, rule: Rule, fact: Fact) {
   proved require @can_follow(rule) and @accepts(fact)
   claim never panics except [too_large]
-  claim @follows(old self) and @has_applied(rule, fact.object)
-  claim fact.object != @sites.size or @has_only_outside_from(old @facts.size)
+  claim if succeeds { @follows(old self) and @has_applied(rule, fact.object) }
+  claim if succeeds {
+    fact.object != @sites.size or @has_only_outside_from(old @facts.size)
+  }
 
   match rule {
     :load(field, to, action) => if fact.object < @sites.size {
-      node = @field_node(edit routes, fact.object, field.index)
-      @add_late_rule(edit routes, node, :flow(to, action))
+      node = @field_node(edit routes, edit budget, fact.object, field.index)
+      @add_late_rule(edit routes, edit budget, node, :flow(to, action))
     } else {
       @add_fact(to, @load_from_elsewhere(fact.object, field), none, action)
     }
     :store(field, source, action) => if fact.object < @sites.size {
-      node = @field_node(edit routes, fact.object, field.index)
-      @add_late_rule(edit routes, source, :flow(node, action))
+      node = @field_node(edit routes, edit budget, fact.object, field.index)
+      @add_late_rule(edit routes, edit budget, source, :flow(node, action))
     } else {
-      @add_late_rule(edit routes, source, @store_elsewhere(fact.object, field, action))
+      @add_late_rule(edit routes, edit budget, source, @store_elsewhere(fact.object, field, action))
     }
-    else => @apply_directly(edit routes, rule, fact)
+    else => @apply_directly(edit routes, edit budget, rule, fact)
   }
 }
 
 // For the rules that add no others.
-fn Flows.apply_directly(edit self, edit routes: Routes, rule: Rule, fact: Fact) {
+fn Flows.apply_directly(edit self, edit routes: Routes, edit budget: Work, rule: Rule, fact: Fact) {
   proved require rule.is_direct() and @can_follow(rule) and @accepts(fact)
   claim never panics except [too_large]
   claim @follows(old self) and @has_applied(rule, fact.object)
@@ -326,7 +355,11 @@ fn Flows.apply_directly(edit self, edit routes: Routes, rule: Rule, fact: Fact) 
 
   match rule {
     :load(_, _, _) | :store(_, _, _) => panic("apply handles these")
-    :flow(to, action) => @add_fact(to, fact.object, fact.trail, action)
+    :flow(to, action) => {
+      known = @facts.size
+      @add_fact(to, fact.object, fact.trail, action)
+      if @facts.size > known { budget.spend(work.steps_per_fact) }
+    }
     :escape(action, rest) => @escape(edit routes, fact, action, rest)
     :store_in_borrowed(holder, field, position) => {
       @effects.add(:stores(holder, field, @role(fact.object)))
@@ -339,14 +372,22 @@ fn Flows.apply_directly(edit self, edit routes: Routes, rule: Rule, fact: Fact) 
   }
 }
 
-fn Flows.field_node(edit self, edit routes: Routes, site: Object, field: FieldId) -> Node {
+fn Flows.field_node(
+  edit self,
+  edit routes: Routes,
+  edit budget: Work,
+  site: Object,
+  field: FieldId,
+) -> Node {
   proved require site < @sites.size
   claim never panics except [too_large]
-  claim @follows(old self) and @field_nodes.get((site, field)) == result
+  claim if succeeds {
+    @follows(old self) and @field_nodes.get((site, field)) == result
+  }
 
   if @field_nodes.get((site, field)) is some(known) { return known }
   node = @add_field_node(site, field)
-  if not @is_confined(site) { @release_field(edit routes, site, node) }
+  if not @is_confined(site) { @release_field(edit routes, edit budget, site, node) }
   node
 }
 
@@ -411,30 +452,44 @@ fn Flows.escape(edit self, edit routes: Routes, fact: Fact, action: Action, rest
   }
 }
 
-fn Flows.release_fields(edit self, edit routes: Routes, holder: Object) {
+fn Flows.release_fields(edit self, edit routes: Routes, edit budget: Work, holder: Object) {
   proved require holder < @sites.size
   claim never panics except [too_large]
-  claim @follows(old self) and @has_only_outside_from(old @facts.size)
-  claim every node, owner in @owners { owner != holder or @has_released(node) }
+  claim if succeeds {
+    @follows(old self) and @has_only_outside_from(old @facts.size)
+  }
+
+  claim if succeeds {
+    every node, owner in @owners { owner != holder or @has_released(node) }
+  }
 
   var nodes = List<Node>()
   @fields_of.append_to(edit nodes, holder)
   for done, node in nodes {
     invariant every earlier in nodes[..done] { @has_released(earlier) }
 
-    @release_field(edit routes, holder, node)
+    @release_field(edit routes, edit budget, holder, node)
   }
 }
 
 // Whatever an escaped object holds escapes too, and other code may put its own objects there.
-fn Flows.release_field(edit self, edit routes: Routes, holder: Object, node: Node) {
+fn Flows.release_field(
+  edit self,
+  edit routes: Routes,
+  edit budget: Work,
+  holder: Object,
+  node: Node,
+) {
   proved require holder < @sites.size and node < @node_count()
   claim never panics except [too_large]
-  claim @follows(old self) and @has_released(node) and @has_only_outside_from(old @facts.size)
+  claim if succeeds {
+    @follows(old self) and @has_released(node) and @has_only_outside_from(old @facts.size)
+  }
 
   site = @sites[holder]
   @add_late_rule(
     edit routes,
+    edit budget,
     node,
     :escape(Action { position: site.position, event: :held }, site.route),
   )

@@ -153,7 +153,8 @@ fn Flows.add_call(
         @add_rule(call.node(role), :flow(target, Action { position, event: :handed_back }))
       }
       :leaks(role, route) => {
-        @add_rule(call.node(role), :escape(Action { position, event: :passed }, route))
+        event: Event = if route is none { :too_complex } else { :passed }
+        @add_rule(call.node(role), :escape(Action { position, event }, route))
       }
     }
 

@@ -13,6 +13,7 @@ import ./chains { Chains }
 import ./flows { Flows, Node, Object }
 import ./limits { number, too_large }
 import ./values { Span, Value, Values }
+import ./work { Work }
 
 // A range of positions that has all the code where the object is in use.
 pub data Lifetime { start: Position, end: Position }
@@ -75,17 +76,20 @@ pub fn Lifetimes.find(
   traced: ProofOnly<Flows>,
   site: Object,
   made_at: Position,
+  edit budget: Work,
 ) -> Lifetime? {
   proved require @is_for(numbered, traced) and @is_ready_for(site)
   proved require site < traced.sites.size and made_at < numbered.results.size
   claim never panics except [too_large]
-  claim @is_for(numbered, traced) and @is_ready_for(site + 1)
-  claim if result is some(lifetime) { is_long_enough(lifetime, numbered, traced, site, made_at) }
+  claim if succeeds { @is_for(numbered, traced) and @is_ready_for(site + 1) }
+  claim if succeeds and result is some(lifetime) {
+    is_long_enough(lifetime, numbered, traced, site, made_at)
+  }
 
   blocks = numbered.blocks
   home = blocks.block_at[made_at]
   @reaches[home] = Reach { site, end: number(Int(made_at) + 1) }
-  is_reachable_at_new = @mark_reaches(numbered, site, made_at)
+  is_reachable_at_new = @mark_reaches(numbered, site, made_at, edit budget)
   spec marked = self
   lifetime = try @walk(numbered, site, made_at, is_reachable_at_new)
   proof marks_cover_every_use(
@@ -147,14 +151,24 @@ fn Lifetimes.walk(
 
 // Marks where the values that may reach the site's objects are live. Returns whether one of them is
 // live across the `new` itself.
-fn Lifetimes.mark_reaches(edit self, numbered: Values, site: Object, made_at: Position) -> Bool {
+fn Lifetimes.mark_reaches(
+  edit self,
+  numbered: Values,
+  site: Object,
+  made_at: Position,
+  edit budget: Work,
+) -> Bool {
   proved require @fits(numbered) and site < @seen_holders.size and made_at < numbered.results.size
   proved require @pending.is_empty() and @has_seen_only_below(site)
   claim never panics
-  claim @fits(numbered) and @pending.is_empty() and @has_seen_only_below(site + 1)
+  claim if succeeds {
+    @fits(numbered) and @pending.is_empty() and @has_seen_only_below(site + 1)
+  }
+
   claim are_widened(old @reaches, @reaches, site)
-  claim @has_marked_holders(numbered, site, -1)
-    and @has_marked_spans(numbered, site, made_at, result)
+  claim if succeeds {
+    @has_marked_holders(numbered, site, -1) and @has_marked_spans(numbered, site, made_at, result)
+  }
 
   var is_reachable_at_new = false
   @seen_holders[site] = site
@@ -181,13 +195,15 @@ fn Lifetimes.mark_reaches(edit self, numbered: Values, site: Object, made_at: Po
         at < nodes or link.key != holder or @has_marked(numbered, site, link.item)
       }
 
+      budget.spend(1)
+
       // A node that's neither a field nor a value is inside a call, and ends with its arguments.
       if @owners[node] is some(owner) and replace(edit @seen_holders[owner], site) != site {
         @pending.push(owner)
       }
 
       if node < numbered.count and replace(edit @seen_nodes[node], site) != site {
-        if mark_spans(edit @reaches, @spans_of, numbered, node, site, made_at) {
+        if mark_spans(edit @reaches, @spans_of, numbered, node, site, made_at, edit budget) {
           is_reachable_at_new = true
         }
       }
@@ -205,13 +221,16 @@ inline fn mark_spans(
   value: Value,
   site: Object,
   made_at: Position,
+  edit budget: Work,
 ) -> Bool {
   proved require reaches.size == numbered.blocks.count() and made_at < numbered.results.size
   proved require value < spans_of.newest.size and lists_spans(spans_of, numbered.spans)
   claim never panics
   claim are_widened(old reaches, reaches, site)
-  claim every span in numbered.spans {
-    span.value != value or is_marked(reaches, numbered, span, site, made_at, result)
+  claim if succeeds {
+    every span in numbered.spans {
+      span.value != value or is_marked(reaches, numbered, span, site, made_at, result)
+    }
   }
 
   var is_live_across = false, spans = spans_of.cursor(value)
@@ -223,6 +242,7 @@ inline fn mark_spans(
         or is_marked(reaches, numbered, span, site, made_at, is_live_across)
     }
 
+    budget.spend(1)
     span = numbered.spans[index]
     reaches[span.block].widen(site, span)
     if value != numbered.results[made_at] and span.start <= made_at < span.end {

@@ -21,6 +21,7 @@ pub table Event            | is_ending: Bool | message: Str {
   stored_in_callers_object | true            | "it's stored in an object that the caller has"
   outlives_turn            | true            | "it may still be in use when a loop makes the next one"
   overflows_frame          | true            | "the frame may have no room left for it"
+  too_complex              | true            | "the function that has it was too complex to analyze"
 }
 
 pub data Step { place: Place, event: Event }

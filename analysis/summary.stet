@@ -18,7 +18,7 @@ pub type Effect =
   | reaches(holder: Role, field: Field, held: Role)
   | stores(holder: Role, field: Field, source: Role)
   | returns(Role)
-  | leaks(Role, route: Route)
+  | leaks(Role, route: Route?)  // There's no route if the function was given up.
 
 pub spec fn Effect.has_roles_below(self, count: Int) -> Bool {
   match self {
@@ -40,6 +40,20 @@ pub spec fn count_changes(effects: [Effect]) -> Int {
 }
 
 pub fn Summary.empty() -> Summary { Summary {} }
+
+// For a function that was given up. Like unknown code, it may keep whatever it's given, and may
+// return anything on the heap.
+pub fn Summary.unknown(parameter_count: Size) -> Summary {
+  claim never panics except [too_large]
+  claim result.fits(parameter_count) and result.effects.has(:returns(outside))
+  claim every role in 1..=parameter_count {
+    result.effects.any(effect => effect is :leaks(leaked, _) and leaked == role)
+  }
+
+  var effects = List.filled_by(parameter_count, index => Effect.leaks(number(index + 1), none))
+  effects.push(:returns(outside))
+  Summary { effects }
+}
 
 // Leaves out the objects that are only looked at. Without that, a function near the top of a
 // program would have every load that's made below it.

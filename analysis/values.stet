@@ -9,6 +9,7 @@ import ../well_formed
 import ./blocks { Blocks }
 import ./chains { Chains }
 import ./limits { number, too_large, unreached }
+import ./work { Work }
 
 pub type Value = u32
 
@@ -85,18 +86,24 @@ pub fn Values.operands(self, position: Int) -> [Value] {
   @operand_values[@first_operand[position]..@first_operand[position + 1]]
 }
 
-pub fn Values.new(module: Module, function: Function) -> Values {
+pub fn Values.new(module: Module, function: Function, edit budget: Work) -> Values {
   proved require well_formed.is_in_range(module, function)
-  claim result.fits(module, function)
+  claim if succeeds { result.fits(module, function) }
 
-  Values.in_blocks(module, function, Blocks(function.code))
+  budget.spend(function.registers.size)
+  Values.in_blocks(module, function, Blocks(function.code), edit budget)
 }
 
-fn Values.in_blocks(module: Module, function: Function, take blocks: Blocks) -> Values {
+fn Values.in_blocks(
+  module: Module,
+  function: Function,
+  take blocks: Blocks,
+  edit budget: Work,
+) -> Values {
   proved require well_formed.is_in_range(module, function)
     and blocks.block_at.size == function.code.size
   claim never panics except [too_large, unreached]
-  claim result.fits(module, function)
+  claim if succeeds { result.fits(module, function) }
 
   var registers = List<Register>(), first_operand = List<u32>()
   registers.reserve(2 * function.code.size)
@@ -106,6 +113,7 @@ fn Values.in_blocks(module: Module, function: Function, take blocks: Blocks) -> 
     invariant first_operand.size == done + 1 and first_operand[done] == registers.size
 
     add_operands(edit registers, module, function, instruction)
+    budget.spend(1 + registers.size - first_operand[done])
     first_operand.push(number(registers.size))
   }
 
@@ -117,7 +125,7 @@ fn Values.in_blocks(module: Module, function: Function, take blocks: Blocks) -> 
     operand_values: List.filled(registers.size, null),
   }
 
-  values.number_all(function, registers)
+  values.number_all(function, registers, edit budget)
   values
 }
 
@@ -166,11 +174,18 @@ spec fn names_registers_below(instruction: Instruction, count: Int) -> Bool {
 
 // Finds the live reference registers at the start of each block, by walking back from each use. It
 // takes time for the live ranges alone, and not for every register in every block.
-fn Values.find_inherited(self, function: Function, registers: [Register]) -> Chains<Register> {
+fn Values.find_inherited(
+  self,
+  function: Function,
+  registers: [Register],
+  edit budget: Work,
+) -> Chains<Register> {
   proved require @can_number(function, registers)
   claim never panics except [too_large]
-  claim result.newest.size == @blocks.count()
-  claim every link in result.links { link.item < function.registers.size }
+  claim if succeeds { result.newest.size == @blocks.count() }
+  claim if succeeds {
+    every link in result.links { link.item < function.registers.size }
+  }
 
   var inherited = Chains<Register>(@blocks.count())
   var reads = Chains<u32>(function.registers.size), writes = Chains<u32>(function.registers.size)
@@ -206,6 +221,7 @@ fn Values.find_inherited(self, function: Function, registers: [Register]) -> Cha
     while pending.pop() is some(block) {
       invariant every block in pending { block < @blocks.count() }
 
+      budget.spend(1)
       if live[block] == register { continue }
       live[block] = register
       inherited.add(block, number(register))
@@ -235,12 +251,12 @@ spec fn Values.agrees_with(self, progress: Progress) -> Bool {
     and every arrival in progress.arrivals { (arrival.value else null) < @count }
 }
 
-fn Values.number_all(edit self, function: Function, registers: [Register]) {
+fn Values.number_all(edit self, function: Function, registers: [Register], edit budget: Work) {
   proved require @can_number(function, registers) and @count > function.signature.parameters.size
   claim never panics except [too_large, unreached]
   claim @count >= old @count and @first_operand == old @first_operand
 
-  inherited = @find_inherited(function, registers)
+  inherited = @find_inherited(function, registers, edit budget)
   var progress = Progress {
     held: List.filled(function.registers.size, null),
     arrivals: List.filled(inherited.links.size, Arrival {}),

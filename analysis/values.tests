@@ -6,7 +6,8 @@ fn values_of(body: Str) -> Values {
   header = "class P \{ }\nextern use(P)\nfn f(p: P, n: int) \{\nvar q: P\n"
   module = assembly.parse("{header}{body.replace(";", "\n")}\n}")
   verifier.verify(module)
-  Values(module, module.functions[0])
+  var budget = Work.unlimited()
+  Values(module, module.functions[0], edit budget)
 }
 
 fn Values.sources(self, value: Value) -> List<Value> {

@@ -5,6 +5,7 @@ must only panic explicitly
 import ../analysis/confinement { Finding, words_of }
 import ../analysis/limits { number, too_large, was_split }
 import ../analysis/values { Values }
+import ../analysis/work { Work }
 import ../bytecode { Function, Instruction, Module, Register, Type }
 import ../well_formed
 import ./layout { Tenant }
@@ -23,17 +24,25 @@ pub fn rewrite(
   numbered: Values,
   findings: [Finding],
   split_limits: SplitLimits,
+  edit budget: Work,
 ) -> List<Storage> {
   proved require numbered.fits(module, function) and confinement.covers(findings, function)
   proved require confinement.fit_in_frame(module, findings)
 
   // Exactly the objects that escape are left on the heap, in the report and in the code.
-  claim follows_fates(findings, result)
-  claim heap_news(function.code).size == findings.count(finding => finding.fate is :escapes(_))
+  claim if succeeds { follows_fates(findings, result) }
+  claim if succeeds {
+    heap_news(function.code).size == findings.count(finding => finding.fate is :escapes(_))
+  }
 
   // Each `new` in the frame has the words that are reported, which nothing else has meanwhile.
-  claim are_kept_apart(module, findings, result, function.frame_words)
-  claim every instruction in function.code { is_placed(function, findings, result, instruction) }
+  claim if succeeds {
+    are_kept_apart(module, findings, result, function.frame_words)
+  }
+
+  claim if succeeds {
+    every instruction in function.code { is_placed(function, findings, result, instruction) }
+  }
 
   // Splitting moves instructions, so until the frame is laid out, an offset is a finding's index.
   var storage = mark_confined(edit function, findings)
@@ -46,9 +55,10 @@ pub fn rewrite(
 
     if not storage.any(each => each is :frame(_)) { break }
     splits = if round == 0 {
-      splitting.split_objects(module, edit function, numbered, split_limits.width)
+      splitting.split_objects(module, edit function, numbered, split_limits.width, edit budget)
     } else {
-      splitting.split_objects(module, edit function, Values(module, function), split_limits.width)
+      renumbered = Values(module, function, edit budget)
+      splitting.split_objects(module, edit function, renumbered, split_limits.width, edit budget)
     }
 
     for split in splits { storage[split.offset] = :registers(split.first) }
@@ -58,6 +68,19 @@ pub fn rewrite(
   function.frame_words = lay_out_frame(module, findings, edit storage)
   fill_in_offsets(edit function.code, storage)
   storage
+}
+
+// For a function whose objects all escape. Any frame that it had is dropped.
+pub fn leave_on_heap(edit function: Function, findings: [Finding]) -> List<Storage> {
+  proved require confinement.covers(findings, function)
+  proved require every finding in findings { finding.fate is :escapes(_) }
+  claim never panics except [too_large]
+  claim follows_fates(findings, result) and heap_news(function.code).size == findings.size
+  claim function.frame_words == 0
+    and every instruction in function.code { instruction is not :new_in_frame(_, _) }
+
+  function.frame_words = 0
+  mark_confined(edit function, findings)
 }
 
 // Whether any of the objects that were split may have held another.

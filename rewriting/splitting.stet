@@ -7,6 +7,7 @@
 import graph { UnionFind }
 import ../analysis/limits { number, too_large, wrong_class }
 import ../analysis/values { Value, Values }
+import ../analysis/work { Work }
 import ../bytecode { Function, Instruction, Module, Register }
 import ../well_formed
 
@@ -20,12 +21,13 @@ pub fn split_objects(
   edit function: Function,
   numbered: Values,
   max_fields: Size,
+  edit budget: Work,
 ) -> List<Split> {
   proved require numbered.fits(module, function)
   claim never panics except [too_large, wrong_class]
   claim well_formed.is_in_range(module, function)
     and (old function.registers).is_prefix_of(function.registers)
-  claim every split in result {
+  claim fails or every split in result {
     (old function.code).any(each => each is :new_in_frame(_, offset) and offset == split.offset)
   }
 
@@ -38,7 +40,7 @@ pub fn split_objects(
     if field_count(module, function, target) > max_fields { continue }
     made = numbered.results[position]
     if made != values.null and not groups.is_simple[groups.of[made]] { continue }
-    first = add_field_registers(module, edit function, target)
+    first = add_field_registers(module, edit function, target, edit budget)
     if made != values.null { first_of_group[groups.of[made]] = first }
     splits.push(Split { offset, first })
   }
@@ -116,17 +118,24 @@ fn field_count(module: Module, function: Function, object: Register) -> Size {
 }
 
 // If the object's register has a name, such as p, a field's is like p_x%7.
-fn add_field_registers(module: Module, edit function: Function, object: Register) -> Register {
+fn add_field_registers(
+  module: Module,
+  edit function: Function,
+  object: Register,
+  edit budget: Work,
+) -> Register {
   proved require well_formed.holds_object(module, function, object)
   claim never panics except [too_large]
   claim has_more_registers(old function, function)
 
   first = number(function.registers.size)
   for field in module.classes[function.class_of(object)].fields {
+    budget.spend(1)
     register = number(function.registers.size)
     function.registers.push(field.holds)
     if function.register_names.get(object) is some(name) and not name.is_empty() {
       field_name = "{name}_{field.name}%{register}"
+      budget.spend(field_name.size / work.name_bytes_per_step)
       function.register_names.grow_to(Int(register) + 1, "")
       function.register_names[register] = field_name
     }

@@ -7,13 +7,20 @@ import ../escape
 import ../verifier
 
 fn check(shape: Shape, count: Size, on_heap: Int, first_route: Int) {
-  optimized = escape.optimize(assembly.parse(shape.source(count)))
+  optimized = escape.optimize(assembly.parse(shape.source(count)), work_limit: none)
   verifier.verify(optimized.module)
   kept = optimized.allocations.filter(allocation => allocation.storage == :heap)
   if kept.size != on_heap { panic("{shape.name} left {kept.size} objects on the heap") }
 
   steps = if kept.first() is some(first) { optimized.route(first).size } else { 0 }
   if steps != first_route { panic("{shape.name} has a first route of {steps} steps") }
+}
+
+fn check_not_given_up(shape: Shape, count: Size) {
+  module = assembly.parse(shape.source(count))
+  if escape.optimize(module) != escape.optimize(module, work_limit: none) {
+    panic("the default limit on work changes the answer for {shape.name}")
+  }
 }
 
 fn main() {
@@ -27,4 +34,15 @@ fn main() {
   check(:crowded_field, 500, on_heap: 0, first_route: 0)
   check(:crowded_escape, 200_000, on_heap: 200_000, first_route: 4)
   check(:wide_class, 60_000, on_heap: 0, first_route: 0)
+
+  check_not_given_up(:drawing, 40_000)
+  check_not_given_up(:one_function, 40_000)
+  check_not_given_up(:call_chain, 200_000)
+  check_not_given_up(:call_ring, 200_000)
+  check_not_given_up(:tangled_calls, 100)
+  check_not_given_up(:tree_rewrite, 10)
+  check_not_given_up(:linked_chain, 500)
+  check_not_given_up(:crowded_field, 500)
+  check_not_given_up(:crowded_escape, 200_000)
+  check_not_given_up(:wide_class, 60_000)
 }

@@ -7,7 +7,7 @@ import ../bytecode { Module }
 import ../escape
 import ../machine { Machine, Memory }
 import ../verifier
-import ./generator { Calls, damaged_module, random_module }
+import ./generator { Calls, Classes, damaged_module, random_module }
 
 // The worst unknown code: it keeps every object that it can reach, looks at them all on each call,
 // rewires them, and hands them back. It numbers objects as it finds them, so that runs compare.
@@ -101,8 +101,11 @@ fn run(module: Module) -> Run {
 
 // Returns the runs before and after.
 fn compare(module: Module, split_depth: Size = 8, split_width: Size = 64) -> (Run, Run) {
-  optimized = escape.optimize(module, split_depth, split_width)
-  (before, after) = (run(module), run(optimized.module))
+  compare_runs(escape.optimize(module, split_depth, split_width))
+}
+
+fn compare_runs(optimized: escape.Optimized) -> (Run, Run) {
+  (before, after) = (run(optimized.original), run(optimized.module))
   expect after.faults == before.faults
   expect after.seen == before.seen
   expect after.heap_allocations <= before.heap_allocations
@@ -135,6 +138,13 @@ test "so does one whose functions pass trees of objects" (seed: u32, calls: Call
 
 test "so does one that's optimized twice" (seed: u32, calls: Calls) {
   _ = compare(escape.optimize(random_module(seed, calls)).module)
+}
+
+test "so does one that has functions given up" (seed: u32, calls: Calls, classes: Classes) {
+  module = random_module(seed, calls, classes)
+  for work_limit in generator.work_limits {
+    _ = compare_runs(escape.optimize(module, work_limit: work_limit))
+  }
 }
 
 fn is_accepted(module: Module) -> Bool {

@@ -19,6 +19,9 @@ const declarations = `
 
 const types: List<Type> = [:int, :object(0), :object(1), :object(2), :object(3)]
 
+// These run out at every stage of a random module's functions.
+pub const work_limits: List<u32> = [0, 3, 4, 6, 8, 11, 15, 25]
+
 // A function only calls later ones under `forward`.
 pub type Calls = no_calls | forward | recursive
 

@@ -1,6 +1,7 @@
 import graph
 import ../bytecode { Function, Instruction, Module, Register }
 import ../escape { Event, Optimized, Step }
+import ../helpers { is_given_up }
 import ./generator { Calls, Classes, random_module }
 import ./plain { Object, Plain, Store }
 
@@ -8,6 +9,7 @@ fn can_do(instruction: Instruction, event: Event) -> Bool {
   is_call = instruction is :call(_, :function(_), _)
   match event {
     :made | :held | :outlives_turn | :overflows_frame => instruction is :new(_)
+    :too_complex => is_call or instruction is :new(_)
     :stored => instruction is :store(_, _, _)
     :loaded => instruction is :load(_, _, _)
     :passed | :stored_by_call | :handed_back => is_call
@@ -70,7 +72,8 @@ fn follows(module: Module, before: Step, step: Step) -> Bool {
   is_call = instruction is :call(_, :function(_), _)
   var starts = List<Spot>()
   match before.event {
-    :made | :held if step.event == :outlives_turn => return step.place == before.place
+    :made | :held if step.event.is_ending and instruction is :new(_) =>
+      return step.place == before.place
     :made | :held | :loaded | :handed_back => {
       target = instruction_at(module, before).target() else return false
       starts.push((before.place.position + 1, target))
@@ -107,6 +110,11 @@ fn check_route(module: Module, optimized: Optimized, steps: [Step]) {
       followed = type_at(module, step)
     }
 
+    if step.event == :too_complex {
+      blamed = if instruction is :call(_, :function(callee), _) { callee } else { function }
+      expect is_given_up(optimized, blamed)
+    }
+
     if type_at(module, step) is some(holds) { expect holds == followed }
     if step.event == :passed and instruction is :call(_, :function(callee), _) { function = callee }
   }
@@ -131,8 +139,18 @@ test "each object on the heap has a route that matches the code" (
   calls: Calls,
   classes: Classes,
 ) {
+  check_routes(escape.optimize(random_module(seed, calls, classes)))
+}
+
+test "so does each that a limit on work leaves there" (seed: u32, calls: Calls, classes: Classes) {
   module = random_module(seed, calls, classes)
-  optimized = escape.optimize(module)
+  for work_limit in generator.work_limits {
+    check_routes(escape.optimize(module, work_limit: work_limit))
+  }
+}
+
+fn check_routes(optimized: Optimized) {
+  module = optimized.original
   made = module.functions.sum(function => function.code.count(each => each is :new(_)))
   expect optimized.allocations.size == made
   for allocation in optimized.allocations {
@@ -226,7 +244,7 @@ fn Follower.advance(edit self, module: Module, step: Step) {
     // Only the function that made an object lets it out by returning it.
     :returned | :outlives_turn => expect @calls.is_empty()
     :stored_in_global | :passed_to_unknown => {}
-    :overflows_frame => panic("these modules are far too small")
+    :overflows_frame | :too_complex => panic("these modules are far too small")
     :made => panic("only the first step makes the object")
   }
 }

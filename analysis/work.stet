@@ -1,0 +1,48 @@
+// Counts the steps that are spent on a group of functions, so that it can be given up.
+//
+// A step takes a short, fixed time and a few words of memory. A loop that can run more often than
+// the code is long has to spend some, unless it only goes once over what earlier steps have made.
+
+import ../bytecode { FunctionId, Module }
+import ./limits { number, too_large }
+
+// What takes more than one step. A summary's effects are kept until the whole module is done.
+pub const steps_per_fact = 4
+pub const steps_per_kept_effect = 20
+pub const name_bytes_per_step = 16
+
+pub data TooComplex {}
+
+pub type Work { left: Int? }  // It's none if there's no limit.
+
+// A small recursion can take far more steps for its size than a large one could be allowed, so only
+// the first part of a group's size counts in full. A fixed extra amount for each group wouldn't do,
+// since a module of tiny functions would get it many times over.
+const first_part = 1000
+const rest_divisor = 20
+
+// `limit` is the steps for each instruction, register and call argument that the group has.
+pub fn Work.new(module: Module, group: [FunctionId], limit: u32?) -> Work {
+  proved require every id in group { id < module.functions.size }
+  claim never panics except [too_large]
+
+  steps_each = limit else return Work.unlimited()
+  var size = u32(0)
+  for id in group {
+    function = module.functions[id]
+    size = number(size + function.code.size + function.registers.size + function.arguments.size)
+  }
+
+  first = min(Int(size), first_part)
+  Work { left: (first + (size - first) / rest_divisor) * steps_each }
+}
+
+pub fn Work.unlimited() -> Work { Work { left: none } }
+
+pub inline fn Work.spend(edit self, steps: Int) fails TooComplex {
+  proved require steps >= 0
+
+  left = @left else return
+  if steps > left { fail TooComplex {} }
+  @left = left - steps
+}

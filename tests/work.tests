@@ -1,0 +1,133 @@
+// What happens to a function that passes the limit on work, and to its callers.
+
+import tasks
+import ../assembly
+import ../bench/shapes { Shape }
+import ../bytecode { Extern, Function, Module, Signature, Type }
+import ../escape { Optimized }
+import ../helpers { is_given_up, module_with, outcomes }
+import ./generator { Calls, Classes, random_module }
+
+test "a caller only keeps what it passes to a function that's given up" {
+  caller = `
+    fn caller(n: int) {
+      var t: Tree, u: Tree, p: Point
+      t = new Tree
+      u = new Tree
+      t.c7 = u
+      rewrite(t, n)
+      p = new Point
+      n = p.x
+      return
+    }
+    `
+
+  optimized = escape.optimize(assembly.parse(Shape.tree_rewrite.source(100) + caller))
+  expect outcomes(optimized)[1..]
+    == ["too_complex caller+3", "stored caller+2, held caller+0, too_complex caller+3", "registers"]
+}
+
+test "a limit of 0 leaves every object on the heap" {
+  body = "p = new Point; p.x = n; n = p.y; p = new Point; r = new Rect; r.size = p; @selection = r"
+  expect outcomes(escape.optimize(module_with(body), work_limit: 0))
+    == ["too_complex main+0", "too_complex main+3", "too_complex main+4"]
+}
+
+test "a function that's given up loses the frame that it came with" {
+  optimized = escape.optimize(module_with("frame 2; p = new Point at 0"), work_limit: 0)
+  expect optimized.module == module_with("p = new Point")
+  expect outcomes(optimized) == ["too_complex main+0"]
+}
+
+test "a limit of 0 changes no other code" (seed: u32, calls: Calls) {
+  module = random_module(seed, calls)
+  optimized = escape.optimize(module, work_limit: 0)
+  expect optimized.module == module
+  for id in 0..module.functions.size { expect is_given_up(optimized, id) }
+}
+
+test "the default limit gives up no random function, and nor does the highest" (
+  seed: u32,
+  calls: Calls,
+) {
+  module = random_module(seed, calls)
+  unlimited = escape.optimize(module, work_limit: none)
+  expect escape.optimize(module) == unlimited
+  expect escape.optimize(module, work_limit: u32.max_value()) == unlimited
+}
+
+// Has every call of these functions go to unknown code instead.
+fn with_externs_for(take module: Module, ids: [Int]) -> Module {
+  for id in ids {
+    extern = u32(module.externs.size)
+    module.externs.push(Extern { name: "e{id}", signature: module.functions[id].signature })
+    for edit function in module.functions {
+      for edit instruction in function.code {
+        if instruction is :call(target, :function(callee), first) and callee == id {
+          instruction = :call(target, :extern(extern), first)
+        }
+      }
+    }
+  }
+
+  module
+}
+
+fn storage_in(optimized: Optimized, id: Int) -> List<escape.Storage> {
+  optimized.allocations.filter(each => each.place.function == id).map(each => each.storage)
+}
+
+fn given_up(optimized: Optimized) -> List<Int> {
+  ids = List.filled_by(optimized.module.functions.size, id => id)
+  ids.filter(id => is_given_up(optimized, id))
+}
+
+test "other functions are optimized as if those that were given up were unknown code" (
+  seed: u32,
+  calls: Calls,
+  classes: Classes,
+) {
+  module = random_module(seed, calls, classes)
+  for work_limit in generator.work_limits {
+    optimized = escape.optimize(module, work_limit: work_limit)
+    lost = given_up(optimized)
+    if lost.any(id => storage_in(optimized, id).is_empty()) { continue }
+    expected = escape.optimize(with_externs_for(module, lost), work_limit: none)
+    for id in 0..module.functions.size {
+      if not lost.has(id) { expect storage_in(optimized, id) == storage_in(expected, id) }
+    }
+  }
+}
+
+test "those limits often give up some of a random module's functions, but not all" {
+  mixed = List.filled_by(100, seed => {
+    optimized = escape.optimize(random_module(seed, :forward), work_limit: 8)
+    0 < given_up(optimized).size < optimized.module.functions.size
+  })
+
+  expect mixed.count(it_is => it_is) > 25
+}
+
+test "a small recursion isn't given up for having many callers" {
+  spin = "fn spin(p: Point) \{; spin(p); plot(p); return; }"
+  optimized = escape.optimize(module_with("p = new Point; {"spin(p);".repeat(20_000)}", spin))
+  expect outcomes(optimized) == ["passed main+1, passed_to_unknown spin+1"]
+}
+
+test "calls that share one long list of arguments don't take memory for each" {
+  types = List<Type>.filled(3000, :object(0))
+  callee = Function {
+    name: "callee",
+    signature: Signature { parameters: types },
+    registers: types,
+    code: [:leave(none)],
+  }
+
+  var module = module_with("p = new Point")
+  module.functions.push(callee)
+  edit main = module.functions[0]
+  main.arguments = List.filled(3000, u32(2))
+  for _ in 0..3000 { main.code.insert(1, :call(none, :function(1), 0)) }
+  limits = tasks.Limits { memory: 32 << 20 }
+  expect tasks.isolated(limits, () => outcomes(escape.optimize(module))) == ["too_complex main+0"]
+}
