@@ -6,10 +6,11 @@ import ../bench/shapes { Shape }
 import ../escape
 import ../verifier
 
-// Panics unless the shape is optimized within 5 s and 500 MB, to a module that verifies.
+// Panics unless the shape is optimized within 5 s and 500 MB, to a module that verifies. A script
+// is a development build, which takes three times as long as a release.
 fn check(shape: Shape, count: Size) {
   module = assembly.parse(shape.source(count))
-  limits = tasks.Limits { cpu: :total(5s), memory: 500_000_000 }
+  limits = tasks.Limits { cpu: :total(5s * 3), memory: 500_000_000 }
   optimized = tasks.isolated(
     limits,
     () => escape.optimize(module).module,
