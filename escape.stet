@@ -30,13 +30,19 @@ pub type Optimized {
 // `work_limit` is how many steps a function may take for each of its first 1,000 instructions,
 // registers and call arguments, and for every 20 after those. A function that needs more is given
 // up, and treated as unknown code. With none, there's no limit.
+//
+// `frame_limit` is the most words that a frame may have. Objects that don't fit stay on the heap.
 pub fn optimize(
   take module: Module,
   split_depth: Size = 8,
   split_width: Size = 64,
   work_limit: u32? = 2000,
+  frame_limit: u32 = 1024,
 ) -> Optimized fails verifier.Invalid {
   claim succeeds == well_formed.module(old module)
+  claim if succeeds {
+    every function in result.module.functions { function.frame_words <= frame_limit }
+  }
 
   verifier.verify(module)
   split = SplitLimits { depth: split_depth, width: split_width }
