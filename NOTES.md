@@ -1,9 +1,7 @@
 # Notes
 
 ## Open questions about the spec
-- **Should frames have a limit?** They have none below 2^32 words, so a wide class or a deep
-  recursion can overflow a runtime's stack where the original used the heap. With a limit from the
-  runtime, the objects past it would stay on the heap.
+None.
 
 ## What must always hold
 1. The optimized module does what the original did: the same results, the same calls to unknown
@@ -12,10 +10,12 @@
    and so does everything it holds.
 3. Two objects that can exist together never share storage.
 4. A field that hasn't been written reads as zero, even in storage that was used before.
-5. Objects that stay local really do leave the heap, unless the limit on work keeps them there.
+5. Objects that stay local really do leave the heap, unless their function, or one that they're
+   passed to, is too complex, or a frame has no room for them or their holder.
 6. Every object that's left on the heap has a route, from its `new` to where it escapes, and each
    step names an instruction that does what the step says.
 7. A malformed module is refused with the place and the reason. It never crashes the caller.
+8. No frame is larger than the limit. The other rules hold whatever the limits are.
 
 ## Other rules
 - "Returned" means by the function that made the object. One that's lent to a helper, which hands it
@@ -28,9 +28,12 @@
 - Objects are split into registers up to 8 levels of nesting and 64 fields each. Deeper or wider
   ones go in the frame, as does what they hold. `optimize`'s `split_depth` and `split_width` change
   that.
-- A frame's size is in the function's `frame_words`. Its only limit is that number's 32 bits. Once
-  a function's `new`s add up to more words than that, in the order of the code and wherever each one
-  goes, the rest stay on the heap, with a route that says so.
+- A frame's size is in the function's `frame_words`, which has 32 bits. Once a function's `new`s add
+  up to more words than that, in the order of the code and wherever each one goes, the rest stay on
+  the heap for lack of room. If its frame, or another in its recursion, is still over the limit, that
+  rough count is dropped, and only the rule in README.md applies.
+- An object that's turned away from a frame isn't let back in, even if others later leave it room.
+- Each time that a frame is laid out again, its function's work is done and counted again.
 - An object that the input already has in a frame is judged like any other `new`, and the old frame
   is dropped, so the output can be optimized again.
 - A `new` that can never run is removed, and reported as in registers. If it's too wide for that,

@@ -47,7 +47,7 @@ pub fn optimize(
   verifier.verify(module)
   split = SplitLimits { depth: split_depth, width: split_width }
   (rewritten, allocations, found_routes) =
-    optimizer.run(module, optimizer.Limits { split, work: work_limit })
+    optimizer.run(module, optimizer.Limits { split, work: work_limit, frame: frame_limit })
   Optimized { original: module, module: rewritten, allocations, routes: found_routes }
 }
 

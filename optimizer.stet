@@ -10,6 +10,7 @@ import ./analysis/routes { Route, Routes }
 import ./analysis/values { Values }
 import ./analysis/work { TooComplex, Work }
 import ./bytecode { ClassId, Function, FunctionId, Module, Place }
+import ./rewriting/layout { NoRoom }
 import ./rewriting/rewrite { SplitLimits, Storage }
 import ./well_formed
 
@@ -22,29 +23,54 @@ pub type Allocation {
 }
   claim (@storage is :heap) == (@route is not none)
 
-pub data Limits { split: SplitLimits, work: u32? }
+pub data Limits { split: SplitLimits, work: u32?, frame: u32 }
+
+// A `new` that its frame had no room for. Only the earliest kind is turned away on each try, since
+// a holder takes what it holds with it, which may leave room for the later kinds.
+type Misfit { place: Place, kind: MisfitKind }
+type MisfitKind = too_large_alone | holder | other
+
+fn Misfit.new(module: Module, id: FunctionId, finding: Finding, frame_limit: u32) -> Misfit {
+  proved require finding.class < module.classes.size
+
+  place = Place { function: id, position: finding.position }
+  if module.classes[finding.class].words() > frame_limit {
+    return Misfit { place, kind: :too_large_alone }
+  }
+
+  Misfit { place, kind: if finding.is_holder { :holder } else { :other } }
+}
 
 // The functions that have been rewritten so far, and what became of their `new`s.
-type Optimizer { examiner: Examiner, functions: List<Function>, allocations: List<Allocation> = [] }
+type Optimizer {
+  limits: Limits,
+  examiner: Examiner,
+  functions: List<Function>,
+  allocations: List<Allocation> = [],
+}
 
 spec fn Optimizer.is_for(self, module: Module) -> Bool {
-  @examiner.is_for(module) and @functions.size == module.functions.size
+  @examiner.is_for(module)
+    and @functions.size == module.functions.size
+    and every function in @functions { function.frame_words <= @limits.frame }
 }
 
 // Returns the new module, and its allocations in the order of the original code.
 pub fn run(module: Module, limits: Limits) -> (Module, List<Allocation>, Routes) {
   proved require well_formed.module(module)
+  claim every function in result.0.functions { function.frame_words <= limits.frame }
 
   (examiner, groups) = confinement.start(module)
   var optimizer = Optimizer {
+    limits,
     examiner,
     functions: List.filled(module.functions.size, Function { name: "" }),
   }
 
   for index in 0..groups.count {
-    invariant optimizer.is_for(module)
+    invariant optimizer.is_for(module) and optimizer.limits == limits
 
-    optimizer.optimize_group(module, groups.members(index), limits)
+    optimizer.optimize_group(module, groups.members(index))
   }
 
   optimizer.allocations.sort_by_int(allocation => allocation.place.function)
@@ -58,13 +84,13 @@ pub fn run(module: Module, limits: Limits) -> (Module, List<Allocation>, Routes)
   (rewritten, take optimizer.allocations, take optimizer.examiner.routes)
 }
 
-fn Optimizer.optimize_group(edit self, module: Module, group: [FunctionId], limits: Limits) {
+fn Optimizer.optimize_group(edit self, module: Module, group: [FunctionId]) {
   proved require @is_for(module) and every id in group { id < module.functions.size }
-  claim @is_for(module)
+  claim @is_for(module) and @limits == old @limits
 
-  var budget = Work(module, group, limits.work)
+  var budget = Work(module, group, @limits.work)
   first_allocation = @allocations.size
-  @rewrite_group(module, group, limits, edit budget) catch TooComplex(_) {
+  @rewrite_group(module, group, edit budget) catch TooComplex(_) {
     @allocations.truncate(first_allocation)
     for id in group {
       invariant @is_for(module)
@@ -77,26 +103,66 @@ fn Optimizer.optimize_group(edit self, module: Module, group: [FunctionId], limi
   }
 }
 
-fn Optimizer.rewrite_group(
+// Whether a frame fits is only known once its objects have been split. Those that are turned away
+// then change what escapes, in the whole of a recursion, so the group is examined again.
+fn Optimizer.rewrite_group(edit self, module: Module, group: [FunctionId], edit budget: Work) {
+  proved require @is_for(module) and every id in group { id < module.functions.size }
+  claim @is_for(module) and @limits == old @limits
+
+  first_allocation = @allocations.size
+  var turned_away = Set<Place>()
+  loop {
+    invariant @is_for(module)
+
+    misfits = @try_group(module, group, turned_away, edit budget)
+    first = misfits.min_by(misfit => Int(misfit.kind)) else return
+    for misfit in misfits {
+      if misfit.kind == first.kind { turned_away.add(misfit.place) }
+    }
+
+    @allocations.truncate(first_allocation)
+  }
+}
+
+// The group is only finished if there are no misfits.
+fn Optimizer.try_group(
   edit self,
   module: Module,
   group: [FunctionId],
-  limits: Limits,
+  turned_away: Set<Place>,
   edit budget: Work,
-) {
+) -> List<Misfit> {
   proved require @is_for(module) and every id in group { id < module.functions.size }
-  claim @is_for(module)
+  claim @is_for(module) and @limits == old @limits
 
-  @examiner.settle(module, group, edit budget)
+  @examiner.settle(module, group, turned_away, edit budget)
+  var misfits = List<Misfit>()
   for id in group {
     invariant @is_for(module)
 
     var function = module.functions[id]
     numbered = Values(module, function, edit budget)
-    findings = @examiner.examine(module, id, numbered, edit budget)
-    storage = rewrite.rewrite(module, edit function, numbered, findings, limits.split, edit budget)
+    findings = @examiner.examine(module, id, numbered, turned_away, edit budget)
+    storage = rewrite.rewrite(
+      module,
+      edit function,
+      numbered,
+      findings,
+      @limits.split,
+      @limits.frame,
+      edit budget,
+    ) catch NoRoom(no_room) {
+      for index in no_room.refused {
+        misfits.push(Misfit(module, id, findings[index], @limits.frame))
+      }
+
+      continue
+    }
+
     @record(id, function, findings, storage)
   }
+
+  misfits
 }
 
 fn Optimizer.record(

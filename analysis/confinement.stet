@@ -14,7 +14,7 @@ import ./values { Values }
 import ./work { Work }
 
 pub type Fate = confined(Lifetime) | escapes(Route)
-pub data Finding { position: Position, class: ClassId, fate: Fate }
+pub data Finding { position: Position, class: ClassId, fate: Fate, is_holder: Bool = false }
 
 // Whether there's a finding for each `new` in the function, in order, and for nothing else.
 pub spec fn covers(findings: [Finding], function: Function) -> Bool {
@@ -72,9 +72,23 @@ pub fn start(module: Module) -> (Examiner, Components) {
 }
 
 // Examines a recursive group until its summaries stop growing. Only then are its findings right.
-pub fn Examiner.settle(edit self, module: Module, group: [FunctionId], edit budget: Work) {
+// `turned_away` has the group's `new`s that their frames had no room for.
+pub fn Examiner.settle(
+  edit self,
+  module: Module,
+  group: [FunctionId],
+  turned_away: Set<Place>,
+  edit budget: Work,
+) {
   proved require @is_for(module) and every id in group { id < module.functions.size }
   claim @is_for(module)
+
+  // Summaries only grow while the same objects are turned away, so each try starts afresh.
+  for id in group {
+    invariant @is_for(module)
+
+    @summaries[id] = Summary.empty()
+  }
 
   if group.all(id => @callers.successors(id).is_empty()) { return }
   var is_due = Map<FunctionId, Bool>(), queue = Deque<FunctionId>()
@@ -89,7 +103,7 @@ pub fn Examiner.settle(edit self, module: Module, group: [FunctionId], edit budg
     is_due[id] = false
     known = @summaries[id].effects.size
     numbered = Values(module, module.functions[id], edit budget)
-    _ = @examine(module, id, numbered, edit budget)
+    _ = @examine(module, id, numbered, turned_away, edit budget)
     if @summaries[id].effects.size == known { continue }
     budget.spend(@callers.successors(id).size)
     for caller in @callers.successors(id) {
@@ -110,15 +124,15 @@ pub fn Examiner.examine(
   module: Module,
   id: FunctionId,
   numbered: Values,
+  turned_away: Set<Place>,
   edit budget: Work,
 ) -> List<Finding> {
   proved require @is_for(module) and id < module.functions.size
   proved require numbered.fits(module, module.functions[id])
   claim never panics except [too_large]
   claim @is_for(module)
-  claim if succeeds {
-    covers(result, module.functions[id]) and fit_in_frame(module, result)
-  }
+  claim if succeeds { covers(result, module.functions[id]) }
+  claim if succeeds and turned_away.is_empty() { fit_in_frame(module, result) }
 
   // The findings come from flows that miss no escape, and from lifetimes that miss no use.
   claim fails or any traced: Flows {
@@ -130,7 +144,7 @@ pub fn Examiner.examine(
   spec function = module.functions[id]
   var traced = Flows.trace(module, id, numbered, @summaries, edit @routes, edit budget)
   spec first = traced
-  findings = judge_sites(module, numbered, edit traced, edit @routes, edit budget)
+  findings = judge_sites(module, id, numbered, turned_away, edit traced, edit @routes, edit budget)
   proof flows.rules_are_kept(first, traced, function, numbered, @summaries)
   proof flows.solving_misses_nothing(function, numbered, @summaries, traced)
   prove traced.is_for(function, numbered)
@@ -181,7 +195,9 @@ spec fn follow_from(findings: [Finding], numbered: Values, traced: Flows) -> Boo
 
 fn judge_sites(
   module: Module,
+  id: FunctionId,
   numbered: Values,
+  turned_away: Set<Place>,
   edit traced: Flows,
   edit routes: Routes,
   edit budget: Work,
@@ -196,20 +212,22 @@ fn judge_sites(
     traced.extends(old traced) and traced.is_solved() and follow_from(result, numbered, traced)
   }
 
-  claim if succeeds { fit_in_frame(module, result) }
+  claim if succeeds and turned_away.is_empty() { fit_in_frame(module, result) }
 
   if traced.sites.is_empty() { return [] }
   spec first = traced
   var finder = Lifetimes(numbered, traced), found = List<Lifetime?>()
 
   // Every site uses up room, whatever its fate. Otherwise one object's escape could let another
-  // off the heap, and a recursion's summaries might not only grow.
+  // off the heap, and a recursion's summaries might not only grow. This rough count is only for the
+  // first try, since objects that are turned away mustn't use up the room of others.
   var room = Int(u32.max_value())
   for site in 0..number(traced.sites.size) {
     invariant room
       == max(u32.max_value() - first.sites[..site].sum(each => words_of(module, each.class)), -1)
     invariant every index, lifetime in found {
       lifetime is none
+        or not turned_away.is_empty()
         or first.sites[..index + 1].sum(each => words_of(module, each.class)) <= u32.max_value()
     }
 
@@ -222,7 +240,9 @@ fn judge_sites(
     }
 
     room = max(room - module.classes[traced.sites[site].class].words(), -1)
-    if room < 0 and traced.is_confined(site) {
+    place = Place { function: id, position: traced.sites[site].position }
+    has_no_room = if turned_away.is_empty() { room < 0 } else { turned_away.has(place) }
+    if has_no_room and traced.is_confined(site) {
       traced.keep_on_heap(edit routes, edit budget, site, :overflows_frame)
     }
 
@@ -248,6 +268,11 @@ fn judge_sites(
       none => :confined(found[index] else panic("a site with no lifetime was given a route"))
     }
 
-    Finding { position: site.position, class: site.class, fate }
+    Finding {
+      position: site.position,
+      class: site.class,
+      fate,
+      is_holder: traced.is_holder(number(index)),
+    }
   })
 }

@@ -139,6 +139,13 @@ pub fn Flows.is_confined(self, object: Object) -> Bool {
   object < @sites.size and @sites[object].route is none
 }
 
+// Whether the code uses any of the site's fields for objects.
+pub fn Flows.is_holder(self, site: Object) -> Bool {
+  proved require site < @sites.size
+
+  @fields_of.cursor(site) != 0
+}
+
 // For a site that the frame can't take, though it doesn't escape. What it holds has to stay with
 // it.
 pub fn Flows.keep_on_heap(

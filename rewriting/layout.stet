@@ -3,25 +3,36 @@
 must only panic explicitly
 
 // An object that's in use from `start` up to, but not including, `end`.
-pub data Tenant { start: u32, end: u32, words: u32 }
+pub data Tenant { start: u32, end: u32, words: Size }
 pub data Layout { offsets: List<u32>, words: u32 }
 
+// The positions in a list of the objects that didn't fit.
+pub data NoRoom { refused: List<Size> }
+
 // Some words of the frame, which objects of that size take turns in.
-type Slot { offset: u32, words: u32, free_from: u32 = 0 }
+type Slot { offset: u32, words: Size, free_from: u32 = 0 }
 
 // When a slot is next free. It only suggests the slot, which is checked before it's taken.
 type Vacancy { slot: Size, from: u32 }
 
 // It's right for tenants in any order, but it shares the most if they're sorted by their starts.
-pub fn lay_out(tenants: [Tenant]) -> Layout {
-  proved require tenants.sum(tenant => Int(tenant.words)) <= u32.max_value()
+// A tenant that would take the frame past `max_words` is refused, and leaves its room to later
+// ones.
+pub fn lay_out(tenants: [Tenant], max_words: u32) -> Layout fails NoRoom {
   claim never panics
-  claim result.offsets.size == tenants.size
-  claim every i, tenant in tenants { result.offsets[i] + tenant.words <= result.words }
-  claim result.words <= tenants.sum(tenant => Int(tenant.words))
+  claim succeeds or tenants.sum(tenant => tenant.words) > max_words
+  claim if fails no_room {
+    every at in no_room.refused { at < tenants.size }
+  }
+
+  claim if succeeds { result.offsets.size == tenants.size }
+  claim fails or every i, tenant in tenants { result.offsets[i] + tenant.words <= result.words }
+  claim if succeeds {
+    result.words <= min(max_words, tenants.sum(tenant => tenant.words))
+  }
 
   // No word belongs to two objects at any moment.
-  claim every i in 0..tenants.size {
+  claim fails or every i in 0..tenants.size {
     every j in 0..i {
       every moment: Int, word: Int {
         not (occupies(tenants[i], result.offsets[i], moment, word)
@@ -30,18 +41,18 @@ pub fn lay_out(tenants: [Tenant]) -> Layout {
     }
   }
 
-  var offsets = List<u32>(), words = u32(0)
-  var slots = List<Slot>(), vacancies_by_size = Map<u32, Heap<Vacancy>>()
+  var offsets = List<u32>(), words = u32(0), refused = List<Size>()
+  var slots = List<Slot>(), vacancies_by_size = Map<Size, Heap<Vacancy>>()
   spec var slot_of = List<Size>()
   for done, tenant in tenants {
-    invariant offsets.size == done and slot_of.size == done
+    invariant offsets.size + refused.size == done and slot_of.size == offsets.size
     invariant every j, slot in slots {
       slot.offset + slot.words <= words
         and every i in 0..j { slots[i].offset + slots[i].words <= slot.offset }
     }
 
     // This is why reuse is safe: no slot counts as free before its earlier tenants have ended.
-    invariant every i in 0..done {
+    invariant not refused.is_empty() or every i in 0..done {
       slots.get(slot_of[i]) is some(slot)
         and slot.offset == offsets[i]
         and slot.words == tenants[i].words
@@ -53,9 +64,12 @@ pub fn lay_out(tenants: [Tenant]) -> Layout {
     if vacancies.peek() is some(vacancy) and can_take(tenant, slots.get(vacancy.slot)) {
       chosen = vacancy.slot
       vacancies.pop(is_sooner)
-    } else {
+    } else if words + tenant.words <= max_words {
       slots.push(Slot { offset: words, words: tenant.words })
-      words += tenant.words
+      words += u32(tenant.words)
+    } else {
+      refused.push(done)
+      continue
     }
 
     slots[chosen].free_from = max(slots[chosen].free_from, tenant.end)
@@ -64,6 +78,7 @@ pub fn lay_out(tenants: [Tenant]) -> Layout {
     spec slot_of += [chosen]
   }
 
+  if not refused.is_empty() { fail NoRoom { refused } }
   Layout { offsets, words }
 }
 

@@ -8,7 +8,7 @@ import ../analysis/values { Values }
 import ../analysis/work { Work }
 import ../bytecode { Function, Instruction, Module, Register, Type }
 import ../well_formed
-import ./layout { Tenant }
+import ./layout { NoRoom, Tenant }
 import ./splitting { heap_news }
 
 // `first` is the register of the object's first field, and the others follow it.
@@ -17,17 +17,20 @@ pub type Storage = registers(first: Register) | frame(offset: u32) | heap
 // How many levels of nested objects may be split, and how many fields each may have.
 pub data SplitLimits { depth: Size, width: Size }
 
-// Returns the storage for each finding. Any frame that the function already had is replaced.
+// Returns the storage for each finding. Any frame that the function already had is replaced. If
+// the new one would have more than `max_words`, it fails with the findings that it has no room for.
 pub fn rewrite(
   module: Module,
   edit function: Function,
   numbered: Values,
   findings: [Finding],
   split_limits: SplitLimits,
+  max_words: u32,
   edit budget: Work,
 ) -> List<Storage> {
   proved require numbered.fits(module, function) and confinement.covers(findings, function)
-  proved require confinement.fit_in_frame(module, findings)
+  claim if succeeds { function.frame_words <= max_words }
+  claim if fails NoRoom(no_room) { is_short_of_room(module, findings, max_words, no_room) }
 
   // Exactly the objects that escape are left on the heap, in the report and in the code.
   claim if succeeds { follows_fates(findings, result) }
@@ -65,7 +68,7 @@ pub fn rewrite(
     if not can_hold_objects(module, findings, splits) { break }
   }
 
-  function.frame_words = lay_out_frame(module, findings, edit storage)
+  function.frame_words = lay_out_frame(module, findings, max_words, edit storage)
   fill_in_offsets(edit function.code, storage)
   storage
 }
@@ -100,6 +103,17 @@ pub spec fn follows_fates(findings: [Finding], storage: [Storage]) -> Bool {
   storage.size == findings.size and every index, finding in findings {
     (storage[index] is :heap) == (finding.fate is :escapes(_))
   }
+}
+
+// Findings that fit in 32 bits are only ever refused for a lower limit.
+spec fn is_short_of_room(
+  module: Module,
+  findings: [Finding],
+  max_words: Int,
+  no_room: NoRoom,
+) -> Bool {
+  (max_words < u32.max_value() or not confinement.fit_in_frame(module, findings))
+    and every index in no_room.refused { index < findings.size }
 }
 
 // Whether every object in the frame fits there, and shares no word with one that's in use with it.
@@ -229,20 +243,31 @@ spec fn is_moved(before: Instruction, after: Instruction) -> Bool {
 
 // Gives an offset to each object that's in the frame, and returns the frame's size. The lifetimes
 // are from before the splitting, which uses no object for any longer.
-fn lay_out_frame(module: Module, findings: [Finding], edit storage: [Storage]) -> u32 {
-  proved require follows_fates(findings, storage) and confinement.fit_in_frame(module, findings)
+fn lay_out_frame(
+  module: Module,
+  findings: [Finding],
+  max_words: u32,
+  edit storage: [Storage],
+) -> u32 fails NoRoom {
+  proved require follows_fates(findings, storage)
   proved require every finding in findings { finding.class < module.classes.size }
   claim never panics
-  claim follows_fates(findings, storage) and are_kept_apart(module, findings, storage, result)
+  claim follows_fates(findings, storage)
+  claim if succeeds {
+    result <= max_words and are_kept_apart(module, findings, storage, result)
+  }
 
-  var tenants = List<(Int, Tenant)>()
+  claim if fails no_room { is_short_of_room(module, findings, max_words, no_room) }
+
+  var tenants = List<(Size, Tenant)>()
   for index, finding in findings {
     invariant every (owner, tenant) in tenants { is_tenant(module, findings, owner, tenant) }
-    invariant tenants.sum(((_, tenant)) => Int(tenant.words))
-      <= min(findings[..index].sum(each => words_of(module, each.class)), u32.max_value())
+    invariant not confinement.fit_in_frame(module, findings)
+      or tenants.sum(((_, tenant)) => tenant.words)
+        <= min(findings[..index].sum(each => words_of(module, each.class)), u32.max_value())
 
     if storage[index] is :frame(_) and finding.fate is :confined(lifetime) {
-      words = u32(module.classes[finding.class].words())
+      words = module.classes[finding.class].words()
       tenants.push((index, Tenant { start: lifetime.start, end: lifetime.end, words }))
     }
   }
@@ -253,7 +278,10 @@ fn lay_out_frame(module: Module, findings: [Finding], edit storage: [Storage]) -
     place is not :frame(_) or tenants.any(((owner, _)) => owner == index)
   }
 
-  frame = layout.lay_out(tenants.map(((_, tenant)) => tenant))
+  frame = layout.lay_out(tenants.map(((_, tenant)) => tenant), max_words) catch no_room {
+    fail NoRoom { refused: no_room.refused.map(at => tenants[at].0) }
+  }
+
   for at, (index, _) in tenants {
     invariant every owner, place in storage {
       place is not :frame(_) or any k in 0..tenants.size {

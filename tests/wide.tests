@@ -7,8 +7,12 @@ import ../bytecode { Module, Type, Variable }
 import ../escape { Optimized, Step }
 import ./generator { Calls, crowded_module, random_module }
 
+fn optimize_in_any_frame(module: Module) -> Optimized {
+  escape.optimize(module, frame_limit: u32.max_value())
+}
+
 fn optimize_in_16_mb(module: Module) -> Optimized {
-  tasks.isolated(limits: tasks.Limits { memory: 16 << 20 }, () => escape.optimize(module))
+  tasks.isolated(limits: tasks.Limits { memory: 16 << 20 }, () => optimize_in_any_frame(module))
 }
 
 // How many objects are left on the heap, if a function has the lines 3,000 times.
@@ -44,7 +48,7 @@ test "fields that aren't used cost nothing for each `new`, and change no route" 
 ) {
   module = each(random_module(seed, calls), crowded_module(seed))
   wide = widened(module, if holds_objects { :object(0) } else { :int })
-  expect routes(optimize_in_16_mb(wide)) == routes(escape.optimize(module))
+  expect routes(optimize_in_16_mb(wide)) == routes(optimize_in_any_frame(module))
 }
 
 // Its frame would need 4,095 * 2^20 words for what the holder holds, after those of the holder.
@@ -59,12 +63,12 @@ fn module_with_huge_frame(holder_fields: Size) -> Module {
 }
 
 test "a frame can have as many words as 32 bits can count" {
-  optimized = escape.optimize(module_with_huge_frame((1 << 20) - 1))
+  optimized = optimize_in_any_frame(module_with_huge_frame((1 << 20) - 1))
   expect optimized.module.functions[0].frame_words == u32.max_value()
 }
 
 test "an object that would take it past that stays on the heap" {
-  optimized = escape.optimize(module_with_huge_frame(1 << 20))
+  optimized = optimize_in_any_frame(module_with_huge_frame(1 << 20))
   kept = optimized.allocations.filter(allocation => allocation.storage == :heap)
   expect kept.map(allocation => Int(allocation.place.position)) == [8189]
   expect optimized.route(kept[0]).map(step => step.event) == [:made, :overflows_frame]
