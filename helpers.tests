@@ -1,5 +1,5 @@
 import ./assembly
-import ./bytecode { Module }
+import ./bytecode { Extern, Module }
 import ./escape { Optimized }
 
 const declarations = `
@@ -43,4 +43,26 @@ pub fn is_given_up(optimized: Optimized, id: Int) -> Bool {
     ending = escape.Step { place: allocation.place, event: :too_complex }
     allocation.place.function != id or optimized.route(allocation).get(1) == ending
   })
+}
+
+// Has every call of these functions go to unknown code instead.
+pub fn with_externs_for(take module: Module, ids: [Int]) -> Module {
+  for id in ids {
+    extern = u32(module.externs.size)
+    module.externs.push(Extern { name: "e{id}", signature: module.functions[id].signature })
+    for edit function in module.functions {
+      for edit instruction in function.code {
+        if instruction is :call(target, :function(callee), first) and callee == id {
+          instruction = :call(target, :extern(extern), first)
+        }
+      }
+    }
+  }
+
+  module
+}
+
+pub fn given_up(optimized: Optimized) -> List<Int> {
+  ids = List.filled_by(optimized.module.functions.size, id => id)
+  ids.filter(id => is_given_up(optimized, id))
 }

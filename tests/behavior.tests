@@ -147,6 +147,22 @@ test "so does one that has functions given up" (seed: u32, calls: Calls, classes
   }
 }
 
+test "so does one with small frames, whatever the limit on work" (
+  seed: u32,
+  calls: Calls,
+  classes: Classes,
+  work_limit: u8?,
+) {
+  module = random_module(seed, calls, classes)
+  split_depth = each(0, 8)
+  for frame_limit in generator.frame_limits {
+    optimized =
+      escape.optimize(module, split_depth, 64, work_limit.map(steps => u32(steps)), frame_limit)
+    expect optimized.module.functions.all(function => function.frame_words <= frame_limit)
+    _ = compare_runs(optimized)
+  }
+}
+
 fn is_accepted(module: Module) -> Bool {
   verifier.verify(module) catch _ { return false }
   true

@@ -1,7 +1,9 @@
 // What happens to objects that a frame has no room for.
 
-import ../escape
+import ../bytecode { Variable }
+import ../escape { Allocation }
 import ../helpers { module_with, outcomes }
+import ./generator { Calls, Classes, random_module }
 
 // A class with that many ints, after any other fields.
 fn class_of(name: Str, ints: Size, first_fields: [Text] = []) -> Text {
@@ -60,4 +62,91 @@ test "shared words count once, and registers not at all" {
     List.filled_by(600, i => if limit >= 2 { "frame 0" } else { "overflows_frame main+{2 * i}" })
   expect outcomes(optimized) == lent + ["registers"]
   expect main_frame(optimized) == if limit >= 2 { 2 } else { 0 }
+}
+
+fn storages(optimized: escape.Optimized) -> Text {
+  optimized.allocations.map(allocation => allocation.storage.name).join(" ")
+}
+
+test "only the objects that find the frame full stay on the heap" {
+  three = "var t: Point; p = new Point; q = new Point; t = new Point; read(p); read(q); read(t)"
+  optimized = optimize("{three}; q = null; p = new Point; read(p)", "", 5)
+  expect storages(optimized) == "frame frame heap frame"
+}
+
+test "what a holder takes to the heap leaves room for other objects" {
+  held = "p = new Point; q = new Point; var t: Point; t = new Point; r = new Rect; r.origin = p"
+  uses = "r.size = q; look(r); read(t); q = null"
+  expect storages(optimize("{held}; {uses}", "fn look(r: Rect) \{; return; }", 4))
+    == "heap heap frame heap"
+}
+
+test "what an object that's too large holds doesn't cost another holder its room" {
+  held = "var t: Tile; p = new Point; a = new Node; a.next = a; t = new Tile; t.p = p; m = a.value"
+  expect storages(optimize(held, class_of("Tile", 70, ["p: Point"]), 3)) == "heap frame heap"
+}
+
+test "nor does it in another function of the same recursion" {
+  ping = "fn ping() \{; var p: Point, a: Node; p = new Point; a = new Node; a.next = a; pong(p); return; }"
+  pong = "fn pong(p: Point) \{; var t: Tile; t = new Tile; t.p = p; ping(); return; }"
+  functions = each("{ping}; {pong}", "{pong}; {ping}")
+  optimized = optimize("ping()", "{class_of("Tile", 70, ["p: Point"])}; {functions}", 3)
+  expect outcomes(optimized).sorted() == [
+    "frame 0",
+    "overflows_frame pong+0",
+    "passed ping+3, stored pong+1, held pong+0, overflows_frame pong+0",
+  ]
+}
+
+test "nor do objects that have more than 2^32 words together" {
+  body = "var t: Tile; {"t = new Tile;".repeat(5000)} p = new Point; read(p); p = new Point"
+  var module = module_with(body, "{reader}; class Tile \{ }")
+  module.classes[3].fields.grow_to(1 << 20, Variable { name: "", holds: :int })
+  expect outcomes(escape.optimize(module))[4999..]
+    == ["overflows_frame main+4999", "frame 0", "registers"]
+}
+
+test "thousands of holders are turned away without using up the limit on work" {
+  made = List.filled_by(3000, i => "var r{i}: Rect; p = new Point; r{i} = new Rect; r{i}.size = p")
+  uses = List.filled_by(3000, i => "look(r{i})")
+  optimized = optimize((made + uses).join("; "), "fn look(r: Rect) \{; return; }", 1026)
+  expect main_frame(optimized) == 1024
+}
+
+test "a limit that every frame meets changes nothing" (seed: u32, calls: Calls, classes: Classes) {
+  module = random_module(seed, calls, classes)
+  unlimited = escape.optimize(module, frame_limit: u32.max_value())
+  largest = unlimited.module.functions.map(function => function.frame_words).max() else 0
+  expect escape.optimize(module, frame_limit: largest) == unlimited
+}
+
+fn is_turned_away(optimized: escape.Optimized, allocation: Allocation) -> Bool {
+  optimized.route(allocation).get(1)?.event == :overflows_frame
+}
+
+test "an object is only turned away from a frame that was too large" (seed: u32, calls: Calls) {
+  module = random_module(seed, calls)
+  unlimited = escape.optimize(module, frame_limit: u32.max_value())
+  for frame_limit in generator.frame_limits {
+    optimized = escape.optimize(module, frame_limit: frame_limit)
+    for index, allocation in optimized.allocations {
+      if not is_turned_away(optimized, allocation) { continue }
+      expect unlimited.allocations[index].storage is :frame(_)
+      expect unlimited.module.functions[allocation.place.function].frame_words > frame_limit
+    }
+  }
+}
+
+// A Point holds nothing, so it's only turned away once every holder's fate is known.
+test "a Point is only turned away from a frame that ends up too full for it" (
+  seed: u32,
+  calls: Calls,
+) {
+  for frame_limit in generator.frame_limits {
+    optimized = escape.optimize(random_module(seed, calls), frame_limit: frame_limit)
+    for allocation in optimized.allocations {
+      if allocation.class != 0 or not is_turned_away(optimized, allocation) { continue }
+      expect optimized.module.functions[allocation.place.function].frame_words + 2 > frame_limit
+    }
+  }
 }

@@ -22,6 +22,9 @@ const types: List<Type> = [:int, :object(0), :object(1), :object(2), :object(3)]
 // These run out at every stage of a random module's functions.
 pub const work_limits: List<u32> = [0, 3, 4, 6, 8, 11, 15, 25]
 
+// A random module's objects have from 1 to 3 words, and its frames about 20.
+pub const frame_limits: List<u32> = [0, 1, 2, 3, 5, 8, 13]
+
 // A function only calls later ones under `forward`.
 pub type Calls = no_calls | forward | recursive
 

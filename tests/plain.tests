@@ -162,10 +162,14 @@ fn keeps_any_for_a_loop(optimized: escape.Optimized) -> Bool {
   optimized.allocations.any(each => optimized.route(each).last()?.event == :outlives_turn)
 }
 
-// The `new`s that are kept for their own loops, and not for a holder's.
-fn kept_for_loops(optimized: escape.Optimized) -> Set<Place> {
+// The `new`s that are kept for their own loops or for lack of room, and not for a holder's.
+fn kept_by_choice(optimized: escape.Optimized) -> Set<Place> {
   Set.of(optimized.allocations.filter_map(each => {
-    if optimized.route(each).get(1)?.event == :outlives_turn { each.place } else { none }
+    if optimized.route(each).get(1)?.event is some(:outlives_turn | :overflows_frame) {
+      each.place
+    } else {
+      none
+    }
   }))
 }
 
@@ -199,10 +203,10 @@ test "without calls, nothing else does, unless it's for a loop" (seed: u32) {
   }
 }
 
-// Only the choice of what's kept for a loop is taken from the optimizer.
-fn expect_exact(module: Module) {
-  optimized = escape.optimize(module)
-  var known = kept_for_loops(optimized)
+// Only the choice of what's kept for a loop, or for lack of room, is taken from the optimizer.
+fn expect_exact(module: Module, frame_limit: u32 = 1024) {
+  optimized = escape.optimize(module, frame_limit: frame_limit)
+  var known = kept_by_choice(optimized)
   for id in reverse 0..module.functions.size {
     needed = plain_escapes(module, id, known)
     expect on_heap(optimized, id) == needed
@@ -219,6 +223,10 @@ test "with calls that pass trees, exactly what might escape stays on the heap" (
 
 test "so it does when they have many parameters" (seed: u32) {
   expect_exact(random_module(seed, :forward, :trees, max_parameters: 8))
+}
+
+test "so it does when frames are short of room" (seed: u32) {
+  expect_exact(random_module(seed, :forward, :trees), frame_limit: each(2, 8))
 }
 
 test "so it does in a function with hundreds of objects" (seed: u8) {

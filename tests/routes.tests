@@ -1,7 +1,7 @@
 import graph
 import ../bytecode { Function, Instruction, Module, Register }
 import ../escape { Event, Optimized, Step }
-import ../helpers { is_given_up }
+import ../helpers { given_up, is_given_up, with_externs_for }
 import ./generator { Calls, Classes, random_module }
 import ./plain { Object, Plain, Store }
 
@@ -149,6 +149,17 @@ test "so does each that a limit on work leaves there" (seed: u32, calls: Calls, 
   }
 }
 
+test "so does each that a limit on frames leaves there" (
+  seed: u32,
+  calls: Calls,
+  classes: Classes,
+) {
+  module = random_module(seed, calls, classes)
+  for frame_limit in generator.frame_limits {
+    check_routes(escape.optimize(module, frame_limit: frame_limit))
+  }
+}
+
 fn check_routes(optimized: Optimized) {
   module = optimized.original
   made = module.functions.sum(function => function.code.count(each => each is :new(_)))
@@ -209,7 +220,10 @@ fn Follower.stores(self, step: Step) -> Set<Store> {
 
 fn Follower.advance(edit self, module: Module, step: Step) {
   position = Int(step.place.position)
-  if step.event is not :loaded | :held | :outlives_turn { expect @is_given(module, step) }
+  if step.event != :loaded and instruction_at(module, step) is not :new(_) {
+    expect @is_given(module, step)
+  }
+
   match step.event {
     :stored | :stored_by_call => {
       @fields = Set.of(@stores(step).map(store => (store.holder, store.field)))
@@ -242,16 +256,21 @@ fn Follower.advance(edit self, module: Module, step: Step) {
     }
 
     // Only the function that made an object lets it out by returning it.
-    :returned | :outlives_turn => expect @calls.is_empty()
-    :stored_in_global | :passed_to_unknown => {}
-    :overflows_frame | :too_complex => panic("these modules are far too small")
+    :returned | :outlives_turn | :overflows_frame => expect @calls.is_empty()
+    :stored_in_global | :passed_to_unknown | :too_complex => {}
     :made => panic("only the first step makes the object")
   }
 }
 
 // The module can't have recursion, or calls that pass lists, since a summary blurs those.
-fn follow_routes(module: Module) {
-  optimized = escape.optimize(module)
+fn follow_routes(original: Module, work_limit: u32? = none, frame_limit: u32 = 1024) {
+  optimized = escape.optimize(original, 8, 64, work_limit, frame_limit)
+  module = if work_limit is none {
+    original
+  } else {
+    with_externs_for(original, given_up(optimized))
+  }
+
   kept = optimized.allocations.filter(allocation => allocation.storage == :heap)
   on_heap = Set.of(kept.map(allocation => allocation.place))
   plains = List.filled_by(module.functions.size, id => Plain(module, id, on_heap))
@@ -272,4 +291,12 @@ test "each step handles the very object that the step before it did" (seed: u32)
 
 test "so it does through functions with many parameters" (seed: u32) {
   follow_routes(random_module(seed, :forward, :trees, max_parameters: 8))
+}
+
+test "so it does under the limits" (seed: u32) {
+  follow_routes(
+    random_module(seed, :forward, :trees),
+    each(none, some(u32(12))),
+    frame_limit: each(2, 1024),
+  )
 }

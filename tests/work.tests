@@ -3,9 +3,9 @@
 import tasks
 import ../assembly
 import ../bench/shapes { Shape }
-import ../bytecode { Extern, Function, Module, Signature, Type }
+import ../bytecode { Function, Signature, Type }
 import ../escape { Optimized }
-import ../helpers { is_given_up, module_with, outcomes }
+import ../helpers { given_up, is_given_up, module_with, outcomes, with_externs_for }
 import ./generator { Calls, Classes, random_module }
 
 test "a caller only keeps what it passes to a function that's given up" {
@@ -56,30 +56,8 @@ test "the default limit gives up no random function, and nor does the highest" (
   expect escape.optimize(module, work_limit: u32.max_value()) == unlimited
 }
 
-// Has every call of these functions go to unknown code instead.
-fn with_externs_for(take module: Module, ids: [Int]) -> Module {
-  for id in ids {
-    extern = u32(module.externs.size)
-    module.externs.push(Extern { name: "e{id}", signature: module.functions[id].signature })
-    for edit function in module.functions {
-      for edit instruction in function.code {
-        if instruction is :call(target, :function(callee), first) and callee == id {
-          instruction = :call(target, :extern(extern), first)
-        }
-      }
-    }
-  }
-
-  module
-}
-
 fn storage_in(optimized: Optimized, id: Int) -> List<escape.Storage> {
   optimized.allocations.filter(each => each.place.function == id).map(each => each.storage)
-}
-
-fn given_up(optimized: Optimized) -> List<Int> {
-  ids = List.filled_by(optimized.module.functions.size, id => id)
-  ids.filter(id => is_given_up(optimized, id))
 }
 
 test "other functions are optimized as if those that were given up were unknown code" (
