@@ -66,7 +66,8 @@ pub fn start(module: Module) -> (Examiner, Components) {
   })
 
   groups = calls.strongly_connected_components()
-  inner = calls.filter_edges((caller, call) => groups.labels[caller] == groups.labels[call.target])
+  inner =
+    calls.filter_edges((caller, call) => groups.labels.get(call.target) == groups.labels[caller])
   summaries = List.filled(module.functions.size, Summary.empty())
   (Examiner { callers: inner.reversed(), summaries, routes: Routes() }, groups)
 }
@@ -167,6 +168,7 @@ pub fn Examiner.give_up(edit self, module: Module, id: FunctionId) -> List<Findi
   claim never panics except [too_large]
   claim @is_for(module) and covers(result, module.functions[id])
   claim every finding in result { finding.fate is :escapes(_) }
+  claim @summaries[id].is_unknown(module.functions[id].signature.parameters.size)
 
   function = module.functions[id]
   @summaries[id] = Summary.unknown(function.signature.parameters.size)

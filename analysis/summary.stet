@@ -41,14 +41,17 @@ pub spec fn count_changes(effects: [Effect]) -> Int {
 
 pub fn Summary.empty() -> Summary { Summary {} }
 
-// For a function that was given up. Like unknown code, it may keep whatever it's given, and may
-// return anything on the heap.
+// Whether the function may keep whatever it's given, and may return anything on the heap.
+pub spec fn Summary.is_unknown(self, parameter_count: Int) -> Bool {
+  @effects.has(:returns(outside)) and every role in 1..=parameter_count {
+    @effects.any(effect => effect is :leaks(leaked, _) and leaked == role)
+  }
+}
+
+// For a function that was given up.
 pub fn Summary.unknown(parameter_count: Size) -> Summary {
   claim never panics except [too_large]
-  claim result.fits(parameter_count) and result.effects.has(:returns(outside))
-  claim every role in 1..=parameter_count {
-    result.effects.any(effect => effect is :leaks(leaked, _) and leaked == role)
-  }
+  claim result.fits(parameter_count) and result.is_unknown(parameter_count)
 
   var effects = List.filled_by(parameter_count, index => Effect.leaks(number(index + 1), none))
   effects.push(:returns(outside))
