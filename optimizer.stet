@@ -90,8 +90,10 @@ fn Optimizer.optimize_group(edit self, module: Module, group: [FunctionId]) {
 
   var budget = Work(module, group, @limits.work)
   first_allocation = @allocations.size
+  first_route = @examiner.routes.size()
   @rewrite_group(module, group, edit budget) catch TooComplex(_) {
     @allocations.truncate(first_allocation)
+    @examiner.routes.truncate(first_route)
     for id in group {
       invariant @is_for(module)
 

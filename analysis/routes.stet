@@ -40,6 +40,11 @@ pub fn Routes.prepend(edit self, step: Step, rest: Route?) -> Route {
   number(@hops.size - 1)
 }
 
+pub fn Routes.size(self) -> Size { @hops.size }
+
+// Drops the routes that were made since it had that size.
+pub fn Routes.truncate(edit self, size: Size) { @hops.truncate(size) }
+
 pub fn Routes.steps(self, route: Route) -> List<Step> {
   var steps = List<Step>(), rest: Route? = route
   while rest is some(hop) {

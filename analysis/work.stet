@@ -9,7 +9,9 @@ import ./limits { number, too_large }
 // What takes more than one step. A summary's effects are kept until the whole module is done.
 pub const steps_per_fact = 4
 pub const steps_per_kept_effect = 20
-pub const name_bytes_per_step = 16
+
+// A register's name is part of the result, so each byte after these takes a step.
+pub const free_name_bytes = 64
 
 pub data TooComplex {}
 

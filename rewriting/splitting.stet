@@ -134,8 +134,8 @@ fn add_field_registers(
     register = number(function.registers.size)
     function.registers.push(field.holds)
     if function.register_names.get(object) is some(name) and not name.is_empty() {
+      budget.spend(max(name.size + field.name.size - work.free_name_bytes, 0))
       field_name = "{name}_{field.name}%{register}"
-      budget.spend(field_name.size / work.name_bytes_per_step)
       function.register_names.grow_to(Int(register) + 1, "")
       function.register_names[register] = field_name
     }

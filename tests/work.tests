@@ -109,3 +109,23 @@ test "calls that share one long list of arguments don't take memory for each" {
   limits = tasks.Limits { memory: 32 << 20 }
   expect tasks.isolated(limits, () => outcomes(escape.optimize(module))) == ["too_complex main+0"]
 }
+
+// How many of 500 small functions are given up, if each has that body. It may take 6 MB.
+fn given_up_of_500(declarations: Str, body: Str) -> Int {
+  functions = List.filled_by(500, i => "fn f{i}(w: Wide) \{; {body}; return; }").join("; ")
+  module = module_with("", "{declarations}; {functions}")
+  tasks.isolated(limits: tasks.Limits { memory: 6 << 20 }, () => {
+    outcomes(escape.optimize(module)).count(outcome => outcome.starts_with("too_complex"))
+  })
+}
+
+test "small functions don't each keep a copy of a long name" {
+  expect given_up_of_500("class Wide \{ {"x".repeat(60_000)}: int }", "w = new Wide") == 500
+}
+
+test "nor do they keep the routes that they found before they were given up" {
+  fields = List.filled_by(1500, i => "p{i}: Point").join(", ")
+  plots = List.filled_by(1500, i => "p = w.p{i}; plot(p)").join("; ")
+  leak = "class Wide \{ {fields} }; fn leak(w: Wide) \{; var p: Point; {plots}; return; }"
+  expect given_up_of_500(leak, "leak(w); w = new Wide") == 500
+}
