@@ -37,7 +37,7 @@ None.
 - An object that the input already has in a frame is judged like any other `new`, and the old frame
   is dropped, so the output can be optimized again.
 - A `new` that can never run is removed, and reported as in registers. If it's too wide for that,
-  or `split_depth` is 0, it's given a place in the frame.
+  or `split_depth` is 0, it's given a place in the frame, if there's room.
 - Work is counted, not timed, so the same module and settings always give the same answer. What a
   function is allowed doesn't depend on what the functions outside its recursion have used.
 - In a function that's given up, even a `new` that can never run stays on the heap.

@@ -1,5 +1,5 @@
-// Optimizes large modules of each shape, and checks how many objects are left on the heap. A stage
-// that recursed on a long chain would run out of stack here.
+// Optimizes large modules of several shapes, and checks how many objects are left on the heap. A
+// stage that recursed on a long chain would run out of stack here.
 
 import ../assembly
 import ../bench/shapes { Shape }
