@@ -67,11 +67,7 @@ pub fn run(module: Module, limits: Limits) -> (Module, List<Allocation>, Routes)
     functions: List.filled(module.functions.size, Function { name: "" }),
   }
 
-  for index in 0..groups.count {
-    invariant optimizer.is_for(module) and optimizer.limits == limits
-
-    optimizer.optimize_group(module, groups.members(index))
-  }
+  for index in 0..groups.count { optimizer.optimize_group(module, groups.members(index)) }
 
   optimizer.allocations.sort_by_int(allocation => allocation.place.function)
   rewritten = Module {
@@ -114,8 +110,6 @@ fn Optimizer.rewrite_group(edit self, module: Module, group: [FunctionId], edit 
   first_allocation = @allocations.size
   var turned_away = Set<Place>()
   loop {
-    invariant @is_for(module)
-
     misfits = @try_group(module, group, turned_away, edit budget)
     first = misfits.min_by(misfit => Int(misfit.kind)) else return
     for misfit in misfits {

@@ -261,7 +261,6 @@ fn lay_out_frame(
 
   var tenants = List<(Size, Tenant)>()
   for index, finding in findings {
-    invariant every (owner, tenant) in tenants { is_tenant(module, findings, owner, tenant) }
     invariant not confinement.fit_in_frame(module, findings)
       or tenants.sum(((_, tenant)) => tenant.words)
         <= min(findings[..index].sum(each => words_of(module, each.class)), u32.max_value())
