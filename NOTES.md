@@ -1,26 +1,35 @@
 # Notes
 
 ## Open questions about the spec
-None.
+- Is running out of the interpreter's fuel one of the faults that rule 1 keeps? It's taken not to be.
+  Each call uses fuel and a copy doesn't, so an optimized module may get further on the same fuel.
+- A copy can blur what a function's callers know of it (see "by the same last field" below), or give
+  them more work than they're allowed. Rule 9 is taken to come first, so the call then stays a call.
 
 ## What must always hold
 1. The optimized module does what the original did: the same results, the same calls to unknown
-   code, the same globals and the same faults.
+   code, the same globals and the same faults. Nothing on the heap refers to a frame.
 2. An object that might be returned, stored globally or passed to unknown code stays on the heap,
    and so does everything it holds.
 3. Two objects that can exist together never share storage.
 4. A field that hasn't been written reads as zero, even in storage that was used before.
 5. Objects that stay local really do leave the heap, unless their function, or one that they're
    passed to, is too complex, or a frame has no room for them or their holder.
-6. Every object that's left on the heap has a route, from its `new` to where it escapes, and each
-   step names an instruction that does what the step says.
+6. Every object that's left on the heap, copied or not, has a route, from its `new` to where it
+   escapes, and each step names an instruction of the original module that does what the step says.
 7. A malformed module is refused with the place and the reason. It never crashes the caller.
 8. No frame is larger than the limit. The other rules hold whatever the limits are.
+9. An object that leaves the heap with copying off also leaves it with copying on, in a copy too. No
+   function is given up that wouldn't be with copying off.
 
 ## Other rules
-- "Returned" means by the function that made the object. One that's lent to a helper, which hands it
-  back, can still leave the heap.
-- Functions aren't inlined, so an object that a constructor function returns stays on the heap.
+- "Returned" means by the function that has the `new` in the optimized module. An object that's lent
+  to another function, which hands it back, can still leave the heap.
+- A call of a helper is replaced by a copy only if that takes an object that it hands over off the
+  heap. A result that the caller drops is still handed over. A call that can never run hands nothing
+  over, and nor does a store into an argument that's sure to be null.
+- Passing an object to a copy, or returning it from one, is a move, so it has no step in a route.
+- A copy's registers come after the caller's own, and have no names.
 - Every branch is taken to go both ways, and a field may hold anything that's ever stored in it. So
   a route says how an object might escape, and no run need take it. Only one route is given.
 - Inside a called function, objects that are reached from one argument by the same last field, such
