@@ -75,17 +75,23 @@ fn Memory.address(self, reference: Int, field: FieldId) -> Int fails Fault {
   @objects[reference - 1].first_word + field
 }
 
+// Which calls use fuel. A recursive one is of a function that's already running. Those are never
+// replaced by copies, so if only they count, a module and its optimized version run out together.
+pub type ChargedCalls = every_call | recursive_calls
+
 pub type Machine {
   module: Module,
+  charged_calls: ChargedCalls,
   pub memory: Memory,
   pub readonly heap_allocations: Int = 0,
   pub readonly frame_allocations: Int = 0,
 }
 
-pub fn Machine.new(take module: Module) -> Machine fails verifier.Invalid {
+pub fn Machine.new(take module: Module, charged_calls: ChargedCalls = :every_call) -> Machine
+    fails verifier.Invalid {
   verifier.verify(module)
   memory = Memory { classes: module.classes, globals: List.filled(module.globals.size, 0) }
-  Machine { module, memory }
+  Machine { module, charged_calls, memory }
 }
 
 // A call in progress. `occupants` has the last object that was placed on each word of its frame.
@@ -108,8 +114,7 @@ fn Activation.new(
 }
 
 // Runs a function, and returns its result, or 0 if it has none. `host` stands for the unknown code.
-// Each call and each backward jump uses one unit of fuel, so a module and its optimized version run
-// out at the same point.
+// Each backward jump uses one unit of fuel, and so does each call that the machine charges for.
 pub fn Machine.call(
   edit self,
   function: FunctionId,
@@ -128,7 +133,12 @@ pub fn Machine.call(
     instruction = @module.functions[current.function].code[position]
     match instruction {
       :call(_, :function(callee), first) => {
-        burn(edit fuel_left)
+        if @charged_calls == :every_call
+            or current.function == callee
+            or callers.any(caller => caller.function == callee) {
+          burn(edit fuel_left)
+        }
+
         passed = @read_arguments(current, :function(callee), first, current.depth)
         callers.push(replace(edit current, Activation(@module, callee, callers.size + 2, passed)))
       }

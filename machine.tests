@@ -91,3 +91,13 @@ test "the host's values are checked" {
   expect machine.memory.get(node, 2) fails :bad_value
   expect machine.memory.allocate(1) fails :bad_value
 }
+
+test "a machine can charge for recursive calls alone" {
+  once = "fn once(a: Node) \{; link(a, a); link(a, a); return; }"
+  ring = "fn ping() \{; pong(); return; }; fn pong() \{; ping(); return; }"
+  module = assembly.parse(declarations + "{once}; {ring}".replace(";", "\n"))
+  var usual = Machine(module), lenient = Machine(module, :recursive_calls)
+  expect usual.call(1, [usual.memory.allocate(0)], 1, (_, _, _) => 0) fails :out_of_fuel
+  expect lenient.call(1, [lenient.memory.allocate(0)], 0, (_, _, _) => 0) == 0
+  expect lenient.call(2, [], 10, (_, _, _) => 0) fails :out_of_fuel
+}

@@ -93,7 +93,7 @@ data Run { seen: List<Int>, faults: List<machine.Fault?>, heap_allocations: Int 
 
 // Enters at every function in turn, twice over, with the heap as the earlier calls left it.
 fn run(module: Module) -> Run {
-  var running = Machine(module), snoop = Snoop {}
+  var running = Machine(module, :recursive_calls), snoop = Snoop {}
   count = module.functions.size
   faults = List.filled_by(2 * count, turn => snoop.enter(module, u32(turn % count), edit running))
   Run { seen: snoop.seen, faults, heap_allocations: running.heap_allocations }
