@@ -41,17 +41,43 @@ fn Misfit.new(module: Module, id: FunctionId, finding: Finding, frame_limit: u32
   Misfit { place, kind: if finding.is_holder { :holder } else { :other } }
 }
 
+type Rewritten { id: FunctionId, function: Function, allocations: List<Allocation> }
+
+fn Rewritten.new(
+  id: FunctionId,
+  take function: Function,
+  findings: [Finding],
+  storage: [Storage],
+) -> Rewritten {
+  proved require rewrite.follows_fates(findings, storage)
+
+  allocations = List.filled_by(findings.size, index => {
+    finding = findings[index]
+    Allocation {
+      place: Place { function: id, position: finding.position },
+      class: finding.class,
+      storage: storage[index],
+      route: if finding.fate is :escapes(route) { route } else { none },
+    }
+  })
+
+  Rewritten { id, function, allocations }
+}
+
+// One try at rewriting a group. It's only finished if there are no misfits.
+type Attempt { rewritten: List<Rewritten> = [], misfits: List<Misfit> = [] }
+
 // The functions that have been rewritten so far, and what became of their `new`s.
 type Optimizer {
   limits: Limits,
   examiner: Examiner,
   functions: List<Function>,
-  allocations: List<Allocation> = [],
+  allocations: List<List<Allocation>>,
 }
 
 spec fn Optimizer.is_for(self, module: Module) -> Bool {
   @examiner.is_for(module)
-    and @functions.size == module.functions.size
+    and @functions.size == @allocations.size == module.functions.size
     and every function in @functions { function.frame_words <= @limits.frame }
 }
 
@@ -65,11 +91,11 @@ pub fn run(module: Module, limits: Limits) -> (Module, List<Allocation>, Routes)
     limits,
     examiner,
     functions: List.filled(module.functions.size, Function { name: "" }),
+    allocations: List.filled(module.functions.size, List<Allocation>()),
   }
 
   for index in 0..groups.count { optimizer.optimize_group(module, groups.members(index)) }
 
-  optimizer.allocations.sort_by_int(allocation => allocation.place.function)
   rewritten = Module {
     classes: module.classes,
     globals: module.globals,
@@ -77,7 +103,7 @@ pub fn run(module: Module, limits: Limits) -> (Module, List<Allocation>, Routes)
     functions: take optimizer.functions,
   }
 
-  (rewritten, take optimizer.allocations, take optimizer.examiner.routes)
+  (rewritten, optimizer.allocations.join([]), take optimizer.examiner.routes)
 }
 
 fn Optimizer.optimize_group(edit self, module: Module, group: [FunctionId]) {
@@ -85,54 +111,66 @@ fn Optimizer.optimize_group(edit self, module: Module, group: [FunctionId]) {
   claim @is_for(module) and @limits == old @limits
 
   var budget = Work(module, group, @limits.work)
-  first_allocation = @allocations.size
   first_route = @examiner.routes.size()
-  @rewrite_group(module, group, edit budget) catch TooComplex(_) {
-    @allocations.truncate(first_allocation)
+  rewritten = @rewrite_group(module, group, edit budget) catch TooComplex(_) {
     @examiner.routes.truncate(first_route)
-    for id in group {
-      invariant @is_for(module)
-
-      var function = module.functions[id]
-      findings = @examiner.give_up(module, id)
-      storage = rewrite.leave_on_heap(edit function, findings)
-      @record(id, function, findings, storage)
-    }
+    @give_up(module, group)
   }
+
+  @record(rewritten)
+}
+
+fn Optimizer.give_up(edit self, module: Module, group: [FunctionId]) -> List<Rewritten> {
+  proved require @is_for(module) and every id in group { id < module.functions.size }
+  claim @is_for(module) and @limits == old @limits
+
+  var rewritten = List<Rewritten>()
+  for id in group {
+    invariant @is_for(module)
+
+    var function = module.functions[id]
+    findings = @examiner.give_up(module, id)
+    storage = rewrite.leave_on_heap(edit function, findings)
+    rewritten.push(Rewritten(id, function, findings, storage))
+  }
+
+  rewritten
 }
 
 // Whether a frame fits is only known once its objects have been split. Those that are turned away
 // then change what escapes, in the whole of a recursion, so the group is examined again.
-fn Optimizer.rewrite_group(edit self, module: Module, group: [FunctionId], edit budget: Work) {
+fn Optimizer.rewrite_group(
+  edit self,
+  module: Module,
+  group: [FunctionId],
+  edit budget: Work,
+) -> List<Rewritten> {
   proved require @is_for(module) and every id in group { id < module.functions.size }
   claim @is_for(module) and @limits == old @limits
 
-  first_allocation = @allocations.size
   var turned_away = Set<Place>()
   loop {
-    misfits = @try_group(module, group, turned_away, edit budget)
-    first = misfits.min_by(misfit => Int(misfit.kind)) else return
-    for misfit in misfits {
+    attempt = @try_group(module, group, turned_away, edit budget)
+    first = attempt.misfits.min_by(misfit => Int(misfit.kind)) else return take attempt.rewritten
+    for misfit in attempt.misfits {
       if misfit.kind == first.kind { turned_away.add(misfit.place) }
     }
-
-    @allocations.truncate(first_allocation)
   }
 }
 
-// The group is only finished if there are no misfits.
 fn Optimizer.try_group(
   edit self,
   module: Module,
   group: [FunctionId],
   turned_away: Set<Place>,
   edit budget: Work,
-) -> List<Misfit> {
+) -> Attempt {
   proved require @is_for(module) and every id in group { id < module.functions.size }
   claim @is_for(module) and @limits == old @limits
 
   @examiner.settle(module, group, turned_away, edit budget)
-  var misfits = List<Misfit>()
+  var attempt = Attempt {}
+  attempt.rewritten.reserve(group.size)
   for id in group {
     invariant @is_for(module)
 
@@ -149,34 +187,22 @@ fn Optimizer.try_group(
       edit budget,
     ) catch NoRoom(no_room) {
       for index in no_room.refused {
-        misfits.push(Misfit(module, id, findings[index], @limits.frame))
+        attempt.misfits.push(Misfit(module, id, findings[index], @limits.frame))
       }
 
       continue
     }
 
-    @record(id, function, findings, storage)
+    attempt.rewritten.push(Rewritten(id, function, findings, storage))
   }
 
-  misfits
+  attempt
 }
 
-fn Optimizer.record(
-  edit self,
-  id: FunctionId,
-  take function: Function,
-  findings: [Finding],
-  storage: [Storage],
-) {
-  proved require id < @functions.size and rewrite.follows_fates(findings, storage)
-
-  @functions[id] = function
-  for index, finding in findings {
-    @allocations.push(Allocation {
-      place: Place { function: id, position: finding.position },
-      class: finding.class,
-      storage: storage[index],
-      route: if finding.fate is :escapes(route) { route } else { none },
-    })
+fn Optimizer.record(edit self, take rewritten: List<Rewritten>) {
+  for each in take rewritten {
+    Rewritten { id, function, allocations } = take each
+    @functions[id] = function
+    @allocations[id] = allocations
   }
 }
