@@ -10,6 +10,7 @@ import ./analysis/routes { Route, Routes }
 import ./analysis/values { Values }
 import ./analysis/work { TooComplex, Work }
 import ./bytecode { ClassId, Function, FunctionId, Module, Place }
+import ./copying/drafts { Drafts }
 import ./rewriting/layout { NoRoom }
 import ./rewriting/rewrite { SplitLimits, Storage }
 import ./well_formed
@@ -168,7 +169,7 @@ fn Optimizer.try_group(
   proved require @is_for(module) and every id in group { id < module.functions.size }
   claim @is_for(module) and @limits == old @limits
 
-  @examiner.settle(module, group, turned_away, edit budget)
+  @examiner.settle(module, Drafts(), group, turned_away, edit budget)
   var attempt = Attempt {}
   attempt.rewritten.reserve(group.size)
   for id in group {
@@ -176,7 +177,7 @@ fn Optimizer.try_group(
 
     var function = module.functions[id]
     numbered = Values(module, function, edit budget)
-    findings = @examiner.examine(module, id, numbered, turned_away, edit budget)
+    (findings, _) = @examiner.examine(module, Drafts(), id, numbered, turned_away, edit budget)
     storage = rewrite.rewrite(
       module,
       edit function,

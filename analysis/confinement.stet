@@ -4,6 +4,7 @@ must only panic explicitly
 
 import graph { Components, Graph }
 import ../bytecode { ClassId, Function, FunctionId, Module, Place, Position }
+import ../copying/drafts { Drafts, original_place }
 import ../well_formed
 import ./flows { Flows }
 import ./lifetimes { Lifetime, Lifetimes }
@@ -77,11 +78,13 @@ pub fn start(module: Module) -> (Examiner, Components) {
 pub fn Examiner.settle(
   edit self,
   module: Module,
+  drafted: Drafts,
   group: [FunctionId],
   turned_away: Set<Place>,
   edit budget: Work,
 ) {
-  proved require @is_for(module) and every id in group { id < module.functions.size }
+  proved require @is_for(module) and drafted.are_for(module)
+  proved require every id in group { id < module.functions.size }
   claim @is_for(module)
 
   // Summaries only grow while the same objects are turned away, so each try starts afresh.
@@ -103,8 +106,8 @@ pub fn Examiner.settle(
 
     is_due[id] = false
     known = @summaries[id].effects.size
-    numbered = Values(module, module.functions[id], edit budget)
-    _ = @examine(module, id, numbered, turned_away, edit budget)
+    numbered = Values(module, drafted.function(module, id), edit budget)
+    _ = @examine(module, drafted, id, numbered, turned_away, edit budget)
     if @summaries[id].effects.size == known { continue }
     budget.spend(@callers.successors(id).size)
     for caller in @callers.successors(id) {
@@ -123,29 +126,32 @@ spec fn are_below(is_due: Map<FunctionId, Bool>, queue: Deque<FunctionId>, count
 pub fn Examiner.examine(
   edit self,
   module: Module,
+  drafted: Drafts,
   id: FunctionId,
   numbered: Values,
   turned_away: Set<Place>,
   edit budget: Work,
-) -> List<Finding> {
-  proved require @is_for(module) and id < module.functions.size
-  proved require numbered.fits(module, module.functions[id])
+) -> (List<Finding>, Flows) {
+  spec function = drafted.function(module, id)
+
+  proved require @is_for(module) and drafted.are_for(module)
+  proved require id < module.functions.size and numbered.fits(module, function)
   claim never panics except [too_large]
   claim @is_for(module)
-  claim if succeeds { covers(result, module.functions[id]) }
-  claim if succeeds and turned_away.is_empty() { fit_in_frame(module, result) }
+  claim if succeeds { covers(result.0, function) }
+  claim if succeeds and turned_away.is_empty() { fit_in_frame(module, result.0) }
 
   // The findings come from flows that miss no escape, and from lifetimes that miss no use.
-  claim fails or any traced: Flows {
-    traced.is_for(module.functions[id], numbered)
-      and traced.misses_no_escape(module.functions[id], numbered, old @summaries)
-      and follow_from(result, numbered, traced)
+  claim if succeeds {
+    result.1.is_for(function, numbered)
+      and result.1.misses_no_escape(function, numbered, old @summaries)
+      and follow_from(result.0, numbered, result.1)
   }
 
-  spec function = module.functions[id]
-  var traced = Flows.trace(module, id, numbered, @summaries, edit @routes, edit budget)
+  var traced = Flows.trace(module, drafted, id, numbered, @summaries, edit @routes, edit budget)
   spec first = traced
-  findings = judge_sites(module, id, numbered, turned_away, edit traced, edit @routes, edit budget)
+  findings =
+    judge_sites(module, drafted, id, numbered, turned_away, edit traced, edit @routes, edit budget)
   proof flows.rules_are_kept(first, traced, function, numbered, @summaries)
   proof flows.solving_misses_nothing(function, numbered, @summaries, traced)
   prove traced.is_for(function, numbered)
@@ -159,7 +165,7 @@ pub fn Examiner.examine(
     @summaries[id] = latest
   }
 
-  findings
+  (findings, traced)
 }
 
 // Keeps all of the function's objects on the heap, and has its callers treat it as unknown code.
@@ -197,6 +203,7 @@ spec fn follow_from(findings: [Finding], numbered: Values, traced: Flows) -> Boo
 
 fn judge_sites(
   module: Module,
+  drafted: Drafts,
   id: FunctionId,
   numbered: Values,
   turned_away: Set<Place>,
@@ -242,7 +249,7 @@ fn judge_sites(
     }
 
     room = max(room - module.classes[traced.sites[site].class].words(), -1)
-    place = Place { function: id, position: traced.sites[site].position }
+    place = original_place(drafted.places(id), id, traced.sites[site].position)
     has_no_room = if turned_away.is_empty() { room < 0 } else { turned_away.has(place) }
     if has_no_room and traced.is_confined(site) {
       traced.keep_on_heap(edit routes, edit budget, site, :overflows_frame)

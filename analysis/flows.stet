@@ -8,6 +8,7 @@
 part flows_rules, flows_soundness, flows_spec
 
 import ../bytecode { ClassId, FieldId, Function, FunctionId, Module, Place, Position, Type }
+import ../copying/drafts { Drafts, original_place }
 import ./chains { Chains }
 import ./limits { number, too_large }
 import ./routes { Event, Route, Routes, Step }
@@ -49,6 +50,7 @@ type Rule =
 
 pub type Flows {
   function: FunctionId,
+  places: List<Place>,
   pub readonly sites: List<Site> = [],
   pub readonly facts: List<Fact> = [],
   pub readonly owners: List<Object?>,  // by node: the site that it's a field of
@@ -99,21 +101,22 @@ const searched_facts = 8
 
 pub fn Flows.trace(
   module: Module,
+  drafted: Drafts,
   id: FunctionId,
   values: Values,
   summaries: [Summary],
   edit routes: Routes,
   edit budget: Work,
 ) -> Flows {
-  proved require id < module.functions.size and values.fits(module, module.functions[id])
+  proved require id < module.functions.size and values.fits(module, drafted.function(module, id))
   proved require are_summaries_of(module, summaries)
   claim never panics except [too_large]
-  claim if succeeds { result.is_for(module.functions[id], values) }
+  claim if succeeds { result.is_for(drafted.function(module, id), values) }
   claim if succeeds {
-    result.is_solved() and result.has_rules(module.functions[id], values, summaries)
+    result.is_solved() and result.has_rules(drafted.function(module, id), values, summaries)
   }
 
-  function = module.functions[id]
+  function = drafted.function(module, id)
 
   // Each call gets a rule for each effect of its callee.
   for instruction in function.code {
@@ -124,6 +127,7 @@ pub fn Flows.trace(
 
   var flows = Flows {
     function: id,
+    places: drafted.places(id),
     owners: List.filled(values.count, none),
     rules: Chains(values.count),
     facts_at: Chains(values.count),
@@ -524,5 +528,5 @@ fn Flows.route_along(
 }
 
 fn Flows.step(self, action: Action) -> Step {
-  Step { place: Place { function: @function, position: action.position }, event: action.event }
+  Step { place: original_place(@places, @function, action.position), event: action.event }
 }

@@ -3,6 +3,7 @@
 import ../analysis/limits { number, too_large }
 import ../analysis/work { Work }
 import ../bytecode { Function, FunctionId, Instruction, Module, Place, Position, Register }
+import ../well_formed
 
 // A plan lists the calls to copy, in the order of the code, each before those in its helper.
 // `outer` is the copy that the call is in, if it isn't one of the function's own.
@@ -19,6 +20,47 @@ pub type Draft {
   // registers counts as part of its call.
   pub readonly places: List<Place> = [],
   pub readonly copies: List<CopyId?> = [],
+}
+
+// The functions of a group that have copies. Each of the others is as it is in the module.
+pub type Drafts { pub readonly by_function: Map<FunctionId, Draft> = Map() }
+
+pub spec fn Drafts.are_for(self, module: Module) -> Bool {
+  every id, draft in @by_function {
+    id < module.functions.size
+      and draft.function.signature == module.functions[id].signature
+      and well_formed.is_in_range(module, draft.function)
+  }
+}
+
+pub fn Drafts.new() -> Drafts { Drafts {} }
+
+pub fn Drafts.set_plan(
+  edit self,
+  module: Module,
+  id: FunctionId,
+  take plan: List<PlannedCall>,
+  edit budget: Work,
+) {
+  if plan.is_empty() {
+    _ = @by_function.swap_remove(id)
+  } else {
+    @by_function[id] = Draft(module, id, plan, edit budget)
+  }
+}
+
+pub fn Drafts.function(self, module: Module, id: FunctionId) -> read Function {
+  if @by_function.get(id) is some(draft) { draft.function } else { module.functions[id] }
+}
+
+// It's empty if the function has no copies.
+pub fn Drafts.places(self, id: FunctionId) -> [Place] {
+  if @by_function.get(id) is some(draft) { draft.places } else { [] }
+}
+
+// Where a function's instruction is in the original module, given that function's `places`.
+pub fn original_place(places: [Place], function: FunctionId, position: Position) -> Place {
+  places.get(position) else Place { function, position }
 }
 
 // Code that's being written: the function's own, or one copy of a helper's. It has a label for each

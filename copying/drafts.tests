@@ -1,3 +1,5 @@
+import ../analysis/confinement
+import ../analysis/values { Values }
 import ../assembly
 import ../helpers { module_with }
 import ../verifier
@@ -49,4 +51,14 @@ test "arguments that no call uses may be anything" {
   var module = module_with("framed()", library)
   module.functions[2].arguments.push(u32.max_value())
   expect draft_of(module, [call(0, 0)]).function.arguments == [9]
+}
+
+test "a route through a draft names the original instructions" {
+  module = module_with("p = pick(n); plot(p)", library)
+  var budget = Work.unlimited(), drafted = Drafts(), examiner = confinement.start(module).0
+  drafted.set_plan(module, 0, [call(0, 0)], edit budget)
+  numbered = Values(module, drafted.function(module, 0), edit budget)
+  (findings, _) = examiner.examine(module, drafted, 0, numbered, Set(), edit budget)
+  expect findings[0].fate is :escapes(route)
+    and examiner.routes.steps(route).map(step => step.place) == [Place { function: 0, position: 1 }]
 }
