@@ -22,6 +22,25 @@ pub fn module_with(body: Str, more: Str = "") -> Module {
   assembly.parse(declarations + text.replace(";", "\n")) catch e { panic("{e}") }
 }
 
+const drawing_helpers = `
+  class Point { x: int, y: int }
+  class Rect { origin: Point, size: Point }
+  global kept: Point
+  extern plot(int, int)
+  fn read(p: Point) -> int {; var x: int; x = p.x; return x; }
+  fn point(x: int, y: int) -> Point {; var p: Point; p = new Point; p.x = x; p.y = y; return p; }
+  fn add(a: Point, b: Point) -> Point {; var x: int, y: int, t: int, p: Point
+    x = a.x; t = b.x; x = x + t; y = a.y; t = b.y; y = y + t; p = point(x, y); return p; }
+  fn rect(o: Point, s: Point) -> Rect {; var r: Rect; r = new Rect; r.origin = o; r.size = s; return r; }
+  fn corner(r: Rect) -> Point {; var o: Point, s: Point; o = r.origin; s = r.size; o = add(o, s); return o; }
+
+  `
+
+// A module with those five functions, and then these. Semicolons separate lines.
+pub fn drawing_with(more: Str) -> Module {
+  assembly.parse((drawing_helpers + more).replace(";", "\n")) catch e { panic("{e}") }
+}
+
 // For each `new`, its storage, or else the events on its route and their places.
 pub fn outcomes(optimized: Optimized) -> List<Text> {
   optimized.allocations.map(allocation => {

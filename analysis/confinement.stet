@@ -44,7 +44,7 @@ pub spec fn words_of(module: Module, class: ClassId) -> Int {
 // Examines a module's functions, a group at a time.
 pub type Examiner {
   callers: Graph,  // only those in the same group
-  summaries: List<Summary>,
+  pub readonly summaries: List<Summary>,
   pub routes: Routes,
 }
 

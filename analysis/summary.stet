@@ -41,6 +41,11 @@ pub spec fn count_changes(effects: [Effect]) -> Int {
 
 pub fn Summary.empty() -> Summary { Summary {} }
 
+// Whether the function may return an object that it wasn't given, or store one in what it was.
+pub fn Summary.may_hand_over(self) -> Bool {
+  @effects.any(effect => effect is :returns(role) | :stores(_, _, role) and role == outside)
+}
+
 // Whether the function may keep whatever it's given, and may return anything on the heap.
 pub spec fn Summary.is_unknown(self, parameter_count: Int) -> Bool {
   @effects.has(:returns(outside)) and every role in 1..=parameter_count {

@@ -3,12 +3,15 @@
 // A step takes a short, fixed time and a few words of memory. A loop that can run more often than
 // the code is long has to spend some, unless it only goes once over what earlier steps have made.
 
-import ../bytecode { FunctionId, Module }
+import ../bytecode { Function, FunctionId, Module }
 import ./limits { number, too_large }
 
 // What takes more than one step. A summary's effects are kept until the whole module is done.
 pub const steps_per_fact = 4
 pub const steps_per_kept_effect = 20
+
+// For each unit of a helper's size. It's enough to write and examine ordinary code a few times.
+pub const steps_set_aside_for_copies = 10
 
 // A register's name is part of the result, so each byte after these takes a step.
 pub const free_name_bytes = 64
@@ -23,6 +26,10 @@ pub type Work { left: Int? }  // It's none if there's no limit.
 const first_part = 1000
 const rest_divisor = 20
 
+pub fn size_of(function: Function) -> Int {
+  function.code.size + function.registers.size + function.arguments.size
+}
+
 // `limit` is the steps for each instruction, register and call argument that the group has.
 pub fn Work.new(module: Module, group: [FunctionId], limit: u32?) -> Work {
   proved require every id in group { id < module.functions.size }
@@ -30,10 +37,7 @@ pub fn Work.new(module: Module, group: [FunctionId], limit: u32?) -> Work {
 
   steps_each = limit else return Work.unlimited()
   var size = u32(0)
-  for id in group {
-    function = module.functions[id]
-    size = number(size + function.code.size + function.registers.size + function.arguments.size)
-  }
+  for id in group { size = number(size + size_of(module.functions[id])) }
 
   first = min(Int(size), first_part)
   Work { left: (first + (size - first) / rest_divisor) * steps_each }

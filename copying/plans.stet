@@ -1,0 +1,150 @@
+// Chooses the calls to copy. A plan starts with every call that might be worth it, since one copy
+// may only pay off together with another. Those that turn out not to are then dropped.
+
+import ../analysis/flows { Flows }
+import ../analysis/limits { number, too_large }
+import ../analysis/summary { Summary }
+import ../analysis/values { Value, Values }
+import ../analysis/work { TooComplex, Work }
+import ../bytecode { FunctionId, Instruction, Module, Place }
+import ./drafts { CopyId, Draft, PlannedCall }
+
+type Helper { id: FunctionId, size: u32, may_hand_over: Bool }
+
+pub type Helpers { copy_limit: u32, by_function: List<Helper?> }
+
+pub fn Helpers.new(module: Module, copy_limit: u32) -> Helpers {
+  Helpers { copy_limit, by_function: List.filled(module.functions.size, none) }
+}
+
+// Works out whether a function is a helper, once its callees have been considered. It mustn't be in
+// a recursion, or have been given up.
+pub fn Helpers.consider(edit self, module: Module, id: FunctionId, effects: Summary) {
+  function = module.functions[id]
+  var size = work.size_of(function), makes_objects = false
+  for instruction in function.code {
+    if size > @copy_limit { return }
+    if instruction is :new(_) | :new_in_frame(_, _) { makes_objects = true }
+    if @called_by(instruction) is some(helper) {
+      size += helper.size
+      makes_objects = true
+    }
+  }
+
+  if makes_objects and size <= @copy_limit {
+    @by_function[id] = Helper { id, size: u32(size), may_hand_over: effects.may_hand_over() }
+  }
+}
+
+fn Helpers.called_by(self, instruction: Instruction) -> Helper? {
+  if instruction is :call(_, :function(callee), _) { @by_function[callee] } else { none }
+}
+
+fn Helpers.worth_trying(self, instruction: Instruction) -> Helper? {
+  helper = try @called_by(instruction)
+  if helper.may_hand_over { helper } else { none }
+}
+
+pub fn Helpers.are_worth_trying(self, module: Module) -> Bool {
+  module.functions.any(function => function.code.any(each => @worth_trying(each) is not none))
+}
+
+// A function's first plan. Each of its calls takes its helper's share of `allowance`, first come,
+// first served, and stays a call if that much isn't left.
+pub fn Helpers.plan(
+  self,
+  module: Module,
+  id: FunctionId,
+  edit allowance: Work,
+) -> List<PlannedCall> {
+  var planned = List<PlannedCall>(), pending = List<(PlannedCall, Helper)>()
+  @add_calls(edit pending, module, id, none)
+  while pending.pop() is some((call, helper)) {
+    if call.outer is none {
+      allowance.spend(helper.size * work.steps_set_aside_for_copies) catch TooComplex(_) {
+        continue
+      }
+    }
+
+    @add_calls(edit pending, module, helper.id, number(planned.size))
+    planned.push(call)
+  }
+
+  planned
+}
+
+fn Helpers.add_calls(
+  self,
+  edit pending: List<(PlannedCall, Helper)>,
+  module: Module,
+  function: FunctionId,
+  outer: CopyId?,
+) {
+  for position, instruction in reverse module.functions[function].code {
+    helper = @worth_trying(instruction) else continue
+    place = Place { function, position: number(position) }
+    pending.push((PlannedCall { place, outer }, helper))
+  }
+}
+
+// The copies that hand over no confined object of their own. It's enough to look for one that's
+// handed over directly, since all that holds a confined object is confined too.
+pub fn needless_copies(
+  module: Module,
+  draft: Draft,
+  numbered: Values,
+  traced: Flows,
+  edit budget: Work,
+) -> List<CopyId> {
+  var returned = Set<(CopyId, Value)>()
+  for position, place in draft.places {
+    if draft.copies[position] is some(within)
+        and module.functions[place.function].code[place.position] is :leave(_) {
+      returned.add((within, numbered.results[position]))
+    }
+  }
+
+  last = last_inner_copies(draft.plan)
+  var is_needed = List.filled(draft.plan.size, false)
+  for fact in traced.facts {
+    if not traced.is_confined(fact.object) { continue }
+    var maker = draft.copies[traced.sites[fact.object].position]
+    while maker is some(id) {
+      budget.spend(1)
+      is_handed_over = if traced.owners[fact.node] is some(holder) {
+        not (draft.copies[traced.sites[holder].position] is some(other) and id <= other <= last[id])
+      } else {
+        returned.has((id, fact.node))
+      }
+
+      if is_handed_over { is_needed[id] = true }
+      maker = draft.plan[id].outer
+    }
+  }
+
+  List.filled_by(draft.plan.size, id => number(id)).filter(id => not is_needed[id])
+}
+
+// For each copy, the last one that's inside it, or else itself.
+fn last_inner_copies(plan: [PlannedCall]) -> List<Size> {
+  var last = List<Size>.filled_by(plan.size, id => id)
+  for id, call in reverse plan {
+    if call.outer is some(outer) { last[outer] = max(last[outer], last[id]) }
+  }
+
+  last
+}
+
+// The plan without some copies, and those inside them.
+pub fn without(plan: [PlannedCall], dropped: Set<CopyId>) -> List<PlannedCall> {
+  var kept = List<PlannedCall>(), new_ids = List<CopyId?>.filled(plan.size, none)
+  for id, call in plan {
+    if dropped.has(number(id)) { continue }
+    var outer: CopyId? = none
+    if call.outer is some(earlier) { outer = new_ids[earlier] else continue }
+    new_ids[id] = number(kept.size)
+    kept.push(PlannedCall { place: call.place, outer })
+  }
+
+  kept
+}
