@@ -18,7 +18,7 @@ pub type Storage = rewrite.Storage
 pub type Optimized {
   pub readonly original: Module,
   pub module: Module,
-  pub readonly allocations: List<Allocation>,  // in the order of the original code
+  pub readonly allocations: List<Allocation>,  // in the original code's order, a copy's at its call
   routes: Routes,
 }
 
@@ -32,12 +32,17 @@ pub type Optimized {
 // up, and treated as unknown code. With none, there's no limit.
 //
 // `frame_limit` is the most words that a frame may have. Objects that don't fit stay on the heap.
+//
+// `copy_limit` is the largest size of a helper that may be copied into its callers: its
+// instructions, registers and call arguments, and those of the helpers that it calls. With 0, none
+// is.
 pub fn optimize(
   take module: Module,
   split_depth: Size = 8,
   split_width: Size = 64,
   work_limit: u32? = 2000,
   frame_limit: u32 = 1024,
+  copy_limit: u32 = 100,
 ) -> Optimized fails verifier.Invalid {
   claim succeeds == well_formed.module(old module)
   claim if succeeds {
@@ -46,8 +51,8 @@ pub fn optimize(
 
   verifier.verify(module)
   split = SplitLimits { depth: split_depth, width: split_width }
-  (rewritten, allocations, found_routes) =
-    optimizer.run(module, optimizer.Limits { split, work: work_limit, frame: frame_limit })
+  limits = optimizer.Limits { split, work: work_limit, frame: frame_limit, helper_size: copy_limit }
+  (rewritten, allocations, found_routes) = optimizer.run(module, limits)
   Optimized { original: module, module: rewritten, allocations, routes: found_routes }
 }
 
@@ -60,9 +65,18 @@ pub fn Optimized.route(self, allocation: Allocation) -> List<Step> {
   [Step { place: allocation.place, event: :made }] + @routes.steps(route)
 }
 
+// The calls that one of these allocations was copied through, outermost first. It's empty for a
+// `new` in its own function.
+pub fn Optimized.copied_at(self, allocation: Allocation) -> List<Place> {
+  calls = allocation.calls else return []
+  @routes.steps(calls).map(step => step.place).reversed()
+}
+
 // What became of one of these allocations, in words, with a line for each step of its route.
 pub fn Optimized.explain(self, allocation: Allocation) -> Text {
-  var text = "{@quote(allocation.place)}: " + match allocation.storage {
+  calls = @copied_at(allocation).map(call => @name_of(call))
+  copied = if calls.is_empty() { "" } else { ", copied at {calls.join(", ")}" }
+  var text = "{@quote(allocation.place)}{copied}: " + match allocation.storage {
     :registers(_) => "in registers"
     :frame(offset) => "in the frame, at word {offset}"
     :heap => "stays on the heap"
@@ -76,5 +90,9 @@ pub fn Optimized.explain(self, allocation: Allocation) -> Text {
 fn Optimized.quote(self, place: Place) -> Text {
   function = @original.functions[place.function]
   instruction = assembly.instruction_text(@original, function, function.code[place.position])
-  "{function.name}+{place.position} `{instruction}`"
+  "{@name_of(place)} `{instruction}`"
+}
+
+fn Optimized.name_of(self, place: Place) -> Text {
+  "{@original.functions[place.function].name}+{place.position}"
 }

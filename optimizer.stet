@@ -5,41 +5,46 @@
 
 must only panic explicitly
 
+part optimizer_copying
+
+import graph { Components }
 import ./analysis/confinement { Examiner, Finding }
-import ./analysis/routes { Route, Routes }
+import ./analysis/routes { Route, Routes, Step }
 import ./analysis/values { Values }
 import ./analysis/work { TooComplex, Work }
-import ./bytecode { ClassId, Function, FunctionId, Module, Place }
-import ./copying/drafts { Drafts }
+import ./bytecode { ClassId, Function, FunctionId, Module, Place, Position }
+import ./copying/drafts { CopyId, Drafts, original_place }
+import ./copying/plans { Helpers }
 import ./rewriting/layout { NoRoom }
 import ./rewriting/rewrite { SplitLimits, Storage }
 import ./well_formed
 
-// What became of one `new`. Its place is in the original module.
+// What became of one `new`, or of one copy of it. Its place is in the original module.
 pub type Allocation {
   pub readonly place: Place,
   pub readonly class: ClassId,
   pub readonly storage: Storage,
   internal readonly route: Route?,
+  internal readonly calls: Route?,  // those that it was copied through, innermost first
 }
   claim (@storage is :heap) == (@route is not none)
 
-pub data Limits { split: SplitLimits, work: u32?, frame: u32 }
+pub data Limits { split: SplitLimits, work: u32?, frame: u32, helper_size: u32 }
 
 // A `new` that its frame had no room for. Only the earliest kind is turned away on each try, since
 // a holder takes what it holds with it, which may leave room for the later kinds.
-type Misfit { place: Place, kind: MisfitKind }
+type Misfit { function: FunctionId, position: Position, kind: MisfitKind }
 type MisfitKind = too_large_alone | holder | other
 
 fn Misfit.new(module: Module, id: FunctionId, finding: Finding, frame_limit: u32) -> Misfit {
   proved require finding.class < module.classes.size
 
-  place = Place { function: id, position: finding.position }
+  position = finding.position
   if module.classes[finding.class].words() > frame_limit {
-    return Misfit { place, kind: :too_large_alone }
+    return Misfit { function: id, position, kind: :too_large_alone }
   }
 
-  Misfit { place, kind: if finding.is_holder { :holder } else { :other } }
+  Misfit { function: id, position, kind: if finding.is_holder { :holder } else { :other } }
 }
 
 type Rewritten { id: FunctionId, function: Function, allocations: List<Allocation> }
@@ -49,24 +54,37 @@ fn Rewritten.new(
   take function: Function,
   findings: [Finding],
   storage: [Storage],
+  drafted: Drafts,
+  edit all_routes: Routes,
 ) -> Rewritten {
   proved require rewrite.follows_fates(findings, storage)
+
+  var calls = List<Route>()
+  for call in drafted.plan(id) {
+    outer = call.outer.map(copy_id => calls[copy_id])
+    calls.push(all_routes.prepend(Step { place: call.place, event: :handed_back }, outer))
+  }
 
   allocations = List.filled_by(findings.size, index => {
     finding = findings[index]
     Allocation {
-      place: Place { function: id, position: finding.position },
+      place: original_place(drafted.places(id), id, finding.position),
       class: finding.class,
       storage: storage[index],
       route: if finding.fate is :escapes(route) { route } else { none },
+      calls: drafted.copy_at(id, finding.position).map(copy_id => calls[copy_id]),
     }
   })
 
   Rewritten { id, function, allocations }
 }
 
-// One try at rewriting a group. It's only finished if there are no misfits.
-type Attempt { rewritten: List<Rewritten> = [], misfits: List<Misfit> = [] }
+// One try at rewriting a group. It's only finished if there are no misfits and no copies to drop.
+type Attempt {
+  rewritten: List<Rewritten> = [],
+  misfits: List<Misfit> = [],
+  dropped: Map<FunctionId, Set<CopyId>> = Map(),
+}
 
 // The functions that have been rewritten so far, and what became of their `new`s.
 type Optimizer {
@@ -74,6 +92,9 @@ type Optimizer {
   examiner: Examiner,
   functions: List<Function>,
   allocations: List<List<Allocation>>,
+  helpers: Helpers,
+  given_up: Set<FunctionId> = Set(),
+  off_heap: Set<Place> = Set(),  // in their own functions, as far as the second pass has got
 }
 
 spec fn Optimizer.is_for(self, module: Module) -> Bool {
@@ -93,9 +114,11 @@ pub fn run(module: Module, limits: Limits) -> (Module, List<Allocation>, Routes)
     examiner,
     functions: List.filled(module.functions.size, Function { name: "" }),
     allocations: List.filled(module.functions.size, List<Allocation>()),
+    helpers: Helpers(module, limits.helper_size),
   }
 
   for index in 0..groups.count { optimizer.optimize_group(module, groups.members(index)) }
+  optimizer.copy_helpers(module, groups)
 
   rewritten = Module {
     classes: module.classes,
@@ -111,14 +134,14 @@ fn Optimizer.optimize_group(edit self, module: Module, group: [FunctionId]) {
   proved require @is_for(module) and every id in group { id < module.functions.size }
   claim @is_for(module) and @limits == old @limits
 
-  var budget = Work(module, group, @limits.work)
+  var budget = Work(module, group, @limits.work), no_copies = Drafts()
   first_route = @examiner.routes.size()
-  rewritten = @rewrite_group(module, group, edit budget) catch TooComplex(_) {
+  rewritten = @rewrite_group(module, group, edit no_copies, edit budget) catch TooComplex(_) {
     @examiner.routes.truncate(first_route)
     @give_up(module, group)
   }
 
-  @record(rewritten)
+  @record(module, rewritten)
 }
 
 fn Optimizer.give_up(edit self, module: Module, group: [FunctionId]) -> List<Rewritten> {
@@ -132,18 +155,21 @@ fn Optimizer.give_up(edit self, module: Module, group: [FunctionId]) -> List<Rew
     var function = module.functions[id]
     findings = @examiner.give_up(module, id)
     storage = rewrite.leave_on_heap(edit function, findings)
-    rewritten.push(Rewritten(id, function, findings, storage))
+    rewritten.push(Rewritten(id, function, findings, storage, Drafts(), edit @examiner.routes))
+    @given_up.add(id)
   }
 
   rewritten
 }
 
 // Whether a frame fits is only known once its objects have been split. Those that are turned away
-// then change what escapes, in the whole of a recursion, so the group is examined again.
+// then change what escapes, in the whole of a recursion, so the group is examined again. So it is
+// when a copy is dropped.
 fn Optimizer.rewrite_group(
   edit self,
   module: Module,
   group: [FunctionId],
+  edit drafted: Drafts,
   edit budget: Work,
 ) -> List<Rewritten> {
   proved require @is_for(module) and every id in group { id < module.functions.size }
@@ -151,10 +177,28 @@ fn Optimizer.rewrite_group(
 
   var turned_away = Set<Place>()
   loop {
-    attempt = @try_group(module, group, turned_away, edit budget)
-    first = attempt.misfits.min_by(misfit => Int(misfit.kind)) else return take attempt.rewritten
-    for misfit in attempt.misfits {
-      if misfit.kind == first.kind { turned_away.add(misfit.place) }
+    var attempt = @try_group(module, group, drafted, turned_away, edit budget)
+    if attempt.dropped.is_empty() {
+      if attempt.misfits.is_empty() { return take attempt.rewritten }
+      attempt.make_room(drafted, edit turned_away, edit budget)
+    }
+
+    for id, copies in attempt.dropped {
+      drafted.set_plan(module, id, plans.without(drafted.plan(id), copies), edit budget)
+    }
+  }
+}
+
+// A misfit of the function's own is turned away. For a copy's, the function's call stays a call.
+fn Attempt.make_room(edit self, drafted: Drafts, edit turned_away: Set<Place>, edit budget: Work) {
+  first = @misfits.min_by(misfit => Int(misfit.kind)) else return
+  for misfit in @misfits {
+    if misfit.kind != first.kind { continue }
+    id = misfit.function
+    if drafted.copy_at(id, misfit.position) is some(inner) {
+      @dropped.get_or_insert(id, Set()).add(plans.outermost(drafted.plan(id), inner, edit budget))
+    } else {
+      turned_away.add(original_place(drafted.places(id), id, misfit.position))
     }
   }
 }
@@ -163,21 +207,28 @@ fn Optimizer.try_group(
   edit self,
   module: Module,
   group: [FunctionId],
+  drafted: Drafts,
   turned_away: Set<Place>,
   edit budget: Work,
 ) -> Attempt {
   proved require @is_for(module) and every id in group { id < module.functions.size }
   claim @is_for(module) and @limits == old @limits
 
-  @examiner.settle(module, Drafts(), group, turned_away, edit budget)
+  @examiner.settle(module, drafted, group, turned_away, edit budget)
   var attempt = Attempt {}
   attempt.rewritten.reserve(group.size)
   for id in group {
     invariant @is_for(module)
 
-    var function = module.functions[id]
+    var function: Function = drafted.function(module, id)
     numbered = Values(module, function, edit budget)
-    (findings, _) = @examiner.examine(module, Drafts(), id, numbered, turned_away, edit budget)
+    (findings, traced) = @examiner.examine(module, drafted, id, numbered, turned_away, edit budget)
+    if drafted.by_function.get(id) is some(draft) {
+      needless = plans.needless_copies(module, draft, numbered, traced, edit budget)
+      if not needless.is_empty() { attempt.dropped[id] = Set.of(needless) }
+    }
+
+    if not attempt.dropped.is_empty() { continue }
     storage = rewrite.rewrite(
       module,
       edit function,
@@ -194,16 +245,21 @@ fn Optimizer.try_group(
       continue
     }
 
-    attempt.rewritten.push(Rewritten(id, function, findings, storage))
+    attempt.rewritten.push(
+      Rewritten(id, function, findings, storage, drafted, edit @examiner.routes)
+    )
   }
 
   attempt
 }
 
-fn Optimizer.record(edit self, take rewritten: List<Rewritten>) {
+fn Optimizer.record(edit self, module: Module, take rewritten: List<Rewritten>) {
   for each in take rewritten {
     Rewritten { id, function, allocations } = take each
     @functions[id] = function
     @allocations[id] = allocations
+    if not @given_up.has(id) and not @examiner.is_recursive(id) {
+      @helpers.consider(module, id, @examiner.summaries[id])
+    }
   }
 }

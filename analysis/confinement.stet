@@ -73,6 +73,22 @@ pub fn start(module: Module) -> (Examiner, Components) {
   (Examiner { callers: inner.reversed(), summaries, routes: Routes() }, groups)
 }
 
+pub fn Examiner.is_recursive(self, id: FunctionId) -> Bool {
+  not @callers.successors(id).is_empty()
+}
+
+// All that examining a group can change.
+pub type Checkpoint { summaries: List<(FunctionId, Summary)>, route_count: Size }
+
+pub fn Examiner.checkpoint(self, group: [FunctionId]) -> Checkpoint {
+  Checkpoint { summaries: group.map(id => (id, @summaries[id])), route_count: @routes.size() }
+}
+
+pub fn Examiner.go_back_to(edit self, earlier: Checkpoint) {
+  for (id, known) in earlier.summaries { @summaries[id] = known }
+  @routes.truncate(earlier.route_count)
+}
+
 // Examines a recursive group until its summaries stop growing. Only then are its findings right.
 // `turned_away` has the group's `new`s that their frames had no room for.
 pub fn Examiner.settle(
@@ -94,7 +110,7 @@ pub fn Examiner.settle(
     @summaries[id] = Summary.empty()
   }
 
-  if group.all(id => @callers.successors(id).is_empty()) { return }
+  if not group.any(id => @is_recursive(id)) { return }
   var is_due = Map<FunctionId, Bool>(), queue = Deque<FunctionId>()
   for id in group {
     is_due[id] = true

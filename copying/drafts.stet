@@ -53,6 +53,16 @@ pub fn Drafts.function(self, module: Module, id: FunctionId) -> read Function {
   if @by_function.get(id) is some(draft) { draft.function } else { module.functions[id] }
 }
 
+pub fn Drafts.has_copies(self) -> Bool { not @by_function.is_empty() }
+
+pub fn Drafts.plan(self, id: FunctionId) -> [PlannedCall] {
+  if @by_function.get(id) is some(draft) { draft.plan } else { [] }
+}
+
+pub fn Drafts.copy_at(self, id: FunctionId, position: Position) -> CopyId? {
+  (try @by_function.get(id)).copies[position]
+}
+
 // It's empty if the function has no copies.
 pub fn Drafts.places(self, id: FunctionId) -> [Place] {
   if @by_function.get(id) is some(draft) { draft.places } else { [] }

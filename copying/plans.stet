@@ -135,6 +135,17 @@ fn last_inner_copies(plan: [PlannedCall]) -> List<Size> {
   last
 }
 
+// The copy of one of the function's own calls that has this one in it, or is this one.
+pub fn outermost(plan: [PlannedCall], inner: CopyId, edit budget: Work) -> CopyId {
+  var id = inner
+  while plan[id].outer is some(outer) {
+    budget.spend(1)
+    id = outer
+  }
+
+  id
+}
+
 // The plan without some copies, and those inside them.
 pub fn without(plan: [PlannedCall], dropped: Set<CopyId>) -> List<PlannedCall> {
   var kept = List<PlannedCall>(), new_ids = List<CopyId?>.filled(plan.size, none)

@@ -20,9 +20,9 @@ const library = `
   `
 
 // For each `new` in main, its storage, or else the events on its route and their functions.
-fn fates(body: Str) -> Text {
+fn fates(body: Str, copy_limit: u32 = 100) -> Text {
   module = module_with(body, library)
-  optimized = escape.optimize(module)
+  optimized = escape.optimize(module, copy_limit: copy_limit)
   own = optimized.allocations.filter(allocation => allocation.place.function == 0)
   own
     .map(allocation => {
@@ -75,9 +75,9 @@ test "so is one that a function stores" {
 }
 
 test "what a function's own heap object holds stays on the heap" {
-  expect fates("p = new Point; wrap(p)")
+  expect fates("p = new Point; wrap(p)", copy_limit: 0)
     == "passed in main, stored in wrap, held in wrap, returned in wrap"
-  expect fates("a = new Node; reset(a); a = a.next; b = new Node; a.next = b")
+  expect fates("a = new Node; reset(a); a = a.next; b = new Node; a.next = b", copy_limit: 0)
     == "frame | stored_on_heap in main"
 }
 

@@ -115,9 +115,9 @@ test "thousands of holders are turned away without using up the limit on work" {
 
 test "a limit that every frame meets changes nothing" (seed: u32, calls: Calls, classes: Classes) {
   module = random_module(seed, calls, classes)
-  unlimited = escape.optimize(module, frame_limit: u32.max_value())
+  unlimited = escape.optimize(module, frame_limit: u32.max_value(), copy_limit: 0)
   largest = unlimited.module.functions.map(function => function.frame_words).max() else 0
-  expect escape.optimize(module, frame_limit: largest) == unlimited
+  expect escape.optimize(module, frame_limit: largest, copy_limit: 0) == unlimited
 }
 
 fn is_turned_away(optimized: escape.Optimized, allocation: Allocation) -> Bool {
@@ -126,9 +126,9 @@ fn is_turned_away(optimized: escape.Optimized, allocation: Allocation) -> Bool {
 
 test "an object is only turned away from a frame that was too large" (seed: u32, calls: Calls) {
   module = random_module(seed, calls)
-  unlimited = escape.optimize(module, frame_limit: u32.max_value())
+  unlimited = escape.optimize(module, frame_limit: u32.max_value(), copy_limit: 0)
   for frame_limit in generator.frame_limits {
-    optimized = escape.optimize(module, frame_limit: frame_limit)
+    optimized = escape.optimize(module, frame_limit: frame_limit, copy_limit: 0)
     for index, allocation in optimized.allocations {
       if not is_turned_away(optimized, allocation) { continue }
       expect unlimited.allocations[index].storage is :frame(_)

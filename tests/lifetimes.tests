@@ -76,7 +76,7 @@ test "no `new` takes the words of an object that's in use" (
   classes: Classes,
 ) {
   module = random_module(seed, calls, classes)
-  optimized = escape.optimize(module, split_depth: 0)
+  optimized = escape.optimize(module, split_depth: 0, copy_limit: 0)
   for id, function in module.functions {
     reachable = reachable_sites(module, id)
     own = optimized.allocations.filter(allocation => allocation.place.function == id)
@@ -91,7 +91,7 @@ test "no `new` takes the words of an object that's in use" (
 
 test "an object is only kept for a loop if its own `new` may find it in use" (seed: u32) {
   module = each(random_module(seed, :no_calls), random_module(seed, :forward, :trees))
-  optimized = escape.optimize(module)
+  optimized = escape.optimize(module, copy_limit: 0)
   for allocation in optimized.allocations {
     if optimized.route(allocation).get(1)?.event != :outlives_turn { continue }
     site = Int(allocation.place.position)
@@ -103,7 +103,7 @@ test "an object is only kept for a loop if its own `new` may find it in use" (se
 
 test "each object that's split is reported with registers of its own" (seed: u32, calls: Calls) {
   module = random_module(seed, calls)
-  optimized = escape.optimize(module)
+  optimized = escape.optimize(module, copy_limit: 0)
   var taken = Set<(u32, Int)>()
   for allocation in optimized.allocations {
     :registers(first) = allocation.storage else continue

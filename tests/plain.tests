@@ -185,7 +185,7 @@ fn has_loop(module: Module) -> Bool {
 
 test "whatever might escape stays on the heap" (seed: u32, calls: Calls) {
   module = random_module(seed, calls)
-  optimized = escape.optimize(module)
+  optimized = escape.optimize(module, copy_limit: 0)
   for id in 0..module.functions.size {
     expect on_heap(optimized, id).has_all(plain_escapes(module, id))
   }
@@ -193,7 +193,7 @@ test "whatever might escape stays on the heap" (seed: u32, calls: Calls) {
 
 test "without calls, nothing else does, unless it's for a loop" (seed: u32) {
   module = random_module(seed, :no_calls)
-  optimized = escape.optimize(module)
+  optimized = escape.optimize(module, copy_limit: 0)
   if keeps_any_for_a_loop(optimized) {
     expect has_loop(module)
   } else {
@@ -205,7 +205,7 @@ test "without calls, nothing else does, unless it's for a loop" (seed: u32) {
 
 // Only the choice of what's kept for a loop, or for lack of room, is taken from the optimizer.
 fn expect_exact(module: Module, frame_limit: u32 = 1024) {
-  optimized = escape.optimize(module, frame_limit: frame_limit)
+  optimized = escape.optimize(module, frame_limit: frame_limit, copy_limit: 0)
   var known = kept_by_choice(optimized)
   for id in reverse 0..module.functions.size {
     needed = plain_escapes(module, id, known)
@@ -237,7 +237,7 @@ test "with calls, the summaries lose little" {
   var needed = 0, kept = 0
   for seed in 0..60 {
     module = random_module(seed, :forward)
-    optimized = escape.optimize(module)
+    optimized = escape.optimize(module, copy_limit: 0)
     if keeps_any_for_a_loop(optimized) { continue }
     needed += plain_escapes(module, 0).size
     kept += on_heap(optimized, 0).size

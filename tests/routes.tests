@@ -129,7 +129,7 @@ test "there's an allocation for each new, in the order of the code" (seed: u32, 
     }
   }
 
-  expect made == escape.optimize(module).allocations.map(each => {
+  expect made == escape.optimize(module, copy_limit: 0).allocations.map(each => {
     (Int(each.place.function), Int(each.place.position), bytecode.Type.object(each.class))
   })
 }
@@ -139,13 +139,13 @@ test "each object on the heap has a route that matches the code" (
   calls: Calls,
   classes: Classes,
 ) {
-  check_routes(escape.optimize(random_module(seed, calls, classes)))
+  check_routes(escape.optimize(random_module(seed, calls, classes), copy_limit: 0))
 }
 
 test "so does each that a limit on work leaves there" (seed: u32, calls: Calls, classes: Classes) {
   module = random_module(seed, calls, classes)
   for work_limit in generator.work_limits {
-    check_routes(escape.optimize(module, work_limit: work_limit))
+    check_routes(escape.optimize(module, work_limit: work_limit, copy_limit: 0))
   }
 }
 
@@ -156,7 +156,7 @@ test "so does each that a limit on frames leaves there" (
 ) {
   module = random_module(seed, calls, classes)
   for frame_limit in generator.frame_limits {
-    check_routes(escape.optimize(module, frame_limit: frame_limit))
+    check_routes(escape.optimize(module, frame_limit: frame_limit, copy_limit: 0))
   }
 }
 
@@ -264,7 +264,7 @@ fn Follower.advance(edit self, module: Module, step: Step) {
 
 // The module can't have recursion, or calls that pass lists, since a summary blurs those.
 fn follow_routes(original: Module, work_limit: u32? = none, frame_limit: u32 = 1024) {
-  optimized = escape.optimize(original, 8, 64, work_limit, frame_limit)
+  optimized = escape.optimize(original, 8, 64, work_limit, frame_limit, copy_limit: 0)
   module = if work_limit is none {
     original
   } else {

@@ -67,10 +67,10 @@ test "other functions are optimized as if those that were given up were unknown 
 ) {
   module = random_module(seed, calls, classes)
   for work_limit in generator.work_limits {
-    optimized = escape.optimize(module, work_limit: work_limit)
+    optimized = escape.optimize(module, work_limit: work_limit, copy_limit: 0)
     lost = given_up(optimized)
     if lost.any(id => storage_in(optimized, id).is_empty()) { continue }
-    expected = escape.optimize(with_externs_for(module, lost), work_limit: none)
+    expected = escape.optimize(with_externs_for(module, lost), work_limit: none, copy_limit: 0)
     for id in 0..module.functions.size {
       if not lost.has(id) { expect storage_in(optimized, id) == storage_in(expected, id) }
     }
