@@ -16,7 +16,7 @@ import ./bytecode { ClassId, Function, FunctionId, Module, Place, Position }
 import ./copying/drafts { CopyId, Drafts, original_place }
 import ./copying/plans { Helpers }
 import ./rewriting/layout { NoRoom }
-import ./rewriting/rewrite { SplitLimits, Storage }
+import ./rewriting/rewrite { Rank, SplitLimits, Storage }
 import ./well_formed
 
 // What became of one `new`, or of one copy of it. Its place is in the original module.
@@ -234,6 +234,7 @@ fn Optimizer.try_group(
       edit function,
       numbered,
       findings,
+      findings.map(finding => @rank(drafted, id, finding.position)),
       @limits.split,
       @limits.frame,
       edit budget,

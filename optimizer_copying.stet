@@ -53,6 +53,12 @@ fn Optimizer.improve(
   true
 }
 
+fn Optimizer.rank(self, drafted: Drafts, id: FunctionId, position: Position) -> Rank {
+  if drafted.copy_at(id, position) is not none { return :copied }
+  place = original_place(drafted.places(id), id, position)
+  if @off_heap.has(place) { :established } else { :newcomer }
+}
+
 fn note_off_heap(edit off_heap: Set<Place>, allocations: [Allocation]) {
   for allocation in allocations {
     if allocation.storage != :heap and allocation.calls is none { off_heap.add(allocation.place) }

@@ -17,6 +17,10 @@ pub type Storage = registers(first: Register) | frame(offset: u32) | heap
 // How many levels of nested objects may be split, and how many fields each may have.
 pub data SplitLimits { depth: Size, width: Size }
 
+// Who gets room first, if a frame is short of it: objects that are off the heap already, then the
+// function's others, and then those of its copies.
+pub type Rank = established | newcomer | copied
+
 // Returns the storage for each finding. Any frame that the function already had is replaced. If
 // the new one would have more than `max_words`, it fails with the findings that it has no room for.
 pub fn rewrite(
@@ -24,11 +28,13 @@ pub fn rewrite(
   edit function: Function,
   numbered: Values,
   findings: [Finding],
+  ranks: [Rank],
   split_limits: SplitLimits,
   max_words: u32,
   edit budget: Work,
 ) -> List<Storage> {
   proved require numbered.fits(module, function) and confinement.covers(findings, function)
+  proved require ranks.size == findings.size
   claim if succeeds { function.frame_words <= max_words }
   claim if fails NoRoom(no_room) { is_short_of_room(module, findings, max_words, no_room) }
 
@@ -68,7 +74,7 @@ pub fn rewrite(
     if not can_hold_objects(module, findings, splits) { break }
   }
 
-  function.frame_words = lay_out_frame(module, findings, max_words, edit storage)
+  function.frame_words = lay_out_frame(module, findings, ranks, max_words, edit storage)
   fill_in_offsets(edit function.code, storage)
   storage
 }
@@ -246,10 +252,11 @@ spec fn is_moved(before: Instruction, after: Instruction) -> Bool {
 fn lay_out_frame(
   module: Module,
   findings: [Finding],
+  ranks: [Rank],
   max_words: u32,
   edit storage: [Storage],
 ) -> u32 fails NoRoom {
-  proved require follows_fates(findings, storage)
+  proved require follows_fates(findings, storage) and ranks.size == findings.size
   proved require every finding in findings { finding.class < module.classes.size }
   claim never panics
   claim follows_fates(findings, storage)
@@ -278,7 +285,7 @@ fn lay_out_frame(
   }
 
   frame = layout.lay_out(tenants.map(((_, tenant)) => tenant), max_words) catch no_room {
-    fail NoRoom { refused: no_room.refused.map(at => tenants[at].0) }
+    fail NoRoom { refused: refuse_by_rank(tenants, ranks, max_words, no_room) }
   }
 
   for at, (index, _) in tenants {
@@ -299,6 +306,30 @@ fn lay_out_frame(
   }
 
   frame.words
+}
+
+// The findings to refuse, given the tenants that came too late. If one of those outranks another
+// tenant, they all queue again by rank.
+fn refuse_by_rank(
+  tenants: [(Size, Tenant)],
+  ranks: [Rank],
+  max_words: u32,
+  late: NoRoom,
+) -> List<Size> {
+  proved require every (index, _) in tenants { index < ranks.size }
+  proved require every at in late.refused { at < tenants.size }
+  claim never panics
+  claim every index in result { index < ranks.size }
+
+  refused = late.refused.map(at => tenants[at].0)
+  ranked = tenants.sorted_by(((index, _)) => Int(ranks[index]))
+  if ranked.last() is some((lowest, _)) and refused.any(index => ranks[index] != ranks[lowest]) {
+    _ = layout.lay_out(ranked.map(((_, tenant)) => tenant), max_words) catch no_room {
+      return no_room.refused.map(at => ranked[at].0)
+    }
+  }
+
+  refused
 }
 
 spec fn is_tenant(module: Module, findings: [Finding], index: Int, tenant: Tenant) -> Bool {
