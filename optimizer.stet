@@ -9,6 +9,7 @@ part optimizer_copying
 
 import graph { Components }
 import ./analysis/confinement { Examiner, Finding }
+import ./analysis/limits as numbers { number }
 import ./analysis/routes { Route, Routes, Step }
 import ./analysis/values { Values }
 import ./analysis/work { TooComplex, Work }

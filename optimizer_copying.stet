@@ -5,16 +5,59 @@
 
 part of optimizer
 
+// Copies can change a function's summary, and its callers are then rewritten too. Rarely, one of
+// those is stuck: it runs out of work, or the new summary mixes up two of its objects. Its old
+// routes may no longer be true, so the pass starts again, and pins the summaries that led to that.
+// If it happens twice, they're all pinned, and then no function can be stuck.
 fn Optimizer.copy_helpers(edit self, module: Module, groups: Components) {
   if not @helpers.are_worth_trying(module) { return }
   for allocations in @allocations { note_off_heap(edit @off_heap, allocations) }
-  for index in 0..groups.count {
-    group = groups.members(index)
-    if group.any(id => @given_up.has(id)) { continue }
-    var budget = Work(module, group, @limits.work)
-    drafted = @draft(module, group, edit budget) catch TooComplex(_) { continue }
-    if drafted.has_copies() { _ = @improve(module, group, drafted, edit budget) }
+  var pinned = Set<FunctionId>()
+  loop {
+    var next = copy self, pass = Pass { pinned }
+    for index in 0..groups.count { next.copy_into(module, groups.members(index), edit pass) }
+    if pass.to_blame.is_empty() {
+      self = next
+      return
+    }
+
+    pinned = if pinned.is_empty() {
+      graph.reachable(pass.to_blame, id => pass.changed_callees(module, id))
+    } else {
+      Set.of(List.filled_by(module.functions.size, id => number(id)))
+    }
   }
+}
+
+type Pass {
+  pinned: Set<FunctionId>,  // These can't have copies that change their summaries.
+  changed: Set<FunctionId> = Set(),
+  to_blame: List<FunctionId> = [],  // the changed callees of functions that are stuck
+}
+
+fn Pass.changed_callees(self, module: Module, id: FunctionId) -> List<FunctionId> {
+  module.functions[id].code.filter_map(instruction => {
+    if instruction is :call(_, :function(callee), _) and @changed.has(callee) {
+      callee
+    } else {
+      none
+    }
+  })
+}
+
+fn Optimizer.copy_into(edit self, module: Module, group: [FunctionId], edit pass: Pass) {
+  if group.any(id => @given_up.has(id)) { return }
+  var budget = Work(module, group, @limits.work)
+
+  // This comes first, so that the group's own copies can't take the work or the room that it needs.
+  callees = group.flat_map(id => pass.changed_callees(module, id))
+  if not callees.is_empty() and not @improve(module, group, Drafts(), edit pass, edit budget) {
+    pass.to_blame.extend(callees)
+    return
+  }
+
+  drafted = @draft(module, group, edit budget) catch TooComplex(_) { return }
+  if drafted.has_copies() { _ = @improve(module, group, drafted, edit pass, edit budget) }
 }
 
 fn Optimizer.draft(self, module: Module, group: [FunctionId], edit budget: Work) -> Drafts {
@@ -32,6 +75,7 @@ fn Optimizer.improve(
   module: Module,
   group: [FunctionId],
   take drafted: Drafts,
+  edit pass: Pass,
   edit budget: Work,
 ) -> Bool {
   before = @examiner.checkpoint(group)
@@ -42,7 +86,8 @@ fn Optimizer.improve(
     return false
   }
 
-  if kept.has_copies() != had_copies
+  changed = @examiner.changed_since(before)
+  if (had_copies and (not kept.has_copies() or changed.any(id => pass.pinned.has(id))))
       or rewritten.any(each => puts_any_back(each.allocations, @off_heap)) {
     @examiner.go_back_to(before)
     return false
@@ -50,6 +95,7 @@ fn Optimizer.improve(
 
   for each in rewritten { note_off_heap(edit @off_heap, each.allocations) }
   @record(module, rewritten)
+  pass.changed.extend(changed)
   true
 }
 

@@ -84,6 +84,15 @@ pub fn Examiner.checkpoint(self, group: [FunctionId]) -> Checkpoint {
   Checkpoint { summaries: group.map(id => (id, @summaries[id])), route_count: @routes.size() }
 }
 
+// The functions whose summaries differ, if only by having new routes.
+pub fn Examiner.changed_since(self, earlier: Checkpoint) -> List<FunctionId> {
+  earlier.summaries.filter_map(((id, known)) => if @summaries[id].effects != known.effects {
+    id
+  } else {
+    none
+  })
+}
+
 pub fn Examiner.go_back_to(edit self, earlier: Checkpoint) {
   for (id, known) in earlier.summaries { @summaries[id] = known }
   @routes.truncate(earlier.route_count)

@@ -114,7 +114,7 @@ test "a copy whose result is dropped still faults" {
   expect run_main(optimized.module) fails :null_reference
 }
 
-const library = `
+pub const library = `
   fn width(o: Point, s: Point) -> int {; var r: Rect, x: int; r = rect(o, s); o = r.size; x = o.x; return x; }
   fn scratch(p: Point) -> Point {; var t: Point; t = new Point; read(t); p = @kept; return p; }
   fn shared(n: int) -> Point {; var p: Point; p = new Point; @kept = p; return p; }
@@ -154,4 +154,21 @@ test "what a helper keeps off the heap stays off it in a copy" {
     "fn measured() -> Point \{; var p: Point; p = new Point; read(p); p = new Point; return p; }"
   expect fates(escape.optimize(main_with("top:; p = measured(); if x goto top", measured)))
     == "frame 0 | returned measured+3 | frame 0 | registers"
+}
+
+test "objects that only a copy's object held leave the heap in the caller's callers" {
+  through = each("width", "relay")
+  relay = "fn relay(o: Point, s: Point) -> int \{; var x: int; x = width(o, s); return x; }"
+  body = "p = new Point; q = new Point; x = {through}(p, q)"
+  optimized = escape.optimize(main_with(body, "{library}; {relay}"))
+  expect calls_in(optimized) == through and fates(optimized).ends_with("frame 0 | frame 2")
+  expect optimized.module.functions.last()?.frame_words == 4
+  expect optimized.explain(optimized.allocations[2])
+    == "rect+0 `r = new Rect`, copied at width+0: in registers"
+}
+
+test "a caller's route goes on past a copy in the function that it calls" {
+  keep = "fn keep(p: Point) \{; var r: Rect; r = rect(p, p); p = r.size; @kept = p; return; }"
+  expect fates(escape.optimize(main_with("p = new Point; keep(p)", keep)))
+    == "registers | passed main+1, stored rect+2, loaded keep+1, stored_in_global keep+2"
 }

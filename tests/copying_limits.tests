@@ -1,7 +1,7 @@
 // What happens to copies that don't fit in the frame or in the work.
 
 import ../escape
-import ./copying { calls_in, fates, init, main_with }
+import ./copying { calls_in, fates, init, library, main_with }
 
 test "a function's own objects get their room before its copies' do" {
   module = main_with("p = point(n, n); q = new Point; x = read(q); x = read(p)")
@@ -36,4 +36,39 @@ test "a copy can save an object from needing room at all" {
   module = main_with("r = new Rect; init(r)", init)
   expect fates(escape.optimize(module, frame_limit: 0))
     .ends_with("registers | registers | registers")
+}
+
+// With boxed copied, the summary of peek can't tell a.p from a.next.p, which it lets out.
+const blurred = `
+  class Node { next: Node, p: Point }
+  class Box { node: Node }
+  fn boxed(a: Node) -> Box {; var b: Box; b = new Box; b.node = a; return b; }
+  fn peek(a: Node) {; var b: Box, p: Point
+    p = a.p; a = a.next; b = boxed(a); a = b.node; p = a.p; @kept = p; return; }
+  `
+
+const peeks = "var a: Node; a = new Node; p = new Point; a.p = p; peek(a)"
+
+test "a copy isn't kept if it would put an object of the caller's caller on the heap" {
+  optimized = escape.optimize(main_with("{peeks}; point(n, n)", "{library}; {blurred}"))
+  expect fates(optimized).ends_with("frame 0 | frame 2 | registers")
+  expect calls_in(optimized, "peek") == "boxed" and calls_in(optimized, "width") == ""
+}
+
+test "nor is one that's only made once that one has gone" {
+  blurs = "p = c.p; c = c.next; b = boxed(c); c = b.node; p = c.p; @kept = p"
+  middle = "fn middle(c: Node) \{; var b: Box, p: Point; {peeks}; {blurs}; return; }"
+  body = "{peeks.replace("peek", "middle")}; point(n, n)"
+  optimized = escape.optimize(main_with(body, "{blurred}; {middle}"))
+  expect fates(optimized).ends_with("frame 0 | frame 2 | frame 0 | frame 2 | registers")
+}
+
+test "a copy doesn't get the caller's caller given up" {
+  // Once these Points are confined, finding their lifetimes takes quadratic work.
+  stores = "r = new Rect;" + "p = new Point; r.size = p;".repeat(2000)
+  uses = List.filled_by(2000, i => "if n goto on{i}; q = r.origin; on{i}:").join("; ")
+  body = "{stores} {uses}; p = r.size; width(p, p); p = new Point; point(n, n)"
+  optimized = escape.optimize(main_with(body, library))
+  expect fates(optimized).ends_with("returned rect+3 | registers | registers")
+  expect calls_in(optimized, "width") == "rect"
 }
