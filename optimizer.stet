@@ -128,7 +128,9 @@ pub fn run(module: Module, limits: Limits) -> (Module, List<Allocation>, Routes)
     functions: take optimizer.functions,
   }
 
-  (rewritten, optimizer.allocations.join([]), take optimizer.examiner.routes)
+  var allocations = List<Allocation>()
+  for own in take optimizer.allocations { allocations.append(own) }
+  (rewritten, allocations, take optimizer.examiner.routes)
 }
 
 fn Optimizer.optimize_group(edit self, module: Module, group: [FunctionId]) {

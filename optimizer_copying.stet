@@ -81,7 +81,15 @@ fn Optimizer.improve(
   before = @examiner.checkpoint(group)
   var kept = drafted
   had_copies = kept.has_copies()
-  rewritten = @rewrite_group(module, group, edit kept, edit budget) catch TooComplex(_) {
+  rewritten = {
+    tried = @rewrite_group(module, group, edit kept, edit budget)
+    for each in tried {
+      growth = work.size_of(each.function) - work.size_of(@functions[each.id])
+      if had_copies and growth > 0 { budget.spend(growth * work.steps_per_kept_copy) }
+    }
+
+    tried
+  } catch TooComplex(_) {
     @examiner.go_back_to(before)
     return false
   }

@@ -10,8 +10,11 @@ import ./limits { number, too_large }
 pub const steps_per_fact = 4
 pub const steps_per_kept_effect = 20
 
+// For each unit of size that copies add to the result, once their objects are split.
+pub const steps_per_kept_copy = 3
+
 // For each unit of a helper's size. It's enough to write and examine ordinary code a few times.
-pub const steps_set_aside_for_copies = 10
+pub const steps_set_aside_for_copies = 12
 
 // A register's name is part of the result, so each byte after these takes a step.
 pub const free_name_bytes = 64

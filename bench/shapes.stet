@@ -19,6 +19,10 @@ pub type Shape =
   | live_objects
   | live_fields
   | long_names
+  | helper_calls
+  | one_caller
+  | doubling_helpers
+  | largest_helper
 
 const declarations = `
   class Point { x: int, y: int }
@@ -75,6 +79,36 @@ const drawing_loop = `
 
   `
 
+const helpers = `
+  fn point(x: int, y: int) -> Point {; var p: Point; p = new Point; p.x = x; p.y = y; return p; }
+  fn add(a: Point, b: Point) -> Point {; var x: int, y: int, t: int, p: Point
+    x = a.x; t = b.x; x = x + t; y = a.y; t = b.y; y = y + t; p = point(x, y); return p; }
+  fn rect(o: Point, s: Point) -> Rect {; var r: Rect
+    r = new Rect; r.origin = o; r.size = s; return r; }
+  fn corner(r: Rect) -> Point {; var o: Point, s: Point
+    o = r.origin; s = r.size; o = add(o, s); return o; }
+
+  `
+
+// A loop that gets all of its objects from those.
+const helper_loop = `
+  m = 1
+  p = point(m, m)
+  q = point(m, m)
+  top#:
+  r = rect(p, q)
+  c = corner(r)
+  x = c.x
+  y = c.y
+  plot(x, y)
+  p = add(p, q)
+  n = n - m
+  if n goto top#
+
+  `
+
+const helper_locals = "var c: Point, x: int, y: int\n"
+
 // `count` is how many times the shape's part is repeated.
 pub fn Shape.source(self, count: Size) -> Text {
   var out = "{declarations}"
@@ -93,6 +127,29 @@ pub fn Shape.source(self, count: Size) -> Text {
         }
 
         out.add("return\n}\n")
+      }
+    }
+    :helper_calls => {
+      out.add(helpers.replace(";", "\n"))
+      for i in 0..count {
+        out.add(
+          "fn f{i}(n: int) \{\n{locals}{helper_locals}{helper_loop.replace("#", "")}return\n}\n"
+        )
+      }
+    }
+    :one_caller => {
+      out.add(helpers.replace(";", "\n"))
+      add_main(edit out, count, helper_locals, i => helper_loop.replace("#", "{i}"))
+    }
+    :doubling_helpers => for i in 0..=count {
+      body = if i == 0 { "p = new Point\n" } else { "p = h{i - 1}()\n".repeat(2) }
+      out.add("fn h{i}() -> Point \{\nvar p: Point\n{body}return p\n}\n")
+    }
+    :largest_helper => {
+      sums = "n = n + n\n".repeat(95)
+      out.add("fn h(n: int) -> Point \{\nvar p: Point\n{sums}p = new Point\np.x = n\nreturn p\n}\n")
+      for i in 0..count {
+        out.add("fn f{i}(n: int) \{\nvar p: Point\n{"p = h(n)\nn = p.x\n".repeat(100)}return\n}\n")
       }
     }
     :tangled_calls => add_tangle(edit out, count)

@@ -40,7 +40,7 @@ const caller = "fn main(r: Rect, n: int) \{; var p: Point; p = corner(r); @kept 
 
 test "a call that the allowance has no room for leaves it to later ones" {
   module = drawing_with(caller)
-  var allowance = Work(module, [5], u32(3 * work.steps_set_aside_for_copies + 4))
+  var allowance = Work(module, [5], u32(4 * work.steps_set_aside_for_copies))
   expect work.size_of(module.functions[5]) == 12
   expect describe(module, examined(module, 100).0.plan(module, 5, edit allowance))
     == "main+0, corner+2 in 0, add+6 in 1, main+3"

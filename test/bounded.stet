@@ -8,12 +8,12 @@ import ../verifier
 
 // Panics unless the shape is optimized within 5 s and 500 MB, to a module that verifies. A script
 // is a development build, which takes three times as long as a release.
-fn check(shape: Shape, count: Size) {
+fn check(shape: Shape, count: Size, copy_limit: u32 = 100) {
   module = assembly.parse(shape.source(count))
   limits = tasks.Limits { cpu: :total(5s * 3), memory: 500_000_000 }
   optimized = tasks.isolated(
     limits,
-    () => escape.optimize(module).module,
+    () => escape.optimize(module, copy_limit: copy_limit).module,
   ) catch tasks.StopReport(e) {
     panic("{shape.name} {count}: {e}")
   }
@@ -35,4 +35,7 @@ fn main() {
   check(:tangled_calls, 10_000)
   check(:crowded_field, 10_000)
   check(:linked_chain, 100_000)
+  check(:helper_calls, 10_000)
+  check(:doubling_helpers, 1000)
+  check(:doubling_helpers, 1000, copy_limit: u32.max_value())
 }

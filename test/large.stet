@@ -21,10 +21,21 @@ fn check(shape: Shape, count: Size, on_heap: Int, first_route: Int) {
   if steps != first_route { panic("{shape.name} has a first route of {steps} steps") }
 }
 
+fn check_all_copied(shape: Shape, count: Size, copies: Int) {
+  optimized = escape.optimize(assembly.parse(shape.source(count)))
+  saved = optimized.allocations.count(allocation => allocation.storage != :heap)
+  if saved != copies { panic("{shape.name} has {saved} objects off the heap") }
+}
+
 fn check_within_limits(shape: Shape, count: Size) {
   module = assembly.parse(shape.source(count))
-  if escape.optimize(module) != optimize_without_limits(module) {
+  optimized = escape.optimize(module)
+  if optimized != optimize_without_limits(module) {
     panic("the default limits change the answer for {shape.name}")
+  }
+
+  if optimized != escape.optimize(module, copy_limit: 0) {
+    panic("copying changes the answer for {shape.name}")
   }
 }
 
@@ -39,6 +50,9 @@ fn main() {
   check(:crowded_field, 500, on_heap: 0, first_route: 0)
   check(:crowded_escape, 200_000, on_heap: 200_000, first_route: 4)
   check(:wide_class, 60_000, on_heap: 0, first_route: 0)
+
+  check_all_copied(:helper_calls, 10_000, copies: 50_000)
+  check_all_copied(:one_caller, 10_000, copies: 50_000)
 
   check_within_limits(:drawing, 40_000)
   check_within_limits(:one_function, 40_000)

@@ -72,3 +72,18 @@ test "a copy doesn't get the caller's caller given up" {
   expect fates(optimized).ends_with("returned rect+3 | registers | registers")
   expect calls_in(optimized, "width") == "rect"
 }
+
+test "the first calls that the work allows are copied" {
+  // Main has size 59, and each call needs 7 * 12 steps set aside.
+  module = main_with("p = point(n, n); x = p.x;".repeat(13))
+  expect copied_calls(escape.optimize(module, work_limit: 7)) == [0, 2, 4, 6]
+  expect copied_calls(escape.optimize(module, work_limit: 19)).size == 13
+}
+
+test "copies that run out of work leave the function as it was" {
+  wide = "class Wide \{ {List.filled_by(64, i => "f{i}: int").join(", ")} }"
+  many = "fn many() -> Wide \{; var w: Wide; {"w = new Wide;".repeat(20)} return w; }"
+  module = main_with("p = new Point; {"many();".repeat(100)}", "{wide}; {many}")
+  expect escape.optimize(module) == escape.optimize(module, copy_limit: 0)
+  expect calls_in(escape.optimize(module, work_limit: 8000)) == ""
+}
