@@ -25,6 +25,9 @@ pub const work_limits: List<u32> = [0, 3, 4, 6, 8, 11, 15, 25]
 // A random module's objects have from 1 to 3 words, and its frames about 20.
 pub const frame_limits: List<u32> = [0, 1, 2, 3, 5, 8, 13]
 
+// With the higher one, most random functions are helpers, even those that call others.
+pub const copy_limits: List<u32> = [0, 1000]
+
 // A function only calls later ones under `forward`.
 pub type Calls = no_calls | forward | recursive
 

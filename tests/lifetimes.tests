@@ -6,7 +6,7 @@ import graph
 import ../bytecode { Function, Instruction, Module, Register }
 import ../escape { Allocation, Optimized }
 import ./generator { Calls, Classes, random_module }
-import ./plain { Plain }
+import ./plain { Plain, site_of }
 
 fn successors(function: Function, position: Int) -> List<Int> {
   var next = List<Int>()
@@ -60,14 +60,25 @@ fn in_use(function: Function, reachable: [Set<Int>], site: Int) -> Set<Int> {
   })
 }
 
-// The words of the frame that the optimized code gives an allocation. Nothing may have been split.
-fn words_of(optimized: Optimized, allocation: Allocation) -> Set<Int> {
-  instruction =
-    optimized.module.functions[allocation.place.function].code[allocation.place.position]
+// The words of the frame that an allocation's `new` has in the optimized code.
+fn words_of(optimized: Optimized, allocation: Allocation, instruction: Instruction) -> Set<Int> {
   :new_in_frame(_, offset) = instruction else return Set()
   expect allocation.storage == :frame(offset)
   size = max(1, optimized.module.classes[allocation.class].fields.size)
   Set.of(List.filled_by(size, word => offset + word))
+}
+
+// A function's allocations and its copies', by position in the optimized code. Nothing may have
+// been split, so that code only differs from the original in its copies and its `new`s' storage.
+fn placed(optimized: Optimized, id: Int) -> Map<Int, Allocation> {
+  own = optimized.allocations.filter(each => site_of(optimized, each).function == id)
+  var found = Map<Int, Allocation>()
+  for position, instruction in optimized.module.functions[id].code {
+    if instruction is :new(_) | :new_in_frame(_, _) { found[position] = own[found.size] }
+  }
+
+  expect found.size == own.size
+  found
 }
 
 test "no `new` takes the words of an object that's in use" (
@@ -76,38 +87,37 @@ test "no `new` takes the words of an object that's in use" (
   classes: Classes,
 ) {
   module = random_module(seed, calls, classes)
-  optimized = escape.optimize(module, split_depth: 0, copy_limit: 0)
-  for id, function in module.functions {
-    reachable = reachable_sites(module, id)
-    own = optimized.allocations.filter(allocation => allocation.place.function == id)
-    for earlier in own {
-      needed = in_use(function, reachable, earlier.place.position)
-      for later in own.filter(allocation => needed.has(allocation.place.position)) {
-        expect not words_of(optimized, earlier).has_any(words_of(optimized, later))
-      }
+  optimized = escape.optimize(module, split_depth: 0, copy_limit: each(u32(0), 150))
+  for id, function in optimized.module.functions {
+    reachable = reachable_sites(optimized.module, id)
+    own = placed(optimized, id)
+      .map((at, each) => (at, words_of(optimized, each, function.code[at])))
+    for (earlier, its_words) in own {
+      needed = in_use(function, reachable, earlier)
+      for (later, words) in own { expect not (needed.has(later) and its_words.has_any(words)) }
     }
   }
 }
 
 test "an object is only kept for a loop if its own `new` may find it in use" (seed: u32) {
   module = each(random_module(seed, :no_calls), random_module(seed, :forward, :trees))
-  optimized = escape.optimize(module, copy_limit: 0)
-  for allocation in optimized.allocations {
-    if optimized.route(allocation).get(1)?.event != :outlives_turn { continue }
-    site = Int(allocation.place.position)
-    function = module.functions[allocation.place.function]
-    expect reachable_sites(module, allocation.place.function)[site].has(site)
-    expect graph.reachable([site + 1], position => successors(function, position)).has(site)
+  optimized = escape.optimize(module, split_depth: 0, copy_limit: each(u32(0), 150))
+  for id, function in optimized.module.functions {
+    for site, allocation in placed(optimized, id) {
+      if optimized.route(allocation).get(1)?.event != :outlives_turn { continue }
+      expect reachable_sites(optimized.module, id)[site].has(site)
+      expect graph.reachable([site + 1], position => successors(function, position)).has(site)
+    }
   }
 }
 
 test "each object that's split is reported with registers of its own" (seed: u32, calls: Calls) {
   module = random_module(seed, calls)
-  optimized = escape.optimize(module, copy_limit: 0)
-  var taken = Set<(u32, Int)>()
+  optimized = escape.optimize(module, copy_limit: each(generator.copy_limits))
+  var taken = Set<(Int, Int)>()
   for allocation in optimized.allocations {
     :registers(first) = allocation.storage else continue
-    id = allocation.place.function
+    id = site_of(optimized, allocation).function
     for index, field in module.classes[allocation.class].fields {
       register = first + index
       expect register >= module.functions[id].registers.size and not taken.has((id, register))

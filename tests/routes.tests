@@ -3,7 +3,7 @@ import ../bytecode { Function, Instruction, Module, Register }
 import ../escape { Event, Optimized, Step }
 import ../helpers { given_up, is_given_up, with_externs_for }
 import ./generator { Calls, Classes, random_module }
-import ./plain { Object, Plain, Store }
+import ./plain { Object, Plain, Store, site_of }
 
 fn can_do(instruction: Instruction, event: Event) -> Bool {
   is_call = instruction is :call(_, :function(_), _)
@@ -272,7 +272,7 @@ fn follow_routes(original: Module, work_limit: u32? = none, frame_limit: u32 = 1
   }
 
   kept = optimized.allocations.filter(allocation => allocation.storage == :heap)
-  on_heap = Set.of(kept.map(allocation => allocation.place))
+  on_heap = Set.of(kept.map(allocation => site_of(optimized, allocation)))
   plains = List.filled_by(module.functions.size, id => Plain(module, id, on_heap))
   for allocation in kept {
     steps = optimized.route(allocation)
