@@ -163,6 +163,23 @@ test "so does one with small frames, whatever the limit on work" (
   }
 }
 
+test "so does one with any limit on copies, and no run has more heap objects for them" (
+  seed: u32,
+  calls: Calls,
+  classes: Classes,
+  work_limit: u8?,
+) {
+  module = random_module(seed, calls, classes)
+  steps = work_limit.map(limit => u32(limit))
+  for frame_limit in [u32(2), 1024] {
+    without = run(escape.optimize(module, 8, 64, steps, frame_limit, 0).module)
+    for copy_limit in [u32(50), 1000] {
+      (_, after) = compare_runs(escape.optimize(module, 8, 64, steps, frame_limit, copy_limit))
+      expect after.heap_allocations <= without.heap_allocations
+    }
+  }
+}
+
 fn is_accepted(module: Module) -> Bool {
   verifier.verify(module) catch _ { return false }
   true

@@ -1,7 +1,10 @@
 // What happens to copies that don't fit in the frame or in the work.
 
+import ../bytecode { Place }
 import ../escape
+import ../helpers { given_up }
 import ./copying { calls_in, fates, init, library, main_with }
+import ./generator { Calls, Classes, random_module }
 
 test "a function's own objects get their room before its copies' do" {
   module = main_with("p = point(n, n); q = new Point; x = read(q); x = read(p)")
@@ -86,4 +89,40 @@ test "copies that run out of work leave the function as it was" {
   module = main_with("p = new Point; {"many();".repeat(100)}", "{wide}; {many}")
   expect escape.optimize(module) == escape.optimize(module, copy_limit: 0)
   expect calls_in(escape.optimize(module, work_limit: 8000)) == ""
+}
+
+fn places_on_heap(optimized: escape.Optimized) -> Set<Place> {
+  Set.of(optimized.allocations.filter(each => each.storage == :heap).map(each => each.place))
+}
+
+test "copying puts no object back on the heap, and gets no function given up" (
+  seed: u32,
+  calls: Calls,
+  classes: Classes,
+  is_split: Bool,
+) {
+  module = random_module(seed, calls, classes)
+  split_depth: Size = if is_split { 8 } else { 0 }
+  for work_limit in [u32(6), 11, 25, 2000] {
+    for frame_limit in [u32(0), 3, 8, 1024] {
+      off = escape.optimize(module, split_depth, 64, work_limit, frame_limit, 0)
+      on = escape.optimize(module, split_depth, 64, work_limit, frame_limit, 300)
+      expect places_on_heap(off).has_all(places_on_heap(on))
+      expect given_up(on) == given_up(off)
+    }
+  }
+}
+
+test "the random modules often have copies, nested ones, and some with objects left on the heap" {
+  calls = each(Calls.forward, :small_helpers)
+  var copied = 0, nested = 0, kept = 0
+  for seed in 0..100 {
+    optimized = escape.optimize(random_module(seed, calls), copy_limit: 1000)
+    copies = optimized.allocations.filter(each => not optimized.copied_at(each).is_empty())
+    copied += Int(not copies.is_empty())
+    nested += Int(copies.any(each => optimized.copied_at(each).size > 1))
+    kept += Int(copies.any(each => each.storage == :heap))
+  }
+
+  expect copied > 50 and nested > 10 and kept > 10
 }

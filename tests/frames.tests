@@ -120,6 +120,14 @@ test "a limit that every frame meets changes nothing" (seed: u32, calls: Calls, 
   expect escape.optimize(module, frame_limit: largest, copy_limit: 0) == unlimited
 }
 
+test "nor does it change which calls are copied" (seed: u32, calls: Calls, classes: Classes) {
+  module = random_module(seed, calls, classes)
+  unlimited = escape.optimize(module, frame_limit: u32.max_value())
+  largest = unlimited.module.functions.map(function => function.frame_words).max() else 0
+  limited = escape.optimize(module, frame_limit: largest)
+  expect limited.module == unlimited.module and outcomes(limited) == outcomes(unlimited)
+}
+
 fn is_turned_away(optimized: escape.Optimized, allocation: Allocation) -> Bool {
   optimized.route(allocation).get(1)?.event == :overflows_frame
 }

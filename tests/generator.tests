@@ -28,8 +28,9 @@ pub const frame_limits: List<u32> = [0, 1, 2, 3, 5, 8, 13]
 // With the higher one, most random functions are helpers, even those that call others.
 pub const copy_limits: List<u32> = [0, 1000]
 
-// A function only calls later ones under `forward`.
-pub type Calls = no_calls | forward | recursive
+// A function only calls later ones under `forward`. So it does under `small_helpers`, where there
+// are more functions, which are shorter and make fewer objects.
+pub type Calls = no_calls | forward | recursive | small_helpers
 
 // Under `trees`, a Node holds a Token in place of the next Node, so no two paths from an object end
 // with the same field. Each function then starts by loading what its parameters hold, and by giving
@@ -45,7 +46,8 @@ pub fn random_module(
   var rng = random.new(seed)
   var module = assembly.parse(declarations) catch e { panic("{e}") }
   if classes == :trees { module.classes[2].fields[1].holds = :object(3) }
-  for id in 0..1 + rng.below(4) {
+  is_small = calls == :small_helpers
+  for id in 0..(if is_small { 4 } else { 1 }) + rng.below(4) {
     count = if id == 0 { 0 } else { 1 + rng.below(max_parameters) }
     parameters = List.filled_by(count, _ => any_type(edit rng))
     signature = Signature { parameters, returns: any_type(edit rng) }
@@ -55,11 +57,11 @@ pub fn random_module(
   for id in 0..module.functions.size {
     first_callee = match calls {
       :no_calls => module.functions.size
-      :forward => id + 1
+      :forward | :small_helpers => id + 1
       :recursive => 0
     }
 
-    var writer = Writer { rng, function: module.functions[id], first_callee }
+    var writer = Writer { rng, function: module.functions[id], first_callee, is_small }
     writer.write_body(module, classes)
     rng = writer.rng
     module.functions[id] = writer.function
@@ -118,12 +120,12 @@ pub fn crowded_module(seed: Int) -> Module {
 // Nodes and Rects come up the most, since they can hold other objects.
 fn any_type(edit rng: Rng) -> Type { types[[0, 1, 1, 2, 2, 2, 3, 3, 3, 3, 4][rng.below(11)]] }
 
-type Writer { rng: Rng, function: Function, first_callee: Int }
+type Writer { rng: Rng, function: Function, first_callee: Int, is_small: Bool }
 
 fn Writer.write_body(edit self, module: Module, classes: Classes) {
   if classes == :trees { @load_fields(module) }
   for holds in types {
-    for _ in 0..2 {
+    for _ in 0..(if @is_small { 1 } else { 2 }) {
       register = @function.add_register(holds)
       if holds == :int {
         @function.code.push(:constant(register, 1 + @rng.below(9)))
@@ -138,11 +140,13 @@ fn Writer.write_body(edit self, module: Module, classes: Classes) {
   leak_chance = [0.0, 0.03, 0.1][@rng.below(3)]
   jump_chance = [0.0, 0.05, 0.15][@rng.below(3)]
   var jumps = List<Int>()
-  for _ in 0..2 + @rng.below(30) {
+  for _ in 0..2 + @rng.below(if @is_small { 8 } else { 30 }) {
     if @rng.chance(leak_chance) {
       @write_leak(module)
     } else if @rng.chance(jump_chance) {
       jumps.push(@write_jump())
+    } else if @is_small and @first_callee < module.functions.size and @rng.chance(0.2) {
+      @write_call(module, :function(u32(@first_callee)))
     } else {
       @write_statement(module)
     }
