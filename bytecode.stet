@@ -125,7 +125,7 @@ pub fn Function.class_of(self, register: Register) -> ClassId {
   class
 }
 
-pub fn Module.signature_of(self, callee: Callee) -> read Signature {
+pub inline fn Module.signature_of(self, callee: Callee) -> read Signature {
   match callee {
     :function(id) => @functions[id].signature
     :extern(id) => @externs[id].signature
@@ -140,7 +140,12 @@ pub fn Module.name_of(self, callee: Callee) -> Str {
 }
 
 // The registers that one of the caller's calls passes.
-pub fn Module.arguments_of(self, caller: Function, callee: Callee, first: u32) -> [Register] {
+pub inline fn Module.arguments_of(
+  self,
+  caller: Function,
+  callee: Callee,
+  first: u32,
+) -> [Register] {
   caller.arguments[first..Int(first) + @signature_of(callee).parameters.size]
 }
 

@@ -34,23 +34,26 @@ pub data Limits { split: SplitLimits, work: u32?, frame: u32, helper_size: u32 }
 
 // A `new` that its frame had no room for. Only the earliest kind is turned away on each try, since
 // a holder takes what it holds with it, which may leave room for the later kinds.
-type Misfit { function: FunctionId, position: Position, kind: MisfitKind }
+type Misfit { function: FunctionId, place: Place, outermost_copy: CopyId?, kind: MisfitKind }
 type MisfitKind = too_large_alone | holder | other
 
-fn Misfit.new(module: Module, id: FunctionId, finding: Finding, frame_limit: u32) -> Misfit {
+fn misfit_kind(module: Module, finding: Finding, frame_limit: u32) -> MisfitKind {
   proved require finding.class < module.classes.size
 
-  position = finding.position
-  if module.classes[finding.class].words() > frame_limit {
-    return Misfit { function: id, position, kind: :too_large_alone }
-  }
-
-  Misfit { function: id, position, kind: if finding.is_holder { :holder } else { :other } }
+  if module.classes[finding.class].words() > frame_limit { return :too_large_alone }
+  if finding.is_holder { :holder } else { :other }
 }
 
 type Rewritten { id: FunctionId, function: Function, allocations: List<Allocation> }
 
+spec fn all_fit(rewritten: [Rewritten], module: Module, frame_limit: Int) -> Bool {
+  every each in rewritten {
+    each.id < module.functions.size and each.function.frame_words <= frame_limit
+  }
+}
+
 fn Rewritten.new(
+  module: ProofOnly<Module>,
   id: FunctionId,
   take function: Function,
   findings: [Finding],
@@ -58,6 +61,8 @@ fn Rewritten.new(
   drafted: Drafts,
   edit all_routes: Routes,
 ) -> Rewritten {
+  proved require id < module.functions.size
+    and confinement.covers(findings, drafted.function(module, id))
   proved require rewrite.follows_fates(findings, storage)
 
   var calls = List<Route>()
@@ -100,6 +105,7 @@ type Optimizer {
 
 spec fn Optimizer.is_for(self, module: Module) -> Bool {
   @examiner.is_for(module)
+    and @helpers.are_for(module)
     and @functions.size == @allocations.size == module.functions.size
     and every function in @functions { function.frame_words <= @limits.frame }
 }
@@ -150,6 +156,7 @@ fn Optimizer.optimize_group(edit self, module: Module, group: [FunctionId]) {
 fn Optimizer.give_up(edit self, module: Module, group: [FunctionId]) -> List<Rewritten> {
   proved require @is_for(module) and every id in group { id < module.functions.size }
   claim @is_for(module) and @limits == old @limits
+  claim all_fit(result, module, @limits.frame)
 
   var rewritten = List<Rewritten>()
   for id in group {
@@ -158,7 +165,17 @@ fn Optimizer.give_up(edit self, module: Module, group: [FunctionId]) -> List<Rew
     var function = module.functions[id]
     findings = @examiner.give_up(module, id)
     storage = rewrite.leave_on_heap(edit function, findings)
-    rewritten.push(Rewritten(id, function, findings, storage, Drafts(), edit @examiner.routes))
+    rewritten.push(
+      Rewritten(
+        proof_only(module),
+        id,
+        function,
+        findings,
+        storage,
+        Drafts(),
+        edit @examiner.routes,
+      )
+    )
     @given_up.add(id)
   }
 
@@ -176,32 +193,34 @@ fn Optimizer.rewrite_group(
   edit budget: Work,
 ) -> List<Rewritten> {
   proved require @is_for(module) and every id in group { id < module.functions.size }
+  proved require drafted.are_for(module)
   claim @is_for(module) and @limits == old @limits
+  claim if succeeds { all_fit(result, module, @limits.frame) }
 
   var turned_away = Set<Place>()
   loop {
     var attempt = @try_group(module, group, drafted, turned_away, edit budget)
     if attempt.dropped.is_empty() {
       if attempt.misfits.is_empty() { return take attempt.rewritten }
-      attempt.make_room(drafted, edit turned_away, edit budget)
+      attempt.make_room(edit turned_away)
     }
 
-    for id, copies in attempt.dropped {
+    for id in group {
+      copies = attempt.dropped.get(id) else continue
       drafted.set_plan(module, id, plans.without(drafted.plan(id), copies), edit budget)
     }
   }
 }
 
 // A misfit of the function's own is turned away. For a copy's, the function's call stays a call.
-fn Attempt.make_room(edit self, drafted: Drafts, edit turned_away: Set<Place>, edit budget: Work) {
+fn Attempt.make_room(edit self, edit turned_away: Set<Place>) {
   first = @misfits.min_by(misfit => Int(misfit.kind)) else return
   for misfit in @misfits {
     if misfit.kind != first.kind { continue }
-    id = misfit.function
-    if drafted.copy_at(id, misfit.position) is some(inner) {
-      @dropped.get_or_insert(id, Set()).add(plans.outermost(drafted.plan(id), inner, edit budget))
+    if misfit.outermost_copy is some(copy_id) {
+      @dropped.get_or_insert(misfit.function, Set()).add(copy_id)
     } else {
-      turned_away.add(original_place(drafted.places(id), id, misfit.position))
+      turned_away.add(misfit.place)
     }
   }
 }
@@ -215,7 +234,9 @@ fn Optimizer.try_group(
   edit budget: Work,
 ) -> Attempt {
   proved require @is_for(module) and every id in group { id < module.functions.size }
+  proved require drafted.are_for(module)
   claim @is_for(module) and @limits == old @limits
+  claim if succeeds { all_fit(result.rewritten, module, @limits.frame) }
 
   @examiner.settle(module, drafted, group, turned_away, edit budget)
   var attempt = Attempt {}
@@ -237,20 +258,27 @@ fn Optimizer.try_group(
       edit function,
       numbered,
       findings,
-      findings.map(finding => @rank(drafted, id, finding.position)),
+      @ranks(proof_only(module), drafted, id, findings),
       @limits.split,
       @limits.frame,
       edit budget,
     ) catch NoRoom(no_room) {
       for index in no_room.refused {
-        attempt.misfits.push(Misfit(module, id, findings[index], @limits.frame))
+        finding = findings[index]
+        inner = drafted.copy_at(id, finding.position)
+        attempt.misfits.push(Misfit {
+          function: id,
+          place: original_place(drafted.places(id), id, finding.position),
+          outermost_copy: inner.map(each => plans.outermost(drafted.plan(id), each, edit budget)),
+          kind: misfit_kind(module, finding, @limits.frame),
+        })
       }
 
       continue
     }
 
     attempt.rewritten.push(
-      Rewritten(id, function, findings, storage, drafted, edit @examiner.routes)
+      Rewritten(proof_only(module), id, function, findings, storage, drafted, edit @examiner.routes)
     )
   }
 
@@ -258,6 +286,9 @@ fn Optimizer.try_group(
 }
 
 fn Optimizer.record(edit self, module: Module, take rewritten: List<Rewritten>) {
+  proved require @is_for(module) and all_fit(rewritten, module, @limits.frame)
+  claim @is_for(module) and @limits == old @limits
+
   for each in take rewritten {
     Rewritten { id, function, allocations } = take each
     @functions[id] = function

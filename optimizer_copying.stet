@@ -10,6 +10,9 @@ part of optimizer
 // routes may no longer be true, so the pass starts again, and pins the summaries that led to that.
 // If it happens twice, they're all pinned, and then no function can be stuck.
 fn Optimizer.copy_helpers(edit self, module: Module, groups: Components) {
+  proved require @is_for(module) and groups.labels.size == module.functions.size
+  claim @is_for(module) and @limits == old @limits
+
   if not @helpers.are_worth_trying(module) { return }
   for allocations in @allocations { note_off_heap(edit @off_heap, allocations) }
   var pinned = Set<FunctionId>()
@@ -22,7 +25,7 @@ fn Optimizer.copy_helpers(edit self, module: Module, groups: Components) {
     }
 
     pinned = if pinned.is_empty() {
-      graph.reachable(pass.to_blame, id => pass.changed_callees(module, id))
+      pass.all_to_blame(module)
     } else {
       Set.of(List.filled_by(module.functions.size, id => number(id)))
     }
@@ -35,8 +38,8 @@ type Pass {
   to_blame: List<FunctionId> = [],  // the changed callees of functions that are stuck
 }
 
-fn Pass.changed_callees(self, module: Module, id: FunctionId) -> List<FunctionId> {
-  module.functions[id].code.filter_map(instruction => {
+fn Pass.changed_callees(self, caller: Function) -> List<FunctionId> {
+  caller.code.filter_map(instruction => {
     if instruction is :call(_, :function(callee), _) and @changed.has(callee) {
       callee
     } else {
@@ -45,12 +48,23 @@ fn Pass.changed_callees(self, module: Module, id: FunctionId) -> List<FunctionId
   })
 }
 
+// With the changed functions that those call in turn.
+fn Pass.all_to_blame(self, module: Module) -> Set<FunctionId> {
+  graph.reachable(@to_blame, id => {
+    if module.functions.get(id) is some(caller) { @changed_callees(caller) } else { [] }
+  })
+}
+
 fn Optimizer.copy_into(edit self, module: Module, group: [FunctionId], edit pass: Pass) {
+  proved require @is_for(module) and every id in group { id < module.functions.size }
+  claim @is_for(module) and @limits == old @limits
+
   if group.any(id => @given_up.has(id)) { return }
   var budget = Work(module, group, @limits.work)
 
   // This comes first, so that the group's own copies can't take the work or the room that it needs.
-  callees = group.flat_map(id => pass.changed_callees(module, id))
+  var callees = List<FunctionId>()
+  for id in group { callees.append(pass.changed_callees(module.functions[id])) }
   if not callees.is_empty() and not @improve(module, group, Drafts(), edit pass, edit budget) {
     pass.to_blame.extend(callees)
     return
@@ -61,6 +75,9 @@ fn Optimizer.copy_into(edit self, module: Module, group: [FunctionId], edit pass
 }
 
 fn Optimizer.draft(self, module: Module, group: [FunctionId], edit budget: Work) -> Drafts {
+  proved require @is_for(module) and every id in group { id < module.functions.size }
+  claim if succeeds { result.are_for(module) }
+
   var drafted = Drafts(), allowance = copy budget
   for id in group {
     drafted.set_plan(module, id, @helpers.plan(module, id, edit allowance), edit budget)
@@ -78,7 +95,11 @@ fn Optimizer.improve(
   edit pass: Pass,
   edit budget: Work,
 ) -> Bool {
-  before = @examiner.checkpoint(group)
+  proved require @is_for(module) and every id in group { id < module.functions.size }
+  proved require drafted.are_for(module)
+  claim @is_for(module) and @limits == old @limits
+
+  before = @examiner.checkpoint(proof_only(module), group)
   var kept = drafted
   had_copies = kept.has_copies()
   rewritten = {
@@ -90,14 +111,14 @@ fn Optimizer.improve(
 
     tried
   } catch TooComplex(_) {
-    @examiner.go_back_to(before)
+    @examiner.go_back_to(proof_only(module), before)
     return false
   }
 
-  changed = @examiner.changed_since(before)
+  changed = @examiner.changed_since(proof_only(module), before)
   if (had_copies and (not kept.has_copies() or changed.any(id => pass.pinned.has(id))))
       or rewritten.any(each => puts_any_back(each.allocations, @off_heap)) {
-    @examiner.go_back_to(before)
+    @examiner.go_back_to(proof_only(module), before)
     return false
   }
 
@@ -107,10 +128,23 @@ fn Optimizer.improve(
   true
 }
 
-fn Optimizer.rank(self, drafted: Drafts, id: FunctionId, position: Position) -> Rank {
-  if drafted.copy_at(id, position) is not none { return :copied }
-  place = original_place(drafted.places(id), id, position)
-  if @off_heap.has(place) { :established } else { :newcomer }
+fn Optimizer.ranks(
+  self,
+  module: ProofOnly<Module>,
+  drafted: Drafts,
+  id: FunctionId,
+  findings: [Finding],
+) -> List<Rank> {
+  proved require id < module.functions.size
+    and confinement.covers(findings, drafted.function(module, id))
+  claim result.size == findings.size
+
+  List<Rank>.filled_by(findings.size, index => {
+    position = findings[index].position
+    if drafted.copy_at(id, position) is not none { return :copied }
+    place = original_place(drafted.places(id), id, position)
+    if @off_heap.has(place) { :established } else { :newcomer }
+  })
 }
 
 fn note_off_heap(edit off_heap: Set<Place>, allocations: [Allocation]) {

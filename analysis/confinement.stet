@@ -74,18 +74,35 @@ pub fn start(module: Module) -> (Examiner, Components) {
 }
 
 pub fn Examiner.is_recursive(self, id: FunctionId) -> Bool {
+  proved require id < @callers.node_count
+
   not @callers.successors(id).is_empty()
 }
 
 // All that examining a group can change.
 pub type Checkpoint { summaries: List<(FunctionId, Summary)>, route_count: Size }
 
-pub fn Examiner.checkpoint(self, group: [FunctionId]) -> Checkpoint {
+pub spec fn Checkpoint.is_for(self, module: Module) -> Bool {
+  every (id, known) in @summaries {
+    id < module.functions.size and known.fits(module.functions[id].signature.parameters.size)
+  }
+}
+
+pub fn Examiner.checkpoint(self, module: ProofOnly<Module>, group: [FunctionId]) -> Checkpoint {
+  proved require @is_for(module) and every id in group { id < module.functions.size }
+  claim result.is_for(module)
+
   Checkpoint { summaries: group.map(id => (id, @summaries[id])), route_count: @routes.size() }
 }
 
 // The functions whose summaries differ, if only by having new routes.
-pub fn Examiner.changed_since(self, earlier: Checkpoint) -> List<FunctionId> {
+pub fn Examiner.changed_since(
+  self,
+  module: ProofOnly<Module>,
+  earlier: Checkpoint,
+) -> List<FunctionId> {
+  proved require @is_for(module) and earlier.is_for(module)
+
   earlier.summaries.filter_map(((id, known)) => if @summaries[id].effects != known.effects {
     id
   } else {
@@ -93,7 +110,10 @@ pub fn Examiner.changed_since(self, earlier: Checkpoint) -> List<FunctionId> {
   })
 }
 
-pub fn Examiner.go_back_to(edit self, earlier: Checkpoint) {
+pub fn Examiner.go_back_to(edit self, module: ProofOnly<Module>, earlier: Checkpoint) {
+  proved require @is_for(module) and earlier.is_for(module)
+  claim @is_for(module)
+
   for (id, known) in earlier.summaries { @summaries[id] = known }
   @routes.truncate(earlier.route_count)
 }

@@ -2,7 +2,7 @@
 
 import ../analysis/limits { number, too_large }
 import ../analysis/work { Work }
-import ../bytecode { Function, FunctionId, Instruction, Module, Place, Position, Register }
+import ../bytecode { Callee, Function, FunctionId, Instruction, Module, Place, Position, Register }
 import ../well_formed
 
 // A plan lists the calls to copy, in the order of the code, each before those in its helper.
@@ -11,6 +11,14 @@ pub data PlannedCall { place: Place, outer: CopyId? }
 
 // A position in a plan.
 pub type CopyId = u32
+
+pub spec fn is_nested(plan: [PlannedCall]) -> Bool {
+  every id, call in plan { is_below(call.outer, id) }
+}
+
+pub spec fn is_below(id: u32?, count: Int) -> Bool {
+  if id is some(known) { known < count } else { true }
+}
 
 pub type Draft {
   pub readonly plan: List<PlannedCall>,
@@ -21,16 +29,26 @@ pub type Draft {
   pub readonly places: List<Place> = [],
   pub readonly copies: List<CopyId?> = [],
 }
+  claim is_nested(@plan) and @places.size == @copies.size == @function.code.size
+  claim every copy_id in @copies { is_below(copy_id, @plan.size) }
+
+// Whether every number in the code is in range, and every place is an instruction of the module.
+pub spec fn Draft.is_for(self, module: Module, id: Int) -> Bool {
+  module.functions.get(id)?.signature == @function.signature
+    and well_formed.is_in_range(module, @function)
+    and every place in @places { is_in(module, place) }
+}
+
+pub spec fn is_in(module: Module, place: Place) -> Bool {
+  place.function < module.functions.size
+    and place.position < module.functions[place.function].code.size
+}
 
 // The functions of a group that have copies. Each of the others is as it is in the module.
 pub type Drafts { pub readonly by_function: Map<FunctionId, Draft> = Map() }
 
 pub spec fn Drafts.are_for(self, module: Module) -> Bool {
-  every id, draft in @by_function {
-    id < module.functions.size
-      and draft.function.signature == module.functions[id].signature
-      and well_formed.is_in_range(module, draft.function)
-  }
+  every id, draft in @by_function { draft.is_for(module, id) }
 }
 
 pub fn Drafts.new() -> Drafts { Drafts {} }
@@ -42,6 +60,11 @@ pub fn Drafts.set_plan(
   take plan: List<PlannedCall>,
   edit budget: Work,
 ) {
+  proved require well_formed.module(module) and @are_for(module)
+  proved require id < module.functions.size and is_nested(plan)
+  claim never panics except [too_large]
+  claim @are_for(module)
+
   if plan.is_empty() {
     _ = @by_function.swap_remove(id)
   } else {
@@ -50,16 +73,24 @@ pub fn Drafts.set_plan(
 }
 
 pub fn Drafts.function(self, module: Module, id: FunctionId) -> read Function {
+  proved require id < module.functions.size
+
   if @by_function.get(id) is some(draft) { draft.function } else { module.functions[id] }
 }
 
 pub fn Drafts.has_copies(self) -> Bool { not @by_function.is_empty() }
 
 pub fn Drafts.plan(self, id: FunctionId) -> [PlannedCall] {
+  claim is_nested(result)
+
   if @by_function.get(id) is some(draft) { draft.plan } else { [] }
 }
 
 pub fn Drafts.copy_at(self, id: FunctionId, position: Position) -> CopyId? {
+  proved require if @by_function.get(id) is some(draft) { position < draft.function.code.size }
+  claim never panics
+  claim is_below(result, @plan(id).size)
+
   (try @by_function.get(id)).copies[position]
 }
 
@@ -83,12 +114,47 @@ type Source {
   target: Register? = none,
 }
 
+spec fn Source.fits(self, module: Module, draft: Draft, label_count: Int) -> Bool {
+  module.functions.get(@next.function) is some(original)
+    and @next.position <= original.code.size
+    and @first_label + original.code.size < label_count
+    and @has_registers(original, draft.function)
+    and is_below(@copy_id, draft.plan.size)
+    and is_below(@target, draft.function.registers.size)
+}
+
+spec fn Source.has_registers(self, original: Function, written: Function) -> Bool {
+  @first_register + original.registers.size <= written.registers.size
+    and every at, holds in original.registers { written.registers[@first_register + at] == holds }
+}
+
+spec fn Draft.is_sound_so_far(self, module: Module, label_count: Int) -> Bool {
+  (every place in @places { is_in(module, place) }) and every instruction in @function.code {
+    well_formed.has_operands(module, @function, instruction)
+      and well_formed.jumps_below(instruction, label_count)
+  }
+}
+
+spec fn Draft.extends(self, earlier: Draft) -> Bool {
+  @plan == earlier.plan
+    and @function.signature == earlier.function.signature
+    and earlier.function.registers.is_prefix_of(@function.registers)
+    and earlier.function.code.size <= @function.code.size
+}
+
 pub fn Draft.new(
   module: Module,
   id: FunctionId,
   take plan: List<PlannedCall>,
   edit budget: Work,
 ) -> Draft {
+  proved require well_formed.module(module) and id < module.functions.size and is_nested(plan)
+  claim never panics except [too_large]
+  claim if succeeds { result.is_for(module, id) }
+  claim if succeeds {
+    module.functions[id].registers.is_prefix_of(result.function.registers)
+  }
+
   original = module.functions[id]
   var draft = Draft { plan, function: Function { ..original, code: [], arguments: [] } }
 
@@ -96,7 +162,27 @@ pub fn Draft.new(
   var labels = List.filled(original.code.size + 1, u32(0))
   var source = Source { next: Place { function: id, position: 0 } }, callers = List<Source>()
   var copied: Size = 0
+  spec empty = draft
   loop {
+    invariant draft.extends(empty) and draft.is_sound_so_far(module, labels.size)
+    invariant source.fits(module, draft, labels.size)
+    invariant every caller in callers {
+      caller.fits(module, draft, labels.size) and is_in(module, caller.next)
+    }
+
+    invariant every caller in callers {
+      module.functions[caller.next.function].code[caller.next.position].falls_through()
+    }
+
+    invariant (if callers.is_empty() { source.copy_id } else { callers[0].copy_id }) is none
+    invariant every label in labels { label <= draft.function.code.size }
+
+    // The function's own last instruction comes after every label.
+    invariant not callers.is_empty()
+      or is_in(module, source.next)
+      or (draft.function.code.last() is some(:jump(_) | :leave(_))
+        and every label in labels { label < draft.function.code.size })
+
     code = module.functions[source.next.function].code
     if source.next.position == code.size and callers.is_empty() { break }
     labels[Int(source.first_label) + source.next.position] = number(draft.function.code.size)
@@ -112,25 +198,36 @@ pub fn Draft.new(
         target: target.map(register => source.register(register)),
       }
 
-      draft.start_copy(module, source, helper, first, edit budget)
+      draft.start_copy(module, source, helper, first, proof_only(labels.size), edit budget)
       labels.grow_by(module.functions[helper].code.size + 1, 0)
       callers.push(replace(edit source, inner))
       copied += 1
       continue
     } else {
-      draft.write_next(module, source, edit budget)
+      draft.write_next(module, source, proof_only(labels.size), edit budget)
     }
 
     source.next.position = number(Int(source.next.position) + 1)
   }
 
-  for edit instruction in draft.function.code {
-    if instruction.destination() is some(label) {
-      instruction = instruction.with_destination(labels[label])
-    }
+  resolve_labels(edit draft.function.code, labels)
+  draft
+}
+
+fn resolve_labels(edit code: [Instruction], labels: [Position]) {
+  proved require every instruction in code { well_formed.jumps_below(instruction, labels.size) }
+  proved require every position in labels { position < code.size }
+  claim never panics
+  claim every at, instruction in code {
+    well_formed.jumps_below(instruction, code.size)
+      and instruction == (old code)[at].with_destination(instruction.destination() else 0)
   }
 
-  draft
+  for position in 0..code.size {
+    if code[position].destination() is some(label) {
+      code[position] = code[position].with_destination(labels[label])
+    }
+  }
 }
 
 // Gives a copy its own registers. As in a call, they start with the arguments and then zeros.
@@ -140,11 +237,28 @@ fn Draft.start_copy(
   caller: Source,
   helper: FunctionId,
   first_argument: u32,
+  label_count: ProofOnly<Int>,
   edit budget: Work,
 ) {
+  proved require well_formed.module(module) and is_in(module, caller.next)
+  proved require @is_sound_so_far(module, label_count) and caller.fits(module, self, label_count)
+  proved require module.functions[caller.next.function].code[caller.next.position]
+      is :call(_, callee, first)
+    and callee == :function(helper)
+    and first == first_argument
+  claim never panics except [too_large]
+  claim @extends(old self) and @is_sound_so_far(module, label_count)
+  claim if succeeds {
+    @function.registers == old @function.registers + module.functions[helper].registers
+  }
+
   arguments = caller.arguments(module, :function(helper), first_argument)
   budget.spend(module.functions[helper].registers.size)
   for index, holds in module.functions[helper].registers {
+    invariant @extends(old self) and @is_sound_so_far(module, label_count)
+    invariant @function.registers
+      == old @function.registers + module.functions[helper].registers[..index]
+
     register = number(@function.registers.size)
     @function.registers.push(holds)
     @add(
@@ -158,7 +272,24 @@ fn Draft.start_copy(
   }
 }
 
-fn Draft.write_next(edit self, module: Module, source: Source, edit budget: Work) {
+fn Draft.write_next(
+  edit self,
+  module: Module,
+  source: Source,
+  label_count: ProofOnly<Int>,
+  edit budget: Work,
+) {
+  proved require well_formed.module(module) and is_in(module, source.next)
+  proved require @is_sound_so_far(module, label_count) and source.fits(module, self, label_count)
+  claim never panics except [too_large]
+  claim @extends(old self) and @is_sound_so_far(module, label_count)
+  claim if succeeds
+      and source.copy_id is none
+      and not module.functions[source.next.function].code[source.next.position].falls_through() {
+    @function.code.size > old @function.code.size
+      and @function.code.last() is some(:jump(_) | :leave(_))
+  }
+
   budget.spend(1)
   code = module.functions[source.next.function].code
   match code[source.next.position] {
@@ -182,6 +313,8 @@ fn Draft.write_next(edit self, module: Module, source: Source, edit budget: Work
 }
 
 fn Draft.add(edit self, source: Source, instruction: Instruction) {
+  proved require is_below(source.copy_id, @plan.size)
+
   @function.code.push(instruction)
   @places.push(source.next)
   @copies.push(source.copy_id)
@@ -190,8 +323,21 @@ fn Draft.add(edit self, source: Source, instruction: Instruction) {
 fn Source.register(self, original: Register) -> Register { number(Int(@first_register) + original) }
 fn Source.label(self, position: Size) -> u32 { number(@first_label + position) }
 
-fn Source.arguments(self, module: Module, callee: bytecode.Callee, first: u32) -> List<Register> {
-  module.arguments_of(module.functions[@next.function], callee, first).map(each => @register(each))
+fn Source.arguments(self, module: Module, callee: Callee, first: u32) -> List<Register> {
+  proved require @next.function < module.functions.size
+  proved require well_formed.has_operands(
+    module,
+    module.functions[@next.function],
+    :call(none, callee, first),
+  )
+  claim never panics except [too_large]
+  claim well_formed.arity(module, callee) == result.size
+  claim every register in result {
+    register < @first_register + module.functions[@next.function].registers.size
+  }
+
+  passed = module.arguments_of(module.functions[@next.function], callee, first)
+  passed.map(each => @register(each))
 }
 
 fn Source.renumber(self, instruction: Instruction) -> Instruction {

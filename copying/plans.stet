@@ -7,11 +7,20 @@ import ../analysis/summary { Summary }
 import ../analysis/values { Value, Values }
 import ../analysis/work { TooComplex, Work }
 import ../bytecode { FunctionId, Instruction, Module, Place }
-import ./drafts { CopyId, Draft, PlannedCall }
+import ../well_formed
+import ./drafts { CopyId, Draft, PlannedCall, is_below, is_nested }
 
 type Helper { id: FunctionId, size: u32, may_hand_over: Bool }
 
 pub type Helpers { copy_limit: u32, by_function: List<Helper?> }
+  // No helper is larger than the limit, and with a limit of 0 there are none.
+  claim every id, found in @by_function {
+    if found is some(helper) { helper.id == id and 0 < helper.size <= @copy_limit }
+  }
+
+pub spec fn Helpers.are_for(self, module: Module) -> Bool {
+  well_formed.module(module) and @by_function.size == module.functions.size
+}
 
 pub fn Helpers.new(module: Module, copy_limit: u32) -> Helpers {
   Helpers { copy_limit, by_function: List.filled(module.functions.size, none) }
@@ -20,6 +29,10 @@ pub fn Helpers.new(module: Module, copy_limit: u32) -> Helpers {
 // Works out whether a function is a helper, once its callees have been considered. It mustn't be in
 // a recursion, or have been given up.
 pub fn Helpers.consider(edit self, module: Module, id: FunctionId, effects: Summary) {
+  proved require @are_for(module) and id < module.functions.size
+  claim never panics
+  claim @are_for(module)
+
   function = module.functions[id]
   var size = work.size_of(function), makes_objects = false
   for instruction in function.code {
@@ -36,16 +49,19 @@ pub fn Helpers.consider(edit self, module: Module, id: FunctionId, effects: Summ
   }
 }
 
-fn Helpers.called_by(self, instruction: Instruction) -> Helper? {
+inline fn Helpers.called_by(self, instruction: Instruction) -> Helper? {
   if instruction is :call(_, :function(callee), _) { @by_function[callee] } else { none }
 }
 
-fn Helpers.worth_trying(self, instruction: Instruction) -> Helper? {
+inline fn Helpers.worth_trying(self, instruction: Instruction) -> Helper? {
   helper = try @called_by(instruction)
   if helper.may_hand_over { helper } else { none }
 }
 
 pub fn Helpers.are_worth_trying(self, module: Module) -> Bool {
+  proved require @are_for(module)
+  claim never panics
+
   module.functions.any(function => function.code.any(each => @worth_trying(each) is not none))
 }
 
@@ -57,9 +73,15 @@ pub fn Helpers.plan(
   id: FunctionId,
   edit allowance: Work,
 ) -> List<PlannedCall> {
+  proved require @are_for(module) and id < module.functions.size
+  claim never panics except [too_large]
+  claim is_nested(result)
+
   var planned = List<PlannedCall>(), pending = List<(PlannedCall, Helper)>()
   @add_calls(edit pending, module, id, none)
   while pending.pop() is some((call, helper)) {
+    invariant is_nested(planned) and @are_due(pending, planned.size)
+
     if call.outer is none {
       allowance.spend(helper.size * work.steps_set_aside_for_copies) catch TooComplex(_) {
         continue
@@ -73,6 +95,12 @@ pub fn Helpers.plan(
   planned
 }
 
+spec fn Helpers.are_due(self, pending: [(PlannedCall, Helper)], planned: Int) -> Bool {
+  every (call, helper) in pending {
+    is_below(call.outer, planned) and helper.id < @by_function.size
+  }
+}
+
 fn Helpers.add_calls(
   self,
   edit pending: List<(PlannedCall, Helper)>,
@@ -80,6 +108,13 @@ fn Helpers.add_calls(
   function: FunctionId,
   outer: CopyId?,
 ) {
+  proved require @are_for(module) and function < module.functions.size
+  claim never panics except [too_large]
+  claim (old pending).is_prefix_of(pending)
+  claim every at in old pending.size..pending.size {
+    pending[at].0.outer == outer and pending[at].1.id < @by_function.size
+  }
+
   for position, instruction in reverse module.functions[function].code {
     helper = @worth_trying(instruction) else continue
     place = Place { function, position: number(position) }
@@ -96,6 +131,10 @@ pub fn needless_copies(
   traced: Flows,
   edit budget: Work,
 ) -> List<CopyId> {
+  proved require every place in draft.places { drafts.is_in(module, place) }
+  proved require numbered.fits(module, draft.function) and traced.is_for(draft.function, numbered)
+  claim never panics except [too_large]
+
   var returned = Set<(CopyId, Value)>()
   for position, place in draft.places {
     if draft.copies[position] is some(within)
@@ -127,6 +166,10 @@ pub fn needless_copies(
 
 // For each copy, the last one that's inside it, or else itself.
 fn last_inner_copies(plan: [PlannedCall]) -> List<Size> {
+  proved require is_nested(plan)
+  claim never panics
+  claim result.size == plan.size
+
   var last = List<Size>.filled_by(plan.size, id => id)
   for id, call in reverse plan {
     if call.outer is some(outer) { last[outer] = max(last[outer], last[id]) }
@@ -137,6 +180,9 @@ fn last_inner_copies(plan: [PlannedCall]) -> List<Size> {
 
 // The copy of one of the function's own calls that has this one in it, or is this one.
 pub fn outermost(plan: [PlannedCall], inner: CopyId, edit budget: Work) -> CopyId {
+  proved require is_nested(plan) and inner < plan.size
+  claim never panics
+
   var id = inner
   while plan[id].outer is some(outer) {
     budget.spend(1)
@@ -148,8 +194,14 @@ pub fn outermost(plan: [PlannedCall], inner: CopyId, edit budget: Work) -> CopyI
 
 // The plan without some copies, and those inside them.
 pub fn without(plan: [PlannedCall], dropped: Set<CopyId>) -> List<PlannedCall> {
+  proved require is_nested(plan)
+  claim never panics except [too_large]
+  claim is_nested(result)
+
   var kept = List<PlannedCall>(), new_ids = List<CopyId?>.filled(plan.size, none)
   for id, call in plan {
+    invariant is_nested(kept) and every new_id in new_ids { is_below(new_id, kept.size) }
+
     if dropped.has(number(id)) { continue }
     var outer: CopyId? = none
     if call.outer is some(earlier) { outer = new_ids[earlier] else continue }
