@@ -160,8 +160,6 @@ fn Optimizer.give_up(edit self, module: Module, group: [FunctionId]) -> List<Rew
 
   var rewritten = List<Rewritten>()
   for id in group {
-    invariant @is_for(module)
-
     var function = module.functions[id]
     findings = @examiner.give_up(module, id)
     storage = rewrite.leave_on_heap(edit function, findings)

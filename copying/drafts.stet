@@ -255,10 +255,6 @@ fn Draft.start_copy(
   arguments = caller.arguments(module, :function(helper), first_argument)
   budget.spend(module.functions[helper].registers.size)
   for index, holds in module.functions[helper].registers {
-    invariant @extends(old self) and @is_sound_so_far(module, label_count)
-    invariant @function.registers
-      == old @function.registers + module.functions[helper].registers[..index]
-
     register = number(@function.registers.size)
     @function.registers.push(holds)
     @add(

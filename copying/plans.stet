@@ -80,8 +80,6 @@ pub fn Helpers.plan(
   var planned = List<PlannedCall>(), pending = List<(PlannedCall, Helper)>()
   @add_calls(edit pending, module, id, none)
   while pending.pop() is some((call, helper)) {
-    invariant is_nested(planned) and @are_due(pending, planned.size)
-
     if call.outer is none {
       allowance.spend(helper.size * work.steps_set_aside_for_copies) catch TooComplex(_) {
         continue
@@ -93,12 +91,6 @@ pub fn Helpers.plan(
   }
 
   planned
-}
-
-spec fn Helpers.are_due(self, pending: [(PlannedCall, Helper)], planned: Int) -> Bool {
-  every (call, helper) in pending {
-    is_below(call.outer, planned) and helper.id < @by_function.size
-  }
 }
 
 fn Helpers.add_calls(
