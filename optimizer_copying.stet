@@ -25,7 +25,7 @@ fn Optimizer.copy_helpers(edit self, module: Module, groups: Components) {
     }
 
     pinned = if pinned.is_empty() {
-      pass.all_to_blame(module)
+      pass.all_to_blame(module, groups)
     } else {
       Set.of(List.filled_by(module.functions.size, id => number(id)))
     }
@@ -48,11 +48,19 @@ fn Pass.changed_callees(self, caller: Function) -> List<FunctionId> {
   })
 }
 
-// With the changed functions that those call in turn.
-fn Pass.all_to_blame(self, module: Module) -> Set<FunctionId> {
-  graph.reachable(@to_blame, id => {
-    if module.functions.get(id) is some(caller) { @changed_callees(caller) } else { [] }
-  })
+// With the rest of their recursions, and the changed functions that those call in turn.
+fn Pass.all_to_blame(self, module: Module, groups: Components) -> Set<FunctionId> {
+  proved require groups.labels.size == module.functions.size
+
+  var blamed = Set.of(@to_blame)
+  for index in reverse 0..groups.count {
+    group = groups.members(index)
+    if not group.any(id => blamed.has(id)) { continue }
+    blamed.extend(group)
+    for id in group { blamed.extend(@changed_callees(module.functions[id])) }
+  }
+
+  blamed
 }
 
 fn Optimizer.copy_into(edit self, module: Module, group: [FunctionId], edit pass: Pass) {
