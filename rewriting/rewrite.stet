@@ -322,8 +322,11 @@ fn refuse_by_rank(
   claim every index in result { index < ranks.size }
 
   refused = late.refused.map(at => tenants[at].0)
-  var ranked = copy tenants
-  ranked.sort_by_int(((index, _)) => Int(ranks[index]))
+  var ranked = List<(Size, Tenant)>()
+  for rank in Rank.all {
+    ranked.append(tenants.filter(((index, _)) => ranks[index] == rank))
+  }
+
   if ranked.last() is some((lowest, _)) and refused.any(index => ranks[index] != ranks[lowest]) {
     _ = layout.lay_out(ranked.map(((_, tenant)) => tenant), max_words) catch no_room {
       return no_room.refused.map(at => ranked[at].0)
