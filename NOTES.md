@@ -1,18 +1,18 @@
 # Notes
 
 ## Open questions about the spec
-- Is running out of the interpreter's fuel one of the faults that rule 1 keeps? It's taken not to be.
-  Each call uses fuel and a copy doesn't, so an optimized module may get further on the same fuel.
-- A copy can blur what a function's callers know of it (see "by the same last field" below), or give
-  them more work than they're allowed. Rule 9 is taken to come first, so the call then stays a call.
+- The rule for `uncleared` allows any instructions between the stores, even one that reads a field
+  before it's stored. Rule 4 is taken to come first, so a `new` isn't marked if that might happen.
 
 ## What must always hold
 1. The optimized module does what the original did: the same results, the same calls to unknown
-   code, the same globals and the same faults. Nothing on the heap refers to a frame.
+   code, the same globals and the same faults, apart from running out of fuel. Nothing on the heap
+   refers to a frame.
 2. An object that might be returned, stored globally or passed to unknown code stays on the heap,
    and so does everything it holds.
 3. Two objects that can exist together never share storage.
-4. A field that hasn't been written reads as zero, even in storage that was used before.
+4. A field that hasn't been written reads as zero, even in storage that was used before, and
+   even if the runtime leaves the words of each object that the optimizer marks `uncleared`.
 5. Objects that stay local really do leave the heap, unless their function, or one that they're
    passed to, is too complex, or a frame has no room for them or their holder.
 6. Every object that's left on the heap, copied or not, has a route, from its `new` to where it
@@ -21,6 +21,9 @@
 8. No frame is larger than the limit. The other rules hold whatever the limits are.
 9. An object that leaves the heap with copying off also leaves it with copying on, in a copy too. No
    function is given up that wouldn't be with copying off.
+10. A collector never meets an uncleared reference: if the optimizer marks an object that has a
+    reference field, all of its fields are stored before the next call or heap `new`.
+11. Whatever the settings, marking changes nothing in the code or the report but the marks.
 
 ## Other rules
 - "Returned" means by the function that has the `new` in the optimized module. An object that's lent
@@ -28,6 +31,9 @@
 - A call of a helper is replaced by a copy only if that takes an object that it hands over off the
   heap. A result that the caller drops is still handed over. A call that can never run hands nothing
   over, and nor does a store into an argument that's sure to be null.
+- A call stays a call where its copy would cost another object its place, as by blurring what the
+  function's callers know of it, or giving them more work than they're allowed.
+- A copy uses no fuel, so an optimized module may get further on the same fuel.
 - Passing an object to a copy, or returning it from one, is a move, so it has no step in a route.
 - A copy's registers come after the caller's own, and have no names.
 - Every branch is taken to go both ways, and a field may hold anything that's ever stored in it. So
@@ -45,7 +51,9 @@
   But it's judged afresh if copies change its function, or what that function's callees do.
 - Each time that a frame is laid out again, its function's work is done and counted again.
 - An object that the input already has in a frame is judged like any other `new`, and the old frame
-  is dropped, so the output can be optimized again.
+  is dropped with its marks, so the output can be optimized again.
+- A label between a `new` and its stores doesn't cost it its mark.
+- `verify` accepts a mark on any frame `new`. The interpreter stops if an uncleared field is read.
 - A `new` that can never run is removed, and reported as in registers. If it's too wide for that,
   or `split_depth` is 0, it's given a place in the frame, if there's room.
 - Work is counted, not timed, so the same module and settings always give the same answer. What a
