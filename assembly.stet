@@ -73,7 +73,10 @@ fn action_text(module: Module, function: Function, instruction: Instruction) -> 
       "{register_name(function, left)} {operator.symbol} {register_name(function, right)}"
     }
     :new(target) => "new {type_name(module, function.registers[target])}"
-    :new_in_frame(target, at) => "new {type_name(module, function.registers[target])} at {at}"
+    :new_in_frame(target, at, is_uncleared) => {
+      mark = if is_uncleared { " uncleared" } else { "" }
+      "new {type_name(module, function.registers[target])} at {at}{mark}"
+    }
     :load(_, base, field) => field_text(module, function, base, field)
     :store(base, field, source) => {
       "{field_text(module, function, base, field)} = {register_name(function, source)}"

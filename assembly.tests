@@ -12,7 +12,8 @@ const sample = `
     point = null
     point = new Point
     point = new Point at 0
-  L4:
+    point = new Point at 0 uncleared
+  L5:
     point.y = n
     n = point.x
     %3 = n - n
@@ -22,9 +23,9 @@ const sample = `
     rect = @selection
     n = draw(rect, n)
     second()
-    if n goto L4
-    goto L15
-  L15:
+    if n goto L5
+    goto L16
+  L16:
     return point
   }
 
@@ -69,6 +70,7 @@ test complaint_in_body {
   "n = p.y"                 => "line 3: there's no field called y"
   "n = n.x"                 => "line 3: an integer has no fields"
   "n = new P"               => "line 3: the register doesn't hold that class"
+  "p = new P uncleared"     => "line 3: expected the end of the line"
   "n = @g"                  => "line 3: there's no global called g"
   "f(p)"                    => "line 3: f takes 2 arguments"
   "goto out"                => "line 3: there's no label called out"

@@ -425,7 +425,7 @@ fn Reader.read_expression(
     }
 
     return if line.eat_keyword("at") {
-      :new_in_frame(target, line.word_count())
+      :new_in_frame(target, line.word_count(), line.eat_keyword("uncleared"))
     } else {
       :new(target)
     }

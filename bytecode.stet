@@ -42,7 +42,8 @@ pub type Instruction =
   | move(target: Register, source: Register)
   | binary(target: Register, operator: Operator, left: Register, right: Register)
   | new(target: Register)  // The object has the target's class, and all its fields are zero.
-  | new_in_frame(target: Register, offset: u32)  // The same, at that word of the call's frame.
+  // The same, at that word of the call's frame. If it's uncleared, its fields may hold anything.
+  | new_in_frame(target: Register, offset: u32, is_uncleared: Bool)
   | load(target: Register, base: Register, field: FieldId)
   | store(base: Register, field: FieldId, source: Register)
   | load_global(target: Register, global: GlobalId)
@@ -85,7 +86,7 @@ pub fn Class.can_hold_objects(self) -> Bool { @fields.any(field => field.holds !
 pub fn Instruction.target(self) -> Register? {
   match self {
     :constant(target, _) | :move(target, _) | :binary(target, _, _, _) => target
-    :new(target) | :new_in_frame(target, _) | :load(target, _, _) => target
+    :new(target) | :new_in_frame(target, _, _) | :load(target, _, _) => target
     :load_global(target, _) => target
     :call(target, _, _) => target
     :store(_, _, _) | :store_global(_, _) | :jump(_) | :branch(_, _) | :leave(_) => none

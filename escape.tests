@@ -87,6 +87,15 @@ test "an object that the input has in a frame is judged like any other" {
   expect optimized.module == module_with("q = new Point")
 }
 
+test "a mark in the input goes with the old frame" {
+  marked = module_with("frame 2; p = new Point at 0 uncleared; p.x = n; p.y = n; @cursor = p")
+  expect optimize(marked, work_limit: each(u32(0), 2000)).module
+    == module_with("p = new Point; p.x = n; p.y = n; @cursor = p")
+
+  unfilled = module_with("frame 9; a = new Node at 7 uncleared; a.next = a")
+  expect optimize(unfilled).module == module_with("frame 2; a = new Node at 0; a.next = a")
+}
+
 test "unknown code may have put its own object in a field" {
   more = "extern grow(Node)"
   body = "a = new Node; grow(a); a = a.next; b = new Node; a.next = b"

@@ -12,6 +12,7 @@ pub table Fault        | message: Str {
   division_by_zero     | "a number was divided by zero"
   out_of_fuel          | "the call used up its fuel"
   stale_reference      | "an object was used after its storage was given to another"
+  uncleared_field      | "a field of an uncleared object was read before it was written"
   frame_object_escaped | "an object in a frame was put where it could outlive the frame"
   bad_value            | "the host gave a value that doesn't fit the module's declarations"
 }
@@ -28,6 +29,7 @@ pub type Memory {
   classes: List<Class>,
   objects: List<Object> = [],
   words: List<Int> = [],
+  is_uncleared: List<Bool> = [],  // by word, until it's written
   pub readonly globals: List<Int>,
 }
 
@@ -62,9 +64,10 @@ fn Memory.check_from_host(self, wanted: Type, value: Int) fails Fault {
   if wanted is :object(class) and value != 0 and @class_of(value) != class { fail :bad_value }
 }
 
-fn Memory.add_object(edit self, class: ClassId, depth: Int) -> Int {
+fn Memory.add_object(edit self, class: ClassId, depth: Int, is_uncleared: Bool = false) -> Int {
   @objects.push(Object { class, first_word: @words.size, depth })
   @words.grow_by(@classes[class].fields.size, 0)
+  @is_uncleared.grow_to(@words.size, is_uncleared)
   @objects.size
 }
 
@@ -198,12 +201,19 @@ fn Machine.execute(edit self, edit current: Activation, instruction: Instruction
       @heap_allocations += 1
       @memory.add_object(@module.functions[current.function].class_of(target), 0)
     }
-    :new_in_frame(target, offset) => @place_in_frame(edit current, target, offset)
-    :load(_, base, field) => @memory.words[@memory.address(@read(current, base, depth), field)]
+    :new_in_frame(target, offset, is_uncleared) => {
+      @place_in_frame(edit current, target, offset, is_uncleared)
+    }
+    :load(_, base, field) => {
+      address = @memory.address(@read(current, base, depth), field)
+      if @memory.is_uncleared[address] { fail :uncleared_field }
+      @memory.words[address]
+    }
     :store(base, field, source) => {
       holder = @read(current, base, depth)
       address = @memory.address(holder, field)
       @memory.words[address] = @read(current, source, @memory.depth_of(holder))
+      @memory.is_uncleared[address] = false
       0
     }
     :load_global(_, global) => @memory.globals[global]
@@ -220,10 +230,11 @@ fn Machine.place_in_frame(
   edit current: Activation,
   target: Register,
   offset: Int,
+  is_uncleared: Bool,
 ) -> Int {
   @frame_allocations += 1
   class = @module.functions[current.function].class_of(target)
-  reference = @memory.add_object(class, current.depth)
+  reference = @memory.add_object(class, current.depth, is_uncleared)
   for word in offset..offset + @module.classes[class].words() {
     if current.occupants.get(word) is some(earlier) { @memory.objects[earlier - 1].is_stale = true }
     current.occupants[word] = reference

@@ -47,6 +47,13 @@ test outcome {
   "a = new Node at 0; @kept = a; return n"                      => "frame_object_escaped"
   "a = new Node at 0; unknown(a); return n"                     => "frame_object_escaped"
   "a = new Node at 0; b = new Node; link(b, a); return n"       => "frame_object_escaped"
+
+  // An uncleared object's fields can only be read once they're written.
+  "m = 5; a = new Node at 0 uncleared; a.value = m; n = a.value; return n" => "5"
+  "a = new Node at 0 uncleared; link(a, a); b = a.next; n = a == b; return n" => "1"
+  "a = new Node at 0 uncleared; a.next = a; n = a.value; return n" => "uncleared_field"
+  "a = new Node at 0; a.next = a; a = new Node at 0 uncleared; b = a.next; return n" => "uncleared_field"
+  "a = new Node at 0 uncleared; a = new Node at 0; n = a.value; return n" => "0"
 }
 
 test "an object can't leave the frame that it's in" {

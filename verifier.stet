@@ -124,7 +124,7 @@ fn check_instruction(module: Module, function: Function, instruction: Instructio
       check_holds(function, target, :int)
     }
     :new(target) => _ = class_in(module, function, target)
-    :new_in_frame(target, offset) => {
+    :new_in_frame(target, offset, _) => {
       words = class_in(module, function, target).words()
       if words > Int(function.frame_words) - offset { fail :outside_frame }
     }

@@ -38,8 +38,10 @@ test problem_with {
   :binary(1, :add, 2, 2)       => :wrong_type
   :new(1)                      => none
   :new(2)                      => :wrong_type
-  :new_in_frame(1, 0)          => none
-  :new_in_frame(1, 1)          => :outside_frame
+  :new_in_frame(1, 0, true)    => none
+  :new_in_frame(1, 1, true)    => :outside_frame
+  :new_in_frame(1, 0, false)   => none
+  :new_in_frame(1, 1, false)   => :outside_frame
   :load(2, 0, 0)               => none
   :load(1, 0, 0)               => :wrong_type
   :store(0, 1, 2)              => :unknown_field

@@ -39,7 +39,7 @@ pub spec fn instruction(within: Module, owner: Function, checked: Instruction) -
       and types.get(right) == types[left]
       and (operator == :equal or types[left] == :int)
     :new(target) => types.get(target) is some(:object(class)) and class < within.classes.size
-    :new_in_frame(target, offset) => types.get(target) is some(:object(class))
+    :new_in_frame(target, offset, _) => types.get(target) is some(:object(class))
       and class < within.classes.size
       and offset + max(1, within.classes[class].fields.size) <= owner.frame_words
     :load(register, base, field) | :store(base, field, register) => {
@@ -102,7 +102,7 @@ pub spec fn has_operands(within: Module, owner: Function, checked: Instruction) 
     :branch(only, _) | :leave(some(only)) => only < count
     :move(target, source) => target < count and source < count
     :binary(target, _, left, right) => target < count and left < count and right < count
-    :new(target) | :new_in_frame(target, _) => holds_object(within, owner, target)
+    :new(target) | :new_in_frame(target, _, _) => holds_object(within, owner, target)
     :load(other, base, _) | :store(base, _, other) => {
       other < count and holds_object(within, owner, base)
     }

@@ -24,7 +24,7 @@ pub spec fn covers(findings: [Finding], function: Function) -> Bool {
       every i in 0..j { findings[i].position < findings[j].position }
     })
     and every position, instruction in function.code {
-      instruction is not :new(_) | :new_in_frame(_, _)
+      instruction is not :new(_) | :new_in_frame(_, _, _)
         or findings.any(finding => finding.position == position)
     }
 }
@@ -225,7 +225,7 @@ pub fn Examiner.give_up(edit self, module: Module, id: FunctionId) -> List<Findi
   @summaries[id] = Summary.unknown(function.signature.parameters.size)
   var findings = List<Finding>()
   for position in 0..number(function.code.size) {
-    :new(target) | :new_in_frame(target, _) = function.code[position] else continue
+    :new(target) | :new_in_frame(target, _, _) = function.code[position] else continue
     route =
       @routes.prepend(Step { place: Place { function: id, position }, event: :too_complex }, none)
     findings.push(Finding { position, class: function.class_of(target), fate: :escapes(route) })

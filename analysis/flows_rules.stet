@@ -13,7 +13,7 @@ fn Flows.add_sites(edit self, module: ProofOnly<Module>, function: Function, num
     // Each `new` so far has its site, and none has escaped yet.
     invariant @has_sites_up_to(function, position) and every site in @sites { site.route is none }
 
-    :new(target) | :new_in_frame(target, _) = instruction else continue
+    :new(target) | :new_in_frame(target, _, _) = instruction else continue
     @sites.push(Site { position: number(position), class: function.class_of(target) })
     _ = @fields_of.add_keys(1)
   }
@@ -110,7 +110,7 @@ fn Flows.add_instruction(
 
       @add_outside(target)
     }
-    :constant(_, _) | :move(_, _) | :binary(_, _, _, _) | :new(_) | :new_in_frame(_, _) => {}
+    :constant(_, _) | :move(_, _) | :binary(_, _, _, _) | :new(_) | :new_in_frame(_, _, _) => {}
     :jump(_) | :branch(_, _) | :leave(none) => {}
   }
 }

@@ -4,7 +4,7 @@ part of flows
 
 // Whether the instruction at a position is a `new` of that class.
 pub spec fn makes(function: Function, position: Int, class: ClassId) -> Bool {
-  function.code.get(position) is some(:new(target) | :new_in_frame(target, _))
+  function.code.get(position) is some(:new(target) | :new_in_frame(target, _, _))
     and function.registers.get(target) == Type.object(class)
 }
 
@@ -28,7 +28,7 @@ pub spec fn Flows.has_sites_up_to(self, function: Function, end: Int) -> Bool {
     })
     and every position, instruction in function.code {
       position >= end
-        or instruction is not :new(_) | :new_in_frame(_, _)
+        or instruction is not :new(_) | :new_in_frame(_, _, _)
         or @sites.any(site => site.position == position)
     }
 }

@@ -149,7 +149,7 @@ fn add_operands(
       out.push(second)
     }
     :call(_, callee, first) => out.extend(module.arguments_of(function, callee, first))
-    :constant(_, _) | :new(_) | :new_in_frame(_, _) | :load_global(_, _) => {}
+    :constant(_, _) | :new(_) | :new_in_frame(_, _, _) | :load_global(_, _) => {}
     :jump(_) | :leave(none) => {}
   }
 }

@@ -344,7 +344,7 @@ fn Source.renumber(self, instruction: Instruction) -> Instruction {
     :move(target, source) => :move(@register(target), @register(source))
     :binary(target, operator, left, right) =>
       :binary(@register(target), operator, @register(left), @register(right))
-    :new(target) | :new_in_frame(target, _) => :new(@register(target))
+    :new(target) | :new_in_frame(target, _, _) => :new(@register(target))
     :load(target, base, field) => :load(@register(target), @register(base), field)
     :store(base, field, source) => :store(@register(base), field, @register(source))
     :load_global(target, global) => :load_global(@register(target), global)

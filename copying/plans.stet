@@ -37,7 +37,7 @@ pub fn Helpers.consider(edit self, module: Module, id: FunctionId, effects: Summ
   var size = work.size_of(function), makes_objects = false
   for instruction in function.code {
     if size > @copy_limit { return }
-    if instruction is :new(_) | :new_in_frame(_, _) { makes_objects = true }
+    if instruction is :new(_) | :new_in_frame(_, _, _) { makes_objects = true }
     if @called_by(instruction) is some(helper) {
       size += helper.size
       makes_objects = true

@@ -86,7 +86,7 @@ pub fn leave_on_heap(edit function: Function, findings: [Finding]) -> List<Stora
   claim never panics except [too_large]
   claim follows_fates(findings, result) and heap_news(function.code).size == findings.size
   claim function.frame_words == 0
-    and every instruction in function.code { instruction is not :new_in_frame(_, _) }
+    and every instruction in function.code { instruction is not :new_in_frame(_, _, _) }
 
   function.frame_words = 0
   mark_confined(edit function, findings)
@@ -166,7 +166,7 @@ spec fn is_placed(
   storage: [Storage],
   instruction: Instruction,
 ) -> Bool {
-  :new_in_frame(target, offset) = instruction else return true
+  :new_in_frame(target, offset, _) = instruction else return true
   any index, finding in findings {
     storage.get(index) == Storage.frame(offset)
       and function.registers.get(target) == Type.object(finding.class)
@@ -179,7 +179,7 @@ spec fn is_marked(function: Function, findings: [Finding]) -> Bool {
 }
 
 spec fn is_mark(registers: [Type], findings: [Finding], instruction: Instruction) -> Bool {
-  :new_in_frame(target, index) = instruction else return true
+  :new_in_frame(target, index, _) = instruction else return true
   findings.get(index) is some(finding)
     and finding.fate is :confined(_)
     and registers.get(target) == Type.object(finding.class)
@@ -187,7 +187,7 @@ spec fn is_mark(registers: [Type], findings: [Finding], instruction: Instruction
 
 spec fn is_own_mark(instruction: Instruction, index: Int, finding: Finding) -> Bool {
   if finding.fate is :escapes(_) { return instruction is :new(_) }
-  instruction is :new_in_frame(_, mark) and mark == index
+  instruction is :new_in_frame(_, mark, _) and mark == index
 }
 
 // Puts each confined object in the frame and every other on the heap, and returns that storage.
@@ -225,11 +225,11 @@ fn mark_confined(edit function: Function, findings: [Finding]) -> List<Storage> 
     invariant heap_news(function.code[..position]).size
       == findings[..storage.size].count(finding => finding.fate is :escapes(_))
 
-    if function.code[position] is :new(target) | :new_in_frame(target, _) {
+    if function.code[position] is :new(target) | :new_in_frame(target, _, _) {
       index = number(storage.size)
       is_confined = findings[index].fate is :confined(_)
       function.code[position] = if is_confined {
-        :new_in_frame(target, index)
+        :new_in_frame(target, index, false)
       } else {
         :new(target)
       }
@@ -243,8 +243,8 @@ fn mark_confined(edit function: Function, findings: [Finding]) -> List<Storage> 
 
 // Whether only a `new`'s storage has changed.
 spec fn is_moved(before: Instruction, after: Instruction) -> Bool {
-  :new(target) | :new_in_frame(target, _) = before else return after == before
-  after is :new(same) | :new_in_frame(same, _) and same == target
+  :new(target) | :new_in_frame(target, _, _) = before else return after == before
+  after is :new(same) | :new_in_frame(same, _, _) and same == target
 }
 
 // Gives an offset to each object that's in the frame, and returns the frame's size. The lifetimes
@@ -346,7 +346,7 @@ spec fn is_tenant(module: Module, findings: [Finding], index: Int, tenant: Tenan
 
 fn fill_in_offsets(edit code: [Instruction], storage: [Storage]) {
   proved require every instruction in code {
-    if instruction is :new_in_frame(_, index) { index < storage.size } else { true }
+    if instruction is :new_in_frame(_, index, _) { index < storage.size } else { true }
   }
 
   claim never panics except [was_split]
@@ -354,13 +354,14 @@ fn fill_in_offsets(edit code: [Instruction], storage: [Storage]) {
   claim every at, instruction in code { is_filled_in((old code)[at], instruction, storage) }
 
   for position in 0..code.size {
-    :new_in_frame(target, index) = code[position] else continue
+    :new_in_frame(target, index, _) = code[position] else continue
     :frame(offset) = storage[index] else was_split()
-    code[position] = :new_in_frame(target, offset)
+    code[position] = :new_in_frame(target, offset, false)
   }
 }
 
 spec fn is_filled_in(before: Instruction, after: Instruction, storage: [Storage]) -> Bool {
-  :new_in_frame(target, index) = before else return after == before
-  storage.get(index) is some(:frame(offset)) and after == Instruction.new_in_frame(target, offset)
+  :new_in_frame(target, index, _) = before else return after == before
+  storage.get(index) is some(:frame(offset))
+    and after == Instruction.new_in_frame(target, offset, false)
 }

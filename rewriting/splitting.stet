@@ -28,7 +28,7 @@ pub fn split_objects(
   claim well_formed.is_in_range(module, function)
     and (old function.registers).is_prefix_of(function.registers)
   claim fails or every split in result {
-    (old function.code).any(each => each is :new_in_frame(_, offset) and offset == split.offset)
+    (old function.code).any(each => each is :new_in_frame(_, offset, _) and offset == split.offset)
   }
 
   claim keeps_news(old function.code, function.code)
@@ -36,7 +36,7 @@ pub fn split_objects(
   groups = group_values(proof_only(module), function, numbered)
   var splits = List<Split>(), first_of_group = List<Register?>.filled(numbered.count, none)
   for position in 0..function.code.size {
-    :new_in_frame(target, offset) = function.code[position] else continue
+    :new_in_frame(target, offset, _) = function.code[position] else continue
     if field_count(module, function, target) > max_fields { continue }
     made = numbered.results[position]
     if made != values.null and not groups.is_simple[groups.of[made]] { continue }
@@ -61,7 +61,7 @@ pub fn split_objects(
 // Every `new` on the heap is still there, in order, and none in the frame is made up.
 pub spec fn keeps_news(before: [Instruction], after: [Instruction]) -> Bool {
   heap_news(after) == heap_news(before) and every instruction in after {
-    instruction is not :new_in_frame(_, _) or before.has(instruction)
+    instruction is not :new_in_frame(_, _, _) or before.has(instruction)
   }
 }
 
@@ -104,7 +104,7 @@ fn group_values(module: ProofOnly<Module>, function: Function, numbered: Values)
         for value in numbered.operands(position) { is_simple[of[value]] = false }
       }
       :load(_, _, _) | :move(_, _) | :binary(_, _, _, _) | :branch(_, _) => {}
-      :constant(_, _) | :new(_) | :new_in_frame(_, _) | :load_global(_, _) | :jump(_) => {}
+      :constant(_, _) | :new(_) | :new_in_frame(_, _, _) | :load_global(_, _) | :jump(_) => {}
     }
   }
 
@@ -182,7 +182,7 @@ spec fn is_written(module: Module, function: Function, code: [Instruction], end:
 spec fn can_stand_in(module: Module, function: Function, instruction: Instruction) -> Bool {
   well_formed.has_operands(module, function, instruction)
     and well_formed.jumps_below(instruction, function.code.size)
-    and (instruction is not :new_in_frame(_, _) or function.code.has(instruction))
+    and (instruction is not :new_in_frame(_, _, _) or function.code.has(instruction))
 }
 
 spec fn ends_as(code: [Instruction], original: Instruction) -> Bool {
@@ -308,7 +308,7 @@ spec fn is_field_made_at(
   position: Int,
   register: Register,
 ) -> Bool {
-  function.code.get(position) is some(:new_in_frame(target, _))
+  function.code.get(position) is some(:new_in_frame(target, _, _))
     and function.registers.get(target) is some(:object(class))
     and numbered.results.get(position) is some(made)
     and made != values.null
@@ -378,11 +378,11 @@ fn Writer.translate(
     result is not some(:new(_))
   }
 
-  claim result is not some(:new_in_frame(_, _)) or result == instruction
+  claim result is not some(:new_in_frame(_, _, _)) or result == instruction
   claim instruction.falls_through() or @made_in_block.is_empty()
 
   // A split object's fields all owe a zero from its `new` on.
-  claim if instruction is :new_in_frame(target, _)
+  claim if instruction is :new_in_frame(target, _, _)
       and made != values.null
       and @first_registers[made] is some(first) {
     function.registers[target] is :object(class)
@@ -407,11 +407,11 @@ fn Writer.translate(
   }
 
   match instruction {
-    :new_in_frame(target, _) if made == values.null => {
+    :new_in_frame(target, _, _) if made == values.null => {
       // It can't run, so it's split unless it's too wide.
       if field_count(module, function, target) > @max_fields { instruction } else { none }
     }
-    :new_in_frame(target, _) if @first_registers[made] is some(first) => {
+    :new_in_frame(target, _, _) if @first_registers[made] is some(first) => {
       @owe_zeros(first, field_count(module, function, target))
       none
     }

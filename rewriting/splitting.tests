@@ -62,7 +62,7 @@ test "so do objects with too many fields, even where they're never made" {
   optimized = escape.optimize(module)
   expect optimized.allocations.map(made => made.storage is :frame(_))
     == [false, width > 64, width > 64]
-  in_frame = optimized.module.functions[0].code.count(made => made is :new_in_frame(_, _))
+  in_frame = optimized.module.functions[0].code.count(made => made is :new_in_frame(_, _, _))
   expect in_frame == if width > 64 { 2 } else { 0 }
 
   expect escape.optimize(module, split_width: width).module.functions[0].frame_words == 0

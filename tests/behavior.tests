@@ -1,5 +1,6 @@
 // Runs random modules before and after they're optimized. The machine stops at any use of storage
-// that another object has taken, and at any frame object that gets out, so those show up here too.
+// that another object has taken, at any read of an uncleared field, and at any frame object that
+// gets out, so those show up here too.
 
 import random { Rng }
 import ../assembly
@@ -110,7 +111,7 @@ fn compare_runs(optimized: escape.Optimized) -> (Run, Run) {
   expect after.seen == before.seen
   expect after.heap_allocations <= before.heap_allocations
   expect not after.faults.any(
-    fault => fault is some(:stale_reference | :frame_object_escaped | :bad_value)
+    fault => fault is some(:stale_reference | :uncleared_field | :frame_object_escaped | :bad_value)
   )
 
   left = optimized.module.functions.sum(function => function.code.count(each => each is :new(_)))

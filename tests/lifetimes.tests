@@ -62,7 +62,7 @@ fn in_use(function: Function, reachable: [Set<Int>], site: Int) -> Set<Int> {
 
 // The words of the frame that an allocation's `new` has in the optimized code.
 fn words_of(optimized: Optimized, allocation: Allocation, instruction: Instruction) -> Set<Int> {
-  :new_in_frame(_, offset) = instruction else return Set()
+  :new_in_frame(_, offset, _) = instruction else return Set()
   expect allocation.storage == :frame(offset)
   size = max(1, optimized.module.classes[allocation.class].fields.size)
   Set.of(List.filled_by(size, word => offset + word))
@@ -74,7 +74,7 @@ fn placed(optimized: Optimized, id: Int) -> Map<Int, Allocation> {
   own = optimized.allocations.filter(each => site_of(optimized, each).function == id)
   var found = Map<Int, Allocation>()
   for position, instruction in optimized.module.functions[id].code {
-    if instruction is :new(_) | :new_in_frame(_, _) { found[position] = own[found.size] }
+    if instruction is :new(_) | :new_in_frame(_, _, _) { found[position] = own[found.size] }
   }
 
   expect found.size == own.size

@@ -105,7 +105,7 @@ fn Plain.evaluate(
   body = @body(calls)
   site = Site { ..body, path: body.path + [position] }
   match function.code[position] {
-    :new(_) | :new_in_frame(_, _) => {
+    :new(_) | :new_in_frame(_, _, _) => {
       if @on_heap.has(site) { @escaped.add(:made(calls, position)) }
       return [:made(calls, position)]
     }
