@@ -78,6 +78,7 @@ pub fn Optimized.explain(self, allocation: Allocation) -> Text {
   copied = if calls.is_empty() { "" } else { ", copied at {calls.join(", ")}" }
   var text = "{@quote(allocation.place)}{copied}: " + match allocation.storage {
     :registers(_) => "in registers"
+    :frame(offset) if allocation.is_uncleared => "in the frame, at word {offset}, uncleared"
     :frame(offset) => "in the frame, at word {offset}"
     :heap => "stays on the heap"
   }

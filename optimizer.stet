@@ -9,6 +9,7 @@ part optimizer_copying
 
 import graph { Components }
 import ./analysis/confinement { Examiner, Finding }
+import ./analysis/early_reads { Survey }
 import ./analysis/limits as numbers { number }
 import ./analysis/routes { Route, Routes, Step }
 import ./analysis/values { Values }
@@ -17,6 +18,7 @@ import ./bytecode { ClassId, Function, FunctionId, Module, Place, Position }
 import ./copying/drafts { CopyId, Drafts, original_place }
 import ./copying/plans { Helpers }
 import ./rewriting/layout { NoRoom }
+import ./rewriting/marking
 import ./rewriting/rewrite { Rank, SplitLimits, Storage }
 import ./well_formed
 
@@ -25,10 +27,12 @@ pub type Allocation {
   pub readonly place: Place,
   pub readonly class: ClassId,
   pub readonly storage: Storage,
+  pub readonly is_uncleared: Bool = false,  // whether its `new` has that mark
   internal readonly route: Route?,
   internal readonly calls: Route?,  // those that it was copied through, innermost first
 }
   claim (@storage is :heap) == (@route is not none)
+  claim not @is_uncleared or @storage is :frame(_)
 
 pub data Limits { split: SplitLimits, work: u32?, frame: u32, helper_size: u32 }
 
@@ -127,16 +131,43 @@ pub fn run(module: Module, limits: Limits) -> (Module, List<Allocation>, Routes)
   for index in 0..groups.count { optimizer.optimize_group(module, groups.members(index)) }
   optimizer.copy_helpers(module, groups)
 
-  rewritten = Module {
+  var rewritten = Module {
     classes: module.classes,
     globals: module.globals,
     externs: module.externs,
     functions: take optimizer.functions,
   }
 
+  mark_uncleared(edit rewritten, edit optimizer.allocations, groups)
   var allocations = List<Allocation>()
   for own in take optimizer.allocations { allocations.append(own) }
   (rewritten, allocations, take optimizer.examiner.routes)
+}
+
+// This comes last, and uses none of the work that's allowed, so that it changes nothing else.
+// A copy only calls what its helper did, so the original's groups still have callees first.
+fn mark_uncleared(edit module: Module, edit allocations: [List<Allocation>], groups: Components) {
+  survey = Survey(module, groups)
+  for id in 0..module.functions.size {
+    if module.functions[id].frame_words == 0 { continue }
+    chosen = marking.choose(module, module.functions[id], survey)
+    marking.mark(edit module.functions[id], chosen)
+    report_marks(module.functions[id], edit allocations[id])
+  }
+}
+
+// The function's frame `new`s are in the same order as its allocations that are in the frame.
+fn report_marks(function: Function, edit allocations: [Allocation]) {
+  marks = function.code.filter_map(instruction => {
+    if instruction is :new_in_frame(_, _, is_uncleared) { is_uncleared } else { none }
+  })
+
+  var next = 0
+  for edit allocation in allocations {
+    if allocation.storage is not :frame(_) { continue }
+    allocation.is_uncleared = marks.get(next) else numbers.not_split()
+    next += 1
+  }
 }
 
 fn Optimizer.optimize_group(edit self, module: Module, group: [FunctionId]) {

@@ -18,3 +18,6 @@ pub fn unreached() -> never { panic("a block comes after one that leads to it") 
 
 // The proofs don't show that splitting removes every `new` that it says it has split.
 pub fn was_split() -> never { panic("an object that's still in the frame wasn't split") }
+
+// Nor do they show that it removes no others.
+pub fn not_split() -> never { panic("an object that wasn't split is still in the frame") }

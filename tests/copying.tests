@@ -5,9 +5,9 @@ import ../escape { Optimized }
 import ../helpers { drawing_with, outcomes }
 import ../machine { Machine }
 
-data Run { value: Int = 0, plotted: List<(Int, Int)> = [], heap_objects: Int = 0 }
+pub data Run { value: Int = 0, plotted: List<(Int, Int)> = [], heap_objects: Int = 0 }
 
-fn run_main(module: Module, n: Int = 1) -> Run {
+pub fn run_main(module: Module, n: Int = 1) -> Run {
   var running = Machine(module), plotted = List<(Int, Int)>()
   main = module.find_function("main") else panic("each module has a main")
   value = running.call(main, [n], 100_000, (_, arguments, _) => {
@@ -56,11 +56,11 @@ test "drawing code that gets its objects from helpers makes none on the heap" {
   expect optimized.allocations.map(allocation => optimized.explain(allocation)) == [
     "point+0 `p = new Point`: stays on the heap\n    point+3 `return p`: it's returned",
     "rect+0 `r = new Rect`: stays on the heap\n    rect+3 `return r`: it's returned",
-    "point+0 `p = new Point`, copied at main+1: in the frame, at word 0",
+    "point+0 `p = new Point`, copied at main+1: in the frame, at word 0, uncleared",
     "point+0 `p = new Point`, copied at main+2: in registers",
     "rect+0 `r = new Rect`, copied at main+3: in registers",
     "point+0 `p = new Point`, copied at main+4, corner+2, add+6: in registers",
-    "point+0 `p = new Point`, copied at main+8, add+6: in the frame, at word 2",
+    "point+0 `p = new Point`, copied at main+8, add+6: in the frame, at word 2, uncleared",
   ]
 }
 
