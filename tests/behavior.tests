@@ -8,7 +8,7 @@ import ../bytecode { Module }
 import ../escape
 import ../machine { Machine, Memory }
 import ../verifier
-import ./generator { Calls, Classes, damaged_module, random_module }
+import ./generator { Calls, Classes, damaged_module, filling_module, random_module }
 
 // The worst unknown code: it keeps every object that it can reach, looks at them all on each call,
 // rewires them, and hands them back. It numbers objects as it finds them, so that runs compare.
@@ -178,6 +178,13 @@ test "so does one with any limit on copies, and no run has more heap objects for
       (_, after) = compare_runs(escape.optimize(module, 8, 64, steps, frame_limit, copy_limit))
       expect after.heap_allocations <= without.heap_allocations
     }
+  }
+}
+
+test "so does one that uses its objects while it fills them" (seed: u32, is_straight: Bool) {
+  split_depth: Size = each(0, 8)
+  for offset in 0..10 {
+    _ = compare(filling_module(Int(seed) * 10 + offset, is_straight), split_depth)
   }
 }
 

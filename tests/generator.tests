@@ -267,3 +267,74 @@ fn Writer.write_field_access(edit self, module: Module) {
 
   if is_guarded { @function.code[skip] = :jump(u32(@function.code.size)) }
 }
+
+const filling_helpers = `
+  class Point { x: int, y: int }
+  class Rect { origin: Point, size: Point }
+  class Box { id: int, rect: Rect }
+  global kept: Point
+  extern log(int) -> int
+  fn read(p: Point) -> int {; var x: int; x = p.x; return x; }
+  fn height(r: Rect) -> int {; var p: Point, y: int; p = r.size; y = p.y; return y; }
+  fn width(b: Box) -> int {; var r: Rect, p: Point, x: int
+    r = b.rect; p = r.origin; x = read(p); return x; }
+  fn same(p: Point) -> Point {; return p; }
+  fn put(r: Rect, p: Point) -> Point {; var q: Point; q = r.origin; r.size = p; return q; }
+  fn point(x: int) -> Point {; var p: Point; p = new Point; p.x = x; p.y = x; return p; }
+  fn main(n: int) -> int {; var p: Point, q: Point, t: Point, r: Rect, s: Rect, b: Box
+    p = new Point; q = new Point; t = new Point; r = new Rect; r.origin = p; r.size = q
+    s = new Rect; s.origin = q; s.size = t; b = new Box; b.rect = s
+  `
+
+// P stands for any register that holds a Point, R for a Rect, and # for the object being made.
+const makings: List<Text> = [
+  "P; # = new Point; #.x = n; #.y = n",
+  "P; # = new Point; #.y = n; #.x = n",
+  "R; # = new Rect; #.size = P; #.origin = P",
+  "b; # = new Box; #.rect = R; #.id = n",
+]
+
+const plain_lines: List<Text> = [
+  "n = P.x", "n = P.y", "P.x = n", "P = P", "R = R", "P = R.size", "P = R.origin", "R.size = P",
+  "R.origin = P", "R = b.rect", "b.rect = R", "n = b.id", "n = log(n)",
+]
+
+const calling_lines: List<Text> = [
+  "n = read(P)", "n = height(R)", "n = width(b)", "P = same(P)", "P = put(R, P)", "P = point(n)",
+]
+
+// The others guard most stores with a branch. This one's last function fills its objects, and may
+// read them or pass them about meanwhile. If it's straight, it has no jumps, and only calls `log`.
+pub fn filling_module(seed: Int, is_straight: Bool) -> Module {
+  var rng = random.new(seed), lines = List<Text>()
+  for _ in 0..2 + rng.below(5) {
+    parts = makings[rng.below(makings.size)].split(';').list()
+    made = with_registers(parts[0], edit rng)
+    start = rng.below(lines.size + 1)
+    for index, part in parts[1..] { lines.insert(start + index, part.replace("#", made)) }
+  }
+
+  others = if is_straight { plain_lines } else { plain_lines + calling_lines + ["@kept = t"] }
+  for _ in 0..rng.below(25) {
+    lines.insert(rng.below(lines.size + 1), others[rng.below(others.size)])
+  }
+
+  for label in 0..if is_straight { 0 } else { rng.below(3) } {
+    lines.insert(rng.below(lines.size + 1), "L{label}:")
+    lines.insert(rng.below(lines.size + 1), "n = log(n); if n goto L{label}")
+  }
+
+  body = with_registers(lines.join("; "), edit rng)
+  assembly.parse("{filling_helpers}; {body}; return n; }".replace(";", "\n")) catch e {
+    panic("{e}")
+  }
+}
+
+fn with_registers(code: Str, edit rng: Rng) -> Text {
+  words = code.split(' ').map(word => {
+    if word is "Point;" | "Rect;" { return "{word}" }
+    word.replace("P", ["p", "q", "t"][rng.below(3)]).replace("R", ["r", "s"][rng.below(2)])
+  })
+
+  words.join(" ")
+}

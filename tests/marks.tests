@@ -1,8 +1,12 @@
 // Which frame `new`s are marked as uncleared.
 
+import random
 import ../assembly
+import ../bytecode { Function, Module }
 import ../escape { Optimized }
+import ../machine { Machine }
 import ./copying { Run, main_with, run_main }
+import ./generator { Calls, filling_module, random_module }
 
 const others = `
   class Tag { }
@@ -13,12 +17,13 @@ const others = `
 
 fn optimize(body: Str) -> Optimized { escape.optimize(main_with(body, others)) }
 
-// The offsets of main's frame `new`s, each with a star if it's marked. The report has to agree.
+// The offsets of the frame `new`s, each with a star if it's marked. The report has to agree.
 fn marks_in(optimized: Optimized) -> Text {
-  main = optimized.module.functions.last() else panic("main comes last")
-  in_code = main.code.filter_map(instruction => {
-    if instruction is :new_in_frame(_, offset, is_marked) { (offset, is_marked) } else { none }
-  })
+  in_code = optimized.module.functions
+    .flat_map(function => function.code)
+    .filter_map(instruction => {
+      if instruction is :new_in_frame(_, offset, is_marked) { (offset, is_marked) } else { none }
+    })
 
   expect in_code == optimized.allocations.filter_map(allocation => {
     if allocation.storage is :frame(offset) { (offset, allocation.is_uncleared) } else { none }
@@ -103,4 +108,93 @@ test "marks are printed and read back, and are made again" {
   module = optimize(interleaved).module
   expect assembly.parse(assembly.print(module)) == module
   expect escape.optimize(assembly.parse(assembly.print(module))).module == module
+}
+
+// The ticket's rule, word for word, for the frame `new` at that position.
+fn is_filled(module: Module, function: Function, position: Int) -> Bool {
+  :new_in_frame(register, _, _) = function.code[position] else return false
+  fields = module.classes[function.class_of(register)].fields
+  has_reference = fields.any(field => field.holds != :int)
+  var is_stored = List.filled(fields.size, false)
+  for instruction in function.code[position + 1..] {
+    if instruction is :jump(_) | :branch(_, _) | :leave(_) { break }
+    if instruction.target() == register { break }
+    if has_reference and instruction is :call(_, _, _) | :new(_) { break }
+    if instruction is :store(base, field, _) and base == register { is_stored[field] = true }
+  }
+
+  not fields.is_empty() and not is_stored.has(false)
+}
+
+test "only objects that are filled are marked, whatever the settings" (
+  seed: u32,
+  calls: Calls,
+  is_splitting: Bool,
+  work_limit: u8?,
+) {
+  module = each(filling_module(seed, false), random_module(seed, calls, :trees))
+  steps = work_limit.map(limit => u32(limit))
+  for frame_limit in [u32(5), 1024] {
+    optimized = escape.optimize(
+      module,
+      if is_splitting { 8 } else { 0 },
+      64,
+      steps,
+      frame_limit,
+      each(generator.copy_limits),
+    )
+    _ = marks_in(optimized)
+    for function in optimized.module.functions {
+      for position, instruction in function.code {
+        if instruction is :new_in_frame(_, _, true) {
+          expect is_filled(optimized.module, function, position)
+        }
+      }
+    }
+  }
+}
+
+fn fault_in(module: Module) -> machine.Fault? {
+  var running = Machine(module), rng = random.new(1)
+  _ = running.call(u32(module.functions.size - 1), [1], 100, (_, _, _) => rng.below(2)) catch e {
+    return e
+  }
+
+  none
+}
+
+// What became of the objects that are filled. One needs its zeros if a run with it marked stops.
+data Tally { marked: Int = 0, need_zeros: Int = 0, missed: Int = 0 }
+
+fn Tally.add(edit self, module: Module) {
+  if fault_in(module) is not none { return }
+  id = module.functions.size - 1
+  for position, instruction in module.functions[id].code {
+    :new_in_frame(target, offset, is_marked) = instruction else continue
+    if not is_filled(module, module.functions[id], position) { continue }
+    var forced = copy module
+    forced.functions[id].code[position] = :new_in_frame(target, offset, true)
+    if is_marked {
+      @marked += 1
+    } else if fault_in(forced) == :uncleared_field {
+      @need_zeros += 1
+    } else {
+      @missed += 1
+    }
+  }
+}
+
+test "in straight code, a filled object only goes unmarked if a run needs its zeros" (seed: u32) {
+  var tally = Tally {}
+  tally.add(escape.optimize(filling_module(seed, true), split_depth: each(0, 8)).module)
+  expect tally.missed == 0
+}
+
+test "with calls and jumps, few others do" {
+  var tally = Tally {}
+  for seed in 0..2000 {
+    tally.add(escape.optimize(filling_module(seed, false), split_depth: 0).module)
+  }
+
+  expect tally.need_zeros > 100 and tally.marked > 1000 and tally.missed < tally.marked / 100
 }
