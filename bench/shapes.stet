@@ -23,6 +23,9 @@ pub type Shape =
   | one_caller
   | doubling_helpers
   | largest_helper
+  | filled_objects
+  | unfilled_objects
+  | shared_objects
 
 const declarations = `
   class Point { x: int, y: int }
@@ -152,6 +155,14 @@ pub fn Shape.source(self, count: Size) -> Text {
         out.add("fn f{i}(n: int) \{\nvar p: Point\n{"p = h(n)\nn = p.x\n".repeat(100)}return\n}\n")
       }
     }
+    :filled_objects | :unfilled_objects => {
+      out.add("fn read(p: Point) -> int \{\nvar x: int\nx = p.x\nreturn x\n}\n")
+      add_main(edit out, count, "", i => {
+        last_store = if self == :filled_objects { "p{i}.y = n\n" } else { "" }
+        "var p{i}: Point\np{i} = new Point\np{i}.x = n\n{last_store}m = read(p{i})\n"
+      })
+    }
+    :shared_objects => add_shared_objects(edit out, count)
     :tangled_calls => add_tangle(edit out, count)
     :tree_rewrite => add_tree_rewrites(edit out, fields: count, copies: 1)
     :many_rewrites => add_tree_rewrites(edit out, fields: 100, copies: count)
@@ -238,6 +249,14 @@ fn add_live_fields(edit out: Text, count: Size) {
   }
 
   out.add("var r: Rect\nr = new Rect\narea(r)\nreturn\n}\n")
+}
+
+// Objects that are each handed back by a call, and then many reads that may be of any of them.
+fn add_shared_objects(edit out: Text, count: Size) {
+  out.add("class Wide \{ {List.filled_by(count, i => "n{i}: int").join(", ")} }\n")
+  out.add("fn same(w: Wide) -> Wide \{\nreturn w\n}\n")
+  start = "var w: Wide\n" + "w = new Wide\nw = same(w)\n".repeat(count) + "w = new Wide\n"
+  add_main(edit out, count, "var v: Wide\n{start}v = same(w)\n", i => "w.n{i} = n\nm = v.n{i}\n")
 }
 
 fn add_main(edit out: Text, count: Size, start: Str, piece: fn(Int) -> Text) {

@@ -36,6 +36,8 @@ fn main() {
   check(:crowded_field, 10_000)
   check(:linked_chain, 100_000)
   check(:helper_calls, 10_000)
+  check(:filled_objects, 100_000)
+  check(:unfilled_objects, 100_000)
   check(:doubling_helpers, 1000)
   check(:doubling_helpers, 1000, copy_limit: u32.max_value())
 }

@@ -27,6 +27,17 @@ fn check_all_copied(shape: Shape, count: Size, copies: Int) {
   if saved != copies { panic("{shape.name} has {saved} objects off the heap") }
 }
 
+// `marked` is how many of the shape's objects are uncleared. They all have to be at word 0.
+fn check_marks(shape: Shape, count: Size, marked: Int, frame_limit: u32 = 1024) {
+  optimized = escape.optimize(assembly.parse(shape.source(count)), frame_limit: frame_limit)
+  if optimized.allocations.any(allocation => allocation.storage != :frame(0)) {
+    panic("{shape.name} has an object that isn't at word 0")
+  }
+
+  found = optimized.allocations.count(allocation => allocation.is_uncleared)
+  if found != marked { panic("{shape.name} has {found} objects marked") }
+}
+
 fn check_within_limits(shape: Shape, count: Size) {
   module = assembly.parse(shape.source(count))
   optimized = escape.optimize(module)
@@ -53,6 +64,10 @@ fn main() {
 
   check_all_copied(:helper_calls, 10_000, copies: 50_000)
   check_all_copied(:one_caller, 10_000, copies: 50_000)
+
+  check_marks(:filled_objects, 100_000, marked: 100_000)
+  check_marks(:unfilled_objects, 100_000, marked: 0)
+  check_marks(:shared_objects, 60_000, marked: 1, frame_limit: 60_000)
 
   check_within_limits(:drawing, 40_000)
   check_within_limits(:one_function, 40_000)
