@@ -6,6 +6,7 @@ import ./analysis/routes { Routes }
 import ./assembly
 import ./bytecode { Module, Place }
 import ./optimizer
+import ./rewriting/marking
 import ./rewriting/rewrite { SplitLimits }
 import ./verifier
 import ./well_formed
@@ -47,6 +48,12 @@ pub fn optimize(
   claim succeeds == well_formed.module(old module)
   claim if succeeds {
     every function in result.module.functions { function.frame_words <= frame_limit }
+  }
+
+  claim if succeeds {
+    every function in result.module.functions {
+      marking.marks_only_filled(result.module.classes, function)
+    }
   }
 
   verifier.verify(module)

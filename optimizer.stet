@@ -52,7 +52,9 @@ type Rewritten { id: FunctionId, function: Function, allocations: List<Allocatio
 
 spec fn all_fit(rewritten: [Rewritten], module: Module, frame_limit: Int) -> Bool {
   every each in rewritten {
-    each.id < module.functions.size and each.function.frame_words <= frame_limit
+    each.id < module.functions.size
+      and each.function.frame_words <= frame_limit
+      and well_formed.has_steps_in_range(module, each.function)
   }
 }
 
@@ -111,13 +113,18 @@ spec fn Optimizer.is_for(self, module: Module) -> Bool {
   @examiner.is_for(module)
     and @helpers.are_for(module)
     and @functions.size == @allocations.size == module.functions.size
-    and every function in @functions { function.frame_words <= @limits.frame }
+    and every function in @functions {
+      function.frame_words <= @limits.frame and well_formed.has_steps_in_range(module, function)
+    }
 }
 
 // Returns the new module, and its allocations in the order of the original code.
 pub fn run(module: Module, limits: Limits) -> (Module, List<Allocation>, Routes) {
   proved require well_formed.module(module)
   claim every function in result.0.functions { function.frame_words <= limits.frame }
+  claim every function in result.0.functions {
+    marking.marks_only_filled(result.0.classes, function)
+  }
 
   (examiner, groups) = confinement.start(module)
   var optimizer = Optimizer {
@@ -130,15 +137,15 @@ pub fn run(module: Module, limits: Limits) -> (Module, List<Allocation>, Routes)
 
   for index in 0..groups.count { optimizer.optimize_group(module, groups.members(index)) }
   optimizer.copy_helpers(module, groups)
+  mark_uncleared(module, edit optimizer.functions, edit optimizer.allocations, groups)
 
-  var rewritten = Module {
+  rewritten = Module {
     classes: module.classes,
     globals: module.globals,
     externs: module.externs,
     functions: take optimizer.functions,
   }
 
-  mark_uncleared(edit rewritten, edit optimizer.allocations, groups)
   var allocations = List<Allocation>()
   for own in take optimizer.allocations { allocations.append(own) }
   (rewritten, allocations, take optimizer.examiner.routes)
@@ -146,13 +153,25 @@ pub fn run(module: Module, limits: Limits) -> (Module, List<Allocation>, Routes)
 
 // This comes last, and uses none of the work that's allowed, so that it changes nothing else.
 // A copy only calls what its helper did, so the original's groups still have callees first.
-fn mark_uncleared(edit module: Module, edit allocations: [List<Allocation>], groups: Components) {
-  survey = Survey(module, groups)
-  for id in 0..module.functions.size {
-    if module.functions[id].frame_words == 0 { continue }
-    chosen = marking.choose(module, module.functions[id], survey)
-    marking.mark(edit module.functions[id], chosen)
-    report_marks(module.functions[id], edit allocations[id])
+fn mark_uncleared(
+  module: Module,
+  edit functions: [Function],
+  edit allocations: [List<Allocation>],
+  groups: Components,
+) {
+  proved require well_formed.module(module)
+  proved require groups.labels.size == functions.size == allocations.size == module.functions.size
+  proved require every function in functions { well_formed.has_steps_in_range(module, function) }
+  claim every id, function in functions {
+    marking.differs_only_in_marks((old functions)[id], function)
+      and marking.marks_only_filled(module.classes, function)
+  }
+
+  survey = Survey(module, functions, groups)
+  for id in 0..functions.size {
+    chosen = marking.choose(module, functions[id], survey)
+    marking.mark(proof_only(module.classes), edit functions[id], chosen)
+    report_marks(functions[id], edit allocations[id])
   }
 }
 

@@ -85,6 +85,13 @@ pub spec fn is_in_range(within: Module, checked: Function) -> Bool {
     and has_destinations(checked.code)
 }
 
+// The part of that which is about each instruction by itself. It's what marking needs.
+pub spec fn has_steps_in_range(within: Module, checked: Function) -> Bool {
+  every step in checked.code {
+    has_operands(within, checked, step) and jumps_below(step, checked.code.size)
+  }
+}
+
 pub spec fn has_destinations(code: [Instruction]) -> Bool {
   code.size > 0
     and code[code.size - 1] is :jump(_) | :leave(_)

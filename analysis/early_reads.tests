@@ -22,7 +22,7 @@ fn is_read(between: Str, before: Str = "") -> Bool {
   body = "{before}; p = new Point at 0; {between}; p.x = n; p.y = n; return; }"
   module = assembly.parse("{declarations}; {body}".replace(";", "\n"))
   main = module.functions[module.functions.size - 1]
-  found = find(module, main, Survey(module, confinement.start(module).1))
+  found = find(module, main, Survey(module, module.functions, confinement.start(module).1))
   found.any(position => main.code[position] is :new_in_frame(_, 0, _))
 }
 

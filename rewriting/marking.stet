@@ -1,12 +1,61 @@
 // Marks the frame `new`s whose objects a runtime needn't clear.
 
 import ../analysis/early_reads { Survey }
-import ../analysis/limits { number, wrong_class }
-import ../bytecode { FieldId, Function, Module, Position, Register }
+import ../analysis/limits { number, too_large, wrong_class }
+import ../bytecode { Class, FieldId, Function, Instruction, Module, Position, Register }
+import ../well_formed
 
-// The positions of the `new`s to mark, in a function of the optimized module.
-pub fn choose(module: Module, function: Function, survey: Survey) -> List<Position> {
-  var chosen = find_filled(module, function, survey.is_holder)
+// Whether a frame `new` is at `start`, and the code goes on to store into each of its fields in
+// time.
+pub spec fn is_filled(classes: [Class], function: Function, start: Int) -> Bool {
+  function.code.get(start) is some(:new_in_frame(register, _, _))
+    and function.registers.get(register) is some(:object(class))
+    and classes.get(class) is some(declared)
+    and declared.fields.size > 0
+    and every field in 0..declared.fields.size {
+      any at in start + 1..function.code.size {
+        stores(function.code[at], register, field) and every between in start + 1..at {
+          not interrupts(function.code[between], register, declared)
+        }
+      }
+    }
+}
+
+spec fn stores(instruction: Instruction, register: Register, field: Int) -> Bool {
+  instruction is :store(base, stored, _) and base == register and stored == field
+}
+
+spec fn interrupts(instruction: Instruction, register: Register, class: Class) -> Bool {
+  instruction is :jump(_) | :branch(_, _) | :leave(_)
+    or instruction.target() == register
+    or (instruction is :call(_, _, _) | :new(_)
+      and any field in class.fields { field.holds != :int })
+}
+
+pub spec fn marks_only_filled(classes: [Class], function: Function) -> Bool {
+  every position, instruction in function.code {
+    instruction is not :new_in_frame(_, _, true) or is_filled(classes, function, position)
+  }
+}
+
+pub spec fn differs_only_in_marks(before: Function, after: Function) -> Bool {
+  after == Function { ..before, code: after.code }
+    and after.code.size == before.code.size
+    and every at, instruction in after.code { unmarked(instruction) == unmarked(before.code[at]) }
+}
+
+spec fn unmarked(instruction: Instruction) -> Instruction {
+  :new_in_frame(target, offset, _) = instruction else return instruction
+  :new_in_frame(target, offset, false)
+}
+
+// The positions of the `new`s to mark, in one of the module's functions once it's optimized.
+pub fn choose(module: Module, function: Function, survey: Survey) -> Set<Position> {
+  proved require well_formed.has_steps_in_range(module, function) and survey.is_for(module)
+  claim never panics except [too_large, wrong_class]
+  claim every start in result { is_filled(module.classes, function, start) }
+
+  var chosen = find_filled(module, function, survey)
   if chosen.is_empty() { return chosen }
 
   // Even if every field is stored in time, one that's read first has to be zero.
@@ -18,11 +67,47 @@ pub fn choose(module: Module, function: Function, survey: Survey) -> List<Positi
 // A frame `new`, and the fields that have been stored through its register since.
 type Filling { start: Position, stored: Set<FieldId> = Set() }
 
+spec fn Filling.is_so_far(
+  self,
+  module: Module,
+  function: Function,
+  register: Register,
+  end: Int,
+) -> Bool {
+  @start < end <= function.code.size
+    and function.code[@start] is :new_in_frame(target, _, _)
+    and target == register
+    and function.registers.get(register) is some(:object(class))
+    and class < module.classes.size
+    and (every at in @start + 1..end { function.code[at].target() != register })
+    and every field in @stored {
+      field < module.classes[class].fields.size
+        and any at in @start + 1..end { stores(function.code[at], register, field) }
+    }
+}
+
 // The frame `new`s that have all of their fields stored in time.
-fn find_filled(module: Module, function: Function, is_holder: [Bool]) -> List<Position> {
-  var filled = List<Position>(), fillings = Map<Register, Filling>()
+fn find_filled(module: Module, function: Function, survey: Survey) -> Set<Position> {
+  proved require well_formed.has_steps_in_range(module, function) and survey.is_for(module)
+  claim never panics except [too_large, wrong_class]
+  claim every start in result { is_filled(module.classes, function, start) }
+
+  var filled = Set<Position>(), fillings = Map<Register, Filling>()
   var after_jump = 0, after_collector = 0
   for position, instruction in function.code {
+    invariant every start in filled { is_filled(module.classes, function, start) }
+    invariant every at in after_jump..position {
+      function.code[at] is not :jump(_) | :branch(_, _) | :leave(_)
+    }
+
+    invariant every at in after_collector..position {
+      function.code[at] is not :call(_, _, _) | :new(_)
+    }
+
+    invariant every register, filling in fillings {
+      filling.is_so_far(module, function, register, position)
+    }
+
     match instruction {
       :jump(_) | :branch(_, _) | :leave(_) => after_jump = position + 1
       :call(_, _, _) | :new(_) => after_collector = position + 1
@@ -31,9 +116,12 @@ fn find_filled(module: Module, function: Function, is_holder: [Bool]) -> List<Po
         field_count = module.classes[class].fields.size
         if field >= field_count { wrong_class() }
         is_last = filling.stored.add(field) and filling.stored.size == field_count
-        is_in_time =
-          filling.start >= after_jump and (filling.start >= after_collector or not is_holder[class])
-        if is_last and is_in_time { filled.push(filling.start) }
+        is_in_time = filling.start >= after_jump
+          and (filling.start >= after_collector or not survey.is_holder[class])
+        if is_last and is_in_time {
+          proof pigeonhole_in_range(filling.stored.keys(), each => each, 0, field_count)
+          filled.add(filling.start)
+        }
       }
       else => {}
     }
@@ -48,10 +136,14 @@ fn find_filled(module: Module, function: Function, is_holder: [Bool]) -> List<Po
   filled
 }
 
-pub fn mark(edit function: Function, chosen: [Position]) {
-  for position in chosen {
+pub fn mark(classes: ProofOnly<List<Class>>, edit function: Function, chosen: Set<Position>) {
+  proved require every start in chosen { is_filled(classes, function, start) }
+  claim never panics except [too_large]
+  claim differs_only_in_marks(old function, function) and marks_only_filled(classes, function)
+
+  for position in 0..number(function.code.size) {
     if function.code[position] is :new_in_frame(target, offset, _) {
-      function.code[position] = :new_in_frame(target, offset, true)
+      function.code[position] = :new_in_frame(target, offset, chosen.has(position))
     }
   }
 }

@@ -36,6 +36,7 @@ pub fn rewrite(
   proved require numbered.fits(module, function) and confinement.covers(findings, function)
   proved require ranks.size == findings.size
   claim if succeeds { function.frame_words <= max_words }
+  claim if succeeds { well_formed.has_steps_in_range(module, function) }
   claim if fails NoRoom(no_room) { is_short_of_room(module, findings, max_words, no_room) }
 
   // Exactly the objects that escape are left on the heap, in the report and in the code.
@@ -85,6 +86,7 @@ pub fn leave_on_heap(edit function: Function, findings: [Finding]) -> List<Stora
   proved require every finding in findings { finding.fate is :escapes(_) }
   claim never panics except [too_large]
   claim follows_fates(findings, result) and heap_news(function.code).size == findings.size
+  claim every at, instruction in function.code { is_moved((old function.code)[at], instruction) }
   claim function.frame_words == 0
     and every instruction in function.code { instruction is not :new_in_frame(_, _, _) }
 
