@@ -49,8 +49,6 @@ pub fn Survey.new(module: Module, functions: [Function], groups: Components) -> 
 
   var survey = Survey { is_holder, takes_holder, loads: List.filled(functions.size, 0) }
   for index in 0..groups.count {
-    invariant survey.is_for(module)
-
     var loaded: FieldBits = 0
     for id in groups.members(index) { loaded |= survey.loads_of(proof_only(module), functions[id]) }
     for id in groups.members(index) { survey.loads[id] = loaded }
@@ -120,8 +118,6 @@ pub fn find(module: Module, function: Function, survey: Survey) -> Set<Position>
 
   var scan = Scan { registers: List.filled(function.registers.size, unrelated) }
   for position, instruction in function.code {
-    invariant scan.registers.size == function.registers.size
-
     if is_label[position] { scan.pass_label() }
     var made = unrelated
     match instruction {
