@@ -87,6 +87,16 @@ test "an object isn't marked if a field may be read before it's stored" {
   expect run_main(optimized.module, 7) == Run { value: 0 }
 }
 
+test "a call's read is seen however many fields the class has" {
+  field = each(0, 63, 64, 69)
+  wide = "class Wide \{ {List.filled_by(70, i => "n{i}: int").join(", ")} }"
+  peek = "fn peek(w: Wide) -> int \{; var x: int; x = w.n{field}; return x; }"
+  stores = List.filled_by(70, i => "w.n{i} = n").join("; ")
+  early = main_with("var w: Wide; w = new Wide; x = peek(w); {stores}", "{wide}; {peek}")
+  late = main_with("var w: Wide; w = new Wide; {stores}; x = peek(w)", "{wide}; {peek}")
+  expect marks_in(escape.optimize(early)) == "0" and marks_in(escape.optimize(late)) == "0*"
+}
+
 test "a constructor's copy is marked" {
   optimized =
     optimize("y = 1; top:; p = point(n, n); x = read(p); plot(x, x); n = n - y; if n goto top")
