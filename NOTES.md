@@ -52,6 +52,14 @@
 - Each time that a frame is laid out again, its function's work is done and counted again.
 - An object that the input already has in a frame is judged like any other `new`, and the old frame
   is dropped with its marks, so the output can be optimized again.
+- A field "might be read" before it's stored if it's loaded through a reference that may be to the
+  object, or if a call can reach the object. Where that's unsure, the object isn't marked:
+  - A call reads the fields that its function or their callees load from any class with only
+    integers. Those are told apart by their position in the class, modulo 64. Its stores don't count.
+  - An object is followed exactly through moves, and through the frame objects made since the last
+    label. That stops once it or its holder is stored in any other object, or is passed to a call
+    that takes a holder or returns an object. It may then be whatever is loaded from another object
+    or returned by one of the module's functions, and any call that takes a holder can reach it.
 - A label between a `new` and its stores doesn't cost it its mark.
 - `verify` accepts a mark on any frame `new`. The interpreter stops if an uncleared field is read.
 - A `new` that can never run is removed, and reported as in registers. If it's too wide for that,
