@@ -68,3 +68,81 @@ modules it doesn't trust, as README.md says it can.
    the heap, as "may still be in use when a loop makes the next one". It goes in the frame if the two
    `new`s are swapped, or if `goto on; on:` follows the call. NOTES.md's "a field may hold anything
    that's ever stored in it" allows that, but rule 5 names no exception for loops. Is this good enough?
+
+## 2027-01-08, at 188868a
+
+No wrong code, unsafe mark or panic was found. There are two more ways to lose a copy, which cost
+allocations but leave the code right. The code hasn't changed since the review above, so its two
+bugs are still open. The notation is the same.
+
+### What was tried
+All of it was done from a separate project that imports the package.
+- 8,000 modules with loops, lists and early returns, with the work and frame limits lifted. Each of
+  the 13,516 helper calls that stayed a call was copied by hand, to see if that took an object off
+  the heap. It did for 28, and 14 of the modules were cut down. Each came to a sure null or dead
+  code, which NOTES.md allows, or to question 4 above, which can also cost a copy in a loop.
+- 20,000 modules, half of them allowed to recurse, each optimized three times in a row under mixed
+  settings. After each time, a separate interpreter gave the original's outputs, globals and faults,
+  with no more heap objects. Reversing the order of the functions changed no object's storage, and
+  each copy had an object off the heap.
+- Odd text (keywords as names, the ends of the integers, `%` names, CR LF, a byte order mark, no
+  text), bad values from the interpreter's host, unsafe frames, and the largest settings.
+- Up to 30,000 repeats of a helper call in one function, nearly full frames, and the gaps that
+  README.md and NOTES.md name for summaries, restarts and work.
+
+### Bugs
+Both use these, with `global kept: Point`.
+```text
+class Point { x: int, y: int }
+fn point(n: int) -> Point {; var p: Point; p = new Point; p.x = n; return p; }
+fn read(p: Point) -> int {; var x: int; x = p.x; return x; }
+```
+
+**1. One copy that doesn't fit in the frame takes away earlier copies that do.**
+```text
+fn main(n: int) {; var p: Point, q: Point, t: Point
+  p = point(n); read(p)
+  p = point(n); q = new Point; t = new Point; read(p); read(q); read(t); return; }
+```
+- Input: `frame_limit: 4`.
+- Right answer: the call at main+0 is copied. Its Point is dead before `q` is made, so they can take
+  turns at word 0. README.md says that objects of one size share words when their stretches don't
+  overlap, and that a call stays a call if an object of its copy doesn't fit. Only the second
+  call's doesn't fit.
+- What it did: neither call is copied. The first is, at word 0, if the second is moved after
+  `t = new Point`. With the first line 1,000 times, all 1,000 copies are lost. The same happens with
+  the default limits if `main` first makes an object of 1,020 fields and lends it to a function.
+
+**2. When a copy is undone for a caller's sake, its function's harmless copies go too.**
+```text
+class Node { next: Node, p: Point }; class Box { node: Node }
+fn boxed(a: Node) -> Box {; var b: Box; b = new Box; b.node = a; return b; }
+fn peek(a: Node) {; var b: Box, p: Point, n: int
+  p = point(n); n = p.x
+  p = a.p; a = a.next; b = boxed(a); a = b.node; p = a.p; @kept = p; return; }
+fn main() {; var a: Node, p: Point; a = new Node; p = new Point; a.p = p; peek(a); return; }
+```
+- Right answer: `point` is copied at peek+0, and its Point is in registers. README.md says that the
+  pass starts again only without the copies that change what their functions do with their
+  arguments and results. That's true of `boxed`, but `point` never touches `a`.
+- What it did: no call is copied. Both are if `peek(a)` is taken out of `main`. This is close to
+  bug 1 above, but here the function also has a copy that really must go, so check both when fixing.
+
+### For the owner to decide
+README.md or NOTES.md allows each of these.
+1. **A megabyte can take 2 GB with copying off too.** `W` has 5,000 Point fields. One function has
+   `w = new W; h.w = w` 5,000 times, then `w = h.w` and a load of each field. It's padded with 3,700
+   calls of unknown code, each with 100 int arguments, which raise its allowance. That's 956 KB, and
+   took 6 s and 2.1 GB to be given up, with `copy_limit: 0` as well. With 20,000 in place of 5,000
+   and no padding, 818 KB took 600 MB. With `work_limit: 200`, the first took 310 MB. So a lower
+   copy limit doesn't settle question 1 above. Should one function's memory have a bound of its own?
+2. **A route can name a load that never sees the object.** A Window has the Rects `frame` and
+   `content`. `f(w)` reads `w.frame.origin.x`, and stores `w.content.origin` in a global. `main`
+   passes a Window with only a `frame`, whose origin then stays on the heap. Its route goes through
+   the load from `content`, which is null. Without the read of `x`, it's in the frame. That's
+   NOTES.md's "same last field", but it needs no list, and the route misleads. Is this good enough?
+3. **Three functions can cost the rest of the module its copies.** Take the module of the test "nor
+   is one that's only made once that one has gone", which makes the pass start again twice. Add
+   `other(q)`, which does `r = rect(q, q); n = width(r)`, and a caller that passes it a new Point.
+   Neither has anything to do with the three, but the Rect and the Point now stay on the heap, and
+   the report doesn't say why. Should the last resort reach only the functions that are to blame?
