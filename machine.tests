@@ -1,3 +1,4 @@
+import tasks
 import ./assembly
 
 const declarations = `
@@ -107,4 +108,24 @@ test "a machine can charge for recursive calls alone" {
   expect usual.call(1, [usual.memory.allocate(0)], 1, (_, _, _) => 0) fails :out_of_fuel
   expect lenient.call(1, [lenient.memory.allocate(0)], 0, (_, _, _) => 0) == 0
   expect lenient.call(2, [], 10, (_, _, _) => 0) fails :out_of_fuel
+}
+
+// Runs the module's first function, and gives it a second.
+fn ending_of(source: Str, charged_calls: ChargedCalls, n: Int, fuel: Int) -> Fault? {
+  module = assembly.parse(source.replace(";", "\n"))
+  tasks.isolated(limits: tasks.Limits { cpu: :total(1s) }, () => {
+    var machine = Machine(module, charged_calls)
+    _ = machine.call(0, [n], fuel, (_, _, _) => 0) catch fault { return fault }
+    none
+  })
+}
+
+test "a deep recursion is quick when only recursive calls use fuel" {
+  source = `
+    fn f(n: int) {; var o: int; o = 1; g(); n = n - o; if n goto on; return; on:; f(n); return; }
+    fn g() {; return; }
+    `
+
+  expect ending_of(source, :recursive_calls, 200_000, fuel: 199_999) is none
+  expect ending_of(source, :recursive_calls, 200_000, fuel: 199_998) == :out_of_fuel
 }
