@@ -129,3 +129,32 @@ test "a deep recursion is quick when only recursive calls use fuel" {
   expect ending_of(source, :recursive_calls, 200_000, fuel: 199_999) is none
   expect ending_of(source, :recursive_calls, 200_000, fuel: 199_998) == :out_of_fuel
 }
+
+// A ring of functions that goes n calls deep. Each calls a chain of others, before and after.
+fn ring_with_chain(ring: Size, chain: Size) -> Text {
+  members = List.filled_by(ring, i => {
+    onward = "n = n - o; if n goto on; goto end; on:; f{(i + 1) % ring}(n); end:"
+    "fn f{i}(n: int) \{; var o: int; o = 1; g0(); {onward}; g0(); return; }"
+  })
+
+  links = List.filled_by(chain, i => {
+    "fn g{i}() \{; {if i + 1 < chain { "g{i + 1}()" } else { "" }}; return; }"
+  })
+
+  (members + links).join("; ")
+}
+
+test "calls use just the fuel that's due, and take no longer for being deep" {
+  charged_calls = each(ChargedCalls.all)
+  (ring, chain, depth) = (each(1, 3, 2000), each(1, 2), each(2, 100_000))
+  due = match charged_calls {
+    :every_call => depth - 1 + 2 * chain * depth
+    :recursive_calls => max(depth - ring, 0)
+  }
+
+  source = ring_with_chain(ring, chain)
+  expect ending_of(source, charged_calls, depth, due) is none
+  if due > 0 {
+    expect ending_of(source, charged_calls, depth, due - 1) == :out_of_fuel
+  }
+}
