@@ -131,17 +131,19 @@ pub fn Machine.call(
 
   var callers = List<Activation>(), fuel_left = fuel
   var current = Activation(@module, function, 1, copy arguments)
+
+  // How many calls of each function are in progress. It's only kept up if the fuel depends on it.
+  var running = Map.of_pairs([(function, 1)])
   loop {
     position = current.position
     instruction = @module.functions[current.function].code[position]
     match instruction {
       :call(_, :function(callee), first) => {
-        if @charged_calls == :every_call
-            or current.function == callee
-            or callers.any(caller => caller.function == callee) {
+        if @charged_calls == :every_call or (running.get(callee) else 0) > 0 {
           burn(edit fuel_left)
         }
 
+        if @charged_calls == :recursive_calls { running.increment(callee) }
         passed = @read_arguments(current, :function(callee), first, current.depth)
         callers.push(replace(edit current, Activation(@module, callee, callers.size + 2, passed)))
       }
@@ -160,6 +162,7 @@ pub fn Machine.call(
           0
         }
 
+        if @charged_calls == :recursive_calls { running[current.function] -= 1 }
         current = callers.pop() else return value
         current.finish(@module.functions[current.function].code[current.position], value)
       }
