@@ -1,6 +1,7 @@
 import ./assembly
 import ./bytecode { Extern, Module }
 import ./escape { Optimized }
+import ./machine { Machine }
 
 const declarations = `
   class Point { x: int, y: int }
@@ -39,6 +40,46 @@ const drawing_helpers = `
 // A module with those five functions, and then these. Semicolons separate lines.
 pub fn drawing_with(more: Str) -> Module {
   assembly.parse((drawing_helpers + more).replace(";", "\n")) catch e { panic("{e}") }
+}
+
+const small_helpers = `
+  class Point { x: int, y: int }
+  class Rect { origin: Point, size: Point }
+  class Node { next: Node, p: Point }
+  class Box { node: Node }
+  global kept: Point
+  extern plot(int)
+  fn point(n: int) -> Point {; var p: Point; p = new Point; p.x = n; return p; }
+  fn boxed(a: Node) -> Box {; var b: Box; b = new Box; b.node = a; return b; }
+  fn read(p: Point) -> int {; var x: int; x = p.x; return x; }
+  fn width(r: Rect) -> int {; var p: Point, x: int; p = r.origin; x = p.x; return x; }
+
+  `
+
+// A module with those four functions, then the others, and then a main with the given body.
+pub fn small_module(body: Str, others: Str = "") -> Module {
+  locals = "var p: Point, q: Point, t: Point, r: Rect, s: Rect, a: Node, x: int, one: int"
+  text = "{small_helpers}{others}; fn main(n: int) \{; {locals}; {body}; return; }"
+  assembly.parse(text.replace(";", "\n")) catch e { panic("{e}") }
+}
+
+// What a run of such a module plots, and how many objects it makes on the heap.
+pub fn plots_and_heap_objects(module: Module, n: Int) -> (List<Int>, Int) {
+  var running = Machine(module), plotted = List<Int>()
+  _ = running.call(u32(module.functions.size - 1), [n], 100_000, (_, arguments, _) => {
+    plotted.extend(arguments)
+    0
+  })
+
+  (plotted, running.heap_allocations)
+}
+
+// For each `new` of a copy, its outermost call and its storage.
+pub fn copies(optimized: Optimized) -> List<Text> {
+  optimized.allocations.filter_map(allocation => {
+    call = try optimized.copied_at(allocation).first()
+    "{optimized.original.functions[call.function].name}+{call.position} {allocation.storage.name}"
+  })
 }
 
 // For each `new`, its storage, or else the events on its route and their places.

@@ -1,0 +1,27 @@
+// When a loop's object is still in use as the next one is made.
+
+import ../escape
+import ../helpers { copies, outcomes, plots_and_heap_objects, small_module }
+
+// Each turn measures the last turn's Rect, and then makes the next.
+fn measuring_loop(making: Str) -> escape.Optimized {
+  start = "r = new Rect; p = new Point; r.origin = p; one = 1; top:; x = width(r); plot(x)"
+  escape.optimize(small_module("{start}; {making}; r.origin = p; n = n - one; if n goto top"))
+}
+
+test "a new holder doesn't keep the last turn's object in use" {
+  optimized = measuring_loop("r = new Rect; p = new Point; p.x = n")
+  expect plots_and_heap_objects(optimized.module, 3) == ([0, 3, 2], 0)
+}
+
+test "nor does it if the object comes from a helper" {
+  optimized = measuring_loop("r = new Rect; p = point(n)")
+  expect plots_and_heap_objects(optimized.module, 3) == ([0, 3, 2], 0)
+  expect copies(optimized) == ["main+7 frame"]
+}
+
+test "an object that's loaded from the old holder is still in use" {
+  optimized = measuring_loop("q = r.origin; r = new Rect; p = new Point; p.x = n; x = q.x; plot(x)")
+  expect plots_and_heap_objects(optimized.module, 3) == ([0, 0, 3, 3, 2, 2], 3)
+  expect outcomes(optimized).last() == "outlives_turn main+8"
+}
