@@ -8,7 +8,7 @@ import ../bytecode { Module }
 import ../escape
 import ../machine { Machine, Memory }
 import ../verifier
-import ./generator { Calls, Classes, damaged_module, filling_module, random_module }
+import ./generator { Calls, Classes, damaged_module, filling_module, looping_module, random_module }
 
 // The worst unknown code: it keeps every object that it can reach, looks at them all on each call,
 // rewires them, and hands them back. It numbers objects as it finds them, so that runs compare.
@@ -186,6 +186,11 @@ test "so does one that uses its objects while it fills them" (seed: u32, is_stra
   for offset in 0..10 {
     _ = compare(filling_module(Int(seed) * 10 + offset, is_straight), split_depth)
   }
+}
+
+test "so does one that makes objects and their holders in short loops" (seed: u32) {
+  split_depth: Size = each(0, 8)
+  for offset in 0..10 { _ = compare(looping_module(Int(seed) * 10 + offset), split_depth) }
 }
 
 fn is_accepted(module: Module) -> Bool {

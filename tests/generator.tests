@@ -324,6 +324,31 @@ pub fn filling_module(seed: Int, is_straight: Bool) -> Module {
     lines.insert(rng.below(lines.size + 1), "n = log(n); if n goto L{label}")
   }
 
+  with_main(lines, edit rng)
+}
+
+const looping_lines: List<Text> = [
+  "P = new Point", "R = new Rect", "R = new Rect", "b = new Box", "R = null",
+  "p = new Point; R.origin = p", "r = new Rect; p = new Point; r.size = p",
+]
+
+// Its last function makes objects and their holders in short loops, and often drops them.
+pub fn looping_module(seed: Int) -> Module {
+  var rng = random.new(seed)
+  var lines = List<Text>.filled_by(3 + rng.below(12), _ => {
+    choices = if rng.chance(0.5) { looping_lines } else { plain_lines + calling_lines }
+    choices[rng.below(choices.size)]
+  })
+
+  for label in 0..1 + rng.below(4) {
+    lines.insert(rng.below(lines.size + 1), "L{label}:")
+    lines.insert(rng.below(lines.size + 1), "n = log(n); if n goto L{label}")
+  }
+
+  with_main(["top:"] + lines + ["n = log(n); if n goto top; n = height(R)"], edit rng)
+}
+
+fn with_main(lines: [Text], edit rng: Rng) -> Module {
   body = with_registers(lines.join("; "), edit rng)
   assembly.parse("{filling_helpers}; {body}; return n; }".replace(";", "\n")) catch e {
     panic("{e}")

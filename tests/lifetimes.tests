@@ -5,7 +5,7 @@
 import graph
 import ../bytecode { Function, Instruction, Module, Register }
 import ../escape { Allocation, Optimized }
-import ./generator { Calls, Classes, random_module }
+import ./generator { Calls, Classes, looping_module, random_module }
 import ./plain { Plain, site_of }
 
 fn successors(function: Function, position: Int) -> List<Int> {
@@ -40,24 +40,42 @@ fn live_registers(module: Module, function: Function) -> List<Set<Register>> {
   }
 }
 
-// For each position, the `new`s whose objects the live registers may reach there.
-fn reachable_sites(module: Module, id: Int) -> List<Set<Int>> {
+// For each step from a position to the next, the `new`s whose objects the live registers may reach.
+fn reachable_sites(module: Module, id: Int) -> Map<(Int, Int), Set<Int>> {
+  function = module.functions[id]
   analysis = Plain(module, id, Set())
-  live = live_registers(module, module.functions[id])
-  List.filled_by(live.size, position => {
-    roots = live[position].keys().flat_map(each => analysis.get(:register([], position, each)))
-    Set.of(analysis.reach(roots).filter_map(object => {
-      if object is :made(calls, site) and calls.is_empty() { site } else { none }
-    }))
-  })
+  live = live_registers(module, function)
+  var reachable = Map<(Int, Int), Set<Int>>()
+  for position, instruction in function.code {
+    for next in successors(function, position) {
+      roots = live[next].keys().flat_map(register => {
+        if instruction.target() == register { return analysis.get(:written([], position)) }
+        analysis.get(:register([], position, register))
+      })
+
+      reachable[(position, next)] = Set.of(analysis.reach(roots).filter_map(object => {
+        if object is :made(calls, site) and calls.is_empty() { site } else { none }
+      }))
+    }
+  }
+
+  reachable
 }
 
 // The positions at which an object that the site has made may still be needed.
-fn in_use(function: Function, reachable: [Set<Int>], site: Int) -> Set<Int> {
-  if not reachable[site + 1].has(site) { return Set() }
-  graph.reachable([site + 1], position => {
-    successors(function, position).filter(next => reachable[next].has(site))
+fn in_use(function: Function, reachable: Map<(Int, Int), Set<Int>>, site: Int) -> Set<Int> {
+  graph.reachable(carried_to(function, reachable, site, site), position => {
+    carried_to(function, reachable, site, position)
   })
+}
+
+fn carried_to(
+  function: Function,
+  reachable: Map<(Int, Int), Set<Int>>,
+  site: Int,
+  position: Int,
+) -> List<Int> {
+  successors(function, position).filter(next => reachable[(position, next)].has(site))
 }
 
 // The words of the frame that an allocation's `new` has in the optimized code.
@@ -81,12 +99,7 @@ fn placed(optimized: Optimized, id: Int) -> Map<Int, Allocation> {
   found
 }
 
-test "no `new` takes the words of an object that's in use" (
-  seed: u32,
-  calls: Calls,
-  classes: Classes,
-) {
-  module = random_module(seed, calls, classes)
+fn expect_no_words_taken_in_use(module: Module) {
   optimized = escape.optimize(module, split_depth: 0, copy_limit: each(u32(0), 150))
   for id, function in optimized.module.functions {
     reachable = reachable_sites(optimized.module, id)
@@ -99,16 +112,62 @@ test "no `new` takes the words of an object that's in use" (
   }
 }
 
+test "no `new` takes the words of an object that's in use" (
+  seed: u32,
+  calls: Calls,
+  classes: Classes,
+) {
+  expect_no_words_taken_in_use(random_module(seed, calls, classes))
+}
+
+test "nor does one in short loops" (seed: u32) {
+  expect_no_words_taken_in_use(looping_module(seed))
+}
+
 test "an object is only kept for a loop if its own `new` may find it in use" (seed: u32) {
-  module = each(random_module(seed, :no_calls), random_module(seed, :forward, :trees))
+  module = each(
+    looping_module(seed),
+    random_module(seed, :no_calls),
+    random_module(seed, :forward, :trees),
+  )
   optimized = escape.optimize(module, split_depth: 0, copy_limit: each(u32(0), 150))
   for id, function in optimized.module.functions {
-    for site, allocation in placed(optimized, id) {
-      if optimized.route(allocation).get(1)?.event != :outlives_turn { continue }
-      expect reachable_sites(optimized.module, id)[site].has(site)
-      expect graph.reachable([site + 1], position => successors(function, position)).has(site)
-    }
+    kept = placed(optimized, id).filter_map((site, allocation) => {
+      if optimized.route(allocation).get(1)?.event == :outlives_turn { site } else { none }
+    })
+
+    if kept.is_empty() { continue }
+    reachable = reachable_sites(optimized.module, id)
+    for site in kept { expect in_use(function, reachable, site).has(site) }
   }
+}
+
+// Puts a jump to each instruction just before it. The other jumps go straight to the instruction.
+fn with_needless_jumps(take module: Module) -> Module {
+  for edit function in module.functions {
+    var code = List<Instruction>()
+    for instruction in function.code {
+      code.push(:jump(u32(code.size + 1)))
+      code.push(instruction.with_destination(2 * (instruction.destination() else 0) + 1))
+    }
+
+    function.code = code
+  }
+
+  module
+}
+
+// Copying is off, since the jumps add to a helper's size.
+fn which_are_on_heap(module: Module) -> List<Bool> {
+  escape.optimize(module, copy_limit: 0).allocations.map(allocation => allocation.storage == :heap)
+}
+
+test "a jump to the very next instruction doesn't decide what stays on the heap" (
+  seed: u32,
+  calls: Calls,
+) {
+  module = each(looping_module(seed), random_module(seed, calls))
+  expect which_are_on_heap(with_needless_jumps(module)) == which_are_on_heap(module)
 }
 
 test "each object that's split is reported with registers of its own" (seed: u32, calls: Calls) {

@@ -15,6 +15,7 @@ pub type Object = unknown | made(calls: List<Int>, position: Int)
 
 pub type Holder =
   | register(calls: List<Int>, position: Int, register: Int)  // before that instruction runs
+  | written(calls: List<Int>, position: Int)  // to that instruction's target
   | result(calls: List<Int>)
   | field(Object, Int)
 
@@ -77,6 +78,7 @@ fn Plain.walk(edit self, module: Module, id: Int, calls: List<Int>) {
     value = @evaluate(module, id, calls, position, registers)
     if instruction.target() is some(target) {
       registers[target] = if function.registers[target] == :int { [] } else { value }
+      @add(:written(calls, position), registers[target])
     }
 
     // A call is taken to return, but a copy is part of the caller's code.
