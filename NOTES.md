@@ -1,8 +1,7 @@
 # Notes
 
 ## Open questions about the spec
-- The rule for `uncleared` allows any instructions between the stores, even one that reads a field
-  before it's stored. Rule 4 is taken to come first, so a `new` isn't marked if that might happen.
+None.
 
 ## What must always hold
 1. The optimized module does what the original did: the same results, the same calls to unknown
@@ -14,7 +13,8 @@
 4. A field that hasn't been written reads as zero, even in storage that was used before, and
    even if the runtime leaves the words of each object that the optimizer marks `uncleared`.
 5. Objects that stay local really do leave the heap, unless their function, or one that they're
-   passed to, is too complex, or a frame has no room for them or their holder.
+   passed to, is too complex, or they or their holder have no room in a frame, or may still be in use
+   when a loop makes the next one.
 6. Every object that's left on the heap, copied or not, has a route, from its `new` to where it
    escapes, and each step names an instruction of the original module that does what the step says.
 7. A malformed module is refused with the place and the reason. It never crashes the caller.
@@ -38,6 +38,8 @@
 - A copy's registers come after the caller's own, and have no names.
 - Every branch is taken to go both ways, and a field may hold anything that's ever stored in it. So
   a route says how an object might escape, and no run need take it. Only one route is given.
+- An object is in use from its `new`, along each path, until the first point where no register that
+  may be read again can reach it. A holder that's made after that point doesn't bring it back.
 - Inside a called function, objects that are reached from one argument by the same last field, such
   as `a.next` and `a.next.next`, aren't told apart. If one escapes, the caller keeps both on the heap.
 - Objects are split into registers up to 8 levels of nesting and 64 fields each. Deeper or wider

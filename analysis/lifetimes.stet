@@ -12,19 +12,15 @@ import ./blocks { leads_to }
 import ./chains { Chains }
 import ./flows { Flows, Node, Object }
 import ./limits { number, too_large }
-import ./values { Span, Value, Values }
+import ./values { Exits, Span, Value, Values }
 import ./work { Work }
 
 // A range of positions that has all the code where the object is in use.
 pub data Lifetime { start: Position, end: Position }
 
-// How far into a block the object can be reached. It's about whichever site is in `site`.
-type Reach {
-  site: Int = -1,
-  end: Position = 0,
-  is_inherited: Bool = false,
-  is_entered: Bool = false,
-}
+// How far into a block the object stays in reach, from the block's start or from its own `new`, and
+// the ways out on which it may be reached. It's about whichever site is in `site`.
+type Reach { site: Int = -1, end: Position = 0, exits: Exits = Exits {}, is_entered: Bool = false }
 
 // The tables are made once for a function, and marked with the site that last used each entry.
 pub type Lifetimes {
@@ -35,6 +31,7 @@ pub type Lifetimes {
   seen_holders: List<Int>,
   reaches: List<Reach>,  // by block
   pending: List<u32> = [],
+  spans: List<Span> = [],  // of the values that may reach the latest site's objects
 }
 
 pub fn Lifetimes.new(numbered: Values, traced: Flows) -> Lifetimes {
@@ -86,10 +83,10 @@ pub fn Lifetimes.find(
     is_long_enough(lifetime, numbered, traced, site, made_at)
   }
 
-  blocks = numbered.blocks
-  home = blocks.block_at[made_at]
-  @reaches[home] = Reach { site, end: number(Int(made_at) + 1) }
-  is_reachable_at_new = @mark_reaches(numbered, site, made_at, edit budget)
+  @gather_spans(numbered, site, edit budget)
+  @spans.reverse()  // They come latest first, and the sort is quicker if most are in order.
+  @spans.sort_by_int(span => span.start)
+  is_reachable_at_new = mark_reaches(edit @reaches, @spans, numbered, site, made_at)
   spec marked = self
   lifetime = try @walk(numbered, site, made_at, is_reachable_at_new)
   proof marks_cover_every_use(
@@ -108,7 +105,7 @@ fn Lifetimes.walk(
 ) -> Lifetime? {
   proved require @fits(numbered) and made_at < numbered.results.size and @pending.is_empty()
   proved require every reach in @reaches { reach.site != site or not reach.is_entered }
-  claim never panics
+  claim never panics except [too_large]
   claim @pending.is_empty() and has_same_reaches(old @reaches, @reaches)
   claim if result is some(lifetime) {
     @has_walked(lifetime, numbered, site, made_at, is_reachable_at_new, -1)
@@ -116,7 +113,7 @@ fn Lifetimes.walk(
 
   blocks = numbered.blocks
   home = blocks.block_at[made_at]
-  var lifetime = Lifetime { start: made_at, end: made_at }
+  var lifetime = Lifetime { start: made_at, end: number(Int(made_at) + 1) }
   @pending.push(home)
   while @pending.pop() is some(block) {
     invariant has_same_reaches(old @reaches, @reaches)
@@ -131,8 +128,11 @@ fn Lifetimes.walk(
         and every due in @pending { due < blocks.count() }
       invariant @has_walked(lifetime, numbered, site, made_at, is_reachable_at_new, block)
       invariant lifetime.end >= @reaches[block].end
-      invariant every earlier in successors[..done] { not @reaches[earlier].is_waiting(site) }
+      invariant every earlier in successors[..done] {
+        not (@reaches[block].exits.has(block, earlier) and @reaches[earlier].is_waiting(site))
+      }
 
+      if not @reaches[block].exits.has(block, successor) { continue }
       edit reach = @reaches[successor]
       if not reach.is_waiting(site) { continue }
       if successor == home and is_reachable_at_new {
@@ -149,47 +149,33 @@ fn Lifetimes.walk(
   lifetime
 }
 
-// Marks where the values that may reach the site's objects are live. Returns whether one of them is
-// live across the `new` itself.
-fn Lifetimes.mark_reaches(
-  edit self,
-  numbered: Values,
-  site: Object,
-  made_at: Position,
-  edit budget: Work,
-) -> Bool {
-  proved require @fits(numbered) and site < @seen_holders.size and made_at < numbered.results.size
+// Finds where the values that may reach the site's objects are live.
+fn Lifetimes.gather_spans(edit self, numbered: Values, site: Object, edit budget: Work) {
+  proved require @fits(numbered) and site < @seen_holders.size
   proved require @pending.is_empty() and @has_seen_only_below(site)
   claim never panics
   claim if succeeds {
     @fits(numbered) and @pending.is_empty() and @has_seen_only_below(site + 1)
   }
 
-  claim are_widened(old @reaches, @reaches, site)
   claim if succeeds {
-    @has_marked_holders(numbered, site, -1) and @has_marked_spans(numbered, site, made_at, result)
+    @has_marked_holders(numbered, site, -1) and @has_gathered(numbered, site)
   }
 
-  var is_reachable_at_new = false
+  @spans.clear()
   @seen_holders[site] = site
   @pending.push(site)
   while @pending.pop() is some(holder) {
-    invariant @fits(numbered)
-      and @has_seen_only_below(site + 1)
-      and are_widened(old @reaches, @reaches, site)
+    invariant @fits(numbered) and @has_seen_only_below(site + 1)
     invariant every due in @pending { due < @seen_holders.size }
 
     // Each holder that has been seen is either still pending, or has been followed in full.
-    invariant @has_marked_holders(numbered, site, -1)
-      and @has_marked_spans(numbered, site, made_at, is_reachable_at_new)
+    invariant @has_marked_holders(numbered, site, -1) and @has_gathered(numbered, site)
 
     var nodes = @nodes_with.cursor(holder)
     while @nodes_with.next(edit nodes) is some(node) {
-      invariant @fits(numbered)
-        and @has_seen_only_below(site + 1)
-        and are_widened(old @reaches, @reaches, site)
-      invariant @has_marked_holders(numbered, site, holder)
-        and @has_marked_spans(numbered, site, made_at, is_reachable_at_new)
+      invariant @fits(numbered) and @has_seen_only_below(site + 1)
+      invariant @has_marked_holders(numbered, site, holder) and @has_gathered(numbered, site)
       invariant chains.is_on(@nodes_with.links, nodes, holder)
       invariant every at, link in @nodes_with.links {
         at < nodes or link.key != holder or @has_marked(numbered, site, link.item)
@@ -203,61 +189,83 @@ fn Lifetimes.mark_reaches(
       }
 
       if node < numbered.count and replace(edit @seen_nodes[node], site) != site {
-        if mark_spans(edit @reaches, @spans_of, numbered, node, site, made_at, edit budget) {
-          is_reachable_at_new = true
-        }
+        add_spans(edit @spans, @spans_of, numbered, node, edit budget)
       }
     }
   }
-
-  is_reachable_at_new
 }
 
-// Marks where one value is live, and returns whether that's across the `new`.
-inline fn mark_spans(
-  edit reaches: [Reach],
+inline fn add_spans(
+  edit out: List<Span>,
   spans_of: Chains<u32>,
   numbered: Values,
   value: Value,
-  site: Object,
-  made_at: Position,
   edit budget: Work,
-) -> Bool {
-  proved require reaches.size == numbered.blocks.count() and made_at < numbered.results.size
+) {
   proved require value < spans_of.newest.size and lists_spans(spans_of, numbered.spans)
+  proved require are_in_blocks(out, numbered)
   claim never panics
-  claim are_widened(old reaches, reaches, site)
+  claim (old out).is_prefix_of(out) and are_in_blocks(out, numbered)
   claim if succeeds {
-    every span in numbered.spans {
-      span.value != value or is_marked(reaches, numbered, span, site, made_at, result)
-    }
+    every span in numbered.spans { span.value != value or out.has(span) }
   }
 
-  var is_live_across = false, spans = spans_of.cursor(value)
+  var spans = spans_of.cursor(value)
   while spans_of.next(edit spans) is some(index) {
-    invariant are_widened(old reaches, reaches, site) and chains.is_on(spans_of.links, spans, value)
+    invariant (old out).is_prefix_of(out) and are_in_blocks(out, numbered)
+    invariant chains.is_on(spans_of.links, spans, value)
     invariant every at, span in numbered.spans {
-      at < spans
-        or span.value != value
-        or is_marked(reaches, numbered, span, site, made_at, is_live_across)
+      at < spans or span.value != value or out.has(span)
     }
 
     budget.spend(1)
-    span = numbered.spans[index]
-    reaches[span.block].widen(site, span)
-    if value != numbered.results[made_at] and span.start <= made_at < span.end {
-      is_live_across = true
-    }
+    out.push(numbered.spans[index])
+  }
+}
+
+// Joins the spans of each block, up to the first gap between them. A value that starts after a gap,
+// such as a new holder, can only reach a later object. Returns whether there's no gap between the
+// start of the `new`'s block and the `new`.
+fn mark_reaches(
+  edit reaches: [Reach],
+  spans: [Span],
+  numbered: Values,
+  site: Object,
+  made_at: Position,
+) -> Bool {
+  proved require reaches.size == numbered.blocks.count() and made_at < numbered.results.size
+  proved require are_in_blocks(spans, numbered) and every reach in reaches { reach.site < site }
+  proved require every j in 0..spans.size {
+    every i in 0..j { spans[i].start <= spans[j].start }
   }
 
-  is_live_across
+  claim never panics
+  claim are_marked(reaches, spans, numbered, site, made_at)
+  claim result or has_gap_before(spans, numbered, made_at)
+
+  blocks = numbered.blocks
+  home = blocks.block_at[made_at]
+  reaches[home] = Reach { site, end: made_at }
+  var first_gap = blocks.start(home)
+  for done, span in spans {
+    invariant are_marked(reaches, spans[..done], numbered, site, made_at)
+    invariant first_gap >= blocks.start(home)
+      and every earlier in spans[..done] { not covers(earlier, home, first_gap) }
+
+    edit reach = reaches[span.block]
+    if reach.site != site { reach = Reach { site, end: blocks.start(span.block) } }
+    reach.end = extended(reach.end, span)
+    if span.exits.to_next { reach.exits.to_next = true }
+    if span.exits.to_other { reach.exits.to_other = true }
+    if span.block == home { first_gap = extended(first_gap, span) }
+  }
+
+  first_gap >= made_at
 }
 
-// Whether the object can be reached at the start of the block, and the walk hasn't got there yet.
-fn Reach.is_waiting(self, site: Int) -> Bool { @site == site and @is_inherited and not @is_entered }
-
-fn Reach.widen(edit self, site: Object, span: Span) {
-  if @site != site { self = Reach { site } }
-  @end = max(@end, span.end)
-  if span.is_inherited { @is_inherited = true }
+fn extended(end: Position, span: Span) -> Position {
+  if span.start <= end { max(end, span.end) } else { end }
 }
+
+// Whether the object can be reached in the block, and the walk hasn't got there yet.
+fn Reach.is_waiting(self, site: Int) -> Bool { @site == site and not @is_entered }

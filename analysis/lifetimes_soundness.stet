@@ -2,8 +2,8 @@
 
 part of lifetimes
 
-// Whether the lifetime has every position where a value that may reach the site's object is live,
-// on any path from the `new`, and no such path finds that value live across the `new` again.
+// Whether the lifetime has every position up to which the site's object stays in reach, on any path
+// from the `new`, and no such path keeps it in reach until the `new` runs again.
 pub spec fn is_long_enough(
   lifetime: Lifetime,
   numbered: Values,
@@ -13,18 +13,43 @@ pub spec fn is_long_enough(
 ) -> Bool {
   home = numbered.blocks.block_at.get(made_at) else return false
   lifetime.start <= made_at < lifetime.end
-    and (every span in numbered.spans {
-      not (span.block == home and may_reach(traced, span.value, site)) or span.end <= lifetime.end
-    })
-    and every span in numbered.spans {
-      every steps: Size {
-        not (may_reach(traced, span.value, site)
-            and is_carried(numbered, traced, site, home, span.block, steps))
-          or (lifetime.start <= numbered.blocks.start(span.block)
-            and span.end <= lifetime.end
-            and not (span.block == home and is_across(numbered, span, made_at)))
-      }
+    and not stays_in_reach(numbered, traced, site, home, made_at, lifetime.end + 1)
+    and every block: u32, steps: Size {
+      not (block < numbered.blocks.count()
+          and is_carried(numbered, traced, site, made_at, block, steps))
+        or (lifetime.start <= numbered.blocks.start(block)
+          and not stays_in_reach(
+            numbered,
+            traced,
+            site,
+            block,
+            numbered.blocks.start(block),
+            if block == home { Int(made_at) } else { lifetime.end + 1 },
+          ))
     }
+}
+
+// Whether each of a block's instructions, from `start` up to but not including `end`, leaves a live
+// value that may reach the object.
+spec fn stays_in_reach(
+  numbered: Values,
+  traced: Flows,
+  site: Int,
+  block: Int,
+  start: Int,
+  end: Int,
+) -> Bool {
+  every position in start..end { is_in_reach(numbered, traced, site, block, position) }
+}
+
+spec fn is_in_reach(numbered: Values, traced: Flows, site: Int, block: Int, position: Int) -> Bool {
+  any span in numbered.spans {
+    covers(span, block, position) and may_reach(traced, span.value, site)
+  }
+}
+
+spec fn covers(span: Span, block: Int, position: Int) -> Bool {
+  span.block == block and span.start <= position < span.end
 }
 
 // Whether the value may refer to the site's object, or to one that holds it at any depth.
@@ -51,33 +76,43 @@ spec fn is_field_of(owners: [Object?], node: Node, holder: Object) -> Bool {
   node < owners.size and owners[node] == holder
 }
 
-// Whether a path of so many steps leads from `home` to the block, with the object in reach where
-// each block on it is left and where the next starts.
+// Whether a path of so many steps leads from the `new` to the block, with the object in reach all
+// the way.
 spec fn is_carried(
   numbered: Values,
   traced: Flows,
   site: Int,
-  home: Int,
-  block: Int,
+  made_at: Position,
+  block: u32,
   steps: Int,
 ) -> Bool {
   decreases max(steps, 0)
 
+  blocks = numbered.blocks
   steps > 0
-    and (any span in numbered.spans {
-      span.block == block and span.is_inherited and may_reach(traced, span.value, site)
-    })
+    and (any span in numbered.spans { span.block == block and may_reach(traced, span.value, site) })
     and any span in numbered.spans {
-      leads_to(numbered.blocks.edges, span.block, block)
-        and span.end >= numbered.blocks.end(span.block)
+      from = span.block
+      leads_to(blocks.edges, from, block)
+        and span.exits.has(from, block)
         and may_reach(traced, span.value, site)
-        and (span.block == home or is_carried(numbered, traced, site, home, span.block, steps - 1))
+        and stays_in_reach(
+          numbered,
+          traced,
+          site,
+          from,
+          origin(numbered, made_at, from),
+          blocks.end(from),
+        )
+        and (blocks.block_at.get(made_at) == from
+          or is_carried(numbered, traced, site, made_at, from, steps - 1))
     }
 }
 
-// The value that the `new` makes doesn't count, since it's always the latest object.
-spec fn is_across(numbered: Values, span: Span, made_at: Position) -> Bool {
-  numbered.results.get(made_at) != span.value and span.start <= made_at < span.end
+// Where a path from the `new` starts on its way through a block.
+spec fn origin(numbered: Values, made_at: Position, block: Int) -> Int {
+  if numbered.blocks.block_at.get(made_at) is some(home) and home == block { return made_at }
+  numbered.blocks.starts.get(block) else 0
 }
 
 // The rest is the proof. It starts with what the tables say.
@@ -134,45 +169,46 @@ spec fn Lifetimes.has_marked_holders(self, numbered: Values, site: Int, current:
   }
 }
 
-spec fn Lifetimes.has_marked_spans(
-  self,
-  numbered: Values,
-  site: Int,
-  made_at: Position,
-  is_reachable_at_new: Bool,
-) -> Bool {
-  every span in numbered.spans {
-    @seen_nodes.get(span.value) != site
-      or is_marked(@reaches, numbered, span, site, made_at, is_reachable_at_new)
-  }
+spec fn Lifetimes.has_gathered(self, numbered: Values, site: Int) -> Bool {
+  are_in_blocks(@spans, numbered)
+    and every span in numbered.spans { @seen_nodes.get(span.value) != site or @spans.has(span) }
 }
 
-spec fn is_marked(
+spec fn are_in_blocks(spans: [Span], numbered: Values) -> Bool {
+  every span in spans { span.block < numbered.blocks.count() }
+}
+
+// Whether each span's block has the span's exits, and a reach that ends at a gap.
+spec fn are_marked(
   reaches: [Reach],
+  spans: [Span],
   numbered: Values,
-  span: Span,
   site: Int,
   made_at: Position,
-  is_reachable_at_new: Bool,
 ) -> Bool {
+  numbered.blocks.block_at.get(made_at) is some(home)
+    and reaches.get(home)?.site == site
+    and (every block, reach in reaches {
+      reach.site < site
+        or (reach.site == site
+          and not reach.is_entered
+          and reach.end >= origin(numbered, made_at, block))
+    })
+    and every span in spans { is_marked(reaches, span, site) }
+}
+
+spec fn is_marked(reaches: [Reach], span: Span, site: Int) -> Bool {
   reaches.get(span.block) is some(reach)
     and reach.site == site
-    and reach.end >= span.end
-    and (reach.is_inherited or not span.is_inherited)
-    and (is_reachable_at_new or not is_across(numbered, span, made_at))
+    and not covers(span, span.block, reach.end)
+    and (reach.exits.to_next or not span.exits.to_next)
+    and (reach.exits.to_other or not span.exits.to_other)
 }
 
-spec fn are_widened(before: [Reach], after: [Reach], site: Int) -> Bool {
-  after.size == before.size and every block, earlier in before {
-    later = after[block]
-    if earlier.site != site {
-      later == earlier or (later.site == site and not later.is_entered)
-    } else {
-      later.site == site
-        and later.end >= earlier.end
-        and later.is_entered == earlier.is_entered
-        and (later.is_inherited or not earlier.is_inherited)
-    }
+spec fn has_gap_before(spans: [Span], numbered: Values, made_at: Position) -> Bool {
+  home = numbered.blocks.block_at.get(made_at) else return false
+  any gap in numbered.blocks.start(home)..made_at {
+    every span in spans { not covers(span, home, gap) }
   }
 }
 
@@ -195,7 +231,7 @@ spec fn Lifetimes.has_walked(
 ) -> Bool {
   home = numbered.blocks.block_at.get(made_at) else return false
   @reaches.size == numbered.blocks.count()
-    and lifetime.start <= made_at
+    and lifetime.start <= made_at < lifetime.end
     and every block, reach in @reaches {
       is_entered = reach.site == site and reach.is_entered
       (not is_entered
@@ -217,8 +253,11 @@ spec fn Lifetimes.has_left(
 ) -> Bool {
   if not 0 <= block < min(@reaches.size, numbered.blocks.count()) { return false }
   lifetime.end >= @reaches[block].end
-    and (@reaches[block].end < numbered.blocks.end(block) or every next, reach in @reaches {
-      not (leads_to(numbered.blocks.edges, block, next) and reach.is_waiting(site))
+    and (@reaches[block].end < numbered.blocks.end(block) or every next: u32 {
+      not (leads_to(numbered.blocks.edges, block, next)
+        and @reaches[block].exits.has(block, next)
+        and @reaches.get(next) is some(reach)
+        and reach.is_waiting(site))
     })
 }
 
@@ -246,6 +285,21 @@ proof fn holders_are_marked(
   }
 }
 
+// Whether the object never stays in reach past the end that its block has been given.
+spec fn Lifetimes.ends_at_gaps(
+  self,
+  numbered: Values,
+  traced: Flows,
+  site: Int,
+  made_at: Position,
+) -> Bool {
+  every block, reach in @reaches {
+    reach.site != site
+      or (reach.end >= origin(numbered, made_at, block)
+        and not is_in_reach(numbered, traced, site, block, reach.end))
+  }
+}
+
 proof fn carried_blocks_are_entered(
   walked: Lifetimes,
   lifetime: Lifetime,
@@ -254,29 +308,22 @@ proof fn carried_blocks_are_entered(
   site: Int,
   made_at: Position,
   is_reachable_at_new: Bool,
-  block: Int,
+  block: u32,
   steps: Int,
 ) {
   require made_at < numbered.results.size and walked.pending.is_empty()
   require walked.has_walked(lifetime, numbered, site, made_at, is_reachable_at_new, -1)
   require every span in numbered.spans {
-    not may_reach(traced, span.value, site)
-      or is_marked(walked.reaches, numbered, span, site, made_at, is_reachable_at_new)
+    not may_reach(traced, span.value, site) or is_marked(walked.reaches, span, site)
   }
 
-  require is_carried(numbered, traced, site, numbered.blocks.block_at[made_at], block, steps)
+  require walked.ends_at_gaps(numbered, traced, site, made_at)
+  require is_carried(numbered, traced, site, made_at, block, steps)
   claim walked.reaches.get(block) is some(reach) and reach.site == site and reach.is_entered
   decreases max(steps, 0)
 
   prove every span in numbered.spans {
-    if is_carried(
-      numbered,
-      traced,
-      site,
-      numbered.blocks.block_at[made_at],
-      span.block,
-      steps - 1,
-    ) {
+    if is_carried(numbered, traced, site, made_at, span.block, steps - 1) {
       walked.reaches.get(span.block) is some(reach) and reach.site == site and reach.is_entered
     }
   } by {
@@ -306,8 +353,9 @@ proof fn marks_cover_every_use(
 ) {
   require made_at < numbered.results.size and marked.is_for(numbered, traced)
   require marked.pending.is_empty() and marked.has_marked_holders(numbered, site, -1)
-  require marked.has_marked_spans(numbered, site, made_at, is_reachable_at_new)
-  require marked.reaches[numbered.blocks.block_at[made_at]].end > made_at
+  require marked.has_gathered(numbered, site)
+  require are_marked(marked.reaches, marked.spans, numbered, site, made_at)
+  require is_reachable_at_new or has_gap_before(marked.spans, numbered, made_at)
   require walked.pending.is_empty() and has_same_reaches(marked.reaches, walked.reaches)
   require walked.has_walked(lifetime, numbered, site, made_at, is_reachable_at_new, -1)
   claim is_long_enough(lifetime, numbered, traced, site, made_at)
@@ -319,12 +367,16 @@ proof fn marks_cover_every_use(
   }
 
   prove every span in numbered.spans {
-    not may_reach(traced, span.value, site)
-      or is_marked(walked.reaches, numbered, span, site, made_at, is_reachable_at_new)
+    not may_reach(traced, span.value, site) or marked.spans.has(span)
   }
 
+  prove every span in numbered.spans {
+    not may_reach(traced, span.value, site) or is_marked(walked.reaches, span, site)
+  }
+
+  prove walked.ends_at_gaps(numbered, traced, site, made_at)
   prove every block: u32, steps: Size {
-    if is_carried(numbered, traced, site, numbered.blocks.block_at[made_at], block, steps) {
+    if is_carried(numbered, traced, site, made_at, block, steps) {
       walked.reaches.get(block) is some(reach) and reach.site == site and reach.is_entered
     }
   } by {
@@ -352,12 +404,12 @@ pub proof fn lifetimes_still_hold(numbered: Values, earlier: Flows, later: Flows
     not may_reach(later, value, site) or may_reach(earlier, value, site)
   }
 
-  prove every site: Int, home: u32, block: u32, steps: Size {
-    if is_carried(numbered, later, site, home, block, steps) {
-      is_carried(numbered, earlier, site, home, block, steps)
+  prove every site: Int, made_at: Position, block: u32, steps: Size {
+    if is_carried(numbered, later, site, made_at, block, steps) {
+      is_carried(numbered, earlier, site, made_at, block, steps)
     }
   } by {
-    carried_earlier(numbered, earlier, later, site, home, block, steps)
+    carried_earlier(numbered, earlier, later, site, made_at, block, steps)
   }
 }
 
@@ -381,23 +433,23 @@ proof fn carried_earlier(
   earlier: Flows,
   later: Flows,
   site: Int,
-  home: Int,
-  block: Int,
+  made_at: Position,
+  block: u32,
   steps: Int,
 ) {
   require every value: Value {
     not may_reach(later, value, site) or may_reach(earlier, value, site)
   }
 
-  require is_carried(numbered, later, site, home, block, steps)
-  claim is_carried(numbered, earlier, site, home, block, steps)
+  require is_carried(numbered, later, site, made_at, block, steps)
+  claim is_carried(numbered, earlier, site, made_at, block, steps)
   decreases max(steps, 0)
 
   prove every span in numbered.spans {
-    if is_carried(numbered, later, site, home, span.block, steps - 1) {
-      is_carried(numbered, earlier, site, home, span.block, steps - 1)
+    if is_carried(numbered, later, site, made_at, span.block, steps - 1) {
+      is_carried(numbered, earlier, site, made_at, span.block, steps - 1)
     }
   } by {
-    carried_earlier(numbered, earlier, later, site, home, span.block, steps - 1)
+    carried_earlier(numbered, earlier, later, site, made_at, span.block, steps - 1)
   }
 }

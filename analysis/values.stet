@@ -22,7 +22,14 @@ pub data Merge { source: Value, merged: Value }
 
 // Where in a block a value is live: from its instruction or the block's start, up to its last use
 // or the block's end.
-pub data Span { value: Value, block: u32, start: Position, end: Position, is_inherited: Bool }
+pub data Span { value: Value, block: u32, start: Position, end: Position, exits: Exits = Exits {} }
+
+// The ways out of a block on which something is live: to the block after it, and to any other.
+pub data Exits { to_next: Bool = false, to_other: Bool = false }
+
+pub fn Exits.has(self, block: Int, successor: u32) -> Bool {
+  if Int(successor) - 1 == block { @to_next } else { @to_other }
+}
 
 pub type Values {
   pub readonly blocks: Blocks,
@@ -307,7 +314,7 @@ fn Values.enter(
     if is_loop_header { @start_merging(edit progress.arrivals[at]) }
     value = progress.arrivals[at].value else unreached()
     progress.held[register] = value
-    @open_span(edit progress.latest_span, value, block, @blocks.start(block), true)
+    @open_span(edit progress.latest_span, value, block, @blocks.start(block))
   })
 }
 
@@ -327,7 +334,16 @@ fn Values.pass_on(
     invariant @can_visit(progress, inherited) and @count >= old @count
 
     value = progress.held[register]
-    if value != null { @spans[progress.latest_span[value]].end = @blocks.end(block) }
+    if value != null {
+      edit span = @spans[progress.latest_span[value]]
+      span.end = @blocks.end(block)
+      if successor == Int(block) + 1 {
+        span.exits.to_next = true
+      } else {
+        span.exits.to_other = true
+      }
+    }
+
     @arrive(edit progress.arrivals[at], value)
   })
 }
@@ -358,7 +374,7 @@ inline fn Values.number_instruction(
     :move(_, source) => progress.held[source]
     else => {
       value = @add_value()
-      @open_span(edit progress.latest_span, value, @blocks.block_at[position], position, false)
+      @open_span(edit progress.latest_span, value, @blocks.block_at[position], position)
       value
     }
   }
@@ -392,14 +408,13 @@ fn Values.open_span(
   value: Value,
   block: u32,
   start: Position,
-  is_inherited: Bool,
 ) {
   require value < @count and block < @blocks.count()
 
   if value == null { return }
   latest_span.grow_to(Int(value) + 1, 0)
   latest_span[value] = number(@spans.size)
-  @spans.push(Span { value, block, start, end: start, is_inherited })
+  @spans.push(Span { value, block, start, end: start })
 }
 
 fn Values.arrive(edit self, edit entry: Arrival, value: Value) {

@@ -40,6 +40,6 @@ test "code that can't run has no values" {
 
 test "a value is live up to its last use on each path" {
   values = values_of("q = new P; if n goto end; use(q); n = 1; end:; return")
-  expect values.spans.map(span => (span.start, span.end, span.is_inherited))
-    == [(0, 2, false), (2, 2, true)]
+  expect values.spans.map(span => (span.start, span.end, span.exits))
+    == [(0, 2, Exits { to_next: true }), (2, 2, Exits {})]
 }

@@ -190,7 +190,9 @@ test "so does one that uses its objects while it fills them" (seed: u32, is_stra
 
 test "so does one that makes objects and their holders in short loops" (seed: u32) {
   split_depth: Size = each(0, 8)
-  for offset in 0..10 { _ = compare(looping_module(Int(seed) * 10 + offset), split_depth) }
+  for offset in 0..10 {
+    _ = compare(looping_module(Int(seed) * 10 + offset), split_depth)
+  }
 }
 
 fn is_accepted(module: Module) -> Bool {

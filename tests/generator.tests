@@ -328,8 +328,13 @@ pub fn filling_module(seed: Int, is_straight: Bool) -> Module {
 }
 
 const looping_lines: List<Text> = [
-  "P = new Point", "R = new Rect", "R = new Rect", "b = new Box", "R = null",
-  "p = new Point; R.origin = p", "r = new Rect; p = new Point; r.size = p",
+  "P = new Point",
+  "R = new Rect",
+  "R = new Rect",
+  "b = new Box",
+  "R = null",
+  "p = new Point; R.origin = p",
+  "r = new Rect; p = new Point; r.size = p",
 ]
 
 // Its last function makes objects and their holders in short loops, and often drops them.

@@ -25,3 +25,22 @@ test "an object that's loaded from the old holder is still in use" {
   expect plots_and_heap_objects(optimized.module, 3) == ([0, 0, 3, 3, 2, 2], 3)
   expect outcomes(optimized).last() == "outlives_turn main+8"
 }
+
+// What becomes of the one Point in a main with that body.
+fn fate_of_point(body: Str) -> Text {
+  optimized = escape.optimize(small_module("r = new Rect; top:; p = new Point; {body}"), 0)
+  point = optimized.allocations.last_where(each => each.class == 0) else panic("main has one")
+  "{point.storage.name}"
+}
+
+test fate_of_point {
+  "r.origin = p; if n goto top"                                         => "heap"
+  "r.origin = p; r = new Rect; if n goto top"                           => "frame"
+  "r.origin = p; if n goto on; on:; width(r); r = new Rect; if n goto top" => "frame"
+
+  // Only the way out of the loop still has the Rect.
+  "r.origin = p; s = r; r = null; if n goto top; width(s)"              => "frame"
+
+  // The load ends the old Rect's use, but hands the Point on.
+  "r.origin = p; q = r.origin; r = new Rect; r.size = q; if n goto top" => "heap"
+}

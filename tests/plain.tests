@@ -15,7 +15,7 @@ pub type Object = unknown | made(calls: List<Int>, position: Int)
 
 pub type Holder =
   | register(calls: List<Int>, position: Int, register: Int)  // before that instruction runs
-  | written(calls: List<Int>, position: Int)  // to that instruction's target
+  | written(calls: List<Int>, position: Int)                  // to that instruction's target
   | result(calls: List<Int>)
   | field(Object, Int)
 
