@@ -2,7 +2,7 @@
 
 import ../bytecode { Place }
 import ../escape
-import ../helpers { given_up }
+import ../helpers { copies, given_up, outcomes, plots_and_heap_objects, small_module }
 import ./copying { calls_in, fates, init, library, main_with }
 import ./generator { Calls, Classes, random_module }
 
@@ -26,6 +26,17 @@ test copied_in_4_words {
   "p = point(n, n); q = point(n, n); t = add(p, q); read(p); read(q); read(t)"              => [0, 1]
   "p = point(n, n); q = point(n, n); t = new Point; read(p); read(q); read(t); point(n, n)" => [0, 6]
   "p = point(n, n); read(p); q = new Point; t = new Point; read(q); read(t)"                => [0]
+}
+
+test "a copy that doesn't fit leaves the earlier ones that do" {
+  count = each(1, 1000)
+  crowd = "p = point(n); q = new Point; t = new Point; read(p); read(q); read(t)"
+  module = small_module("p = point(n); read(p);".repeat(count) + crowd)
+  optimized = escape.optimize(module, frame_limit: 4)
+  expect copies(optimized) == List.filled_by(count, i => "main+{2 * i} frame")
+  expect outcomes(optimized).last_items(2) == ["frame 0", "frame 2"]
+  expect optimized.module.functions.last()?.frame_words == 4
+  expect plots_and_heap_objects(optimized.module, 1).1 == 1
 }
 
 test "a call stays a call if its helper's own frame objects would have no room" {
