@@ -17,9 +17,9 @@ import ./analysis/work { TooComplex, Work }
 import ./bytecode { ClassId, Function, FunctionId, Module, Place, Position }
 import ./copying/drafts { CopyId, Drafts, original_place }
 import ./copying/plans { Helpers }
-import ./rewriting/layout { NoRoom }
+import ./rewriting/admission { Crowded, Rank }
 import ./rewriting/marking
-import ./rewriting/rewrite { Rank, SplitLimits, Storage }
+import ./rewriting/rewrite { SplitLimits, Storage }
 import ./well_formed
 
 // What became of one `new`, or of one copy of it. Its place is in the original module.
@@ -306,18 +306,17 @@ fn Optimizer.try_group(
       edit function,
       numbered,
       findings,
-      @ranks(proof_only(module), drafted, id, findings),
       @limits.split,
       @limits.frame,
       edit budget,
-    ) catch NoRoom(no_room) {
-      for index in no_room.refused {
+    ) catch Crowded(crowded) {
+      ranks = @ranks(proof_only(module), drafted, id, findings)
+      for index in crowded.refused(ranks, @limits.frame) {
         finding = findings[index]
-        inner = drafted.copy_at(id, finding.position)
         attempt.misfits.push(Misfit {
           function: id,
           place: original_place(drafted.places(id), id, finding.position),
-          outermost_copy: inner.map(each => plans.outermost(drafted.plan(id), each, edit budget)),
+          outermost_copy: if ranks[index] is :copied(call) { call } else { none },
           kind: misfit_kind(module, finding, @limits.frame),
         })
       }

@@ -147,9 +147,10 @@ fn Optimizer.ranks(
     and confinement.covers(findings, drafted.function(module, id))
   claim result.size == findings.size
 
+  outermost = plans.outermost_copies(drafted.plan(id))
   List<Rank>.filled_by(findings.size, index => {
     position = findings[index].position
-    if drafted.copy_at(id, position) is not none { return :copied }
+    if drafted.copy_at(id, position) is some(inner) { return :copied(outermost[inner]) }
     place = original_place(drafted.places(id), id, position)
     if @off_heap.has(place) { :established } else { :newcomer }
   })

@@ -170,18 +170,18 @@ fn last_inner_copies(plan: [PlannedCall]) -> List<Size> {
   last
 }
 
-// The copy of one of the function's own calls that has this one in it, or is this one.
-pub fn outermost(plan: [PlannedCall], inner: CopyId, edit budget: Work) -> CopyId {
-  proved require is_nested(plan) and inner < plan.size
-  claim never panics
+// For each copy, the copy of one of the function's own calls that has it inside, or else itself.
+pub fn outermost_copies(plan: [PlannedCall]) -> List<CopyId> {
+  proved require is_nested(plan)
+  claim never panics except [too_large]
+  claim result.size == plan.size
 
-  var id = inner
-  while plan[id].outer is some(outer) {
-    budget.spend(1)
-    id = outer
+  var found = List<CopyId>()
+  for id, call in plan {
+    found.push(if call.outer is some(outer) { found[outer] } else { number(id) })
   }
 
-  id
+  found
 }
 
 // The plan without some copies, and those inside them.

@@ -8,7 +8,8 @@ import ../analysis/values { Values }
 import ../analysis/work { Work }
 import ../bytecode { Function, Instruction, Module, Register, Type }
 import ../well_formed
-import ./layout { NoRoom, Tenant }
+import ./admission { Crowded }
+import ./layout { Tenant }
 import ./splitting { heap_news }
 
 // `first` is the register of the object's first field, and the others follow it.
@@ -17,27 +18,21 @@ pub type Storage = registers(first: Register) | frame(offset: u32) | heap
 // How many levels of nested objects may be split, and how many fields each may have.
 pub data SplitLimits { depth: Size, width: Size }
 
-// Who gets room first, if a frame is short of it: objects that are off the heap already, then the
-// function's others, and then those of its copies.
-pub type Rank = established | newcomer | copied
-
 // Returns the storage for each finding. Any frame that the function already had is replaced. If
-// the new one would have more than `max_words`, it fails with the findings that it has no room for.
+// the new one would have more than `max_words`, it fails with the objects that wanted room.
 pub fn rewrite(
   module: Module,
   edit function: Function,
   numbered: Values,
   findings: [Finding],
-  ranks: [Rank],
   split_limits: SplitLimits,
   max_words: u32,
   edit budget: Work,
 ) -> List<Storage> {
   proved require numbered.fits(module, function) and confinement.covers(findings, function)
-  proved require ranks.size == findings.size
   claim if succeeds { function.frame_words <= max_words }
   claim if succeeds { well_formed.has_steps_in_range(module, function) }
-  claim if fails NoRoom(no_room) { is_short_of_room(module, findings, max_words, no_room) }
+  claim if fails Crowded(crowded) { is_short_of_room(module, findings, max_words, crowded) }
 
   // Exactly the objects that escape are left on the heap, in the report and in the code.
   claim if succeeds { follows_fates(findings, result) }
@@ -75,7 +70,7 @@ pub fn rewrite(
     if not can_hold_objects(module, findings, splits) { break }
   }
 
-  function.frame_words = lay_out_frame(module, findings, ranks, max_words, edit storage)
+  function.frame_words = lay_out_frame(module, findings, max_words, edit storage)
   fill_in_offsets(edit function.code, storage)
   storage
 }
@@ -118,10 +113,10 @@ spec fn is_short_of_room(
   module: Module,
   findings: [Finding],
   max_words: Int,
-  no_room: NoRoom,
+  crowded: Crowded,
 ) -> Bool {
   (max_words < u32.max_value() or not confinement.fit_in_frame(module, findings))
-    and every index in no_room.refused { index < findings.size }
+    and crowded.is_among(findings.size)
 }
 
 // Whether every object in the frame fits there, and shares no word with one that's in use with it.
@@ -254,11 +249,10 @@ spec fn is_moved(before: Instruction, after: Instruction) -> Bool {
 fn lay_out_frame(
   module: Module,
   findings: [Finding],
-  ranks: [Rank],
   max_words: u32,
   edit storage: [Storage],
-) -> u32 fails NoRoom {
-  proved require follows_fates(findings, storage) and ranks.size == findings.size
+) -> u32 fails Crowded {
+  proved require follows_fates(findings, storage)
   proved require every finding in findings { finding.class < module.classes.size }
   claim never panics
   claim follows_fates(findings, storage)
@@ -266,7 +260,7 @@ fn lay_out_frame(
     result <= max_words and are_kept_apart(module, findings, storage, result)
   }
 
-  claim if fails no_room { is_short_of_room(module, findings, max_words, no_room) }
+  claim if fails crowded { is_short_of_room(module, findings, max_words, crowded) }
 
   var tenants = List<(Size, Tenant)>()
   for index, finding in findings {
@@ -287,7 +281,7 @@ fn lay_out_frame(
   }
 
   frame = layout.lay_out(tenants.map(((_, tenant)) => tenant), max_words) catch no_room {
-    fail NoRoom { refused: refuse_by_rank(tenants, ranks, max_words, no_room) }
+    fail Crowded { tenants, late: no_room.refused.map(at => tenants[at].0) }
   }
 
   for at, (index, _) in tenants {
@@ -308,34 +302,6 @@ fn lay_out_frame(
   }
 
   frame.words
-}
-
-// The findings to refuse, given the tenants that came too late. If one of those outranks another
-// tenant, they all queue again by rank.
-fn refuse_by_rank(
-  tenants: [(Size, Tenant)],
-  ranks: [Rank],
-  max_words: u32,
-  late: NoRoom,
-) -> List<Size> {
-  proved require every (index, _) in tenants { index < ranks.size }
-  proved require every at in late.refused { at < tenants.size }
-  claim never panics
-  claim every index in result { index < ranks.size }
-
-  refused = late.refused.map(at => tenants[at].0)
-  var ranked = List<(Size, Tenant)>()
-  for rank in Rank.all {
-    ranked.append(tenants.filter(((index, _)) => ranks[index] == rank))
-  }
-
-  if ranked.last() is some((lowest, _)) and refused.any(index => ranks[index] != ranks[lowest]) {
-    _ = layout.lay_out(ranked.map(((_, tenant)) => tenant), max_words) catch no_room {
-      return no_room.refused.map(at => ranked[at].0)
-    }
-  }
-
-  refused
 }
 
 spec fn is_tenant(module: Module, findings: [Finding], index: Int, tenant: Tenant) -> Bool {
