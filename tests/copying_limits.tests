@@ -77,6 +77,34 @@ test "nor is one that's only made once that one has gone" {
   expect fates(optimized).ends_with("frame 0 | frame 2 | frame 0 | frame 2 | registers")
 }
 
+const blurring = "var b: Box; p = a.p; a = a.next; b = boxed(a); a = b.node; p = a.p; @kept = p"
+const lending = "a = new Node; p = new Point; a.p = p; peek(a)"
+const harmless = "p = point(n); n = p.x"
+const keep = "fn keep(q: Point, n: int) -> int \{; var p: Point; {harmless}; @kept = q; return n; }"
+
+fn peek_with(body: Str) -> Text {
+  "fn peek(a: Node) \{; var p: Point, n: int; {body}; return; }"
+}
+
+test "a copy that has to go doesn't take another callee's harmless one with it" {
+  module = small_module("{lending}; n = keep(q, n)", "{peek_with(blurring)}; {keep}")
+  optimized = escape.optimize(module)
+  expect copies(optimized) == ["keep+0 registers"]
+  expect outcomes(optimized).last_items(2) == ["frame 0", "frame 2"]
+}
+
+fn copies_in_peek(body: Str) -> List<Text> {
+  optimized = escape.optimize(small_module(lending, peek_with(body)))
+  expect outcomes(optimized).last_items(2) == ["frame 0", "frame 2"]
+  copies(optimized)
+}
+
+test "nor those in its own function" {
+  expect copies_in_peek("{harmless}; {blurring}") == ["peek+0 registers"]
+  expect copies_in_peek("{harmless}; {blurring}; {harmless}")
+    == ["peek+0 registers", "peek+8 registers"]
+}
+
 test "a copy doesn't get the caller's caller given up" {
   // Once these Points are confined, finding their lifetimes takes quadratic work.
   stores = "r = new Rect;" + "p = new Point; r.size = p;".repeat(2000)
