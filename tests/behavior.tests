@@ -181,6 +181,10 @@ test "so does one with any limit on copies, and no run has more heap objects for
   }
 }
 
+test "so does one that has copies undone" (seed: u32, calls: Calls, classes: Classes) {
+  _ = compare(generator.blurring_module(seed, calls, classes))
+}
+
 test "so does one that uses its objects while it fills them" (seed: u32, is_straight: Bool) {
   split_depth: Size = each(0, 8)
   for offset in 0..10 {

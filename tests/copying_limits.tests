@@ -4,7 +4,7 @@ import ../bytecode { Place }
 import ../escape
 import ../helpers { copies, given_up, outcomes, plots_and_heap_objects, small_module }
 import ./copying { calls_in, fates, init, library, main_with }
-import ./generator { Calls, Classes, random_module }
+import ./generator { Calls, Classes, blurring_module, random_module }
 
 test "a function's own objects get their room before its copies' do" {
   module = main_with("p = point(n, n); q = new Point; x = read(q); x = read(p)")
@@ -103,6 +103,19 @@ test "nor those in its own function" {
   expect copies_in_peek("{harmless}; {blurring}") == ["peek+0 registers"]
   expect copies_in_peek("{harmless}; {blurring}; {harmless}")
     == ["peek+0 registers", "peek+8 registers"]
+}
+
+test "harmless copies stay in any function, even if the pass starts again twice" (
+  seed: u32,
+  calls: Calls,
+  classes: Classes,
+) {
+  module = blurring_module(seed, calls, classes)
+  copied = copies(escape.optimize(module, copy_limit: 300))
+  expect not copied.any(each => each.starts_with("peek") or each.starts_with("middle"))
+  for function in module.functions.filter(each => each.name.starts_with("f")) {
+    expect copied.has("{function.name}+0 registers") and copied.has("{function.name}+1 registers")
+  }
 }
 
 test "a copy doesn't get the caller's caller given up" {

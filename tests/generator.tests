@@ -95,6 +95,42 @@ pub fn damaged_module(seed: Int, calls: Calls) -> Module {
   module
 }
 
+// Copying `boxed` into `peek` would cost `middle` an object, and into `middle` it would cost `top`
+// one. So the copying pass starts again twice.
+const blurring_functions = `
+  class Link { next: Link, p: Point }
+  class Box { link: Link }
+  fn boxed(a: Link) -> Box {; var b: Box; b = new Box; b.link = a; return b; }
+  fn peek(c: Link) -> int {; var b: Box, p: Point, n: int
+    p = c.p; c = c.next; b = boxed(c); c = b.link; p = c.p; @cursor = p; return n; }
+  fn middle(c: Link) -> int {; var a: Link, b: Box, p: Point, n: int
+    a = new Link; p = new Point; a.p = p; peek(a)
+    p = c.p; c = c.next; b = boxed(c); c = b.link; p = c.p; @cursor = p; return n; }
+  fn top() -> int {; var a: Link, p: Point, n: int
+    a = new Link; p = new Point; a.p = p; middle(a); return n; }
+  fn twin(q: Point) -> Point {; var p: Point, x: int
+    if q goto read; goto make; read:; x = q.x; make:; p = new Point; p.x = x; return p; }
+  fn square(p: Point) -> Rect {; var r: Rect; r = new Rect; r.size = p; return r; }
+  `
+
+// A random module, and then those functions. Each random function starts with two calls that can't
+// change what it does with its arguments and results, though the first may read one.
+pub fn blurring_module(seed: Int, calls: Calls, classes: Classes) -> Module {
+  drawn = random_module(seed, calls, classes)
+  var module = assembly.parse(assembly.print(drawn) + blurring_functions.replace(";", "\n"))
+  twin = u32(module.functions.size - 2)
+  for edit function in module.functions[..drawn.functions.size] {
+    body = replace(edit function.code, [])
+    first_point = function.registers.find(:object(0)) else panic("each has a Point")
+    made = function.add_register(:object(0))
+    function.add_call(made, :function(twin), [u32(first_point)])
+    function.add_call(none, :function(twin + 1), [made])
+    function.code += body.map(each => each.with_destination((each.destination() else 0) + 2))
+  }
+
+  module
+}
+
 // One function that puts hundreds of Points in the fields of a few Rects, moves some from field to
 // field, and lets one field out. So each field has far more objects than a small module gives it.
 pub fn crowded_module(seed: Int) -> Module {

@@ -203,6 +203,10 @@ test "each object on the heap has a route that matches the code" (
   )
 }
 
+test "so does each once copies have been undone" (seed: u32, calls: Calls, classes: Classes) {
+  check_routes(escape.optimize(generator.blurring_module(seed, calls, classes), copy_limit: 150))
+}
+
 test "so does each that a limit on work leaves there" (seed: u32, calls: Calls, classes: Classes) {
   module = random_module(seed, calls, classes)
   copy_limit = each(u32(0), 150)
