@@ -78,17 +78,38 @@ fn Optimizer.copy_into(edit self, module: Module, group: [FunctionId], edit pass
     return
   }
 
-  drafted = @draft(module, group, edit budget) catch TooComplex(_) { return }
-  if drafted.has_copies() { _ = @improve(module, group, drafted, edit pass, edit budget) }
+  // If a pinned group can't have all of its copies, it tries those that can't change its summaries.
+  for skips_tied in [false, true] {
+    drafted = @draft(module, group, skips_tied, edit budget) catch TooComplex(_) { return }
+    if not drafted.has_copies() or @improve(module, group, drafted, edit pass, edit budget) {
+      return
+    }
+
+    if not group.any(id => pass.pinned.has(id)) { return }
+  }
 }
 
-fn Optimizer.draft(self, module: Module, group: [FunctionId], edit budget: Work) -> Drafts {
+fn Optimizer.draft(
+  self,
+  module: Module,
+  group: [FunctionId],
+  skips_tied: Bool,
+  edit budget: Work,
+) -> Drafts {
   proved require @is_for(module) and every id in group { id < module.functions.size }
   claim if succeeds { result.are_for(module) }
 
   var drafted = Drafts(), allowance = copy budget
   for id in group {
-    drafted.set_plan(module, id, @helpers.plan(module, id, edit allowance), edit budget)
+    var skipped = Set<Position>()
+    if skips_tied {
+      function = module.functions[id]
+      numbered = Values(module, function, edit budget)
+      skipped =
+        plans.tied_calls(proof_only(module), function, numbered, @examiner.summaries, edit budget)
+    }
+
+    drafted.set_plan(module, id, @helpers.plan(module, id, edit allowance, skipped), edit budget)
   }
 
   drafted
@@ -130,6 +151,7 @@ fn Optimizer.improve(
     return false
   }
 
+  @examiner.reroute_unchanged(proof_only(module), before)
   for each in rewritten { note_off_heap(edit @off_heap, each.allocations) }
   @record(module, rewritten)
   pass.changed.extend(changed)

@@ -95,7 +95,7 @@ pub fn Examiner.checkpoint(self, module: ProofOnly<Module>, group: [FunctionId])
   Checkpoint { summaries: group.map(id => (id, @summaries[id])), route_count: @routes.size() }
 }
 
-// The functions whose summaries differ, if only by having new routes.
+// The functions that now do something else with their arguments and results.
 pub fn Examiner.changed_since(
   self,
   module: ProofOnly<Module>,
@@ -103,11 +103,22 @@ pub fn Examiner.changed_since(
 ) -> List<FunctionId> {
   proved require @is_for(module) and earlier.is_for(module)
 
-  earlier.summaries.filter_map(((id, known)) => if @summaries[id].effects != known.effects {
-    id
-  } else {
-    none
+  earlier.summaries.filter_map(((id, known)) => {
+    if known.match_routes(@summaries[id]) is none { id } else { none }
   })
+}
+
+// The other functions get their summaries back, with their latest routes. So their callers' routes
+// are true as they are, and those callers needn't be examined again.
+pub fn Examiner.reroute_unchanged(edit self, module: ProofOnly<Module>, earlier: Checkpoint) {
+  proved require @is_for(module) and earlier.is_for(module)
+  claim @is_for(module)
+
+  for (id, known) in earlier.summaries {
+    pairs = known.match_routes(@summaries[id]) else continue
+    for (route, latest) in pairs { @routes.redirect(route, latest) }
+    @summaries[id] = known
+  }
 }
 
 pub fn Examiner.go_back_to(edit self, module: ProofOnly<Module>, earlier: Checkpoint) {

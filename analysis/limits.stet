@@ -21,3 +21,6 @@ pub fn was_split() -> never { panic("an object that's still in the frame wasn't 
 
 // Nor do they show that it removes no others.
 pub fn not_split() -> never { panic("an object that wasn't split is still in the frame") }
+
+// The proofs don't follow a route from where it's made into a summary.
+pub fn lost_route() -> never { panic("a summary's routes haven't been dropped") }

@@ -2,7 +2,7 @@
 // or of calls takes no more room than its code.
 
 import ../bytecode { Place }
-import ./limits { number }
+import ./limits { lost_route, number }
 
 // What an instruction does with the object that's being followed. After `held`, the route follows
 // the holder instead.
@@ -44,6 +44,12 @@ pub fn Routes.size(self) -> Size { @hops.size }
 
 // Drops the routes that were made since it had that size.
 pub fn Routes.truncate(edit self, size: Size) { @hops.truncate(size) }
+
+// Has every route that ends with the first of these end with the second instead.
+pub fn Routes.redirect(edit self, earlier: Route, later: Route) {
+  if max(earlier, later) >= @hops.size { lost_route() }
+  @hops[earlier] = @hops[later]
+}
 
 pub fn Routes.steps(self, route: Route) -> List<Step> {
   var steps = List<Step>(), rest: Route? = route

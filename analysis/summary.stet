@@ -27,6 +27,14 @@ pub spec fn Effect.has_roles_below(self, count: Int) -> Bool {
   }
 }
 
+// It's the same role twice if there's only one.
+pub fn Effect.roles(self) -> [Role; 2] {
+  match self {
+    :reaches(one, _, other) | :stores(one, _, other) => [one, other]
+    :returns(role) | :leaks(role, _) => [role, role]
+  }
+}
+
 // The default does nothing, which is where a recursive function starts from.
 pub type Summary { pub readonly effects: List<Effect> = [], pub readonly loaded_roles: u32 = 0 }
 
@@ -44,6 +52,36 @@ pub fn Summary.empty() -> Summary { Summary {} }
 // Whether the function may return an object that it wasn't given, or store one in what it was.
 pub fn Summary.may_hand_over(self) -> Bool {
   @effects.any(effect => effect is :returns(role) | :stores(_, _, role) and role == outside)
+}
+
+// If a later summary of the function has the same effects, returns each route with the one that it
+// has there. The effects may come in another order, so loaded roles may have other numbers.
+pub fn Summary.match_routes(self, later: Summary) -> List<(Route, Route)>? {
+  claim never panics
+
+  if later.effects == @effects { return [] }
+  if later.effects.size != @effects.size { return none }
+  var loaded = Map<(Role, Field), Role>(), leaks = Map<Role, Route>()
+  for effect in @effects {
+    if effect is :reaches(holder, field, held) { loaded[(holder, field)] = held }
+    if effect is :leaks(role, some(route)) { leaks[role] = route }
+  }
+
+  // A role is reached before anything else happens to it.
+  known = Set.of(@effects)
+  var numbers = Map<Role, Role>(), pairs = List<(Route, Route)>()
+  for effect in later.effects {
+    [one, other] = effect.roles()
+    (first, second) = (numbers.get(one) else one, numbers.get(other) else other)
+    match effect {
+      :reaches(_, field, held) => numbers[held] = try loaded.get((first, field))
+      :stores(_, field, _) => if not known.has(:stores(first, field, second)) { return none }
+      :returns(_) => if not known.has(:returns(first)) { return none }
+      :leaks(_, route) => pairs.push((try leaks.get(first), try route))
+    }
+  }
+
+  pairs
 }
 
 // Whether the function may keep whatever it's given, and may return anything on the heap.

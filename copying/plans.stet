@@ -1,12 +1,13 @@
 // Chooses the calls to copy. A plan starts with every call that might be worth it, since one copy
 // may only pay off together with another. Those that turn out not to are then dropped.
 
+import graph { UnionFind }
 import ../analysis/flows { Flows }
 import ../analysis/limits { number, too_large }
 import ../analysis/summary { Summary }
 import ../analysis/values { Value, Values }
 import ../analysis/work { TooComplex, Work }
-import ../bytecode { FunctionId, Instruction, Module, Place }
+import ../bytecode { Function, FunctionId, Instruction, Module, Place, Position }
 import ../well_formed
 import ./drafts { CopyId, Draft, PlannedCall, is_below, is_nested }
 
@@ -66,12 +67,13 @@ pub fn Helpers.are_worth_trying(self, module: Module) -> Bool {
 }
 
 // A function's first plan. Each of its calls takes its helper's share of `allowance`, first come,
-// first served, and stays a call if that much isn't left.
+// first served, and stays a call if that much isn't left. So do those at the `skipped` positions.
 pub fn Helpers.plan(
   self,
   module: Module,
   id: FunctionId,
   edit allowance: Work,
+  skipped: Set<Position> = Set(),
 ) -> List<PlannedCall> {
   proved require @are_for(module) and id < module.functions.size
   claim never panics except [too_large]
@@ -81,6 +83,7 @@ pub fn Helpers.plan(
   @add_calls(edit pending, module, id, none)
   while pending.pop() is some((call, helper)) {
     if call.outer is none {
+      if skipped.has(call.place.position) { continue }
       allowance.spend(helper.size * work.steps_set_aside_for_copies) catch TooComplex(_) {
         continue
       }
@@ -112,6 +115,60 @@ fn Helpers.add_calls(
     place = Place { function, position: number(position) }
     pending.push((PlannedCall { place, outer }, helper))
   }
+}
+
+// The calls whose copies might change what the function does with its arguments and results. Those
+// are tied together, and so are the values that meet in a load, a store, a join or a call.
+pub fn tied_calls(
+  module: ProofOnly<Module>,
+  function: Function,
+  numbered: Values,
+  summaries: [Summary],
+  edit budget: Work,
+) -> Set<Position> {
+  proved require numbered.fits(module, function) and summaries.size == module.functions.size
+  claim never panics except [too_large]
+
+  var sets = UnionFind(), calls = List<(Position, Value)>()
+  var own = List.filled_by(function.signature.parameters.size, index => values.parameter(index))
+  for merge in numbered.merges { tie(edit sets, [merge.source, merge.merged]) }
+  for position, instruction in function.code {
+    operands = numbered.operands(position)
+    match instruction {
+      :load(_, _, _) => tie(edit sets, [operands[0], numbered.results[position]])
+      :store(_, _, _) => tie(edit sets, operands)
+      :leave(_) => own.extend(operands)
+      :call(_, :function(callee), _) => {
+        // A summary leaves out the arguments that are only looked at.
+        budget.spend(summaries[callee].effects.size)
+        var met: List<Value> = [numbered.results[position]]
+        for effect in summaries[callee].effects {
+          met.extend(effect.roles().filter_map(role => operands.get(Int(role) - 1)))
+        }
+
+        if tie(edit sets, met) is some(value) { calls.push((number(position), value)) }
+      }
+      else => {}
+    }
+  }
+
+  root = sets.find(tie(edit sets, own) else return Set())
+  var tied = Set<Position>()
+  for (position, value) in calls {
+    if sets.find(value) == root { tied.add(position) }
+  }
+
+  tied
+}
+
+// Puts those that aren't null in one set, and returns one of them.
+fn tie(edit sets: UnionFind, met: [Value]) -> ignorable Value? {
+  first: Value = try met.first_where(value => value != values.null)
+  for value in met {
+    if value != values.null { _ = sets.union(first, value) }
+  }
+
+  first
 }
 
 // The copies that hand over no confined object of their own. It's enough to look for one that's

@@ -94,7 +94,8 @@ test "a copy that has to go doesn't take another callee's harmless one with it" 
 }
 
 fn copies_in_peek(body: Str) -> List<Text> {
-  optimized = escape.optimize(small_module(lending, peek_with(body)))
+  empty = "fn empty() -> Box \{; var b: Box; b = new Box; return b; }"
+  optimized = escape.optimize(small_module(lending, "{empty}; {peek_with(body)}"))
   expect outcomes(optimized).last_items(2) == ["frame 0", "frame 2"]
   copies(optimized)
 }
@@ -103,6 +104,12 @@ test "nor those in its own function" {
   expect copies_in_peek("{harmless}; {blurring}") == ["peek+0 registers"]
   expect copies_in_peek("{harmless}; {blurring}; {harmless}")
     == ["peek+0 registers", "peek+8 registers"]
+}
+
+test "a call that's given no object is still tied by what's later stored in its result" {
+  filled_later = blurring.replace("boxed(a)", "empty(); b.node = a")
+  expect copies_in_peek("{harmless}; {filled_later}; b = empty()")
+    == ["peek+0 registers", "peek+9 registers"]
 }
 
 test "harmless copies stay in any function, even if the pass starts again twice" (
