@@ -47,7 +47,94 @@ fn check_many_fields(count: Size, padding: Size) {
   for copy_limit in [u32(0), 100] { check("{count} fields", text, copy_limit) }
 }
 
+// The ways in which the memory for a function can outgrow its code.
+type Strain =
+  | copied_objects
+  | copied_code
+  | copied_fields
+  | split_fields
+  | long_names
+  | summaries
+  | routes
+  | rules
+  | facts
+  | live_registers
+
+// A function has the start, the piece any number of times, and the end.
+data Recipe { declarations: Text = "", start: Text = "", piece: Text, end: Text = "goto end;end:;" }
+
+fn wide(fields: Size, name: Str = "f") -> Text {
+  "class W\{{numbered(fields, "{name}#:Point", ",")}};"
+}
+
+// `h` has that code, and returns `w`.
+fn calling_helper(fields: Size, body: Str) -> Recipe {
+  helper = "fn h()->W\{;var w:W,n:int;{body}return w;};"
+  Recipe { declarations: wide(fields) + helper, piece: "h();" }
+}
+
+// `g` has that code for each field of `w`.
+fn calling_for_fields(fields: Size, each_field: Str) -> Recipe {
+  callee = "fn g(w:W,p:Point)\{;{numbered(fields, each_field)}return;};"
+  Recipe { declarations: wide(fields) + callee, piece: "g(w,p);" }
+}
+
+fn Strain.recipe(self) -> Recipe {
+  match self {
+    :copied_objects => calling_helper(2, "w=new W;".repeat(90))
+    :copied_code => calling_helper(2, "n=n;".repeat(55) + "w=new W;")
+    :copied_fields => calling_helper(64, "w=new W;")
+    :split_fields => Recipe { declarations: wide(64), piece: "w=new W;" }
+    :long_names => Recipe { declarations: wide(64, "f".repeat(60)), piece: "w=new W;" }
+    :summaries => calling_for_fields(400, "w.f#=p;")
+    :routes => calling_for_fields(350, "p=w.f#;@kept=p;")
+    :rules => calling_for_fields(3000, "p=w.f#;@kept=p;")
+    :facts => Recipe {
+      declarations: wide(1),
+      start: "w=new W;",
+      piece: "p=new Point;w.f0=p;p=w.f0;",
+    }
+    :live_registers => Recipe {
+      declarations: wide(1),
+      start: numbered(1500, "var p#:Point;p#=@kept;"),
+      piece: "a#:;if n goto a#;",
+      end: numbered(1500, "@kept=p#;"),
+    }
+  }
+}
+
+// A megabyte of functions, each with the piece that many times, or as many as there's room for.
+// The padding follows each piece, and raises what the function is allowed.
+fn Recipe.megabyte(self, pieces: Size, padding: Str) -> Text {
+  declarations = "{point}global kept:Point;{takes_ints}{@declarations}"
+  room = 1_000_000 - declarations.size
+  var body = "{@start}"
+  for index in 0..pieces {
+    if body.size + @end.size > room - 1000 { break }
+    body.add(@piece.replace("#", "{index}") + padding)
+  }
+
+  function = "fn f#(w:W,p:Point,n:int)\{;{body}{@end}return;};"
+  declarations + numbered(room / (function.size + 4), function)
+}
+
+fn check_strain(strain: Strain, pieces: Size, padding: Str = "") {
+  check("{strain.name} in {pieces} pieces", strain.recipe().megabyte(pieces, padding))
+}
+
 fn main() {
+  for strain in Strain.all {
+    check_strain(strain, 1000)
+    check_strain(strain, 1_000_000, passes_ints)
+  }
+
+  // These are about the most that's let through.
+  check_strain(:summaries, 1)
+  check_strain(:routes, 1, passes_ints)
+  check_strain(:copied_objects, 1_000_000)
+  check_strain(:long_names, 200, "n=n;".repeat(5))
+  check_strain(:long_names, 1_000_000, "n=n;".repeat(7))
+
   check_many_copies(functions: 250, calls: 990)
   check_many_copies(functions: 15_000, calls: 10)
   check_many_fields(5000, padding: 3700)
