@@ -51,7 +51,8 @@ None.
   rough count is dropped, and only the rule in README.md applies.
 - An object that's turned away from a frame isn't let back in, even if others later leave it room.
   But it's judged afresh if copies change its function, or what that function's callees do.
-- Each time that a frame is laid out again, its function's work is done and counted again.
+- Each time that a frame is laid out again, its function's work is done and counted again. The
+  memory of the earlier tries isn't.
 - An object that the input already has in a frame is judged like any other `new`, and the old frame
   is dropped with its marks, so the output can be optimized again.
 - A field "might be read" before it's stored if it's loaded through a reference that may be to the
@@ -66,9 +67,9 @@ None.
 - `verify` accepts a mark on any frame `new`. The interpreter stops if an uncleared field is read.
 - A `new` that can never run is removed, and reported as in registers. If it's too wide for that,
   or `split_depth` is 0, it's given a place in the frame, if there's room.
-- Work is counted, not timed, so the same module and settings always give the same answer. What a
-  function is allowed doesn't depend on what the functions outside its recursion have used, but a
-  caller that runs out of work can cost it its copies, as README.md says.
+- Work and memory are counted, not measured, so the same module and settings always give the same
+  answer. What a function is allowed doesn't depend on what the functions outside its recursion have
+  used, but a caller that runs out of either can cost it its copies, as README.md says.
 - In a function that's given up, even a `new` that can never run stays on the heap.
 - Places in allocations and routes are positions in the original module. Functions, classes, globals,
   externs and the original registers keep their numbers.

@@ -30,7 +30,8 @@ pub type Optimized {
 //
 // `work_limit` is how many steps a function may take for each of its first 1,000 instructions,
 // registers and call arguments, and for every 20 after those. A function that needs more is given
-// up, and treated as unknown code. With none, there's no limit.
+// up, and treated as unknown code. So is one that needs more than 330 bytes of memory for each byte
+// of its shortest text. A higher limit raises that too, and with none, neither is limited.
 //
 // `frame_limit` is the most words that a frame may have. Objects that don't fit stay on the heap.
 //

@@ -104,6 +104,7 @@ type Optimizer {
   examiner: Examiner,
   functions: List<Function>,
   allocations: List<List<Allocation>>,
+  kept_bytes: List<Size>,  // by function, for the results of its whole group
   helpers: Helpers,
   given_up: Set<FunctionId> = Set(),
   off_heap: Set<Place> = Set(),  // in their own functions, as far as the second pass has got
@@ -112,7 +113,7 @@ type Optimizer {
 spec fn Optimizer.is_for(self, module: Module) -> Bool {
   @examiner.is_for(module)
     and @helpers.are_for(module)
-    and @functions.size == @allocations.size == module.functions.size
+    and @functions.size == @allocations.size == @kept_bytes.size == module.functions.size
     and every function in @functions {
       function.frame_words <= @limits.frame and well_formed.has_steps_in_range(module, function)
     }
@@ -132,10 +133,11 @@ pub fn run(module: Module, limits: Limits) -> (Module, List<Allocation>, Routes)
     examiner,
     functions: List.filled(module.functions.size, Function { name: "" }),
     allocations: List.filled(module.functions.size, List<Allocation>()),
+    kept_bytes: List<Size>.filled(module.functions.size, 0),
     helpers: Helpers(module, limits.helper_size),
   }
 
-  for index in 0..groups.count { optimizer.optimize_group(module, groups.members(index)) }
+  optimizer.optimize_without_copies(module, groups)
   optimizer.copy_helpers(module, groups)
   mark_uncleared(module, edit optimizer.functions, edit optimizer.allocations, groups)
 
@@ -146,7 +148,9 @@ pub fn run(module: Module, limits: Limits) -> (Module, List<Allocation>, Routes)
     functions: take optimizer.functions,
   }
 
-  var allocations = List<Allocation>()
+  var allocations = List<Allocation>(), count = u32(0)
+  for own in optimizer.allocations { count = number(count + own.size) }
+  allocations.reserve_exact(count)
   for own in take optimizer.allocations { allocations.append(own) }
   (rewritten, allocations, take optimizer.examiner.routes)
 }
@@ -189,10 +193,27 @@ fn report_marks(function: Function, edit allocations: [Allocation]) {
   }
 }
 
+// The first pass. If it's run again, it drops whatever the second has done.
+fn Optimizer.optimize_without_copies(edit self, module: Module, groups: Components) {
+  proved require @is_for(module) and groups.labels.size == module.functions.size
+  claim @is_for(module) and @limits == old @limits
+
+  @examiner.routes = Routes()
+  @off_heap.clear()
+  for id in 0..module.functions.size {
+    @functions[id] = Function { name: "" }
+    @allocations[id] = []
+    @kept_bytes[id] = 0
+  }
+
+  for index in 0..groups.count { @optimize_group(module, groups.members(index)) }
+}
+
 fn Optimizer.optimize_group(edit self, module: Module, group: [FunctionId]) {
   proved require @is_for(module) and every id in group { id < module.functions.size }
   claim @is_for(module) and @limits == old @limits
 
+  if group.any(id => @given_up.has(id)) { return @record(module, @give_up(module, group), 0) }
   var budget = Work(module, group, @limits.work), no_copies = Drafts()
   first_route = @examiner.routes.size()
   rewritten = @rewrite_group(module, group, edit no_copies, edit budget) catch TooComplex(_) {
@@ -200,7 +221,7 @@ fn Optimizer.optimize_group(edit self, module: Module, group: [FunctionId]) {
     @give_up(module, group)
   }
 
-  @record(module, rewritten)
+  @record(module, rewritten, budget.kept)
 }
 
 fn Optimizer.give_up(edit self, module: Module, group: [FunctionId]) -> List<Rewritten> {
@@ -246,7 +267,15 @@ fn Optimizer.rewrite_group(
   claim if succeeds { all_fit(result, module, @limits.frame) }
 
   var turned_away = Set<Place>()
+  first_route = @examiner.routes.size()
+  replaced = @kept_bytes[group.first() else return []]
   loop {
+    @examiner.routes.truncate(first_route)
+    budget.start_try(replaced)
+    for _, draft in drafted.by_function {
+      budget.borrow(work.size_of(draft.function), :unit_of_code)
+    }
+
     var attempt = @try_group(module, group, drafted, turned_away, edit budget)
     if attempt.dropped.is_empty() {
       if attempt.misfits.is_empty() { return take attempt.rewritten }
@@ -289,9 +318,11 @@ fn Optimizer.try_group(
   @examiner.settle(module, drafted, group, turned_away, edit budget)
   var attempt = Attempt {}
   attempt.rewritten.reserve(group.size)
+  borrowed = budget.borrowed
   for id in group {
     invariant @is_for(module)
 
+    budget.give_back_to(borrowed)
     var function: Function = drafted.function(module, id)
     numbered = Values(module, function, edit budget)
     (findings, traced) = @examiner.examine(module, drafted, id, numbered, turned_away, edit budget)
@@ -324,6 +355,9 @@ fn Optimizer.try_group(
       continue
     }
 
+    keep_code(edit function, edit budget)
+    budget.keep(findings.size, :allocation)
+    budget.keep(drafted.plan(id).size, :route_step)
     attempt.rewritten.push(
       Rewritten(proof_only(module), id, function, findings, storage, drafted, edit @examiner.routes)
     )
@@ -332,7 +366,19 @@ fn Optimizer.try_group(
   attempt
 }
 
-fn Optimizer.record(edit self, module: Module, take rewritten: List<Rewritten>) {
+// Counts the function as kept, and frees its lists' spare room. Its names were counted when made.
+fn keep_code(edit function: Function, edit budget: Work) {
+  claim function == old function
+
+  budget.keep(function.code.size, :instruction)
+  budget.keep(function.registers.size + function.arguments.size, :register)
+  function.code.shrink_to_fit()
+  function.registers.shrink_to_fit()
+  function.register_names.shrink_to_fit()
+  function.arguments.shrink_to_fit()
+}
+
+fn Optimizer.record(edit self, module: Module, take rewritten: List<Rewritten>, kept_bytes: Size) {
   proved require @is_for(module) and all_fit(rewritten, module, @limits.frame)
   claim @is_for(module) and @limits == old @limits
 
@@ -340,6 +386,7 @@ fn Optimizer.record(edit self, module: Module, take rewritten: List<Rewritten>) 
     Rewritten { id, function, allocations } = take each
     @functions[id] = function
     @allocations[id] = allocations
+    @kept_bytes[id] = kept_bytes
     if not @given_up.has(id) and not @examiner.is_recursive(id) {
       @helpers.consider(module, id, @examiner.summaries[id])
     }

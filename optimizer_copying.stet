@@ -14,16 +14,15 @@ fn Optimizer.copy_helpers(edit self, module: Module, groups: Components) {
   claim @is_for(module) and @limits == old @limits
 
   if not @helpers.are_worth_trying(module) { return }
-  for allocations in @allocations { note_off_heap(edit @off_heap, allocations) }
   var pinned = Set<FunctionId>()
   loop {
-    var next = copy self, pass = Pass { pinned }
-    for index in 0..groups.count { next.copy_into(module, groups.members(index), edit pass) }
-    if pass.to_blame.is_empty() {
-      self = next
-      return
-    }
+    for allocations in @allocations { note_off_heap(edit @off_heap, allocations) }
+    var pass = Pass { pinned }
+    for index in 0..groups.count { @copy_into(module, groups.members(index), edit pass) }
+    if pass.to_blame.is_empty() { return }
 
+    // Keeping the first pass's results for this would double the memory that a module can take.
+    @optimize_without_copies(module, groups)
     pinned = if pinned.is_empty() {
       pass.all_to_blame(module, groups)
     } else {
@@ -99,7 +98,11 @@ fn Optimizer.draft(
   proved require @is_for(module) and every id in group { id < module.functions.size }
   claim if succeeds { result.are_for(module) }
 
+  // The copies can have what the group's own results leave.
+  own_bytes = @kept_bytes[group.first() else return Drafts()]
+  budget.start_try(own_bytes)
   var drafted = Drafts(), allowance = copy budget
+  allowance.keep(own_bytes, :byte)
   for id in group {
     var skipped = Set<Position>()
     if skips_tied {
@@ -153,7 +156,7 @@ fn Optimizer.improve(
 
   @examiner.reroute_unchanged(proof_only(module), before)
   for each in rewritten { note_off_heap(edit @off_heap, each.allocations) }
-  @record(module, rewritten)
+  @record(module, rewritten, budget.kept)
   pass.changed.extend(changed)
   true
 }

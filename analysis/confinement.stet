@@ -161,9 +161,10 @@ pub fn Examiner.settle(
     invariant @is_for(module) and are_below(is_due, queue, module.functions.size)
 
     is_due[id] = false
-    known = @summaries[id].effects.size
+    (known, borrowed) = (@summaries[id].effects.size, budget.borrowed)
     numbered = Values(module, drafted.function(module, id), edit budget)
     _ = @examine(module, drafted, id, numbered, turned_away, edit budget)
+    budget.give_back_to(borrowed)
     if @summaries[id].effects.size == known { continue }
     budget.spend(@callers.successors(id).size)
     for caller in @callers.successors(id) {
@@ -204,6 +205,7 @@ pub fn Examiner.examine(
       and follow_from(result.0, numbered, result.1)
   }
 
+  first_route = @routes.size()
   var traced = Flows.trace(module, drafted, id, numbered, @summaries, edit @routes, edit budget)
   spec first = traced
   findings =
@@ -211,6 +213,7 @@ pub fn Examiner.examine(
   proof flows.rules_are_kept(first, traced, function, numbered, @summaries)
   proof flows.solving_misses_nothing(function, numbered, @summaries, traced)
   prove traced.is_for(function, numbered)
+  budget.keep(@routes.count_since(first_route), :route_step)
 
   // More effects in a callee only ever add effects here, so a summary of the same size is the same.
   // The old one is kept, since its routes go round the recursion fewer times.
@@ -218,6 +221,7 @@ pub fn Examiner.examine(
   growth = latest.effects.size - @summaries[id].effects.size
   if growth > 0 {
     budget.spend(growth * work.steps_per_kept_effect)
+    budget.keep(growth, :effect)
     @summaries[id] = latest
   }
 

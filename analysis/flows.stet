@@ -118,13 +118,18 @@ pub fn Flows.trace(
 
   function = drafted.function(module, id)
 
-  // Each call gets a rule for each effect of its callee.
+  // Each call gets a rule for each effect of its callee, and may get a node.
+  borrowed = budget.borrowed
+  budget.borrow(values.count + values.merges.size, :flow)
   for instruction in function.code {
     if instruction is :call(_, :function(callee), _) {
       budget.spend(summaries[callee].effects.size)
+      budget.borrow(summaries[callee].effects.size, :flow)
     }
   }
 
+  // From here on, the flows check their own size as they grow.
+  budget.give_back_to(borrowed)
   var flows = Flows {
     function: id,
     places: drafted.places(id),
@@ -180,6 +185,10 @@ pub fn Flows.summary(self, parameter_count: Size) -> Summary {
   claim summary.count_changes(result.effects) == summary.count_changes(@effects.keys())
 
   Summary(@effects.keys(), parameter_count, 1 + @borrowed.size)
+}
+
+fn Flows.size(self) -> Size {
+  @owners.size + @rules.links.size + @facts.size + @effects.size
 }
 
 // Any object that's already on the heap, and that code elsewhere may reach.
@@ -293,6 +302,7 @@ fn Flows.handle_next_fact(edit self, edit routes: Routes, edit budget: Work) {
     }
 
     budget.spend(1)
+    budget.check_room(@size(), :flow)
     spec before = self
     @apply(edit routes, edit budget, rule, fact)
     proof follows_on(start, before, self)
@@ -309,6 +319,7 @@ fn Flows.add_late_rule(edit self, edit routes: Routes, edit budget: Work, node: 
   claim if succeeds { @follows(old self) and @rules.has(node, rule) }
   claim if succeeds { rule is :flow(_, _) or @facts == old @facts }
 
+  budget.check_room(@size(), :flow)
   @rules.add(node, rule)
   spec start = self
   var cursor = @facts_at.cursor(node)

@@ -42,6 +42,9 @@ pub fn Routes.prepend(edit self, step: Step, rest: Route?) -> Route {
 
 pub fn Routes.size(self) -> Size { @hops.size }
 
+// How many steps it has beyond that size.
+pub fn Routes.count_since(self, size: Size) -> Size { max(@hops.size - size, 0) }
+
 // Drops the routes that were made since it had that size.
 pub fn Routes.truncate(edit self, size: Size) { @hops.truncate(size) }
 

@@ -139,6 +139,7 @@ pub fn Summary.new(effects: [Effect], parameter_count: Size, role_count: Size) -
     })
   }
 
+  kept.shrink_to_fit()
   Summary { effects: kept, loaded_roles: number(loaded_roles) }
 }
 

@@ -11,12 +11,26 @@ import ../bytecode { Function, FunctionId, Instruction, Module, Place, Position 
 import ../well_formed
 import ./drafts { CopyId, Draft, PlannedCall, is_below, is_nested }
 
-type Helper { id: FunctionId, size: u32, may_hand_over: Bool }
+type Helper { id: FunctionId, size: u32, objects: u32, may_hand_over: Bool }
+
+// Takes a copy's share of the allowance, if there's that much left.
+fn Helper.set_aside(self, edit allowance: Work) fails TooComplex {
+  var rest = copy allowance
+  rest.spend(@size * work.steps_set_aside_for_copies)
+  rest.borrow(@size * work.units_set_aside_for_copies, :unit_of_code)
+  rest.keep(@size, :instruction)
+  rest.keep(@size, :register)
+  rest.keep(@objects, :allocation)
+  rest.keep(@objects, :route_step)
+  allowance = rest
+}
 
 pub type Helpers { copy_limit: u32, by_function: List<Helper?> }
   // No helper is larger than the limit, and with a limit of 0 there are none.
   claim every id, found in @by_function {
-    if found is some(helper) { helper.id == id and 0 < helper.size <= @copy_limit }
+    if found is some(helper) {
+      helper.id == id and 0 < helper.objects <= helper.size <= @copy_limit
+    }
   }
 
 pub spec fn Helpers.are_for(self, module: Module) -> Bool {
@@ -35,18 +49,25 @@ pub fn Helpers.consider(edit self, module: Module, id: FunctionId, effects: Summ
   claim @are_for(module)
 
   function = module.functions[id]
-  var size = work.size_of(function), makes_objects = false
-  for instruction in function.code {
+  var size = work.size_of(function), objects = 0
+  for done, instruction in function.code {
+    invariant 0 <= objects <= size - (function.code.size - done)
+
     if size > @copy_limit { return }
-    if instruction is :new(_) | :new_in_frame(_, _, _) { makes_objects = true }
+    if instruction is :new(_) | :new_in_frame(_, _, _) { objects += 1 }
     if @called_by(instruction) is some(helper) {
       size += helper.size
-      makes_objects = true
+      objects += helper.objects
     }
   }
 
-  if makes_objects and size <= @copy_limit {
-    @by_function[id] = Helper { id, size: u32(size), may_hand_over: effects.may_hand_over() }
+  if objects > 0 and size <= @copy_limit {
+    @by_function[id] = Helper {
+      id,
+      size: u32(size),
+      objects: u32(objects),
+      may_hand_over: effects.may_hand_over(),
+    }
   }
 }
 
@@ -84,9 +105,7 @@ pub fn Helpers.plan(
   while pending.pop() is some((call, helper)) {
     if call.outer is none {
       if skipped.has(call.place.position) { continue }
-      allowance.spend(helper.size * work.steps_set_aside_for_copies) catch TooComplex(_) {
-        continue
-      }
+      helper.set_aside(edit allowance) catch TooComplex(_) { continue }
     }
 
     @add_calls(edit pending, module, helper.id, number(planned.size))

@@ -51,6 +51,7 @@ pub fn rewrite(
 
   // Splitting moves instructions, so until the frame is laid out, an offset is a finding's index.
   var storage = mark_confined(edit function, findings)
+  borrowed = budget.borrowed
   for round in 0..split_limits.depth {
     invariant well_formed.is_in_range(module, function)
       and (round > 0 or numbered.fits(module, function))
@@ -62,6 +63,7 @@ pub fn rewrite(
     splits = if round == 0 {
       splitting.split_objects(module, edit function, numbered, split_limits.width, edit budget)
     } else {
+      budget.give_back_to(borrowed)
       renumbered = Values(module, function, edit budget)
       splitting.split_objects(module, edit function, renumbered, split_limits.width, edit budget)
     }

@@ -131,11 +131,14 @@ fn add_field_registers(
   first = number(function.registers.size)
   for field in module.classes[function.class_of(object)].fields {
     budget.spend(1)
+    budget.borrow(1, :field_register)
     register = number(function.registers.size)
     function.registers.push(field.holds)
     if function.register_names.get(object) is some(name) and not name.is_empty() {
       budget.spend(max(name.size + field.name.size - work.free_name_bytes, 0))
       field_name = "{name}_{field.name}%{register}"
+      budget.keep(max(Int(register) + 1 - function.register_names.size, 0), :register_name)
+      budget.keep(field_name.size.round_up(16), :byte)
       function.register_names.grow_to(Int(register) + 1, "")
       function.register_names[register] = field_name
     }

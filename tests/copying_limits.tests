@@ -172,6 +172,15 @@ test "copying puts no object back on the heap, and gets no function given up" (
   }
 }
 
+test "nor does it if the pass starts again" (seed: u32, calls: Calls, classes: Classes) {
+  module = blurring_module(seed, calls, classes)
+  for frame_limit in [u32(4), 8] {
+    off = escape.optimize(module, 0, frame_limit: frame_limit, copy_limit: 0)
+    on = escape.optimize(module, 0, frame_limit: frame_limit, copy_limit: 300)
+    expect places_on_heap(off).has_all(places_on_heap(on))
+  }
+}
+
 test "the random modules often have copies, nested ones, and some with objects left on the heap" {
   calls = each(Calls.forward, :small_helpers)
   var copied = 0, nested = 0, kept = 0

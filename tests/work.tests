@@ -129,3 +129,36 @@ test "nor do they keep the routes that they found before they were given up" {
   leak = "class Wide \{ {fields} }; fn leak(w: Wide) \{; var p: Point; {plots}; return; }"
   expect given_up_of_500(leak, "leak(w); w = new Wide") == 500
 }
+
+const many_points = "fn many() -> Point \{; var p: Point; {"p = new Point;".repeat(97)} return p; }"
+
+// How many of main's 100 calls of that are copied. Other functions may make such calls too.
+fn copies_of_many(work_limit: u32?, other_callers: Size) -> Int {
+  calls = "many();".repeat(100)
+  others = List.filled_by(other_callers, i => "fn f{i}() \{; {calls} return; }").join("; ")
+  optimized = escape.optimize(module_with(calls, "{many_points}; {others}"), work_limit: work_limit)
+  left = optimized.module.functions.map(each => each.code.count(line => line is :call(_, _, _)))
+  expect left[2..].all(count => count == left[2])
+  100 - left[0]
+}
+
+// Memory limits a function's copies, whatever the others use, until the limit on work is lifted.
+test copies_of_many {
+  2000, 0  => 6
+  2000, 20 => 6
+  8000, 0  => 100
+  none, 0  => 100
+}
+
+test "a function whose result would take too much memory is given up, until the limit is lifted" {
+  wide = "class Wide \{ {List.filled_by(64, i => "{"f".repeat(40)}{i}: int").join(", ")} }"
+  module = module_with("var w: Wide; {"w = new Wide;".repeat(100)}", wide)
+  expect is_given_up(escape.optimize(module), 0)
+  expect not is_given_up(escape.optimize(module, work_limit: each(some(u32(4000)), none)), 0)
+}
+
+test "the default has room to split wide objects that are each used once" {
+  wide = "class Wide \{ {List.filled_by(64, i => "f{i}: int").join(", ")} }"
+  body = "var w: Wide; top:; {"w = new Wide; w.f0 = n;".repeat(1000)} if n goto top"
+  expect outcomes(escape.optimize(module_with(body, wide))).all(each => each == "registers")
+}
