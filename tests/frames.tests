@@ -158,3 +158,11 @@ test "a Point is only turned away from a frame that ends up too full for it" (
     }
   }
 }
+
+test "with no splitting and no copying, no function gets more registers" (seed: u32, calls: Calls) {
+  module = random_module(seed, calls)
+  optimized = escape.optimize(module, split_depth: 0, copy_limit: 0)
+  for id, function in optimized.module.functions {
+    expect function.registers == module.functions[id].registers
+  }
+}
