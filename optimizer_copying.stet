@@ -109,7 +109,7 @@ fn Optimizer.draft(
       function = module.functions[id]
       numbered = Values(module, function, edit budget)
       skipped =
-        plans.tied_calls(proof_only(module), function, numbered, @examiner.summaries, edit budget)
+        @helpers.tied_calls(proof_only(module), function, numbered, @examiner.summaries, edit budget)
     }
 
     drafted.set_plan(module, id, @helpers.plan(module, id, edit allowance, skipped), edit budget)

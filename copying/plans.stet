@@ -11,7 +11,13 @@ import ../bytecode { Function, FunctionId, Instruction, Module, Place, Position 
 import ../well_formed
 import ./drafts { CopyId, Draft, PlannedCall, is_below, is_nested }
 
-type Helper { id: FunctionId, size: u32, objects: u32, may_hand_over: Bool }
+type Helper {
+  id: FunctionId,
+  size: u32,
+  objects: u32,  // its `new`s, and those of the helper at each of its calls
+  may_hand_over: Bool,
+  is_dead_end: Bool,  // whether it may be copied, and the code after the copy couldn't run
+}
 
 // Takes a copy's share of the allowance, if there's that much left.
 fn Helper.set_aside(self, edit allowance: Work) fails TooComplex {
@@ -62,13 +68,37 @@ pub fn Helpers.consider(edit self, module: Module, id: FunctionId, effects: Summ
   }
 
   if objects > 0 and size <= @copy_limit {
+    may_hand_over = effects.may_hand_over()
     @by_function[id] = Helper {
       id,
       size: u32(size),
       objects: u32(objects),
-      may_hand_over: effects.may_hand_over(),
+      may_hand_over,
+      is_dead_end: may_hand_over and not @can_return(proof_only(module), function),
     }
   }
+}
+
+fn Helpers.can_return(self, module: ProofOnly<Module>, function: Function) -> Bool {
+  proved require @are_for(module) and well_formed.is_in_range(module, function)
+  claim never panics
+
+  var is_reached = List.filled(function.code.size, false), pending: List<Size> = [0]
+  while pending.pop() is some(position) {
+    invariant every due in pending { due < function.code.size }
+
+    instruction = function.code[position]
+    if instruction is :leave(_) { return true }
+    if replace(edit is_reached[position], true) or @is_dead_end(instruction) { continue }
+    if instruction.destination() is some(destination) { pending.push(destination) }
+    if instruction.falls_through() { pending.push(position + 1) }
+  }
+
+  false
+}
+
+inline fn Helpers.is_dead_end(self, instruction: Instruction) -> Bool {
+  @called_by(instruction) is some(helper) and helper.is_dead_end
 }
 
 inline fn Helpers.called_by(self, instruction: Instruction) -> Helper? {
@@ -137,21 +167,25 @@ fn Helpers.add_calls(
 }
 
 // The calls whose copies might change what the function does with its arguments and results. Those
-// are tied together, and so are the values that meet in a load, a store, a join or a call.
-pub fn tied_calls(
+// are tied together, and so are the values that meet in a load, a store, a join or a call. A copy
+// that never returns counts too, since it cuts off whatever the function would do next.
+pub fn Helpers.tied_calls(
+  self,
   module: ProofOnly<Module>,
   function: Function,
   numbered: Values,
   summaries: [Summary],
   edit budget: Work,
 ) -> Set<Position> {
-  proved require numbered.fits(module, function) and summaries.size == module.functions.size
+  proved require @are_for(module) and summaries.size == module.functions.size
+  proved require numbered.fits(module, function)
   claim never panics except [too_large]
 
-  var sets = UnionFind(), calls = List<(Position, Value)>()
+  var sets = UnionFind(), calls = List<(Position, Value)>(), tied = Set<Position>()
   var own = List.filled_by(function.signature.parameters.size, index => values.parameter(index))
   for merge in numbered.merges { tie(edit sets, [merge.source, merge.merged]) }
   for position, instruction in function.code {
+    if @is_dead_end(instruction) { tied.add(number(position)) }
     operands = numbered.operands(position)
     match instruction {
       :load(_, _, _) => tie(edit sets, [operands[0], numbered.results[position]])
@@ -171,8 +205,7 @@ pub fn tied_calls(
     }
   }
 
-  root = sets.find(tie(edit sets, own) else return Set())
-  var tied = Set<Position>()
+  root = sets.find(tie(edit sets, own) else return tied)
   for (position, value) in calls {
     if sets.find(value) == root { tied.add(position) }
   }

@@ -112,6 +112,15 @@ test "a call that's given no object is still tied by what's later stored in its 
     == ["peek+0 registers", "peek+9 registers"]
 }
 
+test "a call that never returns counts as tied, since its copy cuts off the code after it" {
+  relay = "fn relay() -> Point \{; var p: Point, r: Rect; r = new Rect; fill(r); p = new Point; return p; }"
+  fill = "fn fill(r: Rect) \{; var p: Point; p = new Point; r.size = p; top:; goto top; }"
+  call = each("var r: Rect; r = new Rect; fill(r)", "relay()")
+  peek = peek_with("{harmless}; var c: Node; c = a; {blurring}; {call}; c.p = p")
+  copied = copies(escape.optimize(small_module(lending, "{fill}; {relay}; {peek}")))
+  expect copied.filter(each => each.starts_with("peek")) == ["peek+0 registers"]
+}
+
 test "harmless copies stay in any function, even if the pass starts again twice" (
   seed: u32,
   calls: Calls,
