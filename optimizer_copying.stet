@@ -108,8 +108,13 @@ fn Optimizer.draft(
     if skips_tied {
       function = module.functions[id]
       numbered = Values(module, function, edit budget)
-      skipped =
-        @helpers.tied_calls(proof_only(module), function, numbered, @examiner.summaries, edit budget)
+      skipped = @helpers.tied_calls(
+        proof_only(module),
+        function,
+        numbered,
+        @examiner.summaries,
+        edit budget,
+      )
     }
 
     drafted.set_plan(module, id, @helpers.plan(module, id, edit allowance, skipped), edit budget)

@@ -55,33 +55,56 @@ pub fn Summary.may_hand_over(self) -> Bool {
 }
 
 // If a later summary of the function has the same effects, returns each route with the one that it
-// has there. The effects may come in another order, so loaded roles may have other numbers.
+// has there. It may have more loads, since a copy shows those that its helper's summary left out.
 pub fn Summary.match_routes(self, later: Summary) -> List<(Route, Route)>? {
   claim never panics
 
   if later.effects == @effects { return [] }
-  if later.effects.size != @effects.size { return none }
-  var loaded = Map<(Role, Field), Role>(), leaks = Map<Role, Route>()
-  for effect in @effects {
-    if effect is :reaches(holder, field, held) { loaded[(holder, field)] = held }
-    if effect is :leaks(role, some(route)) { leaks[role] = route }
+  (known, latest) = (@by_name(), later.by_name())
+  if latest.any((effect, _) => effect is not :reaches(_, _) and not known.has(effect)) {
+    return none
   }
 
-  // A role is reached before anything else happens to it.
-  known = Set.of(@effects)
-  var numbers = Map<Role, Role>(), pairs = List<(Route, Route)>()
-  for effect in later.effects {
-    [one, other] = effect.roles()
-    (first, second) = (numbers.get(one) else one, numbers.get(other) else other)
-    match effect {
-      :reaches(_, field, held) => numbers[held] = try loaded.get((first, field))
-      :stores(_, field, _) => if not known.has(:stores(first, field, second)) { return none }
-      :returns(_) => if not known.has(:returns(first)) { return none }
-      :leaks(_, route) => pairs.push((try leaks.get(first), try route))
-    }
+  var pairs = List<(Route, Route)>()
+  for effect, route in known {
+    later_route = try latest.get(effect)
+    if route is some(earlier) { pairs.push((earlier, try later_route)) }
   }
 
   pairs
+}
+
+// A loaded role's number depends on the order of the effects, but its parameter and last field
+// don't.
+data RoleName { start: Role, last: Field? = none }
+
+type NamedEffect =
+  | reaches(holder: RoleName, field: Field)
+  | stores(holder: RoleName, field: Field, source: RoleName)
+  | returns(RoleName)
+  | leaks(RoleName)
+
+// Each effect, and its route if it has one.
+fn Summary.by_name(self) -> Map<NamedEffect, Route?> {
+  // A role is reached before anything else happens to it.
+  var names = Map<Role, RoleName>(), named = Map<NamedEffect, Route?>()
+  for effect in @effects {
+    [one, other] = effect.roles()
+    first = names.get(one) else RoleName { start: one }
+    match effect {
+      :reaches(_, field, held) => {
+        named[:reaches(first, field)] = none
+        names[held] = RoleName { start: first.start, last: field }
+      }
+      :stores(_, field, _) => {
+        named[:stores(first, field, names.get(other) else RoleName { start: other })] = none
+      }
+      :returns(_) => named[:returns(first)] = none
+      :leaks(_, route) => named[:leaks(first)] = route
+    }
+  }
+
+  named
 }
 
 // Whether the function may keep whatever it's given, and may return anything on the heap.

@@ -10,7 +10,7 @@ fn loading(first: Field, second: Field, rest: [Effect]) -> Summary {
 test "routes are matched by what they let out, whatever its number" {
   earlier = loading(origin, size, [:leaks(2, 10), :leaks(3, 11), :returns(2)])
   later = loading(size, origin, [:returns(3), :leaks(2, 20), :leaks(3, 21)])
-  expect earlier.match_routes(later) == [(11, 20), (10, 21)]
+  expect earlier.match_routes(later) == [(10, 21), (11, 20)]
 }
 
 test "the same numbers don't match if they stand for other objects" {

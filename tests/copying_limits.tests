@@ -121,6 +121,16 @@ test "a call that never returns counts as tied, since its copy cuts off the code
   expect copied.filter(each => each.starts_with("peek")) == ["peek+0 registers"]
 }
 
+test "a copy that only reads further into an argument changes nothing for the caller" {
+  second =
+    "fn second(a: Node) -> Point \{; var p: Point; a = a.next; p = a.p; p = new Point; return p; }"
+  peek = peek_with("{harmless}; second(a); p = a.p; @kept = p")
+  body = "var c: Node; a = new Node; c = new Node; p = new Point; a.next = c; c.p = p; peek(a)"
+  optimized = escape.optimize(small_module(body, "{second}; {peek}"))
+  expect copies(optimized) == ["peek+0 registers", "peek+2 registers"]
+  expect outcomes(optimized).last() == "frame 4"
+}
+
 test "harmless copies stay in any function, even if the pass starts again twice" (
   seed: u32,
   calls: Calls,
