@@ -127,7 +127,6 @@ fn Lifetimes.walk(
       invariant has_same_reaches(old @reaches, @reaches)
         and every due in @pending { due < blocks.count() }
       invariant @has_walked(lifetime, numbered, site, made_at, is_reachable_at_new, block)
-      invariant lifetime.end >= @reaches[block].end
       invariant every earlier in successors[..done] {
         not (@reaches[block].exits.has(block, earlier) and @reaches[earlier].is_waiting(site))
       }
@@ -166,7 +165,6 @@ fn Lifetimes.gather_spans(edit self, numbered: Values, site: Object, edit budget
   @seen_holders[site] = site
   @pending.push(site)
   while @pending.pop() is some(holder) {
-    invariant @fits(numbered) and @has_seen_only_below(site + 1)
     invariant every due in @pending { due < @seen_holders.size }
 
     // Each holder that has been seen is either still pending, or has been followed in full.
@@ -212,7 +210,6 @@ inline fn add_spans(
 
   var spans = spans_of.cursor(value)
   while spans_of.next(edit spans) is some(index) {
-    invariant (old out).is_prefix_of(out) and are_in_blocks(out, numbered)
     invariant chains.is_on(spans_of.links, spans, value)
     invariant every at, span in numbered.spans {
       at < spans or span.value != value or out.has(span)

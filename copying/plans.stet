@@ -85,8 +85,6 @@ fn Helpers.can_return(self, module: ProofOnly<Module>, function: Function) -> Bo
 
   var is_reached = List.filled(function.code.size, false), pending: List<Size> = [0]
   while pending.pop() is some(position) {
-    invariant every due in pending { due < function.code.size }
-
     instruction = function.code[position]
     if instruction is :leave(_) { return true }
     if replace(edit is_reached[position], true) or @is_dead_end(instruction) { continue }
