@@ -105,7 +105,7 @@ fn Lifetimes.walk(
 ) -> Lifetime? {
   proved require @fits(numbered) and made_at < numbered.results.size and @pending.is_empty()
   proved require every reach in @reaches { reach.site != site or not reach.is_entered }
-  claim never panics except [too_large]
+  claim never panics
   claim @pending.is_empty() and has_same_reaches(old @reaches, @reaches)
   claim if result is some(lifetime) {
     @has_walked(lifetime, numbered, site, made_at, is_reachable_at_new, -1)
@@ -113,7 +113,7 @@ fn Lifetimes.walk(
 
   blocks = numbered.blocks
   home = blocks.block_at[made_at]
-  var lifetime = Lifetime { start: made_at, end: number(Int(made_at) + 1) }
+  var lifetime = Lifetime { start: made_at, end: made_at + 1 }
   @pending.push(home)
   while @pending.pop() is some(block) {
     invariant has_same_reaches(old @reaches, @reaches)
