@@ -34,7 +34,7 @@ None.
 - A call stays a call where its copy would cost another object its place, as by blurring what the
   function's callers know of it, or giving them more work than they're allowed.
 - What a function "does with its arguments and results" is what it stores, returns and lets out. A
-  copy that only reads more of them, or changes the route by which one gets out, doesn't change that.
+  copy that only reads more of them, or changes the route by which one gets out, changes nothing.
 - A copy uses no fuel, so an optimized module may get further on the same fuel.
 - Passing an object to a copy, or returning it from one, is a move, so it has no step in a route.
 - A copy's registers come after the caller's own, and have no names.
