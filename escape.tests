@@ -14,13 +14,13 @@ fn fates(body: Str) -> Text {
 test fates {
   "p = new Point; p.x = n; n = p.y"                       => "local"
   "q = new Point"                                         => "returned 1"
-  "p = new Point; @cursor = p; plot(p)"                   => "stored_in_global 1"
-  "p = new Point; plot(p)"                                => "passed_to_unknown 1"
+  "p = new Point; @kept = p; show(p)"                     => "stored_in_global 1"
+  "p = new Point; show(p)"                                => "passed_to_unknown 1"
 
   // A register that's reused doesn't mix its objects up, and code that can't run does nothing.
-  "p = new Point; p.x = n; p = new Point; plot(p)"        => "local | passed_to_unknown 3"
-  "p = new Point; if n goto end; p = new Point; plot(p); end:; n = p.x" => "local | passed_to_unknown 3"
-  "p = new Point; goto end; plot(p); end:"                => "local"
+  "p = new Point; p.x = n; p = new Point; show(p)"        => "local | passed_to_unknown 3"
+  "p = new Point; if n goto end; p = new Point; show(p); end:; n = p.x" => "local | passed_to_unknown 3"
+  "p = new Point; goto end; show(p); end:"                => "local"
 
   // Through fields.
   "r = new Rect; p = new Point; r.origin = p; q = r.origin" => "local | stored 2, loaded 3, returned 4"
@@ -29,7 +29,7 @@ test fates {
   "r = @selection; p = new Point; r.size = p"             => "stored_on_heap 2"
   "r = fetch(); p = new Point; r.size = p"                => "stored_on_heap 2"
   "p = new Point; given.size = p"                         => "stored_in_callers_object 1"
-  "r = new Rect; p = @cursor; r.size = p"                 => "local"
+  "r = new Rect; p = @kept; r.size = p"                   => "local"
   "a = new Node; b = new Node; a.next = b; b.next = a"    => "local | local"
 }
 
@@ -88,9 +88,9 @@ test "an object that the input has in a frame is judged like any other" {
 }
 
 test "a mark in the input goes with the old frame" {
-  marked = module_with("frame 2; p = new Point at 0 uncleared; p.x = n; p.y = n; @cursor = p")
+  marked = module_with("frame 2; p = new Point at 0 uncleared; p.x = n; p.y = n; @kept = p")
   expect optimize(marked, work_limit: each(u32(0), 2000)).module
-    == module_with("p = new Point; p.x = n; p.y = n; @cursor = p")
+    == module_with("p = new Point; p.x = n; p.y = n; @kept = p")
 
   unfilled = module_with("frame 9; a = new Node at 7 uncleared; a.next = a")
   expect optimize(unfilled).module == module_with("frame 2; a = new Node at 0; a.next = a")
@@ -111,7 +111,7 @@ test "a field can hold more objects than are searched in place" {
 test "many objects in two fields all escape through either" {
   count = each(9, 200, 5000)
   stores = "p = new Point; r.origin = p; r.size = p;".repeat(count)
-  body = "r = new Rect; {stores} p = r.{each("origin", "size")}; @cursor = p"
+  body = "r = new Rect; {stores} p = r.{each("origin", "size")}; @kept = p"
   expect optimize(module_with(body)).allocations.count(made => made.storage == :heap) == count
 }
 

@@ -1,3 +1,6 @@
+// The module that most tests start from, and ways to read what became of it. In all of the code
+// here, and in the code that's passed in, a semicolon stands for a new line.
+
 import ./assembly
 import ./bytecode { Extern, Module }
 import ./escape { Optimized }
@@ -7,71 +10,55 @@ const declarations = `
   class Point { x: int, y: int }
   class Rect { origin: Point, size: Point }
   class Node { value: int, next: Node }
-  global cursor: Point
+  global kept: Point
   global selection: Rect
-  extern plot(Point)
+  extern show(Point)
   extern draw(Rect)
   extern fetch() -> Rect
-
+  extern plot(int, int)
   `
 
-// A module whose first function has the given body. Semicolons separate lines, there and in the
-// functions that follow it.
-pub fn module_with(body: Str, more: Str = "") -> Module {
-  locals = "var p: Point, q: Point, r: Rect, s: Rect, a: Node, b: Node, m: int"
-  text = "fn main(n: int, given: Rect) -> Point \{; {locals}; {body}; return q; }; {more}"
-  assembly.parse(declarations + text.replace(";", "\n")) catch e { panic("{e}") }
+// A module with those declarations, and then these.
+pub fn module_of(more: Str) -> Module {
+  assembly.parse("{declarations}; {more}".replace(";", "\n")) catch e { panic("{e}") }
 }
 
+// For tests of how objects escape. Main comes first, is lent a Rect, and returns `q`.
+pub fn module_with(body: Str, more: Str = "") -> Module {
+  locals = "var p: Point, q: Point, r: Rect, s: Rect, a: Node, b: Node, m: int"
+  module_of("fn main(n: int, given: Rect) -> Point \{; {locals}; {body}; return q; }; {more}")
+}
+
+pub const reader = "fn read(p: Point) -> int \{; var x: int; x = p.x; return x; }"
+
 const drawing_helpers = `
-  class Point { x: int, y: int }
-  class Rect { origin: Point, size: Point }
-  global kept: Point
-  extern plot(int, int)
-  fn read(p: Point) -> int {; var x: int; x = p.x; return x; }
   fn point(x: int, y: int) -> Point {; var p: Point; p = new Point; p.x = x; p.y = y; return p; }
   fn add(a: Point, b: Point) -> Point {; var x: int, y: int, t: int, p: Point
     x = a.x; t = b.x; x = x + t; y = a.y; t = b.y; y = y + t; p = point(x, y); return p; }
   fn rect(o: Point, s: Point) -> Rect {; var r: Rect; r = new Rect; r.origin = o; r.size = s; return r; }
   fn corner(r: Rect) -> Point {; var o: Point, s: Point; o = r.origin; s = r.size; o = add(o, s); return o; }
-
   `
 
-// A module with those five functions, and then these. Semicolons separate lines.
-pub fn drawing_with(more: Str) -> Module {
-  assembly.parse((drawing_helpers + more).replace(";", "\n")) catch e { panic("{e}") }
+// For tests that copy helpers or run the code. It has `read`, those four helpers, the others, and
+// last a main that returns `x`. So its first two allocations are the `new`s of `point` and `rect`.
+pub fn drawing_with(body: Str, others: Str = "") -> Module {
+  locals = "var p: Point, q: Point, r: Rect, x: int, y: int"
+  main = "fn main(n: int) -> int \{; {locals}; {body}; return x; }"
+  module_of("{reader}; {drawing_helpers}; {others}; {main}")
 }
 
-const small_helpers = `
-  class Point { x: int, y: int }
-  class Rect { origin: Point, size: Point }
-  class Node { next: Node, p: Point }
-  class Box { node: Node }
-  global kept: Point
-  extern plot(int)
-  fn point(n: int) -> Point {; var p: Point; p = new Point; p.x = n; return p; }
-  fn boxed(a: Node) -> Box {; var b: Box; b = new Box; b.node = a; return b; }
-  fn read(p: Point) -> int {; var x: int; x = p.x; return x; }
-  fn width(r: Rect) -> int {; var p: Point, x: int; p = r.origin; x = p.x; return x; }
+pub data Run { value: Int = 0, plotted: List<(Int, Int)> = [], heap_objects: Int = 0 }
 
-  `
-
-// A module with those four functions, then the others, and then a main with the given body.
-pub fn small_module(body: Str, others: Str = "") -> Module {
-  locals = "var p: Point, q: Point, t: Point, r: Rect, s: Rect, a: Node, x: int, one: int"
-  text = "{small_helpers}{others}; fn main(n: int) \{; {locals}; {body}; return; }"
-  assembly.parse(text.replace(";", "\n")) catch e { panic("{e}") }
-}
-
-// What a run of such a module plots, and how many objects it makes on the heap.
-pub fn plots_and_heap_objects(module: Module, n: Int) -> (List<Int>, Int) {
-  var running = Machine(module), plotted = List<Int>()
-  _ = running.call(u32(module.functions.size - 1), [n], 100_000, (_, arguments, _) => {
-    plotted.extend(arguments)
+// Runs a drawing, whose only unknown code is `plot`.
+pub fn run_main(module: Module, n: Int = 1) -> Run {
+  var running = Machine(module), plotted = List<(Int, Int)>()
+  main = module.find_function("main") else panic("each drawing has a main")
+  value = running.call(main, [n], 100_000, (_, arguments, _) => {
+    plotted.push((arguments[0], arguments[1]))
     0
   })
 
-  (plotted, running.heap_allocations)
+  Run { value, plotted, heap_objects: running.heap_allocations }
 }
 
 // For each `new` of a copy, its outermost call and its storage.

@@ -6,7 +6,7 @@ import ../verifier
 
 const library = `
   fn pick(n: int) -> Point {; var p: Point; top:; if n goto made; return p; made:; p = new Point; if n goto top; return p; }
-  fn framed() -> Point {; frame 2; var p: Point; p = new Point at 0; plot(p); return p; }
+  fn framed() -> Point {; frame 2; var p: Point; p = new Point at 0; show(p); return p; }
   fn twice() {; framed(); framed(); return; }
   `
 
@@ -37,7 +37,7 @@ test "a jump to a call sets the copy's registers again, and a jump to the helper
 
 test "only the planned calls are copied" {
   expect written("twice(); twice()", [call(0, 1), call(3, 1, 0)])
-    == "twice(); framed(); %9 = null; %9 = new Point; plot(%9); %9 = %9"
+    == "twice(); framed(); %9 = null; %9 = new Point; show(%9); %9 = %9"
 }
 
 test "each instruction has its original place and its copy" {
@@ -54,7 +54,7 @@ test "arguments that no call uses may be anything" {
 }
 
 test "a route through a draft names the original instructions" {
-  module = module_with("p = pick(n); plot(p)", library)
+  module = module_with("p = pick(n); show(p)", library)
   var budget = Work.unlimited(), drafted = Drafts(), examiner = confinement.start(module).0
   drafted.set_plan(module, 0, [call(0, 0)], edit budget)
   numbered = Values(module, drafted.function(module, 0), edit budget)

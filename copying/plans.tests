@@ -17,7 +17,7 @@ fn examined(module: Module, copy_limit: u32) -> (Helpers, Examiner) {
 
 // Those of read, point, add, rect and corner.
 fn sizes(copy_limit: u32) -> List<u32?> {
-  examined(drawing_with(""), copy_limit).0.by_function.map(helper => helper?.size)
+  examined(drawing_with(""), copy_limit).0.by_function[..5].map(helper => helper?.size)
 }
 
 test sizes {
@@ -36,18 +36,18 @@ fn describe(module: Module, plan: [PlannedCall]) -> Text {
     .join(", ")
 }
 
-const caller = "fn main(r: Rect, n: int) \{; var p: Point; p = corner(r); @kept = p; corner(r); point(n, n); return; }"
+const caller = "fn caller(r: Rect, n: int) \{; var p: Point; p = corner(r); @kept = p; corner(r); point(n, n); return; }"
 
 test "a call that the allowance has no room for leaves it to later ones" {
-  module = drawing_with(caller)
+  module = drawing_with("", caller)
   var allowance = Work(module, [5], u32(4 * work.steps_set_aside_for_copies))
   expect work.size_of(module.functions[5]) == 12
   expect describe(module, examined(module, 100).0.plan(module, 5, edit allowance))
-    == "main+0, corner+2 in 0, add+6 in 1, main+3"
+    == "caller+0, corner+2 in 0, add+6 in 1, caller+3"
 }
 
 test "the copies whose objects escape anyway are dropped" {
-  module = drawing_with(caller)
+  module = drawing_with("", caller)
   (found, earlier) = examined(module, 100)
   var examiner = earlier, drafted = Drafts(), budget = Work.unlimited()
   plan = found.plan(module, 5, edit budget)
@@ -57,5 +57,5 @@ test "the copies whose objects escape anyway are dropped" {
   (_, traced) = examiner.examine(module, drafted, 5, numbered, Set(), edit budget)
   needless = needless_copies(module, draft, numbered, traced, edit budget)
   expect describe(module, without(plan, Set.of(needless)))
-    == "main+2, corner+2 in 0, add+6 in 1, main+3"
+    == "caller+2, corner+2 in 0, add+6 in 1, caller+3"
 }

@@ -7,15 +7,15 @@ const library = `
   fn size_of(r: Rect) -> Point {; var p: Point; p = r.size; return p; }
   fn resize(r: Rect, p: Point) {; r.size = p; return; }
   fn select(r: Rect) {; @selection = r; return; }
-  fn plot_size(r: Rect) {; var p: Point; p = size_of(r); plot(p); return; }
+  fn show_size(r: Rect) {; var p: Point; p = size_of(r); show(p); return; }
   fn wrap(p: Point) -> Rect {; var r: Rect; r = new Rect; r.size = p; return r; }
   fn measure(p: Point) {; var r: Rect; r = new Rect; r.size = p; width(r); return; }
   fn reset(a: Node) {; var b: Node; b = new Node; a.next = b; return; }
-  fn relay(to: Rect, other: Rect, p: Point) {; to.size = p; p = other.size; plot(p); return; }
-  fn keep_first(r: Rect, s: Rect) {; var p: Point, x: int; p = r.size; @cursor = p; p = s.size; x = p.x; return; }
+  fn relay(to: Rect, other: Rect, p: Point) {; to.size = p; p = other.size; show(p); return; }
+  fn keep_first(r: Rect, s: Rect) {; var p: Point, x: int; p = r.size; @kept = p; p = s.size; x = p.x; return; }
   fn keep_second(r: Rect, s: Rect) {; keep_first(s, r); return; }
   fn last(a: Node) -> Node {; var b: Node; b = a.next; if b goto on; return a; on:; b = last(b); return b; }
-  fn ping(p: Point, q: Point, n: int) {; if n goto on; plot(p); return; on:; pong(p, q, n); return; }
+  fn ping(p: Point, q: Point, n: int) {; if n goto on; show(p); return; on:; pong(p, q, n); return; }
   fn pong(p: Point, q: Point, n: int) {; ping(q, p, n); return; }
   `
 
@@ -46,8 +46,8 @@ test "objects that a function only looks at go in the caller's frame" {
 }
 
 test "a function can let one field out without the others" {
-  expect fates_of_rect("plot_size(r)")
-    == "frame | frame | stored in main, passed in main, handed_back in plot_size, passed_to_unknown in plot_size"
+  expect fates_of_rect("show_size(r)")
+    == "frame | frame | stored in main, passed in main, handed_back in show_size, passed_to_unknown in show_size"
 }
 
 test "a function can let out a field of one argument without the same field of another" {
@@ -93,10 +93,10 @@ test "recursion is followed to its end" {
 }
 
 test "an effect is found however many times a recursion has to go round" {
-  // Each call moves the arguments along by one, and plots the first. The last one stays in place.
+  // Each call moves the arguments along by one, and shows the first. The last one stays in place.
   rotate = `
     fn rotate(a: Point, b: Point, c: Point, d: Point, e: Point, f: Point) {
-      plot(a)
+      show(a)
       rotate(b, c, d, e, a, f)
       return
     }
@@ -108,10 +108,10 @@ test "an effect is found however many times a recursion has to go round" {
 }
 
 test "so is one that goes round several functions, whichever order they're declared in" {
-  // Only `one` plots and moves the arguments along, so the ring is gone round once for each of
+  // Only `one` shows and moves the arguments along, so the ring is gone round once for each of
   // them.
   points = "(a: Point, b: Point, c: Point, d: Point, e: Point, f: Point)"
-  one = "fn one{points} \{; plot(a); two(b, c, d, e, a, f); return; }"
+  one = "fn one{points} \{; show(a); two(b, c, d, e, a, f); return; }"
   two = "fn two{points} \{; three(a, b, c, d, e, f); return; }"
   three = "fn three{points} \{; one(a, b, c, d, e, f); return; }"
   for ring in [[one, two, three], [three, two, one], [two, one, three]] {
@@ -136,7 +136,7 @@ test "a field of the fourth argument escapes without the same field of the third
       p = a.p
       m = p.x
       p = b.p
-      @cursor = p
+      @kept = p
       return
     }
     `
@@ -155,7 +155,7 @@ test "whichever argument has its field let out, no other argument does" {
   names = List.filled_by(count, index => "r{index}")
   typed = names.map(name => "{name}: Rect").join(", ")
   reads = names.map(name => "p = {name}.size").join("; ")
-  keep = "fn keep({typed}) \{; var p: Point; {reads}; p = r{chosen}.size; plot(p); return; }"
+  keep = "fn keep({typed}) \{; var p: Point; {reads}; p = r{chosen}.size; show(p); return; }"
   made = names.map(name => "{name} = new Rect; p = new Point; {name}.size = p").join("; ")
   optimized = escape.optimize(module_with("var {typed}; {made}; keep({names.join(", ")})", keep))
   kept = optimized.allocations.filter(allocation => allocation.storage == :heap)

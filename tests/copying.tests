@@ -1,28 +1,7 @@
 // Which calls are replaced by copies of their helpers, and what becomes of the copies' objects.
 
-import ../bytecode { Module }
 import ../escape { Optimized }
-import ../helpers { drawing_with, outcomes }
-import ../machine { Machine }
-
-pub data Run { value: Int = 0, plotted: List<(Int, Int)> = [], heap_objects: Int = 0 }
-
-pub fn run_main(module: Module, n: Int = 1) -> Run {
-  var running = Machine(module), plotted = List<(Int, Int)>()
-  main = module.find_function("main") else panic("each module has a main")
-  value = running.call(main, [n], 100_000, (_, arguments, _) => {
-    plotted.push((arguments[0], arguments[1]))
-    0
-  })
-
-  Run { value, plotted, heap_objects: running.heap_allocations }
-}
-
-// Main comes last, after any other functions.
-pub fn main_with(body: Str, others: Str = "") -> Module {
-  locals = "var p: Point, q: Point, r: Rect, x: int, y: int"
-  drawing_with("{others}; fn main(n: int) -> int \{; {locals}; {body}; return x; }")
-}
+import ../helpers { Run, drawing_with, outcomes, run_main }
 
 // The module's functions that one of them still calls.
 pub fn calls_in(optimized: Optimized, name: Str = "main") -> Text {
@@ -39,19 +18,18 @@ pub fn calls_in(optimized: Optimized, name: Str = "main") -> Text {
 pub fn fates(optimized: Optimized) -> Text { outcomes(optimized)[2..].join(" | ") }
 
 const staircase = `
-  fn main(n: int) {; var at: Point, step: Point, r: Rect, c: Point, one: int, x: int, y: int
-    one = 1; at = point(one, one); step = point(one, one)
+  var at: Point, step: Point, c: Point, one: int
+  one = 1; at = point(one, one); step = point(one, one)
   top:
-    r = rect(at, step); c = corner(r); x = c.x; y = c.y; plot(x, y)
-    at = add(at, step); n = n - one; if n goto top; return
-  }
+  r = rect(at, step); c = corner(r); x = c.x; y = c.y; plot(x, y)
+  at = add(at, step); n = n - one; if n goto top
   `
 
 test "drawing code that gets its objects from helpers makes none on the heap" {
   optimized = escape.optimize(drawing_with(staircase))
   plotted = List.filled_by(1000, i => (i + 2, i + 2))
-  expect run_main(optimized.original, 1000) == Run { plotted, heap_objects: 3002 }
-  expect run_main(optimized.module, 1000) == Run { plotted }
+  expect run_main(optimized.original, 1000) == Run { value: 1001, plotted, heap_objects: 3002 }
+  expect run_main(optimized.module, 1000) == Run { value: 1001, plotted }
   expect optimized.module.functions[..5] == optimized.original.functions[..5]
   expect optimized.allocations.map(allocation => optimized.explain(allocation)) == [
     "point+0 `p = new Point`: stays on the heap\n    point+3 `return p`: it's returned",
@@ -85,7 +63,8 @@ test "nothing is copied with a work limit of 0" {
 }
 
 test "each call is judged separately" {
-  optimized = escape.optimize(main_with("p = point(n, n); q = point(n, n); @kept = q; x = p == q"))
+  optimized =
+    escape.optimize(drawing_with("p = point(n, n); q = point(n, n); @kept = q; x = p == q"))
   expect run_main(optimized.module) == Run { value: 0, heap_objects: 1 }
   expect calls_in(optimized) == "point" and fates(optimized) == "registers"
   expect optimized.copied_at(optimized.allocations[2]).map(call => call.position) == [0]
@@ -94,7 +73,7 @@ test "each call is judged separately" {
 pub const init = "fn init(r: Rect) \{; var p: Point; p = new Point; r.origin = p; p = new Point; r.size = p; return; }"
 
 test "a copy's route goes on past its store into the caller's object" {
-  optimized = escape.optimize(main_with("r = new Rect; init(r); p = r.size; @kept = p", init))
+  optimized = escape.optimize(drawing_with("r = new Rect; init(r); p = r.size; @kept = p", init))
   expect outcomes(optimized)[4..]
     == ["registers", "registers", "stored init+3, loaded main+2, stored_in_global main+3"]
   expect optimized.explain(optimized.allocations[6])
@@ -104,12 +83,12 @@ test "a copy's route goes on past its store into the caller's object" {
 test "a copy's registers start afresh each time, and aren't the caller's" {
   bump = "fn bump(n: int) -> Point \{; var k: int, p: Point; k = k + n; n = n + k; p = new Point; p.x = n; return p; }"
   body = "var one: int; one = 1; y = 2; n = 5; top:; p = bump(n); x = p.x; plot(x, n); y = y - one; if y goto top"
-  expect run_main(escape.optimize(main_with(body, bump)).module)
+  expect run_main(escape.optimize(drawing_with(body, bump)).module)
     == Run { value: 10, plotted: [(10, 5), (10, 5)] }
 }
 
 test "a copy whose result is dropped still faults" {
-  optimized = escape.optimize(main_with("add(p, q)"))
+  optimized = escape.optimize(drawing_with("add(p, q)"))
   expect calls_in(optimized) == ""
   expect run_main(optimized.module) fails :null_reference
 }
@@ -124,7 +103,7 @@ pub const library = `
   `
 
 fn calls_left(body: Str) -> Text {
-  calls_in(escape.optimize(main_with(body, "{library}; {init}")))
+  calls_in(escape.optimize(drawing_with(body, "{library}; {init}")))
 }
 
 test calls_left {
@@ -146,13 +125,13 @@ test calls_left {
 }
 
 test "a recursive function gets copies too" {
-  expect calls_in(escape.optimize(main_with("", library)), "spiral") == "spiral"
+  expect calls_in(escape.optimize(drawing_with("", library)), "spiral") == "spiral"
 }
 
 test "what a helper keeps off the heap stays off it in a copy" {
   measured =
     "fn measured() -> Point \{; var p: Point; p = new Point; read(p); p = new Point; return p; }"
-  expect fates(escape.optimize(main_with("top:; p = measured(); if x goto top", measured)))
+  expect fates(escape.optimize(drawing_with("top:; p = measured(); if x goto top", measured)))
     == "frame 0 | returned measured+3 | frame 0 | registers"
 }
 
@@ -160,7 +139,7 @@ test "objects that only a copy's object held leave the heap in the caller's call
   through = each("width", "relay")
   relay = "fn relay(o: Point, s: Point) -> int \{; var x: int; x = width(o, s); return x; }"
   body = "p = new Point; q = new Point; x = {through}(p, q)"
-  optimized = escape.optimize(main_with(body, "{library}; {relay}"))
+  optimized = escape.optimize(drawing_with(body, "{library}; {relay}"))
   expect calls_in(optimized) == through and fates(optimized).ends_with("frame 0 | frame 2")
   expect optimized.module.functions.last()?.frame_words == 4
   expect optimized.explain(optimized.allocations[2])
@@ -169,6 +148,6 @@ test "objects that only a copy's object held leave the heap in the caller's call
 
 test "a caller's route goes on past a copy in the function that it calls" {
   keep = "fn keep(p: Point) \{; var r: Rect; r = rect(p, p); p = r.size; @kept = p; return; }"
-  expect fates(escape.optimize(main_with("p = new Point; keep(p)", keep)))
+  expect fates(escape.optimize(drawing_with("p = new Point; keep(p)", keep)))
     == "registers | passed main+1, stored rect+2, loaded keep+1, stored_in_global keep+2"
 }

@@ -2,12 +2,13 @@
 
 import ../bytecode { Place }
 import ../escape
-import ../helpers { copies, given_up, outcomes, plots_and_heap_objects, small_module }
-import ./copying { calls_in, fates, init, library, main_with }
+import ../helpers { copies, drawing_with, given_up, outcomes, run_main }
+import ./blurring { blurs, lending_to, link_function, links, middle, peek }
+import ./copying { calls_in, fates, init, library }
 import ./generator { Calls, Classes, blurring_module, random_module }
 
 test "a function's own objects get their room before its copies' do" {
-  module = main_with("p = point(n, n); q = new Point; x = read(q); x = read(p)")
+  module = drawing_with("p = point(n, n); q = new Point; x = read(q); x = read(p)")
   expect fates(escape.optimize(module, frame_limit: 4)) == "frame 0 | frame 2"
   optimized = escape.optimize(module, frame_limit: 2)
   expect fates(optimized) == "frame 0" and calls_in(optimized) == "point read read"
@@ -19,7 +20,7 @@ fn copied_calls(optimized: escape.Optimized) -> List<u32> {
 
 // The positions of the calls that are copied, with room for two Points.
 fn copied_in_4_words(body: Str) -> List<u32> {
-  copied_calls(escape.optimize(main_with("var t: Point; {body}"), frame_limit: 4))
+  copied_calls(escape.optimize(drawing_with("var t: Point; {body}"), frame_limit: 4))
 }
 
 test copied_in_4_words {
@@ -30,64 +31,46 @@ test copied_in_4_words {
 
 test "a copy that doesn't fit leaves the earlier ones that do" {
   count = each(1, 1000)
-  crowd = "p = point(n); q = new Point; t = new Point; read(p); read(q); read(t)"
-  module = small_module("p = point(n); read(p);".repeat(count) + crowd)
+  crowd = "var t: Point; p = point(n, n); q = new Point; t = new Point; read(p); read(q); read(t)"
+  module = drawing_with("p = point(n, n); read(p);".repeat(count) + crowd)
   optimized = escape.optimize(module, frame_limit: 4)
   expect copies(optimized) == List.filled_by(count, i => "main+{2 * i} frame")
   expect outcomes(optimized).last_items(2) == ["frame 0", "frame 2"]
   expect optimized.module.functions.last()?.frame_words == 4
-  expect plots_and_heap_objects(optimized.module, 1).1 == 1
+  expect run_main(optimized.module).heap_objects == 1
 }
 
 test "a call stays a call if its helper's own frame objects would have no room" {
   measured =
     "fn measured() -> Point \{; var p: Point; p = new Point; read(p); p = new Point; return p; }"
-  module = main_with("q = new Point; p = measured(); read(q); point(n, n)", measured)
+  module = drawing_with("q = new Point; p = measured(); read(q); point(n, n)", measured)
   expect calls_in(escape.optimize(module, frame_limit: 2)) == "measured read"
 }
 
 test "a copy can save an object from needing room at all" {
-  module = main_with("r = new Rect; init(r)", init)
+  module = drawing_with("r = new Rect; init(r)", init)
   expect fates(escape.optimize(module, frame_limit: 0))
     .ends_with("registers | registers | registers")
 }
 
-// With boxed copied, the summary of peek can't tell a.p from a.next.p, which it lets out.
-const blurred = `
-  class Node { next: Node, p: Point }
-  class Box { node: Node }
-  fn boxed(a: Node) -> Box {; var b: Box; b = new Box; b.node = a; return b; }
-  fn peek(a: Node) {; var b: Box, p: Point
-    p = a.p; a = a.next; b = boxed(a); a = b.node; p = a.p; @kept = p; return; }
-  `
-
-const peeks = "var a: Node; a = new Node; p = new Point; a.p = p; peek(a)"
-
 test "a copy isn't kept if it would put an object of the caller's caller on the heap" {
-  optimized = escape.optimize(main_with("{peeks}; point(n, n)", "{library}; {blurred}"))
+  body = "{lending_to("peek")}; point(n, n)"
+  optimized = escape.optimize(drawing_with(body, "{library}; {links}; {peek}"))
   expect fates(optimized).ends_with("frame 0 | frame 2 | registers")
   expect calls_in(optimized, "peek") == "boxed" and calls_in(optimized, "width") == ""
 }
 
 test "nor is one that's only made once that one has gone" {
-  blurs = "p = c.p; c = c.next; b = boxed(c); c = b.node; p = c.p; @kept = p"
-  middle = "fn middle(c: Node) \{; var b: Box, p: Point; {peeks}; {blurs}; return; }"
-  body = "{peeks.replace("peek", "middle")}; point(n, n)"
-  optimized = escape.optimize(main_with(body, "{blurred}; {middle}"))
+  body = "{lending_to("middle")}; point(n, n)"
+  optimized = escape.optimize(drawing_with(body, "{links}; {peek}; {middle}"))
   expect fates(optimized).ends_with("frame 0 | frame 2 | frame 0 | frame 2 | registers")
 }
 
-const blurring = "var b: Box; p = a.p; a = a.next; b = boxed(a); a = b.node; p = a.p; @kept = p"
-const lending = "a = new Node; p = new Point; a.p = p; peek(a)"
-const harmless = "p = point(n); n = p.x"
+const harmless = "p = point(n, n); n = p.x"
 const keep = "fn keep(q: Point, n: int) -> int \{; var p: Point; {harmless}; @kept = q; return n; }"
 
-fn peek_with(body: Str) -> Text {
-  "fn peek(a: Node) \{; var p: Point, n: int; {body}; return; }"
-}
-
 test "a copy that has to go doesn't take another callee's harmless one with it" {
-  module = small_module("{lending}; n = keep(q, n)", "{peek_with(blurring)}; {keep}")
+  module = drawing_with("{lending_to("peek")}; n = keep(q, n)", "{links}; {peek}; {keep}")
   optimized = escape.optimize(module)
   expect copies(optimized) == ["keep+0 registers"]
   expect outcomes(optimized).last_items(2) == ["frame 0", "frame 2"]
@@ -95,19 +78,20 @@ test "a copy that has to go doesn't take another callee's harmless one with it" 
 
 fn copies_in_peek(body: Str) -> List<Text> {
   empty = "fn empty() -> Box \{; var b: Box; b = new Box; return b; }"
-  optimized = escape.optimize(small_module(lending, "{empty}; {peek_with(body)}"))
+  others = "{links}; {empty}; {link_function("peek", body)}"
+  optimized = escape.optimize(drawing_with(lending_to("peek"), others))
   expect outcomes(optimized).last_items(2) == ["frame 0", "frame 2"]
   copies(optimized)
 }
 
 test "nor those in its own function" {
-  expect copies_in_peek("{harmless}; {blurring}") == ["peek+0 registers"]
-  expect copies_in_peek("{harmless}; {blurring}; {harmless}")
+  expect copies_in_peek("{harmless}; {blurs}") == ["peek+0 registers"]
+  expect copies_in_peek("{harmless}; {blurs}; {harmless}")
     == ["peek+0 registers", "peek+8 registers"]
 }
 
 test "a call that's given no object is still tied by what's later stored in its result" {
-  filled_later = blurring.replace("boxed(a)", "empty(); b.node = a")
+  filled_later = blurs.replace("boxed(a)", "empty(); b.link = a")
   expect copies_in_peek("{harmless}; {filled_later}; b = empty()")
     == ["peek+0 registers", "peek+9 registers"]
 }
@@ -116,17 +100,19 @@ test "a call that never returns counts as tied, since its copy cuts off the code
   relay = "fn relay() -> Point \{; var p: Point, r: Rect; r = new Rect; fill(r); p = new Point; return p; }"
   fill = "fn fill(r: Rect) \{; var p: Point; p = new Point; r.size = p; top:; goto top; }"
   call = each("var r: Rect; r = new Rect; fill(r)", "relay()")
-  peek = peek_with("{harmless}; var c: Node; c = a; {blurring}; {call}; c.p = p")
-  copied = copies(escape.optimize(small_module(lending, "{fill}; {relay}; {peek}")))
+  caller = link_function("peek", "{harmless}; var c: Link; c = a; {blurs}; {call}; c.p = p")
+  module = drawing_with(lending_to("peek"), "{links}; {fill}; {relay}; {caller}")
+  copied = copies(escape.optimize(module))
   expect copied.filter(each => each.starts_with("peek")) == ["peek+0 registers"]
 }
 
 test "a copy that only reads further into an argument changes nothing for the caller" {
   second =
-    "fn second(a: Node) -> Point \{; var p: Point; a = a.next; p = a.p; p = new Point; return p; }"
-  peek = peek_with("{harmless}; second(a); p = a.p; @kept = p")
-  body = "var c: Node; a = new Node; c = new Node; p = new Point; a.next = c; c.p = p; peek(a)"
-  optimized = escape.optimize(small_module(body, "{second}; {peek}"))
+    "fn second(a: Link) -> Point \{; var p: Point; a = a.next; p = a.p; p = new Point; return p; }"
+  caller = link_function("peek", "{harmless}; second(a); p = a.p; @kept = p")
+  body =
+    "var a: Link, c: Link; a = new Link; c = new Link; p = new Point; a.next = c; c.p = p; peek(a)"
+  optimized = escape.optimize(drawing_with(body, "{links}; {second}; {caller}"))
   expect copies(optimized) == ["peek+0 registers", "peek+2 registers"]
   expect outcomes(optimized).last() == "frame 4"
 }
@@ -149,14 +135,14 @@ test "a copy doesn't get the caller's caller given up" {
   stores = "r = new Rect;" + "p = new Point; r.size = p;".repeat(2000)
   uses = List.filled_by(2000, i => "if n goto on{i}; q = r.origin; on{i}:").join("; ")
   body = "{stores} {uses}; p = r.size; width(p, p); p = new Point; point(n, n)"
-  optimized = escape.optimize(main_with(body, library))
+  optimized = escape.optimize(drawing_with(body, library))
   expect fates(optimized).ends_with("returned rect+3 | registers | registers")
   expect calls_in(optimized, "width") == "rect"
 }
 
 test "the first calls that the work allows are copied" {
   // Main has size 59, and each call needs 7 * 12 steps set aside.
-  module = main_with("p = point(n, n); x = p.x;".repeat(13))
+  module = drawing_with("p = point(n, n); x = p.x;".repeat(13))
   expect copied_calls(escape.optimize(module, work_limit: 7)) == [0, 2, 4, 6]
   expect copied_calls(escape.optimize(module, work_limit: 19)).size == 13
 }
@@ -164,7 +150,7 @@ test "the first calls that the work allows are copied" {
 test "copies that run out of work leave the function as it was" {
   wide = "class Wide \{ {List.filled_by(64, i => "f{i}: int").join(", ")} }"
   many = "fn many() -> Wide \{; var w: Wide; {"w = new Wide;".repeat(20)} return w; }"
-  module = main_with("p = new Point; {"many();".repeat(100)}", "{wide}; {many}")
+  module = drawing_with("p = new Point; {"many();".repeat(100)}", "{wide}; {many}")
   expect escape.optimize(module) == escape.optimize(module, copy_limit: 0)
   expect calls_in(escape.optimize(module, work_limit: 8000)) == ""
 }

@@ -2,7 +2,7 @@
 
 import random
 import ../escape
-import ../helpers { small_module }
+import ../helpers { drawing_with }
 import ./plain { site_of }
 
 const makers = `
@@ -12,12 +12,12 @@ const makers = `
   fn stamped() -> Point {; var k: Token, p: Point; k = new Token; touch(k); p = new Point; return p; }
   `
 
-table Making | code: Str   | words: Int | is_call: Bool {
-  own_point  | "new Point" | 2          | false
-  own_token  | "new Token" | 1          | false
-  point      | "point(n)"  | 2          | true
-  token      | "token()"   | 1          | true
-  stamped    | "stamped()" | 2          | true
+table Making | code: Str     | words: Int | is_call: Bool {
+  own_point  | "new Point"   | 2          | false
+  own_token  | "new Token"   | 1          | false
+  point      | "point(n, n)" | 2          | true
+  token      | "token()"     | 1          | true
+  stamped    | "stamped()"   | 2          | true
 }
 
 // An object that main makes at one position, and lends to a function at another.
@@ -66,7 +66,7 @@ fn words_needed(objects: [Use]) -> Int {
 
 test "the function's objects and then its calls each get room if there's any left" (seed: u32) {
   objects = random_uses(seed)
-  module = small_module(body_of(objects), makers)
+  module = drawing_with(body_of(objects), makers)
   for frame_limit in u32(0)..10 {
     var expected = List<Use>()
     for each in objects.sorted_by(each => each.making.is_call) {

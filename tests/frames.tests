@@ -2,7 +2,7 @@
 
 import ../bytecode { Variable }
 import ../escape { Allocation }
-import ../helpers { module_with, outcomes }
+import ../helpers { module_with, outcomes, reader }
 import ./generator { Calls, Classes, random_module }
 
 // A class with that many ints, after any other fields.
@@ -16,8 +16,6 @@ test "a recursion with a huge local object needs no stack for it" {
   optimized = escape.optimize(module_with("dive(n)", "{class_of("Huge", 10_000)}; {dive}"))
   expect optimized.module.functions[1].frame_words == 0
 }
-
-const reader = "fn read(p: Point) -> int \{; var x: int; x = p.x; return x; }"
 
 fn optimize(body: Str, more: Str, frame_limit: u32 = 1024) -> escape.Optimized {
   escape.optimize(module_with(body, "{reader}; {more}"), frame_limit: frame_limit)

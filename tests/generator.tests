@@ -4,13 +4,14 @@
 import random { Rng }
 import ../assembly
 import ../bytecode { Callee, Function, Instruction, Module, Operator, Register, Signature, Type }
+import ./blurring { lending_to, links, middle, peek }
 
 const declarations = `
   class Point { x: int, y: int }
   class Rect { origin: Point, size: Point }
   class Node { value: int, next: Node, bounds: Rect }
   class Token { }
-  global cursor: Point
+  global kept: Point
   global head: Node
   extern log(int) -> int
   extern draw(Rect) -> Point
@@ -95,29 +96,20 @@ pub fn damaged_module(seed: Int, calls: Calls) -> Module {
   module
 }
 
-// Copying `boxed` into `peek` would cost `middle` an object, and into `middle` it would cost `top`
-// one. So the copying pass starts again twice.
-const blurring_functions = `
-  class Link { next: Link, p: Point }
-  class Box { link: Link }
-  fn boxed(a: Link) -> Box {; var b: Box; b = new Box; b.link = a; return b; }
-  fn peek(c: Link) -> int {; var b: Box, p: Point, n: int
-    p = c.p; c = c.next; b = boxed(c); c = b.link; p = c.p; @cursor = p; return n; }
-  fn middle(c: Link) -> int {; var a: Link, b: Box, p: Point, n: int
-    a = new Link; p = new Point; a.p = p; peek(a)
-    p = c.p; c = c.next; b = boxed(c); c = b.link; p = c.p; @cursor = p; return n; }
-  fn top() -> int {; var a: Link, p: Point, n: int
-    a = new Link; p = new Point; a.p = p; middle(a); return n; }
+const harmless_helpers = `
   fn twin(q: Point) -> Point {; var p: Point, x: int
     if q goto read; goto make; read:; x = q.x; make:; p = new Point; p.x = x; return p; }
   fn square(p: Point) -> Rect {; var r: Rect; r = new Rect; r.size = p; return r; }
   `
 
-// A random module, and then those functions. Each random function starts with two calls that can't
-// change what it does with its arguments and results, though the first may read one.
+// A random module with more functions, which make the copying pass start again twice. Each random
+// function starts by calling those two helpers. That can't change what it does with its arguments
+// and results, though the first call may read one.
 pub fn blurring_module(seed: Int, calls: Calls, classes: Classes) -> Module {
   drawn = random_module(seed, calls, classes)
-  var module = assembly.parse(assembly.print(drawn) + blurring_functions.replace(";", "\n"))
+  top = "fn top() -> int \{; var p: Point, n: int; {lending_to("middle")}; return n; }"
+  more = "{links}; {peek}; {middle}; {top}; {harmless_helpers}"
+  var module = assembly.parse(assembly.print(drawn) + more.replace(";", "\n"))
   twin = u32(module.functions.size - 2)
   for edit function in module.functions[..drawn.functions.size] {
     body = replace(edit function.code, [])
@@ -148,7 +140,7 @@ pub fn crowded_module(seed: Int) -> Module {
     lines.push("p = {fields[rng.below(6)]}\n{fields[rng.below(6)]} = p")
   }
 
-  lines.push("p = {fields[rng.below(6)]}\n@cursor = p\nreturn n\n}")
+  lines.push("p = {fields[rng.below(6)]}\n@kept = p\nreturn n\n}")
   header = "fn main(n: int) -> int \{\nvar a: Rect, b: Rect, c: Rect, p: Point"
   assembly.parse("{declarations}\n{header}\n{lines.join("\n")}") catch e { panic("{e}") }
 }

@@ -4,18 +4,17 @@ import random
 import ../assembly
 import ../bytecode { Function, Module }
 import ../escape { Optimized }
+import ../helpers { Run, drawing_with, run_main }
 import ../machine { Machine }
-import ./copying { Run, main_with, run_main }
 import ./generator { Calls, filling_module, random_module }
 
 const others = `
   class Tag { }
-  class Node { value: int, next: Node }
   fn width(r: Rect) -> int {; var p: Point, x: int; p = r.size; x = p.x; return x; }
   fn touch(t: Tag) {; return; }
   `
 
-fn optimize(body: Str) -> Optimized { escape.optimize(main_with(body, others)) }
+fn optimize(body: Str) -> Optimized { escape.optimize(drawing_with(body, others)) }
 
 // The offsets of the frame `new`s, each with a star if it's marked. The report has to agree.
 fn marks_in(optimized: Optimized) -> Text {
@@ -92,8 +91,8 @@ test "a call's read is seen however many fields the class has" {
   wide = "class Wide \{ {List.filled_by(70, i => "n{i}: int").join(", ")} }"
   peek = "fn peek(w: Wide) -> int \{; var x: int; x = w.n{field}; return x; }"
   stores = List.filled_by(70, i => "w.n{i} = n").join("; ")
-  early = main_with("var w: Wide; w = new Wide; x = peek(w); {stores}", "{wide}; {peek}")
-  late = main_with("var w: Wide; w = new Wide; {stores}; x = peek(w)", "{wide}; {peek}")
+  early = drawing_with("var w: Wide; w = new Wide; x = peek(w); {stores}", "{wide}; {peek}")
+  late = drawing_with("var w: Wide; w = new Wide; {stores}; x = peek(w)", "{wide}; {peek}")
   expect marks_in(escape.optimize(early)) == "0" and marks_in(escape.optimize(late)) == "0*"
 }
 

@@ -87,7 +87,7 @@ test "those limits often give up some of a random module's functions, but not al
 }
 
 test "a small recursion isn't given up for having many callers" {
-  spin = "fn spin(p: Point) \{; spin(p); plot(p); return; }"
+  spin = "fn spin(p: Point) \{; spin(p); show(p); return; }"
   optimized = escape.optimize(module_with("p = new Point; {"spin(p);".repeat(20_000)}", spin))
   expect outcomes(optimized) == ["passed main+1, passed_to_unknown spin+1"]
 }
@@ -125,8 +125,8 @@ test "small functions don't each keep a copy of a long name" {
 
 test "nor do they keep the routes that they found before they were given up" {
   fields = List.filled_by(1500, i => "p{i}: Point").join(", ")
-  plots = List.filled_by(1500, i => "p = w.p{i}; plot(p)").join("; ")
-  leak = "class Wide \{ {fields} }; fn leak(w: Wide) \{; var p: Point; {plots}; return; }"
+  shows = List.filled_by(1500, i => "p = w.p{i}; show(p)").join("; ")
+  leak = "class Wide \{ {fields} }; fn leak(w: Wide) \{; var p: Point; {shows}; return; }"
   expect given_up_of_500(leak, "leak(w); w = new Wide") == 500
 }
 
