@@ -1,58 +1,49 @@
-import ./helpers { module_with }
+import ./helpers { module_with, outcomes }
 
-// For each `new` in main, its storage, or else the events and positions on its route.
-fn fates(body: Str) -> Text {
-  optimized = optimize(module_with(body))
-  optimized.allocations
-    .map(allocation => {
-      steps = optimized.route(allocation).map(step => "{step.event.name} {step.place.position}")
-      if allocation.storage == :heap { steps[1..].join(", ") } else { "local" }
-    })
-    .join(" | ")
-}
+fn outcomes_of(body: Str) -> List<Text> { outcomes(optimize(module_with(body))) }
 
-test fates {
-  "p = new Point; p.x = n; n = p.y"                       => "local"
-  "q = new Point"                                         => "returned 1"
-  "p = new Point; @kept = p; show(p)"                     => "stored_in_global 1"
-  "p = new Point; show(p)"                                => "passed_to_unknown 1"
+test outcomes_of {
+  "p = new Point; p.x = n; n = p.y"                       => ["registers"]
+  "q = new Point"                                         => ["returned main+1"]
+  "p = new Point; @kept = p; show(p)"                     => ["stored_in_global main+1"]
+  "p = new Point; show(p)"                                => ["passed_to_unknown main+1"]
 
   // A register that's reused doesn't mix its objects up, and code that can't run does nothing.
-  "p = new Point; p.x = n; p = new Point; show(p)"        => "local | passed_to_unknown 3"
-  "p = new Point; if n goto end; p = new Point; show(p); end:; n = p.x" => "local | passed_to_unknown 3"
-  "p = new Point; goto end; show(p); end:"                => "local"
+  "p = new Point; p.x = n; p = new Point; show(p)"        => ["registers", "passed_to_unknown main+3"]
+  "p = new Point; if n goto end; p = new Point; show(p); end:; n = p.x" => ["frame 0", "passed_to_unknown main+3"]
+  "p = new Point; goto end; show(p); end:"                => ["registers"]
 
   // Through fields.
-  "r = new Rect; p = new Point; r.origin = p; q = r.origin" => "local | stored 2, loaded 3, returned 4"
-  "r = new Rect; p = new Point; r.origin = p; q = r.size" => "local | local"
-  "r = new Rect; p = new Point; draw(r); r.size = p"      => "passed_to_unknown 2 | stored 3, held 0, passed_to_unknown 2"
-  "r = @selection; p = new Point; r.size = p"             => "stored_on_heap 2"
-  "r = fetch(); p = new Point; r.size = p"                => "stored_on_heap 2"
-  "p = new Point; given.size = p"                         => "stored_in_callers_object 1"
-  "r = new Rect; p = @kept; r.size = p"                   => "local"
-  "a = new Node; b = new Node; a.next = b; b.next = a"    => "local | local"
+  "r = new Rect; p = new Point; r.origin = p; q = r.origin" => ["registers", "stored main+2, loaded main+3, returned main+4"]
+  "r = new Rect; p = new Point; r.origin = p; q = r.size" => ["registers", "registers"]
+  "r = new Rect; p = new Point; draw(r); r.size = p"      => ["passed_to_unknown main+2", "stored main+3, held main+0, passed_to_unknown main+2"]
+  "r = @selection; p = new Point; r.size = p"             => ["stored_on_heap main+2"]
+  "r = fetch(); p = new Point; r.size = p"                => ["stored_on_heap main+2"]
+  "p = new Point; given.size = p"                         => ["stored_in_callers_object main+1"]
+  "r = new Rect; p = @kept; r.size = p"                   => ["registers"]
+  "a = new Node; b = new Node; a.next = b; b.next = a"    => ["frame 0", "frame 2"]
 }
 
-fn fates_in_loop(body: Str) -> Text { fates("top:; {body}; if n goto top") }
+fn outcomes_in_loop(body: Str) -> List<Text> { outcomes_of("top:; {body}; if n goto top") }
 
-test fates_in_loop {
-  "p = new Point; p.x = n"                                     => "local"
-  "if n goto skip; p = new Point; skip:; m = p.x"              => "local"
-  "m = p.x; p = new Point; p.x = m"                            => "local"
-  "q = p; p = new Point; m = q.x; q = null"                    => "outlives_turn 1"
+test outcomes_in_loop {
+  "p = new Point; p.x = n"                                     => ["registers"]
+  "if n goto skip; p = new Point; skip:; m = p.x"              => ["frame 0"]
+  "m = p.x; p = new Point; p.x = m"                            => ["frame 0"]
+  "q = p; p = new Point; m = q.x; q = null"                    => ["outlives_turn main+1"]
 
   // This turn's holder can't have the last turn's object, whichever is made first.
-  "r = new Rect; p = new Point; r.size = p; p = r.size"        => "local | local"
-  "p = new Point; r = new Rect; r.size = p; p = r.size"        => "local | local"
+  "r = new Rect; p = new Point; r.size = p; p = r.size"        => ["registers", "registers"]
+  "p = new Point; r = new Rect; r.size = p; p = r.size"        => ["registers", "registers"]
 
   // A list that grows, and what the last turn's holder has.
-  "b = new Node; b.next = a; a = b"                            => "outlives_turn 0"
-  "s = r; r = new Rect; p = new Point; r.size = p; p = s.size" => "outlives_turn 1 | stored 3, held 1, outlives_turn 1"
+  "b = new Node; b.next = a; a = b"                            => ["outlives_turn main+0"]
+  "s = r; r = new Rect; p = new Point; r.size = p; p = s.size" => ["outlives_turn main+1", "stored main+3, held main+1, outlives_turn main+1"]
 }
 
 test "a holder from before the loop keeps an object for the next turn" {
   body = "r = new Rect; top:; p = new Point; q = r.size; m = p == q; r.size = p; if n goto top"
-  expect fates(body + "; q = null") == "local | outlives_turn 1"
+  expect outcomes_of(body + "; q = null") == ["registers", "outlives_turn main+1"]
 }
 
 fn frame_offsets(body: Str) -> List<u32> {

@@ -1,5 +1,5 @@
 import ../escape
-import ../helpers { module_with }
+import ../helpers { module_with, outcomes }
 
 const library = `
   fn width(r: Rect) -> int {; var p: Point, x: int; p = r.size; x = p.x; return x; }
@@ -19,77 +19,73 @@ const library = `
   fn pong(p: Point, q: Point, n: int) {; ping(q, p, n); return; }
   `
 
-// For each `new` in main, its storage, or else the events on its route and their functions.
-fn fates(body: Str, copy_limit: u32 = 100) -> Text {
-  module = module_with(body, library)
-  optimized = escape.optimize(module, copy_limit: copy_limit)
-  own = optimized.allocations.filter(allocation => allocation.place.function == 0)
-  own
-    .map(allocation => {
-      if allocation.storage != :heap { return allocation.storage.name }
-      steps = optimized.route(allocation)[1..].map(step => {
-        "{step.event.name} in {module.functions[step.place.function].name}"
-      })
-
-      steps.join(", ")
-    })
-    .join(" | ")
+// The outcomes of main's own `new`s, which come before the library's.
+fn in_main(body: Str, copy_limit: u32 = 100) -> List<Text> {
+  optimized = escape.optimize(module_with(body, library), copy_limit: copy_limit)
+  outcomes(optimized)[..body.count("= new ")]
 }
 
-fn fates_of_rect(call: Str) -> Text {
-  fates("r = new Rect; p = new Point; r.origin = p; p = new Point; r.size = p; {call}")
+fn with_rect(call: Str) -> List<Text> {
+  in_main("r = new Rect; p = new Point; r.origin = p; p = new Point; r.size = p; {call}")
 }
 
 test "objects that a function only looks at go in the caller's frame" {
-  expect fates_of_rect("n = width(r)") == "frame | frame | frame"
-  expect fates("p = new Point; measure(p)") == "frame"
+  expect with_rect("n = width(r)") == ["frame 0", "frame 2", "frame 4"]
+  expect in_main("p = new Point; measure(p)") == ["frame 0"]
 }
 
 test "a function can let one field out without the others" {
-  expect fates_of_rect("show_size(r)")
-    == "frame | frame | stored in main, passed in main, handed_back in show_size, passed_to_unknown in show_size"
+  route = "stored main+4, passed main+5, handed_back show_size+0, passed_to_unknown show_size+1"
+  expect with_rect("show_size(r)") == ["frame 0", "frame 2", route]
 }
 
 test "a function can let out a field of one argument without the same field of another" {
   start = "r = new Rect; p = new Point; r.size = p; s = new Rect; p = new Point; s.size = p"
-  escapes = "loaded in keep_first, stored_in_global in keep_first"
-  expect fates("{start}; keep_first(r, s)")
-    == "frame | stored in main, passed in main, {escapes} | frame | frame"
-  expect fates("{start}; keep_second(r, s)")
-    == "frame | frame | frame | stored in main, passed in main, passed in keep_second, {escapes}"
+  escapes = "loaded keep_first+0, stored_in_global keep_first+1"
+  expect in_main("{start}; keep_first(r, s)")
+    == ["frame 0", "stored main+2, passed main+6, {escapes}", "frame 2", "frame 4"]
+  expect in_main("{start}; keep_second(r, s)") == [
+    "frame 0",
+    "frame 2",
+    "frame 4",
+    "stored main+5, passed main+6, passed keep_second+0, {escapes}",
+  ]
 }
 
 test "an object that's handed back is followed, separately for each call" {
-  expect fates("p = new Point; p = same(p); q = new Point; q = same(q)")
-    == "frame | handed_back in main, returned in main"
-  expect fates_of_rect("q = size_of(r)")
-    == "frame | frame | stored in main, handed_back in main, returned in main"
+  expect in_main("p = new Point; p = same(p); q = new Point; q = same(q)")
+    == ["frame 0", "handed_back main+3, returned main+4"]
+  expect with_rect("q = size_of(r)")
+    == ["frame 0", "frame 2", "stored main+4, handed_back main+5, returned main+6"]
 }
 
 test "so is one that a function stores" {
   body = "r = new Rect; p = new Point; resize(r, p)"
-  expect fates(body) == "frame | frame"
-  expect fates("{body}; select(r)")
-    == "passed in main, stored_in_global in select | stored_by_call in main, held in main, passed in main, stored_in_global in select"
-  expect fates("p = new Point; resize(given, p)") == "stored_in_callers_object in main"
+  selected = "passed main+3, stored_in_global select+0"
+  expect in_main(body) == ["frame 0", "frame 2"]
+  expect in_main("{body}; select(r)")
+    == [selected, "stored_by_call main+2, held main+0, {selected}"]
+  expect in_main("p = new Point; resize(given, p)") == ["stored_in_callers_object main+1"]
 }
 
 test "what a function's own heap object holds stays on the heap" {
-  expect fates("p = new Point; wrap(p)", copy_limit: 0)
-    == "passed in main, stored in wrap, held in wrap, returned in wrap"
-  expect fates("a = new Node; reset(a); a = a.next; b = new Node; a.next = b", copy_limit: 0)
-    == "frame | stored_on_heap in main"
+  expect in_main("p = new Point; wrap(p)", copy_limit: 0)
+    == ["passed main+1, stored wrap+1, held wrap+0, returned wrap+2"]
+  expect in_main("a = new Node; reset(a); a = a.next; b = new Node; a.next = b", copy_limit: 0)
+    == ["frame 0", "stored_on_heap main+4"]
 }
 
 test "two parameters may be the same object" {
   start = "r = new Rect; s = new Rect; p = new Point"
-  expect fates("{start}; relay(r, s, p)") == "frame | frame | frame"
-  expect fates("{start}; relay(r, r, p)").ends_with("loaded in relay, passed_to_unknown in relay")
+  expect in_main("{start}; relay(r, s, p)") == ["frame 0", "frame 2", "frame 4"]
+  expect in_main("{start}; relay(r, r, p)")[2]
+    .ends_with("loaded relay+1, passed_to_unknown relay+2")
 }
 
 test "recursion is followed to its end" {
-  expect fates("a = new Node; b = new Node; a.next = b; a = last(a)") == "frame | frame"
-  expect not fates("p = new Point; q = new Point; ping(p, q, n); q = null").contains("frame")
+  expect in_main("a = new Node; b = new Node; a.next = b; a = last(a)") == ["frame 0", "frame 2"]
+  swapped = in_main("p = new Point; q = new Point; ping(p, q, n); q = null")
+  expect swapped.all(route => route.ends_with("passed_to_unknown ping+1"))
 }
 
 test "an effect is found however many times a recursion has to go round" {
@@ -124,8 +120,8 @@ test "so is one that goes round several functions, whichever order they're decla
 }
 
 test "a call can keep an object for a loop's next turn" {
-  expect fates("r = new Rect; top:; p = new Point; width(r); resize(r, p); if n goto top")
-    == "frame | outlives_turn in main"
+  expect in_main("r = new Rect; top:; p = new Point; width(r); resize(r, p); if n goto top")
+    == ["frame 0", "outlives_turn main+1"]
 }
 
 test "a field of the fourth argument escapes without the same field of the third" {

@@ -14,9 +14,6 @@ pub fn calls_in(optimized: Optimized, name: Str = "main") -> Text {
   names.join(" ")
 }
 
-// It leaves out the `new`s of point and rect themselves.
-pub fn fates(optimized: Optimized) -> Text { outcomes(optimized)[2..].join(" | ") }
-
 const staircase = `
   var at: Point, step: Point, c: Point, one: int
   one = 1; at = point(one, one); step = point(one, one)
@@ -66,7 +63,7 @@ test "each call is judged separately" {
   optimized =
     escape.optimize(drawing_with("p = point(n, n); q = point(n, n); @kept = q; x = p == q"))
   expect run_main(optimized.module) == Run { value: 0, heap_objects: 1 }
-  expect calls_in(optimized) == "point" and fates(optimized) == "registers"
+  expect calls_in(optimized) == "point" and outcomes(optimized)[2..] == ["registers"]
   expect optimized.copied_at(optimized.allocations[2]).map(call => call.position) == [0]
 }
 
@@ -131,8 +128,8 @@ test "a recursive function gets copies too" {
 test "what a helper keeps off the heap stays off it in a copy" {
   measured =
     "fn measured() -> Point \{; var p: Point; p = new Point; read(p); p = new Point; return p; }"
-  expect fates(escape.optimize(drawing_with("top:; p = measured(); if x goto top", measured)))
-    == "frame 0 | returned measured+3 | frame 0 | registers"
+  optimized = escape.optimize(drawing_with("top:; p = measured(); if x goto top", measured))
+  expect outcomes(optimized)[2..] == ["frame 0", "returned measured+3", "frame 0", "registers"]
 }
 
 test "objects that only a copy's object held leave the heap in the caller's callers" {
@@ -140,7 +137,8 @@ test "objects that only a copy's object held leave the heap in the caller's call
   relay = "fn relay(o: Point, s: Point) -> int \{; var x: int; x = width(o, s); return x; }"
   body = "p = new Point; q = new Point; x = {through}(p, q)"
   optimized = escape.optimize(drawing_with(body, "{library}; {relay}"))
-  expect calls_in(optimized) == through and fates(optimized).ends_with("frame 0 | frame 2")
+  expect calls_in(optimized) == through
+    and outcomes(optimized).last_items(2) == ["frame 0", "frame 2"]
   expect optimized.module.functions.last()?.frame_words == 4
   expect optimized.explain(optimized.allocations[2])
     == "rect+0 `r = new Rect`, copied at width+0: in registers"
@@ -148,6 +146,6 @@ test "objects that only a copy's object held leave the heap in the caller's call
 
 test "a caller's route goes on past a copy in the function that it calls" {
   keep = "fn keep(p: Point) \{; var r: Rect; r = rect(p, p); p = r.size; @kept = p; return; }"
-  expect fates(escape.optimize(drawing_with("p = new Point; keep(p)", keep)))
-    == "registers | passed main+1, stored rect+2, loaded keep+1, stored_in_global keep+2"
+  expect outcomes(escape.optimize(drawing_with("p = new Point; keep(p)", keep)))[2..]
+    == ["registers", "passed main+1, stored rect+2, loaded keep+1, stored_in_global keep+2"]
 }

@@ -4,14 +4,14 @@ import ../bytecode { Place }
 import ../escape
 import ../helpers { copies, drawing_with, given_up, outcomes, run_main }
 import ./blurring { blurs, lending_to, link_function, links, middle, peek }
-import ./copying { calls_in, fates, init, library }
+import ./copying { calls_in, init, library }
 import ./generator { Calls, Classes, blurring_module, random_module }
 
 test "a function's own objects get their room before its copies' do" {
   module = drawing_with("p = point(n, n); q = new Point; x = read(q); x = read(p)")
-  expect fates(escape.optimize(module, frame_limit: 4)) == "frame 0 | frame 2"
+  expect outcomes(escape.optimize(module, frame_limit: 4))[2..] == ["frame 0", "frame 2"]
   optimized = escape.optimize(module, frame_limit: 2)
-  expect fates(optimized) == "frame 0" and calls_in(optimized) == "point read read"
+  expect outcomes(optimized)[2..] == ["frame 0"] and calls_in(optimized) == "point read read"
 }
 
 fn copied_calls(optimized: escape.Optimized) -> List<u32> {
@@ -49,21 +49,22 @@ test "a call stays a call if its helper's own frame objects would have no room" 
 
 test "a copy can save an object from needing room at all" {
   module = drawing_with("r = new Rect; init(r)", init)
-  expect fates(escape.optimize(module, frame_limit: 0))
-    .ends_with("registers | registers | registers")
+  expect outcomes(escape.optimize(module, frame_limit: 0)).last_items(3)
+    == ["registers", "registers", "registers"]
 }
 
 test "a copy isn't kept if it would put an object of the caller's caller on the heap" {
   body = "{lending_to("peek")}; point(n, n)"
   optimized = escape.optimize(drawing_with(body, "{library}; {links}; {peek}"))
-  expect fates(optimized).ends_with("frame 0 | frame 2 | registers")
+  expect outcomes(optimized).last_items(3) == ["frame 0", "frame 2", "registers"]
   expect calls_in(optimized, "peek") == "boxed" and calls_in(optimized, "width") == ""
 }
 
 test "nor is one that's only made once that one has gone" {
   body = "{lending_to("middle")}; point(n, n)"
   optimized = escape.optimize(drawing_with(body, "{links}; {peek}; {middle}"))
-  expect fates(optimized).ends_with("frame 0 | frame 2 | frame 0 | frame 2 | registers")
+  expect outcomes(optimized).last_items(5)
+    == ["frame 0", "frame 2", "frame 0", "frame 2", "registers"]
 }
 
 const harmless = "p = point(n, n); n = p.x"
@@ -136,7 +137,8 @@ test "a copy doesn't get the caller's caller given up" {
   uses = List.filled_by(2000, i => "if n goto on{i}; q = r.origin; on{i}:").join("; ")
   body = "{stores} {uses}; p = r.size; width(p, p); p = new Point; point(n, n)"
   optimized = escape.optimize(drawing_with(body, library))
-  expect fates(optimized).ends_with("returned rect+3 | registers | registers")
+  last = outcomes(optimized).last_items(3)
+  expect last[0].ends_with("returned rect+3") and last[1..] == ["registers", "registers"]
   expect calls_in(optimized, "width") == "rect"
 }
 
