@@ -64,13 +64,17 @@ test frame_offsets {
 test "a holder keeps its object in use, but only while it's in use itself" {
   held = "r = new Rect; p = new Point; r.size = p; p = new Point; p = r.size"
   expect frame_offsets(held) == [0, 2, 4]
-  expect optimize(module_with("{held}; p = new Point"), 0).module.functions[0].frame_words == 6
+  expect optimize(
+    module_with("{held}; p = new Point"),
+    split_depth: 0,
+  ).module.functions[0].frame_words == 6
 }
 
 test "objects with no fields have addresses of their own" {
   more = "class Token \{}; fn f() -> int \{; var t: Token, u: Token, n: int"
   body = "t = new Token; u = new Token; n = t == u; return n; }"
-  expect optimize(module_with("", "{more}; {body}"), 0).module.functions[1].frame_words == 2
+  expect optimize(module_with("", "{more}; {body}"), split_depth: 0).module.functions[1].frame_words
+    == 2
 }
 
 test "an object that the input has in a frame is judged like any other" {

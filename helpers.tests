@@ -47,6 +47,17 @@ pub fn drawing_with(body: Str, others: Str = "") -> Module {
   module_of("{reader}; {drawing_helpers}; {others}; {main}")
 }
 
+// A class with the field that many times, with a number for its #, after any other fields.
+pub fn wide_class(
+  name: Str,
+  count: Size,
+  field: Str = "f#: int",
+  first_fields: [Text] = [],
+) -> Text {
+  fields = first_fields + List.filled_by(count, index => field.replace("#", "{index}"))
+  "class {name} \{ {fields.join(", ")} }"
+}
+
 pub data Run { value: Int = 0, plotted: List<(Int, Int)> = [], heap_objects: Int = 0 }
 
 // Runs a drawing, whose only unknown code is `plot`.

@@ -1,6 +1,6 @@
 import ../assembly
 import ../escape
-import ../helpers { module_with }
+import ../helpers { module_with, wide_class }
 
 // The optimized body, without the final return. The first register that's added is %9.
 fn rewritten(body: Str) -> Text {
@@ -56,9 +56,8 @@ test "objects that are nested too deeply to split go in the frame" {
 
 test "so do objects with too many fields, even where they're never made" {
   width = each(64, 65)
-  more = "class Wide \{ {List.filled_by(width, index => "f{index}: int").join(", ")} }"
   body = "var w: Wide; p = new Point; w = new Wide; m = w.f1; goto end; w = new Wide; end:"
-  module = module_with(body, more)
+  module = module_with(body, wide_class("Wide", width))
   optimized = escape.optimize(module)
   expect optimized.allocations.map(made => made.storage is :frame(_))
     == [false, width > 64, width > 64]

@@ -156,9 +156,9 @@ test "so does one with small frames, whatever the limit on work" (
 ) {
   module = random_module(seed, calls, classes)
   split_depth = each(0, 8)
+  steps = work_limit.map(limit => u32(limit))
   for frame_limit in generator.frame_limits {
-    optimized =
-      escape.optimize(module, split_depth, 64, work_limit.map(steps => u32(steps)), frame_limit)
+    optimized = escape.optimize(module, split_depth, work_limit: steps, frame_limit: frame_limit)
     expect optimized.module.functions.all(function => function.frame_words <= frame_limit)
     _ = compare_runs(optimized)
   }
@@ -173,9 +173,12 @@ test "so does one with any limit on copies, and no run has more heap objects for
   module = random_module(seed, calls, classes)
   steps = work_limit.map(limit => u32(limit))
   for frame_limit in [u32(2), 1024] {
-    without = run(escape.optimize(module, 8, 64, steps, frame_limit, 0).module)
+    uncopied = escape.optimize(module, work_limit: steps, frame_limit: frame_limit, copy_limit: 0)
+    without = run(uncopied.module)
     for copy_limit in [u32(50), 1000] {
-      (_, after) = compare_runs(escape.optimize(module, 8, 64, steps, frame_limit, copy_limit))
+      optimized =
+        escape.optimize(module, work_limit: steps, frame_limit: frame_limit, copy_limit: copy_limit)
+      (_, after) = compare_runs(optimized)
       expect after.heap_allocations <= without.heap_allocations
     }
   }

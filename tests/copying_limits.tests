@@ -2,7 +2,7 @@
 
 import ../bytecode { Place }
 import ../escape
-import ../helpers { copies, drawing_with, given_up, outcomes, run_main }
+import ../helpers { copies, drawing_with, given_up, outcomes, run_main, wide_class }
 import ./blurring { blurs, lending_to, link_function, links, middle, peek }
 import ./copying { calls_in, init, library }
 import ./generator { Calls, Classes, blurring_module, random_module }
@@ -150,9 +150,9 @@ test "the first calls that the work allows are copied" {
 }
 
 test "copies that run out of work leave the function as it was" {
-  wide = "class Wide \{ {List.filled_by(64, i => "f{i}: int").join(", ")} }"
   many = "fn many() -> Wide \{; var w: Wide; {"w = new Wide;".repeat(20)} return w; }"
-  module = drawing_with("p = new Point; {"many();".repeat(100)}", "{wide}; {many}")
+  module =
+    drawing_with("p = new Point; {"many();".repeat(100)}", "{wide_class("Wide", 64)}; {many}")
   expect escape.optimize(module) == escape.optimize(module, copy_limit: 0)
   expect calls_in(escape.optimize(module, work_limit: 8000)) == ""
 }
@@ -171,8 +171,20 @@ test "copying puts no object back on the heap, and gets no function given up" (
   split_depth: Size = if is_split { 8 } else { 0 }
   for work_limit in [u32(6), 11, 25, 2000] {
     for frame_limit in [u32(0), 3, 8, 1024] {
-      off = escape.optimize(module, split_depth, 64, work_limit, frame_limit, 0)
-      on = escape.optimize(module, split_depth, 64, work_limit, frame_limit, 300)
+      off = escape.optimize(
+        module,
+        split_depth,
+        work_limit: work_limit,
+        frame_limit: frame_limit,
+        copy_limit: 0,
+      )
+      on = escape.optimize(
+        module,
+        split_depth,
+        work_limit: work_limit,
+        frame_limit: frame_limit,
+        copy_limit: 300,
+      )
       expect places_on_heap(off).has_all(places_on_heap(on))
       expect given_up(on) == given_up(off)
     }
@@ -182,8 +194,8 @@ test "copying puts no object back on the heap, and gets no function given up" (
 test "nor does it if the pass starts again" (seed: u32, calls: Calls, classes: Classes) {
   module = blurring_module(seed, calls, classes)
   for frame_limit in [u32(4), 8] {
-    off = escape.optimize(module, 0, frame_limit: frame_limit, copy_limit: 0)
-    on = escape.optimize(module, 0, frame_limit: frame_limit, copy_limit: 300)
+    off = escape.optimize(module, split_depth: 0, frame_limit: frame_limit, copy_limit: 0)
+    on = escape.optimize(module, split_depth: 0, frame_limit: frame_limit, copy_limit: 300)
     expect places_on_heap(off).has_all(places_on_heap(on))
   }
 }

@@ -2,22 +2,16 @@
 
 import ../bytecode { Variable }
 import ../escape { Allocation }
-import ../helpers { module_with, outcomes, reader }
+import ../helpers { module_with, outcomes, reader, wide_class }
 import ./generator { Calls, Classes, random_module }
-
-// A class with that many ints, after any other fields.
-fn class_of(name: Str, ints: Size, first_fields: [Text] = []) -> Text {
-  fields = first_fields + List.filled_by(ints, index => "f{index}: int")
-  "class {name} \{ {fields.join(", ")} }"
-}
 
 test "a recursion with a huge local object needs no stack for it" {
   dive = "fn dive(n: int) \{; var h: Huge; h = new Huge; h.f1 = n; dive(n); n = h.f1; return; }"
-  optimized = escape.optimize(module_with("dive(n)", "{class_of("Huge", 10_000)}; {dive}"))
+  optimized = escape.optimize(module_with("dive(n)", "{wide_class("Huge", 10_000)}; {dive}"))
   expect optimized.module.functions[1].frame_words == 0
 }
 
-fn optimize(body: Str, more: Str, frame_limit: u32 = 1024) -> escape.Optimized {
+fn optimize(body: Str, more: Str = "", frame_limit: u32 = 1024) -> escape.Optimized {
   escape.optimize(module_with(body, "{reader}; {more}"), frame_limit: frame_limit)
 }
 
@@ -25,11 +19,11 @@ fn main_frame(optimized: escape.Optimized) -> Int { optimized.module.functions[0
 
 test "an object that's too large by itself doesn't cost another its room" {
   body = "var t: Tile; t = new Tile; t.f0 = n; p = new Point; read(p); m = t.f0"
-  tile = class_of("Tile", 2000)
+  tile = wide_class("Tile", 2000)
   optimized = optimize(body, tile)
   expect outcomes(optimized) == ["overflows_frame main+0", "frame 0"] and main_frame(optimized) == 2
-  expect outcomes(optimize(body, tile, 2002)) == ["frame 0", "frame 2000"]
-  expect outcomes(optimize(body, tile, 2001)) == ["frame 0", "overflows_frame main+2"]
+  expect outcomes(optimize(body, tile, frame_limit: 2002)) == ["frame 0", "frame 2000"]
+  expect outcomes(optimize(body, tile, frame_limit: 2001)) == ["frame 0", "overflows_frame main+2"]
 }
 
 test "a caller's object stays on the heap with a holder that has no room" {
@@ -44,18 +38,19 @@ test "a caller's object stays on the heap with a holder that has no room" {
     }
     `
 
-  more = "{class_of("Wrapper", 1999, ["p: Point"])}; {wrap}"
+  more = "{wide_class("Wrapper", 1999, first_fields: ["p: Point"])}; {wrap}"
   expect outcomes(optimize("p = new Point; wrap(p)", more)) == [
     "passed main+1, stored wrap+1, held wrap+0, overflows_frame wrap+0",
     "overflows_frame wrap+0",
   ]
-  expect outcomes(optimize("p = new Point; wrap(p)", more, 2000)) == ["frame 0", "frame 0"]
+  expect outcomes(optimize("p = new Point; wrap(p)", more, frame_limit: 2000))
+    == ["frame 0", "frame 0"]
 }
 
 test "shared words count once, and registers not at all" {
   limit = each(u32(1024), 2, 1, 0)
   body = "p = new Point; read(p);".repeat(600) + "p = new Point; p.x = n; m = p.x"
-  optimized = optimize(body, "", limit)
+  optimized = optimize(body, frame_limit: limit)
   lent =
     List.filled_by(600, i => if limit >= 2 { "frame 0" } else { "overflows_frame main+{2 * i}" })
   expect outcomes(optimized) == lent + ["registers"]
@@ -68,27 +63,30 @@ fn storages(optimized: escape.Optimized) -> Text {
 
 test "only the objects that find the frame full stay on the heap" {
   three = "var t: Point; p = new Point; q = new Point; t = new Point; read(p); read(q); read(t)"
-  optimized = optimize("{three}; q = null; p = new Point; read(p)", "", 5)
+  optimized = optimize("{three}; q = null; p = new Point; read(p)", frame_limit: 5)
   expect storages(optimized) == "frame frame heap frame"
 }
+
+const look = "fn look(r: Rect) \{; return; }"
 
 test "what a holder takes to the heap leaves room for other objects" {
   held = "p = new Point; q = new Point; var t: Point; t = new Point; r = new Rect; r.origin = p"
   uses = "r.size = q; look(r); read(t); q = null"
-  expect storages(optimize("{held}; {uses}", "fn look(r: Rect) \{; return; }", 4))
-    == "heap heap frame heap"
+  expect storages(optimize("{held}; {uses}", look, frame_limit: 4)) == "heap heap frame heap"
 }
+
+const large_holder = wide_class("Tile", 70, first_fields: ["p: Point"])
 
 test "what an object that's too large holds doesn't cost another holder its room" {
   held = "var t: Tile; p = new Point; a = new Node; a.next = a; t = new Tile; t.p = p; m = a.value"
-  expect storages(optimize(held, class_of("Tile", 70, ["p: Point"]), 3)) == "heap frame heap"
+  expect storages(optimize(held, large_holder, frame_limit: 3)) == "heap frame heap"
 }
 
 test "nor does it in another function of the same recursion" {
   ping = "fn ping() \{; var p: Point, a: Node; p = new Point; a = new Node; a.next = a; pong(p); return; }"
   pong = "fn pong(p: Point) \{; var t: Tile; t = new Tile; t.p = p; ping(); return; }"
   functions = each("{ping}; {pong}", "{pong}; {ping}")
-  optimized = optimize("ping()", "{class_of("Tile", 70, ["p: Point"])}; {functions}", 3)
+  optimized = optimize("ping()", "{large_holder}; {functions}", frame_limit: 3)
   expect outcomes(optimized).sorted() == [
     "frame 0",
     "overflows_frame pong+0",
@@ -107,7 +105,7 @@ test "nor do objects that have more than 2^32 words together" {
 test "thousands of holders are turned away without using up the limit on work" {
   made = List.filled_by(3000, i => "var r{i}: Rect; p = new Point; r{i} = new Rect; r{i}.size = p")
   uses = List.filled_by(3000, i => "look(r{i})")
-  optimized = optimize((made + uses).join("; "), "fn look(r: Rect) \{; return; }", 1026)
+  optimized = optimize((made + uses).join("; "), look, frame_limit: 1026)
   expect main_frame(optimized) == 1024
 }
 

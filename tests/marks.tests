@@ -4,7 +4,7 @@ import random
 import ../assembly
 import ../bytecode { Function, Module }
 import ../escape { Optimized }
-import ../helpers { Run, drawing_with, run_main }
+import ../helpers { Run, drawing_with, run_main, wide_class }
 import ../machine { Machine }
 import ./generator { Calls, filling_module, random_module }
 
@@ -88,9 +88,9 @@ test "an object isn't marked if a field may be read before it's stored" {
 
 test "a call's read is seen however many fields the class has" {
   field = each(0, 63, 64, 69)
-  wide = "class Wide \{ {List.filled_by(70, i => "n{i}: int").join(", ")} }"
-  peek = "fn peek(w: Wide) -> int \{; var x: int; x = w.n{field}; return x; }"
-  stores = List.filled_by(70, i => "w.n{i} = n").join("; ")
+  wide = wide_class("Wide", 70)
+  peek = "fn peek(w: Wide) -> int \{; var x: int; x = w.f{field}; return x; }"
+  stores = List.filled_by(70, i => "w.f{i} = n").join("; ")
   early = drawing_with("var w: Wide; w = new Wide; x = peek(w); {stores}", "{wide}; {peek}")
   late = drawing_with("var w: Wide; w = new Wide; {stores}; x = peek(w)", "{wide}; {peek}")
   expect marks_in(escape.optimize(early)) == "0" and marks_in(escape.optimize(late)) == "0*"
@@ -146,11 +146,10 @@ test "only objects that are filled are marked, whatever the settings" (
   for frame_limit in [u32(5), 1024] {
     optimized = escape.optimize(
       module,
-      if is_splitting { 8 } else { 0 },
-      64,
-      steps,
-      frame_limit,
-      each(generator.copy_limits),
+      split_depth: if is_splitting { 8 } else { 0 },
+      work_limit: steps,
+      frame_limit: frame_limit,
+      copy_limit: each(generator.copy_limits),
     )
     _ = marks_in(optimized)
     for function in optimized.module.functions {

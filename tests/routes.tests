@@ -350,7 +350,12 @@ fn Follower.can_follow(self, code: Code, plains: [Plain], function: Int, steps: 
 
 // The module can't have recursion, or calls that pass lists, since a summary blurs those.
 fn follow_routes(original: Module, work_limit: u32? = none, frame_limit: u32 = 1024) {
-  optimized = escape.optimize(original, 8, 64, work_limit, frame_limit, each(generator.copy_limits))
+  optimized = escape.optimize(
+    original,
+    work_limit: work_limit,
+    frame_limit: frame_limit,
+    copy_limit: each(generator.copy_limits),
+  )
   module = if work_limit is none {
     original
   } else {

@@ -5,6 +5,7 @@ import tasks
 import ../assembly
 import ../bytecode { Module, Type, Variable }
 import ../escape { Optimized, Step }
+import ../helpers { module_of, wide_class }
 import ./generator { Calls, crowded_module, random_module }
 
 fn optimize_in_any_frame(module: Module) -> Optimized {
@@ -17,18 +18,18 @@ fn optimize_in_16_mb(module: Module) -> Optimized {
 
 // How many objects are left on the heap, if a function has the lines 3,000 times.
 fn left_of_3000(lines: Str) -> Int {
-  fields = List.filled_by(3000, index => "next{index}: Wide").join(", ")
-  declarations = "class Wide \{ {fields} }; global kept: Wide; fn lend(a: Wide) \{; return; }"
+  wide = wide_class("Wide", 3000, "next#: Wide")
+  declarations = "{wide}; global last: Wide; fn lend(a: Wide) \{; return; }"
   text = "{declarations}; fn main() \{; var a: Wide, b: Wide; {"{lines};".repeat(3000)} return; }"
-  optimized = optimize_in_16_mb(assembly.parse(text.replace(";", "\n")))
+  optimized = optimize_in_16_mb(module_of(text))
   optimized.allocations.count(allocation => allocation.storage == :heap)
 }
 
 test left_of_3000 {
   "a = new Wide; b = a.next7"                             => 0
   "a = new Wide; lend(a)"                                 => 0
-  "a = new Wide; @kept = a"                               => 3000
-  "a = new Wide; b = new Wide; a.next2999 = b; @kept = a" => 6000
+  "a = new Wide; @last = a"                               => 3000
+  "a = new Wide; b = new Wide; a.next2999 = b; @last = a" => 6000
 }
 
 // Gives each class 20,000 more fields, which no instruction uses.

@@ -5,7 +5,7 @@ import ../assembly
 import ../bench/shapes { Shape }
 import ../bytecode { Function, Signature, Type }
 import ../escape { Optimized }
-import ../helpers { given_up, is_given_up, module_with, outcomes, with_externs_for }
+import ../helpers { given_up, is_given_up, module_with, outcomes, wide_class, with_externs_for }
 import ./generator { Calls, Classes, random_module }
 
 test "a caller only keeps what it passes to a function that's given up" {
@@ -124,9 +124,9 @@ test "small functions don't each keep a copy of a long name" {
 }
 
 test "nor do they keep the routes that they found before they were given up" {
-  fields = List.filled_by(1500, i => "p{i}: Point").join(", ")
+  wide = wide_class("Wide", 1500, "p#: Point")
   shows = List.filled_by(1500, i => "p = w.p{i}; show(p)").join("; ")
-  leak = "class Wide \{ {fields} }; fn leak(w: Wide) \{; var p: Point; {shows}; return; }"
+  leak = "{wide}; fn leak(w: Wide) \{; var p: Point; {shows}; return; }"
   expect given_up_of_500(leak, "leak(w); w = new Wide") == 500
 }
 
@@ -151,14 +151,14 @@ test copies_of_many {
 }
 
 test "a function whose result would take too much memory is given up, until the limit is lifted" {
-  wide = "class Wide \{ {List.filled_by(64, i => "{"f".repeat(40)}{i}: int").join(", ")} }"
+  wide = wide_class("Wide", 64, "{"f".repeat(40)}#: int")
   module = module_with("var w: Wide; {"w = new Wide;".repeat(100)}", wide)
   expect is_given_up(escape.optimize(module), 0)
   expect not is_given_up(escape.optimize(module, work_limit: each(some(u32(4000)), none)), 0)
 }
 
 test "the default has room to split wide objects that are each used once" {
-  wide = "class Wide \{ {List.filled_by(64, i => "f{i}: int").join(", ")} }"
+  wide = wide_class("Wide", 64)
   body = "var w: Wide; top:; {"w = new Wide; w.f0 = n;".repeat(1000)} if n goto top"
   expect outcomes(escape.optimize(module_with(body, wide))).all(each => each == "registers")
 }
