@@ -1,27 +1,10 @@
 // Optimizes megabytes of text that are built to take the most memory, with the default limits.
 
-import tasks
 import ../assembly
-import ../escape
-import ../verifier
+import ../bytecode { Module }
+import ./bounds
 
-// Panics unless the text is optimized within 5 s and 500 MB, to a module that verifies. A script is
-// a development build, which takes three times as long as a release. Returns how many of the first
-// function's own objects are in registers.
-fn check(name: Str, text: Str, copy_limit: u32 = 100) -> ignorable Int {
-  module = assembly.parse(text.replace(";", "\n"))
-  tasks.isolated(tasks.Limits { cpu: :total(5s * 3), memory: 500_000_000 }, () => {
-    optimized = escape.optimize(module, copy_limit: copy_limit)
-    verifier.verify(optimized.module)
-    optimized.allocations.count(each => {
-      each.place.function == 0
-        and each.storage is :registers(_)
-        and optimized.copied_at(each).is_empty()
-    })
-  }) catch tasks.StopReport(e) {
-    panic("{name}: {e}")
-  }
-}
+fn parse(text: Str) -> Module { assembly.parse(text.replace(";", "\n")) }
 
 // The text that many times, with a number for each #.
 fn numbered(count: Size, text: Str, between: Str = "") -> Text {
@@ -35,7 +18,13 @@ const passes_ints = "e({numbered(100, "n", ",")});"
 fn check_many_copies(functions: Size, calls: Size) {
   helper = "fn h() -> Point \{;var p: Point;{"p = new Point;".repeat(97)}return p;};"
   callers = numbered(functions, "fn f#() \{;{"h();".repeat(calls)}return;};")
-  split = check("{functions} callers", point + helper + callers)
+  optimized = bounds.check("{functions} callers", parse(point + helper + callers))
+  split = optimized.allocations.count(each => {
+    each.place.function == 0
+      and each.storage is :registers(_)
+      and optimized.copied_at(each).is_empty()
+  })
+
   if split != 96 { panic("h has {split} objects in registers") }
 }
 
@@ -44,7 +33,7 @@ fn check_many_fields(count: Size, padding: Size) {
   made = "h = new H;{"w = new W;h.w = w;".repeat(count)}w = h.w;"
   body = made + numbered(count, "p = w.f#;") + passes_ints.repeat(padding)
   text = "{point}{classes}{takes_ints}fn f(n: int) \{;var h: H, w: W, p: Point;{body}return;}"
-  for copy_limit in [u32(0), 100] { check("{count} fields", text, copy_limit) }
+  for copy_limit in [u32(0), 100] { bounds.check("{count} fields", parse(text), copy_limit) }
 }
 
 // The ways in which the memory for a function can outgrow its code.
@@ -119,7 +108,7 @@ fn Recipe.megabyte(self, pieces: Size, padding: Str) -> Text {
 }
 
 fn check_strain(strain: Strain, pieces: Size, padding: Str = "") {
-  check("{strain.name} in {pieces} pieces", strain.recipe().megabyte(pieces, padding))
+  bounds.check("{strain.name} in {pieces} pieces", parse(strain.recipe().megabyte(pieces, padding)))
 }
 
 fn main() {
