@@ -29,6 +29,10 @@ pub fn module_with(body: Str, more: Str = "") -> Module {
   module_of("fn main(n: int, given: Rect) -> Point \{; {locals}; {body}; return q; }; {more}")
 }
 
+// A constructor that leaves a field unwritten.
+pub const on_axis =
+  "fn on_axis(n: int) -> Point \{; var p: Point; p = new Point; p.x = n; return p; }"
+
 pub const reader = "fn read(p: Point) -> int \{; var x: int; x = p.x; return x; }"
 
 const drawing_helpers = `

@@ -1,5 +1,7 @@
 import tasks
 import ./assembly
+import ./escape
+import ./helpers { drawing_with, on_axis }
 
 const declarations = `
   class Node { value: int, next: Node }
@@ -157,4 +159,46 @@ test "calls use just the fuel that's due, and take no longer for being deep" {
   if due > 0 {
     expect ending_of(source, charged_calls, depth, due - 1) == :out_of_fuel
   }
+}
+
+// Runs main with 3. Any unknown code hands back `answer`.
+fn Machine.run(edit self, fuel: Int, answer: Int = 0) -> Int {
+  @call(@module.find_function("main") else panic("it has a main"), [3], fuel, (_, _, _) => answer)
+}
+
+fn countdown() -> escape.Optimized {
+  body = "y = 1; top:; p = on_axis(n); x = read(p); q = new Point; n = n - y; if n goto top"
+  escape.optimize(drawing_with(body, on_axis))
+}
+
+test "a machine counts the objects of all of its runs" {
+  var before = Machine(countdown().original), after = Machine(countdown().module)
+  for runs in 1..=2 {
+    expect before.run(fuel: 100) == 1 and after.run(fuel: 100) == 1
+    expect before.heap_allocations == 6 * runs and before.frame_allocations == 0
+    expect after.heap_allocations == 0 and after.frame_allocations == 3 * runs
+  }
+}
+
+test "a copy uses no fuel" {
+  var before = Machine(countdown().original), after = Machine(countdown().module)
+  expect before.run(fuel: 8) == 1
+  expect before.run(fuel: 7) fails :out_of_fuel
+  expect after.run(fuel: 5) == 1
+  expect after.run(fuel: 4) fails :out_of_fuel
+}
+
+test "a run that's out of fuel leaves no calls in progress for the next" {
+  module = drawing_with("y = 1; n = n - y; if n goto on; return x; on:; main(n)")
+  var machine = Machine(module, :recursive_calls)
+  expect machine.run(fuel: 1) fails :out_of_fuel
+  expect machine.run(fuel: 2) == 0
+}
+
+test "what unknown code hands back has to be null, or an object of the right class" {
+  var machine = Machine(drawing_with("r = fetch()"))
+  point = machine.memory.allocate(0)
+  rect = machine.memory.allocate(1)
+  expect machine.run(fuel: 0, answer: each(point, rect + 1, -1)) fails :bad_value
+  expect machine.run(fuel: 0, answer: each(rect, 0)) == 0
 }

@@ -1,7 +1,7 @@
 // Which calls are replaced by copies of their helpers, and what becomes of the copies' objects.
 
 import ../escape { Optimized }
-import ../helpers { Run, drawing_with, outcomes, run_main }
+import ../helpers { Run, drawing_with, on_axis, outcomes, run_main }
 
 // The module's functions that one of them still calls.
 pub fn calls_in(optimized: Optimized, name: Str = "main") -> Text {
@@ -148,4 +148,33 @@ test "a caller's route goes on past a copy in the function that it calls" {
   keep = "fn keep(p: Point) \{; var r: Rect; r = rect(p, p); p = r.size; @kept = p; return; }"
   expect outcomes(escape.optimize(drawing_with("p = new Point; keep(p)", keep)))[2..]
     == ["registers", "passed main+1, stored rect+2, loaded keep+1, stored_in_global keep+2"]
+}
+
+test "an explanation keeps the calls that an object was copied through apart from its route" {
+  made = "fn made() -> Rect \{; var r: Rect; r = new Rect; init(r); return r; }"
+  same = "fn same(p: Point) -> Point \{; return p; }"
+  body = "r = made(); p = r.size; p = same(p); @kept = p"
+  optimized = escape.optimize(drawing_with(body, "{init}; {made}; {same}"))
+  explained = optimized.allocations.last_items(3).map(allocation => optimized.explain(allocation))
+  expect explained.join("\n") == """
+    made+0 `r = new Rect`, copied at main+0: in registers
+    init+0 `p = new Point`, copied at main+0, made+1: in registers
+    init+2 `p = new Point`, copied at main+0, made+1: stays on the heap
+        init+3 `r.size = p`: it's stored in a field
+        main+1 `p = r.size`: it's loaded from a field
+        main+2 `p = same(p)`: the call hands it back
+        main+3 `@kept = p`: it's stored in a global
+    """
+}
+
+test "a route through a function with a copy names that function's original instructions" {
+  keep = "fn keep(q: Point, n: int) \{; var p: Point; p = on_axis(n); n = p.x; @kept = q; return; }"
+  optimized = escape.optimize(drawing_with("q = new Point; keep(q, n)", "{on_axis}; {keep}"))
+  explained = optimized.allocations.last_items(2).map(allocation => optimized.explain(allocation))
+  expect explained.join("\n") == """
+    on_axis+0 `p = new Point`, copied at keep+0: in registers
+    main+0 `q = new Point`: stays on the heap
+        main+1 `keep(q, n)`: it reaches the function that's called, where the route goes on
+        keep+2 `@kept = q`: it's stored in a global
+    """
 }

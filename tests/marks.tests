@@ -4,7 +4,7 @@ import random
 import ../assembly
 import ../bytecode { Function, Module }
 import ../escape { Optimized }
-import ../helpers { Run, drawing_with, run_main, wide_class }
+import ../helpers { Run, drawing_with, on_axis, run_main, wide_class }
 import ../machine { Machine }
 import ./generator { Calls, filling_module, random_module }
 
@@ -104,6 +104,25 @@ test "a constructor's copy is marked" {
   expect marks_in(optimized) == "0*"
   expect optimized.explain(optimized.allocations[2])
     == "point+0 `p = new Point`, copied at main+1: in the frame, at word 0, uncleared"
+}
+
+test "the report has each mark on the right entry, among copies and other storage" {
+  body = `
+    q = new Point; q.x = n; p = on_axis(n); read(p); r = new Rect
+    p = new Point; p.x = n; p.y = n; read(p); p = new Point; @kept = p
+    p = on_axis(n); p.y = n; x = read(p)
+    `
+
+  // The last Point's y is stored through another register than the one that its `new` wrote.
+  optimized = escape.optimize(drawing_with(body, on_axis))
+  expect optimized.allocations[3..].map(allocation => optimized.explain(allocation)) == [
+    "main+0 `q = new Point`: in registers",
+    "on_axis+0 `p = new Point`, copied at main+2: in the frame, at word 0",
+    "main+4 `r = new Rect`: in registers",
+    "main+5 `p = new Point`: in the frame, at word 0, uncleared",
+    "main+9 `p = new Point`: stays on the heap\n    main+10 `@kept = p`: it's stored in a global",
+    "on_axis+0 `p = new Point`, copied at main+11: in the frame, at word 0",
+  ]
 }
 
 const interleaved = "q = new Point; q.y = n; q.x = n; x = read(q); p = new Point; x = q.y; p.y = x; plot(x, x); x = q.x; p.x = x; x = read(p)"

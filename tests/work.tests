@@ -5,7 +5,9 @@ import ../assembly
 import ../bench/shapes { Shape }
 import ../bytecode { Function, Signature, Type }
 import ../escape { Optimized }
-import ../helpers { given_up, is_given_up, module_with, outcomes, wide_class, with_externs_for }
+import ../helpers {
+  copies, given_up, is_given_up, module_of, module_with, outcomes, wide_class, with_externs_for,
+}
 import ./generator { Calls, Classes, random_module }
 
 test "a caller only keeps what it passes to a function that's given up" {
@@ -148,6 +150,13 @@ test copies_of_many {
   2000, 20 => 6
   8000, 0  => 100
   none, 0  => 100
+}
+
+test "the first calls that the memory allows are copied, and a lower limit on work leaves it as it is" {
+  (work_limit, calls) = each((u32(1000), 5), (2000, 5), (2330, 11))
+  module = module_of("{many_points}; fn f() \{; {"many();".repeat(100)} return; }")
+  expect copies(escape.optimize(module, work_limit: work_limit))
+    == List.filled_by(97 * calls, index => "f+{index / 97} registers")
 }
 
 test "a function whose result would take too much memory is given up, until the limit is lifted" {
