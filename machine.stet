@@ -82,6 +82,34 @@ fn Memory.address(self, reference: Int, field: FieldId) -> Int fails Fault {
 // replaced by copies, so if only they count, a module and its optimized version run out together.
 pub type ChargedCalls = every_call | recursive_calls
 
+// What one run has left. `running` is how many calls of each function are in progress, and it's
+// none if every call is charged anyway.
+type Fuel { left: Int, running: Map<FunctionId, Int>? }
+
+// The call that starts the run is free.
+fn Fuel.new(units: Int, charged_calls: ChargedCalls, entry: FunctionId) -> Fuel {
+  match charged_calls {
+    :every_call => Fuel { left: units, running: none }
+    :recursive_calls => Fuel { left: units, running: Map.of_pairs([(entry, 1)]) }
+  }
+}
+
+fn Fuel.burn(edit self) fails Fault {
+  if @left <= 0 { fail :out_of_fuel }
+  @left -= 1
+}
+
+fn Fuel.enter(edit self, callee: FunctionId) fails Fault {
+  edit running = @running else return @burn()
+  is_recursive = (running.get(callee) else 0) > 0
+  running.increment(callee)
+  if is_recursive { @burn() }
+}
+
+fn Fuel.leave(edit self, function: FunctionId) {
+  if edit @running is some(running) { running[function] -= 1 }
+}
+
 pub type Machine {
   module: Module,
   charged_calls: ChargedCalls,
@@ -129,21 +157,14 @@ pub fn Machine.call(
   if arguments.size != parameters.size { fail :bad_value }
   for index, parameter in parameters { @memory.check_from_host(parameter, arguments[index]) }
 
-  var callers = List<Activation>(), fuel_left = fuel
+  var callers = List<Activation>(), tank = Fuel(fuel, @charged_calls, function)
   var current = Activation(@module, function, 1, copy arguments)
-
-  // How many calls of each function are in progress. It's only kept up if the fuel depends on it.
-  var running = Map.of_pairs([(function, 1)])
   loop {
     position = current.position
     instruction = @module.functions[current.function].code[position]
     match instruction {
       :call(_, :function(callee), first) => {
-        if @charged_calls == :every_call or (running.get(callee) else 0) > 0 {
-          burn(edit fuel_left)
-        }
-
-        if @charged_calls == :recursive_calls { running.increment(callee) }
+        tank.enter(callee)
         passed = @read_arguments(current, :function(callee), first, current.depth)
         callers.push(replace(edit current, Activation(@module, callee, callers.size + 2, passed)))
       }
@@ -162,14 +183,14 @@ pub fn Machine.call(
           0
         }
 
-        if @charged_calls == :recursive_calls { running[current.function] -= 1 }
+        tank.leave(current.function)
         current = callers.pop() else return value
         current.finish(@module.functions[current.function].code[current.position], value)
       }
       :branch(condition, _) if @read(current, condition, current.depth) == 0 =>
         current.position += 1
       :jump(destination) | :branch(_, destination) => {
-        if destination <= position { burn(edit fuel_left) }
+        if destination <= position { tank.burn() }
         current.position = destination
       }
       else => {
@@ -178,11 +199,6 @@ pub fn Machine.call(
       }
     }
   }
-}
-
-fn burn(edit fuel: Int) fails Fault {
-  if fuel <= 0 { fail :out_of_fuel }
-  fuel -= 1
 }
 
 fn Activation.finish(edit self, instruction: Instruction, value: Int) {
