@@ -3,6 +3,7 @@
 pub module
 
 import ./analysis/routes { Routes }
+import ./analysis/work
 import ./assembly
 import ./bytecode { Module, Place }
 import ./optimizer
@@ -31,7 +32,8 @@ pub type Optimized {
 // `work_limit` is how many steps a function may take for each of its first 1,000 instructions,
 // registers and call arguments, and for every 20 after those. A function that needs more is given
 // up, and treated as unknown code. So is one that needs more than 330 bytes of memory for each byte
-// of its shortest text. A higher limit raises that too, and with none, neither is limited.
+// of its shortest text. A limit over the default of 2,000 raises that too, and with none, neither
+// is limited.
 //
 // `frame_limit` is the most words that a frame may have. Objects that don't fit stay on the heap.
 //
@@ -42,7 +44,7 @@ pub fn optimize(
   take module: Module,
   split_depth: Size = 8,
   split_width: Size = 64,
-  work_limit: u32? = 2000,
+  work_limit: u32? = work.default_limit,
   frame_limit: u32 = 1024,
   copy_limit: u32 = 100,
 ) -> Optimized fails verifier.Invalid {

@@ -10,7 +10,7 @@ part optimizer_copying
 import graph { Components }
 import ./analysis/confinement { Examiner, Finding }
 import ./analysis/early_reads { Survey }
-import ./analysis/limits as numbers { number }
+import ./analysis/checks { missing_frame_new, number }
 import ./analysis/routes { Route, Routes, Step }
 import ./analysis/values { Values }
 import ./analysis/work { TooComplex, Work }
@@ -188,7 +188,7 @@ fn report_marks(function: Function, edit allocations: [Allocation]) {
   var next = 0
   for edit allocation in allocations {
     if allocation.storage is not :frame(_) { continue }
-    allocation.is_uncleared = marks.get(next) else numbers.not_split()
+    allocation.is_uncleared = marks.get(next) else missing_frame_new()
     next += 1
   }
 }
@@ -221,7 +221,7 @@ fn Optimizer.optimize_group(edit self, module: Module, group: [FunctionId]) {
     @give_up(module, group)
   }
 
-  @record(module, rewritten, budget.kept)
+  @record(module, rewritten, budget.kept_bytes)
 }
 
 fn Optimizer.give_up(edit self, module: Module, group: [FunctionId]) -> List<Rewritten> {
@@ -273,7 +273,7 @@ fn Optimizer.rewrite_group(
     @examiner.routes.truncate(first_route)
     budget.start_try(replaced)
     for _, draft in drafted.by_function {
-      budget.borrow(work.size_of(draft.function), :unit_of_code)
+      budget.use_scratch(work.size_of(draft.function), :unit_of_code)
     }
 
     var attempt = @try_group(module, group, drafted, turned_away, edit budget)
@@ -318,11 +318,11 @@ fn Optimizer.try_group(
   @examiner.settle(module, drafted, group, turned_away, edit budget)
   var attempt = Attempt {}
   attempt.rewritten.reserve(group.size)
-  borrowed = budget.borrowed
+  scratch_bytes = budget.scratch_bytes
   for id in group {
     invariant @is_for(module)
 
-    budget.give_back_to(borrowed)
+    budget.free_scratch_to(scratch_bytes)
     var function: Function = drafted.function(module, id)
     numbered = Values(module, function, edit budget)
     (findings, traced) = @examiner.examine(module, drafted, id, numbered, turned_away, edit budget)

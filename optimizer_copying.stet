@@ -161,7 +161,7 @@ fn Optimizer.improve(
 
   @examiner.reroute_unchanged(proof_only(module), before)
   for each in rewritten { note_off_heap(edit @off_heap, each.allocations) }
-  @record(module, rewritten, budget.kept)
+  @record(module, rewritten, budget.kept_bytes)
   pass.changed.extend(changed)
   true
 }

@@ -5,7 +5,7 @@ must only panic explicitly
 import graph { Graph }
 import ../bytecode { Instruction, Position }
 import ../well_formed
-import ./limits { number }
+import ./checks { number }
 
 pub type Blocks {
   pub readonly starts: List<Position>,  // It ends with the size of the code.

@@ -1,6 +1,6 @@
 // Many short lists in two allocations, one list for each key from 0 up. Each is read newest first.
 
-import ./limits { number, too_large }
+import ./checks { number, too_large }
 
 // A position in `links` plus one, so that 0 ends a list.
 pub type Cursor = u32

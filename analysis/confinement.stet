@@ -8,7 +8,7 @@ import ../copying/drafts { Drafts, original_place }
 import ../well_formed
 import ./flows { Flows }
 import ./lifetimes { Lifetime, Lifetimes }
-import ./limits { number, too_large }
+import ./checks { number, too_large }
 import ./routes { Route, Routes, Step }
 import ./summary { Summary }
 import ./values { Values }
@@ -161,10 +161,10 @@ pub fn Examiner.settle(
     invariant @is_for(module) and are_below(is_due, queue, module.functions.size)
 
     is_due[id] = false
-    (known, borrowed) = (@summaries[id].effects.size, budget.borrowed)
+    (known, scratch_bytes) = (@summaries[id].effects.size, budget.scratch_bytes)
     numbered = Values(module, drafted.function(module, id), edit budget)
     _ = @examine(module, drafted, id, numbered, turned_away, edit budget)
-    budget.give_back_to(borrowed)
+    budget.free_scratch_to(scratch_bytes)
     if @summaries[id].effects.size == known { continue }
     budget.spend(@callers.successors(id).size)
     for caller in @callers.successors(id) {

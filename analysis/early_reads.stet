@@ -9,7 +9,7 @@ must only panic explicitly
 import graph { Components }
 import ../bytecode { ClassId, FieldId, Function, Module, Position, Register }
 import ../well_formed
-import ./limits { number, too_large }
+import ./checks { number, too_large }
 
 // A set of fields by their numbers, whatever their classes. It has one word, to keep the cost in
 // step with the code, so fields that are 64 apart share a bit.

@@ -10,7 +10,7 @@ part flows_rules, flows_soundness, flows_spec
 import ../bytecode { ClassId, FieldId, Function, FunctionId, Module, Place, Position, Type }
 import ../copying/drafts { Drafts, original_place }
 import ./chains { Chains }
-import ./limits { number, too_large }
+import ./checks { number, too_large }
 import ./routes { Event, Route, Routes, Step }
 import ./summary { Effect, Field, Role, Summary }
 import ./values { Value, Values }
@@ -119,17 +119,17 @@ pub fn Flows.trace(
   function = drafted.function(module, id)
 
   // Each call gets a rule for each effect of its callee, and may get a node.
-  borrowed = budget.borrowed
-  budget.borrow(values.count + values.merges.size, :flow)
+  scratch_bytes = budget.scratch_bytes
+  budget.use_scratch(values.count + values.merges.size, :flow)
   for instruction in function.code {
     if instruction is :call(_, :function(callee), _) {
       budget.spend(summaries[callee].effects.size)
-      budget.borrow(summaries[callee].effects.size, :flow)
+      budget.use_scratch(summaries[callee].effects.size, :flow)
     }
   }
 
   // From here on, the flows check their own size as they grow.
-  budget.give_back_to(borrowed)
+  budget.free_scratch_to(scratch_bytes)
   var flows = Flows {
     function: id,
     places: drafted.places(id),

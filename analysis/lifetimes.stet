@@ -11,7 +11,7 @@ import ../bytecode { Position }
 import ./blocks { leads_to }
 import ./chains { Chains }
 import ./flows { Flows, Node, Object }
-import ./limits { number, too_large }
+import ./checks { number, too_large }
 import ./values { Exits, Span, Value, Values }
 import ./work { Work }
 

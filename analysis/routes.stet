@@ -2,7 +2,7 @@
 // or of calls takes no more room than its code.
 
 import ../bytecode { Place }
-import ./limits { lost_route, number }
+import ./checks { lost_route, number }
 
 // What an instruction does with the object that's being followed. After `held`, the route follows
 // the holder instead.

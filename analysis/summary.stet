@@ -3,7 +3,7 @@
 
 import ../bytecode { ClassId, FieldId }
 import ./chains { Chains }
-import ./limits { number, too_large }
+import ./checks { number, too_large }
 import ./routes { Route }
 
 pub data Field { class: ClassId, index: FieldId }

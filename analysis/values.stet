@@ -8,7 +8,7 @@ import ../bytecode { Function, Instruction, Module, Position, Register }
 import ../well_formed
 import ./blocks { Blocks }
 import ./chains { Chains }
-import ./limits { number, too_large, unreached }
+import ./checks { number, too_large, unreached }
 import ./work { Work }
 
 pub type Value = u32
@@ -98,7 +98,7 @@ pub fn Values.new(module: Module, function: Function, edit budget: Work) -> Valu
   claim if succeeds { result.fits(module, function) }
 
   budget.spend(function.registers.size)
-  budget.borrow(work.size_of(function), :unit_of_code)
+  budget.use_scratch(work.size_of(function), :unit_of_code)
   Values.in_blocks(module, function, Blocks(function.code), edit budget)
 }
 
@@ -232,7 +232,7 @@ fn Values.find_inherited(
       budget.spend(1)
       if live[block] == register { continue }
       live[block] = register
-      budget.borrow(1, :live_register)
+      budget.use_scratch(1, :live_register)
       inherited.add(block, number(register))
       predecessors.each(block, earlier => {
         if written[earlier] != register { pending.push(earlier) }

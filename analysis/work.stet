@@ -2,10 +2,10 @@
 //
 // A step takes a short, fixed time. A loop that can run more often than the code is long has to
 // spend some, unless it only goes once over what earlier steps have made. A list that can grow
-// longer than the code has to borrow its bytes, or keep them if it outlasts its function's turn.
+// longer than the code counts as scratch memory, or as kept if it outlasts its function's turn.
 
 import ../bytecode { Function, FunctionId, Instruction, Module }
-import ./limits { number, too_large }
+import ./checks { number, too_large }
 
 // What takes more than one step. A summary's effects are kept until the whole module is done.
 pub const steps_per_fact = 4
@@ -38,12 +38,15 @@ pub table Item   | bytes: Int {
   route_step     | 64  // A function's routes are made up to three times, and they're never freed.
 }
 
+// The default for `optimize`'s `work_limit`.
+pub const default_limit: u32 = 2000
+
 // What a group may keep, for each byte of its shortest text, with the default limit or a lower one.
 // Each step that a limit has over the default adds a byte.
 const room_per_byte = 330
-const default_limit = 2000
 
-// It may borrow this much more. That's freed before the next group, so each can have all of it.
+// It may use this much more as scratch. That's freed before the next group, so each can have all of
+// it.
 const spare_bytes = 48_000_000
 
 pub data TooComplex {}
@@ -51,8 +54,8 @@ pub data TooComplex {}
 pub type Work {
   left: Int?,  // in steps, or none if there's no limit on those or on memory
   room: Size = 0,
-  pub readonly kept: Size = 0,
-  pub readonly borrowed: Size = 0,
+  pub readonly kept_bytes: Size = 0,
+  pub readonly scratch_bytes: Size = 0,
 }
 
 // A small recursion can take far more steps for its size than a large one could be allowed, so only
@@ -114,31 +117,31 @@ pub inline fn Work.spend(edit self, steps: Int) fails TooComplex {
   @left = left - steps
 }
 
-// Fails unless it could borrow that many.
+// Fails unless its scratch memory has room for that many more.
 pub inline fn Work.check_room(self, count: Size, item: Item) fails TooComplex {
   if @left is none { return }
-  if count * item.bytes > @room + spare_bytes - @kept - @borrowed { fail TooComplex {} }
+  if count * item.bytes > @room + spare_bytes - @kept_bytes - @scratch_bytes { fail TooComplex {} }
 }
 
-pub inline fn Work.borrow(edit self, count: Size, item: Item) fails TooComplex {
+pub inline fn Work.use_scratch(edit self, count: Size, item: Item) fails TooComplex {
   if @left is none { return }
   @check_room(count, item)
-  @borrowed = Size.of(@borrowed + count * item.bytes) else fail TooComplex {}
+  @scratch_bytes = Size.of(@scratch_bytes + count * item.bytes) else fail TooComplex {}
 }
 
 pub fn Work.keep(edit self, count: Size, item: Item) fails TooComplex {
   if @left is none { return }
   @check_room(count, item)
-  if count * item.bytes > @room - @kept { fail TooComplex {} }
-  @kept += count * item.bytes
+  if count * item.bytes > @room - @kept_bytes { fail TooComplex {} }
+  @kept_bytes += count * item.bytes
 }
 
-// Gives back what it has borrowed since it had that much.
-pub fn Work.give_back_to(edit self, borrowed: Size) { @borrowed = borrowed }
+// Frees the scratch memory that it has used since it had that much.
+pub fn Work.free_scratch_to(edit self, bytes: Size) { @scratch_bytes = bytes }
 
 // For a new try at the group, once the last try's results have been dropped. The results that it
 // would replace are still there, and take so many bytes.
 pub fn Work.start_try(edit self, replaced: Size) {
-  @kept = 0
-  @borrowed = replaced
+  @kept_bytes = 0
+  @scratch_bytes = replaced
 }

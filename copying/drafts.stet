@@ -1,6 +1,6 @@
 // Writes a function's code again, with copies of helpers in place of some of its calls.
 
-import ../analysis/limits { number, too_large }
+import ../analysis/checks { number, too_large }
 import ../analysis/work { Work }
 import ../bytecode { Callee, Function, FunctionId, Instruction, Module, Place, Position, Register }
 import ../well_formed

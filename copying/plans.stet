@@ -3,7 +3,7 @@
 
 import graph { UnionFind }
 import ../analysis/flows { Flows }
-import ../analysis/limits { number, too_large }
+import ../analysis/checks { number, too_large }
 import ../analysis/summary { Summary }
 import ../analysis/values { Value, Values }
 import ../analysis/work { TooComplex, Work }
@@ -23,7 +23,7 @@ type Helper {
 fn Helper.set_aside(self, edit allowance: Work) fails TooComplex {
   var rest = copy allowance
   rest.spend(@size * work.steps_set_aside_for_copies)
-  rest.borrow(@size * work.units_set_aside_for_copies, :unit_of_code)
+  rest.use_scratch(@size * work.units_set_aside_for_copies, :unit_of_code)
   rest.keep(@size, :instruction)
   rest.keep(@size, :register)
   rest.keep(@objects, :allocation)

@@ -1,6 +1,6 @@
 // Decides which objects get the room in a frame that's too small for them all.
 
-import ../analysis/limits { too_large }
+import ../analysis/checks { too_large }
 import ../copying/drafts { CopyId }
 import ./layout { Tenant }
 

@@ -1,7 +1,7 @@
 // Marks the frame `new`s whose objects a runtime needn't clear.
 
 import ../analysis/early_reads { Survey }
-import ../analysis/limits { number, too_large, wrong_class }
+import ../analysis/checks { number, too_large, wrong_class }
 import ../bytecode { Class, FieldId, Function, Instruction, Module, Position, Register }
 import ../well_formed
 

@@ -3,7 +3,7 @@
 must only panic explicitly
 
 import ../analysis/confinement { Finding, words_of }
-import ../analysis/limits { number, too_large, was_split }
+import ../analysis/checks { number, too_large, split_object_in_frame }
 import ../analysis/values { Values }
 import ../analysis/work { Work }
 import ../bytecode { Function, Instruction, Module, Register, Type }
@@ -51,7 +51,7 @@ pub fn rewrite(
 
   // Splitting moves instructions, so until the frame is laid out, an offset is a finding's index.
   var storage = mark_confined(edit function, findings)
-  borrowed = budget.borrowed
+  scratch_bytes = budget.scratch_bytes
   for round in 0..split_limits.depth {
     invariant well_formed.is_in_range(module, function)
       and (round > 0 or numbered.fits(module, function))
@@ -63,7 +63,7 @@ pub fn rewrite(
     splits = if round == 0 {
       splitting.split_objects(module, edit function, numbered, split_limits.width, edit budget)
     } else {
-      budget.give_back_to(borrowed)
+      budget.free_scratch_to(scratch_bytes)
       renumbered = Values(module, function, edit budget)
       splitting.split_objects(module, edit function, renumbered, split_limits.width, edit budget)
     }
@@ -319,13 +319,13 @@ fn fill_in_offsets(edit code: [Instruction], storage: [Storage]) {
     if instruction is :new_in_frame(_, index, _) { index < storage.size } else { true }
   }
 
-  claim never panics except [was_split]
+  claim never panics except [split_object_in_frame]
   claim heap_news(code) == heap_news(old code)
   claim every at, instruction in code { is_filled_in((old code)[at], instruction, storage) }
 
   for position in 0..code.size {
     :new_in_frame(target, index, _) = code[position] else continue
-    :frame(offset) = storage[index] else was_split()
+    :frame(offset) = storage[index] else split_object_in_frame()
     code[position] = :new_in_frame(target, offset, false)
   }
 }

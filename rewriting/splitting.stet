@@ -5,7 +5,7 @@
 // one that carried an earlier object past the `new` would have had another value the first time.
 
 import graph { UnionFind }
-import ../analysis/limits { number, too_large, wrong_class }
+import ../analysis/checks { number, too_large, wrong_class }
 import ../analysis/values { Value, Values }
 import ../analysis/work { Work }
 import ../bytecode { Function, Instruction, Module, Register }
@@ -131,7 +131,7 @@ fn add_field_registers(
   first = number(function.registers.size)
   for field in module.classes[function.class_of(object)].fields {
     budget.spend(1)
-    budget.borrow(1, :field_register)
+    budget.use_scratch(1, :field_register)
     register = number(function.registers.size)
     function.registers.push(field.holds)
     if function.register_names.get(object) is some(name) and not name.is_empty() {
