@@ -22,7 +22,7 @@ pub data Lifetime { start: Position, end: Position }
 // the ways out on which it may be reached. It's about whichever site is in `site`.
 type Reach { site: Int = -1, end: Position = 0, exits: Exits = Exits {}, is_entered: Bool = false }
 
-// The tables are made once for a function, and marked with the site that last used each entry.
+// The tables are made once for a function, and each entry says which site last used it.
 pub type Lifetimes {
   nodes_with: Chains<Node>,  // by site
   spans_of: Chains<u32>,     // by value
@@ -86,11 +86,11 @@ pub fn Lifetimes.find(
   @gather_spans(numbered, site, edit budget)
   @spans.reverse()  // They come latest first, and the sort is quicker if most are in order.
   @spans.sort_by_int(span => span.start)
-  is_reachable_at_new = mark_reaches(edit @reaches, @spans, numbered, site, made_at)
-  spec marked = self
+  is_reachable_at_new = join_spans(edit @reaches, @spans, numbered, site, made_at)
+  spec gathered = self
   lifetime = try @walk(numbered, site, made_at, is_reachable_at_new)
-  proof marks_cover_every_use(
-    marked, self, lifetime, numbered, traced, site, made_at, is_reachable_at_new,
+  proof walk_covers_every_use(
+    gathered, self, lifetime, numbered, traced, site, made_at, is_reachable_at_new,
   )
   lifetime
 }
@@ -158,7 +158,7 @@ fn Lifetimes.gather_spans(edit self, numbered: Values, site: Object, edit budget
   }
 
   claim if succeeds {
-    @has_marked_holders(numbered, site, -1) and @has_gathered(numbered, site)
+    @has_followed_holders(numbered, site, -1) and @has_gathered(numbered, site)
   }
 
   @spans.clear()
@@ -168,15 +168,15 @@ fn Lifetimes.gather_spans(edit self, numbered: Values, site: Object, edit budget
     invariant every due in @pending { due < @seen_holders.size }
 
     // Each holder that has been seen is either still pending, or has been followed in full.
-    invariant @has_marked_holders(numbered, site, -1) and @has_gathered(numbered, site)
+    invariant @has_followed_holders(numbered, site, -1) and @has_gathered(numbered, site)
 
     var nodes = @nodes_with.cursor(holder)
     while @nodes_with.next(edit nodes) is some(node) {
       invariant @fits(numbered) and @has_seen_only_below(site + 1)
-      invariant @has_marked_holders(numbered, site, holder) and @has_gathered(numbered, site)
+      invariant @has_followed_holders(numbered, site, holder) and @has_gathered(numbered, site)
       invariant chains.is_on(@nodes_with.links, nodes, holder)
       invariant every at, link in @nodes_with.links {
-        at < nodes or link.key != holder or @has_marked(numbered, site, link.item)
+        at < nodes or link.key != holder or @has_seen(numbered, site, link.item)
       }
 
       budget.spend(1)
@@ -223,7 +223,7 @@ inline fn add_spans(
 // Joins the spans of each block, up to the first gap between them. A value that starts after a gap,
 // such as a new holder, can only reach a later object. Returns whether there's no gap between the
 // start of the `new`'s block and the `new`.
-fn mark_reaches(
+fn join_spans(
   edit reaches: [Reach],
   spans: [Span],
   numbered: Values,
@@ -237,7 +237,7 @@ fn mark_reaches(
   }
 
   claim never panics
-  claim are_marked(reaches, spans, numbered, site, made_at)
+  claim are_joined(reaches, spans, numbered, site, made_at)
   claim result or has_gap_before(spans, numbered, made_at)
 
   blocks = numbered.blocks
@@ -245,7 +245,7 @@ fn mark_reaches(
   reaches[home] = Reach { site, end: made_at }
   var first_gap = blocks.start(home)
   for done, span in spans {
-    invariant are_marked(reaches, spans[..done], numbered, site, made_at)
+    invariant are_joined(reaches, spans[..done], numbered, site, made_at)
     invariant first_gap >= blocks.start(home)
       and every earlier in spans[..done] { not covers(earlier, home, first_gap) }
 

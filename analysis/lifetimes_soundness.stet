@@ -143,7 +143,7 @@ spec fn lists_spans(spans_of: Chains<u32>, spans: [Span]) -> Bool {
     and every at, link in spans_of.links { link.item == at and link.key == spans[at].value }
 }
 
-// Whether nothing is marked yet for this site, or for any later one.
+// Whether no entry has been used yet for this site, or for any later one.
 pub spec fn Lifetimes.is_ready_for(self, site: Int) -> Bool {
   @pending.is_empty()
     and @has_seen_only_below(site)
@@ -151,21 +151,21 @@ pub spec fn Lifetimes.is_ready_for(self, site: Int) -> Bool {
 }
 
 spec fn Lifetimes.has_seen_only_below(self, site: Int) -> Bool {
-  (every mark in @seen_nodes { mark < site }) and every mark in @seen_holders { mark < site }
+  (every last in @seen_nodes { last < site }) and every last in @seen_holders { last < site }
 }
 
-spec fn Lifetimes.has_marked(self, numbered: Values, site: Int, node: Node) -> Bool {
+spec fn Lifetimes.has_seen(self, numbered: Values, site: Int, node: Node) -> Bool {
   (node >= numbered.count or @seen_nodes.get(node) == site)
     and if @owners.get(node) is some(some(owner)) { @seen_holders.get(owner) == site } else { true }
 }
 
-// Whether each marked holder's nodes are marked too, unless it's pending or is `current`.
-spec fn Lifetimes.has_marked_holders(self, numbered: Values, site: Int, current: Int) -> Bool {
+// Whether each seen holder's nodes have been seen too, unless it's pending or is `current`.
+spec fn Lifetimes.has_followed_holders(self, numbered: Values, site: Int, current: Int) -> Bool {
   @seen_holders.get(site) == site and every link in @nodes_with.links {
     @seen_holders.get(link.key) != site
       or link.key == current
       or @pending.any(due => due == link.key)
-      or @has_marked(numbered, site, link.item)
+      or @has_seen(numbered, site, link.item)
   }
 }
 
@@ -179,7 +179,7 @@ spec fn are_in_blocks(spans: [Span], numbered: Values) -> Bool {
 }
 
 // Whether each span's block has the span's exits, and a reach that ends at a gap.
-spec fn are_marked(
+spec fn are_joined(
   reaches: [Reach],
   spans: [Span],
   numbered: Values,
@@ -194,10 +194,10 @@ spec fn are_marked(
           and not reach.is_entered
           and reach.end >= origin(numbered, made_at, block))
     })
-    and every span in spans { is_marked(reaches, span, site) }
+    and every span in spans { is_joined(reaches, span, site) }
 }
 
-spec fn is_marked(reaches: [Reach], span: Span, site: Int) -> Bool {
+spec fn is_joined(reaches: [Reach], span: Span, site: Int) -> Bool {
   reaches.get(span.block) is some(reach)
     and reach.site == site
     and not covers(span, span.block, reach.end)
@@ -261,26 +261,26 @@ spec fn Lifetimes.has_left(
     })
 }
 
-proof fn holders_are_marked(
-  marked: Lifetimes,
+proof fn holders_are_seen(
+  gathered: Lifetimes,
   numbered: Values,
   traced: Flows,
   site: Int,
   holder: Object,
   depth: Int,
 ) {
-  require marked.is_for(numbered, traced) and marked.pending.is_empty()
-  require marked.has_marked_holders(numbered, site, -1) and holds(traced, holder, site, depth)
-  claim marked.seen_holders.get(holder) == site
+  require gathered.is_for(numbered, traced) and gathered.pending.is_empty()
+  require gathered.has_followed_holders(numbered, site, -1) and holds(traced, holder, site, depth)
+  claim gathered.seen_holders.get(holder) == site
   decreases max(depth, 0)
 
   if depth > 0 {
     prove every fact in traced.facts {
       if holds(traced, fact.object, site, depth - 1) {
-        marked.seen_holders.get(fact.object) == site
+        gathered.seen_holders.get(fact.object) == site
       }
     } by {
-      holders_are_marked(marked, numbered, traced, site, fact.object, depth - 1)
+      holders_are_seen(gathered, numbered, traced, site, fact.object, depth - 1)
     }
   }
 }
@@ -314,7 +314,7 @@ proof fn carried_blocks_are_entered(
   require made_at < numbered.results.size and walked.pending.is_empty()
   require walked.has_walked(lifetime, numbered, site, made_at, is_reachable_at_new, -1)
   require every span in numbered.spans {
-    not may_reach(traced, span.value, site) or is_marked(walked.reaches, span, site)
+    not may_reach(traced, span.value, site) or is_joined(walked.reaches, span, site)
   }
 
   require walked.ends_at_gaps(numbered, traced, site, made_at)
@@ -341,8 +341,8 @@ proof fn carried_blocks_are_entered(
   }
 }
 
-proof fn marks_cover_every_use(
-  marked: Lifetimes,
+proof fn walk_covers_every_use(
+  gathered: Lifetimes,
   walked: Lifetimes,
   lifetime: Lifetime,
   numbered: Values,
@@ -351,27 +351,27 @@ proof fn marks_cover_every_use(
   made_at: Position,
   is_reachable_at_new: Bool,
 ) {
-  require made_at < numbered.results.size and marked.is_for(numbered, traced)
-  require marked.pending.is_empty() and marked.has_marked_holders(numbered, site, -1)
-  require marked.has_gathered(numbered, site)
-  require are_marked(marked.reaches, marked.spans, numbered, site, made_at)
-  require is_reachable_at_new or has_gap_before(marked.spans, numbered, made_at)
-  require walked.pending.is_empty() and has_same_reaches(marked.reaches, walked.reaches)
+  require made_at < numbered.results.size and gathered.is_for(numbered, traced)
+  require gathered.pending.is_empty() and gathered.has_followed_holders(numbered, site, -1)
+  require gathered.has_gathered(numbered, site)
+  require are_joined(gathered.reaches, gathered.spans, numbered, site, made_at)
+  require is_reachable_at_new or has_gap_before(gathered.spans, numbered, made_at)
+  require walked.pending.is_empty() and has_same_reaches(gathered.reaches, walked.reaches)
   require walked.has_walked(lifetime, numbered, site, made_at, is_reachable_at_new, -1)
   claim is_long_enough(lifetime, numbered, traced, site, made_at)
 
   prove every holder: Object, depth: Size {
-    if holds(traced, holder, site, depth) { marked.seen_holders.get(holder) == site }
+    if holds(traced, holder, site, depth) { gathered.seen_holders.get(holder) == site }
   } by {
-    holders_are_marked(marked, numbered, traced, site, holder, depth)
+    holders_are_seen(gathered, numbered, traced, site, holder, depth)
   }
 
   prove every span in numbered.spans {
-    not may_reach(traced, span.value, site) or marked.spans.has(span)
+    not may_reach(traced, span.value, site) or gathered.spans.has(span)
   }
 
   prove every span in numbered.spans {
-    not may_reach(traced, span.value, site) or is_marked(walked.reaches, span, site)
+    not may_reach(traced, span.value, site) or is_joined(walked.reaches, span, site)
   }
 
   prove walked.ends_at_gaps(numbered, traced, site, made_at)

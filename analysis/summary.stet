@@ -166,8 +166,8 @@ pub fn Summary.new(effects: [Effect], parameter_count: Size, role_count: Size) -
   Summary { effects: kept, loaded_roles: number(loaded_roles) }
 }
 
-// Whether the effect's roles are marked, or are in `pending`. A load only counts if what it reaches
-// is marked.
+// Whether the effect's roles are known to matter, or are in `pending`. A load only counts if what
+// it reaches is known to matter.
 spec fn is_noted(effect: Effect, matters: [Bool], pending: [Role]) -> Bool {
   match effect {
     :reaches(holder, _, held) => matters.get(held) != true or is_due(holder, matters, pending)

@@ -49,13 +49,12 @@ pub fn rewrite(
     every instruction in function.code { is_placed(function, findings, result, instruction) }
   }
 
-  // Splitting moves instructions, so until the frame is laid out, an offset is a finding's index.
-  var storage = mark_confined(edit function, findings)
+  var storage = place_with_stand_ins(edit function, findings)
   scratch_bytes = budget.scratch_bytes
   for round in 0..split_limits.depth {
     invariant well_formed.is_in_range(module, function)
       and (round > 0 or numbered.fits(module, function))
-    invariant follows_fates(findings, storage) and is_marked(function, findings)
+    invariant follows_fates(findings, storage) and has_stand_ins(function, findings)
     invariant heap_news(function.code).size
       == findings.count(finding => finding.fate is :escapes(_))
 
@@ -88,7 +87,7 @@ pub fn leave_on_heap(edit function: Function, findings: [Finding]) -> List<Stora
     and every instruction in function.code { instruction is not :new_in_frame(_, _, _) }
 
   function.frame_words = 0
-  mark_confined(edit function, findings)
+  place_with_stand_ins(edit function, findings)
 }
 
 // Whether any of the objects that were split may have held another.
@@ -173,31 +172,33 @@ spec fn is_placed(
 }
 
 // Whether each offset in the code is the index of a confined finding, of the right class.
-spec fn is_marked(function: Function, findings: [Finding]) -> Bool {
-  every instruction in function.code { is_mark(function.registers, findings, instruction) }
+spec fn has_stand_ins(function: Function, findings: [Finding]) -> Bool {
+  every instruction in function.code { has_stand_in(function.registers, findings, instruction) }
 }
 
-spec fn is_mark(registers: [Type], findings: [Finding], instruction: Instruction) -> Bool {
+spec fn has_stand_in(registers: [Type], findings: [Finding], instruction: Instruction) -> Bool {
   :new_in_frame(target, index, _) = instruction else return true
   findings.get(index) is some(finding)
     and finding.fate is :confined(_)
     and registers.get(target) == Type.object(finding.class)
 }
 
-spec fn is_own_mark(instruction: Instruction, index: Int, finding: Finding) -> Bool {
+spec fn has_own_stand_in(instruction: Instruction, index: Int, finding: Finding) -> Bool {
   if finding.fate is :escapes(_) { return instruction is :new(_) }
-  instruction is :new_in_frame(_, mark, _) and mark == index
+  instruction is :new_in_frame(_, stand_in, _) and stand_in == index
 }
 
 // Puts each confined object in the frame and every other on the heap, and returns that storage.
-fn mark_confined(edit function: Function, findings: [Finding]) -> List<Storage> {
+// Splitting moves instructions, so until the frame is laid out, the index of an object's finding
+// stands in for its offset.
+fn place_with_stand_ins(edit function: Function, findings: [Finding]) -> List<Storage> {
   proved require confinement.covers(findings, function)
   claim never panics except [too_large]
-  claim follows_fates(findings, result) and is_marked(function, findings)
+  claim follows_fates(findings, result) and has_stand_ins(function, findings)
   claim heap_news(function.code).size == findings.count(finding => finding.fate is :escapes(_))
   claim function.code.size == old function.code.size
   claim every index, finding in findings {
-    is_own_mark(function.code[finding.position], index, finding)
+    has_own_stand_in(function.code[finding.position], index, finding)
   }
 
   claim every at, instruction in function.code { is_moved((old function.code)[at], instruction) }
@@ -213,12 +214,12 @@ fn mark_confined(edit function: Function, findings: [Finding]) -> List<Storage> 
     }
 
     invariant every index, finding in findings[..storage.size] {
-      is_own_mark(function.code[finding.position], index, finding)
+      has_own_stand_in(function.code[finding.position], index, finding)
     }
 
     invariant every at in 0..position {
       is_moved((old function.code)[at], function.code[at])
-        and is_mark(function.registers, findings, function.code[at])
+        and has_stand_in(function.registers, findings, function.code[at])
     }
 
     invariant heap_news(function.code[..position]).size

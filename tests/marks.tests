@@ -138,7 +138,8 @@ test "marks are printed and read back, and are made again" {
   expect escape.optimize(assembly.parse(assembly.print(module))).module == module
 }
 
-// The ticket's rule, word for word, for the frame `new` at that position.
+// A slow model of README.md's rule for when the stores have to come, for the frame `new` at that
+// position. It shares no code with the optimizer, or with its claims.
 fn is_filled(module: Module, function: Function, position: Int) -> Bool {
   :new_in_frame(register, _, _) = function.code[position] else return false
   fields = module.classes[function.class_of(register)].fields
