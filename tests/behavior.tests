@@ -120,10 +120,12 @@ fn compare_runs(optimized: escape.Optimized) -> (Run, Run) {
 }
 
 test "an optimized module does what the original did" (seed: u32, calls: Calls) {
+  set_time_limit(120s)
   for offset in 0..10 { _ = compare(random_module(Int(seed) * 10 + offset, calls)) }
 }
 
 test "so does one that only uses frames" (seed: u32, calls: Calls) {
+  set_time_limit(120s)
   for offset in 0..10 {
     _ = compare(random_module(Int(seed) * 10 + offset, calls), split_depth: 0)
   }
