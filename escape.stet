@@ -7,12 +7,13 @@ import ./analysis/work
 import ./assembly
 import ./bytecode { Module, Place }
 import ./optimizer
+import ./report { Plans }
 import ./rewriting/marking
 import ./rewriting/rewrite { SplitLimits }
 import ./verifier
 import ./well_formed
 
-pub type Allocation = optimizer.Allocation
+pub type Allocation = report.Allocation
 pub type Event = routes.Event
 pub type Step = routes.Step
 pub type Storage = rewrite.Storage
@@ -22,6 +23,7 @@ pub type Optimized {
   pub module: Module,
   pub readonly allocations: List<Allocation>,  // in the original code's order, a copy's at its call
   routes: Routes,
+  plans: Plans,
 }
 
 // `split_depth` is how many levels of nested objects may be broken into registers, and deeper ones
@@ -62,8 +64,8 @@ pub fn optimize(
   verifier.verify(module)
   split = SplitLimits { depth: split_depth, width: split_width }
   limits = optimizer.Limits { split, work: work_limit, frame: frame_limit, helper_size: copy_limit }
-  (rewritten, allocations, found_routes) = optimizer.run(module, limits)
-  Optimized { original: module, module: rewritten, allocations, routes: found_routes }
+  (rewritten, allocations, found_routes, plans) = optimizer.run(module, limits)
+  Optimized { original: module, module: rewritten, allocations, routes: found_routes, plans }
 }
 
 // How one of these allocations escapes, from its `new` on. It's empty if the object left the heap.
@@ -78,8 +80,8 @@ pub fn Optimized.route(self, allocation: Allocation) -> List<Step> {
 // The calls that one of these allocations was copied through, outermost first. It's empty for a
 // `new` in its own function.
 pub fn Optimized.copied_at(self, allocation: Allocation) -> List<Place> {
-  calls = allocation.calls else return []
-  @routes.steps(calls).map(step => step.place).reversed()
+  innermost = allocation.innermost_copy else return []
+  innermost.calls(@plans)
 }
 
 // What became of one of these allocations, in words, with a line for each step of its route.

@@ -10,29 +10,18 @@ part optimizer_copying
 import graph { Components }
 import ./analysis/confinement { Examiner, Finding }
 import ./analysis/early_reads { Survey }
-import ./analysis/checks { missing_frame_new, number }
-import ./analysis/routes { Route, Routes, Step }
+import ./analysis/checks { number }
+import ./analysis/routes { Routes }
 import ./analysis/values { Values }
 import ./analysis/work { TooComplex, Work }
-import ./bytecode { ClassId, Function, FunctionId, Module, Place, Position }
-import ./copying/drafts { CopyId, Drafts, original_place }
+import ./bytecode { Function, FunctionId, Module, Place, Position }
+import ./copying/drafts { CopyId, Drafts, PlannedCall, original_place }
 import ./copying/plans { Helpers }
+import ./report { Allocation, Plans }
 import ./rewriting/admission { Crowded, Rank }
 import ./rewriting/marking
-import ./rewriting/rewrite { SplitLimits, Storage }
+import ./rewriting/rewrite { SplitLimits }
 import ./well_formed
-
-// What became of one `new`, or of one copy of it. Its place is in the original module.
-pub type Allocation {
-  pub readonly place: Place,
-  pub readonly class: ClassId,
-  pub readonly storage: Storage,
-  pub readonly is_uncleared: Bool = false,  // whether its `new` has that mark
-  internal readonly route: Route?,
-  internal readonly calls: Route?,  // those that it was copied through, innermost first
-}
-  claim (@storage is :heap) == (@route is not none)
-  claim not @is_uncleared or @storage is :frame(_)
 
 pub data Limits { split: SplitLimits, work: u32?, frame: u32, helper_size: u32 }
 
@@ -48,7 +37,12 @@ fn misfit_kind(module: Module, finding: Finding, frame_limit: u32) -> MisfitKind
   if finding.is_holder { :holder } else { :other }
 }
 
-type Rewritten { id: FunctionId, function: Function, allocations: List<Allocation> }
+type Rewritten {
+  id: FunctionId,
+  function: Function,
+  allocations: List<Allocation>,
+  plan: List<PlannedCall>,
+}
 
 spec fn all_fit(rewritten: [Rewritten], module: Module, frame_limit: Int) -> Bool {
   every each in rewritten {
@@ -56,39 +50,6 @@ spec fn all_fit(rewritten: [Rewritten], module: Module, frame_limit: Int) -> Boo
       and each.function.frame_words <= frame_limit
       and well_formed.has_steps_in_range(module, each.function)
   }
-}
-
-fn Rewritten.new(
-  module: ProofOnly<Module>,
-  id: FunctionId,
-  take function: Function,
-  findings: [Finding],
-  storage: [Storage],
-  drafted: Drafts,
-  edit all_routes: Routes,
-) -> Rewritten {
-  proved require id < module.functions.size
-    and confinement.covers(findings, drafted.function(module, id))
-  proved require rewrite.follows_fates(findings, storage)
-
-  var calls = List<Route>()
-  for call in drafted.plan(id) {
-    outer = call.outer.map(copy_id => calls[copy_id])
-    calls.push(all_routes.prepend(Step { place: call.place, event: :handed_back }, outer))
-  }
-
-  allocations = List.filled_by(findings.size, index => {
-    finding = findings[index]
-    Allocation {
-      place: original_place(drafted.places(id), id, finding.position),
-      class: finding.class,
-      storage: storage[index],
-      route: if finding.fate is :escapes(route) { route } else { none },
-      calls: drafted.copy_at(id, finding.position).map(copy_id => calls[copy_id]),
-    }
-  })
-
-  Rewritten { id, function, allocations }
 }
 
 // One try at rewriting a group. It's only finished if there are no misfits and no copies to drop.
@@ -104,6 +65,7 @@ type Optimizer {
   examiner: Examiner,
   functions: List<Function>,
   allocations: List<List<Allocation>>,
+  plans: Plans = Map(),
   kept_bytes: List<Size>,  // by function, for the results of its whole group
   helpers: Helpers,
   given_up: Set<FunctionId> = Set(),
@@ -119,8 +81,9 @@ spec fn Optimizer.is_for(self, module: Module) -> Bool {
     }
 }
 
-// Returns the new module, and its allocations in the order of the original code.
-pub fn run(module: Module, limits: Limits) -> (Module, List<Allocation>, Routes) {
+// Returns the new module, its allocations in the order of the original code, and the routes and
+// plans that those refer to.
+pub fn run(module: Module, limits: Limits) -> (Module, List<Allocation>, Routes, Plans) {
   proved require well_formed.module(module)
   claim every function in result.0.functions { function.frame_words <= limits.frame }
   claim every function in result.0.functions {
@@ -152,7 +115,7 @@ pub fn run(module: Module, limits: Limits) -> (Module, List<Allocation>, Routes)
   for own in optimizer.allocations { count = number(count + own.size) }
   allocations.reserve_exact(count)
   for own in take optimizer.allocations { allocations.append(own) }
-  (rewritten, allocations, take optimizer.examiner.routes)
+  (rewritten, allocations, take optimizer.examiner.routes, take optimizer.plans)
 }
 
 // This comes last, and uses none of the work that's allowed, so that it changes nothing else.
@@ -175,21 +138,7 @@ fn mark_uncleared(
   for id in 0..functions.size {
     chosen = marking.choose(module, functions[id], survey)
     marking.mark(proof_only(module.classes), edit functions[id], chosen)
-    report_marks(functions[id], edit allocations[id])
-  }
-}
-
-// The function's frame `new`s are in the same order as its allocations that are in the frame.
-fn report_marks(function: Function, edit allocations: [Allocation]) {
-  marks = function.code.filter_map(instruction => {
-    if instruction is :new_in_frame(_, _, is_uncleared) { is_uncleared } else { none }
-  })
-
-  var next = 0
-  for edit allocation in allocations {
-    if allocation.storage is not :frame(_) { continue }
-    allocation.is_uncleared = marks.get(next) else missing_frame_new()
-    next += 1
+    report.note_marks(functions[id], edit allocations[id])
   }
 }
 
@@ -199,6 +148,7 @@ fn Optimizer.optimize_without_copies(edit self, module: Module, groups: Componen
   claim @is_for(module) and @limits == old @limits
 
   @examiner.routes = Routes()
+  @plans.clear()
   @off_heap.clear()
   for id in 0..module.functions.size {
     @functions[id] = Function { name: "" }
@@ -234,17 +184,8 @@ fn Optimizer.give_up(edit self, module: Module, group: [FunctionId]) -> List<Rew
     var function = module.functions[id]
     findings = @examiner.give_up(module, id)
     storage = rewrite.leave_on_heap(edit function, findings)
-    rewritten.push(
-      Rewritten(
-        proof_only(module),
-        id,
-        function,
-        findings,
-        storage,
-        Drafts(),
-        edit @examiner.routes,
-      )
-    )
+    allocations = report.allocations(proof_only(module), Drafts(), id, findings, storage)
+    rewritten.push(Rewritten { id, function, allocations, plan: [] })
     @given_up.add(id)
   }
 
@@ -357,10 +298,9 @@ fn Optimizer.try_group(
 
     keep_code(edit function, edit budget)
     budget.keep(findings.size, :allocation)
-    budget.keep(drafted.plan(id).size, :route_step)
-    attempt.rewritten.push(
-      Rewritten(proof_only(module), id, function, findings, storage, drafted, edit @examiner.routes)
-    )
+    budget.keep(drafted.plan(id).size, :copied_call)
+    allocations = report.allocations(proof_only(module), drafted, id, findings, storage)
+    attempt.rewritten.push(Rewritten { id, function, allocations, plan: drafted.plan(id) })
   }
 
   attempt
@@ -383,9 +323,10 @@ fn Optimizer.record(edit self, module: Module, take rewritten: List<Rewritten>, 
   claim @is_for(module) and @limits == old @limits
 
   for each in take rewritten {
-    Rewritten { id, function, allocations } = take each
+    Rewritten { id, function, allocations, plan } = take each
     @functions[id] = function
     @allocations[id] = allocations
+    if plan.is_empty() { _ = @plans.swap_remove(id) } else { @plans[id] = plan }
     @kept_bytes[id] = kept_bytes
     if not @given_up.has(id) and not @examiner.is_recursive(id) {
       @helpers.consider(module, id, @examiner.summaries[id])

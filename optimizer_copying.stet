@@ -188,7 +188,9 @@ fn Optimizer.ranks(
 
 fn note_off_heap(edit off_heap: Set<Place>, allocations: [Allocation]) {
   for allocation in allocations {
-    if allocation.storage != :heap and allocation.calls is none { off_heap.add(allocation.place) }
+    if allocation.storage != :heap and allocation.innermost_copy is none {
+      off_heap.add(allocation.place)
+    }
   }
 }
 

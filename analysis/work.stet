@@ -34,6 +34,7 @@ pub table Item   | bytes: Int {
   register_name  | 24
   byte           | 1
   allocation     | 96
+  copied_call    | 64
   effect         | 24
   route_step     | 64  // A function's routes are made up to three times, and they're never freed.
 }
