@@ -9,7 +9,6 @@ part optimizer_copying
 
 import graph { Components }
 import ./analysis/confinement { Examiner, Finding }
-import ./analysis/early_reads { Survey }
 import ./analysis/checks { number }
 import ./analysis/routes { Routes }
 import ./analysis/values { Values }
@@ -102,7 +101,7 @@ pub fn run(module: Module, limits: Limits) -> (Module, List<Allocation>, Routes,
 
   optimizer.optimize_without_copies(module, groups)
   optimizer.copy_helpers(module, groups)
-  mark_uncleared(module, edit optimizer.functions, edit optimizer.allocations, groups)
+  marking.mark_uncleared(module, edit optimizer.functions, edit optimizer.allocations, groups)
 
   rewritten = Module {
     classes: module.classes,
@@ -116,30 +115,6 @@ pub fn run(module: Module, limits: Limits) -> (Module, List<Allocation>, Routes,
   allocations.reserve_exact(count)
   for own in take optimizer.allocations { allocations.append(own) }
   (rewritten, allocations, take optimizer.examiner.routes, take optimizer.plans)
-}
-
-// This comes last, and uses none of the work that's allowed, so that it changes nothing else.
-// A copy only calls what its helper did, so the original's groups still have callees first.
-fn mark_uncleared(
-  module: Module,
-  edit functions: [Function],
-  edit allocations: [List<Allocation>],
-  groups: Components,
-) {
-  proved require well_formed.module(module)
-  proved require groups.labels.size == functions.size == allocations.size == module.functions.size
-  proved require every function in functions { well_formed.has_steps_in_range(module, function) }
-  claim every id, function in functions {
-    marking.differs_only_in_marks((old functions)[id], function)
-      and marking.marks_only_filled(module.classes, function)
-  }
-
-  survey = Survey(module, functions, groups)
-  for id in 0..functions.size {
-    chosen = marking.choose(module, functions[id], survey)
-    marking.mark(proof_only(module.classes), edit functions[id], chosen)
-    report.note_marks(functions[id], edit allocations[id])
-  }
 }
 
 // The first pass. If it's run again, it drops whatever the second has done.

@@ -1,8 +1,12 @@
 // Marks the frame `new`s whose objects a runtime needn't clear.
 
+must only panic explicitly
+
+import graph { Components }
 import ../analysis/early_reads { Survey }
 import ../analysis/checks { number, too_large, wrong_class }
 import ../bytecode { Class, FieldId, Function, Instruction, Module, Position, Register }
+import ../report { Allocation }
 import ../well_formed
 
 // Whether a frame `new` is at `start`, and the code goes on to store into each of its fields in
@@ -49,8 +53,32 @@ spec fn unmarked(instruction: Instruction) -> Instruction {
   :new_in_frame(target, offset, false)
 }
 
+// This comes last, and uses none of the work that's allowed, so that it changes nothing else.
+// A copy only calls what its helper did, so the original's groups still have callees first.
+pub fn mark_uncleared(
+  module: Module,
+  edit functions: [Function],
+  edit allocations: [List<Allocation>],
+  groups: Components,
+) {
+  proved require well_formed.module(module)
+  proved require groups.labels.size == functions.size == allocations.size == module.functions.size
+  proved require every function in functions { well_formed.has_steps_in_range(module, function) }
+  claim every id, function in functions {
+    differs_only_in_marks((old functions)[id], function)
+      and marks_only_filled(module.classes, function)
+  }
+
+  survey = Survey(module, functions, groups)
+  for id in 0..functions.size {
+    chosen = choose(module, functions[id], survey)
+    mark(proof_only(module.classes), edit functions[id], chosen)
+    report.note_marks(functions[id], edit allocations[id])
+  }
+}
+
 // The positions of the `new`s to mark, in one of the module's functions once it's optimized.
-pub fn choose(module: Module, function: Function, survey: Survey) -> Set<Position> {
+fn choose(module: Module, function: Function, survey: Survey) -> Set<Position> {
   proved require well_formed.has_steps_in_range(module, function) and survey.is_for(module)
   claim never panics except [too_large, wrong_class]
   claim every start in result { is_filled(module.classes, function, start) }
@@ -136,7 +164,7 @@ fn find_filled(module: Module, function: Function, survey: Survey) -> Set<Positi
   filled
 }
 
-pub fn mark(classes: ProofOnly<List<Class>>, edit function: Function, chosen: Set<Position>) {
+fn mark(classes: ProofOnly<List<Class>>, edit function: Function, chosen: Set<Position>) {
   proved require every start in chosen { is_filled(classes, function, start) }
   claim never panics except [too_large]
   claim differs_only_in_marks(old function, function) and marks_only_filled(classes, function)
