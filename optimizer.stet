@@ -8,7 +8,8 @@ must only panic explicitly
 part optimizer_copying
 
 import graph { Components }
-import ./analysis/confinement { Examiner, Finding }
+import ./analysis/confinement { Examiner }
+import ./analysis/fates { Finding }
 import ./analysis/checks { number }
 import ./analysis/routes { Routes }
 import ./analysis/values { Values }

@@ -173,8 +173,7 @@ fn Optimizer.ranks(
   id: FunctionId,
   findings: [Finding],
 ) -> List<Rank> {
-  proved require id < module.functions.size
-    and confinement.covers(findings, drafted.function(module, id))
+  proved require id < module.functions.size and fates.covers(findings, drafted.function(module, id))
   claim result.size == findings.size
 
   outermost = plans.outermost_copies(drafted.plan(id))

@@ -3,7 +3,7 @@
 must only panic explicitly
 
 import ./analysis/checks { missing_frame_new }
-import ./analysis/confinement { Finding }
+import ./analysis/fates { Finding }
 import ./analysis/routes { Route }
 import ./bytecode { ClassId, Function, FunctionId, Module, Place }
 import ./copying/drafts { CopyId, Drafts, PlannedCall, original_place }
@@ -48,8 +48,7 @@ internal fn allocations(
   findings: [Finding],
   storage: [Storage],
 ) -> List<Allocation> {
-  proved require id < module.functions.size
-    and confinement.covers(findings, drafted.function(module, id))
+  proved require id < module.functions.size and fates.covers(findings, drafted.function(module, id))
   proved require rewrite.follows_fates(findings, storage)
 
   List.filled_by(findings.size, index => {

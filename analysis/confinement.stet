@@ -3,43 +3,17 @@
 must only panic explicitly
 
 import graph { Components, Graph }
-import ../bytecode { ClassId, Function, FunctionId, Module, Place, Position }
+import ../bytecode { FunctionId, Module, Place }
 import ../copying/drafts { Drafts, original_place }
 import ../well_formed
+import ./fates { Fate, Finding, covers, fit_in_frame, words_of }
 import ./flows { Flows }
 import ./lifetimes { Lifetime, Lifetimes }
 import ./checks { number, too_large }
-import ./routes { Route, Routes, Step }
+import ./routes { Routes, Step }
 import ./summary { Summary }
 import ./values { Values }
 import ./work { Work }
-
-pub type Fate = confined(Lifetime) | escapes(Route)
-pub data Finding { position: Position, class: ClassId, fate: Fate, is_holder: Bool = false }
-
-// Whether there's a finding for each `new` in the function, in order, and for nothing else.
-pub spec fn covers(findings: [Finding], function: Function) -> Bool {
-  (every finding in findings { flows.makes(function, finding.position, finding.class) })
-    and (every j in 0..findings.size {
-      every i in 0..j { findings[i].position < findings[j].position }
-    })
-    and every position, instruction in function.code {
-      instruction is not :new(_) | :new_in_frame(_, _, _)
-        or findings.any(finding => finding.position == position)
-    }
-}
-
-// Whether the confined objects would fit in a frame, even if none of them shared its words.
-pub spec fn fit_in_frame(module: Module, findings: [Finding]) -> Bool {
-  every index, finding in findings {
-    finding.fate is :escapes(_)
-      or findings[..index + 1].sum(each => words_of(module, each.class)) <= u32.max_value()
-  }
-}
-
-pub spec fn words_of(module: Module, class: ClassId) -> Int {
-  max(1, module.classes.get(class)?.fields.size else 0)
-}
 
 // Examines a module's functions, a group at a time.
 pub type Examiner {

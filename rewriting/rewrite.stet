@@ -2,7 +2,7 @@
 
 must only panic explicitly
 
-import ../analysis/confinement { Finding, words_of }
+import ../analysis/fates { Finding, words_of }
 import ../analysis/checks { number, too_large, split_object_in_frame }
 import ../analysis/values { Values }
 import ../analysis/work { Work }
@@ -29,7 +29,7 @@ pub fn rewrite(
   max_words: u32,
   edit budget: Work,
 ) -> List<Storage> {
-  proved require numbered.fits(module, function) and confinement.covers(findings, function)
+  proved require numbered.fits(module, function) and fates.covers(findings, function)
   claim if succeeds { function.frame_words <= max_words }
   claim if succeeds { well_formed.has_steps_in_range(module, function) }
   claim if fails Crowded(crowded) { is_short_of_room(module, findings, max_words, crowded) }
@@ -78,7 +78,7 @@ pub fn rewrite(
 
 // For a function whose objects all escape. Any frame that it had is dropped.
 pub fn leave_on_heap(edit function: Function, findings: [Finding]) -> List<Storage> {
-  proved require confinement.covers(findings, function)
+  proved require fates.covers(findings, function)
   proved require every finding in findings { finding.fate is :escapes(_) }
   claim never panics except [too_large]
   claim follows_fates(findings, result) and heap_news(function.code).size == findings.size
@@ -116,7 +116,7 @@ spec fn is_short_of_room(
   max_words: Int,
   crowded: Crowded,
 ) -> Bool {
-  (max_words < u32.max_value() or not confinement.fit_in_frame(module, findings))
+  (max_words < u32.max_value() or not fates.fit_in_frame(module, findings))
     and crowded.is_among(findings.size)
 }
 
@@ -192,7 +192,7 @@ spec fn has_own_stand_in(instruction: Instruction, index: Int, finding: Finding)
 // Splitting moves instructions, so until the frame is laid out, the index of an object's finding
 // stands in for its offset.
 fn place_with_stand_ins(edit function: Function, findings: [Finding]) -> List<Storage> {
-  proved require confinement.covers(findings, function)
+  proved require fates.covers(findings, function)
   claim never panics except [too_large]
   claim follows_fates(findings, result) and has_stand_ins(function, findings)
   claim heap_news(function.code).size == findings.count(finding => finding.fate is :escapes(_))
@@ -267,7 +267,7 @@ fn lay_out_frame(
 
   var tenants = List<(Size, Tenant)>()
   for index, finding in findings {
-    invariant not confinement.fit_in_frame(module, findings)
+    invariant not fates.fit_in_frame(module, findings)
       or tenants.sum(((_, tenant)) => tenant.words)
         <= min(findings[..index].sum(each => words_of(module, each.class)), u32.max_value())
 
