@@ -18,24 +18,13 @@ import ./bytecode { Function, FunctionId, Module, Place, Position }
 import ./copying/drafts { CopyId, Drafts, PlannedCall, original_place }
 import ./copying/plans { Helpers }
 import ./report { Allocation, Plans }
-import ./rewriting/admission { Crowded, Rank }
+import ./rewriting/admission { Misfit }
+import ./rewriting/layout { Crowded }
 import ./rewriting/marking
 import ./rewriting/rewrite { SplitLimits }
 import ./well_formed
 
 pub data Limits { split: SplitLimits, work: u32?, frame: u32, helper_size: u32 }
-
-// A `new` that its frame had no room for. Only the earliest kind is turned away on each try, since
-// a holder takes what it holds with it, which may leave room for the later kinds.
-type Misfit { function: FunctionId, place: Place, outermost_copy: CopyId?, kind: MisfitKind }
-type MisfitKind = too_large_alone | holder | other
-
-fn misfit_kind(module: Module, finding: Finding, frame_limit: u32) -> MisfitKind {
-  proved require finding.class < module.classes.size
-
-  if module.classes[finding.class].words() > frame_limit { return :too_large_alone }
-  if finding.is_holder { :holder } else { :other }
-}
 
 type Rewritten {
   id: FunctionId,
@@ -196,25 +185,12 @@ fn Optimizer.rewrite_group(
     var attempt = @try_group(module, group, drafted, turned_away, edit budget)
     if attempt.dropped.is_empty() {
       if attempt.misfits.is_empty() { return take attempt.rewritten }
-      attempt.make_room(edit turned_away)
+      admission.make_room(attempt.misfits, edit turned_away, edit attempt.dropped)
     }
 
     for id in group {
       copies = attempt.dropped.get(id) else continue
       drafted.set_plan(module, id, plans.without(drafted.plan(id), copies), edit budget)
-    }
-  }
-}
-
-// A misfit of the function's own is turned away. For a copy's, the function's call stays a call.
-fn Attempt.make_room(edit self, edit turned_away: Set<Place>) {
-  first = @misfits.min_by(misfit => Int(misfit.kind)) else return
-  for misfit in @misfits {
-    if misfit.kind != first.kind { continue }
-    if misfit.outermost_copy is some(copy_id) {
-      @dropped.get_or_insert(misfit.function, Set()).add(copy_id)
-    } else {
-      turned_away.add(misfit.place)
     }
   }
 }
@@ -258,17 +234,17 @@ fn Optimizer.try_group(
       @limits.frame,
       edit budget,
     ) catch Crowded(crowded) {
-      ranks = @ranks(proof_only(module), drafted, id, findings)
-      for index in crowded.refused(ranks, @limits.frame) {
-        finding = findings[index]
-        attempt.misfits.push(Misfit {
-          function: id,
-          place: original_place(drafted.places(id), id, finding.position),
-          outermost_copy: if ranks[index] is :copied(call) { call } else { none },
-          kind: misfit_kind(module, finding, @limits.frame),
-        })
-      }
-
+      attempt.misfits.append(
+        admission.misfits(
+          proof_only(module),
+          drafted,
+          id,
+          findings,
+          crowded,
+          @off_heap,
+          @limits.frame,
+        )
+      )
       continue
     }
 

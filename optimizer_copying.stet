@@ -166,25 +166,6 @@ fn Optimizer.improve(
   true
 }
 
-fn Optimizer.ranks(
-  self,
-  module: ProofOnly<Module>,
-  drafted: Drafts,
-  id: FunctionId,
-  findings: [Finding],
-) -> List<Rank> {
-  proved require id < module.functions.size and fates.covers(findings, drafted.function(module, id))
-  claim result.size == findings.size
-
-  outermost = plans.outermost_copies(drafted.plan(id))
-  List<Rank>.filled_by(findings.size, index => {
-    position = findings[index].position
-    if drafted.copy_at(id, position) is some(inner) { return :copied(outermost[inner]) }
-    place = original_place(drafted.places(id), id, position)
-    if @off_heap.has(place) { :established } else { :newcomer }
-  })
-}
-
 fn note_off_heap(edit off_heap: Set<Place>, allocations: [Allocation]) {
   for allocation in allocations {
     if allocation.storage != :heap and allocation.innermost_copy is none {

@@ -4,9 +4,10 @@ must only panic explicitly
 
 import graph { Components, Graph }
 import ../bytecode { FunctionId, Module, Place }
-import ../copying/drafts { Drafts, original_place }
+import ../copying/drafts { Drafts }
+import ../rewriting/admission
 import ../well_formed
-import ./fates { Fate, Finding, covers, fit_in_frame, words_of }
+import ./fates { Fate, Finding, covers, fit_in_frame }
 import ./flows { Flows }
 import ./lifetimes { Lifetime, Lifetimes }
 import ./checks { number, too_large }
@@ -260,20 +261,9 @@ fn judge_sites(
   if traced.sites.is_empty() { return [] }
   spec first = traced
   var finder = Lifetimes(numbered, traced), found = List<Lifetime?>()
-
-  // Every site uses up room, whatever its fate. Otherwise one object's escape could let another
-  // off the heap, and a recursion's summaries might not only grow. This rough count is only for the
-  // first try, since objects that are turned away mustn't use up the room of others.
-  var room = Int(u32.max_value())
+  is_shut_out = admission.shut_out(module, drafted, id, traced.sites, turned_away)
   for site in 0..number(traced.sites.size) {
-    invariant room
-      == max(u32.max_value() - first.sites[..site].sum(each => words_of(module, each.class)), -1)
-    invariant every index, lifetime in found {
-      lifetime is none
-        or not turned_away.is_empty()
-        or first.sites[..index + 1].sum(each => words_of(module, each.class)) <= u32.max_value()
-    }
-
+    invariant every index, lifetime in found { lifetime is none or not is_shut_out[index] }
     invariant every index, lifetime in found {
       if lifetime is some(known) {
         lifetimes.is_long_enough(known, numbered, first, index, first.sites[index].position)
@@ -282,10 +272,7 @@ fn judge_sites(
       }
     }
 
-    room = max(room - module.classes[traced.sites[site].class].words(), -1)
-    place = original_place(drafted.places(id), id, traced.sites[site].position)
-    has_no_room = if turned_away.is_empty() { room < 0 } else { turned_away.has(place) }
-    if has_no_room and traced.is_confined(site) {
+    if is_shut_out[site] and traced.is_confined(site) {
       traced.keep_on_heap(edit routes, edit budget, site, :overflows_frame)
     }
 

@@ -2,12 +2,22 @@
 
 must only panic explicitly
 
-// An object that's in use from `start` up to, but not including, `end`.
-pub data Tenant { start: u32, end: u32, words: Size }
+// An object that's in use from `start` up to, but not including, `end`. `finding` is its position
+// in its function's findings.
+pub data Tenant { finding: Size, start: u32, end: u32, words: Size }
 pub data Layout { offsets: List<u32>, words: u32 }
 
-// The positions in a list of the objects that didn't fit.
-pub data NoRoom { refused: List<Size> }
+// The tenants of a frame that's too small for them all, and those that found it full in that order.
+// admission.stet decides which of them have to go.
+pub data Crowded { tenants: List<Tenant>, left_out: List<Tenant> }
+
+pub spec fn Crowded.is_among(self, findings: Int) -> Bool {
+  are_among(@tenants, findings) and are_among(@left_out, findings)
+}
+
+pub spec fn are_among(tenants: [Tenant], findings: Int) -> Bool {
+  every tenant in tenants { tenant.finding < findings }
+}
 
 // Some words of the frame, which objects of that size take turns in.
 type Slot { offset: u32, words: Size, free_from: u32 = 0 }
@@ -16,13 +26,12 @@ type Slot { offset: u32, words: Size, free_from: u32 = 0 }
 type Vacancy { slot: Size, from: u32 }
 
 // It's right for tenants in any order, but it shares the most if they're sorted by their starts.
-// A tenant that would take the frame past `max_words` is refused, and leaves its room to later
-// ones.
-pub fn lay_out(tenants: [Tenant], max_words: u32) -> Layout fails NoRoom {
+// A tenant that would take the frame past `max_words` is left out, and later ones may still fit.
+pub fn lay_out(tenants: [Tenant], max_words: u32) -> Layout fails Crowded {
   claim never panics
   claim succeeds or tenants.sum(tenant => tenant.words) > max_words
-  claim if fails no_room {
-    every at in no_room.refused { at < tenants.size }
+  claim if fails crowded {
+    crowded.tenants == tenants and every tenant in crowded.left_out { tenants.has(tenant) }
   }
 
   claim if succeeds { result.offsets.size == tenants.size }
@@ -41,18 +50,18 @@ pub fn lay_out(tenants: [Tenant], max_words: u32) -> Layout fails NoRoom {
     }
   }
 
-  var offsets = List<u32>(), words = u32(0), refused = List<Size>()
+  var offsets = List<u32>(), words = u32(0), left_out = List<Tenant>()
   var slots = List<Slot>(), vacancies_by_size = Map<Size, Heap<Vacancy>>()
   spec var slot_of = List<Size>()
   for done, tenant in tenants {
-    invariant offsets.size + refused.size == done and slot_of.size == offsets.size
+    invariant offsets.size + left_out.size == done and slot_of.size == offsets.size
     invariant every j, slot in slots {
       slot.offset + slot.words <= words
         and every i in 0..j { slots[i].offset + slots[i].words <= slot.offset }
     }
 
     // This is why reuse is safe: no slot counts as free before its earlier tenants have ended.
-    invariant not refused.is_empty() or every i in 0..done {
+    invariant not left_out.is_empty() or every i in 0..done {
       slots.get(slot_of[i]) is some(slot)
         and slot.offset == offsets[i]
         and slot.words == tenants[i].words
@@ -68,7 +77,7 @@ pub fn lay_out(tenants: [Tenant], max_words: u32) -> Layout fails NoRoom {
       slots.push(Slot { offset: words, words: tenant.words })
       words += u32(tenant.words)
     } else {
-      refused.push(done)
+      left_out.push(tenant)
       continue
     }
 
@@ -78,7 +87,7 @@ pub fn lay_out(tenants: [Tenant], max_words: u32) -> Layout fails NoRoom {
     spec slot_of += [chosen]
   }
 
-  if not refused.is_empty() { fail NoRoom { refused } }
+  if not left_out.is_empty() { fail Crowded { tenants, left_out } }
   Layout { offsets, words }
 }
 

@@ -1,4 +1,4 @@
-fn tenant(start: u32, end: u32, words: Size) -> Tenant { Tenant { start, end, words } }
+fn tenant(start: u32, end: u32, words: Size) -> Tenant { Tenant { finding: 0, start, end, words } }
 fn lay_out_all(tenants: [Tenant]) -> Layout { lay_out(tenants, u32.max_value()) }
 
 test "objects take turns in the slot that's free soonest" {
@@ -21,9 +21,14 @@ test "an object takes no longer to lay out for being large" {
 
 expect lay_out_all([]).words == 0
 
+fn left_out_of(tenants: [Tenant], max_words: u32) -> List<Tenant> {
+  _ = lay_out(tenants, max_words) catch crowded { return crowded.left_out }
+  []
+}
+
 test "an object that doesn't fit is refused, and later ones still get the words that they can" {
   tenants = [tenant(0, 2, 3), tenant(1, 9, 3), tenant(2, 9, 3), tenant(3, 9, 2), tenant(4, 9, 1)]
   expect lay_out(tenants, 9).words == 9
-  expect lay_out(tenants, 8) fails NoRoom { refused: [4] }
-  expect lay_out(tenants, 5) fails NoRoom { refused: [1, 4] }
+  expect left_out_of(tenants, 8) == [tenants[4]]
+  expect left_out_of(tenants, 5) == [tenants[1], tenants[4]]
 }

@@ -8,8 +8,7 @@ import ../analysis/values { Values }
 import ../analysis/work { Work }
 import ../bytecode { Function, Instruction, Module, Register, Type }
 import ../well_formed
-import ./admission { Crowded }
-import ./layout { Tenant }
+import ./layout { Crowded, Tenant }
 import ./splitting { heap_news }
 
 // `first` is the register of the object's first field, and the others follow it.
@@ -265,50 +264,47 @@ fn lay_out_frame(
 
   claim if fails crowded { is_short_of_room(module, findings, max_words, crowded) }
 
-  var tenants = List<(Size, Tenant)>()
+  var tenants = List<Tenant>()
   for index, finding in findings {
     invariant not fates.fit_in_frame(module, findings)
-      or tenants.sum(((_, tenant)) => tenant.words)
+      or tenants.sum(tenant => tenant.words)
         <= min(findings[..index].sum(each => words_of(module, each.class)), u32.max_value())
 
     if storage[index] is :frame(_) and finding.fate is :confined(lifetime) {
       words = module.classes[finding.class].words()
-      tenants.push((index, Tenant { start: lifetime.start, end: lifetime.end, words }))
+      tenants.push(Tenant { finding: index, start: lifetime.start, end: lifetime.end, words })
     }
   }
 
-  tenants.sort_by_int(((_, tenant)) => tenant.start)
-  prove every (owner, tenant) in tenants { is_tenant(module, findings, owner, tenant) }
+  tenants.sort_by_int(tenant => tenant.start)
+  prove every tenant in tenants { is_tenant(module, findings, tenant) }
   prove every index, place in storage {
-    place is not :frame(_) or tenants.any(((owner, _)) => owner == index)
+    place is not :frame(_) or tenants.any(tenant => tenant.finding == index)
   }
 
-  frame = layout.lay_out(tenants.map(((_, tenant)) => tenant), max_words) catch no_room {
-    fail Crowded { tenants, late: no_room.refused.map(at => tenants[at].0) }
-  }
-
-  for at, (index, _) in tenants {
+  frame = layout.lay_out(tenants, max_words)
+  for at, tenant in tenants {
     invariant every owner, place in storage {
       place is not :frame(_) or any k in 0..tenants.size {
-        tenants[k].0 == owner
+        tenants[k].finding == owner
           and (k >= at or place is :frame(offset) and offset == frame.offsets[k])
       }
     }
 
-    storage[index] = :frame(frame.offsets[at])
+    storage[tenant.finding] = :frame(frame.offsets[at])
   }
 
   prove every i in 0..tenants.size {
     every j in 0..tenants.size {
-      i == j or not layout.overlap(tenants[i].1, frame.offsets[i], tenants[j].1, frame.offsets[j])
+      i == j or not layout.overlap(tenants[i], frame.offsets[i], tenants[j], frame.offsets[j])
     }
   }
 
   frame.words
 }
 
-spec fn is_tenant(module: Module, findings: [Finding], index: Int, tenant: Tenant) -> Bool {
-  findings.get(index) is some(finding)
+spec fn is_tenant(module: Module, findings: [Finding], tenant: Tenant) -> Bool {
+  findings.get(tenant.finding) is some(finding)
     and finding.fate is :confined(lifetime)
     and tenant.start == lifetime.start
     and tenant.end == lifetime.end
