@@ -1,11 +1,12 @@
-// Examines and rewrites each function of a module.
+// Optimizes a module, a group of functions at a time. The first pass is here, and makes no copies.
+// The second is in optimizer_copying.stet, and both rewrite a group by optimizer_attempts.stet.
 //
 // The graph package doesn't claim that it never panics, so nothing that calls it can. The modules
 // that do call it have the line below, and the stages that they call each have that claim.
 
 must only panic explicitly
 
-part optimizer_copying
+part optimizer_attempts, optimizer_copying
 
 import graph { Components }
 import ./analysis/confinement { Examiner }
@@ -25,28 +26,6 @@ import ./rewriting/rewrite { SplitLimits }
 import ./well_formed
 
 pub data Limits { split: SplitLimits, work: u32?, frame: u32, helper_size: u32 }
-
-type Rewritten {
-  id: FunctionId,
-  function: Function,
-  allocations: List<Allocation>,
-  plan: List<PlannedCall>,
-}
-
-spec fn all_fit(rewritten: [Rewritten], module: Module, frame_limit: Int) -> Bool {
-  every each in rewritten {
-    each.id < module.functions.size
-      and each.function.frame_words <= frame_limit
-      and well_formed.has_steps_in_range(module, each.function)
-  }
-}
-
-// One try at rewriting a group. It's only finished if there are no misfits and no copies to drop.
-type Attempt {
-  rewritten: List<Rewritten> = [],
-  misfits: List<Misfit> = [],
-  dropped: Map<FunctionId, Set<CopyId>> = Map(),
-}
 
 // The functions that have been rewritten so far, and what became of their `new`s.
 type Optimizer {
@@ -155,119 +134,6 @@ fn Optimizer.give_up(edit self, module: Module, group: [FunctionId]) -> List<Rew
   }
 
   rewritten
-}
-
-// Whether a frame fits is only known once its objects have been split. Those that are turned away
-// then change what escapes, in the whole of a recursion, so the group is examined again. So it is
-// when a copy is dropped.
-fn Optimizer.rewrite_group(
-  edit self,
-  module: Module,
-  group: [FunctionId],
-  edit drafted: Drafts,
-  edit budget: Work,
-) -> List<Rewritten> {
-  proved require @is_for(module) and every id in group { id < module.functions.size }
-  proved require drafted.are_for(module)
-  claim @is_for(module) and @limits == old @limits
-  claim if succeeds { all_fit(result, module, @limits.frame) }
-
-  var turned_away = Set<Place>()
-  first_route = @examiner.routes.size()
-  replaced = @kept_bytes[group.first() else return []]
-  loop {
-    @examiner.routes.truncate(first_route)
-    budget.start_try(replaced)
-    for _, draft in drafted.by_function {
-      budget.use_scratch(work.size_of(draft.function), :unit_of_code)
-    }
-
-    var attempt = @try_group(module, group, drafted, turned_away, edit budget)
-    if attempt.dropped.is_empty() {
-      if attempt.misfits.is_empty() { return take attempt.rewritten }
-      admission.make_room(attempt.misfits, edit turned_away, edit attempt.dropped)
-    }
-
-    for id in group {
-      copies = attempt.dropped.get(id) else continue
-      drafted.set_plan(module, id, plans.without(drafted.plan(id), copies), edit budget)
-    }
-  }
-}
-
-fn Optimizer.try_group(
-  edit self,
-  module: Module,
-  group: [FunctionId],
-  drafted: Drafts,
-  turned_away: Set<Place>,
-  edit budget: Work,
-) -> Attempt {
-  proved require @is_for(module) and every id in group { id < module.functions.size }
-  proved require drafted.are_for(module)
-  claim @is_for(module) and @limits == old @limits
-  claim if succeeds { all_fit(result.rewritten, module, @limits.frame) }
-
-  @examiner.settle(module, drafted, group, turned_away, edit budget)
-  var attempt = Attempt {}
-  attempt.rewritten.reserve(group.size)
-  scratch_bytes = budget.scratch_bytes
-  for id in group {
-    invariant @is_for(module)
-
-    budget.free_scratch_to(scratch_bytes)
-    var function: Function = drafted.function(module, id)
-    numbered = Values(module, function, edit budget)
-    (findings, traced) = @examiner.examine(module, drafted, id, numbered, turned_away, edit budget)
-    if drafted.by_function.get(id) is some(draft) {
-      needless = plans.needless_copies(module, draft, numbered, traced, edit budget)
-      if not needless.is_empty() { attempt.dropped[id] = Set.of(needless) }
-    }
-
-    if not attempt.dropped.is_empty() { continue }
-    storage = rewrite.rewrite(
-      module,
-      edit function,
-      numbered,
-      findings,
-      @limits.split,
-      @limits.frame,
-      edit budget,
-    ) catch Crowded(crowded) {
-      attempt.misfits.append(
-        admission.misfits(
-          proof_only(module),
-          drafted,
-          id,
-          findings,
-          crowded,
-          @off_heap,
-          @limits.frame,
-        )
-      )
-      continue
-    }
-
-    keep_code(edit function, edit budget)
-    budget.keep(findings.size, :allocation)
-    budget.keep(drafted.plan(id).size, :copied_call)
-    allocations = report.allocations(proof_only(module), drafted, id, findings, storage)
-    attempt.rewritten.push(Rewritten { id, function, allocations, plan: drafted.plan(id) })
-  }
-
-  attempt
-}
-
-// Counts the function as kept, and frees its lists' spare room. Its names were counted when made.
-fn keep_code(edit function: Function, edit budget: Work) {
-  claim function == old function
-
-  budget.keep(function.code.size, :instruction)
-  budget.keep(function.registers.size + function.arguments.size, :register)
-  function.code.shrink_to_fit()
-  function.registers.shrink_to_fit()
-  function.register_names.shrink_to_fit()
-  function.arguments.shrink_to_fit()
 }
 
 fn Optimizer.record(edit self, module: Module, take rewritten: List<Rewritten>, kept_bytes: Size) {
