@@ -9,7 +9,7 @@ must only panic explicitly
 part optimizer_attempts, optimizer_copying
 
 import graph { Components }
-import ./analysis/confinement { Examiner }
+import ./analysis/confinement { Checkpoint, Examiner }
 import ./analysis/fates { Finding }
 import ./analysis/checks { number }
 import ./analysis/routes { Routes }
