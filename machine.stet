@@ -101,8 +101,9 @@ fn Fuel.burn(edit self) fails Fault {
 
 fn Fuel.enter(edit self, callee: FunctionId) fails Fault {
   edit running = @running else return @burn()
-  is_recursive = (running.get(callee) else 0) > 0
-  running.increment(callee)
+  edit in_progress = running.get_or_insert(callee, 0)
+  is_recursive = in_progress > 0
+  in_progress += 1
   if is_recursive { @burn() }
 }
 
