@@ -80,6 +80,7 @@ pub fn misfits(
 ) -> List<Misfit> {
   proved require id < module.functions.size and fates.covers(findings, drafted.function(module, id))
   proved require crowded.is_among(findings.size)
+  claim never panics except [too_large]
 
   outermost = plans.outermost_copies(drafted.plan(id))
   places = findings.map(finding => original_place(drafted.places(id), id, finding.position))
