@@ -149,6 +149,23 @@ test "the first calls that the work allows are copied" {
   expect copied_calls(escape.optimize(module, work_limit: 19)).size == 13
 }
 
+// How many calls are copied, in a function that has nothing but that many.
+fn bare_calls_copied(count: Size) -> Int {
+  made = `
+    fn made() -> Rect {; var n: int, r: Rect, p: Point, q: Point
+      p = point(n, n); q = point(n, n); r = rect(p, q); return r; }
+    `
+
+  module = drawing_with("", "{made}; fn f() \{; {"made();".repeat(count)} return; }")
+  Set.of(copied_calls(escape.optimize(module))).size
+}
+
+// README.md gives these figures.
+test bare_calls_copied {
+  100  => 87
+  4000 => 3306
+}
+
 test "copies that run out of work leave the function as it was" {
   many = "fn many() -> Wide \{; var w: Wide; {"w = new Wide;".repeat(20)} return w; }"
   module =
