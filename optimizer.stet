@@ -9,14 +9,14 @@ must only panic explicitly
 part optimizer_attempts, optimizer_copying
 
 import graph { Components }
+import ./analysis/checks { number }
 import ./analysis/confinement { Checkpoint, Examiner }
 import ./analysis/fates { Finding }
-import ./analysis/checks { number }
 import ./analysis/routes { Routes }
 import ./analysis/values { Values }
 import ./analysis/work { TooComplex, Work }
 import ./bytecode { Function, FunctionId, Module, Place, Position }
-import ./copying/drafts { CopyId, Drafts, PlannedCall, original_place }
+import ./copying/drafts { CopyId, Drafts, PlannedCall }
 import ./copying/plans { Helpers }
 import ./report { Allocation, Plans }
 import ./rewriting/admission { Misfit }

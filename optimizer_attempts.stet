@@ -81,8 +81,6 @@ fn Optimizer.try_group(
   attempt.rewritten.reserve(group.size)
   scratch_bytes = budget.scratch_bytes
   for id in group {
-    invariant @is_for(module)
-
     budget.free_scratch_to(scratch_bytes)
     examined = @examine(module, drafted, id, turned_away, edit budget)
     if not examined.needless_copies.is_empty() {

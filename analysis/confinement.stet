@@ -7,10 +7,10 @@ import ../bytecode { FunctionId, Module, Place }
 import ../copying/drafts { Drafts }
 import ../rewriting/admission
 import ../well_formed
+import ./checks { number, too_large }
 import ./fates { Fate, Finding, covers, fit_in_frame }
 import ./flows { Flows }
 import ./lifetimes { Lifetime, Lifetimes }
-import ./checks { number, too_large }
 import ./routes { Routes, Step }
 import ./summary { Summary }
 import ./values { Values }
@@ -119,11 +119,7 @@ pub fn Examiner.settle(
   claim @is_for(module)
 
   // Summaries only grow while the same objects are turned away, so each try starts afresh.
-  for id in group {
-    invariant @is_for(module)
-
-    @summaries[id] = Summary.empty()
-  }
+  for id in group { @summaries[id] = Summary.empty() }
 
   if not group.any(id => @is_recursive(id)) { return }
   var is_due = Map<FunctionId, Bool>(), queue = Deque<FunctionId>()

@@ -10,8 +10,8 @@ part lifetimes_soundness
 import ../bytecode { Position }
 import ./blocks { leads_to }
 import ./chains { Chains }
-import ./flows { Flows, Node, Object }
 import ./checks { number, too_large }
+import ./flows { Flows, Node, Object }
 import ./values { Exits, Span, Value, Values }
 import ./work { Work }
 
@@ -116,8 +116,6 @@ fn Lifetimes.walk(
   var lifetime = Lifetime { start: made_at, end: made_at + 1 }
   @pending.push(home)
   while @pending.pop() is some(block) {
-    invariant has_same_reaches(old @reaches, @reaches)
-      and every due in @pending { due < blocks.count() }
     invariant @has_walked(lifetime, numbered, site, made_at, is_reachable_at_new, -1)
 
     lifetime.end = max(lifetime.end, @reaches[block].end)

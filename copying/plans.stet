@@ -2,8 +2,8 @@
 // may only pay off together with another. Those that turn out not to are then dropped.
 
 import graph { UnionFind }
-import ../analysis/flows { Flows }
 import ../analysis/checks { number, too_large }
+import ../analysis/flows { Flows }
 import ../analysis/summary { Summary }
 import ../analysis/values { Value, Values }
 import ../analysis/work { TooComplex, Work }

@@ -44,9 +44,6 @@ pub fn shut_out(
   var room = Int(u32.max_value()), is_past_end = List.filled(sites.size, true)
   for done, site in sites {
     invariant room == u32.max_value() - sites[..done].sum(each => words_of(module, each.class))
-    invariant every index, is_past in is_past_end {
-      is_past or sites[..index + 1].sum(each => words_of(module, each.class)) <= u32.max_value()
-    }
 
     room -= module.classes[site.class].words()
     if room < 0 { break }

@@ -3,8 +3,8 @@
 must only panic explicitly
 
 import graph { Components }
-import ../analysis/early_reads { Survey }
 import ../analysis/checks { number, too_large, wrong_class }
+import ../analysis/early_reads { Survey }
 import ../bytecode { Class, FieldId, Function, Instruction, Module, Position, Register }
 import ../report { Allocation }
 import ../well_formed

@@ -2,8 +2,8 @@
 
 must only panic explicitly
 
-import ../analysis/fates { Finding, words_of }
 import ../analysis/checks { number, too_large, split_object_in_frame }
+import ../analysis/fates { Finding, words_of }
 import ../analysis/values { Values }
 import ../analysis/work { Work }
 import ../bytecode { Function, Instruction, Module, Register, Type }
